@@ -1,0 +1,83 @@
+// A charge is one daily fee in a contract. Its clock runs between two events, and its tariff prices
+// the days on that clock.
+import json { Json }
+import ./journey { Day, Event, Journey }
+import ./tariff { Cents, Tariff }
+
+pub table Kind | label: Str {
+  storage      | "Port storage"
+  line         | "Shipping line"
+  truck        | "Truck waiting"
+}
+
+// The day of the stopping event is always on the clock. Contracts differ on whether the day of the
+// starting event is.
+pub data Charge {
+  key id: Int,
+  name: Text,
+  kind: Kind,
+  starts: Event,
+  stops: Event,
+  counts_start_day: Bool,
+  tariff: Tariff,
+} where Int(starts) < Int(stops)
+
+pub Charge is Json
+
+// Where a calendar day stands on a charge's clock. The clock's first day is number 1.
+pub type Reading = not_started | running(number: Int) | stopped
+
+// The calendar day that's number 1 on the clock, or none if the starting event is still to come.
+pub fn Charge.first_day(self, journey: Journey) -> Int? {
+  start: Int = try journey.day_of(@starts)
+  if @counts_start_day { start } else { start + 1 }
+}
+
+pub fn Charge.reading(self, journey: Journey, day: Day) -> Reading {
+  first = @first_day(journey) else return :not_started
+  if day < first { return :not_started }
+  if journey.day_of(@stops) is some(stop) and day > stop { return :stopped }
+  :running(day - first + 1)
+}
+
+// What the contract asks for one calendar day.
+pub fn Charge.due_on(self, journey: Journey, day: Day) -> Cents {
+  // Nothing is due before the starting event, or after the stopping event.
+  claim if result != 0 { journey.day_of(@starts) is some(start) and start <= day }
+  claim if journey.day_of(@stops) is some(stop) and day > stop { result == 0 }
+
+  // Between them the tariff applies, whatever other events have happened.
+  claim if journey.day_of(@starts) is some(start) and day <= (journey.day_of(@stops) else day) {
+    result == @tariff.rate_on(day - start + (if @counts_start_day { 1 } else { 0 }))
+  }
+
+  if @reading(journey, day) is :running(number) { @tariff.rate_on(number) } else { 0 }
+}
+
+// How many days are on the clock by the end of this one.
+pub fn Charge.days_through(self, journey: Journey, day: Day) -> Int {
+  first = @first_day(journey) else return 0
+  last = min(day, journey.day_of(@stops) else day)
+  max(0, last - first + 1)
+}
+
+// What has been run up by the end of this day.
+pub fn Charge.cost_through(self, journey: Journey, day: Day) -> Cents {
+  @tariff.cost(@days_through(journey, day))
+}
+
+// How many days are on the clock once the trip is over.
+pub fn Charge.final_days(self, trip: Journey) -> Int { @days_through(trip, trip.latest_day()) }
+
+pub fn Charge.final_cost(self, trip: Journey) -> Cents { @tariff.cost(@final_days(trip)) }
+
+// Whether the clock runs for as long as a container stays in the stage that this event begins.
+pub fn Charge.runs_after(self, event: Event) -> Bool { Int(@starts) <= Int(event) < Int(@stops) }
+
+// A bill is nothing before the container lands, and each day adds just what's due on that day.
+pub proof fn grows_by_the_day(charge: Charge, journey: Journey, yesterday: Day, day: Day) {
+  require day == yesterday + 1
+  claim if day < journey.days[0] { charge.cost_through(journey, day) == 0 }
+  claim charge.cost_through(journey, day)
+    == charge.cost_through(journey, yesterday) + charge.due_on(journey, day)
+}

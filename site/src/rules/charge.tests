@@ -1,0 +1,38 @@
+import ./journey { on_days }
+import ./tariff { priced }
+
+pub fn between(starts: Event, stops: Event, bands: [(u16, Int)]) -> Charge {
+  tariff = priced(bands)
+  Charge { id: 1, name: "Fee", kind: :line, starts, stops, counts_start_day: true, tariff }
+}
+
+fn dollars_due(charge: Charge, journey: Journey, days: [Day]) -> List<Int> {
+  days.map(day => charge.due_on(journey, day) / 100)
+}
+
+test "a charge runs from its starting event to its stopping event, both days included" {
+  charge = between(:left_port, :delivered, [(1, 10), (3, 25)])
+  journey = on_days([100, 103, 104, 106, 110])
+  expect dollars_due(charge, journey, [102, 103, 104, 105, 106, 107]) == [0, 10, 10, 25, 25, 0]
+  expect charge.cost_through(journey, 104) == 2000
+  expect charge.cost_through(journey, 200) == 7000
+}
+
+test "a contract may begin counting on the day after the event" {
+  charge = Charge { ..between(:left_port, :delivered, [(1, 10), (3, 25)]), counts_start_day: false }
+  journey = on_days([100, 103, 104, 106])
+  expect dollars_due(charge, journey, [103, 104, 105, 106, 107]) == [0, 10, 10, 25, 0]
+  expect charge.cost_through(on_days([100, 103, 103, 103]), 200) == 0
+}
+
+test "a charge costs nothing until its event happens, and runs on until the other does" {
+  charge = between(:left_port, :delivered, [(1, 10)])
+  expect charge.cost_through(on_days([100]), 500) == 0
+  expect charge.cost_through(on_days([100, 101, 102]), 110) == 10000
+}
+
+test "a charge can't stop before it starts" {
+  text = json.encode(between(:left_port, :delivered, [(1, 10)]))
+  expect json.try_decode<Charge>(text) is not none
+  expect json.try_decode<Charge>(text.replace("delivered", "landed")) is none
+}

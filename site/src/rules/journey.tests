@@ -1,0 +1,25 @@
+pub const usual_times: TravelTimes = [4, 2, 1, 3, 5]
+
+pub fn on_days(days: List<Day>) -> Journey { Journey.of(days) else panic("these days go backward") }
+
+test "the rest of a trip is projected from the typical times" {
+  expect on_days([100]).projected(101, usual_times).days == [100, 104, 106, 107, 110, 115]
+  expect on_days([100, 101, 109]).projected(109, usual_times).days == [100, 101, 109, 110, 113, 118]
+}
+
+test "a stage that has overrun is expected to end today" {
+  expect on_days([100]).projected(120, usual_times).days == [100, 120, 122, 123, 126, 131]
+}
+
+test "a trip that's over is left as it was" {
+  journey = on_days([1, 2, 3, 4, 5, 6])
+  expect journey.latest() == :returned
+  expect journey.projected(50, usual_times) == journey
+}
+
+test "events may share a day, but can't go backward" {
+  expect Journey.of([7, 7, 7]) is not none
+  expect Journey.of([7, 9, 8]) is none
+  expect Journey.of([]) is none
+  expect Journey.of([1, 2, 3, 4, 5, 6, 7]) is none
+}
