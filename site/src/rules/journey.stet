@@ -6,6 +6,9 @@ import time
 // Days are counted from 1 January 1970.
 pub type Day = time.DayNumber
 
+// A trip that goes on from such a day still ends within the calendar, which stops at the year 9999.
+pub type PlannedDay = Day where it <= 2_900_000
+
 // Each event begins the stage beside it, which lasts until the next event.
 pub table Event  | label: Str            | stage: Str {
   landed         | "Landed at Mombasa"   | "Port"
@@ -53,8 +56,9 @@ pub fn Journey.is_over(self) -> Bool { @days.size == event_count }
 
 // The whole trip, if the next event is on `next_day` and each stage after it takes its typical
 // time.
-pub fn Journey.continued(self, next_day: Day, times: TravelTimes) -> Journey {
+pub fn Journey.continued(self, next_day: PlannedDay, times: TravelTimes) -> Journey {
   require next_day >= @latest_day()
+  claim never panics
   claim result.is_over() and result.days[..@days.size] == @days
   claim every at in @days.size..event_count {
     result.days[at] == next_day + times[@days.size..at].sum()

@@ -1,0 +1,113 @@
+// Compares the containers that the next truck could take. The others wait for the trucks after it,
+// so a choice costs whatever that waiting adds to their bills.
+import json { Json }
+import ./assignment { cheapest_orders, is_cheapest, is_order, total }
+import ./charge { Charge }
+import ./journey { Day, Event, Journey, PlannedDay, TravelTimes }
+import ./tariff { Cents, never_falls }
+
+// The two places where a container waits for a truck.
+pub table Depot | place: Str | arrival: Event {
+  mombasa       | "Mombasa"  | :landed
+  kampala       | "Kampala"  | :delivered
+}
+
+pub const max_gap = 30
+
+pub type Gap = Int where 1 <= it <= max_gap, "Enter a number of days from 1 to 30."
+
+// One truck is free on `first_day`, and another every `gap` days after it.
+pub data Trucks { first_day: Day, gap: Gap }
+
+pub Trucks is Json
+
+pub fn Trucks.day_of(self, truck: Size) -> Day { @first_day + truck * @gap }
+
+pub data Waiting { journey: Journey, charges: List<Charge> }
+
+// What a charge gains if its container leaves on `leaves`, when it could have left on `soonest`.
+pub fn delay_cost(
+  charge: Charge,
+  journey: Journey,
+  soonest: PlannedDay,
+  leaves: PlannedDay,
+  times: TravelTimes,
+) -> Cents {
+  require journey.latest_day() <= soonest <= leaves
+
+  // It's the difference between the two final bills, so whatever both would have is left out.
+  spec later_bill = charge.final_cost(journey.continued(leaves, times))
+  claim result == later_bill - charge.final_cost(journey.continued(soonest, times))
+
+  // A charge that has stopped, or has yet to start, is the same whenever the container leaves.
+  claim if not charge.runs_after(journey.latest()) { result == 0 }
+
+  // Waiting never looks like a saving, and nothing run up by the truck's day is ever counted.
+  claim 0 <= result <= later_bill - charge.cost_through(journey, soonest)
+
+  fewer = charge.final_days(journey.continued(soonest, times))
+  more = charge.final_days(journey.continued(leaves, times))
+  proof never_falls(charge.tariff, charge.days_through(journey, soonest), fewer)
+  proof never_falls(charge.tariff, fewer, more)
+  charge.tariff.cost(more) - charge.tariff.cost(fewer)
+}
+
+pub fn Waiting.avoidable(self, soonest: Day, leaves: Day, times: TravelTimes) -> Cents {
+  @charges.sum(charge => delay_cost(charge, @journey, soonest, leaves, times))
+}
+
+// `order` has the place in the queue of each truck's container.
+pub data Choice { order: List<Int>, cost: Cents }
+
+// `costs[truck][place]` is the avoidable cost of the container at that place, if it waits for that
+// truck. There's a choice for each container that could go first, and the cheapest comes first.
+pub data Comparison { costs: List<List<Cents>>, choices: List<Choice> }
+
+pub fn compare(queue: [Waiting], trucks: Trucks, times: TravelTimes) -> Comparison {
+  claim result.costs.size == result.choices.size == queue.size
+  claim every truck, row in result.costs {
+    row == queue.map(waiting => waiting.avoidable(trucks.first_day, trucks.day_of(truck), times))
+  }
+
+  claim every choice in result.choices {
+    is_order(choice.order, queue.size) and choice.cost == total(result.costs, choice.order)
+  }
+
+  claim every choice in result.choices { is_cheapest(result.costs, choice.order) }
+
+  // No order at all is cheaper than the one that's advised.
+  claim if result.choices.first() is some(advised) {
+    every order: List<Int> {
+      if is_order(order, queue.size) { advised.cost <= total(result.costs, order) }
+    }
+  }
+
+  costs = List.filled_by(queue.size, truck => {
+    queue.map(waiting => waiting.avoidable(trucks.first_day, trucks.day_of(truck), times))
+  })
+
+  choices = cheapest_orders(costs).map(order => Choice { order, cost: cost_of(costs, order) })
+  spec by_first = choices
+  ranked = choices.sorted_by(choice => choice.cost)
+  prove every choice in by_first { ranked[0].cost <= choice.cost }
+  prove every order: List<Int> {
+    if is_order(order, queue.size) and order.first() is some(first) {
+      0 <= first < queue.size and by_first[first].cost <= total(costs, order)
+    }
+  }
+
+  Comparison { costs, choices: ranked }
+}
+
+fn cost_of(costs: [List<Cents>], order: [Int]) -> Cents {
+  claim result == total(costs, order)
+
+  var cost = 0
+  for truck, place in order {
+    invariant cost == total(costs, order[..truck])
+
+    cost += costs[truck][place]
+  }
+
+  cost
+}
