@@ -1,0 +1,148 @@
+// Checks an invoice for one charge against the recorded moves, a day at a time.
+import json { Json }
+import ./charge { Charge }
+import ./journey { Day, Journey }
+import ./tariff { Cents, Rate }
+
+// Every day of an invoice is listed, so a mistyped year mustn't get as far as the check.
+pub const max_span = 731
+
+pub type Total = Cents where 0 <= it <= 100_000_000_000
+
+// Both days are included.
+pub data Line { from: Day, to: Day, rate: Rate } where from <= to
+
+pub fn Line.amount(self) -> Cents { (Int(@to) - @from + 1) * @rate }
+
+pub fn Line.covers(self, day: Int) -> Bool { @from <= day <= @to }
+
+pub fn is_checkable(lines: [Line]) -> Bool {
+  not lines.is_empty() and lines.all(one => lines.all(other => other.to - one.from < max_span))
+}
+
+// `stated_total` is the figure at the foot of the invoice, if the dispatcher entered it.
+pub data Invoice {
+  key id: Int,
+  reference: Text,
+  charge_id: Int,
+  lines: List<Line>,
+  stated_total: Total? = none,
+} where is_checkable(lines)
+
+pub Invoice is Json
+
+pub fn Invoice.lines_total(self) -> Cents { @lines.sum(line => line.amount()) }
+
+pub fn Invoice.total(self) -> Cents { @stated_total else @lines_total() }
+
+pub fn billed_on(lines: [Line], day: Int) -> Cents {
+  lines.sum(line => if line.covers(day) { line.rate } else { 0 })
+}
+
+pub table Finding | label: Str {
+  agrees          | "Agrees"
+  underbilled     | "Billed less than the contract"
+  not_started     | "Before the charge started"
+  stopped         | "After the charge stopped"
+  in_advance      | "Hasn't happened yet"
+  free_day        | "A free day"
+  billed_before   | "Already on an earlier invoice"
+  billed_twice    | "Billed more than once"
+  rate_too_high   | "Above the contract's rate"
+}
+
+// `due` is what the contract asks for the day, less what earlier invoices have billed for it.
+pub data CheckedDay { day: Day, billed: Cents, due: Cents, finding: Finding }
+
+pub fn CheckedDay.payable(self) -> Cents { min(@billed, @due) }
+
+pub fn CheckedDay.excess(self) -> Cents { @billed - @payable() }
+
+// What an invoice is checked against. `earlier` has the lines of earlier invoices for this charge.
+pub data Facts { charge: Charge, journey: Journey, earlier: List<Line>, today: Day }
+
+pub fn Facts.check_day(self, lines: [Line], day: Day) -> CheckedDay {
+  claim result.day == day and result.billed == billed_on(lines, day)
+  claim (result.finding == :agrees) == (result.billed == result.due)
+  claim if day <= @today {
+    result.due == max(0, @charge.due_on(@journey, day) - billed_on(@earlier, day))
+  }
+
+  // Nobody is told to pay for a day that's still to come, or to pay for a day twice over.
+  claim if day > @today { result.payable() <= 0 }
+  claim if result.payable() > 0 {
+    result.payable() + billed_on(@earlier, day) <= @charge.due_on(@journey, day)
+  }
+
+  billed = billed_on(lines, day)
+  owing = @charge.due_on(@journey, day) - billed_on(@earlier, day)
+  due = if day > @today { 0 } else { max(0, owing) }
+  finding: Finding = if billed == due {
+    :agrees
+  } else if billed < due {
+    :underbilled
+  } else {
+    @why_too_much(lines, day)
+  }
+
+  CheckedDay { day, billed, due, finding }
+}
+
+fn Facts.why_too_much(self, lines: [Line], day: Day) -> Finding {
+  match @charge.reading(@journey, day) {
+    :not_started => :not_started
+    :stopped => :stopped
+    :running(_) if day > @today => :in_advance
+    :running(number) if number <= @charge.tariff.free_days() => :free_day
+    :running(_) if billed_on(@earlier, day) > 0 => :billed_before
+    :running(_) if lines.count(line => line.covers(day) and line.rate > 0) > 1 => :billed_twice
+    :running(_) => :rate_too_high
+  }
+}
+
+// `payable` and `disputed` add up to the invoice's total. A day that was billed too little doesn't
+// excuse one that was billed too much, so `underbilled` is kept apart.
+pub data Check { days: List<CheckedDay>, payable: Cents, disputed: Cents, underbilled: Cents }
+
+pub fn Facts.check(self, invoice: Invoice) -> Check {
+  claim every at, checked in result.days { checked.day == result.days[0].day + at }
+  claim every checked in result.days { checked == @check_day(invoice.lines, checked.day) }
+  claim every line in invoice.lines {
+    not result.days.is_empty()
+      and result.days[0].day <= line.from
+      and line.to < result.days[0].day + result.days.size
+  }
+
+  claim result.payable == min(invoice.total(), result.days.sum(checked => checked.payable()))
+  claim result.payable + result.disputed == invoice.total() and result.disputed >= 0
+
+  first = invoice.lines.map(line => line.from).min() else panic("an invoice has a line")
+  last = invoice.lines.map(line => line.to).max() else panic("an invoice has a line")
+  days = List.filled_by(last - first + 1, at => @check_day(invoice.lines, first + at))
+  payable = min(invoice.total(), days.sum(checked => checked.payable()))
+  underbilled = days.sum(checked => checked.due - checked.payable())
+  Check { days, payable, disputed: invoice.total() - payable, underbilled }
+}
+
+// A run of neighboring days that were billed alike, and are wrong in the same way.
+pub data Dispute { first: CheckedDay, days: Int }
+
+pub fn Dispute.excess(self) -> Cents { @first.excess() * @days }
+
+pub fn Check.disputes(self) -> List<Dispute> {
+  var disputes = List<Dispute>()
+  for checked in @days {
+    if checked.excess() == 0 { continue }
+    if edit disputes.last() is some(run) and run.is_continued_by(checked) {
+      run.days += 1
+    } else {
+      disputes.push(Dispute { first: checked, days: 1 })
+    }
+  }
+
+  disputes
+}
+
+fn Dispute.is_continued_by(self, next: CheckedDay) -> Bool {
+  next.day == @first.day + @days and next == CheckedDay { ..@first, day: next.day }
+}
