@@ -1,0 +1,111 @@
+// Everything that the dispatcher has entered. This is the one value that's saved.
+import json { Json }
+import ./charge { Charge }
+import ./dispatch { Depot, Trucks }
+import ./invoice { Invoice }
+import ./journey { Day, Journey, TravelTimes }
+
+// The first day of the year 2000, and the last of 2099. Any other date is taken for a slip.
+pub const earliest_day: Day = 10_957
+pub const latest_day: Day = 47_481
+
+pub data Contract { key id: Int, name: Text, charges: List<Charge> }
+
+// At a depot, `is_ready` says that a truck could take the container: customs have released it, or
+// it has been emptied.
+pub data Container {
+  key id: Int,
+  number: Text,
+  cargo: Text,
+  contract_id: Int,
+  journey: Journey,
+  is_ready: Bool = false,
+  invoices: List<Invoice> = [],
+} where earliest_day <= journey.days[0] and journey.latest_day() <= latest_day
+
+// `trucks` has an entry for each depot.
+pub type Board {
+  pub readonly contracts: List<Contract> = [],
+  pub readonly containers: List<Container> = [],
+  pub times: TravelTimes = [4, 2, 1, 3, 4],
+  pub readonly trucks: [Trucks; 2] = [Trucks { first_day: 0, gap: 2 }; 2],
+  last_id: Int = 0,
+}
+  // No container is ever left without the contract that prices it.
+  // allow(slow-guard): a haulier has only a handful of contracts.
+  claim every container in @containers {
+    any contract in @contracts { contract.id == container.contract_id }
+  }
+
+pub Board is Json
+
+// Another tab can remove what a form in this one is still showing.
+pub table Refusal | message: Str {
+  no_container    | "That container is no longer on the board."
+  no_contract     | "That contract has been deleted."
+  contract_in_use | "A contract can't be deleted while containers are on it."
+}
+
+pub fn Board.new() -> Board { Board {} }
+
+pub fn Board.new_id(edit self) -> Int {
+  @last_id += 1
+  @last_id
+}
+
+pub fn Board.contract(self, id: Int) -> read Contract? {
+  @contracts.first_where(contract => contract.id == id)
+}
+
+pub fn Board.container(self, id: Int) -> read Container? {
+  @containers.first_where(container => container.id == id)
+}
+
+pub fn Board.contract_of(self, container: Container) -> read Contract {
+  @contract(container.contract_id) else panic("every container has a contract")
+}
+
+// Adds a contract, or replaces the one that has its id.
+pub fn Board.put_contract(edit self, take contract: Contract) {
+  match @contracts.find_where(other => other.id == contract.id) {
+    some(at) => @contracts[at] = contract
+    none => @contracts.push(contract)
+  }
+}
+
+pub fn Board.remove_contract(edit self, id: Int) {
+  if @containers.any(container => container.contract_id == id) { fail Refusal.contract_in_use }
+  @contracts.retain(contract => contract.id != id)
+}
+
+// Adds a container, or replaces the one that has its id.
+pub fn Board.put_container(edit self, take container: Container) {
+  if @contract(container.contract_id) is none { fail Refusal.no_contract }
+  match @containers.find_where(other => other.id == container.id) {
+    some(at) => @containers[at] = container
+    none => @containers.push(container)
+  }
+}
+
+pub fn Board.change_container(edit self, id: Int, change: fn(edit Container)) {
+  var container: Container = @container(id) else fail Refusal.no_container
+  change(edit container)
+  @put_container(container)
+}
+
+pub fn Board.remove_container(edit self, id: Int) { @containers.retain(it => it.id != id) }
+
+// Puts a container just before another in the list, or last.
+pub fn Board.place(edit self, id: Int, before: Int?) {
+  container = @containers.remove(@containers.find_where(it => it.id == id) else return)
+  @containers.insert(@containers.find_where(it => it.id == before) else @containers.size, container)
+}
+
+// A container that moves on isn't ready for its next truck until someone says so. One that's moved
+// back to a depot has left it once, so it is.
+pub fn Container.record(edit self, take journey: Journey) {
+  if journey.days.size != @journey.days.size { @is_ready = journey.days.size < @journey.days.size }
+  @journey = journey
+}
+
+pub fn Board.set_trucks(edit self, depot: Depot, trucks: Trucks) { @trucks[Int(depot)] = trucks }

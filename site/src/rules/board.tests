@@ -1,0 +1,45 @@
+import ./journey { on_days }
+
+fn with_containers(count: Int) -> Board {
+  var board = Board()
+  board.put_contract(Contract { id: 100, name: "Terms", charges: [] })
+  for id in 1..=count {
+    journey = on_days([20_000])
+    board.put_container(Container { id, number: "{id}", cargo: "", contract_id: 100, journey })
+  }
+
+  board
+}
+
+test "a contract stays for as long as a container is on it" {
+  var board = with_containers(1)
+  expect board.remove_contract(100) fails Refusal.contract_in_use
+  expect board.change_container(1, it => it.contract_id = 7) fails Refusal.no_contract
+  board.remove_container(1)
+  board.remove_contract(100)
+  expect board.contracts.is_empty()
+}
+
+test "a container is placed before another, or last" {
+  var board = with_containers(3)
+  board.place(3, 2)
+  expect board.containers.map(it => it.id) == [1, 3, 2]
+  board.place(1, none)
+  expect board.containers.map(it => it.id) == [3, 2, 1]
+}
+
+test "only a change of stage changes whether a container is ready" {
+  var container = Container { ..with_containers(1).containers[0], is_ready: true }
+  container.record(on_days([20_001]))
+  expect container.is_ready
+  container.record(on_days([20_001, 20_002, 20_003, 20_004]))
+  expect not container.is_ready
+  container.record(on_days([20_001]))
+  expect container.is_ready
+}
+
+test "a saved board reads back, unless a container has lost its contract" {
+  text = json.encode(with_containers(2))
+  expect json.try_decode<Board>(text) == with_containers(2)
+  expect json.try_decode<Board>(text.replace(`"id":100`, `"id":101`)) is none
+}
