@@ -1,0 +1,70 @@
+// The board that a first visit shows. Its lines, rates and cargoes are made up.
+import ./board { Board, Container, Contract }
+import ./charge { Charge, Kind }
+import ./journey { Day, Event, Journey }
+import ./tariff { Band, Tariff }
+
+pub fn board(today: Day) -> Board {
+  var sample = Board()
+  fill(edit sample, today) catch refusal { panic("{refusal.message}") }
+  sample
+}
+
+fn fill(edit sample: Board, today: Day) {
+  pwani = add_contract(edit sample, "Pwani Lines 20 ft", [
+    charge("Port storage", :storage, :landed, :left_port, [(5, 30), (11, 50)]),
+    charge("Line fee", :line, :landed, :returned, [(15, 20), (22, 40), (29, 80)]),
+    truck_waiting([(2, 150), (4, 200)]),
+  ])
+  nile = add_contract(edit sample, "Nile Star 40 ft", [
+    charge("Port storage", :storage, :landed, :left_port, [(5, 60), (11, 100)]),
+    charge("Demurrage", :line, :landed, :left_port, [(8, 45), (15, 90)]),
+    charge("Detention", :line, :left_port, :returned, [(11, 50), (18, 100)]),
+    truck_waiting([(2, 150), (4, 200)]),
+  ])
+  reefer = add_contract(edit sample, "Equator reefer", [
+    charge("Port storage", :storage, :landed, :left_port, [(3, 75), (6, 120)]),
+    charge("Line fee", :line, :landed, :returned, [(11, 110), (16, 180)]),
+    truck_waiting([(2, 250)]),
+  ])
+
+  // Each row has how many days ago the container's events were, and whether it's ready for a truck.
+  rows: List<(Str, Str, Int, List<Int>, Bool)> = [
+    ("PWNU2048176", "Floor tiles", pwani, [19], true),
+    ("NLSU5583904", "Solar panels", nile, [5], true),
+    ("EQRU7310525", "Apples", reefer, [3], true),
+    ("PWNU2196445", "Printing paper", pwani, [1], false),
+    ("NLSU5602711", "Motorcycle parts", nile, [9, 1], false),
+    ("PWNU1983050", "Steel coil", pwani, [12, 5, 3], false),
+    ("NLSU5419660", "Baled clothing", nile, [20, 12, 10, 8], true),
+    ("EQRU7284133", "Baker's yeast", reefer, [11, 7, 5, 4], true),
+    ("PWNU1877207", "Fertiliser", pwani, [24, 17, 15, 12, 2], false),
+    ("NLSU5331482", "Water pumps", nile, [34, 24, 22, 19, 9, 4], false),
+  ]
+  for (number, cargo, contract_id, ago, is_ready) in rows {
+    journey = Journey.of(ago.map(days => Day(today - days))) else panic("the days are in order")
+    id = sample.new_id()
+    sample.put_container(Container { id, number, cargo, contract_id, journey, is_ready })
+  }
+}
+
+fn add_contract(edit sample: Board, name: Str, take charges: List<Charge>) -> Int {
+  for edit each_charge in charges { each_charge.id = sample.new_id() }
+  id = sample.new_id()
+  sample.put_contract(Contract { id, name, charges })
+  id
+}
+
+// Each band is its first day and its rate in dollars.
+fn charge(name: Str, kind: Kind, starts: Event, stops: Event, bands: [(u16, Int)]) -> Charge {
+  tariff = Tariff.of(bands.map(((first_day, dollars)) => Band { first_day, rate: dollars * 100 }))
+    else panic("the rates rise")
+  Charge { id: 0, name, kind, starts, stops, counts_start_day: true, tariff }
+}
+
+fn truck_waiting(bands: [(u16, Int)]) -> Charge {
+  Charge {
+    ..charge("Truck waiting", :truck, :reached_border, :delivered, bands),
+    counts_start_day: false,
+  }
+}

@@ -1,0 +1,75 @@
+// The board: a column for each stage of the trip, with a card for each container in it.
+import icons { Icon }
+import ../desk
+import ../rules/journey { Event }
+import ../words
+import ./card { Card }
+
+// A container leaves the last column after this long, or that would grow for ever.
+const days_shown_after_return = 14
+
+pub view BoardScreen() {
+  live open = desk.bills.filter(bill => not bill.container.journey.is_over())
+  live recent = desk.bills.filter(bill => {
+    journey = bill.container.journey
+    not journey.is_over() or desk.today - journey.latest_day() <= days_shown_after_return
+  })
+
+  live columns = Event.all.map(stage => {
+    @recent.filter(bill => bill.container.journey.latest() == stage)
+  })
+
+  <dl class="figures">
+    <div>
+      <dt>"Charged for today"</dt>
+      <dd>{words.money(desk.bills.sum(bill => bill.today()))}</dd>
+    </div>
+    <div>
+      <dt>"Run up on open trips"</dt>
+      <dd>{words.money(@open.sum(bill => bill.so_far()))}</dd>
+    </div>
+    <div>
+      <dt>"Projected by their return"</dt>
+      <dd>{words.money(@open.sum(bill => bill.projected()))}</dd>
+    </div>
+  </dl>
+  <div class="route">
+    for at, stage in Event.all key stage {
+      <section class="stage" data-stage={stage.name}>
+        <StageHeading stage={stage} count={@columns[at].size}/>
+        <ul>
+          for bill in @columns[at] key bill.container.id { <li><Card bill={bill}/></li> }
+        </ul>
+      </section>
+    }
+  </div>
+}
+
+view StageHeading(stage: Event, count: Int) {
+  <header>
+    <span class="stop"><Icon name={stage_icon(stage)}/></span>
+    <h2>"{stage.stage} " <span class="count">{count}</span></h2>
+    <p>
+      {stage_place(stage)}
+      if desk.board.times.get(Int(stage)) is some(typical) { " · {words.days(typical)}" }
+    </p>
+  </header>
+}
+
+table stage_icon(stage: Event) -> icons.Drawing {
+  :landed         => icons.anchor
+  :left_port      => icons.truck
+  :reached_border => icons.stamp
+  :delivered      => icons.warehouse
+  :left_empty     => icons.undo_2
+  :returned       => icons.check
+}
+
+table stage_place(stage: Event) -> Str {
+  :landed         => "Mombasa"
+  :left_port      => "To Malaba"
+  :reached_border => "Malaba"
+  :delivered      => "Kampala"
+  :left_empty     => "To Mombasa"
+  :returned       => "In the last fortnight"
+}

@@ -1,0 +1,73 @@
+// One container on the board, with a line for each of its charges that has started.
+import ../desk
+import ../rules/bill { Bill, Entry }
+import ../rules/journey { Day }
+import ../words
+
+pub view Card(bill: Bill) {
+  container = bill.container
+  journey = container.journey
+
+  <article class="box" data-number={container.number} class.is-empty={Int(journey.latest()) >= 4}>
+    <h3>{words.number(container.number)}</h3>
+    <p class="about">
+      <span class="cargo">
+        {if container.cargo.is_empty() { bill.contract } else { container.cargo }}
+      </span>
+      <span class="stay">{stay(journey.latest_day(), desk.today, journey.is_over())}</span>
+    </p>
+    for entry in bill.entries key entry.charge.id {
+      // A charge that stopped within its free days has nothing more to say.
+      if entry.status == :not_started or (entry.status == :stopped and entry.so_far == 0) {
+        continue
+      }
+      <ChargeLine entry={entry}/>
+    }
+    <footer>
+      if journey.is_over() {
+        <span>"Final bill"</span>
+      } else {
+        <span>"Projected, {words.date(bill.trip.latest_day())}"</span>
+      }
+      <strong>{words.money(bill.projected())}</strong>
+    </footer>
+  </article>
+}
+
+fn stay(since: Day, today: Day, is_over: Bool) -> Text {
+  if is_over {
+    words.date(since)
+  } else if since >= today {
+    "new today"
+  } else {
+    words.days(today - since)
+  }
+}
+
+view ChargeLine(entry: Entry) {
+  <div class="charge-line kind-{entry.charge.kind.name}" data-status={status_name(entry)}>
+    <span class="name">{entry.charge.name}</span>
+    <span class="amount">{words.money(entry.so_far)}</span>
+    <span class="pace">{pace(entry)}</span>
+  </div>
+}
+
+fn status_name(entry: Entry) -> Str {
+  match entry.status {
+    :running => "running"
+    :free(0) | :starts_tomorrow => "soon"
+    :free(_) => "free"
+    :not_started | :stopped => "idle"
+  }
+}
+
+pub fn pace(entry: Entry) -> Text {
+  match entry.status {
+    :not_started => "not started"
+    :starts_tomorrow => "starts tomorrow"
+    :free(0) => "last free day"
+    :free(left) => "{left.with_noun("free day", "free days")} left"
+    :running => "{words.money(entry.today)} a day"
+    :stopped => "stopped"
+  }
+}

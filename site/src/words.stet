@@ -1,0 +1,35 @@
+// How money, days and container numbers are written on the page.
+import time
+import zone
+import ./rules/journey { Day }
+import ./rules/tariff { Cents }
+
+// Whole dollars are written without cents.
+pub fn money(cents: Cents) -> Text {
+  require cents >= 0
+
+  dollars = "${(cents / 100).with_commas()}"
+  if cents % 100 == 0 { dollars } else { "{dollars}.{(cents % 100).zero_pad(2)}" }
+}
+
+expect [0, 5, 1250, 123_400].map(money) == ["$0", "$0.05", "$12.50", "$1,234"]
+
+pub fn days(count: Int) -> Text { count.with_noun("day", "days") }
+
+pub fn date(day: Day) -> Text { formatted("%-d %b", day) }
+
+pub fn weekday_date(day: Day) -> Text { formatted("%a %-d %b", day) }
+
+pub fn full_date(day: Day) -> Text { formatted("%-d %b %Y", day) }
+
+fn formatted(pattern: Str, day: Day) -> Text {
+  zone.format(pattern, time.Date.from_day_number(day).start_of_day())
+}
+
+// A standard number is spaced as it's painted on the container's door.
+pub fn number(plain: Str) -> Text {
+  if plain.size != 11 or plain.char_count() != 11 { return plain }
+  "{plain[..4]} {plain[4..10]} {plain[10..]}"
+}
+
+expect number("PWNU2048176") == "PWNU 204817 6" and number("BOX7") == "BOX7"
