@@ -40,6 +40,9 @@ body { background: var(--paper); font-variant-numeric: tabular-nums }
   hgroup { gap: 0 }
   h1 { margin: 0; font-size: 1.05rem; color: inherit }
   hgroup p { margin: 0; font-size: 0.8rem; color: #b5d0d7 }
+  .tools { display: flex; margin-left: auto }
+  .tools > button { color: inherit }
+  .tools > button:hover:enabled { background: #ffffff22 }
 }
 
 .app > main { max-width: 110rem; margin-inline: auto; padding: 1.1rem 1.25rem 3rem }
@@ -53,3 +56,5 @@ body { background: var(--paper); font-variant-numeric: tabular-nums }
   dt { font-size: 0.8rem; font-weight: 400; color: var(--muted-foreground) }
   dd { margin: 0; font-size: 1.65rem; font-weight: 700; line-height: 1.25 }
 }
+
+.fields { display: grid; grid-template-columns: repeat(auto-fill, minmax(10.5rem, 1fr)); gap: 0.75rem; align-items: start }

@@ -1,17 +1,59 @@
 import icons { Icon }
+import widgets/shortcuts
+import widgets/toasts
+import widgets/tooltips
 import ./desk
 import ./views/board_screen { BoardScreen }
 import ./words
 
+type Command = undo | redo
+
 view Page() {
-  <div class="app">
+  var listener = shortcuts.Listener()
+  live commands = [
+    shortcuts.Command { id: Command.undo, label: "Undo", keys: "mod+z" },
+    shortcuts.Command { id: Command.redo, label: "Redo", keys: "mod+shift+z" },
+  ]
+
+  fn run(command: Command) {
+    match command {
+      :undo => desk.undo_change()
+      :redo => desk.redo_change()
+    }
+  }
+
+  <div class="app" on.keydown={if @listener.press(event, @commands) is some(id) { run(id) }}>
     <header class="masthead">
       <Icon name={icons.container} class="logo"/>
       <hgroup>
         <h1>"Container Return Cost Board"</h1>
         <p>"Mombasa ⇄ Kampala · {words.weekday_date(desk.today)}"</p>
       </hgroup>
+      <div class="tools"><UndoButtons/></div>
     </header>
     <main><BoardScreen/></main>
+    <toasts.ToastList/>
+    <tooltips.Tooltips/>
   </div>
+}
+
+view UndoButtons() {
+  <button
+    class="ghost icon"
+    aria-label="Undo the last change"
+    data-tip="Undo"
+    disabled={not desk.can_undo}
+    on.click={desk.undo_change()}
+  >
+    <Icon name={icons.undo}/>
+  </button>
+  <button
+    class="ghost icon"
+    aria-label="Redo"
+    data-tip="Redo"
+    disabled={not desk.can_redo}
+    on.click={desk.redo_change()}
+  >
+    <Icon name={icons.redo}/>
+  </button>
 }

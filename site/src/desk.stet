@@ -2,7 +2,10 @@
 import locale
 import storage
 import time
+import extra/undo
+import widgets/toasts
 import ./rules/bill { Bill }
+import ./rules/board { Board, Refusal }
 import ./rules/journey { Day }
 import ./rules/sample
 
@@ -11,10 +14,54 @@ pub var today = local_today()
 // The sample is dated once, or its containers would never get any older.
 var opened_on = local_today()
 
-live store = storage.slot("board", sample.board(@opened_on))
+var history = undo.History<Board>.new(max_steps: 100)
+
+// Undoing after another tab has saved would erase that tab's work.
+live store = storage.slot("board", sample.board(@opened_on), on.outside_change: @history.clear())
 
 pub live board = @store.value
 pub live bills = @board.containers.map(container => Bill.of(@board, container, @today))
+pub live can_undo = @history.can_undo()
+pub live can_redo = @history.can_redo()
+
+// Makes one change that can be undone, and says `done` unless that's empty. Returns false, having
+// said why, if the board refuses it.
+pub fn change(done: Str, make_change: pure fn(edit Board) fails Refusal) -> ignorable Bool {
+  before = @store.change(saved => {
+    earlier = copy saved
+    make_change(edit saved)
+    earlier
+  }) catch refusal {
+    toasts.show(refusal.message, kind: :error)
+    return false
+  }
+
+  if before != @board {
+    @history.record(before)
+    if done.is_empty() { announce.stop() } else { announce(done) }
+  }
+
+  true
+}
+
+// Only the latest change has a toast, so its Undo can't take back some other change.
+action announce(done: Text) {
+  restart if running
+
+  if await toasts.show_with_button(done, "Undo", duration: 6s) { undo_change() }
+}
+
+pub fn undo_change() {
+  var shown = copy @board
+  if @history.undo(edit shown) { @store.set(shown) }
+  announce.stop()
+}
+
+pub fn redo_change() {
+  var shown = copy @board
+  if @history.redo(edit shown) { @store.set(shown) }
+  announce.stop()
+}
 
 fn local_today() -> Day {
   (locale.local_date(Clock.now()) else time.date(Clock.now())).day_number()

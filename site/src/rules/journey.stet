@@ -54,6 +54,20 @@ pub fn Journey.latest_day(self) -> Day { @days[@days.size - 1] }
 
 pub fn Journey.is_over(self) -> Bool { @days.size == event_count }
 
+// The journey of a container that's put in this stage today. Going back forgets the later events.
+// Returns none if a stage would be skipped, since nobody has said when that happened.
+pub fn Journey.moved_to(self, stage: Event, today: Day) -> Journey? {
+  claim (result is none) == (Int(stage) > @days.size)
+  claim if result is some(moved) {
+    moved.days.size == Int(stage) + 1
+      and every at in 0..min(moved.days.size, @days.size) { moved.days[at] == @days[at] }
+  }
+
+  if Int(stage) > @days.size { return none }
+  if Int(stage) < @days.size { return Journey { days: @days[..Int(stage) + 1] } }
+  Journey { days: @days + [max(today, @latest_day())] }
+}
+
 // The whole trip, if the next event is on `next_day` and each stage after it takes its typical
 // time.
 pub fn Journey.continued(self, next_day: PlannedDay, times: TravelTimes) -> Journey {

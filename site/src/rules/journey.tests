@@ -23,3 +23,15 @@ test "events may share a day, but can't go backward" {
   expect Journey.of([]) is none
   expect Journey.of([1, 2, 3, 4, 5, 6, 7]) is none
 }
+
+test "a container moves on one stage at a time, and back by any number" {
+  journey = on_days([1, 2, 3])
+  expect journey.moved_to(:delivered, 9) == on_days([1, 2, 3, 9])
+  expect journey.moved_to(:reached_border, 9) == journey
+  expect journey.moved_to(:landed, 9) == on_days([1])
+  expect journey.moved_to(:left_empty, 9) is none
+}
+
+test "a clock that was set back can't put a move before the last one" {
+  expect on_days([5]).moved_to(:left_port, 3) == on_days([5, 5])
+}

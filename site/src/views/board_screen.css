@@ -48,3 +48,18 @@ h2 { margin: 0.4rem 0 0; font-size: 1rem }
   border-radius: 10px;
   background: var(--well);
 }
+
+/* A row of the sortable list is only the card, with its handle laid over the card's heading. */
+.stage :global(ul > li) { position: relative; display: block; padding: 0; border: 0 }
+
+.stage :global(ul > li > button) {
+  position: absolute;
+  inset: 0 0 auto auto;
+  z-index: 1;
+  width: 2rem;
+  height: 2.05rem;
+  min-height: 0;
+  margin: 0;
+  color: #fff;
+  background: none;
+}

@@ -1,9 +1,13 @@
 // The board: a column for each stage of the trip, with a card for each container in it.
 import icons { Icon }
+import extra/sortable
+import widgets/dialog
 import ../desk
+import ../rules/board { Container }
 import ../rules/journey { Event }
 import ../words
 import ./card { Card }
+import ./moves_form { MovesForm }
 
 // A container leaves the last column after this long, or that would grow for ever.
 const days_shown_after_return = 14
@@ -18,6 +22,30 @@ pub view BoardScreen() {
   live columns = Event.all.map(stage => {
     @recent.filter(bill => bill.container.journey.latest() == stage)
   })
+
+  live cards = sortable.board(
+    @columns,
+    bill => bill.container.id,
+    bill => words.number(bill.container.number),
+    on.move: drop(value),
+  )
+
+  // A container that was dropped more than one stage ahead, while its dates are being asked for.
+  var skipping: (Int, Event)? = none
+
+  fn drop(move: sortable.Move<Int>) {
+    container = desk.board.container(move.id) else return
+    stage = Event.all[move.to.list]
+    journey = container.journey.moved_to(stage, desk.today) else {
+      @skipping = (move.id, stage)
+      return
+    }
+
+    desk.change(describe_move(container, stage), board => {
+      board.change_container(move.id, it => it.record(journey))
+      board.place(move.id, move.before)
+    })
+  }
 
   <dl class="figures">
     <div>
@@ -37,12 +65,28 @@ pub view BoardScreen() {
     for at, stage in Event.all key stage {
       <section class="stage" data-stage={stage.name}>
         <StageHeading stage={stage} count={@columns[at].size}/>
-        <ul>
-          for bill in @columns[at] key bill.container.id { <li><Card bill={bill}/></li> }
-        </ul>
+        <sortable.Column board={@cards} index={at} label={stage.stage}>
+          view row(bill) { <Card bill={bill}/> }
+        </sortable.Column>
       </section>
     }
   </div>
+  if @skipping is some((id, stage)) and desk.board.container(id) is some(container) {
+    <dialog.AlertDialog aria-label="Dates on the way" on.close={@skipping = none}>
+      <h2>"When did {words.number(container.number)} get there?"</h2>
+      <p class="muted">"It has skipped a stage. Charges start and stop on these dates."</p>
+      <MovesForm key={id} container={container} arrived={stage} on.done={@skipping = none}/>
+    </dialog.AlertDialog>
+  }
+}
+
+// A card that's only put in another place in its column needs no remark.
+fn describe_move(container: Container, stage: Event) -> Text {
+  number = words.number(container.number)
+  from = container.journey.latest()
+  if stage == from { return "" }
+  if Int(stage) > Int(from) { return "{number}: {stage.label} today." }
+  "{number} is back in {stage.stage}, and its later dates are cleared."
 }
 
 view StageHeading(stage: Event, count: Int) {

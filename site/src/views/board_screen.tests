@@ -29,3 +29,67 @@ test "a card shows each charge apart, and the projected bill" {
   expect on_card(tab, "NLSU5583904", ".pace") == ["$60 a day", "1 free day left"]
   expect on_card(tab, "NLSU5331482", "footer > *") == ["Final bill", "$1,690"]
 }
+
+pub fn drag_to(tab: BrowserTab, number: Str, stage: Event) {
+  tab.drag(css("[data-number={number}] .about"), css("[data-stage={stage.name}] ul"))
+}
+
+fn open_wide() -> BrowserTab {
+  tab = open_tab("/")
+  tab.resize(1360, 1200)
+  tab
+}
+
+test "dragging a container out of the port stops storage and starts detention" {
+  tab = open_wide()
+  drag_to(tab, "NLSU5583904", :left_port)
+  expect cargoes(tab, :left_port) == ["Motorcycle parts", "Solar panels"]
+  expect on_card(tab, "NLSU5583904", ".name") == ["Port storage", "Detention"]
+  expect on_card(tab, "NLSU5583904", ".pace") == ["stopped", "9 free days left"]
+  expect tab.is_visible("NLSU 558390 4: Left the port today.")
+  tab.reload()
+  expect cargoes(tab, :left_port) == ["Motorcycle parts", "Solar panels"]
+}
+
+test "skipping a stage asks for its date, and records nothing until that's given" {
+  tab = open_wide()
+  drag_to(tab, "PWNU2048176", :reached_border)
+  tab.click("Cancel")
+  expect cargoes(tab, :reached_border) == ["Steel coil"]
+  drag_to(tab, "PWNU2048176", :reached_border)
+  tab.click("Save moves")
+  expect tab.is_visible("“Left the port” needs a date.")
+  tab.type("Left the port", "2027-02-27")
+  tab.click("Save moves")
+  expect cargoes(tab, :reached_border) == ["Floor tiles", "Steel coil"]
+  expect on_card(tab, "PWNU2048176", ".amount") == ["$580", "$120", "$0"]
+}
+
+test "dragging back clears the later dates, and Undo restores them" {
+  tab = open_wide()
+  drag_to(tab, "PWNU1983050", :left_port)
+  expect on_card(tab, "PWNU1983050", ".name") == ["Port storage", "Line fee"]
+  tab.click("Undo")
+  expect on_card(tab, "PWNU1983050", ".amount") == ["$120", "$0", "$300"]
+  tab.press("ctrl+shift+z")
+  expect cargoes(tab, :reached_border) == []
+  tab.press("ctrl+z")
+  expect cargoes(tab, :reached_border) == ["Steel coil"]
+}
+
+test "only the latest move offers Undo" {
+  tab = open_wide()
+  drag_to(tab, "NLSU5583904", :left_port)
+  drag_to(tab, "PWNU1877207", :returned)
+  expect tab.count(css(".toast")) == 1
+  tab.click("Undo")
+  expect tab.texts(css(".stage .count")) == ["3", "2", "1", "2", "1", "1"]
+}
+
+test "two tabs keep each other's moves, and neither can undo past the other's" {
+  (first, second) = (open_wide(), open_wide())
+  drag_to(first, "NLSU5583904", :left_port)
+  drag_to(second, "PWNU1877207", :returned)
+  expect first.texts(css(".stage .count")) == ["3", "2", "1", "2", "0", "2"]
+  expect first.is_disabled("Undo the last change") and second.is_enabled("Undo the last change")
+}

@@ -10,7 +10,7 @@
 /* The heading is the side of the container. An empty one is paler. */
 h3 {
   margin: 0;
-  padding: 0.5rem 0.55rem;
+  padding: 0.5rem 2rem 0.5rem 0.55rem;
   font: 700 0.875rem/1.2 ui-monospace, "Liberation Mono", monospace;
   overflow-wrap: anywhere;
   color: #fff;

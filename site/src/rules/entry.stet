@@ -1,0 +1,36 @@
+// Turns what's typed into a form into values that the board accepts, or says what's wrong with it.
+import time
+import ./board { earliest_day, latest_day }
+import ./journey { Day, Event, Journey }
+
+// The message is shown to the dispatcher.
+pub data Mistake { message: Text }
+
+pub fn mistake(message: Str) -> never { fail Mistake { message } }
+
+pub fn day(date: time.Date?, what: Str) -> Day {
+  number = (date else mistake("{what} needs a date.")).day_number()
+  if not (earliest_day <= number <= latest_day) {
+    mistake("{what} needs a date from 2000 to 2099.")
+  }
+
+  number
+}
+
+// `dates` has an entry for each event in turn. Those that haven't happened are blank.
+pub fn moves(dates: [time.Date?], today: Day) -> Journey {
+  latest = dates.find_last_where(date => date is not none) else 0
+  var days = List<Day>()
+  for at in 0..=latest {
+    what = "“{Event.all[at].label}”"
+    happened = day(dates[at], what)
+    if happened > today { mistake("{what} can't be after today.") }
+    if days.last() is some(before) and happened < before {
+      mistake("{what} can't be before “{Event.all[at - 1].label}”.")
+    }
+
+    days.push(happened)
+  }
+
+  Journey.of(days) else panic("the days were found to be in order")
+}

@@ -1,0 +1,47 @@
+// The dates of a container's events, to enter or correct.
+import time
+import ../desk
+import ../rules/board { Container }
+import ../rules/entry
+import ../rules/journey { Day, Event }
+import ../words
+
+// With `arrived`, the form asks how the container got as far as that event, which starts as today.
+pub view MovesForm(container: Container, arrived: Event? = none, on.done) {
+  var dates = first_dates(container, arrived, desk.today)
+  var problem: Text? = none
+
+  fn save() {
+    journey = entry.moves(@dates, desk.today) catch mistake {
+      @problem = mistake.message
+      return
+    }
+
+    id = container.id
+    done = "Saved the moves of {words.number(container.number)}."
+    if desk.change(done, board => board.change_container(id, it => it.record(journey))) {
+      on.done()
+    }
+  }
+
+  <form on.submit={save()}>
+    <div class="fields">
+      for at in 0..@dates.size {
+        <label>{Event.all[at].label} <input type="date" value={edit @dates[at]}/></label>
+      }
+    </div>
+    if @problem is some(message) { <p class="alert danger" role="alert">{message}</p> }
+    <footer>
+      <button type="button" on.click={on.done()}>"Cancel"</button>
+      <button class="primary">"Save moves"</button>
+    </footer>
+  </form>
+}
+
+// The events on the way are left blank, since a guess would end up being checked against invoices.
+fn first_dates(container: Container, arrived: Event?, today: Day) -> List<time.Date?> {
+  Event.all[..Int(arrived else :returned) + 1].map(step => {
+    day = if step == arrived { some(today) } else { container.journey.day_of(step) }
+    day.map(time.Date.from_day_number)
+  })
+}
