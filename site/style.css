@@ -17,6 +17,7 @@
   --costly: light-dark(#b3261e, #ff9d94);
   --warned: light-dark(#8a5300, #ffc53d);
   --safe: light-dark(#1d6f42, #7fd6a2);
+  --stencil: ui-monospace, "Liberation Mono", monospace;
   --ribs: repeating-linear-gradient(90deg, #ffffff12 0 5px, #00000018 5px 7px, transparent 7px 11px);
 }
 

@@ -4,6 +4,8 @@ import widgets/toasts
 import widgets/tooltips
 import ./desk
 import ./views/board_screen { BoardScreen }
+import ./screen
+import ./views/container_sheet { ContainerSheet }
 import ./words
 
 type Command = undo | redo
@@ -32,6 +34,9 @@ view Page() {
       <div class="tools"><UndoButtons/></div>
     </header>
     <main><BoardScreen/></main>
+    if desk.bills.first_where(bill => bill.container.id == screen.opened) is some(bill) {
+      <ContainerSheet key={bill.container.id} bill={bill}/>
+    }
     <toasts.ToastList/>
     <tooltips.Tooltips/>
   </div>

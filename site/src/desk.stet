@@ -2,12 +2,14 @@
 import locale
 import storage
 import time
+import extra/sortable
 import extra/undo
 import widgets/toasts
 import ./rules/bill { Bill }
-import ./rules/board { Board, Refusal }
-import ./rules/journey { Day }
+import ./rules/board { Board, Container, Refusal }
+import ./rules/journey { Day, Event }
 import ./rules/sample
+import ./words
 
 pub var today = local_today()
 
@@ -61,6 +63,25 @@ pub fn redo_change() {
   var shown = copy @board
   if @history.redo(edit shown) { @store.set(shown) }
   announce.stop()
+}
+
+// Records that a container is in this stage as of today. A drag also gives its place in the column.
+pub fn move_container(id: Int, stage: Event, position: sortable.Move<Int>? = none) {
+  container = @board.container(id) else return
+  journey = container.journey.moved_to(stage, @today) else return
+  change(describe_move(container, stage), saved => {
+    saved.change_container(id, it => it.record(journey))
+    if position is some(move) { saved.place(id, move.before) }
+  })
+}
+
+// A card that's only put in another place in its column needs no remark.
+fn describe_move(container: Container, stage: Event) -> Text {
+  number = words.number(container.number)
+  from = container.journey.latest()
+  if stage == from { return "" }
+  if Int(stage) > Int(from) { return "{number}: {stage.label} today." }
+  "{number} is back in {stage.stage}, and its later dates are cleared."
 }
 
 fn local_today() -> Day {

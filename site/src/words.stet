@@ -22,6 +22,10 @@ pub fn weekday_date(day: Day) -> Text { formatted("%a %-d %b", day) }
 
 pub fn full_date(day: Day) -> Text { formatted("%-d %b %Y", day) }
 
+pub fn date_range(first: Day, count: Int) -> Text {
+  if count == 1 { date(first) } else { "{date(first)} to {date(first + count - 1)}" }
+}
+
 fn formatted(pattern: Str, day: Day) -> Text {
   zone.format(pattern, time.Date.from_day_number(day).start_of_day())
 }

@@ -2,7 +2,7 @@
 // the days on that clock.
 import json { Json }
 import ./journey { Day, Event, Journey }
-import ./tariff { Cents, Tariff }
+import ./tariff { Cents, Rate, Tariff }
 
 pub table Kind | label: Str {
   storage      | "Port storage"
@@ -70,6 +70,29 @@ pub fn Charge.cost_through(self, journey: Journey, day: Day) -> Cents {
 pub fn Charge.final_days(self, trip: Journey) -> Int { @days_through(trip, trip.latest_day()) }
 
 pub fn Charge.final_cost(self, trip: Journey) -> Cents { @tariff.cost(@final_days(trip)) }
+
+// Neighboring calendar days that are all free, or all in one band.
+pub data Stretch { first_day: Day, days: Int, rate: Rate }
+
+// The days on the clock for a whole trip, in order.
+pub fn Charge.stretches(self, trip: Journey) -> List<Stretch> {
+  first = @first_day(trip) else return []
+  counted = @final_days(trip)
+  var found = List<Stretch>()
+  free = min(counted, @tariff.free_days())
+  if free > 0 {
+    found.push(Stretch { first_day: first, days: free, rate: 0 })
+  }
+
+  for at, band in @tariff.bands {
+    days = @tariff.days_in(at, counted)
+    if days > 0 {
+      found.push(Stretch { first_day: first + band.first_day - 1, days, rate: band.rate })
+    }
+  }
+
+  found
+}
 
 // Whether the clock runs for as long as a container stays in the stage that this event begins.
 pub fn Charge.runs_after(self, event: Event) -> Bool { Int(@starts) <= Int(event) < Int(@stops) }

@@ -36,3 +36,21 @@ test "a charge can't stop before it starts" {
   expect json.try_decode<Charge>(text) is not none
   expect json.try_decode<Charge>(text.replace("delivered", "landed")) is none
 }
+
+type Few = Int where 0 <= it <= 9
+
+test "the stretches have each day on the clock once, at the rate that's due on it" (
+  free: Few,
+  stay: Few,
+  counts_start_day: Bool,
+) {
+  bands: List<(u16, Int)> = [(u16(free + 1), 10), (u16(free + 3), 25)]
+  charge = Charge { ..between(:left_port, :reached_border, bands), counts_start_day }
+  trip = on_days([90, 100, 100 + stay, 120, 130, 140])
+  stretches = charge.stretches(trip)
+  for day in 90..=140 {
+    covering = stretches.filter(it => it.first_day <= day < it.first_day + it.days)
+    expect covering.size == (if charge.reading(trip, day) is :running(_) { 1 } else { 0 })
+    expect covering.sum(it => Int(it.rate)) == charge.due_on(trip, day)
+  }
+}

@@ -3,7 +3,6 @@ import icons { Icon }
 import extra/sortable
 import widgets/dialog
 import ../desk
-import ../rules/board { Container }
 import ../rules/journey { Event }
 import ../words
 import ./card { Card }
@@ -36,15 +35,11 @@ pub view BoardScreen() {
   fn drop(move: sortable.Move<Int>) {
     container = desk.board.container(move.id) else return
     stage = Event.all[move.to.list]
-    journey = container.journey.moved_to(stage, desk.today) else {
+    if container.journey.moved_to(stage, desk.today) is none {
       @skipping = (move.id, stage)
-      return
+    } else {
+      desk.move_container(move.id, stage, position: move)
     }
-
-    desk.change(describe_move(container, stage), board => {
-      board.change_container(move.id, it => it.record(journey))
-      board.place(move.id, move.before)
-    })
   }
 
   <dl class="figures">
@@ -78,15 +73,6 @@ pub view BoardScreen() {
       <MovesForm key={id} container={container} arrived={stage} on.done={@skipping = none}/>
     </dialog.AlertDialog>
   }
-}
-
-// A card that's only put in another place in its column needs no remark.
-fn describe_move(container: Container, stage: Event) -> Text {
-  number = words.number(container.number)
-  from = container.journey.latest()
-  if stage == from { return "" }
-  if Int(stage) > Int(from) { return "{number}: {stage.label} today." }
-  "{number} is back in {stage.stage}, and its later dates are cleared."
 }
 
 view StageHeading(stage: Event, count: Int) {

@@ -11,12 +11,14 @@
 h3 {
   margin: 0;
   padding: 0.5rem 2rem 0.5rem 0.55rem;
-  font: 700 0.875rem/1.2 ui-monospace, "Liberation Mono", monospace;
+  font: 700 0.875rem/1.2 var(--stencil);
   overflow-wrap: anywhere;
   color: #fff;
   background: var(--ribs), var(--steel);
 }
 
+h3 button { font: inherit; color: inherit }
+h3 button:hover { text-decoration: underline; background: none }
 .is-empty h3 { background: var(--ribs), var(--pale-steel) }
 
 .about, footer { display: flex; justify-content: space-between; gap: 0.5rem; margin: 0; padding: 0.4rem 0.55rem }

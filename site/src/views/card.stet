@@ -2,6 +2,7 @@
 import ../desk
 import ../rules/bill { Bill, Entry }
 import ../rules/journey { Day }
+import ../screen
 import ../words
 
 pub view Card(bill: Bill) {
@@ -9,7 +10,11 @@ pub view Card(bill: Bill) {
   journey = container.journey
 
   <article class="box" data-number={container.number} class.is-empty={Int(journey.latest()) >= 4}>
-    <h3>{words.number(container.number)}</h3>
+    <h3>
+      <button class="plain" on.click={screen.open_container(container.id)}>
+        {words.number(container.number)}
+      </button>
+    </h3>
     <p class="about">
       <span class="cargo">
         {if container.cargo.is_empty() { bill.contract } else { container.cargo }}

@@ -1,0 +1,79 @@
+// Everything about one container: its bill, its moves, and what can be done with it.
+import icons { Icon }
+import widgets/dialog
+import ../desk
+import ../rules/bill { Bill }
+import ../rules/board { Container }
+import ../rules/journey { Event }
+import ../screen
+import ../words
+import ./moves_form { MovesForm }
+import ./timeline { Timeline }
+
+pub view ContainerSheet(bill: Bill) {
+  var is_editing_moves = false
+  live container = bill.container
+  live number = words.number(@container.number)
+
+  <dialog.Sheet
+    side={:right}
+    class="container-sheet"
+    aria-label={@number}
+    on.close={screen.close_container()}
+  >
+    <header class="title">
+      <hgroup>
+        <h2>{@number}</h2>
+        <p>{[@container.cargo, bill.contract].filter(it => not it.is_empty()).join(" · ")}</p>
+      </hgroup>
+      <button class="ghost icon" aria-label="Close" on.click={screen.close_container()}>
+        <Icon name={icons.x}/>
+      </button>
+    </header>
+    <dl class="figures">
+      if @container.journey.is_over() {
+        <div><dt>"Final bill"</dt><dd>{words.money(bill.projected())}</dd></div>
+      } else {
+        <div><dt>"Run up so far"</dt><dd>{words.money(bill.so_far())}</dd></div>
+        <div><dt>"Projected"</dt><dd>{words.money(bill.projected())}</dd></div>
+      }
+    </dl>
+    <Timeline bill={bill}/>
+    <h3>"Moves"</h3>
+    if @is_editing_moves {
+      <MovesForm
+        key={@container.journey.days}
+        container={@container}
+        on.done={@is_editing_moves = false}
+      />
+    } else {
+      <Moves bill={bill}/>
+      <div class="row">
+        <NextMoveButton container={@container}/>
+        <button on.click={@is_editing_moves = true}>"Edit dates"</button>
+      </div>
+    }
+  </dialog.Sheet>
+}
+
+view Moves(bill: Bill) {
+  <ol class="moves">
+    for at, day in bill.trip.days key at {
+      is_recorded = at < bill.container.journey.days.size
+      <li class.is-recorded={is_recorded}>
+        <strong>{Event.all[at].label}</strong>
+        <span>
+          if is_recorded { {words.weekday_date(day)} } else { "expected {words.date(day)}" }
+        </span>
+      </li>
+    }
+  </ol>
+}
+
+view NextMoveButton(container: Container) {
+  next = Event.all.get(container.journey.days.size) else return
+
+  <button class="primary" on.click={desk.move_container(container.id, next)}>
+    "{next.label} today"
+  </button>
+}

@@ -1,0 +1,59 @@
+import test_tabs { BrowserTab, css, open_tab }
+import ./board_screen { cargoes }
+
+with test_tabs
+
+fn open_sheet(number: Str) -> BrowserTab {
+  tab = open_tab("/")
+  tab.click(number)
+  tab
+}
+
+test "the sheet shows how each charge is made up" {
+  tab = open_sheet("PWNU 204817 6")
+  expect tab.texts(css("dialog .figures dd")) == ["$800", "$1,260"]
+  expect tab.texts(css(".sums")) == ["$680", "$120 so far, $580 projected", "$0"]
+  expect tab.texts(css(".working")) == [
+    "4 free days + 6 days at $30 + 10 days at $50",
+    "14 free days + 7 days at $20 + 7 days at $40 + 2 days at $80",
+    "1 free day",
+  ]
+  expect tab.texts(css(".moves span"))[..3] == ["Wed 10 Feb", "expected 1 Mar", "expected 3 Mar"]
+}
+
+test "the steps are drawn at their own days and rates" {
+  // The trip is 30 days long, today is its 20th, and its highest rate is $80.
+  tab = open_sheet("PWNU 204817 6")
+  track = tab.bounding_box(css(".kind-line .steps"))
+  in_days = tab.bounding_boxes(css(".kind-line .steps > *")).map(
+    box => (
+      ((box.x - track.x) * 30.0 / track.width).round(),
+      (box.width * 30.0 / track.width).round(),
+    )
+  )
+  expect in_days == [(0.0, 14.0), (14.0, 7.0), (21.0, 7.0), (28.0, 2.0), (20.0, 10.0)]
+  paid = tab.bounding_boxes(css(".kind-line .step:not(.is-free)"))
+  expect paid.map(box => (box.height * 80.0 / track.height).round()) == [20.0, 40.0, 80.0]
+  legs = tab.bounding_boxes(css(".leg"))
+  expect legs.map(box => (box.width * 30.0 / track.width).round()) == [19.0, 2.0, 1.0, 3.0, 4.0]
+}
+
+test "the next move can be recorded without dragging" {
+  tab = open_sheet("PWNU 187720 7")
+  tab.click("Returned at Mombasa today")
+  expect tab.texts(css("dialog .figures > div > *")) == ["Final bill", "$720"]
+  tab.click("Close")
+  expect cargoes(tab, :returned) == ["Fertiliser", "Water pumps"]
+}
+
+test "correcting a date prices the trip again, and an impossible one is refused" {
+  tab = open_sheet("PWNU 198305 0")
+  tab.click("Edit dates")
+  tab.type("Reached Malaba", "2027-02-20")
+  tab.click("Save moves")
+  expect tab.is_visible("“Reached Malaba” can't be before “Left the port”.")
+  expect tab.texts(css("dialog .figures dd")) == ["$420", "$540"]
+  tab.type("Reached Malaba", "2027-02-25")
+  tab.click("Save moves")
+  expect tab.texts(css("dialog .figures dd")) == ["$620", "$740"]
+}
