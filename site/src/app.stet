@@ -34,7 +34,7 @@ view Page() {
       <div class="tools"><UndoButtons/></div>
     </header>
     <main><BoardScreen/></main>
-    if desk.bills.first_where(bill => bill.container.id == screen.opened) is some(bill) {
+    if screen.opened_bill is some(bill) {
       <ContainerSheet key={bill.container.id} bill={bill}/>
     }
     <toasts.ToastList/>

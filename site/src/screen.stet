@@ -1,7 +1,17 @@
 // Which part of the page is showing.
+import ./desk
 
 // The container whose details are open.
-pub var opened: Int? = none
+var opened: Int? = none
+
+pub live opened_bill = desk.bills.first_where(bill => bill.container.id == @opened)
+
+// Otherwise the details of a deleted container would open by themselves if it came back.
+task forget_deleted {
+  run while @opened is not none and @opened_bill is none
+
+  @opened = none
+}
 
 pub fn open_container(id: Int) { @opened = id }
 

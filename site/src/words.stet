@@ -1,6 +1,7 @@
 // How money, days and container numbers are written on the page.
 import time
 import zone
+import ./rules/container_number
 import ./rules/journey { Day }
 import ./rules/tariff { Cents }
 
@@ -32,7 +33,7 @@ fn formatted(pattern: Str, day: Day) -> Text {
 
 // A standard number is spaced as it's painted on the container's door.
 pub fn number(plain: Str) -> Text {
-  if plain.size != 11 or plain.char_count() != 11 { return plain }
+  if not container_number.is_standard(plain) { return plain }
   "{plain[..4]} {plain[4..10]} {plain[10..]}"
 }
 

@@ -6,13 +6,14 @@ import ../desk
 import ../rules/journey { Event }
 import ../words
 import ./card { Card }
+import ./container_form { ContainerDialog }
 import ./moves_form { MovesForm }
 
 // A container leaves the last column after this long, or that would grow for ever.
 const days_shown_after_return = 14
 
 pub view BoardScreen() {
-  live open = desk.bills.filter(bill => not bill.container.journey.is_over())
+  var is_adding = false
   live recent = desk.bills.filter(bill => {
     journey = bill.container.journey
     not journey.is_over() or desk.today - journey.latest_day() <= days_shown_after_return
@@ -42,6 +43,39 @@ pub view BoardScreen() {
     }
   }
 
+  <header class="toolbar">
+    <Totals/>
+    <div class="row">
+      <button class="primary" on.click={@is_adding = true}>
+        <Icon name={icons.plus}/>"Add container"
+      </button>
+    </div>
+  </header>
+  <div class="route">
+    for at, stage in Event.all key stage {
+      <section class="stage" data-stage={stage.name}>
+        <StageHeading stage={stage} count={@columns[at].size}/>
+        <sortable.Column board={@cards} index={at} label={stage.stage}>
+          view row(bill) { <Card bill={bill}/> }
+        </sortable.Column>
+      </section>
+    }
+  </div>
+  if @is_adding {
+    <ContainerDialog key="new" existing={none} on.close={@is_adding = false}/>
+  }
+  if @skipping is some((id, stage)) and desk.board.container(id) is some(container) {
+    <dialog.AlertDialog aria-label="Dates on the way" on.close={@skipping = none}>
+      <h2>"When did {words.number(container.number)} get there?"</h2>
+      <p class="muted">"It has skipped a stage. Charges start and stop on these dates."</p>
+      <MovesForm key={id} container={container} arrived={stage} on.done={@skipping = none}/>
+    </dialog.AlertDialog>
+  }
+}
+
+view Totals() {
+  live open = desk.bills.filter(bill => not bill.container.journey.is_over())
+
   <dl class="figures">
     <div>
       <dt>"Charged for today"</dt>
@@ -56,23 +90,6 @@ pub view BoardScreen() {
       <dd>{words.money(@open.sum(bill => bill.projected()))}</dd>
     </div>
   </dl>
-  <div class="route">
-    for at, stage in Event.all key stage {
-      <section class="stage" data-stage={stage.name}>
-        <StageHeading stage={stage} count={@columns[at].size}/>
-        <sortable.Column board={@cards} index={at} label={stage.stage}>
-          view row(bill) { <Card bill={bill}/> }
-        </sortable.Column>
-      </section>
-    }
-  </div>
-  if @skipping is some((id, stage)) and desk.board.container(id) is some(container) {
-    <dialog.AlertDialog aria-label="Dates on the way" on.close={@skipping = none}>
-      <h2>"When did {words.number(container.number)} get there?"</h2>
-      <p class="muted">"It has skipped a stage. Charges start and stop on these dates."</p>
-      <MovesForm key={id} container={container} arrived={stage} on.done={@skipping = none}/>
-    </dialog.AlertDialog>
-  }
 }
 
 view StageHeading(stage: Event, count: Int) {

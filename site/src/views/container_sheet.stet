@@ -7,13 +7,20 @@ import ../rules/board { Container }
 import ../rules/journey { Event }
 import ../screen
 import ../words
+import ./container_form { ContainerDialog }
 import ./moves_form { MovesForm }
 import ./timeline { Timeline }
 
 pub view ContainerSheet(bill: Bill) {
   var is_editing_moves = false
+  var is_editing = false
   live container = bill.container
   live number = words.number(@container.number)
+
+  fn delete() {
+    id = @container.id
+    desk.change("Deleted {@number}.", board => board.remove_container(id))
+  }
 
   <dialog.Sheet
     side={:right}
@@ -26,7 +33,23 @@ pub view ContainerSheet(bill: Bill) {
         <h2>{@number}</h2>
         <p>{[@container.cargo, bill.contract].filter(it => not it.is_empty()).join(" · ")}</p>
       </hgroup>
-      <button class="ghost icon" aria-label="Close" on.click={screen.close_container()}>
+      <button
+        class="ghost icon"
+        aria-label="Edit container"
+        data-tip="Edit"
+        on.click={@is_editing = true}
+      >
+        <Icon name={icons.pencil}/>
+      </button>
+      <button
+        class="ghost icon"
+        aria-label="Delete container"
+        data-tip="Delete"
+        on.click={delete()}
+      >
+        <Icon name={icons.trash_2}/>
+      </button>
+      <button class="ghost icon" autofocus aria-label="Close" on.click={screen.close_container()}>
         <Icon name={icons.x}/>
       </button>
     </header>
@@ -54,6 +77,9 @@ pub view ContainerSheet(bill: Bill) {
       </div>
     }
   </dialog.Sheet>
+  if @is_editing {
+    <ContainerDialog key={@container.id} existing={@container} on.close={@is_editing = false}/>
+  }
 }
 
 view Moves(bill: Bill) {
@@ -73,7 +99,11 @@ view Moves(bill: Bill) {
 view NextMoveButton(container: Container) {
   next = Event.all.get(container.journey.days.size) else return
 
-  <button class="primary" on.click={desk.move_container(container.id, next)}>
+  // The button offers the following move at once, so a double click would record two.
+  <button
+    class="primary"
+    on.click={if event.click_count <= 1 { desk.move_container(container.id, next) }}
+  >
     "{next.label} today"
   </button>
 }

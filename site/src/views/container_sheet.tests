@@ -57,3 +57,9 @@ test "correcting a date prices the trip again, and an impossible one is refused"
   tab.click("Save moves")
   expect tab.texts(css("dialog .figures dd")) == ["$620", "$740"]
 }
+
+test "a double click records one move" {
+  tab = open_sheet("PWNU 204817 6")
+  tab.double_click("Left the port today")
+  expect tab.count(css(".moves .is-recorded")) == 2
+}

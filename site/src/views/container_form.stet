@@ -1,0 +1,87 @@
+// Adds a container, or changes the number, cargo or contract of one that's on the board.
+import time
+import widgets/dialog
+import ../desk
+import ../rules/board { Container }
+import ../rules/container_number
+import ../rules/entry
+import ../words
+
+pub view ContainerDialog(existing: Container?, on.close) {
+  var number = words.number(existing?.number else "")
+  var cargo: Text = existing?.cargo else ""
+  var contract_id: Int? = existing?.contract_id else desk.board.contracts.first()?.id
+  var landed: time.Date? = time.Date.from_day_number(desk.today)
+  var is_released = true
+  var problem: Text? = none
+  live title = if existing is none { "Add a container" } else { "Edit container" }
+
+  fn save() {
+    is_saved = (if existing is some(container) { update(container) } else { add() }) catch mistake {
+      @problem = mistake.message
+      return
+    }
+
+    if is_saved { on.close() }
+  }
+
+  fn add() -> Bool {
+    container = Container {
+      id: 0,
+      number: entry.unused_number(@number, desk.board, none),
+      cargo: @cargo.trim(),
+      contract_id: @contract_id else entry.mistake("Choose a contract."),
+      journey: entry.moves([@landed], desk.today),
+      is_ready: @is_released,
+    }
+
+    desk.change("Added {words.number(container.number)}.", board => {
+      id = board.new_id()
+      board.put_container(Container { ..container, id })
+    })
+  }
+
+  fn update(container: Container) -> Bool {
+    new_number = entry.unused_number(@number, desk.board, container)
+    new_contract = @contract_id else entry.mistake("Choose a contract.")
+    new_cargo: Text = @cargo.trim()
+    desk.change("Saved {words.number(new_number)}.", board => {
+      board.change_container(container.id, it => {
+        (it.number, it.cargo, it.contract_id) = (new_number, new_cargo, new_contract)
+      })
+    })
+  }
+
+  <dialog.AlertDialog aria-label={@title} on.close={on.close()}>
+    <h2>{@title}</h2>
+    <form on.submit={save()}>
+      <label>
+        "Container number"
+        <input value={edit @number} maxlength="20" placeholder="ABCU 123456 0" autocomplete="off"/>
+      </label>
+      if container_number.is_mistyped(container_number.plain(@number)) {
+        <small class="warning" role="status">
+          "The check digit doesn't match, so look for a slip."
+        </small>
+      }
+      <label>"Cargo or customer" <input value={edit @cargo} maxlength="60"/></label>
+      <label>
+        "Contract"
+        <select value={edit @contract_id}>
+          for contract in desk.board.contracts {
+            <option value="{contract.id}">{contract.name}</option>
+          }
+        </select>
+      </label>
+      if existing is none {
+        <label>"Landed at Mombasa" <input type="date" value={edit @landed}/></label>
+        <label><input type="checkbox" checked={edit @is_released}/>"Released by customs"</label>
+      }
+      if @problem is some(message) { <p class="alert danger" role="alert">{message}</p> }
+      <footer>
+        <button type="button" on.click={on.close()}>"Cancel"</button>
+        <button class="primary">"Save container"</button>
+      </footer>
+    </form>
+  </dialog.AlertDialog>
+}
