@@ -5,6 +5,8 @@ import time
 import extra/sortable
 import extra/undo
 import widgets/toasts
+import ./rules/advice { Advice }
+import ./rules/dispatch { Depot }
 import ./rules/bill { Bill }
 import ./rules/board { Board, Container, Refusal }
 import ./rules/journey { Day, Event }
@@ -23,6 +25,7 @@ live store = storage.slot("board", sample.board(@opened_on), on.outside_change: 
 
 pub live board = @store.value
 pub live bills = @board.containers.map(container => Bill.of(@board, container, @today))
+pub live advice = Depot.all.map(depot => Advice.of(@board, depot, @today))
 pub live can_undo = @history.can_undo()
 pub live can_redo = @history.can_redo()
 
@@ -73,6 +76,10 @@ pub fn move_container(id: Int, stage: Event, position: sortable.Move<Int>? = non
     saved.change_container(id, it => it.record(journey))
     if position is some(move) { saved.place(id, move.before) }
   })
+}
+
+pub fn set_ready(id: Int, is_ready: Bool) {
+  change("", saved => saved.change_container(id, it => it.is_ready = is_ready))
 }
 
 // A card that's only put in another place in its column needs no remark.

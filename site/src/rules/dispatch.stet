@@ -7,9 +7,13 @@ import ./journey { Day, Event, Journey, PlannedDay, TravelTimes }
 import ./tariff { Cents, never_falls }
 
 // The two places where a container waits for a truck.
-pub table Depot | place: Str | arrival: Event {
-  mombasa       | "Mombasa"  | :landed
-  kampala       | "Kampala"  | :delivered
+pub table Depot | place: Str | arrival: Event | departure: Event | ready: Str            | held: Str {
+  mombasa       | "Mombasa"  | :landed        | :left_port       | "Released by customs" | "Not released"
+  kampala       | "Kampala"  | :delivered     | :left_empty      | "Emptied"             | "Not emptied"
+}
+
+pub fn Depot.holding(journey: Journey) -> Depot? {
+  Depot.all.first_where(depot => depot.arrival == journey.latest())
 }
 
 pub const max_gap = 30

@@ -45,3 +45,16 @@ h3 button:hover { text-decoration: underline; background: none }
 footer { align-items: baseline; border-top: 1px dashed var(--border) }
 footer span { color: var(--muted-foreground) }
 footer strong { font-size: 0.95rem }
+
+.flag {
+  display: flex;
+  align-items: center;
+  gap: 0.35rem;
+  margin: 0;
+  padding: 0.2rem 0.55rem;
+  font-weight: 600;
+  color: var(--muted-foreground);
+  background: var(--paper);
+}
+
+.flag.advised { color: #2b1f00; background: var(--signal) }

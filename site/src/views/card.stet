@@ -1,5 +1,7 @@
 // One container on the board, with a line for each of its charges that has started.
+import icons { Icon }
 import ../desk
+import ../rules/dispatch { Depot }
 import ../rules/bill { Bill, Entry }
 import ../rules/journey { Day }
 import ../screen
@@ -8,6 +10,7 @@ import ../words
 pub view Card(bill: Bill) {
   container = bill.container
   journey = container.journey
+  is_advised = desk.advice.any(advice => advice.advised()?.id == container.id)
 
   <article class="box" data-number={container.number} class.is-empty={Int(journey.latest()) >= 4}>
     <h3>
@@ -15,6 +18,11 @@ pub view Card(bill: Bill) {
         {words.number(container.number)}
       </button>
     </h3>
+    if is_advised {
+      <p class="flag advised"><Icon name={icons.truck}/>"Next truck"</p>
+    } else if Depot.holding(journey) is some(depot) and not container.is_ready {
+      <p class="flag"><Icon name={icons.lock}/>{depot.held}</p>
+    }
     <p class="about">
       <span class="cargo">
         {if container.cargo.is_empty() { bill.contract } else { container.cargo }}

@@ -4,6 +4,7 @@ import widgets/dialog
 import ../desk
 import ../rules/bill { Bill }
 import ../rules/board { Container }
+import ../rules/dispatch { Depot }
 import ../rules/journey { Event }
 import ../screen
 import ../words
@@ -74,6 +75,17 @@ pub view ContainerSheet(bill: Bill) {
       <div class="row">
         <NextMoveButton container={@container}/>
         <button on.click={@is_editing_moves = true}>"Edit dates"</button>
+        if Depot.holding(@container.journey) is some(depot) {
+          <label class="end">
+            <input
+              type="checkbox"
+              role="switch"
+              checked={@container.is_ready}
+              on.change={desk.set_ready(@container.id, checked)}
+            />
+            {depot.ready}
+          </label>
+        }
       </div>
     }
   </dialog.Sheet>

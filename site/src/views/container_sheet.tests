@@ -63,3 +63,11 @@ test "a double click records one move" {
   tab.double_click("Left the port today")
   expect tab.count(css(".moves .is-recorded")) == 2
 }
+
+test "the next truck's flag passes over a container that's held" {
+  tab = open_sheet("EQRU 731052 5")
+  expect tab.texts(css(".box:has(.advised) .cargo")) == ["Apples", "Baker's yeast"]
+  tab.click("Released by customs")
+  expect tab.texts(css(".box:has(.advised) .cargo")) == ["Floor tiles", "Baker's yeast"]
+  expect tab.texts(css("[data-number=EQRU7310525] .flag")) == ["Not released"]
+}
