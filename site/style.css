@@ -21,7 +21,7 @@
   --ribs: repeating-linear-gradient(90deg, #ffffff12 0 5px, #00000018 5px 7px, transparent 7px 11px);
 }
 
-body { background: var(--paper); font-variant-numeric: tabular-nums }
+html, body { background: var(--paper); font-variant-numeric: tabular-nums }
 
 /* Each kind of charge has one color, wherever it's shown. */
 .kind-storage { --kind: var(--storage) }
@@ -41,6 +41,11 @@ body { background: var(--paper); font-variant-numeric: tabular-nums }
   hgroup { gap: 0 }
   h1 { margin: 0; font-size: 1.05rem; color: inherit }
   hgroup p { margin: 0; font-size: 0.8rem; color: #b5d0d7 }
+  [role="tablist"] { gap: 0.15rem; margin: 0 0 0 2rem; border: 0; box-shadow: none }
+  [role="tab"] { margin: 0; padding: 0.45rem 0.8rem; color: #cfe1e6; border: 0; border-radius: 6px; box-shadow: none }
+  [role="tab"]:hover { color: #fff; background: #ffffff1a }
+  [role="tab"][aria-selected="true"] { color: #2b1f00; background: var(--signal) }
+  :focus-visible { outline-color: #fff }
   .tools { display: flex; margin-left: auto }
   .tools > button { color: inherit }
   .tools > button:hover:enabled { background: #ffffff22 }
@@ -61,3 +66,12 @@ body { background: var(--paper); font-variant-numeric: tabular-nums }
 .fields { display: grid; grid-template-columns: repeat(auto-fill, minmax(10.5rem, 1fr)); gap: 0.75rem; align-items: start }
 
 .toolbar { display: flex; flex-wrap: wrap; align-items: center; justify-content: space-between; gap: 0.75rem 2rem }
+
+[role="tabpanel"] { padding: 0 }
+.panel { padding: 1rem; border-radius: var(--radius); background: var(--sheet); box-shadow: 0 1px 2px #0002 }
+.stencil { font-family: var(--stencil); font-weight: 700 }
+.note { margin: 0; font-size: 0.85rem; color: var(--muted-foreground) }
+
+/* A table takes its color from the page's, so a panel stands in for the page. */
+.panel { --background: var(--sheet) }
+.toolbar .row > button:not(.primary) { background: var(--sheet); box-shadow: 0 1px 2px #0003 }

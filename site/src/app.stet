@@ -1,11 +1,13 @@
 import icons { Icon }
 import widgets/shortcuts
+import widgets/tabs
 import widgets/toasts
 import widgets/tooltips
 import ./desk
 import ./views/board_screen { BoardScreen }
 import ./screen
 import ./views/container_sheet { ContainerSheet }
+import ./views/dispatch_screen { DispatchScreen }
 import ./words
 
 type Command = undo | redo
@@ -31,9 +33,25 @@ view Page() {
         <h1>"Container Return Cost Board"</h1>
         <p>"Mombasa ⇄ Kampala · {words.weekday_date(desk.today)}"</p>
       </hgroup>
+      <tabs.Tabs
+        id="screens"
+        aria-label="Screens"
+        items={screen.Tab.all}
+        selected={screen.tab}
+        on.select={screen.show(value)}
+      >
+        view label(tab) { {tab.label} }
+      </tabs.Tabs>
       <div class="tools"><UndoButtons/></div>
     </header>
-    <main><BoardScreen/></main>
+    <main>
+      <tabs.Panel id="screens">
+        match screen.tab {
+          :board => <BoardScreen/>
+          :dispatch => <DispatchScreen/>
+        }
+      </tabs.Panel>
+    </main>
     if screen.opened_bill is some(bill) {
       <ContainerSheet key={bill.container.id} bill={bill}/>
     }

@@ -6,7 +6,7 @@ import extra/sortable
 import extra/undo
 import widgets/toasts
 import ./rules/advice { Advice }
-import ./rules/dispatch { Depot }
+import ./rules/dispatch { Depot, Trucks }
 import ./rules/bill { Bill }
 import ./rules/board { Board, Container, Refusal }
 import ./rules/journey { Day, Event }
@@ -75,6 +75,18 @@ pub fn move_container(id: Int, stage: Event, position: sortable.Move<Int>? = non
   change(describe_move(container, stage), saved => {
     saved.change_container(id, it => it.record(journey))
     if position is some(move) { saved.place(id, move.before) }
+  })
+}
+
+// Puts a container on today's truck, so the depot's next truck becomes the one after it.
+pub fn send(depot: Depot, id: Int) {
+  container = @board.container(id) else return
+  journey = container.journey.moved_to(depot.departure, @today) else return
+  trucks = @advice[Int(depot)].trucks
+  later = Trucks { ..trucks, first_day: trucks.day_of(1) }
+  change(describe_move(container, depot.departure), saved => {
+    saved.change_container(id, it => it.record(journey))
+    saved.set_trucks(depot, later)
   })
 }
 

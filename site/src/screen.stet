@@ -1,5 +1,18 @@
 // Which part of the page is showing.
 import ./desk
+import ./rules/dispatch { Depot }
+
+pub table Tab | label: Str {
+  board       | "Board"
+  dispatch    | "Next truck"
+}
+
+pub var tab = Tab.board
+pub var depot = Depot.mombasa
+
+pub fn show(chosen: Tab) { @tab = chosen }
+
+pub fn show_depot(chosen: Depot) { (@tab, @depot) = (:dispatch, chosen) }
 
 // The container whose details are open.
 var opened: Int? = none

@@ -23,6 +23,10 @@ pub fn weekday_date(day: Day) -> Text { formatted("%a %-d %b", day) }
 
 pub fn full_date(day: Day) -> Text { formatted("%-d %b %Y", day) }
 
+pub fn when(day: Day, today: Day) -> Text {
+  if day == today { "today" } else { "on {weekday_date(day)}" }
+}
+
 pub fn date_range(first: Day, count: Int) -> Text {
   if count == 1 { date(first) } else { "{date(first)} to {date(first + count - 1)}" }
 }

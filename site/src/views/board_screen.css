@@ -62,4 +62,21 @@ h2 { margin: 0.4rem 0 0; font-size: 1rem }
   margin: 0;
   color: #fff;
   background: none;
+  opacity: 0.8;
 }
+
+.tips { display: flex; flex: 1; flex-wrap: wrap; gap: 0.5rem }
+
+.tip {
+  display: grid;
+  gap: 0;
+  padding: 0.4rem 0.8rem;
+  text-align: left;
+  white-space: nowrap;
+  border-left: 4px solid var(--signal);
+  border-radius: 6px;
+  background: var(--sheet);
+  box-shadow: 0 1px 2px #0002;
+}
+
+.tip:hover { box-shadow: 0 1px 6px #0004 }

@@ -3,7 +3,9 @@ import icons { Icon }
 import extra/sortable
 import widgets/dialog
 import ../desk
+import ../rules/advice { Advice }
 import ../rules/journey { Event }
+import ../screen
 import ../words
 import ./card { Card }
 import ./container_form { ContainerDialog }
@@ -45,6 +47,9 @@ pub view BoardScreen() {
 
   <header class="toolbar">
     <Totals/>
+    <div class="tips">
+      for advice in desk.advice key advice.depot { <Tip advice={advice}/> }
+    </div>
     <div class="row">
       <button class="primary" on.click={@is_adding = true}>
         <Icon name={icons.plus}/>"Add container"
@@ -90,6 +95,18 @@ view Totals() {
       <dd>{words.money(@open.sum(bill => bill.projected()))}</dd>
     </div>
   </dl>
+}
+
+view Tip(advice: Advice) {
+  container = advice.advised() else return
+
+  <button class="plain tip" on.click={screen.show_depot(advice.depot)}>
+    <small>"Next truck from {advice.depot.place}"</small>
+    <span>
+      <span class="stencil">{words.number(container.number)}</span>
+      if advice.saving() is some(saving) and saving > 0 { " saves {words.money(saving)}" }
+    </span>
+  </button>
 }
 
 view StageHeading(stage: Event, count: Int) {

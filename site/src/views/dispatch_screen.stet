@@ -1,0 +1,141 @@
+// Compares what the next truck could take from a depot, and shows what follows from each choice.
+import icons { Icon }
+import ../desk
+import ../rules/advice { Advice, Pickup }
+import ../rules/dispatch { Choice, Depot }
+import ../screen
+import ../words
+import ./choices_table { ChoicesTable }
+import ./trucks_form { TrucksDialog }
+
+pub view DispatchScreen() {
+  var is_changing_trucks = false
+  live advice = desk.advice[Int(screen.depot)]
+
+  <header class="toolbar">
+    <div class="segmented" role="group" aria-label="Depot">
+      for depot in Depot.all {
+        <button aria-pressed={depot == screen.depot} on.click={screen.show_depot(depot)}>
+          "From {depot.place}"
+        </button>
+      }
+    </div>
+    <div class="row">
+      <span class="trucks">
+        "A truck is free {words.when(@advice.trucks.first_day, desk.today)}, then one every "
+        "{words.days(@advice.trucks.gap)}."
+      </span>
+      <button on.click={@is_changing_trucks = true}>"Change trucks"</button>
+    </div>
+  </header>
+  if @advice.queue.is_empty() {
+    <p class="empty">"No container is ready for a truck in {@advice.depot.place}."</p>
+  } else {
+    <Comparison key={@advice.depot} advice={@advice}/>
+  }
+  if not @advice.held.is_empty() { <Held advice={@advice}/> }
+  if @is_changing_trucks {
+    <TrucksDialog key={@advice.depot} advice={@advice} on.close={@is_changing_trucks = false}/>
+  }
+}
+
+view Comparison(advice: Advice) {
+  // The id of a container that the dispatcher is trying in place of the advised one.
+  var tried: Int? = none
+  live choice = advice.comparison.choices.first_where(it => advice.taken(it).id == @tried)
+    else advice.comparison.choices[0]
+
+  <div class="comparison">
+    <div class="stack">
+      <Verdict advice={advice}/>
+      <div class="panel">
+        <ChoicesTable advice={advice} chosen={advice.taken(@choice).id} on.choose={@tried = value}/>
+      </div>
+      <p class="note">
+        "The avoidable cost is what waiting for the later trucks adds to all the bills, in the "
+        "cheapest order. What's already run up, or is due whichever goes first, plays no part."
+      </p>
+    </div>
+    <Plan advice={advice} choice={@choice}/>
+  </div>
+}
+
+view Verdict(advice: Advice) {
+  container = advice.advised() else return
+
+  <div class="verdict">
+    <Icon name={icons.truck}/>
+    <div>
+      <h2>"Take {words.number(container.number)}"</h2>
+      <p>{reason(advice)}</p>
+    </div>
+  </div>
+}
+
+fn reason(advice: Advice) -> Text {
+  match advice.saving() {
+    none => "It's the only one that's ready."
+    some(0) => "It ties with the next best, and has waited at least as long."
+    some(saving) => "That saves {words.money(saving)} over the next best."
+  }
+}
+
+view Plan(advice: Advice, choice: Choice) {
+  first = advice.taken(choice)
+  number = words.number(first.number)
+
+  <section class="plan panel">
+    <h3>"If it takes {number}"</h3>
+    <ol>
+      for pickup in advice.pickups(desk.board, choice) key pickup.container.id {
+        <PickupRow pickup={pickup}/>
+      }
+    </ol>
+    <p class="total"><span>"Avoidable cost"</span><strong>{words.money(choice.cost)}</strong></p>
+    if advice.trucks.first_day == desk.today {
+      <button class="primary" on.click={desk.send(advice.depot, first.id)}>
+        "Send {number} today"
+      </button>
+    } else {
+      <p class="note">
+        "You can send it on {words.weekday_date(advice.trucks.first_day)}, when the truck is free."
+      </p>
+    }
+  </section>
+}
+
+view PickupRow(pickup: Pickup) {
+  <li>
+    <span class="day">{words.weekday_date(pickup.day)}</span>
+    <span class="load">
+      <span class="stencil">{words.number(pickup.container.number)}</span>
+      for (charge, cost) in pickup.parts key charge.id {
+        <small class="part kind-{charge.kind.name}">"{charge.name} +{words.money(cost)}"</small>
+      }
+    </span>
+    <strong>{words.money(pickup.cost)}</strong>
+  </li>
+}
+
+view Held(advice: Advice) {
+  <section class="held">
+    <h3>"{advice.depot.held}, so left out"</h3>
+    <ul>
+      for container in advice.held {
+        number = words.number(container.number)
+        <li class="panel">
+          <span>
+            <span class="stencil">{number}</span> " " <span class="muted">{container.cargo}</span>
+          </span>
+          <button
+            class="small"
+            aria-label="Mark {number} ready"
+            on.click={desk.set_ready(container.id, true)}
+          >
+            "Mark ready"
+          </button>
+        </li>
+      }
+    </ul>
+  </section>
+}

@@ -1,0 +1,84 @@
+import test_tabs { BrowserTab, css, open_tab, role }
+import ./board_screen { cargoes }
+
+with test_tabs
+
+fn open_dispatch() -> BrowserTab {
+  tab = open_tab("/")
+  tab.click(role(:tab, "Next truck"))
+  tab
+}
+
+fn verdict(tab: BrowserTab) -> List<Text> { tab.texts(css(".verdict :is(h2, p)")) }
+
+fn costs(tab: BrowserTab) -> List<Text> { tab.texts(css(".avoidable strong")) }
+
+test "the advice is the cheapest choice, and not the largest bill" {
+  tab = open_dispatch()
+  expect verdict(tab) == ["Take EQRU 731052 5", "That saves $225 over the next best."]
+  expect tab.texts(css(".choices label small")) == ["Apples", "Floor tiles", "Solar panels"]
+  expect tab.texts(css(".run-up")) == ["$150", "$800", "$120"]
+  expect costs(tab) == ["$635", "$860", "$1,005"]
+  bars = tab.bounding_boxes(css(".meter span"))
+  expect bars.map(bar => (bar.width * 10.0 / bars[2].width).round()) == [6.0, 9.0, 10.0]
+}
+
+test "the plan says which truck takes each container, and what its wait adds" {
+  tab = open_dispatch()
+  expect tab.texts(css(".plan .day")) == ["Mon 1 Mar", "Wed 3 Mar", "Fri 5 Mar"]
+  expect tab.texts(css(".plan .stencil")) == ["EQRU 731052 5", "PWNU 204817 6", "NLSU 558390 4"]
+  expect tab.texts(css(".plan strong")) == ["$0", "$260", "$375", "$635"]
+  expect tab.texts(css(".plan .part"))
+    == ["Port storage +$100", "Line fee +$160", "Port storage +$240", "Demurrage +$135"]
+}
+
+test "another choice can be tried and sent, which uses up the truck" {
+  tab = open_dispatch()
+  tab.click("Try PWNU 204817 6")
+  expect tab.texts(css(".plan strong")) == ["$0", "$485", "$375", "$860"]
+  tab.click("Send PWNU 204817 6 today")
+  expect tab.is_visible("A truck is free on Wed 3 Mar, then one every 2 days.")
+  expect tab.is_visible("You can send it on Wed 3 Mar, when the truck is free.")
+  expect costs(tab) == ["$210", "$600"]
+  tab.click(role(:tab, "Board"))
+  expect cargoes(tab, :left_port) == ["Floor tiles", "Motorcycle parts"]
+  tab.click("Undo")
+  tab.click(role(:tab, "Next truck"))
+  expect costs(tab) == ["$635", "$860", "$1,005"]
+}
+
+test "Kampala has its own queue and its own trucks" {
+  tab = open_dispatch()
+  tab.click("From Kampala")
+  expect verdict(tab) == ["Take EQRU 728413 3", "That saves $160 over the next best."]
+  tab.click("Send EQRU 728413 3 today")
+  expect verdict(tab) == ["Take NLSU 541966 0", "It's the only one that's ready."]
+  tab.click("From Mombasa")
+  expect tab.is_visible("A truck is free today, then one every 2 days.")
+}
+
+test "a held container joins the queue once it's marked ready" {
+  tab = open_dispatch()
+  tab.click("Mark PWNU 219644 5 ready")
+  expect costs(tab) == ["$835", "$1,060", "$1,205", "$1,640"]
+  expect tab.count(css(".held")) == 0
+}
+
+test "the costs follow the trucks' days, which can't be in the past" {
+  tab = open_dispatch()
+  tab.click("Change trucks")
+  tab.type("Next truck is free on", "2027-02-28")
+  tab.type("Days between trucks after that", "1")
+  tab.click("Save trucks")
+  expect tab.is_visible("The next truck can't be before today.")
+  tab.type("Next truck is free on", "2027-03-02")
+  tab.click("Save trucks")
+  expect costs(tab) == ["$340", "$510", "$560"]
+}
+
+test "the board's tips lead to the comparison" {
+  tab = open_tab("/")
+  expect tab.texts(css(".tip > span")) == ["EQRU 731052 5 saves $225", "EQRU 728413 3 saves $160"]
+  tab.click(css(".tip:last-child"))
+  expect costs(tab) == ["$200", "$360"]
+}

@@ -1,0 +1,43 @@
+// When a depot's trucks come free.
+import time
+import widgets/dialog
+import ../desk
+import ../rules/advice { Advice }
+import ../rules/dispatch { Gap, Trucks }
+import ../rules/entry
+
+pub view TrucksDialog(advice: Advice, on.close) {
+  var first_date: time.Date? = time.Date.from_day_number(advice.trucks.first_day)
+  var gap: Gap? = advice.trucks.gap
+  var problem: Text? = none
+
+  fn entered() -> Trucks {
+    first_day = entry.day(@first_date, "The next truck")
+    if first_day < desk.today { entry.mistake("The next truck can't be before today.") }
+    Trucks { first_day, gap: @gap else entry.mistake("Enter the days between trucks.") }
+  }
+
+  fn save() {
+    trucks = entered() catch mistake {
+      @problem = mistake.message
+      return
+    }
+
+    depot = advice.depot
+    desk.change("", board => board.set_trucks(depot, trucks))
+    on.close()
+  }
+
+  <dialog.AlertDialog aria-label="Trucks" on.close={on.close()}>
+    <h2>"Trucks from {advice.depot.place}"</h2>
+    <form on.submit={save()}>
+      <label>"Next truck is free on" <input type="date" value={edit @first_date}/></label>
+      <label>"Days between trucks after that" <input inputmode="numeric" value={edit @gap}/></label>
+      if @problem is some(message) { <p class="alert danger" role="alert">{message}</p> }
+      <footer>
+        <button type="button" on.click={on.close()}>"Cancel"</button>
+        <button class="primary">"Save trucks"</button>
+      </footer>
+    </form>
+  </dialog.AlertDialog>
+}
