@@ -8,6 +8,7 @@ import ./views/board_screen { BoardScreen }
 import ./screen
 import ./views/container_sheet { ContainerSheet }
 import ./views/dispatch_screen { DispatchScreen }
+import ./views/contracts_screen { ContractsScreen }
 import ./words
 
 type Command = undo | redo
@@ -49,6 +50,7 @@ view Page() {
         match screen.tab {
           :board => <BoardScreen/>
           :dispatch => <DispatchScreen/>
+          :contracts => <ContractsScreen/>
         }
       </tabs.Panel>
     </main>

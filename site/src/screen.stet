@@ -5,6 +5,7 @@ import ./rules/dispatch { Depot }
 pub table Tab | label: Str {
   board       | "Board"
   dispatch    | "Next truck"
+  contracts   | "Contracts"
 }
 
 pub var tab = Tab.board

@@ -17,6 +17,12 @@ expect [0, 5, 1250, 123_400].map(money) == ["$0", "$0.05", "$12.50", "$1,234"]
 
 pub fn days(count: Int) -> Text { count.with_noun("day", "days") }
 
+// Days on a charge's clock, where `last` is none if they have no end.
+pub fn day_span(first: Int, last: Int?) -> Text {
+  end = last else return "Day {first} on"
+  if first == end { "Day {first}" } else { "Days {first}–{end}" }
+}
+
 pub fn date(day: Day) -> Text { formatted("%-d %b", day) }
 
 pub fn weekday_date(day: Day) -> Text { formatted("%a %-d %b", day) }

@@ -65,6 +65,10 @@ pub fn Board.contract_of(self, container: Container) -> read Contract {
   @contract(container.contract_id) else panic("every container has a contract")
 }
 
+pub fn Board.users_of(self, contract_id: Int) -> Int {
+  @containers.count(container => container.contract_id == contract_id)
+}
+
 // Adds a contract, or replaces the one that has its id.
 pub fn Board.put_contract(edit self, take contract: Contract) {
   match @contracts.find_where(other => other.id == contract.id) {
