@@ -75,3 +75,4 @@ html, body { background: var(--paper); font-variant-numeric: tabular-nums }
 /* A table takes its color from the page's, so a panel stands in for the page. */
 .panel { --background: var(--sheet) }
 .toolbar .row > button:not(.primary) { background: var(--sheet); box-shadow: 0 1px 2px #0003 }
+.wide-dialog { width: min(44rem, 100vw - 1rem); max-width: none }

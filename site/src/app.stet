@@ -9,6 +9,7 @@ import ./screen
 import ./views/container_sheet { ContainerSheet }
 import ./views/dispatch_screen { DispatchScreen }
 import ./views/contracts_screen { ContractsScreen }
+import ./views/parts { IconButton }
 import ./words
 
 type Command = undo | redo
@@ -63,22 +64,18 @@ view Page() {
 }
 
 view UndoButtons() {
-  <button
-    class="ghost icon"
-    aria-label="Undo the last change"
-    data-tip="Undo"
+  <IconButton
+    icon={icons.undo}
+    label="Undo the last change"
+    tip="Undo"
     disabled={not desk.can_undo}
     on.click={desk.undo_change()}
-  >
-    <Icon name={icons.undo}/>
-  </button>
-  <button
-    class="ghost icon"
-    aria-label="Redo"
-    data-tip="Redo"
+  />
+  <IconButton
+    icon={icons.redo}
+    label="Redo"
+    tip="Redo"
     disabled={not desk.can_redo}
     on.click={desk.redo_change()}
-  >
-    <Icon name={icons.redo}/>
-  </button>
+  />
 }

@@ -9,6 +9,9 @@ import ./journey { Day, Journey, TravelTimes }
 pub const earliest_day: Day = 10_957
 pub const latest_day: Day = 47_481
 
+// The id of something from a form, until the board gives it one of its own.
+pub const unsaved = 0
+
 pub data Contract { key id: Int, name: Text, charges: List<Charge> }
 
 // At a depot, `is_ready` says that a truck could take the container: customs have released it, or
@@ -48,7 +51,8 @@ pub table Refusal | message: Str {
 
 pub fn Board.new() -> Board { Board {} }
 
-pub fn Board.new_id(edit self) -> Int {
+fn Board.id_for(edit self, id: Int) -> Int {
+  if id != unsaved { return id }
   @last_id += 1
   @last_id
 }
@@ -69,12 +73,18 @@ pub fn Board.users_of(self, contract_id: Int) -> Int {
   @containers.count(container => container.contract_id == contract_id)
 }
 
-// Adds a contract, or replaces the one that has its id.
-pub fn Board.put_contract(edit self, take contract: Contract) {
+// Adds a contract, or replaces the one that has its id, and returns that id.
+pub fn Board.save_contract(edit self, take contract: Contract) -> ignorable Int {
+  id = @id_for(contract.id)
+  contract.id = id
+  for edit charge in contract.charges { charge.id = @id_for(charge.id) }
+
   match @contracts.find_where(other => other.id == contract.id) {
     some(at) => @contracts[at] = contract
     none => @contracts.push(contract)
   }
+
+  id
 }
 
 pub fn Board.remove_contract(edit self, id: Int) {
@@ -83,8 +93,11 @@ pub fn Board.remove_contract(edit self, id: Int) {
 }
 
 // Adds a container, or replaces the one that has its id.
-pub fn Board.put_container(edit self, take container: Container) {
+pub fn Board.save_container(edit self, take container: Container) {
   if @contract(container.contract_id) is none { fail Refusal.no_contract }
+  container.id = @id_for(container.id)
+  for edit invoice in container.invoices { invoice.id = @id_for(invoice.id) }
+
   match @containers.find_where(other => other.id == container.id) {
     some(at) => @containers[at] = container
     none => @containers.push(container)
@@ -94,7 +107,7 @@ pub fn Board.put_container(edit self, take container: Container) {
 pub fn Board.change_container(edit self, id: Int, change: fn(edit Container)) {
   var container: Container = @container(id) else fail Refusal.no_container
   change(edit container)
-  @put_container(container)
+  @save_container(container)
 }
 
 pub fn Board.remove_container(edit self, id: Int) { @containers.retain(it => it.id != id) }

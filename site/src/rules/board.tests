@@ -2,10 +2,10 @@ import ./journey { on_days }
 
 fn with_containers(count: Int) -> Board {
   var board = Board()
-  board.put_contract(Contract { id: 100, name: "Terms", charges: [] })
+  board.save_contract(Contract { id: 100, name: "Terms", charges: [] })
   for id in 1..=count {
     journey = on_days([20_000])
-    board.put_container(Container { id, number: "{id}", cargo: "", contract_id: 100, journey })
+    board.save_container(Container { id, number: "{id}", cargo: "", contract_id: 100, journey })
   }
 
   board

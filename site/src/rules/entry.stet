@@ -3,6 +3,9 @@ import time
 import ./board { Board, Container, earliest_day, latest_day }
 import ./container_number
 import ./journey { Day, Event, Journey }
+import ./tariff { Rate }
+
+pub type Dollars = Decimal(2)
 
 // The message is shown to the dispatcher.
 pub data Mistake { message: Text }
@@ -16,6 +19,11 @@ pub fn day(date: time.Date?, what: Str) -> Day {
   }
 
   number
+}
+
+pub fn rate(dollars: Dollars?, what: Str) -> Rate {
+  typed = dollars else mistake("{what} needs a daily rate.")
+  Rate.of(typed.units) else mistake("{what} needs a daily rate from $0 to $100,000.")
 }
 
 // `dates` has an entry for each event in turn. Those that haven't happened are blank.

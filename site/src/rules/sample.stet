@@ -1,5 +1,5 @@
 // The board that a first visit shows. Its lines, rates and cargoes are made up.
-import ./board { Board, Container, Contract }
+import ./board { Board, Container, Contract, unsaved }
 import ./charge { Charge, Kind }
 import ./journey { Day, Event, Journey }
 import ./tariff { Band, Tariff }
@@ -43,23 +43,19 @@ fn fill(edit sample: Board, today: Day) {
   ]
   for (number, cargo, contract_id, ago, is_ready) in rows {
     journey = Journey.of(ago.map(days => Day(today - days))) else panic("the days are in order")
-    id = sample.new_id()
-    sample.put_container(Container { id, number, cargo, contract_id, journey, is_ready })
+    sample.save_container(Container { id: unsaved, number, cargo, contract_id, journey, is_ready })
   }
 }
 
 fn add_contract(edit sample: Board, name: Str, take charges: List<Charge>) -> Int {
-  for edit each_charge in charges { each_charge.id = sample.new_id() }
-  id = sample.new_id()
-  sample.put_contract(Contract { id, name, charges })
-  id
+  sample.save_contract(Contract { id: unsaved, name, charges })
 }
 
 // Each band is its first day and its rate in dollars.
 fn charge(name: Str, kind: Kind, starts: Event, stops: Event, bands: [(u16, Int)]) -> Charge {
   tariff = Tariff.of(bands.map(((first_day, dollars)) => Band { first_day, rate: dollars * 100 }))
     else panic("the rates rise")
-  Charge { id: 0, name, kind, starts, stops, counts_start_day: true, tariff }
+  Charge { id: unsaved, name, kind, starts, stops, counts_start_day: true, tariff }
 }
 
 fn truck_waiting(bands: [(u16, Int)]) -> Charge {

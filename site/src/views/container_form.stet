@@ -2,10 +2,11 @@
 import time
 import widgets/dialog
 import ../desk
-import ../rules/board { Container }
+import ../rules/board { Container, unsaved }
 import ../rules/container_number
 import ../rules/entry
 import ../words
+import ./parts { FormEnd }
 
 pub view ContainerDialog(existing: Container?, on.close) {
   var number = words.number(existing?.number else "")
@@ -27,7 +28,7 @@ pub view ContainerDialog(existing: Container?, on.close) {
 
   fn add() -> Bool {
     container = Container {
-      id: 0,
+      id: unsaved,
       number: entry.unused_number(@number, desk.board, none),
       cargo: @cargo.trim(),
       contract_id: @contract_id else entry.mistake("Choose a contract."),
@@ -35,10 +36,7 @@ pub view ContainerDialog(existing: Container?, on.close) {
       is_ready: @is_released,
     }
 
-    desk.change("Added {words.number(container.number)}.", board => {
-      id = board.new_id()
-      board.put_container(Container { ..container, id })
-    })
+    desk.change("Added {words.number(container.number)}.", board => board.save_container(container))
   }
 
   fn update(container: Container) -> Bool {
@@ -77,11 +75,7 @@ pub view ContainerDialog(existing: Container?, on.close) {
         <label>"Landed at Mombasa" <input type="date" value={edit @landed}/></label>
         <label><input type="checkbox" checked={edit @is_released}/>"Released by customs"</label>
       }
-      if @problem is some(message) { <p class="alert danger" role="alert">{message}</p> }
-      <footer>
-        <button type="button" on.click={on.close()}>"Cancel"</button>
-        <button class="primary">"Save container"</button>
-      </footer>
+      <FormEnd problem={@problem} save="Save container" on.cancel={on.close()}/>
     </form>
   </dialog.AlertDialog>
 }

@@ -10,6 +10,7 @@ import ../screen
 import ../words
 import ./container_form { ContainerDialog }
 import ./moves_form { MovesForm }
+import ./parts { IconButton }
 import ./timeline { Timeline }
 
 pub view ContainerSheet(bill: Bill) {
@@ -34,22 +35,13 @@ pub view ContainerSheet(bill: Bill) {
         <h2>{@number}</h2>
         <p>{[@container.cargo, bill.contract].filter(it => not it.is_empty()).join(" · ")}</p>
       </hgroup>
-      <button
-        class="ghost icon"
-        aria-label="Edit container"
-        data-tip="Edit"
+      <IconButton
+        icon={icons.pencil}
+        label="Edit container"
+        tip="Edit"
         on.click={@is_editing = true}
-      >
-        <Icon name={icons.pencil}/>
-      </button>
-      <button
-        class="ghost icon"
-        aria-label="Delete container"
-        data-tip="Delete"
-        on.click={delete()}
-      >
-        <Icon name={icons.trash_2}/>
-      </button>
+      />
+      <IconButton icon={icons.trash_2} label="Delete container" tip="Delete" on.click={delete()}/>
       <button class="ghost icon" autofocus aria-label="Close" on.click={screen.close_container()}>
         <Icon name={icons.x}/>
       </button>

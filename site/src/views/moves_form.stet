@@ -5,6 +5,7 @@ import ../rules/board { Container }
 import ../rules/entry
 import ../rules/journey { Day, Event }
 import ../words
+import ./parts { FormEnd }
 
 // With `arrived`, the form asks how the container got as far as that event, which starts as today.
 pub view MovesForm(container: Container, arrived: Event? = none, on.done) {
@@ -30,11 +31,7 @@ pub view MovesForm(container: Container, arrived: Event? = none, on.done) {
         <label>{Event.all[at].label} <input type="date" value={edit @dates[at]}/></label>
       }
     </div>
-    if @problem is some(message) { <p class="alert danger" role="alert">{message}</p> }
-    <footer>
-      <button type="button" on.click={on.done()}>"Cancel"</button>
-      <button class="primary">"Save moves"</button>
-    </footer>
+    <FormEnd problem={@problem} save="Save moves" on.cancel={on.done()}/>
   </form>
 }
 

@@ -5,6 +5,7 @@ import ../desk
 import ../rules/advice { Advice }
 import ../rules/dispatch { Gap, Trucks }
 import ../rules/entry
+import ./parts { FormEnd }
 
 pub view TrucksDialog(advice: Advice, on.close) {
   var first_date: time.Date? = time.Date.from_day_number(advice.trucks.first_day)
@@ -33,11 +34,7 @@ pub view TrucksDialog(advice: Advice, on.close) {
     <form on.submit={save()}>
       <label>"Next truck is free on" <input type="date" value={edit @first_date}/></label>
       <label>"Days between trucks after that" <input inputmode="numeric" value={edit @gap}/></label>
-      if @problem is some(message) { <p class="alert danger" role="alert">{message}</p> }
-      <footer>
-        <button type="button" on.click={on.close()}>"Cancel"</button>
-        <button class="primary">"Save trucks"</button>
-      </footer>
+      <FormEnd problem={@problem} save="Save trucks" on.cancel={on.close()}/>
     </form>
   </dialog.AlertDialog>
 }

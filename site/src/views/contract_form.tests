@@ -1,0 +1,64 @@
+import test_tabs { css, role }
+import ./board_screen { on_card }
+import ./contracts_screen { on_contract, open_contracts }
+
+with test_tabs
+
+test "a new contract is entered band by band" {
+  tab = open_contracts()
+  tab.click("New contract")
+  tab.click("Save contract")
+  expect tab.is_visible("Give the contract a name.")
+  tab.type("Contract name", "Coastal")
+  tab.click("Remove Port storage")
+  tab.click("Remove Truck waiting")
+  tab.type(css("[name=starts]"), "Left the port")
+  tab.type("Free days of Line fee", "9")
+  tab.type("Rate in band 1 of Line fee", "12.50")
+  tab.click("Add a higher rate to Line fee")
+  tab.type("Days in band 1 of Line fee", "7")
+  tab.type("Rate in band 2 of Line fee", "4")
+  expect tab.texts(css(".band .span")) == ["Days 10–16", "Day 17 on"]
+  tab.click("Save contract")
+  expect tab.is_visible("Line fee has a rate that's lower than the one before it.")
+  tab.type("Rate in band 2 of Line fee", "40")
+  tab.click("Save contract")
+  expect on_contract(tab, "Coastal", ".note") == ["“Left the port” to “Returned at Mombasa”"]
+  expect on_contract(tab, "Coastal", "li > *")
+    == ["Free", "Days 1–9", "$12.50", "Days 10–16", "$40", "Day 17 on"]
+}
+
+test "changed terms price the containers again, unless the form is canceled" {
+  tab = open_contracts()
+  tab.click("Edit Pwani Lines 20 ft")
+  tab.type("Free days of Line fee", "1")
+  tab.click("Cancel")
+  tab.click("Edit Pwani Lines 20 ft")
+  tab.type("Free days of Port storage", "10")
+  tab.click("Remove band 1 of Line fee")
+  tab.click("Save contract")
+  tab.click(role(:tab, "Board"))
+  expect on_card(tab, "PWNU2048176", ".amount") == ["$380", "$240"]
+}
+
+test "a duplicate has its own terms, and only an unused contract can be deleted" {
+  tab = open_contracts()
+  tab.click("Duplicate Equator reefer")
+  tab.type("Free days of Port storage", "0")
+  tab.click("Save contract")
+  expect on_contract(tab, "Equator reefer (copy)", ".kind-storage strong") == ["$75", "$120"]
+  expect on_contract(tab, "Equator reefer", ".kind-storage strong") == ["Free", "$75", "$120"]
+  tab.click("Delete Equator reefer")
+  expect tab.is_visible("A contract can't be deleted while containers are on it.")
+  tab.click("Delete Equator reefer (copy)")
+  expect tab.texts(css(".contract h2"))
+    == ["Pwani Lines 20 ft", "Nile Star 40 ft", "Equator reefer"]
+}
+
+test "a rate that isn't an amount stops the form" {
+  tab = open_contracts()
+  tab.click("Edit Equator reefer")
+  tab.type("Rate in band 1 of Truck waiting", "lots")
+  tab.click("Save contract")
+  expect tab.count(css("dialog")) == 1 and tab.is_disabled("Undo the last change")
+}
