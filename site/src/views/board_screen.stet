@@ -10,12 +10,14 @@ import ../words
 import ./card { Card }
 import ./container_form { ContainerDialog }
 import ./moves_form { MovesForm }
+import ./times_form { TimesDialog }
 
 // A container leaves the last column after this long, or that would grow for ever.
 const days_shown_after_return = 14
 
 pub view BoardScreen() {
   var is_adding = false
+  var is_setting_times = false
   live recent = desk.bills.filter(bill => {
     journey = bill.container.journey
     not journey.is_over() or desk.today - journey.latest_day() <= days_shown_after_return
@@ -51,6 +53,7 @@ pub view BoardScreen() {
       for advice in desk.advice key advice.depot { <Tip advice={advice}/> }
     </div>
     <div class="row">
+      <button on.click={@is_setting_times = true}><Icon name={icons.clock}/>"Typical times"</button>
       <button class="primary" on.click={@is_adding = true}>
         <Icon name={icons.plus}/>"Add container"
       </button>
@@ -69,6 +72,7 @@ pub view BoardScreen() {
   if @is_adding {
     <ContainerDialog key="new" existing={none} on.close={@is_adding = false}/>
   }
+  if @is_setting_times { <TimesDialog on.close={@is_setting_times = false}/> }
   if @skipping is some((id, stage)) and desk.board.container(id) is some(container) {
     <dialog.AlertDialog aria-label="Dates on the way" on.close={@skipping = none}>
       <h2>"When did {words.number(container.number)} get there?"</h2>

@@ -1,0 +1,35 @@
+// The typical number of days in each stage, from which the bills are projected.
+import widgets/dialog
+import ../desk
+import ../rules/journey { Event, StageDays, TravelTimes }
+import ./parts { FormEnd }
+
+pub view TimesDialog(on.close) {
+  var typed: List<StageDays?> = desk.board.times.map(days => some(days))
+  var problem: Text? = none
+
+  fn save() {
+    times = TravelTimes.of(@typed.filter_map(days => days)) else {
+      @problem = "Enter the days for every stage."
+      return
+    }
+
+    desk.change("Saved the typical times.", board => board.times = times)
+    on.close()
+  }
+
+  <dialog.AlertDialog aria-label="Typical times" on.close={on.close()}>
+    <h2>"Typical days in each stage"</h2>
+    <p class="muted">
+      "Bills are projected from these. A stage that has overrun is taken to end today."
+    </p>
+    <form on.submit={save()}>
+      <div class="fields">
+        for at in 0..@typed.size {
+          <label>{Event.all[at].stage} <input inputmode="numeric" value={edit @typed[at]}/></label>
+        }
+      </div>
+      <FormEnd problem={@problem} save="Save times" on.cancel={on.close()}/>
+    </form>
+  </dialog.AlertDialog>
+}
