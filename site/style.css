@@ -6,6 +6,7 @@
   --radius: 8px;
   --paper: light-dark(#f4f1ea, #14191b);
   --sheet: light-dark(#fff, #1f2629);
+  --background: var(--sheet);
   --steel: light-dark(#123c48, #1c4d5b);
   --well: light-dark(#e9e4d9, #191f22);
   --tarmac: light-dark(#4b5256, #3a4347);
@@ -71,8 +72,5 @@ html, body { background: var(--paper); font-variant-numeric: tabular-nums }
 .panel { padding: 1rem; border-radius: var(--radius); background: var(--sheet); box-shadow: 0 1px 2px #0002 }
 .stencil { font-family: var(--stencil); font-weight: 700 }
 .note { margin: 0; font-size: 0.85rem; color: var(--muted-foreground) }
-
-/* A table takes its color from the page's, so a panel stands in for the page. */
-.panel { --background: var(--sheet) }
 .toolbar .row > button:not(.primary) { background: var(--sheet); box-shadow: 0 1px 2px #0003 }
 .wide-dialog { width: min(44rem, 100vw - 1rem); max-width: none }

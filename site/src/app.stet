@@ -10,6 +10,7 @@ import ./views/container_sheet { ContainerSheet }
 import ./views/dispatch_screen { DispatchScreen }
 import ./views/contracts_screen { ContractsScreen }
 import ./views/parts { IconButton }
+import ./views/invoices_screen { InvoicesScreen }
 import ./words
 
 type Command = undo | redo
@@ -51,6 +52,7 @@ view Page() {
         match screen.tab {
           :board => <BoardScreen/>
           :dispatch => <DispatchScreen/>
+          :invoices => <InvoicesScreen/>
           :contracts => <ContractsScreen/>
         }
       </tabs.Panel>

@@ -29,6 +29,8 @@ pub fn weekday_date(day: Day) -> Text { formatted("%a %-d %b", day) }
 
 pub fn full_date(day: Day) -> Text { formatted("%-d %b %Y", day) }
 
+pub fn weekday_full_date(day: Day) -> Text { formatted("%a %-d %b %Y", day) }
+
 pub fn when(day: Day, today: Day) -> Text {
   if day == today { "today" } else { "on {weekday_date(day)}" }
 }

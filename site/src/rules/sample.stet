@@ -1,6 +1,7 @@
 // The board that a first visit shows. Its lines, rates and cargoes are made up.
 import ./board { Board, Container, Contract, unsaved }
 import ./charge { Charge, Kind }
+import ./invoice { Invoice, Line }
 import ./journey { Day, Event, Journey }
 import ./tariff { Band, Tariff }
 
@@ -45,6 +46,30 @@ fn fill(edit sample: Board, today: Day) {
     journey = Journey.of(ago.map(days => Day(today - days))) else panic("the days are in order")
     sample.save_container(Container { id: unsaved, number, cargo, contract_id, journey, is_ready })
   }
+
+  add_invoices(edit sample, today)
+}
+
+// The container that's back has one correct invoice, and one with three mistakes in it.
+fn add_invoices(edit sample: Board, today: Day) {
+  returned = sample.containers[sample.containers.size - 1]
+  charges = sample.contract_of(returned).charges
+  invoices = [
+    invoice("MP-88231", charges[0], today, [(30, 25, 60), (24, 24, 100)]),
+    invoice("NS-20417", charges[2], today, [(16, 10, 50), (9, 2, 100)]),
+  ]
+  sample.save_container(Container { ..returned, invoices })
+}
+
+// Each line is how many days ago it began and ended, and its rate in dollars.
+fn invoice(reference: Str, billed: Charge, today: Day, rows: [(Int, Int, Int)]) -> Invoice {
+  lines = rows.map(((from, to, dollars)) => Line {
+    from: today - from,
+    to: today - to,
+    rate: dollars * 100,
+  })
+
+  Invoice { id: unsaved, reference, charge_id: billed.id, lines }
 }
 
 fn add_contract(edit sample: Board, name: Str, take charges: List<Charge>) -> Int {

@@ -1,0 +1,72 @@
+import test_tabs { BrowserTab, css, open_tab, role }
+
+with test_tabs
+
+pub fn open_invoices() -> BrowserTab {
+  tab = open_tab("/")
+  tab.click(role(:tab, "Invoices"))
+  tab
+}
+
+pub fn figures(tab: BrowserTab) -> List<Text> { tab.texts(css("article .figures dd")) }
+
+pub fn column(tab: BrowserTab, field: Str) -> List<Text> {
+  tab.texts(css("td [data-field={field}]"))
+}
+
+test "an overcharged invoice is explained day by day" {
+  tab = open_invoices()
+  expect tab.texts(css(".summary .badge")) == ["Dispute $400", "Fine to pay"]
+  expect figures(tab) == ["$1,150", "$750", "$400"]
+  expect column(tab, "date")[..2] == ["Sat 13 Feb 2027", "Sun 14 Feb 2027"]
+  expect column(tab, "billed").join(" ") == "$50 ".repeat(7) + "$100 ".repeat(8).trim()
+  expect column(tab, "due").join(" ") == "$0 $0 " + "$50 ".repeat(7) + "$100 ".repeat(4) + "$0 $0"
+  expect column(tab, "clock")[11..] == ["Day 20", "Day 21", "Off", "Off"]
+  expect tab.texts(css("tr:has([data-field=finding].danger) [data-field=date]")).map(it => it[4..6])
+    == ["13", "14", "20", "21", "26", "27"]
+}
+
+test "the bars split each day into what's payable and what's too much" {
+  tab = open_invoices()
+  full = tab.bounding_box(css(".bars")).height
+  halves = tab.bounding_boxes(css(".bars > :nth-child(8) > *"))
+    .map(bar => (bar.height * 2.0 / full).round())
+  expect halves == [1.0, 1.0]
+  expect tab.bounding_box(css(".bars > :last-child > .excess")).height > full * 0.95
+  expect tab.bounding_box(css(".bars > :nth-child(10) > .payable")).height > full * 0.95
+}
+
+test "the dispute note has the recorded moves and each objection" {
+  tab = open_invoices()
+  tab.click("Copy a dispute note")
+  expect tab.copied() == """
+    Invoice NS-20417: Detention for NLSU 533148 2
+
+    Left the port: 5 Feb 2027
+    Returned at Mombasa: 25 Feb 2027
+
+    13 Feb to 14 Feb: A free day, $100 too much.
+    20 Feb to 21 Feb: Above the contract's rate, $100 too much.
+    26 Feb to 27 Feb: After the charge stopped, $200 too much.
+
+    We accept $750 and dispute $400.
+    """
+}
+
+test "a correct invoice has nothing to dispute" {
+  tab = open_invoices()
+  tab.click(css(".summary:last-child"))
+  expect figures(tab) == ["$460", "$460", "$0"]
+  expect column(tab, "finding") == List.filled(7, "Agrees")
+  expect column(tab, "moves").last() == "Left the port"
+}
+
+test "an invoice whose charge is taken out of the contract isn't passed" {
+  tab = open_invoices()
+  tab.click(role(:tab, "Contracts"))
+  tab.click("Edit Nile Star 40 ft")
+  tab.click("Remove Detention")
+  tab.click("Save contract")
+  tab.click(role(:tab, "Invoices"))
+  expect tab.texts(css(".summary .badge")) == ["Not checked", "Fine to pay"]
+}
