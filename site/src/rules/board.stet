@@ -112,6 +112,22 @@ pub fn Board.change_container(edit self, id: Int, change: fn(edit Container)) {
 
 pub fn Board.remove_container(edit self, id: Int) { @containers.retain(it => it.id != id) }
 
+// Adds an invoice, or replaces the one that has its id, even if another container had that.
+pub fn Board.save_invoice(edit self, container_id: Int, invoice: Invoice) {
+  var container: Container = @container(container_id) else fail Refusal.no_container
+  match container.invoices.find_where(other => other.id == invoice.id) {
+    some(at) => container.invoices[at] = invoice
+    none => container.invoices.push(invoice)
+  }
+
+  @remove_invoice(invoice.id)
+  @save_container(container)
+}
+
+pub fn Board.remove_invoice(edit self, id: Int) {
+  for edit container in @containers { container.invoices.retain(invoice => invoice.id != id) }
+}
+
 // Puts a container just before another in the list, or last.
 pub fn Board.place(edit self, id: Int, before: Int?) {
   container = @containers.remove(@containers.find_where(it => it.id == id) else return)

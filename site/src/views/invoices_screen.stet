@@ -1,19 +1,46 @@
 // The invoices that have been received, beside the check of the one that's chosen.
+import icons { Icon }
 import ../desk
+import ../rules/board { unsaved }
+import ../rules/invoice_draft { InvoiceDraft }
 import ../rules/review { Review }
 import ../words
 import ./invoice_check { InvoiceCheck }
+import ./invoice_form { InvoiceDialog }
+import ./parts { IconButton }
 
 pub view InvoicesScreen() {
   var chosen_id: Int? = none
+  var editing: InvoiceDraft? = none
   live reviews = review.all(desk.board, desk.today)
   live chosen = @reviews.first_where(it => it.invoice.id == @chosen_id) else @reviews.first()
+
+  // A new invoice is first in the list, which is the one that shows when none is chosen.
+  fn show_saved(id: Int) {
+    @chosen_id = if id == unsaved { none } else { id }
+    @editing = none
+  }
 
   <header class="toolbar">
     <p class="note">
       "Each day on an invoice is checked against the recorded moves and the contract."
     </p>
+    <button
+      class="primary"
+      disabled={desk.board.containers.is_empty()}
+      on.click={@editing = InvoiceDraft {}}
+    >
+      <Icon name={icons.plus}/>"Check an invoice"
+    </button>
   </header>
+  if @editing is some(draft) {
+    <InvoiceDialog
+      key={draft.id}
+      start={draft}
+      on.saved={show_saved(draft.id)}
+      on.cancel={@editing = none}
+    />
+  }
   if @chosen is some(shown) {
     <div class="invoices">
       <nav aria-label="Invoices">
@@ -25,28 +52,48 @@ pub view InvoicesScreen() {
           />
         }
       </nav>
-      <article class="panel stack">
-        <header>
-          <hgroup>
-            <h2>"Invoice {shown.invoice.reference}"</h2>
-            <p>{subject(shown)}</p>
-          </hgroup>
-        </header>
-        if shown.outcome is some((charge, check)) {
-          <InvoiceCheck key={shown.invoice.id} shown={shown} charge={charge} check={check}/>
-        } else {
-          <p class="alert warning">
-            "This container's contract no longer has the charge that was invoiced. "
-            "Edit the invoice to choose another."
-          </p>
-        }
-      </article>
+      <Details
+        shown={shown}
+        on.open={@editing = InvoiceDraft.of(shown.invoice, shown.container.id)}
+      />
     </div>
   } else {
     <p class="empty">
       "No invoices yet. When one comes, enter its lines to see which days are right."
     </p>
   }
+}
+
+view Details(shown: Review, on.open) {
+  fn delete() {
+    id = shown.invoice.id
+    desk.change("Deleted invoice {shown.invoice.reference}.", board => board.remove_invoice(id))
+  }
+
+  <article class="panel stack">
+    <header>
+      <hgroup>
+        <h2>"Invoice {shown.invoice.reference}"</h2>
+        <p>{subject(shown)}</p>
+      </hgroup>
+      <IconButton icon={icons.pencil} tip="Edit" label="Edit invoice" on.click={on.open()}/>
+      // The next invoice takes this one's place, so a double click would delete both.
+      <IconButton
+        icon={icons.trash_2}
+        tip="Delete"
+        label="Delete invoice"
+        on.click={if event.click_count <= 1 { delete() }}
+      />
+    </header>
+    if shown.outcome is some((charge, check)) {
+      <InvoiceCheck key={shown.invoice.id} shown={shown} charge={charge} check={check}/>
+    } else {
+      <p class="alert warning">
+        "This container's contract no longer has the charge that was invoiced. "
+        "Edit the invoice to choose another."
+      </p>
+    }
+  </article>
 }
 
 fn subject(shown: Review) -> Text {

@@ -1,0 +1,148 @@
+// Enters an invoice's lines as they're printed, right or wrong.
+import icons { Icon }
+import text_search
+import widgets/combobox
+import widgets/dialog
+import ../desk
+import ../rules/board { Container }
+import ../rules/container_number
+import ../rules/invoice_draft { InvoiceDraft, LineDraft }
+import ../words
+import ./parts { FormEnd, IconButton }
+
+pub view InvoiceDialog(start: InvoiceDraft, on.saved, on.cancel) {
+  var draft = start
+  var problem: Text? = none
+  live container = desk.board.containers.first_where(it => it.id == @draft.container_id)
+  live charges = if @container is some(chosen) {
+    desk.board.contract_of(chosen).charges
+  } else {
+    []
+  }
+
+  // A charge that was chosen for another container, or has left the contract, counts as blank.
+  live charge_id = @charges.first_where(charge => charge.id == @draft.charge_id)?.id
+
+  fn save() {
+    container_id = @container?.id else {
+      @problem = "Choose a container from the list."
+      return
+    }
+
+    @draft.charge_id = @charge_id
+    invoice = @draft.finished() catch mistake {
+      @problem = mistake.message
+      return
+    }
+
+    done = "Checked invoice {invoice.reference}."
+    if desk.change(done, board => board.save_invoice(container_id, invoice)) { on.saved() }
+  }
+
+  <dialog.AlertDialog class="wide-dialog" aria-label="Invoice" on.close={on.cancel()}>
+    <h2>"Enter the invoice as it's printed"</h2>
+    <form on.submit={save()}>
+      <div class="fields">
+        <label>"Invoice number" <input value={edit @draft.reference} maxlength="40"/></label>
+        <ContainerPicker key={start.id} first={@container} on.choose={@draft.container_id = value}/>
+        <label>
+          "Charge"
+          <select value={@charge_id} on.change={@draft.charge_id = value}>
+            <option value="">"Choose…"</option>
+            for charge in @charges { <option value="{charge.id}">{charge.name}</option> }
+          </select>
+        </label>
+      </div>
+      for at in 0..@draft.lines.size {
+        <LineFields
+          line={edit @draft.lines[at]}
+          number={at + 1}
+          is_only={@draft.lines.size == 1}
+          on.remove={_ = @draft.lines.remove(at)}
+        />
+      }
+      <div class="row">
+        <button type="button" class="small" on.click={@draft.add_line()}>
+          <Icon name={icons.plus}/>"Add a line"
+        </button>
+      </div>
+      <label>
+        "Total before tax, in $"
+        <input
+          inputmode="decimal"
+          placeholder="Leave blank to add up the lines"
+          value={edit @draft.stated_total}
+        />
+      </label>
+      <FormEnd problem={@problem} save="Check it" on.cancel={on.cancel()}/>
+    </form>
+  </dialog.AlertDialog>
+}
+
+// The same container can have made several trips, so each is shown with the day that it landed.
+view ContainerPicker(first: Container?, on.choose: Int?) {
+  var typed = words.number(first?.number else "")
+  live matches = desk.board.containers
+    .filter(
+      it => it.number.contains(container_number.plain(@typed))
+        or text_search.contains(it.cargo, @typed)
+    )
+    .sorted_by(it => -Int(it.journey.days[0]))
+
+  fn search(text: Text) {
+    @typed = text
+    exact = desk.board.containers.filter(it => it.number == container_number.plain(text))
+    on.choose(if exact.size == 1 { exact[0].id } else { none })
+  }
+
+  fn pick(container: Container) {
+    @typed = words.number(container.number)
+    on.choose(container.id)
+  }
+
+  <label>
+    "Container"
+    <combobox.Combobox
+      text={@typed}
+      options={@matches}
+      mode={:auto_highlight}
+      no_options="No container matches."
+      placeholder="Number or cargo"
+      on.input={search(value)}
+      on.pick={pick(value)}
+    >
+      view row(container) {
+        <span class="option">
+          <span class="stencil">{words.number(container.number)}</span>
+          <small>"{container.cargo} · landed {words.full_date(container.journey.days[0])}"</small>
+        </span>
+      }
+    </combobox.Combobox>
+  </label>
+}
+
+view LineFields(edit line: LineDraft, number: Int, is_only: Bool, on.remove) {
+  <div class="line">
+    <label>
+      "From" <input type="date" aria-label="From, line {number}" value={edit @line.from}/>
+    </label>
+    <label>"To" <input type="date" aria-label="To, line {number}" value={edit @line.to}/></label>
+    <label>
+      "$ a day"
+      <input inputmode="decimal" aria-label="$ a day, line {number}" value={edit @line.rate}/>
+    </label>
+    <output>{working(@line)}</output>
+    <IconButton
+      icon={icons.x}
+      tip="Remove"
+      label="Remove line {number}"
+      disabled={is_only}
+      on.click={on.remove()}
+    />
+  </div>
+}
+
+fn working(draft: LineDraft) -> Text {
+  line = draft.finished("") catch _ { return "" }
+  "{words.days(line.to - line.from + 1)}, {words.money(line.amount())}"
+}
