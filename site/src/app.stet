@@ -11,6 +11,7 @@ import ./views/dispatch_screen { DispatchScreen }
 import ./views/contracts_screen { ContractsScreen }
 import ./views/parts { IconButton }
 import ./views/invoices_screen { InvoicesScreen }
+import ./views/bills_screen { BillsScreen }
 import ./words
 
 type Command = undo | redo
@@ -52,6 +53,7 @@ view Page() {
         match screen.tab {
           :board => <BoardScreen/>
           :dispatch => <DispatchScreen/>
+          :bills => <BillsScreen/>
           :invoices => <InvoicesScreen/>
           :contracts => <ContractsScreen/>
         }
