@@ -1,4 +1,5 @@
 import icons { Icon }
+import widgets/dialog
 import widgets/shortcuts
 import widgets/tabs
 import widgets/toasts
@@ -12,6 +13,7 @@ import ./views/contracts_screen { ContractsScreen }
 import ./views/parts { IconButton }
 import ./views/invoices_screen { InvoicesScreen }
 import ./views/bills_screen { BillsScreen }
+import ./views/backup { BackupButton, Notices }
 import ./words
 
 type Command = undo | redo
@@ -46,8 +48,9 @@ view Page() {
       >
         view label(tab) { {tab.label} }
       </tabs.Tabs>
-      <div class="tools"><UndoButtons/></div>
+      <div class="tools"><UndoButtons/><BackupButton/></div>
     </header>
+    <Notices/>
     <main>
       <tabs.Panel id="screens">
         match screen.tab {
@@ -62,6 +65,7 @@ view Page() {
     if screen.opened_bill is some(bill) {
       <ContainerSheet key={bill.container.id} bill={bill}/>
     }
+    <dialog.ConfirmDialog/>
     <toasts.ToastList/>
     <tooltips.Tooltips/>
   </div>

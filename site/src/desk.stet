@@ -26,6 +26,7 @@ live store = storage.slot("board", sample.board(@opened_on), on.outside_change: 
 pub live board = @store.value
 pub live bills = @board.containers.map(container => Bill.of(@board, container, @today))
 pub live advice = Depot.all.map(depot => Advice.of(@board, depot, @today))
+pub live is_unreadable = @store.is_unreadable
 pub live can_undo = @history.can_undo()
 pub live can_redo = @history.can_redo()
 

@@ -5,7 +5,7 @@ import ./rules/dispatch { Depot }
 pub table Tab | label: Str {
   board       | "Board"
   dispatch    | "Next truck"
-  bills | "Bills"
+  bills       | "Bills"
   invoices    | "Invoices"
   contracts   | "Contracts"
 }

@@ -26,13 +26,15 @@ pub data Container {
   invoices: List<Invoice> = [],
 } where earliest_day <= journey.days[0] and journey.latest_day() <= latest_day
 
-// `trucks` has an entry for each depot.
+// `trucks` has an entry for each depot. No field has a default, or any JSON object at all would
+// read as an empty board.
 pub type Board {
-  pub readonly contracts: List<Contract> = [],
-  pub readonly containers: List<Container> = [],
-  pub times: TravelTimes = [4, 2, 1, 3, 4],
-  pub readonly trucks: [Trucks; 2] = [Trucks { first_day: 0, gap: 2 }; 2],
-  last_id: Int = 0,
+  pub readonly contracts: List<Contract>,
+  pub readonly containers: List<Container>,
+  pub times: TravelTimes,
+  pub readonly trucks: [Trucks; 2],
+  pub is_sample: Bool,
+  last_id: u32,
 }
   // No container is ever left without the contract that prices it.
   // allow(slow-guard): a haulier has only a handful of contracts.
@@ -49,7 +51,31 @@ pub table Refusal | message: Str {
   contract_in_use | "A contract can't be deleted while containers are on it."
 }
 
-pub fn Board.new() -> Board { Board {} }
+pub fn Board.new() -> Board {
+  Board {
+    contracts: [],
+    containers: [],
+    times: [4, 2, 1, 3, 4],
+    trucks: [Trucks { first_day: earliest_day, gap: 2 }; 2],
+    is_sample: false,
+    last_id: unsaved,
+  }
+}
+
+// A file may have been edited by hand, so this also checks what the types can't.
+pub fn Board.from_backup(text: Str) -> Board? {
+  board = try json.try_decode<Board>(text)
+  is_sound = board.are_ids(board.contracts.map(contract => contract.id))
+    and board.contracts.all(contract => board.are_ids(contract.charges.map(charge => charge.id)))
+    and board.are_ids(board.containers.map(container => container.id))
+    and board.are_ids(board.containers.flat_map(it => it.invoices.map(invoice => invoice.id)))
+    and board.trucks.all(trucks => trucks.first_day <= latest_day)
+  if is_sound { board } else { none }
+}
+
+fn Board.are_ids(self, ids: [Int]) -> Bool {
+  Set.of(ids).size == ids.size and ids.all(id => unsaved < id <= @last_id)
+}
 
 fn Board.id_for(edit self, id: Int) -> Int {
   if id != unsaved { return id }

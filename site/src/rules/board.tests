@@ -43,3 +43,12 @@ test "a saved board reads back, unless a container has lost its contract" {
   expect json.try_decode<Board>(text) == with_containers(2)
   expect json.try_decode<Board>(text.replace(`"id":100`, `"id":101`)) is none
 }
+
+test "a backup is refused if two containers share an id, or its trucks are off the calendar" {
+  text = json.encode(Board { ..with_containers(2), last_id: 100 })
+  expect Board.from_backup(text) is not none
+  expect Board.from_backup(text.replace(`"id":2`, `"id":1`)) is none
+  expect Board.from_backup(text.replace(`"last_id":100`, `"last_id":99`)) is none
+  expect Board.from_backup(text.replace("10957", "2932896")) is none
+  expect Board.from_backup(`{}`) is none
+}

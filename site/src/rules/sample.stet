@@ -7,6 +7,7 @@ import ./tariff { Band, Tariff }
 
 pub fn board(today: Day) -> Board {
   var sample = Board()
+  sample.is_sample = true
   fill(edit sample, today) catch refusal { panic("{refusal.message}") }
   sample
 }

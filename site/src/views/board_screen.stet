@@ -54,11 +54,21 @@ pub view BoardScreen() {
     </div>
     <div class="row">
       <button on.click={@is_setting_times = true}><Icon name={icons.clock}/>"Typical times"</button>
-      <button class="primary" on.click={@is_adding = true}>
+      <button
+        class="primary"
+        disabled={desk.board.contracts.is_empty()}
+        on.click={@is_adding = true}
+      >
         <Icon name={icons.plus}/>"Add container"
       </button>
     </div>
   </header>
+  if desk.board.contracts.is_empty() {
+    <p>
+      "A container is priced by its contract, so that comes first. "
+      <button class="link" on.click={screen.show(:contracts)}>"Enter a contract"</button>
+    </p>
+  }
   <div class="route">
     for at, stage in Event.all key stage {
       <section class="stage" data-stage={stage.name}>

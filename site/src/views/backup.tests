@@ -1,0 +1,64 @@
+import test_tabs { BrowserTab, css, open_tab, role }
+
+with test_tabs
+
+fn restore_from(tab: BrowserTab, text: Str) {
+  tab.add_file("board.json", "application/json", text.bytes)
+  tab.click("Backup")
+  tab.type(css("input[type=file]"), "board.json")
+}
+
+test "a board that's cleared says what to do on every screen" {
+  tab = open_tab("/")
+  tab.click("Start my own board")
+  tab.click("Cancel")
+  expect tab.count(css(".box")) == 10
+  tab.click("Start my own board")
+  tab.click("Replace")
+  expect tab.is_visible("Enter a contract's free days and rates, and then add containers to it.")
+  tab.reload()
+  expect tab.texts(css(".figures dd")) == ["$0", "$0", "$0"] and tab.count(css(".notice")) == 0
+  expect tab.is_disabled("Add container")
+  tab.click("Enter a contract")
+  expect tab.is_visible("New contract")
+  tab.click(role(:tab, "Next truck"))
+  expect tab.is_visible("No container is ready for a truck in Mombasa.")
+  tab.click(role(:tab, "Bills"))
+  expect tab.is_visible("No containers yet. Add one on the board.")
+  tab.click(role(:tab, "Invoices"))
+  expect tab.is_disabled("Check an invoice")
+}
+
+test "a backup brings the board to another browser" {
+  office = open_tab("/")
+  office.click("PWNU 204817 6")
+  office.click("Delete container")
+  office.click("Backup")
+  office.click("Download a backup")
+  expect office.downloads()[0].name == "container-board-2027-03-01.json"
+  phone = open_tab("/", browser: "phone")
+  restore_from(phone, office.downloads()[0].text())
+  phone.click("Replace")
+  expect phone.texts(css(".figures dd")) == ["$485", "$2,935", "$4,620"]
+}
+
+test "some other file can't wipe the board" {
+  tab = open_tab("/")
+  restore_from(tab, `{"name": "holiday"}`)
+  expect tab.is_visible("That file isn't a backup of a board.") and tab.count(css(".box")) == 10
+}
+
+test "a saved board that can't be read is reported" {
+  tab = open_tab("/")
+  tab.store(:local, "board", "damaged")
+  tab.reload()
+  expect tab.has_text(css(".notice"), "can't be read")
+}
+
+test "the sample can be kept without its notice" {
+  tab = open_tab("/")
+  expect tab.count(css(".notice")) == 1
+  tab.click("Keep this one")
+  tab.reload()
+  expect tab.count(css(".notice")) == 0 and tab.count(css(".box")) == 10
+}
