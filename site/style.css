@@ -1,6 +1,6 @@
 @import "stet/look";
 
-@palette { color: #0f5c6e; gray: warm }
+@palette { color: #0f5c6e; gray: neutral }
 
 :root {
   --radius: 8px;
@@ -52,7 +52,18 @@ html, body { background: var(--paper); font-variant-numeric: tabular-nums }
   .tools > button:hover:enabled { background: #ffffff22 }
 }
 
-.app > main { max-width: 110rem; margin-inline: auto; padding: 1.1rem 1.25rem 3rem }
+@media (width < 56rem) {
+  .masthead {
+    padding-inline: 0.75rem;
+
+    hgroup { flex: 1; min-width: 0 }
+    h1 { font-size: 0.95rem }
+    [role="tablist"] { order: 1; width: 100%; gap: 0; margin: 0 }
+    [role="tab"] { flex: 1 0 auto; justify-content: center; padding-inline: 0.4rem }
+  }
+}
+
+.app > main { max-width: 110rem; margin-inline: auto; padding: 1.1rem clamp(0.75rem, 2vw, 1.25rem) 3rem }
 
 .figures {
   display: flex;
@@ -62,6 +73,15 @@ html, body { background: var(--paper); font-variant-numeric: tabular-nums }
 
   dt { font-size: 0.8rem; font-weight: 400; color: var(--muted-foreground) }
   dd { margin: 0; font-size: 1.65rem; font-weight: 700; line-height: 1.25 }
+}
+
+@media (width < 34rem) {
+  .figures {
+    gap: 0.5rem 0.8rem;
+
+    dt { font-size: 0.7rem }
+    dd { font-size: 1.35rem }
+  }
 }
 
 .fields { display: grid; grid-template-columns: repeat(auto-fill, minmax(10.5rem, 1fr)); gap: 0.75rem; align-items: start }

@@ -45,7 +45,7 @@ pub fn moves(dates: [time.Date?], today: Day) -> Journey {
 }
 
 // A container can make many trips, but only one at a time. `own` is the one that's being edited.
-pub fn unused_number(typed: Str, board: Board, own: Container?) -> Text {
+pub fn unused_number(typed: Str, board: Board, own: read Container?) -> Text {
   number = container_number.plain(typed)
   if number.is_empty() { mistake("Enter the container's number.") }
   if own is some(edited) and (edited.number == number or edited.journey.is_over()) { return number }

@@ -1,4 +1,5 @@
 .stack { --gap: 0.5rem }
+.stack :global(button) { width: 100% }
 .notice { margin: 0; border-radius: 0 }
 
 .sample {

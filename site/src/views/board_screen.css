@@ -61,11 +61,10 @@ h2 { margin: 0.4rem 0 0; font-size: 1rem }
   min-height: 0;
   margin: 0;
   color: #fff;
-  background: none;
-  opacity: 0.8;
+  opacity: 1;
 }
 
-.tips { display: flex; flex: 1; flex-wrap: wrap; gap: 0.5rem }
+.tips { display: flex; flex: 1 1 auto; flex-wrap: wrap; gap: 0.5rem }
 
 .tip {
   display: grid;

@@ -1,5 +1,6 @@
 .container-sheet { width: min(46rem, 100vw); max-width: none; background: var(--sheet) }
 .title { display: flex; align-items: start; gap: 0.25rem }
+.title > :global(*) { margin: 0 }
 .title hgroup { flex: 1; min-width: 0 }
 h2 { margin: 0; font: 700 1.4rem/1.2 var(--stencil); overflow-wrap: anywhere }
 h3 { margin: 1.25rem 0 0.5rem; font-size: 1rem }
