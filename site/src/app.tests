@@ -1,6 +1,10 @@
 // The tests' clock starts on Monday 1 March 2027, and the page opens with the sample board. Every
 // figure in the page tests was worked out apart from this code, by adding up the days one by one.
-import test_tabs { css, open_tab, role, wait }
+import json
+import test_tabs { css, open_blank_tab, open_tab, role, wait }
+import ./rules/board { Container, unsaved }
+import ./rules/journey { on_days }
+import ./rules/sample
 
 with test_tabs
 
@@ -23,4 +27,47 @@ test "every screen fits a phone" {
 
   tab.click("Edit Nile Star 40 ft")
   expect not tab.overflows_horizontally(css("dialog"))
+}
+
+test "the date is the dispatcher's own, and not Greenwich's" {
+  tab = open_blank_tab()
+  tab.set_time_zone("Pacific/Honolulu")
+  tab.visit("/")
+  expect tab.is_visible("Mombasa ⇄ Kampala · Sun 28 Feb")
+}
+
+test "clicking and typing at random breaks nothing" {
+  set_time_limit(3m)
+  tab = open_tab("/")
+  for shown in screen.Tab.all {
+    tab.reload()
+    tab.click(role(:tab, shown.label))
+    tab.run_random_steps(40)
+  }
+}
+
+test "a busy yard with a year of trips behind it still works" {
+  set_time_limit(3m)
+  today = 20_878
+  var busy = sample.board(today)
+  for count in 0..660 {
+    landed = today - (if count < 60 { count % 23 } else { count / 2 + 20 })
+    journey = on_days(List.filled_by(if count < 60 { 1 } else { 6 }, at => landed + at * 3))
+    contract_id = busy.contracts[count % 3].id
+    busy.save_container(Container {
+      id: unsaved,
+      number: "B{count}",
+      cargo: "",
+      contract_id,
+      journey,
+      is_ready: true,
+    })
+  }
+
+  tab = open_tab("/")
+  tab.store(:local, "board", json.encode(busy))
+  expect tab.texts(css(".stage .count"))[0] == "64"
+  tab.click(role(:tab, "Next truck"))
+  tab.click(css(".plan .primary"))
+  expect tab.count(css(".plan li")) == 62
 }

@@ -20,8 +20,7 @@ var opened_on = local_today()
 
 var history = undo.History<Board>.new(max_steps: 100)
 
-// Undoing after another tab has saved would erase that tab's work.
-live store = storage.slot("board", sample.board(@opened_on), on.outside_change: @history.clear())
+live store = storage.slot("board", sample.board(@opened_on), on.outside_change: forget_history())
 
 pub live board = @store.value
 pub live bills = @board.containers.map(container => Bill.of(@board, container, @today))
@@ -55,6 +54,12 @@ action announce(done: Text) {
   restart if running
 
   if await toasts.show_with_button(done, "Undo", duration: 6s) { undo_change() }
+}
+
+// Undoing after another tab has saved would erase that tab's work.
+fn forget_history() {
+  @history.clear()
+  announce.stop()
 }
 
 pub fn undo_change() {

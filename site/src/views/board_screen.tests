@@ -92,4 +92,34 @@ test "two tabs keep each other's moves, and neither can undo past the other's" {
   drag_to(second, "PWNU1877207", :returned)
   expect first.texts(css(".stage .count")) == ["3", "2", "1", "2", "0", "2"]
   expect first.is_disabled("Undo the last change") and second.is_enabled("Undo the last change")
+  expect first.count(css(".toast")) == 0 and second.count(css(".toast")) == 1
+}
+
+test "a card can be moved with the keys" {
+  tab = open_wide()
+  tab.press_in(css("[data-stage=left_empty] li > button"), "space")
+  tab.press("right")
+  tab.press("space")
+  expect cargoes(tab, :returned) == ["Fertiliser", "Water pumps"]
+}
+
+test "a drag that's given up records nothing" {
+  tab = open_wide()
+  tab.point_at(css("[data-number=PWNU1983050] .about"), 20.0, 10.0)
+  tab.pointer_down()
+  tab.point_at(css("[data-stage=delivered] ul"), 60.0, 60.0)
+  tab.point_at(css("[data-stage=delivered] ul"), 70.0, 70.0)
+  tab.press("escape")
+  tab.pointer_up()
+  expect cargoes(tab, :reached_border) == ["Steel coil"] and tab.is_disabled("Undo the last change")
+}
+
+test "putting a column in another order changes no dates" {
+  tab = open_wide()
+  tab.press_in(css("[data-stage=landed] li:first-child > button"), "space")
+  tab.press("down")
+  tab.press("space")
+  expect cargoes(tab, :landed)[..2] == ["Solar panels", "Floor tiles"]
+  expect tab.texts(css(".figures dd")) == ["$555", "$3,735", "$5,880"]
+  expect on_card(tab, "PWNU2048176", ".flag") == []
 }
