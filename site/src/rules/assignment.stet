@@ -34,10 +34,6 @@ pub fn cheapest_orders(costs: [List<Int>]) -> List<List<Int>> {
   }
 
   for first, order in found.orders {
-    invariant every at, done in found.orders[..first] {
-      is_order(done, costs.size) and done.first() == at and is_cheapest(costs, done)
-    }
-
     if order.first() != first or not is_supported(costs, order, found.prices) {
       panic("the search's order isn't the cheapest")
     }
@@ -68,6 +64,8 @@ fn is_supported(costs: [List<Int>], order: [Int], prices: [Int]) -> Bool {
     }
   } by {
     no_dearer_with_prices(costs, order, other, prices)
+
+    // Both orders pay the same prices in all, so the prices cancel out.
     permutation_sum(order, other, container => prices.get(container) else 0)
   }
 

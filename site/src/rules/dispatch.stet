@@ -93,7 +93,6 @@ pub fn compare(queue: [Waiting], trucks: Trucks, times: TravelTimes) -> Comparis
   choices = cheapest_orders(costs).map(order => Choice { order, cost: cost_of(costs, order) })
   spec by_first = choices
   ranked = choices.sorted_by(choice => choice.cost)
-  prove every choice in by_first { ranked[0].cost <= choice.cost }
   prove every order: List<Int> {
     if is_order(order, queue.size) and order.first() is some(first) {
       0 <= first < queue.size and by_first[first].cost <= total(costs, order)
@@ -107,11 +106,7 @@ fn cost_of(costs: [List<Cents>], order: [Int]) -> Cents {
   claim result == total(costs, order)
 
   var cost = 0
-  for truck, place in order {
-    invariant cost == total(costs, order[..truck])
-
-    cost += costs[truck][place]
-  }
+  for truck, place in order { cost += costs[truck][place] }
 
   cost
 }

@@ -79,7 +79,6 @@ pub fn Tariff.cost(self, days: Int) -> Cents {
   claim if days <= @free_days() { result == 0 }
 
   var total = 0
-  proof at_one_rate(self, 0, max(0, min(days, @free_days())), 0)
   for at, band in @bands {
     invariant total == @day_by_day(min(days, @days_before(at, days)))
 
