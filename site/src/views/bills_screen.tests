@@ -40,3 +40,13 @@ test "a trip that ended over a fortnight ago is off the board, and still among t
   tab.click(role(:tab, "Board"))
   expect cargoes(tab, :returned) == []
 }
+
+test "a trip that ended just a fortnight ago is still on the board" {
+  tab = open_tab("/")
+  tab.click("NLSU 533148 2")
+  tab.click("Edit dates")
+  tab.type("Left Kampala empty", "2027-02-11")
+  tab.type("Returned at Mombasa", "2027-02-15")
+  tab.click("Save moves")
+  expect tab.texts(css("[data-stage=returned] .stay")) == ["15 Feb"]
+}

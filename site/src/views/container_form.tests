@@ -68,3 +68,14 @@ test "a form can't bring back a container that another tab has deleted" {
   second.click("Delete container")
   expect first.count(css("dialog")) == 0 and cargoes(first, :reached_border) == []
 }
+
+test "a container can be added as still held by customs, on its last free day" {
+  tab = open_tab("/")
+  tab.click("Add container")
+  tab.type("Container number", "BOX7")
+  tab.type("Landed at Mombasa", "2027-02-26")
+  tab.click("Released by customs")
+  tab.click("Save container")
+  expect on_card(tab, "BOX7", ".flag") == ["Not released"]
+  expect on_card(tab, "BOX7", ".pace") == ["last free day", "10 free days left"]
+}

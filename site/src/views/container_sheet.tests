@@ -36,6 +36,8 @@ test "the steps are drawn at their own days and rates" {
   expect paid.map(box => (box.height * 80.0 / track.height).round()) == [20.0, 40.0, 80.0]
   legs = tab.bounding_boxes(css(".leg"))
   expect legs.map(box => (box.width * 30.0 / track.width).round()) == [19.0, 2.0, 1.0, 3.0, 4.0]
+  expect legs.map(box => ((box.x - track.x) * 30.0 / track.width).floor())
+    == [0.0, 19.0, 21.0, 22.0, 25.0]
 }
 
 test "the next move can be recorded without dragging" {

@@ -82,3 +82,15 @@ test "the board's tips lead to the comparison" {
   tab.click(css(".tip:last-child"))
   expect costs(tab) == ["$200", "$360"]
 }
+
+test "a tie is called one, and goes to the container that was there first" {
+  tab = open_tab("/")
+  tab.click("Add container")
+  tab.type("Container number", "TWIN")
+  tab.type("Contract", "Equator reefer")
+  tab.type("Landed at Mombasa", "2027-02-26")
+  tab.click("Save container")
+  tab.click(role(:tab, "Next truck"))
+  expect verdict(tab)
+    == ["Take EQRU 731052 5", "It ties with the next best, and has waited at least as long."]
+}

@@ -80,3 +80,12 @@ test "an invoice that's moved to another container needs one of that contract's 
   expect tab.texts(css(".summary small"))
     == ["Line fee · PWNU 187720 7", "Port storage · NLSU 533148 2"]
 }
+
+test "a discount on the total comes off what's disputed" {
+  tab = open_invoices()
+  tab.click("Edit invoice")
+  tab.type("Total before tax, in $", "1000")
+  tab.click("Check it")
+  expect figures(tab) == ["$1,000", "$750", "$250"]
+  expect tab.texts(css(".objections li")).last() == "The total already takes $150 off its lines."
+}
