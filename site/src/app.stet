@@ -1,20 +1,24 @@
 import icons { Icon }
+import site
 import widgets/dialog
 import widgets/shortcuts
 import widgets/tabs
 import widgets/toasts
 import widgets/tooltips
 import ./desk
-import ./views/board_screen { BoardScreen }
 import ./screen
-import ./views/container_sheet { ContainerSheet }
-import ./views/dispatch_screen { DispatchScreen }
-import ./views/contracts_screen { ContractsScreen }
-import ./views/parts { IconButton }
-import ./views/invoices_screen { InvoicesScreen }
-import ./views/bills_screen { BillsScreen }
 import ./views/backup { BackupButton, Notices }
+import ./views/bills_screen { BillsScreen }
+import ./views/board_screen { BoardScreen }
+import ./views/container_sheet { ContainerSheet }
+import ./views/contracts_screen { ContractsScreen }
+import ./views/dispatch_screen { DispatchScreen }
+import ./views/invoices_screen { InvoicesScreen }
+import ./views/parts { IconButton }
 import ./words
+
+// The built page works from any folder of a site.
+const config = site.Config { base: "./" }
 
 type Command = undo | redo
 

@@ -6,9 +6,9 @@ import extra/sortable
 import extra/undo
 import widgets/toasts
 import ./rules/advice { Advice }
-import ./rules/dispatch { Depot, Trucks }
 import ./rules/bill { Bill }
 import ./rules/board { Board, Container, Refusal }
+import ./rules/dispatch { Depot, Trucks }
 import ./rules/journey { Day, Event }
 import ./rules/sample
 import ./words

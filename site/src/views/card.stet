@@ -1,8 +1,8 @@
 // One container on the board, with a line for each of its charges that has started.
 import icons { Icon }
 import ../desk
-import ../rules/dispatch { Depot }
 import ../rules/bill { Bill, Entry }
+import ../rules/dispatch { Depot }
 import ../rules/journey { Day }
 import ../screen
 import ../words
