@@ -32,7 +32,7 @@
   box-shadow: 0 0 0 3px var(--paper);
 }
 
-h2 { margin: 0.4rem 0 0; font-size: 1rem }
+.stage h2 { margin: 0.4rem 0 0; font-size: 1rem }
 .count { font-weight: 400; color: var(--muted-foreground) }
 .stage > header p { margin: 0; font-size: 0.8rem; color: var(--muted-foreground) }
 
