@@ -47,7 +47,8 @@ It's also proved that:
 - no truck is planned for a past day, or for a container that's held or isn't at its depot;
 - a projection keeps the recorded dates, and is never less than what's been run up;
 - an invoice's check covers each of its days, and never finds more payable for a day than the contract
-  asks, less what earlier invoices billed. Finding those earlier invoices is only tested;
+  asks, less what earlier invoices billed. Finding those invoices, and adding up the lines that
+  cover a day, are only tested;
 - a container's events stay in order, and it always has a contract.
 
 Everything else is only tested. That includes the projected dates, which ready containers are found,

@@ -67,7 +67,13 @@ pub fn Charge.cost_through(self, journey: Journey, day: Day) -> Cents {
 }
 
 // How many days are on the clock once the trip is over.
-pub fn Charge.final_days(self, trip: Journey) -> Int { @days_through(trip, trip.latest_day()) }
+pub fn Charge.final_days(self, trip: Journey) -> Int {
+  claim if trip.day_of(@starts) is some(start) and trip.day_of(@stops) is some(stop) {
+    result == stop - start + (if @counts_start_day { 1 } else { 0 })
+  }
+
+  @days_through(trip, trip.latest_day())
+}
 
 pub fn Charge.final_cost(self, trip: Journey) -> Cents { @tariff.cost(@final_days(trip)) }
 
