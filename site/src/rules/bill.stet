@@ -13,6 +13,28 @@ pub data Entry { charge: Charge, status: Status, today: Cents, so_far: Cents, pr
 pub data Bill { container: Container, contract: Text, trip: Journey, entries: List<Entry> }
 
 pub fn Bill.of(board: Board, container: Container, today: Day) -> Bill {
+  // It has each charge of the container's own contract, and is projected by the board's own times.
+  spec charges = board.contract_of(container).charges
+  claim result.container == container and result.contract == board.contract_of(container).name
+  claim result.entries.map(entry => entry.charge) == charges
+  claim result.trip == container.journey.projected(today, board.times)
+
+  // Each figure is what the contract asks, day by day.
+  claim every entry in result.entries {
+    entry.today == entry.charge.owed_on(container.journey, today)
+      and entry.so_far == entry.charge.owed_through(container.journey, today)
+      and entry.projected == entry.charge.owed_through(result.trip, result.trip.latest_day())
+      and entry.status == status(entry.charge, container.journey, today)
+  }
+
+  claim every entry in result.entries { 0 <= entry.today <= entry.so_far <= entry.projected }
+
+  // The totals have each charge once.
+  claim result.today() == charges.sum(charge => charge.owed_on(container.journey, today))
+  claim result.so_far() == charges.sum(charge => charge.owed_through(container.journey, today))
+  claim result.projected()
+    == charges.sum(charge => charge.owed_through(result.trip, result.trip.latest_day()))
+
   contract = board.contract_of(container)
   trip = container.journey.projected(today, board.times)
   entries = contract.charges.map(charge => entry(charge, container.journey, trip, today))
@@ -40,6 +62,23 @@ fn entry(charge: Charge, journey: Journey, trip: Journey, today: Day) -> Entry {
 }
 
 fn status(charge: Charge, journey: Journey, today: Day) -> Status {
+  // Only the contract's own two events start and stop a charge.
+  claim (result == :not_started) == (journey.days.size <= Int(charge.starts))
+  claim (result == :stopped) == (journey.days.size > Int(charge.stops))
+
+  // No day that's promised as free is charged, and the rates begin on the day after the last.
+  claim if result is :free(left) {
+    left >= 0 and every day: Day {
+      if day <= today + left { charge.owed_on(journey, day) == 0 }
+    }
+  }
+
+  claim if result is :free(left) and journey.latest_day() <= today {
+    every day: Day {
+      if day == today + left + 1 { charge.owed_on(journey, day) == charge.tariff.bands[0].rate }
+    }
+  }
+
   if journey.day_of(charge.starts) is none { return :not_started }
   if journey.day_of(charge.stops) is not none { return :stopped }
   days = charge.days_through(journey, today)
@@ -54,5 +93,7 @@ pub fn Bill.so_far(self) -> Cents { @entries.sum(entry => entry.so_far) }
 pub fn Bill.projected(self) -> Cents { @entries.sum(entry => entry.projected) }
 
 pub fn Bill.so_far_of(self, kind: Kind) -> Cents {
+  claim result == @entries.filter(entry => entry.charge.kind == kind).sum(entry => entry.so_far)
+
   @entries.sum(entry => if entry.charge.kind == kind { entry.so_far } else { 0 })
 }

@@ -92,6 +92,8 @@ pub fn Board.container(self, id: Int) -> read Container? {
 }
 
 pub fn Board.contract_of(self, container: Container) -> read Contract {
+  claim @contracts.has(result) and result.id == container.contract_id
+
   @contract(container.contract_id) else panic("every container has a contract")
 }
 

@@ -40,8 +40,26 @@ pub fn Charge.reading(self, journey: Journey, day: Day) -> Reading {
   :running(day - first + 1)
 }
 
+// The brief's rule for one calendar day. Claims about bills, advice and invoices are worded by
+// this, so it reads the recorded days itself and shares no helper with the code.
+pub spec fn Charge.owed_on(self, journey: Journey, day: Day) -> Int {
+  start = journey.days.get(Int(@starts)) else return 0
+  if day < start or day > (journey.days.get(Int(@stops)) else day) { return 0 }
+  @tariff.rate_on(day - start + (if @counts_start_day { 1 } else { 0 }))
+}
+
+// The plain way to work out a bill: every day since the container landed, one at a time.
+pub spec fn Charge.owed_through(self, journey: Journey, day: Day) -> Int {
+  decreases max(0, day - journey.days[0])
+  claim result >= @owed_on(journey, day) >= 0
+
+  @owed_on(journey, day) + (if day > journey.days[0] { @owed_through(journey, day - 1) } else { 0 })
+}
+
 // What the contract asks for one calendar day.
 pub fn Charge.due_on(self, journey: Journey, day: Day) -> Cents {
+  claim result == @owed_on(journey, day)
+
   // Nothing is due before the starting event, or after the stopping event.
   claim if result != 0 { journey.day_of(@starts) is some(start) and start <= day }
   claim if journey.day_of(@stops) is some(stop) and day > stop { result == 0 }
@@ -63,6 +81,9 @@ pub fn Charge.days_through(self, journey: Journey, day: Day) -> Int {
 
 // What has been run up by the end of this day.
 pub fn Charge.cost_through(self, journey: Journey, day: Day) -> Cents {
+  claim result == @owed_through(journey, day)
+
+  proof priced_by_the_clock(self, journey, day)
   @tariff.cost(@days_through(journey, day))
 }
 
@@ -75,7 +96,12 @@ pub fn Charge.final_days(self, trip: Journey) -> Int {
   @days_through(trip, trip.latest_day())
 }
 
-pub fn Charge.final_cost(self, trip: Journey) -> Cents { @tariff.cost(@final_days(trip)) }
+pub fn Charge.final_cost(self, trip: Journey) -> Cents {
+  claim result == @owed_through(trip, trip.latest_day())
+
+  proof priced_by_the_clock(self, trip, trip.latest_day())
+  @tariff.cost(@final_days(trip))
+}
 
 // Neighboring calendar days that are all free, or all in one band.
 pub data Stretch { first_day: Day, days: Int, rate: Rate }
@@ -109,4 +135,13 @@ pub proof fn grows_by_the_day(charge: Charge, journey: Journey, yesterday: Day, 
   claim if day < journey.days[0] { charge.cost_through(journey, day) == 0 }
   claim charge.cost_through(journey, day)
     == charge.cost_through(journey, yesterday) + charge.due_on(journey, day)
+}
+
+// Adding up calendar days comes to the same as pricing the days that are on the clock.
+proof fn priced_by_the_clock(charge: Charge, journey: Journey, day: Day) {
+  decreases max(0, day - journey.days[0])
+  claim charge.owed_through(journey, day)
+    == charge.tariff.day_by_day(charge.days_through(journey, day))
+
+  if day > journey.days[0] { priced_by_the_clock(charge, journey, day - 1) }
 }

@@ -50,7 +50,11 @@ pub fn Journey.day_of(self, event: Event) -> Day? { @days.get(Int(event)) }
 // The latest event, which names the stage that the container is in.
 pub fn Journey.latest(self) -> Event { Event.all[@days.size - 1] }
 
-pub fn Journey.latest_day(self) -> Day { @days[@days.size - 1] }
+pub fn Journey.latest_day(self) -> Day {
+  claim @days.has(result) and every day in @days { day <= result }
+
+  @days[@days.size - 1]
+}
 
 pub fn Journey.is_over(self) -> Bool { @days.size == event_count }
 
@@ -90,6 +94,10 @@ pub fn Journey.continued(self, next_day: PlannedDay, times: TravelTimes) -> Jour
 pub fn Journey.projected(self, today: Day, times: TravelTimes) -> Journey {
   claim result.is_over() and result.days[..@days.size] == @days
   claim every at in @days.size..event_count { result.days[at] >= today }
+  claim every at in @days.size..event_count {
+    spec on_time = result.days[at - 1] + times[at - 1]
+    result.days[at] == (if at == @days.size { max(today, on_time) } else { on_time })
+  }
 
   typical = times.get(Int(@latest())) else return self
   @continued(max(today, @latest_day() + typical), times)
