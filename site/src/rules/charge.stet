@@ -2,7 +2,7 @@
 // the days on that clock.
 import json { Json }
 import ./journey { Day, Event, Journey }
-import ./tariff { Cents, Rate, Tariff }
+import ./tariff { Cents, Rate, Tariff, at_one_rate }
 
 pub table Kind | label: Str {
   storage      | "Port storage"
@@ -106,8 +106,34 @@ pub fn Charge.final_cost(self, trip: Journey) -> Cents {
 // Neighboring calendar days that are all free, or all in one band.
 pub data Stretch { first_day: Day, days: Int, rate: Rate }
 
+spec fn Stretch.has(self, day: Int) -> Bool { @first_day <= day < @first_day + @days }
+
+// Whether a day is between the contract's two events, by the end of the trip.
+spec fn Charge.is_counted(self, trip: Journey, day: Int) -> Bool {
+  start = trip.days.get(Int(@starts)) else return false
+  stop = trip.days.get(Int(@stops)) else trip.days[trip.days.size - 1]
+  (start < day or (start == day and @counts_start_day)) and day <= stop
+}
+
 // The days on the clock for a whole trip, in order.
 pub fn Charge.stretches(self, trip: Journey) -> List<Stretch> {
+  // Each day on the clock is in exactly one stretch, and no other day is in any.
+  claim every day: Day {
+    result.count(stretch => stretch.has(day)) == (if @is_counted(trip, day) { 1 } else { 0 })
+  }
+
+  // A stretch shows the rate that's owed on each of its days, and together they make up the bill.
+  claim every stretch in result {
+    stretch.days > 0 and every day: Day {
+      if stretch.has(day) { stretch.rate == @owed_on(trip, day) }
+    }
+  }
+
+  claim result.sum(stretch => stretch.days * stretch.rate) == @owed_through(trip, trip.latest_day())
+  claim every at in 1..result.size {
+    result[at].first_day == result[at - 1].first_day + result[at - 1].days
+  }
+
   first = @first_day(trip) else return []
   counted = @final_days(trip)
   var found = List<Stretch>()
@@ -117,13 +143,30 @@ pub fn Charge.stretches(self, trip: Journey) -> List<Stretch> {
   }
 
   for at, band in @tariff.bands {
+    invariant tiles(found, first, min(counted, @tariff.days_before(at, counted)))
+    invariant found.sum(stretch => stretch.days * stretch.rate)
+      == @tariff.day_by_day(min(counted, @tariff.days_before(at, counted)))
+
     days = @tariff.days_in(at, counted)
+    proof at_one_rate(@tariff, band.first_day - 1, days, band.rate)
     if days > 0 {
       found.push(Stretch { first_day: first + band.first_day - 1, days, rate: band.rate })
     }
   }
 
+  proof priced_by_the_clock(self, trip, trip.latest_day())
   found
+}
+
+// The stretches follow one another, and have each of these days once.
+spec fn tiles(stretches: [Stretch], first: Int, days: Int) -> Bool {
+  (every day: Day {
+    stretches.count(it => it.has(day)) == (if first <= day < first + days { 1 } else { 0 })
+  })
+    and (every at in 1..stretches.size {
+      stretches[at].first_day == stretches[at - 1].first_day + stretches[at - 1].days
+    })
+    and if stretches.last() is some(last) { last.first_day + last.days == first + days }
 }
 
 // Whether the clock runs for as long as a container stays in the stage that this event begins.

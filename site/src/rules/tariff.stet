@@ -89,11 +89,12 @@ pub fn Tariff.cost(self, days: Int) -> Cents {
   total
 }
 
-spec fn Tariff.days_before(self, band: Int, days: Int) -> Int {
+// How many days come before a band. Past the last band, that's all of them.
+pub spec fn Tariff.days_before(self, band: Int, days: Int) -> Int {
   if band < @bands.size { @bands[band].first_day - 1 } else { days }
 }
 
-proof fn at_one_rate(tariff: Tariff, before: Int, days: Int, rate: Int) {
+pub proof fn at_one_rate(tariff: Tariff, before: Int, days: Int, rate: Int) {
   require before >= 0 and 0 <= days <= Int.max_value() - before
   require every day in before + 1..=before + days { tariff.rate_on(day) == rate }
   claim tariff.day_by_day(before + days) == tariff.day_by_day(before) + days * rate
