@@ -29,6 +29,15 @@ pub fn Trucks.day_of(self, truck: Size) -> Day { @first_day + truck * @gap }
 
 pub data Waiting { journey: Journey, charges: List<Charge> }
 
+// The whole bill of a container that leaves on this day, added up day by day from its landing to
+// its return. The advice's claims are worded by this, and not by the code that prices a wait.
+pub spec fn Waiting.final_bill(self, leaves: PlannedDay, times: TravelTimes) -> Int {
+  require @journey.latest_day() <= leaves
+
+  trip = @journey.continued(leaves, times)
+  @charges.sum(charge => charge.owed_through(trip, trip.latest_day()))
+}
+
 // What a charge gains if its container leaves on `leaves`, when it could have left on `soonest`.
 pub fn delay_cost(
   charge: Charge,
@@ -56,7 +65,20 @@ pub fn delay_cost(
   charge.tariff.cost(more) - charge.tariff.cost(fewer)
 }
 
-pub fn Waiting.avoidable(self, soonest: Day, leaves: Day, times: TravelTimes) -> Cents {
+pub fn Waiting.avoidable(
+  self,
+  soonest: PlannedDay,
+  leaves: PlannedDay,
+  times: TravelTimes,
+) -> Cents {
+  require @journey.latest_day() <= soonest <= leaves
+  claim result == @final_bill(leaves, times) - @final_bill(soonest, times)
+
+  // Taking the first truck costs nothing, however large the bill already is.
+  claim if leaves == soonest { result == 0 }
+  spec run_up = @charges.sum(charge => charge.owed_through(@journey, soonest))
+  claim 0 <= result <= @final_bill(leaves, times) - run_up
+
   @charges.sum(charge => delay_cost(charge, @journey, soonest, leaves, times))
 }
 
@@ -69,6 +91,16 @@ pub data Comparison { costs: List<List<Cents>>, choices: List<Choice> }
 
 pub fn compare(queue: [Waiting], trucks: Trucks, times: TravelTimes) -> Comparison {
   claim result.costs.size == result.choices.size == queue.size
+
+  // A cost is only what the wait adds to the container's final bill.
+  claim every truck, row in result.costs {
+    row.size == queue.size and every place, waiting in queue {
+      row[place]
+        == waiting.final_bill(trucks.first_day + truck * trucks.gap, times)
+          - waiting.final_bill(trucks.first_day, times)
+    }
+  }
+
   claim every truck, row in result.costs {
     row == queue.map(waiting => waiting.avoidable(trucks.first_day, trucks.day_of(truck), times))
   }
