@@ -1,3 +1,6 @@
+import ./board { Contract, unsaved }
+import ./charge { between }
+import ./journey { on_days }
 import ./sample
 
 const today: Day = 20_878
@@ -28,4 +31,41 @@ test "a clock that was set back doesn't send a truck before its container has la
 test "an empty depot has no advice" {
   advice = Advice.of(Board(), :kampala, today)
   expect advice.advised() is none and advice.saving() is none
+}
+
+// A board whose containers all pay a line fee from landing to return, in these bands.
+pub fn ready_on_board(bands: [(u16, Int)], journeys: [List<Day>]) -> Board {
+  var board = Board()
+  charges: List<Charge> = [between(:landed, :returned, bands)]
+  contract_id = board.save_contract(Contract { id: unsaved, name: "Terms", charges })
+  for at, days in journeys {
+    journey = on_days(days)
+    board.save_container(Container {
+      id: unsaved,
+      number: "{at}",
+      cargo: "",
+      contract_id,
+      journey,
+      is_ready: true,
+    })
+  }
+
+  board
+}
+
+test "a slower road pushes the days that a wait adds into a dearer band" {
+  // Leaving today gets a container back on day 11 of its fee, and the second truck on day 13.
+  var board = ready_on_board([(1, 10), (14, 100)], [[today], [today]])
+  expect Advice.of(board, :mombasa, today).comparison.choices[0].cost == 2000
+  board.times = [4, 2, 1, 3, 5]
+  expect Advice.of(board, :mombasa, today).comparison.choices[0].cost == 11_000
+}
+
+test "a tie at Kampala goes to the container that got there first, and not the one that landed first" {
+  board = ready_on_board(
+    [(1, 10)],
+    [[today - 30, today - 9, today - 8, today - 2], [today - 10, today - 9, today - 8, today - 7]],
+  )
+  advice = Advice.of(board, :kampala, today)
+  expect advice.advised()?.number == "1" and advice.saving() == 0
 }

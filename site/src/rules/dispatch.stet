@@ -85,22 +85,55 @@ pub fn Waiting.avoidable(
 // `order` has the place in the queue of each truck's container.
 pub data Choice { order: List<Int>, cost: Cents }
 
+spec fn Choice.ranks_above(self, other: Choice) -> Bool {
+  @cost < other.cost
+    or (@cost == other.cost and (@order.first() else 0) < (other.order.first() else 0))
+}
+
 // `costs[truck][place]` is the avoidable cost of the container at that place, if it waits for that
 // truck. There's a choice for each container that could go first, and the cheapest comes first.
 pub data Comparison { costs: List<List<Cents>>, choices: List<Choice> }
 
-pub fn compare(queue: [Waiting], trucks: Trucks, times: TravelTimes) -> Comparison {
-  claim result.costs.size == result.choices.size == queue.size
-
-  // A cost is only what the wait adds to the container's final bill.
-  claim every truck, row in result.costs {
+// Each cost is only what the wait for that truck adds to that container's final bill.
+pub spec fn Comparison.is_priced_for(
+  self,
+  queue: [Waiting],
+  trucks: Trucks,
+  times: TravelTimes,
+) -> Bool {
+  @costs.size == queue.size and every truck, row in @costs {
     row.size == queue.size and every place, waiting in queue {
       row[place]
         == waiting.final_bill(trucks.first_day + truck * trucks.gap, times)
           - waiting.final_bill(trucks.first_day, times)
     }
   }
+}
 
+// Each container begins one choice, which is the cheapest order that it could begin. The choices
+// go from the cheapest to the dearest, and those that tie keep their places in the queue.
+pub spec fn Comparison.is_ranked(self) -> Bool {
+  are_cheapest = every choice in @choices {
+    is_order(choice.order, @costs.size)
+      and choice.cost == total(@costs, choice.order)
+      and is_cheapest(@costs, choice.order)
+  }
+
+  are_all_offered = every place in 0..@costs.size {
+    any choice in @choices { choice.order.first() == place }
+  }
+
+  @choices.size == @costs.size
+    and are_cheapest
+    and are_all_offered
+    and every later in 0..@choices.size {
+      every earlier in 0..later { @choices[earlier].ranks_above(@choices[later]) }
+    }
+}
+
+pub fn compare(queue: [Waiting], trucks: Trucks, times: TravelTimes) -> Comparison {
+  claim result.costs.size == result.choices.size == queue.size
+  claim result.is_priced_for(queue, trucks, times) and result.is_ranked()
   claim every truck, row in result.costs {
     row == queue.map(waiting => waiting.avoidable(trucks.first_day, trucks.day_of(truck), times))
   }

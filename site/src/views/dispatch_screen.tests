@@ -94,3 +94,16 @@ test "a tie is called one, and goes to the container that was there first" {
   expect verdict(tab)
     == ["Take EQRU 731052 5", "It ties with the next best, and has waited at least as long."]
 }
+
+test "the advice and its plan follow the typical times" {
+  // With no days on the road, the floor tiles' line fee stays out of its $80 band, so they go last.
+  tab = open_tab("/")
+  tab.click("Typical times")
+  for stage in ["Outbound", "Border", "Unloading", "Returning empty"] { tab.type(stage, "0") }
+
+  tab.click("Save times")
+  tab.click(role(:tab, "Next truck"))
+  expect costs(tab) == ["$505", "$535", "$570"]
+  expect tab.texts(css(".plan .part"))
+    == ["Port storage +$120", "Demurrage +$45", "Port storage +$200", "Line fee +$140"]
+}
