@@ -8,7 +8,7 @@ import widgets/toasts
 import ./rules/advice { Advice }
 import ./rules/bill { Bill }
 import ./rules/board { Board, Container, Refusal }
-import ./rules/dispatch { Depot, Trucks }
+import ./rules/dispatch { Depot }
 import ./rules/journey { Day, Event }
 import ./rules/sample
 import ./words
@@ -84,16 +84,10 @@ pub fn move_container(id: Int, stage: Event, position: sortable.Move<Int>? = non
   })
 }
 
-// Puts a container on today's truck, so the depot's next truck becomes the one after it.
 pub fn send(depot: Depot, id: Int) {
   container = @board.container(id) else return
-  journey = container.journey.moved_to(depot.departure, @today) else return
-  trucks = @advice[Int(depot)].trucks
-  later = Trucks { ..trucks, first_day: trucks.day_of(1) }
-  change(describe_move(container, depot.departure), saved => {
-    saved.change_container(id, it => it.record(journey))
-    saved.set_trucks(depot, later)
-  })
+  day = @today
+  change(describe_move(container, depot.departure), saved => saved.send(depot, id, day))
 }
 
 pub fn set_ready(id: Int, is_ready: Bool) {

@@ -49,6 +49,8 @@ pub table Refusal | message: Str {
   no_container    | "That container is no longer on the board."
   no_contract     | "That contract has been deleted."
   contract_in_use | "A contract can't be deleted while containers are on it."
+  not_ready       | "That container is no longer ready for a truck here."
+  no_truck        | "No truck is free here today."
 }
 
 pub fn Board.new() -> Board {
@@ -165,8 +167,57 @@ pub fn Board.place(edit self, id: Int, before: Int?) {
 // A container that moves on isn't ready for its next truck until someone says so. One that's moved
 // back to a depot has left it once, so it is.
 pub fn Container.record(edit self, take journey: Journey) {
+  claim self == Container { ..old self, journey: old journey, is_ready: @is_ready }
+  spec stages_on = (old journey).days.size - (old @journey).days.size
+  claim @is_ready == (if stages_on == 0 { old @is_ready } else { stages_on < 0 })
+
   if journey.days.size != @journey.days.size { @is_ready = journey.days.size < @journey.days.size }
   @journey = journey
 }
 
 pub fn Board.set_trucks(edit self, depot: Depot, trucks: Trucks) { @trucks[Int(depot)] = trucks }
+
+// Puts a container on today's truck, so the depot's next truck becomes the one after it.
+pub fn Board.send(edit self, depot: Depot, id: Int, today: Day) {
+  spec before = (old self).container(id)
+  spec trucks_before = (old self).trucks[Int(depot)]
+  claim succeeds
+    == (before is some(it)
+      and it.is_ready
+      and it.journey.latest() == depot.arrival
+      and trucks_before.first_day <= today)
+  claim if fails { identical(self, old self) }
+
+  // The next truck comes after the depot's own gap, so no second one leaves today.
+  claim if succeeds {
+    @trucks[Int(depot)].first_day == today + trucks_before.gap
+      and @trucks[Int(depot)].gap == trucks_before.gap
+  }
+
+  claim every other: Depot {
+    other == depot or @trucks[Int(other)] == (old self).trucks[Int(other)]
+  }
+
+  // The container leaves today, and nothing else on the board changes.
+  claim if succeeds and before is some(it) {
+    @container(id) is some(sent)
+      and sent.journey.latest() == depot.departure
+      and sent.journey == it.journey.moved_to(depot.departure, today)
+      and sent == Container { ..it, journey: sent.journey, is_ready: false }
+  }
+
+  claim @containers.size == (old self).containers.size
+    and every at, other in (old self).containers { other.id == id or @containers[at] == other }
+
+  claim identical(self, Board { ..old self, containers: @containers, trucks: @trucks })
+
+  at = @containers.find_where(it => it.id == id) else fail Refusal.no_container
+  journey = @containers[at].journey
+  if not @containers[at].is_ready or journey.latest() != depot.arrival { fail Refusal.not_ready }
+  trucks = @trucks[Int(depot)]
+  if trucks.first_day > today { fail Refusal.no_truck }
+  @containers[at].record(
+    journey.moved_to(depot.departure, today) else panic("that's its next stage")
+  )
+  @trucks[Int(depot)].first_day = today + trucks.gap
+}

@@ -52,3 +52,17 @@ test "a backup is refused if two containers share an id, or its trucks are off t
   expect Board.from_backup(text.replace("10957", "2932896")) is none
   expect Board.from_backup(`{}`) is none
 }
+
+test "a depot's truck takes one ready container, and the next is free after the gap" {
+  var board = with_containers(3)
+  for id in 1..=2 { board.change_container(id, it => it.is_ready = true) }
+
+  board.set_trucks(:mombasa, Trucks { first_day: 19_990, gap: 5 })
+  expect board.send(:mombasa, 4, 20_003) fails Refusal.no_container
+  expect board.send(:mombasa, 3, 20_003) fails Refusal.not_ready
+  expect board.send(:kampala, 1, 20_003) fails Refusal.not_ready
+  board.send(:mombasa, 1, 20_003)
+  expect board.send(:mombasa, 2, 20_007) fails Refusal.no_truck
+  board.send(:mombasa, 2, 20_008)
+  expect board.containers.map(it => it.journey.latest_day()) == [20_003, 20_008, 20_000]
+}

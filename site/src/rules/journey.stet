@@ -67,6 +67,11 @@ pub fn Journey.moved_to(self, stage: Event, today: Day) -> Journey? {
       and every at in 0..min(moved.days.size, @days.size) { moved.days[at] == @days[at] }
   }
 
+  // A move on is dated today, unless the clock has been set back to before the last one.
+  claim if result is some(moved) and Int(stage) == @days.size {
+    moved.days[Int(stage)] == max(today, @latest_day())
+  }
+
   if Int(stage) > @days.size { return none }
   if Int(stage) < @days.size { return Journey { days: @days[..Int(stage) + 1] } }
   Journey { days: @days + [max(today, @latest_day())] }

@@ -1,5 +1,5 @@
 import test_tabs { BrowserTab, css, open_tab, role }
-import ./board_screen { cargoes }
+import ./board_screen { cargoes, drag_to }
 
 with test_tabs
 
@@ -106,4 +106,31 @@ test "the advice and its plan follow the typical times" {
   expect costs(tab) == ["$505", "$535", "$570"]
   expect tab.texts(css(".plan .part"))
     == ["Port storage +$120", "Demurrage +$45", "Port storage +$200", "Line fee +$140"]
+}
+
+test "Send puts the next truck off by the days between trucks" {
+  tab = open_dispatch()
+  tab.click("Change trucks")
+  tab.type("Days between trucks after that", "3")
+  tab.click("Save trucks")
+  tab.click("Send EQRU 731052 5 today")
+  expect tab.is_visible("A truck is free on Thu 4 Mar, then one every 3 days.")
+  expect costs(tab) == ["$390", "$395"]
+}
+
+test "two tabs can't both use today's truck" {
+  (first, second) = (open_dispatch(), open_dispatch())
+  second.click("Try PWNU 204817 6")
+  first.click("Send EQRU 731052 5 today")
+  expect second.is_visible("You can send it on Wed 3 Mar, when the truck is free.")
+  expect second.count(css(".plan .primary")) == 0
+}
+
+test "dragging a card out of the port leaves today's truck free" {
+  tab = open_tab("/")
+  tab.resize(1360, 1200)
+  drag_to(tab, "EQRU7310525", :left_port)
+  tab.click(role(:tab, "Next truck"))
+  expect tab.count(css(".plan li")) == 2
+  expect tab.is_visible("A truck is free today, then one every 2 days.")
 }
