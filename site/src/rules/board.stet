@@ -79,6 +79,14 @@ fn Board.are_ids(self, ids: [Int]) -> Bool {
   Set.of(ids).size == ids.size and ids.all(id => unsaved < id <= @last_id)
 }
 
+fn Contract.ids(self) -> List<Int> { [@id] + @charges.map(charge => charge.id) }
+
+fn Container.ids(self) -> List<Int> { [@id] + @invoices.map(invoice => invoice.id) }
+
+// A form can outlive an Undo or another tab's clearing of the board, and then it brings ids that
+// the board has no record of giving out. They mustn't be given out again.
+fn Board.reserve(edit self, ids: [Int]) { @last_id = u32(max(@last_id, ids.max() else unsaved)) }
+
 fn Board.id_for(edit self, id: Int) -> Int {
   if id != unsaved { return id }
   @last_id += 1
@@ -105,6 +113,25 @@ pub fn Board.users_of(self, contract_id: Int) -> Int {
 
 // Adds a contract, or replaces the one that has its id, and returns that id.
 pub fn Board.save_contract(edit self, take contract: Contract) -> ignorable Int {
+  // A new contract never takes another's place, which would price that one's containers again.
+  claim if (old contract).id == unsaved {
+    every other in old @contracts { other.id != result }
+  } else {
+    result == (old contract).id
+  }
+
+  claim every at, other in old @contracts { other.id == result or @contracts.get(at) == other }
+  claim identical(self, Board { ..old self, contracts: @contracts, last_id: @last_id })
+
+  // It's saved on the terms that were entered.
+  claim @contract(result) is some(saved)
+    and saved.name == (old contract).name
+    and saved.charges.size == (old contract).charges.size
+    and every at, charge in saved.charges {
+      charge == Charge { ..(old contract).charges[at], id: charge.id }
+    }
+
+  @reserve(@contracts.flat_map(other => other.ids()) + contract.ids())
   id = @id_for(contract.id)
   contract.id = id
   for edit charge in contract.charges { charge.id = @id_for(charge.id) }
@@ -124,7 +151,25 @@ pub fn Board.remove_contract(edit self, id: Int) {
 
 // Adds a container, or replaces the one that has its id.
 pub fn Board.save_container(edit self, take container: Container) {
+  spec entered = old container
+  claim fails == ((old self).contract(entered.contract_id) is none)
+  claim if fails { identical(self, old self) }
+  claim identical(self, Board { ..old self, containers: @containers, last_id: @last_id })
+
+  // A new container never takes another's place, and a changed one takes only its own.
+  claim every at, other in old @containers {
+    (entered.id != unsaved and other.id == entered.id) or @containers.get(at) == other
+  }
+
+  claim if succeeds {
+    any saved in @containers {
+      saved == Container { ..entered, id: saved.id, invoices: saved.invoices }
+        and (saved.id == entered.id or entered.id == unsaved)
+    }
+  }
+
   if @contract(container.contract_id) is none { fail Refusal.no_contract }
+  @reserve(@containers.flat_map(other => other.ids()) + container.ids())
   container.id = @id_for(container.id)
   for edit invoice in container.invoices { invoice.id = @id_for(invoice.id) }
 
@@ -160,6 +205,8 @@ pub fn Board.remove_invoice(edit self, id: Int) {
 
 // Puts a container just before another in the list, or last.
 pub fn Board.place(edit self, id: Int, before: Int?) {
+  claim is_permutation(@containers, old @containers)
+
   container = @containers.remove(@containers.find_where(it => it.id == id) else return)
   @containers.insert(@containers.find_where(it => it.id == before) else @containers.size, container)
 }

@@ -1,4 +1,5 @@
 import ./journey { on_days }
+import ./sample
 
 fn with_containers(count: Int) -> Board {
   var board = Board()
@@ -65,4 +66,23 @@ test "a depot's truck takes one ready container, and the next is free after the 
   expect board.send(:mombasa, 2, 20_007) fails Refusal.no_truck
   board.send(:mombasa, 2, 20_008)
   expect board.containers.map(it => it.journey.latest_day()) == [20_003, 20_008, 20_000]
+}
+
+test "ids that a form brings from before the board was cleared aren't given out again" {
+  earlier = sample.board(20_878)
+  (contract, container) = (earlier.contracts[1], earlier.containers[9])
+  var board = Board()
+  board.save_contract(contract)
+  expect Board.from_backup(json.encode(board)) == board
+  board.save_container(Container { ..container, id: unsaved, invoices: [] })
+  board.save_invoice(board.containers[0].id, container.invoices[0])
+  expect Board.from_backup(json.encode(board)) == board
+}
+
+test "a board that was saved with its count of ids behind loses nothing to new entries" {
+  var board = Board { ..with_containers(2), last_id: 0 }
+  board.save_container(Container { ..board.containers[0], id: unsaved })
+  board.save_contract(Contract { id: unsaved, name: "More terms", charges: [] })
+  expect board.containers.size == 3 and board.contracts.size == 2
+  expect Board.from_backup(json.encode(board)) == board
 }

@@ -62,3 +62,14 @@ test "a rate that isn't an amount stops the form" {
   tab.click("Save contract")
   expect tab.count(css("dialog")) == 1 and tab.is_disabled("Undo the last change")
 }
+
+test "a contract that's saved after another tab has cleared the board isn't lost to the next one" {
+  (first, second) = (open_contracts(), open_contracts())
+  first.click("Edit Pwani Lines 20 ft")
+  second.click("Start my own board")
+  second.click("Replace")
+  first.click("Save contract")
+  first.click("Duplicate Pwani Lines 20 ft")
+  first.click("Save contract")
+  expect first.texts(css(".contract h2")) == ["Pwani Lines 20 ft", "Pwani Lines 20 ft (copy)"]
+}
