@@ -2,7 +2,7 @@
 // the days on that clock.
 import json { Json }
 import ./journey { Day, Event, Journey }
-import ./tariff { Cents, Rate, Tariff, at_one_rate }
+import ./tariff { Cents, Rate, Tariff, at_one_rate, never_falls }
 
 pub table Kind | label: Str {
   storage      | "Port storage"
@@ -178,6 +178,19 @@ pub proof fn grows_by_the_day(charge: Charge, journey: Journey, yesterday: Day, 
   claim if day < journey.days[0] { charge.cost_through(journey, day) == 0 }
   claim charge.cost_through(journey, day)
     == charge.cost_through(journey, yesterday) + charge.due_on(journey, day)
+}
+
+pub proof fn bill_never_falls(charge: Charge, journey: Journey, earlier: Day, later: Day) {
+  require earlier <= later
+  claim charge.owed_through(journey, earlier) <= charge.owed_through(journey, later)
+
+  priced_by_the_clock(charge, journey, earlier)
+  priced_by_the_clock(charge, journey, later)
+  never_falls(
+    charge.tariff,
+    charge.days_through(journey, earlier),
+    charge.days_through(journey, later),
+  )
 }
 
 // Adding up calendar days comes to the same as pricing the days that are on the clock.

@@ -1,6 +1,6 @@
 // Checks an invoice for one charge against the recorded moves, a day at a time.
 import json { Json }
-import ./charge { Charge }
+import ./charge { Charge, bill_never_falls }
 import ./journey { Day, Journey }
 import ./tariff { Cents, Rate }
 
@@ -35,7 +35,14 @@ pub fn Invoice.lines_total(self) -> Cents { @lines.sum(line => line.amount()) }
 
 pub fn Invoice.total(self) -> Cents { @stated_total else @lines_total() }
 
+// What these lines ask for one day, in words that share no helper with the code.
+pub spec fn asked_on(lines: [Line], day: Int) -> Int {
+  lines.filter(line => line.from <= day and day <= line.to).sum(line => line.rate)
+}
+
 pub fn billed_on(lines: [Line], day: Int) -> Cents {
+  claim result == asked_on(lines, day)
+
   lines.sum(line => if line.covers(day) { line.rate } else { 0 })
 }
 
@@ -116,12 +123,35 @@ pub fn Facts.check(self, invoice: Invoice) -> Check {
   claim result.payable == min(invoice.total(), result.days.sum(checked => checked.payable()))
   claim result.payable + result.disputed == invoice.total() and result.disputed >= 0
 
+  // However it's worded, an invoice is never passed for more than the charge has run up.
+  claim result.payable <= @charge.owed_through(@journey, @today)
+  claim result.underbilled == result.days.sum(checked => max(0, checked.due - checked.billed))
+
   first = invoice.lines.map(line => line.from).min() else panic("an invoice has a line")
   last = invoice.lines.map(line => line.to).max() else panic("an invoice has a line")
   days = List.filled_by(last - first + 1, at => @check_day(invoice.lines, first + at))
+  proof within_the_bill(@charge, @journey, days, @today)
   payable = min(invoice.total(), days.sum(checked => checked.payable()))
   underbilled = days.sum(checked => checked.due - checked.payable())
   Check { days, payable, disputed: invoice.total() - payable, underbilled }
+}
+
+// Days that each pay no more than they owe can't add up to more than the bill.
+proof fn within_the_bill(charge: Charge, journey: Journey, days: [CheckedDay], through: Day) {
+  require every at, checked in days { checked.day == days[0].day + at }
+  require every checked in days {
+    checked.payable()
+      <= (if checked.day <= through { charge.owed_on(journey, checked.day) } else { 0 })
+  }
+
+  claim days.sum(checked => checked.payable()) <= charge.owed_through(journey, through)
+
+  if days.last() is some(last) {
+    if last.day <= through { bill_never_falls(charge, journey, last.day, through) }
+    if days.size > 1 {
+      within_the_bill(charge, journey, days[..days.size - 1], min(through, last.day - 1))
+    }
+  }
 }
 
 // A run of neighboring days that were billed alike, and are wrong in the same way.
@@ -130,6 +160,9 @@ pub data Dispute { first: CheckedDay, days: Int }
 pub fn Dispute.excess(self) -> Cents { @first.excess() * @days }
 
 pub fn Check.disputes(self) -> List<Dispute> {
+  // The dispute note has every cent that was billed too much, once.
+  claim result.sum(run => run.first.excess() * run.days) == @days.sum(checked => checked.excess())
+
   var disputes = List<Dispute>()
   for checked in @days {
     if checked.excess() == 0 { continue }

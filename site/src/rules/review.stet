@@ -1,25 +1,76 @@
 // Checks each invoice on the board against its own container's moves and contract.
 import ./board { Board, Container }
 import ./charge { Charge }
-import ./invoice { Check, Facts, Invoice }
+import ./invoice { Check, Facts, Invoice, asked_on }
 import ./journey { Day }
 
 // `outcome` is none if the container's contract no longer has the invoice's charge.
 pub data Review { container: Container, invoice: Invoice, outcome: (Charge, Check)? }
 
+// What the container's earlier invoices for the same charge have asked for a day.
+spec fn asked_before(container: Container, at: Size, day: Day) -> Int {
+  container.invoices[..at].sum(earlier => {
+    if earlier.charge_id == container.invoices[at].charge_id {
+      asked_on(earlier.lines, day)
+    } else {
+      0
+    }
+  })
+}
+
 // The invoice that was entered last comes first.
 pub fn all(board: Board, today: Day) -> List<Review> {
+  claim result.size == board.containers.sum(container => container.invoices.size)
+  claim every container in board.containers {
+    every at in 0..container.invoices.size { result.has(Review.of(board, container, at, today)) }
+  }
+
   board.containers
     .flat_map(it => List.filled_by(it.invoices.size, at => Review.of(board, it, at, today)))
     .sorted_by(review => -review.invoice.id)
 }
 
 fn Review.of(board: Board, container: Container, at: Size, today: Day) -> Review {
+  require at < container.invoices.size
+  spec billed = container.invoices[at]
+  spec charges = board.contract_of(container).charges
+  claim result.container == container and result.invoice == billed
+  claim (result.outcome is none) == charges.all(charge => charge.id != billed.charge_id)
+  claim if result.outcome is some((charge, check)) {
+    charges.has(charge)
+      and charge.id == billed.charge_id
+      and check.payable + check.disputed == billed.total()
+  }
+
+  // A day is due once it has come, at the contract's rate less what earlier invoices have asked.
+  claim if result.outcome is some((charge, check)) {
+    every checked in check.days {
+      spec left =
+        charge.owed_on(container.journey, checked.day) - asked_before(container, at, checked.day)
+      checked.billed == asked_on(billed.lines, checked.day)
+        and checked.due == (if checked.day <= today { max(0, left) } else { 0 })
+    }
+  }
+
   invoice = container.invoices[at]
   charge = board.contract_of(container).charges.first_where(it => it.id == invoice.charge_id)
     else return Review { container, invoice, outcome: none }
   earlier =
     container.invoices[..at].filter(it => it.charge_id == charge.id).flat_map(it => it.lines)
+  prove every day: Day { asked_on(earlier, day) == asked_before(container, at, day) } by {
+    asked_together(container.invoices[..at], charge.id, day)
+  }
+
   check = Facts { charge, journey: container.journey, earlier, today }.check(invoice)
   Review { container, invoice, outcome: (charge, check) }
+}
+
+// Pooling some invoices' lines doesn't change what they ask for a day.
+proof fn asked_together(invoices: [Invoice], charge_id: Int, day: Day) {
+  claim asked_on(invoices.filter(it => it.charge_id == charge_id).flat_map(it => it.lines), day)
+    == invoices.sum(it => if it.charge_id == charge_id { asked_on(it.lines, day) } else { 0 })
+
+  if not invoices.is_empty() {
+    asked_together(invoices[..invoices.size - 1], charge_id, day)
+  }
 }
