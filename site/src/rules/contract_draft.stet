@@ -66,19 +66,49 @@ fn band_days(tariff: Tariff, band: Size) -> BandDays? {
 
 // The day on which a band begins, or none while a number that comes before it is blank.
 pub fn ChargeDraft.first_day_of(self, band: Size) -> Int? {
+  claim if result is some(first) {
+    @free_days is some(free)
+      and first == free + 1 + @bands[..band].sum(earlier => earlier.days else 0)
+      and every earlier in @bands[..band] { earlier.days is not none }
+  }
+
   var day = (try @free_days) + 1
   for earlier in @bands[..band] { day += try earlier.days }
 
   day
 }
 
+// The charge has the events, the free days and the bands that were typed.
+spec fn ChargeDraft.spells(self, charge: Charge) -> Bool {
+  bands = charge.tariff.bands
+  has_the_clock =
+    (charge.starts, charge.stops, charge.counts_start_day) == (@starts, @stops, @counts_start_day)
+  has_the_bands = bands.size == @bands.size and every at, band in bands {
+    @bands[at].rate?.units == Int(band.rate)
+      and (at == bands.size - 1 or @bands[at].days == Int(bands[at + 1].first_day) - band.first_day)
+  }
+
+  (charge.id, charge.kind) == (@id, @kind)
+    and has_the_clock
+    and has_the_bands
+    and @free_days == Int(bands[0].first_day) - 1
+}
+
 pub fn ContractDraft.finished(self) -> Contract {
+  claim if succeeds {
+    result.id == @id
+      and result.charges.size == @charges.size
+      and every at, charge in result.charges { @charges[at].spells(charge) }
+  }
+
   if @name.is_blank() { mistake("Give the contract a name.") }
   if @charges.is_empty() { mistake("A contract needs at least one charge.") }
   Contract { id: @id, name: @name.trim(), charges: @charges.map(charge => charge.finished()) }
 }
 
 fn ChargeDraft.finished(self) -> Charge {
+  claim if succeeds { @spells(result) }
+
   name = @name.trim()
   if name.is_empty() { mistake("Give each charge a name.") }
   if Int(@stops) <= Int(@starts) {
@@ -92,6 +122,11 @@ fn ChargeDraft.finished(self) -> Charge {
     ),
     rate: entry.rate(@bands[at].rate, name),
   })
+
+  prove every at in 0..bands.size { @first_day_of(at) == Int(bands[at].first_day) }
+  prove every at in 1..bands.size {
+    @bands[at - 1].days == Int(bands[at].first_day) - bands[at - 1].first_day
+  }
 
   Charge {
     id: @id,

@@ -13,6 +13,10 @@ pub data Mistake { message: Text }
 pub fn mistake(message: Str) -> never { fail Mistake { message } }
 
 pub fn day(date: time.Date?, what: Str) -> Day {
+  claim if succeeds {
+    date?.day_number() == result and earliest_day <= result <= latest_day
+  }
+
   number = (date else mistake("{what} needs a date.")).day_number()
   if not (earliest_day <= number <= latest_day) {
     mistake("{what} needs a date from 2000 to 2099.")
@@ -22,12 +26,21 @@ pub fn day(date: time.Date?, what: Str) -> Day {
 }
 
 pub fn rate(dollars: Dollars?, what: Str) -> Rate {
+  claim if succeeds { dollars?.units == Int(result) }
+
   typed = dollars else mistake("{what} needs a daily rate.")
   Rate.of(typed.units) else mistake("{what} needs a daily rate from $0 to $100,000.")
 }
 
 // `dates` has an entry for each event in turn. Those that haven't happened are blank.
 pub fn moves(dates: [time.Date?], today: Day) -> Journey {
+  // Each event gets the date in its own field, none is dropped, and none is after today.
+  claim if succeeds {
+    result.days.size <= dates.size
+      and result.latest_day() <= today
+      and every at, date in dates { date?.day_number() == result.days.get(at) }
+  }
+
   latest = dates.find_last_where(date => date is not none) else 0
   var days = List<Day>()
   for at in 0..=latest {

@@ -36,6 +36,22 @@ pub fn InvoiceDraft.add_line(edit self) {
 }
 
 pub fn InvoiceDraft.finished(self) -> Invoice {
+  // What's checked is what was typed.
+  claim if succeeds {
+    result.id == @id
+      and result.charge_id == @charge_id
+      and result.stated_total == @stated_total?.units
+  }
+
+  claim if succeeds {
+    result.lines.size == @lines.size and every at, typed in @lines {
+      spec line = result.lines[at]
+      typed.from?.day_number() == line.from
+        and typed.to?.day_number() == line.to
+        and typed.rate?.units == Int(line.rate)
+    }
+  }
+
   if @reference.is_blank() { mistake("Enter the invoice's number.") }
   charge_id = @charge_id else mistake("Choose the charge that's invoiced.")
   lines = List.filled_by(@lines.size, at => @lines[at].finished("Line {at + 1}"))

@@ -27,6 +27,8 @@ fn is_rising(bands: [Band]) -> Bool {
 
 // Returns none unless each band begins after the one before it, and costs at least as much.
 pub fn Tariff.of(take bands: List<Band>) -> Tariff? {
+  claim if result is some(tariff) { tariff.bands == bands } else { not is_rising(bands) }
+
   if is_rising(bands) { Tariff { bands } } else { none }
 }
 
