@@ -1,5 +1,8 @@
+import random
+
 type SmallCost = Int where 0 <= it <= 30
 type Count = Int where 0 <= it <= 5
+type LongCount = Int where 6 <= it <= 40
 
 fn cost_of(costs: [List<Int>], order: [Int]) -> Int {
   List.filled_by(order.size, truck => costs[truck][order[truck]]).sum()
@@ -16,6 +19,18 @@ test "each order costs as little as trying every one finds" (count: Count, cells
   for first, order in cheapest_orders(costs) {
     expect order[0] == first
     expect cost_of(costs, order) == least_after(costs, [first])
+  }
+}
+
+// An order that failed the check would panic, and take the page's advice with it.
+test "the search passes the check on long queues, with many ties or with none" (
+  count: LongCount,
+  seed: u32,
+) {
+  var rng = random.new(seed)
+  for spread in [2, 10, 1_000_000_000] {
+    costs = List.filled_by(count, _ => List.filled_by(count, _ => rng.below(spread)))
+    expect cheapest_orders(costs).size == count
   }
 }
 
