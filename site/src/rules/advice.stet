@@ -3,7 +3,7 @@ import ./assignment { is_order, total }
 import ./board { Board, Container }
 import ./charge { Charge }
 import ./dispatch { Choice, Comparison, Depot, Trucks, Waiting, compare, delay_cost }
-import ./journey { Day }
+import ./journey { Day, PlannedDay }
 import ./tariff { Cents }
 
 // `queue` has the containers that a truck could take, with the longest wait first, and `held` has
@@ -103,6 +103,20 @@ pub fn Advice.pickups(self, board: Board, choice: Choice) -> List<Pickup> {
   claim every truck, pickup in result {
     pickup.day == @trucks.first_day + truck * @trucks.gap
       and pickup.cost == @comparison.costs[truck][choice.order[truck]]
+  }
+
+  // The parts leave out nothing that the wait adds, and have nothing else.
+  claim every pickup in result {
+    if pickup.container.journey.latest_day() <= @trucks.first_day
+        and PlannedDay.of(pickup.day) is some(day) {
+      spec waiting = Waiting {
+        journey: pickup.container.journey,
+        charges: board.contract_of(pickup.container).charges,
+      }
+
+      pickup.parts.sum(part => part.1)
+        == waiting.final_bill(day, board.times) - waiting.final_bill(@trucks.first_day, board.times)
+    }
   }
 
   List.filled_by(choice.order.size, truck => {

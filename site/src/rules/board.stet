@@ -145,6 +145,13 @@ pub fn Board.save_contract(edit self, take contract: Contract) -> ignorable Int 
 }
 
 pub fn Board.remove_contract(edit self, id: Int) {
+  claim fails == (@users_of(id) > 0)
+  claim if fails {
+    identical(self, old self)
+  } else {
+    identical(self, Board { ..old self, contracts: (old @contracts).filter(it => it.id != id) })
+  }
+
   if @containers.any(container => container.contract_id == id) { fail Refusal.contract_in_use }
   @contracts.retain(contract => contract.id != id)
 }
@@ -185,7 +192,14 @@ pub fn Board.change_container(edit self, id: Int, change: fn(edit Container)) {
   @save_container(container)
 }
 
-pub fn Board.remove_container(edit self, id: Int) { @containers.retain(it => it.id != id) }
+pub fn Board.remove_container(edit self, id: Int) {
+  claim identical(self, Board {
+    ..old self,
+    containers: (old @containers).filter(it => it.id != id),
+  })
+
+  @containers.retain(it => it.id != id)
+}
 
 // Adds an invoice, or replaces the one that has its id, even if another container had that.
 pub fn Board.save_invoice(edit self, container_id: Int, invoice: Invoice) {
@@ -200,6 +214,11 @@ pub fn Board.save_invoice(edit self, container_id: Int, invoice: Invoice) {
 }
 
 pub fn Board.remove_invoice(edit self, id: Int) {
+  claim identical(self, Board { ..old self, containers: @containers })
+  claim @containers.size == (old @containers).size and every at, before in old @containers {
+    @containers[at] == Container { ..before, invoices: before.invoices.filter(it => it.id != id) }
+  }
+
   for edit container in @containers { container.invoices.retain(invoice => invoice.id != id) }
 }
 
@@ -222,7 +241,13 @@ pub fn Container.record(edit self, take journey: Journey) {
   @journey = journey
 }
 
-pub fn Board.set_trucks(edit self, depot: Depot, trucks: Trucks) { @trucks[Int(depot)] = trucks }
+pub fn Board.set_trucks(edit self, depot: Depot, trucks: Trucks) {
+  claim every other: Depot {
+    @trucks[Int(other)] == (if other == depot { trucks } else { (old self).trucks[Int(other)] })
+  }
+
+  @trucks[Int(depot)] = trucks
+}
 
 // Puts a container on today's truck, so the depot's next truck becomes the one after it.
 pub fn Board.send(edit self, depot: Depot, id: Int, today: Day) {

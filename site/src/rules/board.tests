@@ -86,3 +86,15 @@ test "a board that was saved with its count of ids behind loses nothing to new e
   expect board.containers.size == 3 and board.contracts.size == 2
   expect Board.from_backup(json.encode(board)) == board
 }
+
+test "an edited invoice keeps its turn, and one that's moved leaves its old container" {
+  var board = sample.board(20_878)
+  [first, second] = sample.board(20_878).containers[9].invoices else panic("it has two invoices")
+  edited = Invoice { ..first, reference: "Edited" }
+  board.save_invoice(board.containers[9].id, edited)
+  expect board.containers[9].invoices == [edited, second]
+  board.save_invoice(board.containers[0].id, edited)
+  expect board.containers[0].invoices == [edited] and board.containers[9].invoices == [second]
+  expect board.save_invoice(999, second) fails Refusal.no_container
+  expect board.containers[9].invoices == [second]
+}

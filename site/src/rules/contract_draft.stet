@@ -44,6 +44,9 @@ pub fn ContractDraft.of(contract: Contract) -> ContractDraft {
 }
 
 fn ChargeDraft.of(charge: Charge) -> ChargeDraft {
+  // The form opens with the charge's own terms. A number that's too large for it is left blank.
+  claim if charge.tariff.bands.all(band => band.first_day <= 1000) { result.spells(charge) }
+
   tariff = charge.tariff
   ChargeDraft {
     id: charge.id,

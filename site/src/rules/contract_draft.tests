@@ -34,3 +34,12 @@ test "each mistake in a charge is named" {
     == "Port storage needs a daily rate from $0 to $100,000."
   expect problem_with(it => it.bands[1].rate = 30.00) == ""
 }
+
+test "a new contract's charges begin with the events that are usual for their kinds" {
+  clocks = ContractDraft.blank().charges.map(it => (it.starts, it.stops, it.counts_start_day))
+  expect clocks == [
+    (:landed, :left_port, true),
+    (:landed, :returned, true),
+    (:reached_border, :delivered, false),
+  ]
+}

@@ -163,6 +163,16 @@ pub fn Check.disputes(self) -> List<Dispute> {
   // The dispute note has every cent that was billed too much, once.
   claim result.sum(run => run.first.excess() * run.days) == @days.sum(checked => checked.excess())
 
+  // Each day that a run names is wrong in the way that the run says.
+  claim every run in result {
+    run.days > 0 and run.first.excess() != 0 and every later in 0..run.days {
+      any checked in @days {
+        checked.day == run.first.day + later
+          and checked == CheckedDay { ..run.first, day: checked.day }
+      }
+    }
+  }
+
   var disputes = List<Dispute>()
   for checked in @days {
     if checked.excess() == 0 { continue }

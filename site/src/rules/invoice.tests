@@ -72,3 +72,14 @@ test "the days add up to the lines, and the disputes to what's disputed" (
   expect check.disputes().sum(run => run.excess()) == check.disputed
   expect check.payable <= 18000
 }
+
+test "a line at no charge doesn't make its day one that's billed twice" {
+  check = storage_facts().check(invoice_of([line(100, 102, 0), line(102, 102, 45)]))
+  expect findings(check) == [:agrees, :agrees, :rate_too_high]
+}
+
+test "wrong days with a right one between them are disputed apart" {
+  facts = Facts { ..storage_facts(), charge: between(:landed, :left_port, [(1, 30)]) }
+  check = facts.check(invoice_of([line(100, 100, 40), line(101, 101, 30), line(102, 103, 40)]))
+  expect check.disputes().map(run => (Int(run.first.day), run.days)) == [(100, 1), (102, 2)]
+}
