@@ -17,6 +17,27 @@ test "the date and the bills move on at midnight" {
   expect tab.texts(css(".figures dd")) == ["$605", "$4,340", "$6,570"]
 }
 
+test "a page that's left open overnight advises, sends and moves by the new day" {
+  set_time_limit(120s)
+
+  // It's 11 at night there.
+  tab = open_blank_tab()
+  tab.set_time_zone("Pacific/Kiritimati")
+  tab.visit("/")
+  wait(1h + 1m)
+  tab.click("PWNU 187720 7")
+  tab.click("Returned at Mombasa today")
+  expect tab.texts(css(".moves span")).last() == "Tue 2 Mar"
+  tab.click("Close")
+  tab.click(role(:tab, "Next truck"))
+  expect tab.texts(css(".plan .day")) == ["Tue 2 Mar", "Thu 4 Mar", "Sat 6 Mar"]
+  tab.click("Send EQRU 731052 5 today")
+  expect tab.is_visible("A truck is free on Thu 4 Mar, then one every 2 days.")
+  tab.click(role(:tab, "Board"))
+  tab.click("EQRU 731052 5")
+  expect tab.texts(css(".moves span"))[1] == "Tue 2 Mar"
+}
+
 test "every screen fits a phone" {
   tab = open_tab("/")
   tab.resize(360, 760)

@@ -79,3 +79,12 @@ test "a container can be added as still held by customs, on its last free day" {
   expect on_card(tab, "BOX7", ".flag") == ["Not released"]
   expect on_card(tab, "BOX7", ".pace") == ["last free day", "10 free days left"]
 }
+
+test "a container can't be given the number of another that's on a trip" {
+  tab = open_tab("/")
+  tab.click("PWNU 198305 0")
+  tab.click("Edit container")
+  tab.type("Container number", "PWNU2048176")
+  tab.click("Save container")
+  expect tab.is_visible("That container is already on a trip.")
+}

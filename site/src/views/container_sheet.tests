@@ -1,5 +1,5 @@
 import test_tabs { BrowserTab, css, open_tab }
-import ./board_screen { cargoes }
+import ./board_screen { cargoes, on_card }
 
 with test_tabs
 
@@ -40,6 +40,16 @@ test "the steps are drawn at their own days and rates" {
     == [0.0, 19.0, 21.0, 22.0, 25.0]
 }
 
+test "each step names its own dates" {
+  tab = open_sheet("PWNU 204817 6")
+  tips = [1, 2, 3].map(at => tab.attribute(css(".kind-storage .step:nth-child({at})"), "data-tip"))
+  expect tips == [
+    "10 Feb to 13 Feb: 4 free days",
+    "14 Feb to 19 Feb: 6 days at $30",
+    "20 Feb to 1 Mar: 10 days at $50",
+  ]
+}
+
 test "the next move can be recorded without dragging" {
   tab = open_sheet("PWNU 187720 7")
   tab.click("Returned at Mombasa today")
@@ -72,4 +82,29 @@ test "the next truck's flag passes over a container that's held" {
   tab.click("Released by customs")
   expect tab.texts(css(".box:has(.advised) .cargo")) == ["Floor tiles", "Baker's yeast"]
   expect tab.texts(css("[data-number=EQRU7310525] .flag")) == ["Not released"]
+}
+
+test "a container that's moved to Kampala isn't advised until it's marked as emptied" {
+  tab = open_sheet("EQRU 731052 5")
+  for move in ["Left the port", "Reached Malaba", "Reached Kampala"] { tab.click("{move} today") }
+
+  expect on_card(tab, "EQRU7310525", ".flag") == ["Not emptied"]
+}
+
+test "a container whose arrival at Kampala is typed in isn't advised either" {
+  tab = open_sheet("EQRU 731052 5")
+  tab.click("Edit dates")
+  for move in ["Left the port", "Reached Malaba", "Reached Kampala"] {
+    tab.type(move, "2027-02-27")
+  }
+
+  tab.click("Save moves")
+  expect on_card(tab, "EQRU7310525", ".flag") == ["Not emptied"]
+}
+
+test "a trip that ends today still counts in what's charged for today" {
+  tab = open_sheet("PWNU 187720 7")
+  tab.click("Returned at Mombasa today")
+  tab.click("Close")
+  expect tab.texts(css(".figures dd"))[..2] == ["$555", "$3,015"]
 }

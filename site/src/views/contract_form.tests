@@ -73,3 +73,27 @@ test "a contract that's saved after another tab has cleared the board isn't lost
   first.click("Save contract")
   expect first.texts(css(".contract h2")) == ["Pwani Lines 20 ft", "Pwani Lines 20 ft (copy)"]
 }
+
+test "a charge stops at the event that's chosen for it" {
+  // The steel coil landed on 17 February and reached Malaba on the 26th, the tenth day.
+  tab = open_contracts()
+  tab.click("Edit Pwani Lines 20 ft")
+  tab.type(css(".charge-fields.kind-storage [name=stops]"), "Reached Malaba")
+  tab.click("Save contract")
+  tab.click(role(:tab, "Board"))
+  expect on_card(tab, "PWNU1983050", ".amount")[0] == "$180"
+}
+
+test "a charge can be set to begin on the day after its event" {
+  tab = open_contracts()
+  tab.click("Edit Pwani Lines 20 ft")
+  tab.click(css(".charge-fields.kind-storage [type=checkbox]"))
+  tab.type("Free days of Port storage", "0")
+  tab.click("Save contract")
+  tab.click(role(:tab, "Board"))
+  tab.click("Add container")
+  tab.type("Container number", "BOX7")
+  tab.click("Save container")
+  expect on_card(tab, "BOX7", ".pace")[0] == "starts tomorrow"
+  expect on_card(tab, "PWNU2196445", ".amount")[0] == "$30"
+}

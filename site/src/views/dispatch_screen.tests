@@ -134,3 +134,16 @@ test "dragging a card out of the port leaves today's truck free" {
   expect tab.count(css(".plan li")) == 2
   expect tab.is_visible("A truck is free today, then one every 2 days.")
 }
+
+test "changing Kampala's trucks leaves Mombasa's alone" {
+  tab = open_dispatch()
+  tab.click("From Kampala")
+  tab.click("Change trucks")
+  tab.type("Next truck is free on", "2027-03-03")
+  tab.type("Days between trucks after that", "5")
+  tab.click("Save trucks")
+  expect tab.texts(css(".plan .day")) == ["Wed 3 Mar", "Mon 8 Mar"]
+  expect costs(tab) == ["$500", "$900"]
+  tab.click("From Mombasa")
+  expect tab.is_visible("A truck is free today, then one every 2 days.")
+}
