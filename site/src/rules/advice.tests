@@ -61,7 +61,7 @@ test "a slower road pushes the days that a wait adds into a dearer band" {
   expect Advice.of(board, :mombasa, today).comparison.choices[0].cost == 11_000
 }
 
-test "a tie at Kampala goes to the container that got there first, and not the one that landed first" {
+test "a tie at Kampala goes to the first to get there, and not the first to land" {
   board = ready_on_board(
     [(1, 10)],
     [[today - 30, today - 9, today - 8, today - 2], [today - 10, today - 9, today - 8, today - 7]],

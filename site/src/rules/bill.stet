@@ -51,6 +51,7 @@ fn entry(charge: Charge, journey: Journey, trip: Journey, today: Day) -> Entry {
     result.projected == result.so_far
   }
 
+  // The whole trip has at least the days that are on the clock today.
   proof never_falls(charge.tariff, charge.days_through(journey, today), charge.final_days(trip))
   Entry {
     charge,

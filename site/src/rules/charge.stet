@@ -2,7 +2,7 @@
 // the days on that clock.
 import json { Json }
 import ./journey { Day, Event, Journey }
-import ./tariff { Cents, Rate, Tariff, at_one_rate, never_falls }
+import ./tariff { Cents, Rate, Tariff, at_one_rate }
 
 pub table Kind | label: Str {
   storage      | "Port storage"
@@ -41,7 +41,8 @@ pub fn Charge.reading(self, journey: Journey, day: Day) -> Reading {
 }
 
 // The brief's rule for one calendar day. Claims about bills, advice and invoices are worded by
-// this, so it reads the recorded days itself and shares no helper with the code.
+// this, so it reads the recorded days itself. It shares only `rate_on` with the code, and that has
+// its own claims.
 pub spec fn Charge.owed_on(self, journey: Journey, day: Day) -> Int {
   start = journey.days.get(Int(@starts)) else return 0
   if day < start or day > (journey.days.get(Int(@stops)) else day) { return 0 }
@@ -160,13 +161,16 @@ pub fn Charge.stretches(self, trip: Journey) -> List<Stretch> {
 
 // The stretches follow one another, and have each of these days once.
 spec fn tiles(stretches: [Stretch], first: Int, days: Int) -> Bool {
-  (every day: Day {
+  has_each_once = every day: Day {
     stretches.count(it => it.has(day)) == (if first <= day < first + days { 1 } else { 0 })
-  })
-    and (every at in 1..stretches.size {
-      stretches[at].first_day == stretches[at - 1].first_day + stretches[at - 1].days
-    })
-    and if stretches.last() is some(last) { last.first_day + last.days == first + days }
+  }
+
+  has_no_gaps = every at in 1..stretches.size {
+    stretches[at].first_day == stretches[at - 1].first_day + stretches[at - 1].days
+  }
+
+  ends_there = stretches.last().map(last => last.first_day + last.days == first + days) else true
+  has_each_once and has_no_gaps and ends_there
 }
 
 // Whether the clock runs for as long as a container stays in the stage that this event begins.
@@ -183,14 +187,6 @@ pub proof fn grows_by_the_day(charge: Charge, journey: Journey, yesterday: Day, 
 pub proof fn bill_never_falls(charge: Charge, journey: Journey, earlier: Day, later: Day) {
   require earlier <= later
   claim charge.owed_through(journey, earlier) <= charge.owed_through(journey, later)
-
-  priced_by_the_clock(charge, journey, earlier)
-  priced_by_the_clock(charge, journey, later)
-  never_falls(
-    charge.tariff,
-    charge.days_through(journey, earlier),
-    charge.days_through(journey, later),
-  )
 }
 
 // Adding up calendar days comes to the same as pricing the days that are on the clock.

@@ -60,7 +60,11 @@ pub fn delay_cost(
 
   fewer = charge.final_days(journey.continued(soonest, times))
   more = charge.final_days(journey.continued(leaves, times))
+
+  // Leaving at once has all the days that are on the clock by then.
   proof never_falls(charge.tariff, charge.days_through(journey, soonest), fewer)
+
+  // A wait can only add to those.
   proof never_falls(charge.tariff, fewer, more)
   charge.tariff.cost(more) - charge.tariff.cost(fewer)
 }
