@@ -42,6 +42,18 @@ fn Review.of(board: Board, container: Container, at: Size, today: Day) -> Review
       and check.payable + check.disputed == billed.total()
   }
 
+  // Every billed day is checked, and what's passed is never more than the charge has run up.
+  claim if result.outcome is some((charge, check)) {
+    check.payable == min(billed.total(), check.days.sum(checked => checked.payable()))
+      and check.payable <= charge.owed_through(container.journey, today)
+      and every line in billed.lines {
+        check.days.first() is some(first)
+          and first.day <= line.from
+          and line.to < first.day + check.days.size
+      }
+      and every later, checked in check.days { checked.day == check.days[0].day + later }
+  }
+
   // A day is due once it has come, at the contract's rate less what earlier invoices have asked.
   claim if result.outcome is some((charge, check)) {
     every checked in check.days {
