@@ -29,30 +29,65 @@ A first visit shows a made-up board. "Start my own board" clears it.
 The rules are in site/src/rules, which has no page in it. A proof covers every call that returns.
 
 **Each charge starts and stops only at the events named in its contract.** It's proved that nothing is
-due before the starting event or after the stopping one, that the tariff applies on every day between
-them whatever else happens, and that what's run up grows each day by just what's due on that day.
+due before the starting event or after the stopping one, and that the tariff applies on every day
+between them whatever else happens.
 
 **A day falls in exactly one rate band, and free days cost nothing.** It's proved that a free day is
-in no band and costs nothing, that any other is in exactly one and costs that band's rate, and that
-pricing a stay band by band gives the same as adding up its days.
+in no band and costs nothing, and that any other is in exactly one and costs that band's rate.
 
-**Dispatch advice counts only costs that can still be avoided.** It's proved that the cost of a wait
-is, for each charge, the difference between its final bills with and without the wait. It's never
-negative, has nothing in it that was run up by the truck's day, and is zero for a charge that isn't
-running. No way of giving the waiting containers to the coming trucks costs less than the advised
-one: that's checked on every call, by a proved check. That the search always passes it is only tested.
+Both rules are proved of the bills too:
 
-It's also proved that:
+- A bill has each charge of the container's own contract. Its figure for today, what's run up and
+  its projection are those rules added up a day at a time, and so are its totals.
+- A projection keeps the recorded dates, takes the rest from the board's typical times, and is never
+  less than what's been run up.
+- A charge's steps, from which its working is written, have each day on its clock once, at that
+  day's rate, and add up to its projected bill.
+- A charge is called started or stopped only by its own events, and no day that's promised as free
+  is charged.
 
-- no truck is planned for a past day, or for a container that's held or isn't at its depot;
-- a projection keeps the recorded dates, and is never less than what's been run up;
-- an invoice's check covers each of its days, and never finds more payable for a day than the contract
-  asks, less what earlier invoices billed. Finding those invoices, and adding up the lines that
-  cover a day, are only tested;
-- a container's events stay in order, and it always has a contract.
+**Dispatch advice counts only costs that can still be avoided.** It's proved that each cost in the
+advice is the container's final bill if it waits for that truck, less its final bill if it takes the
+first. Those bills come from its own moves and contract, and the board's typical times. So a cost is
+never negative, has nothing in it that was run up by the first truck's day, and has nothing from a
+charge that isn't running. It's also proved that:
 
-Everything else is only tested. That includes the projected dates, which ready containers are found,
-the reason that's given for a wrong day, the forms, saving, Undo, and all that the page draws.
+- the queue has just the containers that are ready at that depot, and the trucks are the depot's
+  own, with none planned for a past day;
+- a tie goes to the container that has waited longest at that depot;
+- "Send" takes only a ready container, and only when a truck is free. It puts the next truck off by
+  the depot's days between trucks, and changes no other container or depot.
+
+No way of giving the waiting containers to the coming trucks costs less than the advised one: that's
+**checked on every call**, by a proved check. That the search always passes it is only tested, on
+queues of up to 63.
+
+**Invoices.** It's proved that every invoice is checked on each of its days, unless its charge has
+left the contract. No day is found payable before it has come, or for more than the contract asks
+less what the container's earlier invoices for that charge billed. No invoice is passed for more than
+its charge has run up, and the days to dispute add up to all that was billed too much on them.
+
+**What's entered.** It's proved that a charge's terms, a container's dates and an invoice's lines
+come out of their forms as they were typed, that a container's events stay in order, and that it
+always has a contract. A new contract or container never replaces another, and deleting a contract,
+container or invoice leaves the rest of the board as it was.
+
+### Where the proofs stop
+
+Everything else is only tested. That includes:
+
+- all that the page draws, its totals over several containers, and that it gives the rules the saved
+  board, today's date and the fields that were typed in;
+- which events a depot's containers arrive and leave by;
+- an invoice's own total when none is stated, the reason that's given for a wrong day, and that an
+  edited invoice keeps its turn among the earlier ones;
+- that a form accepts what's valid, and what it says about a mistake;
+- saving, backups and Undo;
+- that the rules return an answer at all. model.tests builds whole boards from generated steps, and
+  compares their bills and advice with a slow model that walks the calendar and tries every order.
+
+A saved board or a backup is checked as it's read. It's refused if its events are out of order, its
+rates fall, or a container has no contract.
 
 ## Where the brief is silent
 
@@ -71,6 +106,10 @@ the reason that's given for a wrong day, the forms, saving, Undo, and all that t
 - An invoice is for one charge on one container, and covers two years at most. A day that's billed
   too little isn't set against one that's billed too much. Delete an invoice that has been replaced,
   or its days count as already billed.
+- A form that's saved replaces whatever another tab has done to the same thing, and brings back a
+  contract that was deleted meanwhile.
+- A number can't be entered while it's on another open trip. Moving a finished trip back a stage
+  doesn't check that.
 - A container stays in the last column for a fortnight, and in Bills for good.
 
 ## Stet's parts
