@@ -97,3 +97,19 @@ test "a charge can be set to begin on the day after its event" {
   expect on_card(tab, "BOX7", ".pace")[0] == "starts tomorrow"
   expect on_card(tab, "PWNU2196445", ".amount")[0] == "$30"
 }
+
+test "a form that's left open can't put the sample's terms in place of a new contract's" {
+  (first, second) = (open_contracts(), open_contracts())
+  first.click("Edit Pwani Lines 20 ft")
+  second.click("Start my own board")
+  second.click("Replace")
+  second.click("New contract")
+  second.type("Contract name", "Coastal")
+  second.click("Remove Port storage")
+  second.click("Remove Truck waiting")
+  second.type("Free days of Line fee", "9")
+  second.type("Rate in band 1 of Line fee", "12.50")
+  second.click("Save contract")
+  first.click("Save contract")
+  expect second.texts(css(".contract h2")) == ["Coastal"]
+}
