@@ -1,0 +1,76 @@
+// What has to be true of every form. A new form needs a row in `Form`.
+import test_tabs { BrowserTab, css, open_tab, role }
+import ./board_screen { drag_to }
+
+with test_tabs
+
+// `mine` and `theirs` are two things that could be typed in `field`.
+table Form  | field: Str                       | mine: Str    | theirs: Str  | save: Str {
+  contract  | "Free days of Line fee"          | "7"          | "8"          | "Save contract"
+  container | "Cargo or customer"              | "Tea"        | "Coffee"     | "Save container"
+  skip      | "Left the port"                  | "2027-02-27" | "2027-02-28" | "Save moves"
+  dates     | "Left the port"                  | "2027-02-22" | "2027-02-23" | "Save moves"
+  invoice   | "$ a day, line 1"                | "51"         | "52"         | "Check it"
+  times     | "Outbound"                       | "5"          | "6"          | "Save times"
+  trucks    | "Days between trucks after that" | "3"          | "4"          | "Save trucks"
+}
+
+fn open_form(form: Form) -> BrowserTab {
+  tab = open_tab("/")
+  tab.resize(1360, 1200)
+  match form {
+    :contract => {
+      tab.click(role(:tab, "Contracts"))
+      tab.click("Edit Pwani Lines 20 ft")
+    }
+    :container => {
+      tab.click("PWNU 198305 0")
+      tab.click("Edit container")
+    }
+    :skip => drag_to(tab, "PWNU2048176", :reached_border)
+    :dates => {
+      tab.click("PWNU 198305 0")
+      tab.click("Edit dates")
+    }
+    :invoice => {
+      tab.click(role(:tab, "Invoices"))
+      tab.click("Edit invoice")
+    }
+    :times => tab.click("Typical times")
+    :trucks => {
+      tab.click(role(:tab, "Next truck"))
+      tab.click("Change trucks")
+    }
+  }
+
+  tab
+}
+
+fn saved_board(tab: BrowserTab) -> Text? { tab.stored(:local, "board") }
+
+test "a form never replaces what was saved while it was open, and keeps what was typed" {
+  set_time_limit(3m)
+  form = each(Form.all)
+  (first, second) = (open_form(form), open_form(form))
+  first.type(form.field, form.mine)
+  second.type(form.field, form.theirs)
+  second.click(form.save)
+  theirs = saved_board(second)
+  first.click(form.save)
+  expect theirs is not none and saved_board(second) == theirs
+  expect first.value(form.field) == form.mine
+  expect first.has_text(css(".toast"), "changed since this form was opened")
+}
+
+test "a form is saved as usual after another tab has changed something else" {
+  set_time_limit(3m)
+  form = each(Form.all)
+  (first, second) = (open_form(form), open_tab("/"))
+  first.type(form.field, form.mine)
+  second.click("NLSU 558390 4")
+  second.click("Delete container")
+  theirs = saved_board(second)
+  first.click(form.save)
+  expect first.count(css("form")) == 0 and saved_board(second) != theirs
+  expect second.count(css("[data-number=NLSU5583904]")) == 0
+}
