@@ -106,8 +106,8 @@ rates fall, or a container has no contract.
 - An invoice is for one charge on one container, and covers two years at most. A day that's billed
   too little isn't set against one that's billed too much. Delete an invoice that has been replaced,
   or its days count as already billed.
-- A form that's saved replaces whatever another tab has done to the same thing, and brings back a
-  contract that was deleted meanwhile.
+- A form isn't saved if another tab or Undo has changed the same thing since it was opened. It does
+  bring back a contract or an invoice that was deleted meanwhile.
 - A number can't be entered while it's on another open trip. Moving a finished trip back a stage
   doesn't check that.
 - A container stays in the last column for a fortnight, and in Bills for good.

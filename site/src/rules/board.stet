@@ -44,13 +44,19 @@ pub type Board {
 
 pub Board is Json
 
-// Another tab can remove what a form in this one is still showing.
+// Another tab can change or remove what a form in this one is still showing.
 pub table Refusal | message: Str {
   no_container    | "That container is no longer on the board."
   no_contract     | "That contract has been deleted."
   contract_in_use | "A contract can't be deleted while containers are on it."
   not_ready       | "That container is no longer ready for a truck here."
   no_truck        | "No truck is free here today."
+  out_of_date     | "That has been changed since this form was opened. Cancel, and open it again."
+}
+
+// A form saves all of its fields, so it may only replace what it was opened with.
+pub fn check_unchanged<T: Equal>(now: T, opened_with: T) {
+  if now != opened_with { fail Refusal.out_of_date }
 }
 
 pub fn Board.new() -> Board {
@@ -99,6 +105,17 @@ pub fn Board.contract(self, id: Int) -> read Contract? {
 
 pub fn Board.container(self, id: Int) -> read Container? {
   @containers.first_where(container => container.id == id)
+}
+
+// An invoice, with the id of the container that has it.
+pub fn Board.invoice(self, id: Int) -> (Int, Invoice)? {
+  for container in @containers {
+    if container.invoices.first_where(it => it.id == id) is some(found) {
+      return (container.id, found)
+    }
+  }
+
+  none
 }
 
 pub fn Board.contract_of(self, container: Container) -> read Contract {
@@ -186,7 +203,7 @@ pub fn Board.save_container(edit self, take container: Container) {
   }
 }
 
-pub fn Board.change_container(edit self, id: Int, change: fn(edit Container)) {
+pub fn Board.change_container(edit self, id: Int, change: fn(edit Container) fails Refusal) {
   var container: Container = @container(id) else fail Refusal.no_container
   change(edit container)
   @save_container(container)

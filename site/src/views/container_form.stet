@@ -2,13 +2,14 @@
 import time
 import widgets/dialog
 import ../desk
-import ../rules/board { Container, unsaved }
+import ../rules/board { Container, check_unchanged, unsaved }
 import ../rules/container_number
 import ../rules/entry
 import ../words
 import ./parts { FormEnd }
 
 pub view ContainerDialog(existing: Container?, on.close) {
+  var opened_with = existing.map(details)
   var number = words.number(existing?.number else "")
   var cargo: Text = existing?.cargo else ""
   var contract_id: Int? = existing?.contract_id else desk.board.contracts.first()?.id
@@ -43,8 +44,10 @@ pub view ContainerDialog(existing: Container?, on.close) {
     new_number = entry.unused_number(@number, desk.board, container)
     new_contract = @contract_id else entry.mistake("Choose a contract.")
     new_cargo: Text = @cargo.trim()
+    seen = @opened_with
     desk.change("Saved {words.number(new_number)}.", board => {
       board.change_container(container.id, it => {
+        check_unchanged(some(details(it)), seen)
         (it.number, it.cargo, it.contract_id) = (new_number, new_cargo, new_contract)
       })
     })
@@ -78,4 +81,8 @@ pub view ContainerDialog(existing: Container?, on.close) {
       <FormEnd problem={@problem} save="Save container" on.cancel={on.close()}/>
     </form>
   </dialog.AlertDialog>
+}
+
+fn details(container: Container) -> (Text, Text, Int) {
+  (container.number, container.cargo, container.contract_id)
 }

@@ -57,11 +57,7 @@ pub view ContainerSheet(bill: Bill) {
     <Timeline bill={bill}/>
     <h3>"Moves"</h3>
     if @is_editing_moves {
-      <MovesForm
-        key={@container.journey.days}
-        container={@container}
-        on.done={@is_editing_moves = false}
-      />
+      <MovesForm key={@container.id} container={@container} on.done={@is_editing_moves = false}/>
     } else {
       <Moves bill={bill}/>
       <div class="row">

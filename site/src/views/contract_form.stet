@@ -2,6 +2,7 @@
 import icons { Icon }
 import widgets/dialog
 import ../desk
+import ../rules/board { Contract, check_unchanged }
 import ../rules/charge { Kind }
 import ../rules/contract_draft { BandDraft, ChargeDraft, ContractDraft, max_bands }
 import ../rules/journey { Event }
@@ -10,6 +11,7 @@ import ./parts { FormEnd }
 
 pub view ContractDialog(start: ContractDraft, on.close) {
   var draft = start
+  var opened_with: Contract? = desk.board.contract(start.id)
   var problem: Text? = none
   live users = desk.board.users_of(start.id)
 
@@ -19,8 +21,13 @@ pub view ContractDialog(start: ContractDraft, on.close) {
       return
     }
 
-    desk.change("Saved {contract.name}.", board => board.save_contract(contract))
-    on.close()
+    seen = @opened_with
+    is_saved = desk.change("Saved {contract.name}.", board => {
+      if board.contract(contract.id) is some(now) { check_unchanged(some(now), seen) }
+      board.save_contract(contract)
+    })
+
+    if is_saved { on.close() }
   }
 
   <dialog.AlertDialog class="wide-dialog" aria-label="Contract terms" on.close={on.close()}>

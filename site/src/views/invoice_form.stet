@@ -4,7 +4,7 @@ import text_search
 import widgets/combobox
 import widgets/dialog
 import ../desk
-import ../rules/board { Container }
+import ../rules/board { Container, check_unchanged }
 import ../rules/container_number
 import ../rules/invoice_draft { InvoiceDraft, LineDraft }
 import ../words
@@ -12,6 +12,7 @@ import ./parts { FormEnd, IconButton }
 
 pub view InvoiceDialog(start: InvoiceDraft, on.saved, on.cancel) {
   var draft = start
+  var opened_with = desk.board.invoice(start.id)
   var problem: Text? = none
   live container = desk.board.containers.first_where(it => it.id == @draft.container_id)
   live charges = if @container is some(chosen) {
@@ -35,8 +36,13 @@ pub view InvoiceDialog(start: InvoiceDraft, on.saved, on.cancel) {
       return
     }
 
-    done = "Checked invoice {invoice.reference}."
-    if desk.change(done, board => board.save_invoice(container_id, invoice)) { on.saved() }
+    seen = @opened_with
+    is_saved = desk.change("Checked invoice {invoice.reference}.", board => {
+      if board.invoice(invoice.id) is some(now) { check_unchanged(some(now), seen) }
+      board.save_invoice(container_id, invoice)
+    })
+
+    if is_saved { on.saved() }
   }
 
   <dialog.AlertDialog class="wide-dialog" aria-label="Invoice" on.close={on.cancel()}>

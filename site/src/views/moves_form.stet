@@ -1,7 +1,7 @@
 // The dates of a container's events, to enter or correct.
 import time
 import ../desk
-import ../rules/board { Container }
+import ../rules/board { Container, check_unchanged }
 import ../rules/entry
 import ../rules/journey { Day, Event }
 import ../words
@@ -9,6 +9,7 @@ import ./parts { FormEnd }
 
 // With `arrived`, the form asks how the container got as far as that event, which starts as today.
 pub view MovesForm(container: Container, arrived: Event? = none, on.done) {
+  var opened_with = container.journey
   var dates = first_dates(container, arrived, desk.today)
   var problem: Text? = none
 
@@ -18,11 +19,15 @@ pub view MovesForm(container: Container, arrived: Event? = none, on.done) {
       return
     }
 
-    id = container.id
-    done = "Saved the moves of {words.number(container.number)}."
-    if desk.change(done, board => board.change_container(id, it => it.record(journey))) {
-      on.done()
-    }
+    (id, seen) = (container.id, @opened_with)
+    is_saved = desk.change("Saved the moves of {words.number(container.number)}.", board => {
+      board.change_container(id, it => {
+        check_unchanged(it.journey, seen)
+        it.record(journey)
+      })
+    })
+
+    if is_saved { on.done() }
   }
 
   <form on.submit={save()}>

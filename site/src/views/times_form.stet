@@ -1,10 +1,12 @@
 // The typical number of days in each stage, from which the bills are projected.
 import widgets/dialog
 import ../desk
+import ../rules/board { check_unchanged }
 import ../rules/journey { Event, StageDays, TravelTimes }
 import ./parts { FormEnd }
 
 pub view TimesDialog(on.close) {
+  var opened_with = desk.board.times
   var typed: List<StageDays?> = desk.board.times.map(days => some(days))
   var problem: Text? = none
 
@@ -14,8 +16,13 @@ pub view TimesDialog(on.close) {
       return
     }
 
-    desk.change("Saved the typical times.", board => board.times = times)
-    on.close()
+    seen = @opened_with
+    is_saved = desk.change("Saved the typical times.", board => {
+      check_unchanged(board.times, seen)
+      board.times = times
+    })
+
+    if is_saved { on.close() }
   }
 
   <dialog.AlertDialog aria-label="Typical times" on.close={on.close()}>

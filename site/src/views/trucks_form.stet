@@ -3,11 +3,13 @@ import time
 import widgets/dialog
 import ../desk
 import ../rules/advice { Advice }
+import ../rules/board { check_unchanged }
 import ../rules/dispatch { Gap, Trucks }
 import ../rules/entry
 import ./parts { FormEnd }
 
 pub view TrucksDialog(advice: Advice, on.close) {
+  var opened_with = desk.board.trucks[Int(advice.depot)]
   var first_date: time.Date? = time.Date.from_day_number(advice.trucks.first_day)
   var gap: Gap? = advice.trucks.gap
   var problem: Text? = none
@@ -24,9 +26,13 @@ pub view TrucksDialog(advice: Advice, on.close) {
       return
     }
 
-    depot = advice.depot
-    desk.change("", board => board.set_trucks(depot, trucks))
-    on.close()
+    (depot, seen) = (advice.depot, @opened_with)
+    is_saved = desk.change("", board => {
+      check_unchanged(board.trucks[Int(depot)], seen)
+      board.set_trucks(depot, trucks)
+    })
+
+    if is_saved { on.close() }
   }
 
   <dialog.AlertDialog aria-label="Trucks" on.close={on.close()}>
