@@ -89,3 +89,13 @@ test "a discount on the total comes off what's disputed" {
   expect figures(tab) == ["$1,000", "$750", "$250"]
   expect tab.texts(css(".objections li")).last() == "The total already takes $150 off its lines."
 }
+
+test "a second Escape, meant for the list of containers, doesn't throw the invoice away" {
+  tab = open_invoices()
+  tab.click("Check an invoice")
+  fill_line(tab, 1, "2027-02-14", "2027-02-20", "30")
+  tab.type("Container", "PW")
+  tab.press("escape")
+  tab.press("escape")
+  expect tab.count(css("output"), showing: "7 days, $210") == 1
+}
