@@ -74,3 +74,39 @@ test "a form is saved as usual after another tab has changed something else" {
   expect first.count(css("form")) == 0 and saved_board(second) != theirs
   expect second.count(css("[data-number=NLSU5583904]")) == 0
 }
+
+test "what's typed in a form outlasts Escape unless it's given up, and a reload asks first" {
+  set_time_limit(3m)
+  form = each(Form.all)
+  tab = open_form(form)
+  tab.type(form.field, form.mine)
+  tab.press("escape")
+  expect tab.is_visible("Discard what you've typed?")
+  tab.click("Keep editing")
+  expect tab.value(form.field) == form.mine
+  if each(true, false) {
+    tab.press("escape")
+    tab.click("Discard")
+    expect tab.count(css("form")) == 0 and saved_board(tab) is none
+    tab.reload()
+    expect tab.browser_messages() == []
+  } else {
+    tab.reload()
+    expect tab.browser_messages() == ["Leave site?"]
+  }
+}
+
+test "a form with nothing typed in it closes at Escape" {
+  set_time_limit(3m)
+  tab = open_form(each(Form.all))
+  tab.press("escape")
+  expect tab.count(css("form")) == 0
+}
+
+test "a sheet doesn't ask about dates that have been saved" {
+  tab = open_form(:dates)
+  tab.type(Form.dates.field, Form.dates.mine)
+  tab.press("enter")
+  tab.click("Close")
+  expect tab.count(css("dialog")) == 0
+}
