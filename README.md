@@ -108,6 +108,7 @@ rates fall, or a container has no contract.
   or its days count as already billed.
 - A form isn't saved if another tab or Undo has changed the same thing since it was opened. It does
   bring back a contract or an invoice that was deleted meanwhile.
+- Escape, a click outside and a reload ask before they discard a form's typing. Cancel doesn't.
 - A number can't be entered while it's on another open trip. Moving a finished trip back a stage
   doesn't check that.
 - A container stays in the last column for a fortnight, and in Bills for good.

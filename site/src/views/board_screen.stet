@@ -1,7 +1,6 @@
 // The board: a column for each stage of the trip, with a card for each container in it.
 import icons { Icon }
 import extra/sortable
-import widgets/dialog
 import ../desk
 import ../rules/advice { Advice }
 import ../rules/journey { Event }
@@ -10,6 +9,7 @@ import ../words
 import ./card { Card }
 import ./container_form { ContainerDialog }
 import ./moves_form { MovesForm }
+import ./parts { FormDialog }
 import ./times_form { TimesDialog }
 
 // A container leaves the last column after this long, or that would grow for ever.
@@ -84,11 +84,11 @@ pub view BoardScreen() {
   }
   if @is_setting_times { <TimesDialog on.close={@is_setting_times = false}/> }
   if @skipping is some((id, stage)) and desk.board.container(id) is some(container) {
-    <dialog.AlertDialog aria-label="Dates on the way" on.close={@skipping = none}>
+    <FormDialog aria-label="Dates on the way" on.close={@skipping = none}>
       <h2>"When did {words.number(container.number)} get there?"</h2>
       <p class="muted">"It has skipped a stage. Charges start and stop on these dates."</p>
       <MovesForm key={id} container={container} arrived={stage} on.done={@skipping = none}/>
-    </dialog.AlertDialog>
+    </FormDialog>
   }
 }
 

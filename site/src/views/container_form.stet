@@ -1,12 +1,11 @@
 // Adds a container, or changes the number, cargo or contract of one that's on the board.
 import time
-import widgets/dialog
 import ../desk
 import ../rules/board { Container, check_unchanged, unsaved }
 import ../rules/container_number
 import ../rules/entry
 import ../words
-import ./parts { FormEnd }
+import ./parts { FormDialog, FormEnd }
 
 pub view ContainerDialog(existing: Container?, on.close) {
   var opened_with = existing.map(details)
@@ -53,7 +52,7 @@ pub view ContainerDialog(existing: Container?, on.close) {
     })
   }
 
-  <dialog.AlertDialog aria-label={@title} on.close={on.close()}>
+  <FormDialog aria-label={@title} on.close={on.close()}>
     <h2>{@title}</h2>
     <form on.submit={save()}>
       <label>
@@ -80,7 +79,7 @@ pub view ContainerDialog(existing: Container?, on.close) {
       }
       <FormEnd problem={@problem} save="Save container" on.cancel={on.close()}/>
     </form>
-  </dialog.AlertDialog>
+  </FormDialog>
 }
 
 fn details(container: Container) -> (Text, Text, Int) {

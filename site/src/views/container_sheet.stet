@@ -10,7 +10,7 @@ import ../screen
 import ../words
 import ./container_form { ContainerDialog }
 import ./moves_form { MovesForm }
-import ./parts { IconButton }
+import ./parts { IconButton, typing_guard }
 import ./timeline { Timeline }
 
 pub view ContainerSheet(bill: Bill) {
@@ -18,18 +18,23 @@ pub view ContainerSheet(bill: Bill) {
   var is_editing = false
   live container = bill.container
   live number = words.number(@container.number)
+  live guard = typing_guard()
+
+  fn close() {
+    if await @guard.may_close() { screen.close_container() }
+  }
+
+  fn stop_editing_moves() {
+    @is_editing_moves = false
+    @guard.reset()
+  }
 
   fn delete() {
     id = @container.id
     desk.change("Deleted {@number}.", board => board.remove_container(id))
   }
 
-  <dialog.Sheet
-    side={:right}
-    class="container-sheet"
-    aria-label={@number}
-    on.close={screen.close_container()}
-  >
+  <dialog.Sheet side={:right} class="container-sheet" aria-label={@number} on.close={await close()}>
     <header class="title">
       <hgroup>
         <h2>{@number}</h2>
@@ -42,7 +47,7 @@ pub view ContainerSheet(bill: Bill) {
         on.click={@is_editing = true}
       />
       <IconButton icon={icons.trash_2} label="Delete container" tip="Delete" on.click={delete()}/>
-      <button class="ghost icon" autofocus aria-label="Close" on.click={screen.close_container()}>
+      <button class="ghost icon" autofocus aria-label="Close" on.click={await close()}>
         <Icon name={icons.x}/>
       </button>
     </header>
@@ -57,7 +62,9 @@ pub view ContainerSheet(bill: Bill) {
     <Timeline bill={bill}/>
     <h3>"Moves"</h3>
     if @is_editing_moves {
-      <MovesForm key={@container.id} container={@container} on.done={@is_editing_moves = false}/>
+      <div on.input={@guard.note_typing()}>
+        <MovesForm key={@container.id} container={@container} on.done={stop_editing_moves()}/>
+      </div>
     } else {
       <Moves bill={bill}/>
       <div class="row">

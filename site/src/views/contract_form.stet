@@ -1,13 +1,12 @@
 // Enters a new contract, or changes one.
 import icons { Icon }
-import widgets/dialog
 import ../desk
 import ../rules/board { Contract, check_unchanged }
 import ../rules/charge { Kind }
 import ../rules/contract_draft { BandDraft, ChargeDraft, ContractDraft, max_bands }
 import ../rules/journey { Event }
 import ../words
-import ./parts { FormEnd }
+import ./parts { FormDialog, FormEnd }
 
 pub view ContractDialog(start: ContractDraft, on.close) {
   var draft = start
@@ -30,7 +29,7 @@ pub view ContractDialog(start: ContractDraft, on.close) {
     if is_saved { on.close() }
   }
 
-  <dialog.AlertDialog class="wide-dialog" aria-label="Contract terms" on.close={on.close()}>
+  <FormDialog class="wide-dialog" aria-label="Contract terms" on.close={on.close()}>
     <h2>"Contract terms"</h2>
     <form on.submit={save()}>
       <label>"Contract name" <input value={edit @draft.name} maxlength="60"/></label>
@@ -56,7 +55,7 @@ pub view ContractDialog(start: ContractDraft, on.close) {
       }
       <FormEnd problem={@problem} save="Save contract" on.cancel={on.close()}/>
     </form>
-  </dialog.AlertDialog>
+  </FormDialog>
 }
 
 view ChargeFields(edit charge: ChargeDraft, on.remove) {

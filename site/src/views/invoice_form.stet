@@ -2,13 +2,12 @@
 import icons { Icon }
 import text_search
 import widgets/combobox
-import widgets/dialog
 import ../desk
 import ../rules/board { Container, check_unchanged }
 import ../rules/container_number
 import ../rules/invoice_draft { InvoiceDraft, LineDraft }
 import ../words
-import ./parts { FormEnd, IconButton }
+import ./parts { FormDialog, FormEnd, IconButton }
 
 pub view InvoiceDialog(start: InvoiceDraft, on.saved, on.cancel) {
   var draft = start
@@ -45,7 +44,7 @@ pub view InvoiceDialog(start: InvoiceDraft, on.saved, on.cancel) {
     if is_saved { on.saved() }
   }
 
-  <dialog.AlertDialog class="wide-dialog" aria-label="Invoice" on.close={on.cancel()}>
+  <FormDialog class="wide-dialog" aria-label="Invoice" on.close={on.cancel()}>
     <h2>"Enter the invoice as it's printed"</h2>
     <form on.submit={save()}>
       <div class="fields">
@@ -82,7 +81,7 @@ pub view InvoiceDialog(start: InvoiceDraft, on.saved, on.cancel) {
       </label>
       <FormEnd problem={@problem} save="Check it" on.cancel={on.cancel()}/>
     </form>
-  </dialog.AlertDialog>
+  </FormDialog>
 }
 
 // The same container can have made several trips, so each is shown with the day that it landed.

@@ -1,11 +1,51 @@
 // Small pieces that several screens share.
 import icons { Icon }
+import router
+import widgets/dialog
 
 // `label` is for screen readers, and says which thing the button acts on.
 pub view IconButton(icon: icons.Drawing, tip: Str, label: Str, ...button) {
   <button type="button" class="ghost icon" aria-label={label} data-tip={tip} ...>
     <Icon name={icon}/>
   </button>
+}
+
+// Keeps a form's typing from being lost to a stray key, a click outside or a reload.
+pub helper typing_guard() {
+  var has_typing = false
+
+  task ask_before_reload {
+    run while @has_typing
+
+    await router.ask_before_leaving("Leave without saving?")
+  }
+
+  pub fn note_typing() { @has_typing = true }
+
+  pub fn reset() { @has_typing = false }
+
+  pub fn may_close() -> Bool {
+    not @has_typing
+      or await dialog.confirm(
+        "Discard what you've typed?",
+        accept: "Discard",
+        decline: "Keep editing",
+        is_destructive: true,
+      )
+  }
+}
+
+// A dialog that holds a form.
+pub view FormDialog(on.close, children: view(), ...dialog) {
+  live guard = typing_guard()
+
+  <dialog.AlertDialog
+    on.input={@guard.note_typing()}
+    on.close={if await @guard.may_close() { await on.close() }}
+    ...
+  >
+    children()
+  </dialog.AlertDialog>
 }
 
 // The end of a form: what's wrong with it, if anything, and its buttons.

@@ -1,9 +1,8 @@
 // The typical number of days in each stage, from which the bills are projected.
-import widgets/dialog
 import ../desk
 import ../rules/board { check_unchanged }
 import ../rules/journey { Event, StageDays, TravelTimes }
-import ./parts { FormEnd }
+import ./parts { FormDialog, FormEnd }
 
 pub view TimesDialog(on.close) {
   var opened_with = desk.board.times
@@ -25,7 +24,7 @@ pub view TimesDialog(on.close) {
     if is_saved { on.close() }
   }
 
-  <dialog.AlertDialog aria-label="Typical times" on.close={on.close()}>
+  <FormDialog aria-label="Typical times" on.close={on.close()}>
     <h2>"Typical days in each stage"</h2>
     <p class="muted">
       "Bills are projected from these. A stage that has overrun is taken to end today."
@@ -38,5 +37,5 @@ pub view TimesDialog(on.close) {
       </div>
       <FormEnd problem={@problem} save="Save times" on.cancel={on.close()}/>
     </form>
-  </dialog.AlertDialog>
+  </FormDialog>
 }

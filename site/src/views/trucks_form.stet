@@ -1,12 +1,11 @@
 // When a depot's trucks come free.
 import time
-import widgets/dialog
 import ../desk
 import ../rules/advice { Advice }
 import ../rules/board { check_unchanged }
 import ../rules/dispatch { Gap, Trucks }
 import ../rules/entry
-import ./parts { FormEnd }
+import ./parts { FormDialog, FormEnd }
 
 pub view TrucksDialog(advice: Advice, on.close) {
   var opened_with = desk.board.trucks[Int(advice.depot)]
@@ -35,12 +34,12 @@ pub view TrucksDialog(advice: Advice, on.close) {
     if is_saved { on.close() }
   }
 
-  <dialog.AlertDialog aria-label="Trucks" on.close={on.close()}>
+  <FormDialog aria-label="Trucks" on.close={on.close()}>
     <h2>"Trucks from {advice.depot.place}"</h2>
     <form on.submit={save()}>
       <label>"Next truck is free on" <input type="date" value={edit @first_date}/></label>
       <label>"Days between trucks after that" <input inputmode="numeric" value={edit @gap}/></label>
       <FormEnd problem={@problem} save="Save trucks" on.cancel={on.close()}/>
     </form>
-  </dialog.AlertDialog>
+  </FormDialog>
 }
