@@ -108,3 +108,16 @@ test "a trip that ends today still counts in what's charged for today" {
   tab.click("Close")
   expect tab.texts(css(".figures dd"))[..2] == ["$555", "$3,015"]
 }
+
+test "a finished trip can't be reopened while its container is out on the next" {
+  tab = open_tab("/")
+  tab.click("Add container")
+  tab.type("Container number", "NLSU5331482")
+  tab.click("Save container")
+  tab.click(css("[data-stage=returned] h3 button"))
+  tab.click("Edit dates")
+  tab.type("Returned at Mombasa", "")
+  tab.press("enter")
+  expect cargoes(tab, :returned) == ["Water pumps"]
+  expect tab.is_visible("That container is already on a trip.")
+}
