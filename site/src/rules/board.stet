@@ -3,7 +3,7 @@ import json { Json }
 import ./charge { Charge }
 import ./dispatch { Depot, Trucks }
 import ./invoice { Invoice }
-import ./journey { Day, Journey, TravelTimes }
+import ./journey { Day, Journey, TravelTimes, event_count }
 
 // The first day of the year 2000, and the last of 2099. Any other date is taken for a slip.
 pub const earliest_day: Day = 10_957
@@ -173,6 +173,10 @@ pub fn Board.remove_contract(edit self, id: Int) {
   @contracts.retain(contract => contract.id != id)
 }
 
+spec fn Board.open_trips(self, number: Text) -> Int {
+  @containers.count(it => it.number == number and it.journey.days.size < event_count)
+}
+
 // Adds a container, or replaces the one that has its id.
 pub fn Board.save_container(edit self, take container: Container) {
   spec entered = old container
@@ -191,6 +195,9 @@ pub fn Board.save_container(edit self, take container: Container) {
         and (saved.id == entered.id or entered.id == unsaved)
     }
   }
+
+  // No container is put on a second open trip. A board that was saved with two can keep them.
+  claim every number: Text { @open_trips(number) <= max(1, (old self).open_trips(number)) }
 
   if @contract(container.contract_id) is none { fail Refusal.no_contract }
   @reserve(@containers.flat_map(other => other.ids()) + container.ids())
