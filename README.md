@@ -69,8 +69,9 @@ its charge has run up, and the days to dispute add up to all that was billed too
 
 **What's entered.** It's proved that a charge's terms, a container's dates and an invoice's lines
 come out of their forms as they were typed, that a container's events stay in order, and that it
-always has a contract. A new contract or container never replaces another, and deleting a contract,
-container or invoice leaves the rest of the board as it was.
+always has a contract. Saving a container never gives its number a second open trip. A new contract
+or container never replaces another, and deleting a contract, container or invoice leaves the rest
+of the board as it was.
 
 ### Where the proofs stop
 
@@ -109,8 +110,8 @@ rates fall, or a container has no contract.
 - A form isn't saved if another tab or Undo has changed the same thing since it was opened. It does
   bring back a contract or an invoice that was deleted meanwhile.
 - Escape, a click outside and a reload ask before they discard a form's typing. Cancel doesn't.
-- A number can't be entered while it's on another open trip. Moving a finished trip back a stage
-  doesn't check that.
+- A container is on one open trip at a time, so a finished trip can't be moved back while it's out
+  on the next.
 - A container stays in the last column for a fortnight, and in Bills for good.
 
 ## Stet's parts

@@ -49,6 +49,7 @@ pub table Refusal | message: Str {
   no_container    | "That container is no longer on the board."
   no_contract     | "That contract has been deleted."
   contract_in_use | "A contract can't be deleted while containers are on it."
+  already_out     | "That container is already on a trip."
   not_ready       | "That container is no longer ready for a truck here."
   no_truck        | "No truck is free here today."
   out_of_date     | "That has been changed since this form was opened. Cancel, and open it again."
@@ -173,6 +174,16 @@ pub fn Board.remove_contract(edit self, id: Int) {
   @contracts.retain(contract => contract.id != id)
 }
 
+fn Container.is_out_as(self, number: Str) -> Bool { @number == number and not @journey.is_over() }
+
+// Whether saving this would open a trip for a container that's still out on another.
+fn Board.is_second_trip(self, container: Container) -> Bool {
+  number = container.number
+  was_out =
+    container.id != unsaved and @container(container.id) is some(own) and own.is_out_as(number)
+  not container.journey.is_over() and not was_out and @containers.any(it => it.is_out_as(number))
+}
+
 spec fn Board.open_trips(self, number: Text) -> Int {
   @containers.count(it => it.number == number and it.journey.days.size < event_count)
 }
@@ -180,7 +191,8 @@ spec fn Board.open_trips(self, number: Text) -> Int {
 // Adds a container, or replaces the one that has its id.
 pub fn Board.save_container(edit self, take container: Container) {
   spec entered = old container
-  claim fails == ((old self).contract(entered.contract_id) is none)
+  claim fails
+    == ((old self).contract(entered.contract_id) is none or (old self).is_second_trip(entered))
   claim if fails { identical(self, old self) }
   claim identical(self, Board { ..old self, containers: @containers, last_id: @last_id })
 
@@ -199,7 +211,13 @@ pub fn Board.save_container(edit self, take container: Container) {
   // No container is put on a second open trip. A board that was saved with two can keep them.
   claim every number: Text { @open_trips(number) <= max(1, (old self).open_trips(number)) }
 
+  // A first trip, or a finished one, is never turned away for its number.
+  claim if fails and (old self).contract(entered.contract_id) is not none {
+    (old self).open_trips(entered.number) > 0 and entered.journey.days.size < event_count
+  }
+
   if @contract(container.contract_id) is none { fail Refusal.no_contract }
+  if @is_second_trip(container) { fail Refusal.already_out }
   @reserve(@containers.flat_map(other => other.ids()) + container.ids())
   container.id = @id_for(container.id)
   for edit invoice in container.invoices { invoice.id = @id_for(invoice.id) }

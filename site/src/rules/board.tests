@@ -81,7 +81,7 @@ test "ids that a form brings from before the board was cleared aren't given out 
 
 test "a board that was saved with its count of ids behind loses nothing to new entries" {
   var board = Board { ..with_containers(2), last_id: 0 }
-  board.save_container(Container { ..board.containers[0], id: unsaved })
+  board.save_container(Container { ..board.containers[0], id: unsaved, number: "3" })
   board.save_contract(Contract { id: unsaved, name: "More terms", charges: [] })
   expect board.containers.size == 3 and board.contracts.size == 2
   expect Board.from_backup(json.encode(board)) == board
@@ -97,4 +97,17 @@ test "an edited invoice keeps its turn, and one that's moved leaves its old cont
   expect board.containers[0].invoices == [edited] and board.containers[9].invoices == [second]
   expect board.save_invoice(999, second) fails Refusal.no_container
   expect board.containers[9].invoices == [second]
+}
+
+test "a board that was saved with a container on two open trips can finish them, but not add a third" {
+  text = json.encode(with_containers(2)).replace(`"number":"2"`, `"number":"1"`)
+  var board = Board.from_backup(text) else panic("that's a board")
+  expect board.save_container(Container {
+    ..board.containers[0],
+    id: unsaved,
+  }) fails Refusal.already_out
+
+  board.change_container(2, it => it.record(on_days([20_000, 20_001])))
+  board.change_container(2, it => it.record(on_days(List.filled(6, 20_001))))
+  expect board.change_container(2, it => it.record(on_days([20_000]))) fails Refusal.already_out
 }

@@ -1,6 +1,6 @@
 // Turns what's typed into a form into values that the board accepts, or says what's wrong with it.
 import time
-import ./board { Board, Container, earliest_day, latest_day }
+import ./board { Board, Container, Refusal, earliest_day, latest_day }
 import ./container_number
 import ./journey { Day, Event, Journey }
 import ./tariff { Rate }
@@ -63,7 +63,7 @@ pub fn unused_number(typed: Str, board: Board, own: read Container?) -> Text {
   if number.is_empty() { mistake("Enter the container's number.") }
   if own is some(edited) and (edited.number == number or edited.journey.is_over()) { return number }
   if board.containers.any(other => other.number == number and not other.journey.is_over()) {
-    mistake("That container is already on a trip.")
+    mistake(Refusal.already_out.message)
   }
 
   number

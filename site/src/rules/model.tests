@@ -216,7 +216,7 @@ test "the longest stay at the highest rate is priced like any other" {
     journey = on_days([landed])
     board.save_container(Container {
       id: unsaved,
-      number: "",
+      number: "{landed}",
       cargo: "",
       contract_id,
       journey,
