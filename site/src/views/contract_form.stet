@@ -22,7 +22,8 @@ pub view ContractDialog(start: ContractDraft, on.close) {
 
     seen = @opened_with
     is_saved = desk.change("Saved {contract.name}.", board => {
-      if board.contract(contract.id) is some(now) { check_unchanged(some(now), seen) }
+      now: Contract? = board.contract(contract.id)
+      if now is not none { check_unchanged(now, seen) }
       board.save_contract(contract)
     })
 

@@ -37,7 +37,8 @@ pub view InvoiceDialog(start: InvoiceDraft, on.saved, on.cancel) {
 
     seen = @opened_with
     is_saved = desk.change("Checked invoice {invoice.reference}.", board => {
-      if board.invoice(invoice.id) is some(now) { check_unchanged(some(now), seen) }
+      now = board.invoice(invoice.id)
+      if now is not none { check_unchanged(now, seen) }
       board.save_invoice(container_id, invoice)
     })
 
