@@ -123,3 +123,10 @@ test "putting a column in another order changes no dates" {
   expect tab.texts(css(".figures dd")) == ["$555", "$3,735", "$5,880"]
   expect on_card(tab, "PWNU2048176", ".flag") == []
 }
+
+test "a container that's dragged out of the port by mistake, and back, is still held by customs" {
+  tab = open_wide()
+  drag_to(tab, "PWNU2196445", :left_port)
+  drag_to(tab, "PWNU2196445", :landed)
+  expect on_card(tab, "PWNU2196445", ".flag") == ["Not released"]
+}
