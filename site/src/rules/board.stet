@@ -279,6 +279,9 @@ pub fn Container.record(edit self, take journey: Journey) {
   spec stages_on = (old journey).days.size - (old @journey).days.size
   claim @is_ready == (if stages_on == 0 { old @is_ready } else { stages_on < 0 })
 
+  // Only the dispatcher says that a container is ready. No move does.
+  claim if @is_ready { old @is_ready }
+
   if journey.days.size != @journey.days.size { @is_ready = journey.days.size < @journey.days.size }
   @journey = journey
 }
