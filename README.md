@@ -54,6 +54,7 @@ charge that isn't running. It's also proved that:
 
 - the queue has just the containers that are ready at that depot, and the trucks are the depot's
   own, with none planned for a past day;
+- recording a move never marks a container as ready;
 - a tie goes to the container that has waited longest at that depot;
 - "Send" takes only a ready container, and only when a truck is free. It puts the next truck off by
   the depot's days between trucks, and changes no other container or depot.
@@ -103,7 +104,8 @@ rates fall, or a container has no contract.
   today. The advice uses the trucks' days for leaving the depot, and the typical times after that.
 - Each depot has one truck every so many days, so at most one a day. "Send" uses up today's truck,
   and dragging a card doesn't. A tie goes to the container that has waited longest.
-- A container that reaches Kampala is left out of the advice until it's marked as emptied.
+- A container that reaches Kampala is left out of the advice until it's marked as emptied. One that's
+  moved back to the depot that it has just left has the mark that it left with.
 - An invoice is for one charge on one container, and covers two years at most. A day that's billed
   too little isn't set against one that's billed too much. Delete an invoice that has been replaced,
   or its days count as already billed.

@@ -14,8 +14,8 @@ pub const unsaved = 0
 
 pub data Contract { key id: Int, name: Text, charges: List<Charge> }
 
-// At a depot, `is_ready` says that a truck could take the container: customs have released it, or
-// it has been emptied.
+// `is_ready` says that a truck could take the container from the last depot that it reached:
+// customs have released it, or it has been emptied.
 pub data Container {
   key id: Int,
   number: Text,
@@ -272,17 +272,19 @@ pub fn Board.place(edit self, id: Int, before: Int?) {
   @containers.insert(@containers.find_where(it => it.id == before) else @containers.size, container)
 }
 
-// A container that moves on isn't ready for its next truck until someone says so. One that's moved
-// back to a depot has left it once, so it is.
+// A container keeps its mark after it leaves a depot, in case that move is taken back. The mark
+// says nothing of the other depot, so it's cleared when the arrival at Kampala is recorded or taken
+// back.
 pub fn Container.record(edit self, take journey: Journey) {
   claim self == Container { ..old self, journey: old journey, is_ready: @is_ready }
-  spec stages_on = (old journey).days.size - (old @journey).days.size
-  claim @is_ready == (if stages_on == 0 { old @is_ready } else { stages_on < 0 })
+  spec kampala = Int(Depot.kampala.arrival)
+  spec is_same_depot = ((old journey).days.size > kampala) == ((old @journey).days.size > kampala)
+  claim @is_ready == (old @is_ready and is_same_depot)
 
   // Only the dispatcher says that a container is ready. No move does.
   claim if @is_ready { old @is_ready }
 
-  if journey.days.size != @journey.days.size { @is_ready = journey.days.size < @journey.days.size }
+  if Depot.last_reached(journey) != Depot.last_reached(@journey) { @is_ready = false }
   @journey = journey
 }
 
@@ -320,7 +322,7 @@ pub fn Board.send(edit self, depot: Depot, id: Int, today: Day) {
     @container(id) is some(sent)
       and sent.journey.latest() == depot.departure
       and sent.journey == it.journey.moved_to(depot.departure, today)
-      and sent == Container { ..it, journey: sent.journey, is_ready: false }
+      and sent == Container { ..it, journey: sent.journey }
   }
 
   claim @containers.size == (old self).containers.size

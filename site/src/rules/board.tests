@@ -29,14 +29,17 @@ test "a container is placed before another, or last" {
   expect board.containers.map(it => it.id) == [3, 2, 1]
 }
 
-test "only a change of stage changes whether a container is ready" {
+test "a container's mark lasts until it's at another depot, and no move sets it" {
   var container = Container { ..with_containers(1).containers[0], is_ready: true }
+  container.record(on_days([20_001]))
+  expect container.is_ready
+  container.record(on_days([20_001, 20_002]))
   container.record(on_days([20_001]))
   expect container.is_ready
   container.record(on_days([20_001, 20_002, 20_003, 20_004]))
   expect not container.is_ready
   container.record(on_days([20_001]))
-  expect container.is_ready
+  expect not container.is_ready
 }
 
 test "a saved board reads back, unless a container has lost its contract" {

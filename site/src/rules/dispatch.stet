@@ -16,6 +16,10 @@ pub fn Depot.holding(journey: Journey) -> Depot? {
   Depot.all.first_where(depot => depot.arrival == journey.latest())
 }
 
+pub fn Depot.last_reached(journey: Journey) -> Depot {
+  if journey.day_of(Depot.kampala.arrival) is none { :mombasa } else { :kampala }
+}
+
 pub const max_gap = 30
 
 pub type Gap = Int where 1 <= it <= max_gap, "Enter a number of days from 1 to 30."
