@@ -1,4 +1,4 @@
-import test_tabs { BrowserTab, css }
+import test_tabs { BrowserTab, css, role }
 import ./invoices_screen { column, figures, open_invoices }
 
 with test_tabs
@@ -98,4 +98,20 @@ test "a second Escape, meant for the list of containers, doesn't throw the invoi
   tab.press("escape")
   tab.press("escape")
   expect tab.count(css("output"), showing: "7 days, $210") == 1
+}
+
+test "days that were invoiced before a change of contract aren't called fine to pay again" {
+  tab = open_invoices()
+  tab.click(role(:tab, "Board"))
+  tab.click("NLSU 533148 2")
+  tab.click("Edit container")
+  tab.type("Contract", "Equator reefer")
+  tab.click("Save container")
+  tab.click("Close")
+  tab.click(role(:tab, "Invoices"))
+  begin(tab, "NLSU5331482", "Port storage")
+  fill_line(tab, 1, "2027-01-30", "2027-02-04", "60")
+  tab.click("Check it")
+  expect tab.texts(css(".summary .badge")) == ["May be billed twice", "Not checked", "Not checked"]
+  expect tab.has_text(css("article .alert"), "MP-88231") and tab.count(css("article .success")) == 0
 }
