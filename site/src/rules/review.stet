@@ -7,6 +7,8 @@ import ./journey { Day }
 // `outcome` is none if the container's contract no longer has the invoice's charge.
 pub data Review { container: Container, invoice: Invoice, outcome: (Charge, Check)? }
 
+pub fn Review.is_fine_to_pay(self) -> Bool { @outcome is some((_, check)) and check.disputed == 0 }
+
 // What the container's earlier invoices for the same charge have asked for a day.
 spec fn asked_before(container: Container, at: Size, day: Day) -> Int {
   container.invoices[..at].sum(earlier => {
@@ -61,6 +63,15 @@ fn Review.of(board: Board, container: Container, at: Size, today: Day) -> Review
         charge.owed_on(container.journey, checked.day) - asked_before(container, at, checked.day)
       checked.billed == asked_on(billed.lines, checked.day)
         and checked.due == (if checked.day <= today { max(0, left) } else { 0 })
+    }
+  }
+
+  // An invoice isn't fine to pay if an earlier one that can't be checked has any of its days.
+  claim if result.is_fine_to_pay() {
+    every earlier in container.invoices[..at] {
+      charges.any(charge => charge.id == earlier.charge_id) or every day: Day {
+        asked_on(earlier.lines, day) == 0 or asked_on(billed.lines, day) == 0
+      }
     }
   }
 
