@@ -67,6 +67,8 @@ queues of up to 63.
 left the contract. No day is found payable before it has come, or for more than the contract asks
 less what the container's earlier invoices for that charge billed. No invoice is passed for more than
 its charge has run up, and the days to dispute add up to all that was billed too much on them.
+An earlier invoice whose charge has left the contract isn't counted, so one that shares a day with
+it is never found fine to pay.
 
 **What's entered.** It's proved that a charge's terms, a container's dates and an invoice's lines
 come out of their forms as they were typed, that a container's events stay in order, and that it

@@ -35,6 +35,14 @@ pub fn Invoice.lines_total(self) -> Cents { @lines.sum(line => line.amount()) }
 
 pub fn Invoice.total(self) -> Cents { @stated_total else @lines_total() }
 
+pub fn Invoice.shares_a_day_with(self, other: Invoice) -> Bool {
+  claim result or every day: Day {
+    asked_on(@lines, day) == 0 or asked_on(other.lines, day) == 0
+  }
+
+  @lines.any(own => other.lines.any(line => own.from <= line.to and line.from <= own.to))
+}
+
 // What these lines ask for one day, in words that share no helper with the code.
 pub spec fn asked_on(lines: [Line], day: Int) -> Int {
   lines.filter(line => line.from <= day and day <= line.to).sum(line => line.rate)

@@ -83,3 +83,9 @@ test "wrong days with a right one between them are disputed apart" {
   check = facts.check(invoice_of([line(100, 100, 40), line(101, 101, 30), line(102, 103, 40)]))
   expect check.disputes().map(run => (Int(run.first.day), run.days)) == [(100, 1), (102, 2)]
 }
+
+test "two invoices share a day only if a line of each has it" {
+  split = invoice_of([line(100, 101, 30), line(104, 105, 30)])
+  expect split.shares_a_day_with(invoice_of([line(103, 104, 60)]))
+  expect not split.shares_a_day_with(invoice_of([line(102, 103, 30), line(106, 106, 30)]))
+}

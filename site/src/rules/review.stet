@@ -4,10 +4,18 @@ import ./charge { Charge }
 import ./invoice { Check, Facts, Invoice, asked_on }
 import ./journey { Day }
 
-// `outcome` is none if the container's contract no longer has the invoice's charge.
-pub data Review { container: Container, invoice: Invoice, outcome: (Charge, Check)? }
+// `outcome` is none if the container's contract no longer has the invoice's charge. `unmatched` has
+// the earlier invoices like that which share a day with this one, and so may be for the same thing.
+pub data Review {
+  container: Container,
+  invoice: Invoice,
+  outcome: (Charge, Check)?,
+  unmatched: List<Invoice>,
+}
 
-pub fn Review.is_fine_to_pay(self) -> Bool { @outcome is some((_, check)) and check.disputed == 0 }
+pub fn Review.is_fine_to_pay(self) -> Bool {
+  @outcome is some((_, check)) and check.disputed == 0 and @unmatched.is_empty()
+}
 
 // What the container's earlier invoices for the same charge have asked for a day.
 spec fn asked_before(container: Container, at: Size, day: Day) -> Int {
@@ -75,9 +83,19 @@ fn Review.of(board: Board, container: Container, at: Size, today: Day) -> Review
     }
   }
 
+  // No doubt is raised by an invoice that can be checked.
+  claim every earlier in result.unmatched {
+    container.invoices[..at].has(earlier) and charges.all(charge => charge.id != earlier.charge_id)
+  }
+
   invoice = container.invoices[at]
-  charge = board.contract_of(container).charges.first_where(it => it.id == invoice.charge_id)
-    else return Review { container, invoice, outcome: none }
+  contract = board.contract_of(container)
+  unmatched = container.invoices[..at].filter(earlier => {
+    contract.charges.all(it => it.id != earlier.charge_id) and earlier.shares_a_day_with(invoice)
+  })
+
+  charge = contract.charges.first_where(it => it.id == invoice.charge_id)
+    else return Review { container, invoice, outcome: none, unmatched }
   earlier =
     container.invoices[..at].filter(it => it.charge_id == charge.id).flat_map(it => it.lines)
   prove every day: Day { asked_on(earlier, day) == asked_before(container, at, day) } by {
@@ -85,7 +103,7 @@ fn Review.of(board: Board, container: Container, at: Size, today: Day) -> Review
   }
 
   check = Facts { charge, journey: container.journey, earlier, today }.check(invoice)
-  Review { container, invoice, outcome: (charge, check) }
+  Review { container, invoice, outcome: (charge, check), unmatched }
 }
 
 // Pooling some invoices' lines doesn't change what they ask for a day.

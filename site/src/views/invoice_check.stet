@@ -22,6 +22,12 @@ pub view InvoiceCheck(shown: Review, charge: Charge, check: Check) {
     }
   }
 
+  for earlier in shown.unmatched {
+    <p class="alert warning">
+      "Invoice {earlier.reference} has some of the same days, for a charge that's no longer on the "
+      "contract, so it isn't counted here. Choose its charge before you pay this one."
+    </p>
+  }
   <div class="findings">
     <div class="stack">
       <dl class="figures">
@@ -37,7 +43,7 @@ pub view InvoiceCheck(shown: Review, charge: Charge, check: Check) {
           for objection in @objections { <li>{objection}</li> }
         </ul>
         <button on.click={copy_note()}><Icon name={icons.copy_icon}/>"Copy a dispute note"</button>
-      } else {
+      } else if shown.is_fine_to_pay() {
         <p class="success">"The moves and the contract support all of it."</p>
       }
       if check.underbilled > 0 {

@@ -109,7 +109,8 @@ view Summary(listed: Review, is_chosen: Bool, ...button) {
       some((_, check)) if check.disputed > 0 => <span class="badge danger">
         "Dispute {words.money(check.disputed)}"
       </span>
-      some(_) => if listed.is_fine_to_pay() { <span class="badge success">"Fine to pay"</span> }
+      some(_) if listed.is_fine_to_pay() => <span class="badge success">"Fine to pay"</span>
+      some(_) => <span class="badge warning">"May be billed twice"</span>
     }
     <small>{subject(listed)}</small>
   </button>
