@@ -88,3 +88,11 @@ test "a container can't be given the number of another that's on a trip" {
   tab.click("Save container")
   expect tab.is_visible("That container is already on a trip.")
 }
+
+test "a number that's pasted with no-break spaces is still the same container" {
+  tab = open_tab("/")
+  tab.click("Add container")
+  tab.type("Container number", "PWNU\u{a0}204817\u{a0}6")
+  tab.click("Save container")
+  expect cargoes(tab, :landed).size == 4 and tab.is_visible("That container is already on a trip.")
+}
