@@ -1,7 +1,13 @@
 // Container numbers, as ISO 6346 has them: four letters, six digits and a check digit.
+import unicode
 
-// People write a number with spaces or a dash, and in either case.
-pub fn plain(typed: Str) -> Text { typed.trim().upper_ascii().replace(" ", "").replace("-", "") }
+// People write a number with spaces or a dash, and in either case. One that's pasted can have any
+// of Unicode's, and marks that don't show.
+pub fn plain(typed: Str) -> Text { unicode.split_where(typed, is_filler).join("").upper_ascii() }
+
+fn is_filler(c: Char) -> Bool {
+  unicode.category(c) is :space_separator | :dash_punctuation | :control | :format
+}
 
 pub fn is_standard(number: Str) -> Bool {
   number.size == 11
