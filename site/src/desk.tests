@@ -1,6 +1,7 @@
 import clock { FakeClock }
 import json
-import test_tabs { BrowserTab, css, open_blank_tab }
+import test_tabs { BrowserTab, css, open_blank_tab, role }
+import ./screen
 
 with test_tabs
 
@@ -15,4 +16,24 @@ fn open_saved() -> BrowserTab {
 test "a saved board still opens on a device whose clock has gone back to 1970"
     with Clock = FakeClock { ms: 0 } {
   expect open_saved().count(css(".box")) == 10
+}
+
+fn clock_at(moment: Str) -> FakeClock {
+  FakeClock { ms: (time.parse(moment) else panic("that's a moment")).ms() }
+}
+
+test "whatever the device's date, every screen opens, and only a possible date is recorded" {
+  set_time_limit(3m)
+  date = each("1970-01-01", "1999-12-31", "2000-01-01", "2099-12-31", "2100-01-01", "9999-12-30")
+  is_possible = date.starts_with("20")
+  with Clock = clock_at("{date}T12:00:00Z") {
+    tab = open_saved()
+    for shown in reverse screen.Tab.all { tab.click(role(:tab, shown.label)) }
+
+    expect tab.count(css(".notice"), showing: "date isn't from 2000 to 2099")
+      == (if is_possible { 0 } else { 1 })
+    tab.click("PWNU 204817 6")
+    tab.click("Left the port today")
+    expect tab.count(css(".moves .is-recorded")) == (if is_possible { 2 } else { 1 })
+  }
 }
