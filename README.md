@@ -96,7 +96,8 @@ rates fall, or a container has no contract.
 ## Where the brief is silent
 
 - Time is counted in calendar days, with weekends, by the device's date. Money is in US dollars,
-  with no tax. Dates run from 2000 to 2099, and a move can't be after today.
+  with no tax. Dates run from 2000 to 2099, and a move can't be after today. On a device whose date
+  is outside those years, the board can be read and backed up, and takes no new changes.
 - The day that a charge stops is always counted. Each charge says whether the day it starts is.
 - A band may cost the same as the one before it, but not less.
 - The Border stage lasts until the container reaches Kampala, so it includes the road from Malaba.

@@ -7,13 +7,17 @@ import extra/undo
 import widgets/toasts
 import ./rules/advice { Advice }
 import ./rules/bill { Bill }
-import ./rules/board { Board, Container, Refusal }
+import ./rules/board { Board, Container, Refusal, earliest_day, latest_day }
 import ./rules/dispatch { Depot }
 import ./rules/journey { Day, Event }
 import ./rules/sample
 import ./words
 
-pub var today = local_today()
+var device_day = local_today()
+
+// A device whose clock is far out can still show its board and back it up, but not change it.
+pub live today: Day = @device_day.clamp(earliest_day, latest_day)
+pub live is_clock_wrong = @device_day != @today
 
 // The sample is dated once, or its containers would never get any older.
 var opened_on = local_today()
@@ -32,6 +36,11 @@ pub live can_redo = @history.can_redo()
 // Makes one change that can be undone, and says `done` unless that's empty. Returns false, having
 // said why, if the board refuses it.
 pub fn change(done: Str, make_change: pure fn(edit Board) fails Refusal) -> ignorable Bool {
+  if @is_clock_wrong {
+    toasts.show("Set this device's clock first.", kind: :error)
+    return false
+  }
+
   before = @store.change(saved => {
     earlier = copy saved
     make_change(edit saved)
@@ -111,6 +120,6 @@ fn local_today() -> Day {
 task follow_the_date {
   loop {
     await sleep(30s)
-    @today = local_today()
+    @device_day = local_today()
   }
 }

@@ -1,14 +1,18 @@
 // The board that a first visit shows. Its lines, rates and cargoes are made up.
-import ./board { Board, Container, Contract, unsaved }
+import ./board { Board, Container, Contract, earliest_day, latest_day, unsaved }
 import ./charge { Charge, Kind }
 import ./invoice { Invoice, Line }
 import ./journey { Day, Event, Journey }
 import ./tariff { Band, Tariff }
 
+// How many days ago the first of its containers landed.
+const oldest = 34
+
+// It's built at every visit, whatever the device's clock says, so it keeps within the calendar.
 pub fn board(today: Day) -> Board {
   var sample = Board()
   sample.is_sample = true
-  fill(edit sample, today) catch refusal { panic("{refusal.message}") }
+  fill(edit sample, today.clamp(earliest_day + oldest, latest_day)) catch refusal { panic("{refusal.message}") }
   sample
 }
 
@@ -41,7 +45,7 @@ fn fill(edit sample: Board, today: Day) {
     ("NLSU5419660", "Baled clothing", nile, [20, 12, 10, 8], true),
     ("EQRU7284133", "Baker's yeast", reefer, [11, 7, 5, 4], true),
     ("PWNU1877207", "Fertiliser", pwani, [24, 17, 15, 12, 2], false),
-    ("NLSU5331482", "Water pumps", nile, [34, 24, 22, 19, 9, 4], false),
+    ("NLSU5331482", "Water pumps", nile, [oldest, 24, 22, 19, 9, 4], false),
   ]
   for (number, cargo, contract_id, ago, is_ready) in rows {
     journey = Journey.of(ago.map(days => Day(today - days))) else panic("the days are in order")

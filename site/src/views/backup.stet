@@ -34,6 +34,11 @@ pub view BackupButton() {
 }
 
 pub view Notices() {
+  if desk.is_clock_wrong {
+    <p class="alert danger notice" role="alert">
+      "This device's date isn't from 2000 to 2099, so the figures are wrong. Set its clock to go on."
+    </p>
+  }
   if desk.is_unreadable {
     <p class="alert danger notice" role="alert">
       "The board that was saved in this browser can't be read, so this is the sample. Restore a backup if you have one."
