@@ -1,6 +1,6 @@
 import clock { FakeClock }
 import json
-import test_tabs { BrowserTab, css, open_blank_tab, role }
+import test_tabs { BrowserTab, css, open_blank_tab, role, wait }
 import ./screen
 
 with test_tabs
@@ -36,4 +36,21 @@ test "whatever the device's date, every screen opens, and only a possible date i
     tab.click("Left the port today")
     expect tab.count(css(".moves .is-recorded")) == (if is_possible { 2 } else { 1 })
   }
+}
+
+// The page opens on Monday, and Tuesday begins before it next looks at the clock. A laptop that
+// wakes up after a night or a weekend is in the same state.
+fn open_across_midnight() -> BrowserTab {
+  tab = open_saved()
+  tab.resize(1360, 1200)
+  wait(15s)
+  tab
+}
+
+test "a move just after midnight has the new day's date"
+    with Clock = clock_at("2027-03-01T23:59:50Z") {
+  tab = open_across_midnight()
+  tab.click("PWNU 204817 6")
+  tab.click("Left the port today")
+  expect tab.texts(css(".moves span"))[1] == "Tue 2 Mar"
 }
