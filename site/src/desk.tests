@@ -2,6 +2,7 @@ import clock { FakeClock }
 import json
 import test_tabs { BrowserTab, css, open_blank_tab, role, wait }
 import ./screen
+import ./views/board_screen { drag_to }
 
 with test_tabs
 
@@ -53,4 +54,32 @@ test "a move just after midnight has the new day's date"
   tab.click("PWNU 204817 6")
   tab.click("Left the port today")
   expect tab.texts(css(".moves span"))[1] == "Tue 2 Mar"
+}
+
+type Way = drag | skip | send | add
+
+test "every way of recording a move today takes the date from the clock"
+    with Clock = clock_at("2027-03-01T23:59:50Z") {
+  set_time_limit(3m)
+  tab = open_across_midnight()
+  match each(Way.all) {
+    :drag => drag_to(tab, "PWNU2048176", :left_port)
+    :skip => {
+      drag_to(tab, "PWNU2048176", :reached_border)
+      tab.type("Left the port", "2027-02-27")
+      tab.click("Save moves")
+    }
+    :send => {
+      tab.click(role(:tab, "Next truck"))
+      tab.click("Send EQRU 731052 5 today")
+    }
+    :add => {
+      tab.click("Add container")
+      tab.type("Container number", "BOX7")
+      tab.click("Save container")
+    }
+  }
+
+  saved = Board.from_backup(tab.stored(:local, "board") else "") else panic("that's a board")
+  expect saved.containers.map(it => it.journey.latest_day()).max() == 20_879
 }
