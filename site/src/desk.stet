@@ -85,6 +85,7 @@ pub fn redo_change() {
 
 // Records that a container is in this stage as of today. A drag also gives its place in the column.
 pub fn move_container(id: Int, stage: Event, position: sortable.Move<Int>? = none) {
+  read_clock()
   container = @board.container(id) else return
   journey = container.journey.moved_to(stage, @today) else return
   change(describe_move(container, stage), saved => {
@@ -94,6 +95,7 @@ pub fn move_container(id: Int, stage: Event, position: sortable.Move<Int>? = non
 }
 
 pub fn send(depot: Depot, id: Int) {
+  read_clock()
   container = @board.container(id) else return
   day = @today
   change(describe_move(container, depot.departure), saved => saved.send(depot, id, day))
@@ -116,10 +118,13 @@ fn local_today() -> Day {
   (locale.local_date(Clock.now()) else time.date(Clock.now())).day_number()
 }
 
+// Call this before dating a move, since a device that has just woken may be days behind.
+pub fn read_clock() { @device_day = local_today() }
+
 // A board is often left open overnight.
 task follow_the_date {
   loop {
     await sleep(30s)
-    @device_day = local_today()
+    read_clock()
   }
 }

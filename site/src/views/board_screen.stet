@@ -37,10 +37,16 @@ pub view BoardScreen() {
   // A container that was dropped more than one stage ahead, while its dates are being asked for.
   var skipping: (Int, Event)? = none
 
+  fn begin_adding() {
+    desk.read_clock()
+    @is_adding = true
+  }
+
   fn drop(move: sortable.Move<Int>) {
     container = desk.board.container(move.id) else return
     stage = Event.all[move.to.list]
     if container.journey.moved_to(stage, desk.today) is none {
+      desk.read_clock()
       @skipping = (move.id, stage)
     } else {
       desk.move_container(move.id, stage, position: move)
@@ -54,11 +60,7 @@ pub view BoardScreen() {
     </div>
     <div class="row">
       <button on.click={@is_setting_times = true}><Icon name={icons.clock}/>"Typical times"</button>
-      <button
-        class="primary"
-        disabled={desk.board.contracts.is_empty()}
-        on.click={@is_adding = true}
-      >
+      <button class="primary" disabled={desk.board.contracts.is_empty()} on.click={begin_adding()}>
         <Icon name={icons.plus}/>"Add container"
       </button>
     </div>
