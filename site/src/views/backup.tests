@@ -62,3 +62,16 @@ test "the sample can be kept without its notice" {
   tab.reload()
   expect tab.count(css(".notice")) == 0 and tab.count(css(".box")) == 10
 }
+
+test "a backup that the page wrote with its count of ids behind can be restored" {
+  tab = open_tab("/")
+  tab.click("Keep this one")
+  saved = tab.stored(:local, "board") else panic("the board was saved")
+  expect saved.contains(`"last_id":25`)
+  tab.store(:local, "board", saved.replace(`"last_id":25`, `"last_id":0`))
+  tab.click("Backup")
+  tab.click("Download a backup")
+  phone = open_tab("/", browser: "phone")
+  restore_from(phone, tab.downloads()[0].text())
+  expect phone.is_visible("Replace the board with the backup?")
+}
