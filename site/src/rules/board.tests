@@ -1,3 +1,4 @@
+import ./dispatch
 import ./journey { on_days }
 import ./sample
 
@@ -113,4 +114,19 @@ test "a board that was saved with a container on two open trips can finish them,
   board.change_container(2, it => it.record(on_days([20_000, 20_001])))
   board.change_container(2, it => it.record(on_days(List.filled(6, 20_001))))
   expect board.change_container(2, it => it.record(on_days([20_000]))) fails Refusal.already_out
+}
+
+type Behind = u32 where it <= 25
+type DaysLeft = Int where 0 <= it <= 40
+
+test "any board that the page backs up can be restored whole" (
+  last_id: Behind,
+  days_left: DaysLeft,
+  gap: dispatch.Gap,
+) {
+  today = latest_day - days_left
+  var board = Board { ..sample.board(today), last_id }
+  board.set_trucks(:mombasa, Trucks { first_day: today, gap })
+  board.send(:mombasa, board.containers[0].id, today)
+  expect Board.from_backup(json.encode(board)) == Board { ..board, last_id: 25 }
 }
