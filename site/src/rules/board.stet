@@ -1,7 +1,7 @@
 // Everything that the dispatcher has entered. This is the one value that's saved.
 import json { Json }
 import ./charge { Charge }
-import ./dispatch { Depot, Trucks }
+import ./dispatch { Depot, Trucks, max_gap }
 import ./invoice { Invoice }
 import ./journey { Day, Journey, TravelTimes, event_count }
 
@@ -73,17 +73,21 @@ pub fn Board.new() -> Board {
 
 // A file may have been edited by hand, so this also checks what the types can't.
 pub fn Board.from_backup(text: Str) -> Board? {
-  board = try json.try_decode<Board>(text)
-  is_sound = board.are_ids(board.contracts.map(contract => contract.id))
-    and board.contracts.all(contract => board.are_ids(contract.charges.map(charge => charge.id)))
-    and board.are_ids(board.containers.map(container => container.id))
-    and board.are_ids(board.containers.flat_map(it => it.invoices.map(invoice => invoice.id)))
-    and board.trucks.all(trucks => trucks.first_day <= latest_day)
-  if is_sound { board } else { none }
+  var board = try json.try_decode<Board>(text)
+  is_sound = are_ids(board.contracts.map(contract => contract.id))
+    and board.contracts.all(contract => are_ids(contract.charges.map(charge => charge.id)))
+    and are_ids(board.containers.map(container => container.id))
+    and are_ids(board.containers.flat_map(it => it.invoices.map(invoice => invoice.id)))
+    and board.trucks.all(trucks => trucks.first_day <= latest_day + max_gap)
+  if not is_sound { return none }
+  board.reserve(
+    board.contracts.flat_map(it => it.ids()) + board.containers.flat_map(it => it.ids())
+  )
+  board
 }
 
-fn Board.are_ids(self, ids: [Int]) -> Bool {
-  Set.of(ids).size == ids.size and ids.all(id => unsaved < id <= @last_id)
+fn are_ids(ids: [Int]) -> Bool {
+  Set.of(ids).size == ids.size and ids.all(id => unsaved < id <= u32.max_value())
 }
 
 fn Contract.ids(self) -> List<Int> { [@id] + @charges.map(charge => charge.id) }

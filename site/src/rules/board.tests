@@ -53,7 +53,8 @@ test "a backup is refused if two containers share an id, or its trucks are off t
   text = json.encode(Board { ..with_containers(2), last_id: 100 })
   expect Board.from_backup(text) is not none
   expect Board.from_backup(text.replace(`"id":2`, `"id":1`)) is none
-  expect Board.from_backup(text.replace(`"last_id":100`, `"last_id":99`)) is none
+  expect Board.from_backup(text.replace(`"last_id":100`, `"last_id":99`)) == Board.from_backup(text)
+  expect Board.from_backup(text.replace(`"id":2`, `"id":4294967296`)) is none
   expect Board.from_backup(text.replace("10957", "2932896")) is none
   expect Board.from_backup(`{}`) is none
 }
