@@ -113,3 +113,10 @@ test "a form that's left open can't put the sample's terms in place of a new con
   first.click("Save contract")
   expect second.texts(css(".contract h2")) == ["Coastal"]
 }
+
+test "a double click removes one rate band" {
+  tab = open_contracts()
+  tab.click("Edit Pwani Lines 20 ft")
+  tab.double_click("Remove band 1 of Line fee")
+  expect tab.texts(css(".kind-line .band .span")) == ["Days 15–21", "Day 22 on"]
+}
