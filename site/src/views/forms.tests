@@ -110,3 +110,18 @@ test "a sheet doesn't ask about dates that have been saved" {
   tab.click("Close")
   expect tab.count(css("dialog")) == 0
 }
+
+test "a double click removes just one of a form's rows" {
+  (form, adding, removing) = each(
+    (Form.contract, "Truck waiting charge", "Remove Port storage"),
+    (Form.contract, "Add a higher rate to Line fee", "Remove band 1 of Line fee"),
+    (Form.invoice, "Add a line", "Remove line 1"),
+  )
+
+  (once, twice) = (open_form(form), open_form(form))
+  for tab in [once, twice] { tab.click(adding) }
+
+  once.click(removing)
+  twice.double_click(removing)
+  expect twice.screen() == once.screen()
+}
