@@ -6,7 +6,7 @@ import ../rules/charge { Kind }
 import ../rules/contract_draft { BandDraft, ChargeDraft, ContractDraft, max_bands }
 import ../rules/journey { Event }
 import ../words
-import ./parts { FormDialog, FormEnd }
+import ./parts { FormDialog, FormEnd, RemoveButton }
 
 pub view ContractDialog(start: ContractDraft, on.close) {
   var draft = start
@@ -67,14 +67,9 @@ view ChargeFields(edit charge: ChargeDraft, on.remove) {
       </label>
       <label>"Starts at" <EventSelect name="starts" chosen={edit @charge.starts}/></label>
       <label>"Stops at" <EventSelect name="stops" chosen={edit @charge.stops}/></label>
-      <button
-        type="button"
-        class="ghost icon"
-        aria-label="Remove {@charge.name}"
-        on.click={on.remove()}
-      >
+      <RemoveButton class="ghost icon" aria-label="Remove {@charge.name}" on.remove={on.remove()}>
         <Icon name={icons.trash_2}/>
-      </button>
+      </RemoveButton>
     </div>
     <label>
       <input type="checkbox" checked={edit @charge.counts_start_day}/>
@@ -118,14 +113,13 @@ view BandFields(edit charge: ChargeDraft) {
       <input aria-label="Rate in {which}" inputmode="decimal" value={edit @charge.bands[at].rate}/>
       <small class="span muted">{span_of(@charge, at)}</small>
       if @charge.bands.size > 1 {
-        <button
-          type="button"
+        <RemoveButton
           class="ghost icon small"
           aria-label="Remove {which}"
-          on.click={_ = @charge.bands.remove(at)}
+          on.remove={_ = @charge.bands.remove(at)}
         >
           <Icon name={icons.x}/>
-        </button>
+        </RemoveButton>
       }
     </div>
   }

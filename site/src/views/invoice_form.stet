@@ -7,7 +7,7 @@ import ../rules/board { Container, check_unchanged }
 import ../rules/container_number
 import ../rules/invoice_draft { InvoiceDraft, LineDraft }
 import ../words
-import ./parts { FormDialog, FormEnd, IconButton }
+import ./parts { FormDialog, FormEnd, RemoveButton }
 
 pub view InvoiceDialog(start: InvoiceDraft, on.saved, on.cancel) {
   var draft = start
@@ -138,13 +138,14 @@ view LineFields(edit line: LineDraft, number: Int, is_only: Bool, on.remove) {
       <input inputmode="decimal" aria-label="$ a day, line {number}" value={edit @line.rate}/>
     </label>
     <output>{working(@line)}</output>
-    <IconButton
-      icon={icons.x}
-      tip="Remove"
-      label="Remove line {number}"
+    <RemoveButton
+      class="ghost icon"
+      aria-label="Remove line {number}"
       disabled={is_only}
-      on.click={on.remove()}
-    />
+      on.remove={on.remove()}
+    >
+      <Icon name={icons.x}/>
+    </RemoveButton>
   </div>
 }
 

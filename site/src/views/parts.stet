@@ -10,6 +10,13 @@ pub view IconButton(icon: icons.Drawing, tip: Str, label: Str, ...button) {
   </button>
 }
 
+// The next row takes the place of one that's removed, so a double click would remove both.
+pub view RemoveButton(on.remove, children: view(), ...button) {
+  <button type="button" data-tip="Remove" on.click={if event.click_count <= 1 { on.remove() }} ...>
+    children()
+  </button>
+}
+
 // Keeps a form's typing from being lost to a stray key, a click outside or a reload.
 pub helper typing_guard() {
   var has_typing = false
