@@ -121,3 +121,8 @@ test "a finished trip can't be reopened while its container is out on the next" 
   expect cargoes(tab, :returned) == ["Water pumps"]
   expect tab.is_visible("That container is already on a trip.")
 }
+
+test "the day that a rate goes up can be read without a mouse" {
+  tab = open_sheet("PWNU 204817 6")
+  expect tab.has_text(css(".kind-line .working"), "3 Mar")
+}
