@@ -1,4 +1,5 @@
 import test_tabs { BrowserTab, css, open_tab }
+import ../rules/sample
 import ./board_screen { cargoes, on_card }
 
 with test_tabs
@@ -125,4 +126,17 @@ test "a finished trip can't be reopened while its container is out on the next" 
 test "the day that a rate goes up can be read without a mouse" {
   tab = open_sheet("PWNU 204817 6")
   expect tab.has_text(css(".kind-line .working"), "3 Mar")
+}
+
+test "whatever a step's tip says is in its charge's working too" {
+  set_time_limit(3m)
+  tab = open_sheet(each(sample.board(20_878).containers.map(it => words.number(it.number))))
+  for at in 1..=tab.count(css(".charge")) {
+    charge = ".charge:nth-of-type({at})"
+    for step in 1..=tab.count(css("{charge} .step")) {
+      tip = tab.attribute(css("{charge} .step:nth-child({step})"), "data-tip")
+        else panic("it has a tip")
+      for part in tip.split_text(": ") { expect tab.has_text(css("{charge} .working"), part) }
+    }
+  }
 }
