@@ -15,9 +15,9 @@ test "the sheet shows how each charge is made up" {
   expect tab.texts(css("dialog .figures dd")) == ["$800", "$1,260"]
   expect tab.texts(css(".sums")) == ["$680", "$120 so far, $580 projected", "$0"]
   expect tab.texts(css(".working")) == [
-    "4 free days + 6 days at $30 + 10 days at $50",
-    "14 free days + 7 days at $20 + 7 days at $40 + 2 days at $80",
-    "1 free day",
+    "4 free days (10 Feb to 13 Feb) + 6 days at $30 (14 Feb to 19 Feb) + 10 days at $50 (20 Feb to 1 Mar)",
+    "14 free days (10 Feb to 23 Feb) + 7 days at $20 (24 Feb to 2 Mar) + 7 days at $40 (3 Mar to 9 Mar) + 2 days at $80 (10 Mar to 11 Mar)",
+    "1 free day (4 Mar)",
   ]
   expect tab.texts(css(".moves span"))[..3] == ["Wed 10 Feb", "expected 1 Mar", "expected 3 Mar"]
 }

@@ -84,7 +84,7 @@ view ChargeSteps(entry: Entry, trip: Journey, scale: Scale) {
           style.left="{scale.left(stretch.first_day)}%"
           style.width="{scale.width(stretch.days)}%"
           style.height="{F64(stretch.rate) * 100.0 / F64(scale.top_rate)}%"
-          data-tip="{words.date_range(stretch.first_day, stretch.days)}: {describe(stretch)}"
+          data-tip="{dates(stretch)}: {describe(stretch)}"
         ></span>
       }
       <Future scale={scale}/>
@@ -93,11 +93,13 @@ view ChargeSteps(entry: Entry, trip: Journey, scale: Scale) {
       if @stretches.is_empty() {
         "No days on the clock"
       } else {
-        {@stretches.map(describe).join(" + ")}
+        {@stretches.map(stretch => "{describe(stretch)} ({dates(stretch)})").join(" + ")}
       }
     </p>
   </section>
 }
+
+fn dates(stretch: Stretch) -> Text { words.date_range(stretch.first_day, stretch.days) }
 
 fn describe(stretch: Stretch) -> Text {
   if stretch.rate == 0 { return stretch.days.with_noun("free day", "free days") }
