@@ -83,8 +83,8 @@ Everything else is only tested. That includes:
 - all that the page draws, its totals over several containers, and that it gives the rules the saved
   board, today's date and the fields that were typed in;
 - which events a depot's containers arrive and leave by;
-- an invoice's own total when none is stated, the reason that's given for a wrong day, and that an
-  edited invoice keeps its turn among the earlier ones;
+- the reason that's given for an invoice's wrong day, and that saving an invoice keeps its turn and
+  leaves the others alone;
 - that a form accepts what's valid, and what it says about a mistake;
 - saving, backups and Undo;
 - that the rules return an answer at all. model.tests builds whole boards from generated steps, and

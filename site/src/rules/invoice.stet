@@ -33,7 +33,15 @@ pub Invoice is Json
 
 pub fn Invoice.lines_total(self) -> Cents { @lines.sum(line => line.amount()) }
 
-pub fn Invoice.total(self) -> Cents { @stated_total else @lines_total() }
+pub fn Invoice.total(self) -> Cents {
+  claim if @stated_total is some(stated) {
+    result == stated
+  } else {
+    result == @lines.sum(line => (line.to - line.from + 1) * line.rate)
+  }
+
+  @stated_total else @lines_total()
+}
 
 pub fn Invoice.shares_a_day_with(self, other: Invoice) -> Bool {
   claim result or every day: Day {
@@ -71,7 +79,12 @@ pub data CheckedDay { day: Day, billed: Cents, due: Cents, finding: Finding }
 
 pub fn CheckedDay.payable(self) -> Cents { min(@billed, @due) }
 
-pub fn CheckedDay.excess(self) -> Cents { @billed - @payable() }
+pub fn CheckedDay.excess(self) -> Cents {
+  // Only what's above the day's due is disputed, and all the rest is payable.
+  claim result == max(0, @billed - @due) and result + @payable() == @billed
+
+  @billed - @payable()
+}
 
 // What an invoice is checked against. `earlier` has the lines of earlier invoices for this charge.
 pub data Facts { charge: Charge, journey: Journey, earlier: List<Line>, today: Day }
