@@ -9,6 +9,7 @@ import ./dispatch { Depot, Trucks, max_gap }
 import ./invoice { Invoice, Line }
 import ./journey { Day, Event, max_stage_days, on_days }
 import ./review
+import ./sample
 import ./tariff { max_rate }
 
 type Few = Int where 0 <= it <= 5
@@ -226,4 +227,32 @@ test "the longest stay at the highest rate is priced like any other" {
 
   expect_plain_bills(board, latest_day)
   expect_plain_advice(board, :mombasa, latest_day)
+}
+
+// Where each run of digits begins and ends.
+fn numbers_in(text: Str) -> List<(Int, Int)> {
+  var found = List<(Int, Int)>()
+  for at, byte in text.bytes {
+    if not byte.is_digit() { continue }
+    if edit found.last() is some(run) and run.1 == at {
+      run.1 += 1
+    } else {
+      found.push((at, at + 1))
+    }
+  }
+
+  found
+}
+
+test "a backup with any one number edited is refused, or else can be priced, advised and checked" {
+  set_time_limit(120s)
+  today = 20_878
+  text = json.encode(sample.board(today))
+  edited = each("0", "-1", "47481", "2932896", "4294967295")
+  for (from, to) in numbers_in(text) {
+    board = Board.from_backup("{text[..from]}{edited}{text[to..]}") else continue
+    expect board.containers.all(it => Bill.of(board, it, today).projected() >= 0)
+    expect Depot.all.all(depot => Advice.of(board, depot, today).advised() is not none)
+    expect review.all(board, today).size == 2
+  }
 }
