@@ -12,6 +12,28 @@ only in Chromium. The board is kept in the browser, and the button at the top ri
     stet prove          # proves the claims
     stet release        # writes the site to site/dist
 
+## Questions for the owner
+
+The brief doesn't settle these, and each can cost money. Each says what the page does today.
+
+1. **May two trips of one container overlap?** Only a second *open* trip is refused. A finished trip
+   that's entered twice has two bills, and the same invoice is fine to pay on both. Refusing any
+   overlap would stop that, but a return that was recorded late would then have to be corrected
+   before the next trip could be added.
+2. **Who gets a discount on a disputed invoice?** It comes off what's disputed. Lines of $1,150 with
+   $750 due and $150 off leave $750 to pay. It could come off what's payable, and leave $600.
+3. **Should the best choice show an avoidable cost of $0?** Each choice is priced against every
+   container leaving on the first truck. The sample's best shows $635, which no order of those trucks
+   avoids. The ranking and the saving would be the same either way.
+4. **Should dragging a card out of a depot use up today's truck?** Only "Send" does, so after a drag
+   the advice still counts on a truck that may have gone.
+5. **Should a contract's new terms reach finished trips?** They do, so the verdict on an invoice that
+   has been paid can change. The form says so, and suggests a duplicate.
+6. **Should an invoice know about later ones?** Days that it billed too little are said to be still
+   open to invoicing, even once a later invoice has made them up.
+7. **Should deleting a container ask first?** Its invoices go with it. Undo brings them back, but not
+   after a reload, or once another tab has saved.
+
 ## Using it
 
 A first visit shows a made-up board. "Start my own board" clears it.
@@ -19,7 +41,7 @@ A first visit shows a made-up board. "Start my own board" clears it.
 - **Contracts.** Enter each charge's starting and stopping events, its free days and its rising rates.
 - **Board.** Add a container, and drag it to the next stage on the day that it moves. Space and the
   arrow keys work on its handle too. Click its number to see its charges along the trip, correct its
-  dates, or mark it as released or emptied. Ctrl+Z undoes a change.
+  dates, or mark it as released or emptied. Ctrl+Z undoes a change, once any dialog is shut.
 - **Next truck.** Choose Mombasa or Kampala, say when trucks come free, and compare the choices.
 - **Bills.** Search every trip, and download the figures.
 - **Invoices.** Enter an invoice's lines as they're printed, and copy a note that disputes what's wrong.
@@ -67,8 +89,8 @@ queues of up to 63.
 left the contract. No day is found payable before it has come, or for more than the contract asks
 less what the container's earlier invoices for that charge billed. No invoice is passed for more than
 its charge has run up, and the days to dispute add up to all that was billed too much on them.
-An earlier invoice whose charge has left the contract isn't counted, so one that shares a day with
-it is never found fine to pay.
+An earlier invoice whose charge has left the contract isn't counted, so a later one that bills any
+of the same days is never found fine to pay.
 
 **What's entered.** It's proved that a charge's terms, a container's dates and an invoice's lines
 come out of their forms as they were typed, that a container's events stay in order, and that it
@@ -86,12 +108,14 @@ Everything else is only tested. That includes:
 - the reason that's given for an invoice's wrong day, and that saving an invoice keeps its turn and
   leaves the others alone;
 - that a form accepts what's valid, and what it says about a mistake;
-- saving, backups and Undo;
+- saving, backups and Undo, and that a form doesn't replace newer work or lose its typing;
+- which ways of writing a container's number count as the same;
 - that the rules return an answer at all. model.tests builds whole boards from generated steps, and
   compares their bills and advice with a slow model that walks the calendar and tries every order.
 
 A saved board or a backup is checked as it's read. It's refused if its events are out of order, its
-rates fall, or a container has no contract.
+rates fall, or a container has no contract. A saved board that's refused is kept in the browser's
+storage as "board.unread" at the next save, but the page has no way to get it back.
 
 ## Where the brief is silent
 
