@@ -1,6 +1,7 @@
 // Everything that the dispatcher has entered. This is the one value that's saved.
 import json { Json }
 import ./charge { Charge }
+import ./container_number
 import ./dispatch { Depot, Trucks, max_gap }
 import ./invoice { Invoice }
 import ./journey { Day, Journey, TravelTimes, event_count }
@@ -192,6 +193,31 @@ spec fn Board.open_trips(self, number: Text) -> Int {
   @containers.count(it => it.number == number and it.journey.days.size < event_count)
 }
 
+// A trip takes up every day from its landing to its return. An open trip has no last day.
+spec fn Container.takes_up(self, day: Day) -> Bool {
+  @journey.days[0] <= day and day <= (@journey.days.get(event_count - 1) else day)
+}
+
+// Whether these are trips of one container, and both take up this day.
+pub spec fn share_day(one: Container, other: Container, day: Day) -> Bool {
+  container_number.plain(one.number) == container_number.plain(other.number)
+    and one.takes_up(day)
+    and other.takes_up(day)
+}
+
+// Any day that two trips share, the trips in those places shared before.
+spec fn has_no_new_shared_day(now: [Container], before: [Container]) -> Bool {
+  every at, one in now {
+    every other_at, other in now {
+      at == other_at or every day: Day {
+        if share_day(one, other, day) {
+          max(at, other_at) < before.size and share_day(before[at], before[other_at], day)
+        }
+      }
+    }
+  }
+}
+
 // Adds a container, or replaces the one that has its id.
 pub fn Board.save_container(edit self, take container: Container) {
   spec entered = old container
@@ -211,6 +237,8 @@ pub fn Board.save_container(edit self, take container: Container) {
         and (saved.id == entered.id or entered.id == unsaved)
     }
   }
+
+  claim has_no_new_shared_day(@containers, old @containers)
 
   // No container is put on a second open trip. A board that was saved with two can keep them.
   claim every number: Text { @open_trips(number) <= max(1, (old self).open_trips(number)) }
@@ -233,6 +261,8 @@ pub fn Board.save_container(edit self, take container: Container) {
 }
 
 pub fn Board.change_container(edit self, id: Int, change: fn(edit Container) fails Refusal) {
+  claim has_no_new_shared_day(@containers, old @containers)
+
   var container: Container = @container(id) else fail Refusal.no_container
   change(edit container)
   @save_container(container)
@@ -333,6 +363,7 @@ pub fn Board.send(edit self, depot: Depot, id: Int, today: Day) {
     and every at, other in (old self).containers { other.id == id or @containers[at] == other }
 
   claim identical(self, Board { ..old self, containers: @containers, trucks: @trucks })
+  claim has_no_new_shared_day(@containers, old @containers)
 
   at = @containers.find_where(it => it.id == id) else fail Refusal.no_container
   journey = @containers[at].journey

@@ -1,6 +1,7 @@
 // Builds whole boards from generated steps, and compares what the page would show with a slow model
 // that's written from the brief. Claims only cover calls that return, and this shows that they do.
 import json
+import ../december { board_with, december, invoice_for }
 import ./advice { Advice }
 import ./bill { Bill }
 import ./board { Board, Container, Contract, earliest_day, latest_day, unsaved }
@@ -227,6 +228,69 @@ test "the longest stay at the highest rate is priced like any other" {
 
   expect_plain_bills(board, latest_day)
   expect_plain_advice(board, :mombasa, latest_day)
+}
+
+// A trip of one of two containers. An open one is still in port.
+data Trip { is_first_number: Bool, landed: Few, days: Few, is_open: Bool }
+
+type Trips = List<Trip> where 1 <= it.size <= 4
+
+fn Trip.number(self) -> Str {
+  if @is_first_number { "A1" } else { "B2" }
+}
+
+fn Trip.dates(self) -> List<Int> {
+  landed = 1 + 2 * @landed
+  if @is_open { [landed] } else { List.filled(5, landed) + [landed + @days] }
+}
+
+// Each date in December on which a container is on two trips, with the places of those trips.
+fn shared_dates(trips: [Trip]) -> List<(Int, Int, Int)> {
+  var shared = List<(Int, Int, Int)>()
+  for date in 1..=31 {
+    for at, one in trips {
+      for other_at, other in trips {
+        are_out = [one.dates(), other.dates()].all(it => it[0] <= date <= (it.get(5) else 31))
+        if at != other_at and one.number() == other.number() and are_out {
+          shared.push((date, at, other_at))
+        }
+      }
+    }
+  }
+
+  shared
+}
+
+test "a trip is refused just if it would share a new day, even on a board that has overlaps" (
+  trips: Trips,
+  place: Few,
+  entered: Trip,
+) {
+  before = board_with(trips.map(trip => (trip.number(), trip.dates())))
+  var wanted: List<Trip> = trips
+  if place < trips.size { wanted[place] = entered } else { wanted.push(entered) }
+
+  var board = copy before, is_refused = false
+  board.save_container(Container {
+    ..before.containers[0],
+    id: before.containers.get(place)?.id else unsaved,
+    number: entered.number(),
+    journey: on_days(entered.dates().map(december)),
+  }) catch _ {
+    is_refused = true
+  }
+
+  expect is_refused == shared_dates(wanted).any(it => not shared_dates(trips).has(it))
+  expect not is_refused or board == before
+}
+
+test "an invoice for nothing is fine to pay just if its trip overlaps no other" (trips: Trips) {
+  var board = board_with(trips.map(trip => (trip.number(), trip.dates())))
+  for id in board.containers.map(it => it.id) { board.save_invoice(id, invoice_for("P", 1, 1, 0)) }
+
+  for at, found in review.all(board, december(40)).reversed() {
+    expect found.is_fine_to_pay() == shared_dates(trips).all(shared => shared.1 != at)
+  }
 }
 
 // Where each run of digits begins and ends.

@@ -1,5 +1,5 @@
 // Checks each invoice on the board against its own container's moves and contract.
-import ./board { Board, Container }
+import ./board { Board, Container, share_day }
 import ./charge { Charge }
 import ./invoice { Check, Facts, Invoice, asked_on }
 import ./journey { Day }
@@ -80,6 +80,13 @@ fn Review.of(board: Board, container: Container, at: Size, today: Day) -> Review
       charges.any(charge => charge.id == earlier.charge_id) or every day: Day {
         asked_on(earlier.lines, day) == 0 or asked_on(billed.lines, day) == 0
       }
+    }
+  }
+
+  // Nor is it if its trip has any day in common with another of the same container.
+  claim if result.is_fine_to_pay() {
+    every other in board.containers {
+      other.id == container.id or every day: Day { not share_day(container, other, day) }
     }
   }
 
