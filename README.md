@@ -94,9 +94,12 @@ of the same days is never found fine to pay.
 
 **What's entered.** It's proved that a charge's terms, a container's dates and an invoice's lines
 come out of their forms as they were typed, that a container's events stay in order, and that it
-always has a contract. Saving a container never gives its number a second open trip. A new contract
-or container never replaces another, and deleting a contract, container or invoice leaves the rest
-of the board as it was.
+always has a contract. A new contract or container never replaces another, and deleting a contract,
+container or invoice leaves the rest of the board as it was.
+
+**One trip at a time.** It's proved that adding, editing, moving or sending a container never gives
+two trips of one number a day that they didn't share before, and that a trip is only turned away for
+its dates if it would.
 
 ### Where the proofs stop
 
@@ -139,8 +142,10 @@ storage as "board.unread" at the next save, but the page has no way to get it ba
 - A form isn't saved if another tab or Undo has changed the same thing since it was opened. It does
   bring back a contract or an invoice that was deleted meanwhile.
 - Escape, a click outside and a reload ask before they discard a form's typing. Cancel doesn't.
-- A container is on one open trip at a time, so a finished trip can't be moved back while it's out
-  on the next.
+- A trip takes up every day from its landing to its return, both included, and an open trip has no
+  last day. A change that gives two trips of one number a new shared day is refused, with the other
+  trip's dates. So a return that was recorded late has to be corrected before the next trip is
+  added, and a finished trip can't be moved back once there's a later one.
 - A container stays in the last column for a fortnight, and in Bills for good.
 
 ## Stet's parts

@@ -10,7 +10,9 @@ import ./rules/journey { Day, on_days }
 // The 0th of December is 30 November, and the 40th is today.
 pub fn december(date: Int) -> Day { 20_787 + date }
 
-pub fn january_clock() -> FakeClock { FakeClock { ms: Int(december(40)) * 86_400_000 + 32_400_000 } }
+pub fn january_clock() -> FakeClock {
+  FakeClock { ms: Int(december(40)) * 86_400_000 + 32_400_000 }
+}
 
 // Its bill is $300, for the 5th to the 10th.
 pub const whole_trip: List<Int> = [1, 10, 12, 13, 16, 20]
@@ -26,7 +28,13 @@ pub fn board_with(trips: [(Str, List<Int>)]) -> Board {
   board.save_contract(Contract { id: contract_id, name: "Terms", charges: [storage] })
   for at, (_, dates) in trips {
     journey = on_days(dates.map(december))
-    board.save_container(Container { id: unsaved, number: "#{at}#", cargo: "", contract_id, journey })
+    board.save_container(Container {
+      id: unsaved,
+      number: "#{at}#",
+      cargo: "",
+      contract_id,
+      journey,
+    })
   }
 
   var text = json.encode(board)

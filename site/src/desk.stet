@@ -46,7 +46,7 @@ pub fn change(done: Str, make_change: pure fn(edit Board) fails Refusal) -> igno
     make_change(edit saved)
     earlier
   }) catch refusal {
-    toasts.show(refusal.message, kind: :error)
+    toasts.show(words.refusal(refusal), kind: :error)
     return false
   }
 

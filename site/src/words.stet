@@ -1,8 +1,9 @@
-// How money, days and container numbers are written on the page.
+// How money, days, container numbers and the board's refusals are written on the page.
 import time
 import zone
+import ./rules/board { Refusal }
 import ./rules/container_number
-import ./rules/journey { Day }
+import ./rules/journey { Day, Journey }
 import ./rules/tariff { Cents }
 
 // Whole dollars are written without cents.
@@ -39,6 +40,12 @@ pub fn date_range(first: Day, count: Int) -> Text {
   if count == 1 { date(first) } else { "{date(first)} to {date(first + count - 1)}" }
 }
 
+pub fn trip_dates(journey: Journey) -> Text {
+  landed = full_date(journey.days[0])
+  returned = journey.day_of(:returned) else return "from {landed}, with no return yet"
+  "from {landed} to {full_date(returned)}"
+}
+
 fn formatted(pattern: Str, day: Day) -> Text {
   zone.format(pattern, time.Date.from_day_number(day).start_of_day())
 }
@@ -50,3 +57,15 @@ pub fn number(plain: Str) -> Text {
 }
 
 expect number("PWNU2048176") == "PWNU 204817 6" and number("BOX7") == "BOX7"
+
+pub fn refusal(reason: Refusal) -> Text {
+  match reason {
+    :no_container => "That container is no longer on the board."
+    :no_contract => "That contract has been deleted."
+    :contract_in_use => "A contract can't be deleted while containers are on it."
+    :already_out(other) => "That container is already on a trip {trip_dates(other)}."
+    :not_ready => "That container is no longer ready for a truck here."
+    :no_truck => "No truck is free here today."
+    :out_of_date => "That has been changed since this form was opened. Cancel, and open it again."
+  }
+}

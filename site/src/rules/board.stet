@@ -45,16 +45,16 @@ pub type Board {
 
 pub Board is Json
 
-// Another tab can change or remove what a form in this one is still showing.
-pub table Refusal | message: Str {
-  no_container    | "That container is no longer on the board."
-  no_contract     | "That contract has been deleted."
-  contract_in_use | "A contract can't be deleted while containers are on it."
-  already_out     | "That container is already on a trip."
-  not_ready       | "That container is no longer ready for a truck here."
-  no_truck        | "No truck is free here today."
-  out_of_date     | "That has been changed since this form was opened. Cancel, and open it again."
-}
+// Another tab can change or remove what a form in this one is still showing. `already_out` has the
+// trip that's in the way.
+pub type Refusal =
+  | no_container
+  | no_contract
+  | contract_in_use
+  | already_out(Journey)
+  | not_ready
+  | no_truck
+  | out_of_date
 
 // A form saves all of its fields, so it may only replace what it was opened with.
 pub fn check_unchanged<T: Equal>(now: T, opened_with: T) {
@@ -179,18 +179,10 @@ pub fn Board.remove_contract(edit self, id: Int) {
   @contracts.retain(contract => contract.id != id)
 }
 
-fn Container.is_out_as(self, number: Str) -> Bool { @number == number and not @journey.is_over() }
-
-// Whether saving this would open a trip for a container that's still out on another.
-fn Board.is_second_trip(self, container: Container) -> Bool {
-  number = container.number
-  was_out =
-    container.id != unsaved and @container(container.id) is some(own) and own.is_out_as(number)
-  not container.journey.is_over() and not was_out and @containers.any(it => it.is_out_as(number))
-}
-
 spec fn Board.open_trips(self, number: Text) -> Int {
-  @containers.count(it => it.number == number and it.journey.days.size < event_count)
+  @containers.count(
+    it => container_number.plain(it.number) == number and it.journey.days.size < event_count
+  )
 }
 
 // A trip takes up every day from its landing to its return. An open trip has no last day.
@@ -218,11 +210,51 @@ spec fn has_no_new_shared_day(now: [Container], before: [Container]) -> Bool {
   }
 }
 
+// An open trip runs on past any date that can be recorded.
+fn Container.last_day(self) -> Day { @journey.day_of(:returned) else (latest_day + 1) }
+
+// The first and last days that two trips of one container have in common. An older page saved some
+// numbers as they were pasted, so those are made plain here.
+fn Container.shared_days(self, other: Container) -> (Day, Day)? {
+  (first, last) = (max(@journey.days[0], other.journey.days[0]), min(@last_day(), other.last_day()))
+  if first > last or container_number.plain(@number) != container_number.plain(other.number) {
+    return none
+  }
+
+  (first, last)
+}
+
+// A trip with which this one would share a day that it doesn't yet, if it were saved. Its own saved
+// version never counts, since that already shares all of its days with itself.
+pub fn Board.clash_with(self, trip: Container) -> read Container? {
+  spec saved = if trip.id == unsaved { none } else { @container(trip.id) }
+  claim if result is some(other) {
+    @containers.has(other) and any day: Day {
+      share_day(trip, other, day) and not (saved is some(it) and share_day(it, other, day))
+    }
+  }
+
+  claim if result is none {
+    every other in @containers {
+      every day: Day {
+        if share_day(trip, other, day) { saved is some(it) and share_day(it, other, day) }
+      }
+    }
+  }
+
+  own = if trip.id == unsaved { none } else { @container(trip.id) }
+  @containers.first_where(other => {
+    (first, last) = trip.shared_days(other) else return false
+    not (own?.shared_days(other) is some((from, to)) and from <= first and last <= to)
+  })
+}
+
 // Adds a container, or replaces the one that has its id.
 pub fn Board.save_container(edit self, take container: Container) {
   spec entered = old container
   claim fails
-    == ((old self).contract(entered.contract_id) is none or (old self).is_second_trip(entered))
+    == ((old self).contract(entered.contract_id) is none
+      or (old self).clash_with(entered) is not none)
   claim if fails { identical(self, old self) }
   claim identical(self, Board { ..old self, containers: @containers, last_id: @last_id })
 
@@ -243,13 +275,18 @@ pub fn Board.save_container(edit self, take container: Container) {
   // No container is put on a second open trip. A board that was saved with two can keep them.
   claim every number: Text { @open_trips(number) <= max(1, (old self).open_trips(number)) }
 
-  // A first trip, or a finished one, is never turned away for its number.
-  claim if fails and (old self).contract(entered.contract_id) is not none {
-    (old self).open_trips(entered.number) > 0 and entered.journey.days.size < event_count
+  if @contract(container.contract_id) is none { fail Refusal.no_contract }
+  if @clash_with(container) is some(other) { fail Refusal.already_out(other.journey) }
+
+  // Two open trips would share the day after the last that can be recorded.
+  prove every other in @containers {
+    if share_day(entered, other, latest_day + 1) {
+      entered.id != unsaved
+        and @container(entered.id) is some(own)
+        and share_day(own, other, latest_day + 1)
+    }
   }
 
-  if @contract(container.contract_id) is none { fail Refusal.no_contract }
-  if @is_second_trip(container) { fail Refusal.already_out }
   @reserve(@containers.flat_map(other => other.ids()) + container.ids())
   container.id = @id_for(container.id)
   for edit invoice in container.invoices { invoice.id = @id_for(invoice.id) }

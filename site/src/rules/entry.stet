@@ -1,6 +1,6 @@
 // Turns what's typed into a form into values that the board accepts, or says what's wrong with it.
 import time
-import ./board { Board, Container, Refusal, earliest_day, latest_day }
+import ./board { earliest_day, latest_day }
 import ./container_number
 import ./journey { Day, Event, Journey }
 import ./tariff { Rate }
@@ -57,14 +57,8 @@ pub fn moves(dates: [time.Date?], today: Day) -> Journey {
   Journey.of(days) else panic("the days were found to be in order")
 }
 
-// A container can make many trips, but only one at a time. `own` is the one that's being edited.
-pub fn unused_number(typed: Str, board: Board, own: read Container?) -> Text {
-  number = container_number.plain(typed)
-  if number.is_empty() { mistake("Enter the container's number.") }
-  if own is some(edited) and (edited.number == number or edited.journey.is_over()) { return number }
-  if board.containers.any(other => other.number == number and not other.journey.is_over()) {
-    mistake(Refusal.already_out.message)
-  }
-
-  number
+pub fn plain_number(typed: Str) -> Text {
+  plain = container_number.plain(typed)
+  if plain.is_empty() { mistake("Enter the container's number.") }
+  plain
 }

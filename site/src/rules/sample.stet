@@ -12,8 +12,8 @@ const oldest = 34
 pub fn board(today: Day) -> Board {
   var sample = Board()
   sample.is_sample = true
-  fill(edit sample, today.clamp(earliest_day + oldest, latest_day)) catch refusal {
-    panic("{refusal.message}")
+  fill(edit sample, today.clamp(earliest_day + oldest, latest_day)) catch _ {
+    panic("the sample breaks none of the board's rules")
   }
 
   sample

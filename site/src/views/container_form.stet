@@ -29,18 +29,20 @@ pub view ContainerDialog(existing: Container?, on.close) {
   fn add() -> Bool {
     container = Container {
       id: unsaved,
-      number: entry.unused_number(@number, desk.board, none),
+      number: entry.plain_number(@number),
       cargo: @cargo.trim(),
       contract_id: @contract_id else entry.mistake("Choose a contract."),
       journey: entry.moves([@landed], desk.today),
       is_ready: @is_released,
     }
 
+    check_days(container)
     desk.change("Added {words.number(container.number)}.", board => board.save_container(container))
   }
 
   fn update(container: Container) -> Bool {
-    new_number = entry.unused_number(@number, desk.board, container)
+    new_number = entry.plain_number(@number)
+    check_days(Container { ..container, number: new_number })
     new_contract = @contract_id else entry.mistake("Choose a contract.")
     new_cargo: Text = @cargo.trim()
     seen = @opened_with
@@ -80,6 +82,13 @@ pub view ContainerDialog(existing: Container?, on.close) {
       <FormEnd problem={@problem} save="Save container" on.cancel={on.close()}/>
     </form>
   </FormDialog>
+}
+
+// The board would refuse it anyway, but this says so in the form.
+fn check_days(trip: Container) {
+  if desk.board.clash_with(trip) is some(other) {
+    entry.mistake(words.refusal(:already_out(other.journey)))
+  }
 }
 
 fn details(container: Container) -> (Text, Text, Int) {

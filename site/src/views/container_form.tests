@@ -3,6 +3,9 @@ import ./board_screen { cargoes, on_card }
 
 with test_tabs
 
+const floor_tiles_refusal =
+  "That container is already on a trip from 10 Feb 2027, with no return yet."
+
 test "a new container is priced from the day that it landed" {
   tab = open_tab("/")
   tab.click("Add container")
@@ -23,7 +26,7 @@ test "a blank or repeated number and a future landing are refused, and a bad che
   expect tab.is_visible("Enter the container's number.")
   tab.type("Container number", "pwnu 204817 6")
   tab.click("Save container")
-  expect tab.is_visible("That container is already on a trip.")
+  expect tab.is_visible(floor_tiles_refusal)
   tab.type("Container number", "CSQU3054833")
   expect tab.is_visible("The check digit doesn't match, so look for a slip.")
   tab.type("Landed at Mombasa", "2027-03-02")
@@ -86,7 +89,7 @@ test "a container can't be given the number of another that's on a trip" {
   tab.click("Edit container")
   tab.type("Container number", "PWNU2048176")
   tab.click("Save container")
-  expect tab.is_visible("That container is already on a trip.")
+  expect tab.is_visible(floor_tiles_refusal)
 }
 
 test "a number that's pasted with no-break spaces is still the same container" {
@@ -94,5 +97,5 @@ test "a number that's pasted with no-break spaces is still the same container" {
   tab.click("Add container")
   tab.type("Container number", "PWNU\u{a0}204817\u{a0}6")
   tab.click("Save container")
-  expect cargoes(tab, :landed).size == 4 and tab.is_visible("That container is already on a trip.")
+  expect cargoes(tab, :landed).size == 4 and tab.is_visible(floor_tiles_refusal)
 }

@@ -120,7 +120,7 @@ test "a finished trip can't be reopened while its container is out on the next" 
   tab.type("Returned at Mombasa", "")
   tab.press("enter")
   expect cargoes(tab, :returned) == ["Water pumps"]
-  expect tab.is_visible("That container is already on a trip.")
+  expect tab.is_visible("That container is already on a trip from 1 Mar 2027, with no return yet.")
 }
 
 test "the day that a rate goes up can be read without a mouse" {
