@@ -99,7 +99,7 @@ container or invoice leaves the rest of the board as it was.
 
 **One trip at a time.** It's proved that adding, editing, moving or sending a container never gives
 two trips of one number a day that they didn't share before, and that a trip is only turned away for
-its dates if it would.
+its dates if it would. No invoice on a trip that overlaps another is found fine to pay.
 
 ### Where the proofs stop
 
@@ -146,6 +146,9 @@ storage as "board.unread" at the next save, but the page has no way to get it ba
   last day. A change that gives two trips of one number a new shared day is refused, with the other
   trip's dates. So a return that was recorded late has to be corrected before the next trip is
   added, and a finished trip can't be moved back once there's a later one.
+- A saved board or a backup with overlapping trips still opens, and they can be moved on, corrected
+  and deleted. While a trip overlaps another, its sheet and each of its invoices say so, and an
+  invoice that would be "Fine to pay" is "May be billed twice", with the same figures.
 - A container stays in the last column for a fortnight, and in Bills for good.
 
 ## Stet's parts

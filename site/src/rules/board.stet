@@ -224,6 +224,16 @@ fn Container.shared_days(self, other: Container) -> (Day, Day)? {
   (first, last)
 }
 
+// The same container's other trips that have a day in common with this one. No change can add to
+// them, but a board that an older page saved may have some.
+pub fn Board.overlapping(self, trip: Container) -> List<Journey> {
+  claim result.is_empty() == (every other in @containers {
+    other.id == trip.id or every day: Day { not share_day(trip, other, day) }
+  })
+
+  @containers.filter(other => other.id != trip.id and trip.shared_days(other) is not none).map(other => other.journey)
+}
+
 // A trip with which this one would share a day that it doesn't yet, if it were saved. Its own saved
 // version never counts, since that already shares all of its days with itself.
 pub fn Board.clash_with(self, trip: Container) -> read Container? {

@@ -2,19 +2,21 @@
 import ./board { Board, Container, share_day }
 import ./charge { Charge }
 import ./invoice { Check, Facts, Invoice, asked_on }
-import ./journey { Day }
+import ./journey { Day, Journey }
 
 // `outcome` is none if the container's contract no longer has the invoice's charge. `unmatched` has
 // the earlier invoices like that which share a day with this one, and so may be for the same thing.
+// `overlapping` has the container's other trips that share a day with this one.
 pub data Review {
   container: Container,
   invoice: Invoice,
   outcome: (Charge, Check)?,
   unmatched: List<Invoice>,
+  overlapping: List<Journey>,
 }
 
 pub fn Review.is_fine_to_pay(self) -> Bool {
-  @outcome is some((_, check)) and check.disputed == 0 and @unmatched.is_empty()
+  @outcome is some((_, check)) and check.disputed == 0 and @unmatched.is_empty() and @overlapping.is_empty()
 }
 
 // What the container's earlier invoices for the same charge have asked for a day.
@@ -90,6 +92,8 @@ fn Review.of(board: Board, container: Container, at: Size, today: Day) -> Review
     }
   }
 
+  claim result.overlapping == board.overlapping(container)
+
   // No doubt is raised by an invoice that can be checked.
   claim every earlier in result.unmatched {
     container.invoices[..at].has(earlier) and charges.all(charge => charge.id != earlier.charge_id)
@@ -101,8 +105,9 @@ fn Review.of(board: Board, container: Container, at: Size, today: Day) -> Review
     contract.charges.all(it => it.id != earlier.charge_id) and earlier.shares_a_day_with(invoice)
   })
 
+  overlapping = board.overlapping(container)
   charge = contract.charges.first_where(it => it.id == invoice.charge_id)
-    else return Review { container, invoice, outcome: none, unmatched }
+    else return Review { container, invoice, outcome: none, unmatched, overlapping }
   earlier =
     container.invoices[..at].filter(it => it.charge_id == charge.id).flat_map(it => it.lines)
   prove every day: Day { asked_on(earlier, day) == asked_before(container, at, day) } by {
@@ -110,7 +115,7 @@ fn Review.of(board: Board, container: Container, at: Size, today: Day) -> Review
   }
 
   check = Facts { charge, journey: container.journey, earlier, today }.check(invoice)
-  Review { container, invoice, outcome: (charge, check), unmatched }
+  Review { container, invoice, outcome: (charge, check), unmatched, overlapping }
 }
 
 // Pooling some invoices' lines doesn't change what they ask for a day.

@@ -2,7 +2,7 @@ import test_tabs { BrowserTab, css, open_tab, role }
 
 with test_tabs
 
-fn restore_from(tab: BrowserTab, text: Str) {
+pub fn restore_from(tab: BrowserTab, text: Str) {
   tab.add_file("board.json", "application/json", text.bytes)
   tab.click("Backup")
   tab.type(css("input[type=file]"), "board.json")

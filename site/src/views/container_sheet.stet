@@ -10,7 +10,7 @@ import ../screen
 import ../words
 import ./container_form { ContainerDialog }
 import ./moves_form { MovesForm }
-import ./parts { IconButton, typing_guard }
+import ./parts { IconButton, OverlapWarnings, typing_guard }
 import ./timeline { Timeline }
 
 pub view ContainerSheet(bill: Bill) {
@@ -51,6 +51,7 @@ pub view ContainerSheet(bill: Bill) {
         <Icon name={icons.x}/>
       </button>
     </header>
+    <OverlapWarnings others={desk.board.overlapping(@container)}/>
     <dl class="figures">
       if @container.journey.is_over() {
         <div><dt>"Final bill"</dt><dd>{words.money(bill.projected())}</dd></div>

@@ -7,7 +7,7 @@ import ../rules/review { Review }
 import ../words
 import ./invoice_check { InvoiceCheck }
 import ./invoice_form { InvoiceDialog }
-import ./parts { IconButton }
+import ./parts { IconButton, OverlapWarnings }
 
 pub view InvoicesScreen() {
   var chosen_id: Int? = none
@@ -85,6 +85,7 @@ view Details(shown: Review, on.open) {
         on.click={if event.click_count <= 1 { delete() }}
       />
     </header>
+    <OverlapWarnings others={shown.overlapping}/>
     if shown.outcome is some((charge, check)) {
       <InvoiceCheck key={shown.invoice.id} shown={shown} charge={charge} check={check}/>
     } else {

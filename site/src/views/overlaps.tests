@@ -1,8 +1,15 @@
-// Two trips of one container can't be given a day in common.
+// Two trips of one container can't be given a day in common, and those that have one say so.
+import json
 import test_tabs { BrowserTab, css, in_row, role }
 import ../december {
-  add_container, board_with, january_clock, open_board, stored_board, whole_trip,
+  add_container, board_with, december, invoice_for, january_clock, open_board, stored_board,
+  whole_trip,
 }
+import ../rules/board { Board }
+import ../rules/invoice { Invoice }
+import ./backup { restore_from }
+import ./board_screen { drag_to }
+import ./invoices_screen { figures }
 
 with test_tabs, Clock = january_clock()
 
@@ -71,4 +78,86 @@ test "a number that an older page saved with a no-break space is the same contai
   tab = open_board(board_with([("A\u{a0}1", whole_trip)]))
   add_container(tab, "A1", 1)
   expect tab.texts(css("form .alert")) == [first_trip_refusal]
+}
+
+fn trip_entered_twice() -> Board {
+  var board = board_with([("A1", whole_trip), ("A1", whole_trip)])
+  for id in board.containers.map(it => it.id) {
+    board.save_invoice(id, invoice_for("P{id}", 5, 10, 50))
+  }
+
+  board
+}
+
+fn warnings(tab: BrowserTab) -> List<Text> { tab.texts(css(".overlap")) }
+
+fn warning_of(dates: Str) -> Text {
+  "This trip overlaps another of the same container, {dates}, so it may be billed twice. Correct the dates, or delete one."
+}
+
+fn expect_both_warned(tab: BrowserTab) {
+  warning = warning_of("from 1 Dec 2026 to 20 Dec 2026")
+  tab.click(role(:tab, "Invoices"))
+  expect tab.texts(css(".summary .badge")) == ["May be billed twice", "May be billed twice"]
+  for place in 1..=2 {
+    tab.click(css(".summary:nth-child({place})"))
+    expect figures(tab) == ["$300", "$300", "$0"]
+    expect warnings(tab) == [warning] and tab.count(css("article .success")) == 0
+  }
+
+  tab.click(role(:tab, "Bills"))
+  for place in 1..=2 {
+    tab.click(css("tbody tr:nth-child({place}) button"))
+    expect warnings(tab) == [warning]
+    tab.click("Close")
+  }
+}
+
+test "a backup with one trip twice is restored, and both are in doubt until one is deleted" {
+  tab = open_board(Board())
+  restore_from(tab, json.encode(trip_entered_twice()))
+  tab.click("Replace")
+  expect_both_warned(tab)
+  tab.click(css("tbody tr:first-child button"))
+  tab.click("Delete container")
+  tab.click(role(:tab, "Invoices"))
+  expect tab.texts(css(".summary .badge")) == ["Fine to pay"] and warnings(tab) == []
+  tab.click("Undo")
+  expect_both_warned(tab)
+}
+
+test "an invoice that's disputed or can't be checked tells of an overlap too" {
+  var board = board_with([("A1", whole_trip), ("A1", [15]), ("A1", [20, 20, 20, 20, 20, 22])])
+  (invoice, badge) = each(
+    (invoice_for("P1", 5, 10, 60), "Dispute $60"),
+    (Invoice { ..invoice_for("P1", 5, 10, 50), charge_id: 99 }, "Not checked"),
+  )
+
+  board.save_invoice(board.containers[0].id, invoice)
+  tab = open_board(board)
+  tab.click(role(:tab, "Invoices"))
+  expect tab.texts(css(".summary .badge")) == [badge]
+  expect warnings(tab) == [
+    warning_of("from 15 Dec 2026, with no return yet"),
+    warning_of("from 20 Dec 2026 to 22 Dec 2026"),
+  ]
+}
+
+test "a saved trip that overlaps another can be moved on and corrected, but not made worse" {
+  tab = open_board(board_with([("A1", whole_trip), ("A1", [15])]))
+  drag_to(tab, "A1", :left_port)
+  tab.click(css("[data-stage=left_port] h3 button"))
+  tab.click("Edit dates")
+  tab.type("Landed at Mombasa", "2026-12-14")
+  tab.click("Save moves")
+  expect tab.is_visible(first_trip_refusal)
+  expect stored_board(tab).containers[1].journey.days == [december(15), december(40)]
+  tab.type("Landed at Mombasa", "2026-12-18")
+  tab.press("enter")
+  expect stored_board(tab).containers[1].journey.days[0] == december(18)
+  expect warnings(tab) == [warning_of("from 1 Dec 2026 to 20 Dec 2026")]
+  tab.click("Edit dates")
+  tab.type("Landed at Mombasa", "2026-12-21")
+  tab.press("enter")
+  expect stored_board(tab).containers[1].journey.days[0] == december(21) and warnings(tab) == []
 }

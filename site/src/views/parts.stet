@@ -2,6 +2,8 @@
 import icons { Icon }
 import router
 import widgets/dialog
+import ../rules/journey { Journey }
+import ../words
 
 // `label` is for screen readers, and says which thing the button acts on.
 pub view IconButton(icon: icons.Drawing, tip: Str, label: Str, ...button) {
@@ -15,6 +17,15 @@ pub view RemoveButton(on.remove, children: view(), ...button) {
   <button type="button" data-tip="Remove" on.click={if event.click_count <= 1 { on.remove() }} ...>
     children()
   </button>
+}
+
+pub view OverlapWarnings(others: [Journey]) {
+  for at, other in others key at {
+    <p class="alert warning overlap">
+      "This trip overlaps another of the same container, {words.trip_dates(other)}, so it may be "
+      "billed twice. Correct the dates, or delete one."
+    </p>
+  }
 }
 
 // Keeps a form's typing from being lost to a stray key, a click outside or a reload.
