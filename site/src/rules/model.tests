@@ -192,6 +192,23 @@ fn expect_nothing_paid_twice(board: Board, today: Day) {
   }
 }
 
+// An invoice's days are open for what they cost, less what any invoice for that charge has billed.
+fn expect_plain_underbilling(board: Board, today: Day) {
+  for found in review.all(board, today) {
+    (charge, check) = found.outcome else panic("no charge has been removed")
+    events = recorded(found.container)
+    lines =
+      found.container.invoices.filter(it => it.charge_id == charge.id).flat_map(it => it.lines)
+    var open = 0
+    for day in found.invoice.lines[0].from..=min(today, found.invoice.lines[0].to) {
+      cost = plain_cost(charge, events, day) - plain_cost(charge, events, day - 1)
+      open += max(0, cost - lines.filter(it => it.from <= day <= it.to).sum(it => it.rate))
+    }
+
+    expect check.underbilled == open
+  }
+}
+
 test "a board's bills, advice and invoices agree with a plain model" (
   contracts: [[Terms; 2]; 6],
   stays: [Few; 6],
@@ -205,7 +222,22 @@ test "a board's bills, advice and invoices agree with a plain model" (
   for depot in Depot.all { expect_plain_advice(board, depot, today) }
 
   expect_nothing_paid_twice(board, today)
+  expect_plain_underbilling(board, today)
   expect Board.from_backup(json.encode(board)) == board
+}
+
+test "what may yet be invoiced agrees with the model when invoices share their days" (
+  drawn: [(Few, Few, Few); 3],
+) {
+  var board = board_with([("A1", [1])])
+  for (from, more, tens) in drawn {
+    board.save_invoice(
+      board.containers[0].id,
+      invoice_for("P", 3 + from, 3 + from + more, tens * 10),
+    )
+  }
+
+  expect_plain_underbilling(board, december(10))
 }
 
 test "the longest stay at the highest rate is priced like any other" {

@@ -30,6 +30,11 @@ spec fn asked_before(container: Container, at: Size, day: Day) -> Int {
   })
 }
 
+// What all of the container's invoices for a charge have asked for a day.
+spec fn asked_in_all(container: Container, charge_id: Int, day: Day) -> Int {
+  container.invoices.sum(it => if it.charge_id == charge_id { asked_on(it.lines, day) } else { 0 })
+}
+
 // The invoice that was entered last comes first.
 pub fn all(board: Board, today: Day) -> List<Review> {
   claim result.size == board.containers.sum(container => container.invoices.size)
@@ -74,6 +79,14 @@ fn Review.of(board: Board, container: Container, at: Size, today: Day) -> Review
       checked.billed == asked_on(billed.lines, checked.day)
         and checked.due == (if checked.day <= today { max(0, left) } else { 0 })
     }
+  }
+
+  // What may yet be invoiced is what the contract asks for these days, and no invoice has asked.
+  claim if result.outcome is some((charge, check)) {
+    check.underbilled == check.days.sum(checked => {
+      spec left = charge.owed_on(container.journey, checked.day) - asked_in_all(container, charge.id, checked.day)
+      if checked.day <= today { max(0, left) } else { 0 }
+    })
   }
 
   // An invoice isn't fine to pay if an earlier one that can't be checked has any of its days.
