@@ -90,7 +90,9 @@ left the contract. No day is found payable before it has come, or for more than 
 less what the container's earlier invoices for that charge billed. No invoice is passed for more than
 its charge has run up, and the days to dispute add up to all that was billed too much on them.
 An earlier invoice whose charge has left the contract isn't counted, so a later one that bills any
-of the same days is never found fine to pay.
+of the same days is never found fine to pay. What "may yet be invoiced" is what the contract asks
+for the days that were checked, up to today, less what all of the trip's invoices for that charge
+have billed, earlier or later, and never below zero on any day.
 
 **What's entered.** It's proved that a charge's terms, a container's dates and an invoice's lines
 come out of their forms as they were typed, that a container's events stay in order, and that it
@@ -139,6 +141,8 @@ storage as "board.unread" at the next save, but the page has no way to get it ba
 - An invoice is for one charge on one container, and covers two years at most. A day that's billed
   too little isn't set against one that's billed too much. Delete an invoice that has been replaced,
   or its days count as already billed.
+- An invoice says how much more may yet be invoiced for the days from its first to its last, unless
+  that's $0. A later invoice lowers that figure, but not what's due, payable or disputed.
 - A form isn't saved if another tab or Undo has changed the same thing since it was opened. It does
   bring back a contract or an invoice that was deleted meanwhile.
 - Escape, a click outside and a reload ask before they discard a form's typing. Cancel doesn't.

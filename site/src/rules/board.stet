@@ -231,7 +231,9 @@ pub fn Board.overlapping(self, trip: Container) -> List<Journey> {
     other.id == trip.id or every day: Day { not share_day(trip, other, day) }
   })
 
-  @containers.filter(other => other.id != trip.id and trip.shared_days(other) is not none).map(other => other.journey)
+  @containers
+    .filter(other => other.id != trip.id and trip.shared_days(other) is not none)
+    .map(other => other.journey)
 }
 
 // A trip with which this one would share a day that it doesn't yet, if it were saved. Its own saved

@@ -86,8 +86,15 @@ pub fn CheckedDay.excess(self) -> Cents {
   @billed - @payable()
 }
 
-// What an invoice is checked against. `earlier` has the lines of earlier invoices for this charge.
-pub data Facts { charge: Charge, journey: Journey, earlier: List<Line>, today: Day }
+// What an invoice is checked against. `earlier` and `later` have the lines of the trip's other
+// invoices for this charge.
+pub data Facts {
+  charge: Charge,
+  journey: Journey,
+  earlier: List<Line>,
+  later: List<Line>,
+  today: Day,
+}
 
 pub fn Facts.check_day(self, lines: [Line], day: Day) -> CheckedDay {
   claim result.day == day and result.billed == billed_on(lines, day)
@@ -129,7 +136,8 @@ fn Facts.why_too_much(self, lines: [Line], day: Day) -> Finding {
 }
 
 // `payable` and `disputed` add up to the invoice's total. A day that was billed too little doesn't
-// excuse one that was billed too much, so `underbilled` is kept apart.
+// excuse one that was billed too much, so `underbilled` is kept apart. It's what may yet be
+// invoiced for these days, so it leaves out what later invoices have made up.
 pub data Check { days: List<CheckedDay>, payable: Cents, disputed: Cents, underbilled: Cents }
 
 pub fn Facts.check(self, invoice: Invoice) -> Check {
@@ -146,14 +154,17 @@ pub fn Facts.check(self, invoice: Invoice) -> Check {
 
   // However it's worded, an invoice is never passed for more than the charge has run up.
   claim result.payable <= @charge.owed_through(@journey, @today)
-  claim result.underbilled == result.days.sum(checked => max(0, checked.due - checked.billed))
+  claim result.underbilled == result.days.sum(
+    checked => max(0, checked.due - checked.billed - asked_on(@later, checked.day))
+  )
 
   first = invoice.lines.map(line => line.from).min() else panic("an invoice has a line")
   last = invoice.lines.map(line => line.to).max() else panic("an invoice has a line")
   days = List.filled_by(last - first + 1, at => @check_day(invoice.lines, first + at))
   proof within_the_bill(@charge, @journey, days, @today)
   payable = min(invoice.total(), days.sum(checked => checked.payable()))
-  underbilled = days.sum(checked => checked.due - checked.payable())
+  underbilled =
+    days.sum(checked => max(0, checked.due - checked.billed - billed_on(@later, checked.day)))
   Check { days, payable, disputed: invoice.total() - payable, underbilled }
 }
 

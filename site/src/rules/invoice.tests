@@ -4,7 +4,7 @@ import ./journey { on_days }
 // Days 100 and 101 are free, 102 and 103 cost $30, and 104 and 105 cost $60.
 fn storage_facts(earlier: List<Line> = [], today: Day = 200) -> Facts {
   charge = between(:landed, :left_port, [(3, 30), (5, 60)])
-  Facts { charge, journey: on_days([100, 105]), earlier, today }
+  Facts { charge, journey: on_days([100, 105]), earlier, later: [], today }
 }
 
 fn line(from: Day, to: Day, dollars: Int) -> Line { Line { from, to, rate: dollars * 100 } }

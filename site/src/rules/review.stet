@@ -1,7 +1,7 @@
 // Checks each invoice on the board against its own container's moves and contract.
 import ./board { Board, Container, share_day }
 import ./charge { Charge }
-import ./invoice { Check, Facts, Invoice, asked_on }
+import ./invoice { Check, Facts, Invoice, Line, asked_on }
 import ./journey { Day, Journey }
 
 // `outcome` is none if the container's contract no longer has the invoice's charge. `unmatched` has
@@ -16,7 +16,10 @@ pub data Review {
 }
 
 pub fn Review.is_fine_to_pay(self) -> Bool {
-  @outcome is some((_, check)) and check.disputed == 0 and @unmatched.is_empty() and @overlapping.is_empty()
+  @outcome is some((_, check))
+    and check.disputed == 0
+    and @unmatched.is_empty()
+    and @overlapping.is_empty()
 }
 
 // What the container's earlier invoices for the same charge have asked for a day.
@@ -33,6 +36,12 @@ spec fn asked_before(container: Container, at: Size, day: Day) -> Int {
 // What all of the container's invoices for a charge have asked for a day.
 spec fn asked_in_all(container: Container, charge_id: Int, day: Day) -> Int {
   container.invoices.sum(it => if it.charge_id == charge_id { asked_on(it.lines, day) } else { 0 })
+}
+
+// What the contract asks for a day that has come, and no invoice has asked yet.
+spec fn still_open(container: Container, charge: Charge, day: Day, today: Day) -> Int {
+  left = charge.owed_on(container.journey, day) - asked_in_all(container, charge.id, day)
+  if day <= today { max(0, left) } else { 0 }
 }
 
 // The invoice that was entered last comes first.
@@ -83,10 +92,8 @@ fn Review.of(board: Board, container: Container, at: Size, today: Day) -> Review
 
   // What may yet be invoiced is what the contract asks for these days, and no invoice has asked.
   claim if result.outcome is some((charge, check)) {
-    check.underbilled == check.days.sum(checked => {
-      spec left = charge.owed_on(container.journey, checked.day) - asked_in_all(container, charge.id, checked.day)
-      if checked.day <= today { max(0, left) } else { 0 }
-    })
+    check.underbilled
+      == check.days.sum(checked => still_open(container, charge, checked.day, today))
   }
 
   // An invoice isn't fine to pay if an earlier one that can't be checked has any of its days.
@@ -121,14 +128,31 @@ fn Review.of(board: Board, container: Container, at: Size, today: Day) -> Review
   overlapping = board.overlapping(container)
   charge = contract.charges.first_where(it => it.id == invoice.charge_id)
     else return Review { container, invoice, outcome: none, unmatched, overlapping }
-  earlier =
-    container.invoices[..at].filter(it => it.charge_id == charge.id).flat_map(it => it.lines)
+  earlier = lines_for(container.invoices[..at], charge.id)
+  later = lines_for(container.invoices[at + 1..], charge.id)
   prove every day: Day { asked_on(earlier, day) == asked_before(container, at, day) } by {
     asked_together(container.invoices[..at], charge.id, day)
   }
 
-  check = Facts { charge, journey: container.journey, earlier, today }.check(invoice)
+  prove every day: Day {
+    asked_in_all(container, charge.id, day)
+      == asked_on(earlier, day) + asked_on(invoice.lines, day) + asked_on(later, day)
+  } by {
+    asked_together(container.invoices[at + 1..], charge.id, day)
+  }
+
+  facts = Facts { charge, journey: container.journey, earlier, later, today }
+  check = facts.check(invoice)
+  prove every checked in check.days {
+    max(0, checked.due - checked.billed - asked_on(facts.later, checked.day))
+      == still_open(container, charge, checked.day, today)
+  }
+
   Review { container, invoice, outcome: (charge, check), unmatched, overlapping }
+}
+
+fn lines_for(invoices: [Invoice], charge_id: Int) -> List<Line> {
+  invoices.filter(it => it.charge_id == charge_id).flat_map(it => it.lines)
 }
 
 // Pooling some invoices' lines doesn't change what they ask for a day.
