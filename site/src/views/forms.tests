@@ -1,5 +1,6 @@
 // What has to be true of every form. A new form needs a row in `Form`.
 import test_tabs { BrowserTab, css, open_tab, role }
+import ../december { board_with, january_clock, open_board }
 import ./board_screen { drag_to }
 
 with test_tabs
@@ -124,4 +125,28 @@ test "a double click removes just one of a form's rows" {
   once.click(removing)
   twice.double_click(removing)
   expect twice.screen() == once.screen()
+}
+
+fn expect_clear_of_toasts(tab: BrowserTab, target: Str, window: (Int, Int)) {
+  box = tab.bounding_box(target)
+  expect box.x >= 0.0 and box.x + box.width <= F64(window.0)
+  expect box.y >= 0.0 and box.y + box.height <= F64(window.1)
+  expect not tab.bounding_box(css(".toasts")).overlaps(box)
+}
+
+test "the toast for a move doesn't cover the buttons that correct its date"
+    with Clock = january_clock() {
+  window = each((1280, 600), (390, 700))
+  tab = open_board(board_with([("A1", [1])]))
+  tab.resize(window.0, window.1)
+  tab.click("A1")
+  tab.click("Left the port today")
+  tab.click("Edit dates")
+  tab.type("Left the port", "2026-12-10")
+  tab.scroll_by(css("form"), 0.0, 5000.0)
+  expect tab.is_visible("A1: Left the port today.")
+  for button in ["Save moves", "Cancel"] { expect_clear_of_toasts(tab, button, window) }
+
+  tab.click("Save moves")
+  expect tab.texts(css(".moves span"))[1] == "Thu 10 Dec"
 }
