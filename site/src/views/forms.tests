@@ -150,3 +150,40 @@ test "the toast for a move doesn't cover the buttons that correct its date"
   tab.click("Save moves")
   expect tab.texts(css(".moves span"))[1] == "Thu 10 Dec"
 }
+
+const windows: List<(Int, Int)> = [(1280, 600), (390, 700), (740, 360), (1360, 1200)]
+
+test "however many toasts show, every form's buttons are in sight and uncovered" {
+  set_time_limit(3m)
+  form = each(Form.all)
+  (tab, other) = (open_form(form), open_form(form))
+  other.type(form.field, form.theirs)
+  other.click(form.save)
+  for refusals in 1..=8 {
+    tab.press_in(form.save, "enter")
+    expect tab.count(css(".toast")) == refusals
+    if refusals != 1 and refusals != 8 { continue }
+    for window in windows {
+      tab.resize(window.0, window.1)
+      tab.scroll_by(css("form footer"), 0.0, 5000.0)
+      for button in [form.save, "Cancel"] { expect_clear_of_toasts(tab, button, window) }
+    }
+  }
+}
+
+test "a move's toast covers none of the sheet's own buttons" {
+  set_time_limit(3m)
+  tab = open_tab("/")
+  tab.click("NLSU 541966 0")
+  tab.click("Left Kampala empty today")
+  for window in windows {
+    tab.resize(window.0, window.1)
+    tab.scroll_by(css("dialog h2"), 0.0, -5000.0)
+    for button in ["Edit container", "Close"] { expect_clear_of_toasts(tab, button, window) }
+
+    tab.scroll_by(css("dialog h2"), 0.0, 5000.0)
+    for button in ["Returned at Mombasa today", "Edit dates"] {
+      expect_clear_of_toasts(tab, button, window)
+    }
+  }
+}
