@@ -145,6 +145,8 @@ storage as "board.unread" at the next save, but the page has no way to get it ba
   that's $0. A later invoice lowers that figure, but not what's due, payable or disputed.
 - A form isn't saved if another tab or Undo has changed the same thing since it was opened. It does
   bring back a contract or an invoice that was deleted meanwhile.
+- While a dialog is open, toasts show at the top left, where they don't cover a form's Save and Cancel
+  or the sheet's buttons.
 - Escape, a click outside and a reload ask before they discard a form's typing. Cancel doesn't.
 - A trip takes up every day from its landing to its return, both included, and an open trip has no
   last day. A change that gives two trips of one number a new shared day is refused, with the other

@@ -94,3 +94,11 @@ html, body { background: var(--paper); font-variant-numeric: tabular-nums }
 .note { margin: 0; font-size: 0.85rem; color: var(--muted-foreground) }
 .toolbar .row > button:not(.primary) { background: var(--sheet); box-shadow: 0 1px 2px #0003 }
 .wide-dialog { width: min(44rem, 100vw - 1rem); max-width: none }
+
+/* A dialog's buttons come at its end, and a sheet has more along its top. So while one is open, the
+   toasts keep to the window's upper half, below that top row. The newest comes first. */
+:root:has(:modal) .toasts {
+  --toasts-inset: 4rem auto auto 1rem;
+  max-height: min(50dvh - 4rem, 14rem) !important; /* The widget sets its own inline. */
+  overflow-y: auto;
+}

@@ -157,6 +157,7 @@ test "however many toasts show, every form's buttons are in sight and uncovered"
   set_time_limit(3m)
   form = each(Form.all)
   (tab, other) = (open_form(form), open_form(form))
+  tab.type(form.field, form.mine)
   other.type(form.field, form.theirs)
   other.click(form.save)
   for refusals in 1..=8 {
