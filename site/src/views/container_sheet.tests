@@ -1,4 +1,5 @@
 import test_tabs { BrowserTab, css, open_tab }
+import ../december { stored_board }
 import ../rules/sample
 import ./board_screen { cargoes, on_card }
 
@@ -139,4 +140,24 @@ test "whatever a step's tip says is in its charge's working too" {
       for part in tip.split_text(": ") { expect tab.has_text(css("{charge} .working"), part) }
     }
   }
+}
+
+test "deleting a container asks first, and says how many invoices would go" {
+  (number, detail) = each(
+    ("NLSU 533148 2", "2 invoices would go with it."),
+    ("PWNU 204817 6", "0 invoices would go with it."),
+  )
+
+  tab = open_sheet(number)
+  tab.click("Delete container")
+  expect tab.stored(:local, "board") is none
+  expect tab.is_visible("Delete {number}?") and tab.is_visible(detail)
+  if each(true, false) { tab.click("Cancel") } else { tab.press("escape") }
+
+  expect tab.stored(:local, "board") is none and tab.texts(css("dialog h2")) == [number]
+  tab.click("Delete container")
+  tab.click("Delete")
+  expect stored_board(tab).containers.size == 9 and tab.count(css("dialog")) == 0
+  tab.click("Undo")
+  expect stored_board(tab) == sample.board(20_878)
 }
