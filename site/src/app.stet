@@ -6,6 +6,7 @@ import widgets/tabs
 import widgets/toasts
 import widgets/tooltips
 import ./desk
+import ./rules/board { Board }
 import ./screen
 import ./views/backup { BackupButton, Notices }
 import ./views/bills_screen { BillsScreen }
@@ -19,6 +20,9 @@ import ./words
 
 // The built page works from any folder of a site.
 const config = site.Config { base: "./" }
+
+// A container takes its invoices with it, so no part of the page deletes one without a yes.
+claim before Board.remove_container(_, _) { dialog.confirm returned true }
 
 type Command = undo | redo
 
