@@ -97,7 +97,8 @@ have billed, earlier or later, and never below zero on any day.
 **What's entered.** It's proved that a charge's terms, a container's dates and an invoice's lines
 come out of their forms as they were typed, that a container's events stay in order, and that it
 always has a contract. A new contract or container never replaces another, and deleting a contract,
-container or invoice leaves the rest of the board as it was.
+container or invoice leaves the rest of the board as it was. "Delete container" is proved to do
+nothing without a yes. What the question says is only tested.
 
 **One trip at a time.** It's proved that adding, editing, moving or sending a container never gives
 two trips of one number a day that they didn't share before, and that a trip is only turned away for
@@ -145,6 +146,8 @@ storage as "board.unread" at the next save, but the page has no way to get it ba
   that's $0. A later invoice lowers that figure, but not what's due, payable or disputed.
 - A form isn't saved if another tab or Undo has changed the same thing since it was opened. It does
   bring back a contract or an invoice that was deleted meanwhile.
+- Deleting a container asks first, with its number and how many invoices would go, and can be undone.
+  It's refused if another tab changes that container before the answer.
 - While a dialog is open, toasts show at the top left, where they don't cover a form's Save and Cancel
   or the sheet's buttons.
 - Escape, a click outside and a reload ask before they discard a form's typing. Cancel doesn't.

@@ -67,5 +67,6 @@ pub fn refusal(reason: Refusal) -> Text {
     :not_ready => "That container is no longer ready for a truck here."
     :no_truck => "No truck is free here today."
     :out_of_date => "That has been changed since this form was opened. Cancel, and open it again."
+    :changed_meanwhile => "Another tab has changed that container, so it hasn't been deleted."
   }
 }

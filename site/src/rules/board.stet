@@ -55,6 +55,7 @@ pub type Refusal =
   | not_ready
   | no_truck
   | out_of_date
+  | changed_meanwhile
 
 // A form saves all of its fields, so it may only replace what it was opened with.
 pub fn check_unchanged<T: Equal>(now: T, opened_with: T) {

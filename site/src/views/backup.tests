@@ -33,6 +33,7 @@ test "a backup brings the board to another browser" {
   office = open_tab("/")
   office.click("PWNU 204817 6")
   office.click("Delete container")
+  office.click("Delete")
   office.click("Backup")
   office.click("Download a backup")
   expect office.downloads()[0].name == "container-board-2027-03-01.json"

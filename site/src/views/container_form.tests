@@ -58,6 +58,7 @@ test "a deleted container comes back with Undo, and its sheet stays shut" {
   tab = open_tab("/")
   tab.click("PWNU 198305 0")
   tab.click("Delete container")
+  tab.click("Delete")
   expect cargoes(tab, :reached_border) == []
   tab.click("Undo")
   expect cargoes(tab, :reached_border) == ["Steel coil"] and tab.count(css("dialog")) == 0
@@ -69,6 +70,7 @@ test "a form can't bring back a container that another tab has deleted" {
   first.click("Edit container")
   second.click("PWNU 198305 0")
   second.click("Delete container")
+  second.click("Delete")
   expect first.count(css("dialog")) == 0 and cargoes(first, :reached_border) == []
 }
 

@@ -3,7 +3,7 @@ import icons { Icon }
 import widgets/dialog
 import ../desk
 import ../rules/bill { Bill }
-import ../rules/board { Container }
+import ../rules/board { Container, Refusal }
 import ../rules/dispatch { Depot }
 import ../rules/journey { Event }
 import ../screen
@@ -30,8 +30,23 @@ pub view ContainerSheet(bill: Bill) {
   }
 
   fn delete() {
-    id = @container.id
-    desk.change("Deleted {@number}.", board => board.remove_container(id))
+    asked_about = copy @container
+    is_agreed = await dialog.confirm(
+      "Delete {@number}?",
+      detail: "{asked_about.invoices.size.with_noun("invoice", "invoices")} would go with it.",
+      accept: "Delete",
+      is_destructive: true,
+    )
+
+    if not is_agreed { return }
+    desk.change("Deleted {@number}.", board => {
+      // Another tab may have added an invoice, which the question didn't count.
+      if board.container(asked_about.id) is some(now) and now != asked_about {
+        fail Refusal.changed_meanwhile
+      }
+
+      board.remove_container(asked_about.id)
+    })
   }
 
   <dialog.Sheet side={:right} class="container-sheet" aria-label={@number} on.close={await close()}>
@@ -46,7 +61,12 @@ pub view ContainerSheet(bill: Bill) {
         tip="Edit"
         on.click={@is_editing = true}
       />
-      <IconButton icon={icons.trash_2} label="Delete container" tip="Delete" on.click={delete()}/>
+      <IconButton
+        icon={icons.trash_2}
+        label="Delete container"
+        tip="Delete"
+        on.click={await delete()}
+      />
       <button class="ghost icon" autofocus aria-label="Close" on.click={await close()}>
         <Icon name={icons.x}/>
       </button>

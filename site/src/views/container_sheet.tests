@@ -1,5 +1,6 @@
+import json
 import test_tabs { BrowserTab, css, open_tab }
-import ../december { stored_board }
+import ../december { invoice_for, stored_board }
 import ../rules/sample
 import ./board_screen { cargoes, on_card }
 
@@ -160,4 +161,17 @@ test "deleting a container asks first, and says how many invoices would go" {
   expect stored_board(tab).containers.size == 9 and tab.count(css("dialog")) == 0
   tab.click("Undo")
   expect stored_board(tab) == sample.board(20_878)
+}
+
+test "a yes doesn't delete an invoice that another tab added after the question" {
+  tab = open_sheet("PWNU 204817 6")
+  tab.click("Delete container")
+  var theirs = sample.board(20_878)
+  theirs.save_invoice(theirs.containers[0].id, invoice_for("P1", 5, 10, 50))
+  tab.store(:local, "board", json.encode(theirs), is_heard: each(true, false))
+  tab.click("Delete")
+  expect stored_board(tab) == theirs
+  expect tab.is_visible("Another tab has changed that container, so it hasn't been deleted.")
+  tab.click("Delete container")
+  expect tab.is_visible("1 invoice would go with it.")
 }

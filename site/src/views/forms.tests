@@ -70,6 +70,7 @@ test "a form is saved as usual after another tab has changed something else" {
   first.type(form.field, form.mine)
   second.click("NLSU 558390 4")
   second.click("Delete container")
+  second.click("Delete")
   theirs = saved_board(second)
   first.click(form.save)
   expect first.count(css("form")) == 0 and saved_board(second) != theirs

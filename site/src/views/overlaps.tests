@@ -120,6 +120,11 @@ test "a backup with one trip twice is restored, and both are in doubt until one 
   expect_both_warned(tab)
   tab.click(css("tbody tr:first-child button"))
   tab.click("Delete container")
+  expect tab.is_visible("Delete A1?") and tab.is_visible("1 invoice would go with it.")
+  tab.click("Cancel")
+  expect stored_board(tab) == trip_entered_twice()
+  tab.click("Delete container")
+  tab.click("Delete")
   tab.click(role(:tab, "Invoices"))
   expect tab.texts(css(".summary .badge")) == ["Fine to pay"] and warnings(tab) == []
   tab.click("Undo")
