@@ -1,4 +1,4 @@
-import test_tabs { BrowserTab, css, open_tab, role }
+import test_tabs { BrowserTab, css, open_blank_tab, open_tab, role }
 
 with test_tabs
 
@@ -75,4 +75,37 @@ test "a backup that the page wrote with its count of ids behind can be restored"
   phone = open_tab("/", browser: "phone")
   restore_from(phone, tab.downloads()[0].text())
   expect phone.is_visible("Replace the board with the backup?")
+}
+
+// Downloads each unreadable board that Backup offers, and gives their texts.
+fn offered_texts(tab: BrowserTab) -> List<Text> {
+  earlier = tab.downloads().size
+  tab.click("Backup")
+  expect tab.is_visible("Download a backup")
+  for label in tab.texts(css("button", showing: "unreadable board")) { tab.click(label) }
+
+  tab.press("escape")
+  tab.downloads()[earlier..].map(file => file.text())
+}
+
+test "a saved board that has lost its last character can be downloaded, even after a later save" {
+  whole = json.encode(sample.board(20_827))
+  damaged = whole[..whole.size - 1]
+  tab = open_blank_tab()
+  tab.store(:local, "board", damaged)
+  tab.visit("/")
+  tab.click("Download its text")
+  expect tab.downloads().map(file => file.text()) == [damaged]
+  expect offered_texts(tab) == [damaged]
+  tab.click("PWNU 204817 6")
+  tab.click("Left the port today")
+  tab.reload()
+  expect tab.count(css(".notice.danger")) == 0 and offered_texts(tab) == [damaged]
+}
+
+test "a browser that has never had an unreadable board offers none" {
+  tab = open_tab("/")
+  expect offered_texts(tab) == [] and not tab.is_visible("Download its text")
+  tab.click("Keep this one")
+  expect offered_texts(tab) == []
 }
