@@ -1,4 +1,4 @@
-import test_tabs { BrowserTab, css, open_blank_tab, open_tab, role }
+import test_tabs { BrowserTab, css, open_blank_tab, open_tab, role, wait }
 
 with test_tabs
 
@@ -85,6 +85,9 @@ fn offered_texts(tab: BrowserTab) -> List<Text> {
   for label in tab.texts(css("button", showing: "unreadable board")) { tab.click(label) }
 
   tab.press("escape")
+
+  // A browser lets only so many downloads begin in a second.
+  wait(2s)
   tab.downloads()[earlier..].map(file => file.text())
 }
 
@@ -108,4 +111,36 @@ test "a browser that has never had an unreadable board offers none" {
   expect offered_texts(tab) == [] and not tab.is_visible("Download its text")
   tab.click("Keep this one")
   expect offered_texts(tab) == []
+}
+
+// The saved board is replaced by each of these in turn, and then saved over by the page.
+fn expect_all_given_back(texts: [Text], is_reloaded: Bool) {
+  tab = open_tab("/")
+  for at, text in texts {
+    tab.store(:local, "board", text)
+    if is_reloaded { tab.reload() }
+    tab.click("Download its text")
+    expect tab.downloads().last()?.body == text.bytes
+    expect offered_texts(tab) == texts[..at + 1]
+    tab.click("Backup")
+    tab.click("Clear the board")
+    tab.click("Replace")
+    if is_reloaded { tab.reload() }
+    expect offered_texts(tab) == texts[..at + 1]
+  }
+}
+
+test "whatever can't be read is given back exactly, and an earlier one is still offered" (
+  first: Text,
+  second: Text,
+  is_reloaded: Bool,
+) {
+  set_time_limit(3m)
+  expect_all_given_back(["\{{first}", "[{second}"], is_reloaded)
+}
+
+test "an unreadable board that's empty, oddly spaced or one of many is given back too" {
+  set_time_limit(3m)
+  odd: List<Text> = ["", "\u{feff}\{}\r\n", " null\n", "\"é\""]
+  expect_all_given_back(odd + List.filled_by(7, at => "{at}"), false)
 }
