@@ -120,8 +120,9 @@ Everything else is only tested. That includes:
   compares their bills and advice with a slow model that walks the calendar and tries every order.
 
 A saved board or a backup is checked as it's read. It's refused if its events are out of order, its
-rates fall, or a container has no contract. A saved board that's refused is kept in the browser's
-storage as "board.unread" at the next save, but the page has no way to get it back.
+rates fall, or a container has no contract. A saved board that's refused can be downloaded exactly
+as it was stored: from the notice, and under Backup for as long as the browser keeps it. If there
+have been several, Backup numbers them from the oldest.
 
 ## Where the brief is silent
 

@@ -1,4 +1,5 @@
 // The dispatcher's board, which is saved in the browser, and today's date.
+import json
 import locale
 import storage
 import time
@@ -32,6 +33,16 @@ pub live advice = Depot.all.map(depot => Advice.of(@board, depot, @today))
 pub live is_unreadable = @store.is_unreadable
 pub live can_undo = @history.can_undo()
 pub live can_redo = @history.can_redo()
+
+// Each unreadable board that the browser still has, as it was stored, with the newest last. Before
+// the slot saves over one, it copies that to "board.unread", or else "board.unread.2" and so on.
+pub fn unreadable_texts() -> List<Text> {
+  copies = Storage.keys(:local).filter(key => key.starts_with("board.unread")).sorted_by(key => key.size)
+  var texts = copies.filter_map(key => Storage.get(:local, key))
+  if Storage.get(:local, "board") is some(text) and json.try_decode<Board>(text) is none { texts.push(text) }
+
+  texts
+}
 
 // Makes one change that can be undone, and says `done` unless that's empty. Returns false, having
 // said why, if the board refuses it.

@@ -29,8 +29,24 @@ pub view BackupButton() {
       <button on.click={await replace_with(sample.board(desk.today), "the sample")}>
         "Load the sample"
       </button>
+      <UnreadableBoards/>
     </div>
   </menus.Popover>
+}
+
+// This is drawn afresh, and so looks again, each time that Backup is opened.
+view UnreadableBoards() {
+  var texts = desk.unreadable_texts()
+
+  for at, text in @texts key at {
+    <button on.click={download_unreadable(text)}>
+      if @texts.size == 1 {
+        "Download the unreadable board"
+      } else {
+        "Download unreadable board {at + 1}"
+      }
+    </button>
+  }
 }
 
 pub view Notices() {
@@ -41,7 +57,15 @@ pub view Notices() {
   }
   if desk.is_unreadable {
     <p class="alert danger notice" role="alert">
-      "The board that was saved in this browser can't be read, so this is the sample. Restore a backup if you have one."
+      <span>
+        "The board that was saved in this browser can't be read, so this is the sample. Restore a backup if you have one. "
+        <button
+          class="link"
+          on.click={if desk.unreadable_texts().last() is some(text) { download_unreadable(text) }}
+        >
+          "Download its text"
+        </button>
+      </span>
     </p>
   } else if desk.board.is_sample {
     <p class="notice sample">
@@ -59,6 +83,10 @@ pub view Notices() {
 fn download() {
   name = "container-board-{time.Date.from_day_number(desk.today)}.json"
   Files.download(File([json.encode(desk.board)], name))
+}
+
+fn download_unreadable(text: Str) {
+  Files.download(File([text], "container-board-unreadable.json"))
 }
 
 action restore(file: File) {

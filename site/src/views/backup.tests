@@ -122,21 +122,30 @@ fn expect_all_given_back(texts: [Text], is_reloaded: Bool) {
     tab.click("Download its text")
     expect tab.downloads().last()?.body == text.bytes
     expect offered_texts(tab) == texts[..at + 1]
-    tab.click("Backup")
-    tab.click("Clear the board")
-    tab.click("Replace")
+    tab.click("Typical times")
+    tab.type("Outbound", "{at + 10}")
+    tab.click("Save times")
     if is_reloaded { tab.reload() }
     expect offered_texts(tab) == texts[..at + 1]
   }
 }
 
-test "whatever can't be read is given back exactly, and an earlier one is still offered" (
-  first: Text,
-  second: Text,
-  is_reloaded: Bool,
-) {
+type Damage = cut_short | padded | bad_rate | no_contract
+
+fn damaged_by(damage: Damage) -> Text {
+  whole = json.encode(sample.board(20_827)).replace("Apples", "Café ☕ 🍎")
+  match damage {
+    :cut_short => whole.first_bytes(whole.size / 2)
+    :padded => " {whole}\r\n,\t"
+    :bad_rate => whole.replace(`"rate":3000`, `"rate":-1`)
+    :no_contract => whole.replace(`"contract_id":1,`, `"contract_id":99,`)
+  }
+}
+
+test "whatever can't be read is given back exactly, and an earlier one is still offered" {
   set_time_limit(3m)
-  expect_all_given_back(["\{{first}", "[{second}"], is_reloaded)
+  text = damaged_by(each(Damage.all))
+  expect_all_given_back([text, "[{text}"], each(true, false))
 }
 
 test "an unreadable board that's empty, oddly spaced or one of many is given back too" {
