@@ -147,6 +147,9 @@ have been several, Backup numbers them from the oldest.
   that's $0. A later invoice lowers that figure, but not what's due, payable or disputed.
 - A form isn't saved if another tab or Undo has changed the same thing since it was opened. It does
   bring back a contract or an invoice that was deleted meanwhile.
+- Undo and Redo go back no further than another tab's last save. If the stored board is no longer the
+  one that this tab last knew, they change nothing, say why, and show the stored board. A tab whose
+  own save has failed keeps its unsaved board, which Undo changes without saving over the other's.
 - Deleting a container asks first, with its number and how many invoices would go, and can be undone.
   It's refused if another tab changes that container before the answer.
 - While a dialog is open, toasts show at the top left, where they don't cover a form's Save and Cancel

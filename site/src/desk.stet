@@ -83,14 +83,30 @@ fn forget_history() {
 }
 
 pub fn undo_change() {
-  var shown = copy @board
-  if @history.undo(edit shown) { @store.set(shown) }
-  announce.stop()
+  var wanted = copy @board
+  @history.undo(edit wanted)
+  retrace_to(wanted)
 }
 
 pub fn redo_change() {
-  var shown = copy @board
-  if @history.redo(edit shown) { @store.set(shown) }
+  var wanted = copy @board
+  @history.redo(edit wanted)
+  retrace_to(wanted)
+}
+
+// A tab that was frozen can have missed another's save, so this looks at what's stored. That may
+// also be a board that this page can't read, which leaves the one that's shown as it was.
+fn retrace_to(wanted: Board) {
+  known = copy @board
+  @store.read_again()
+  if @board != known or (wanted != known and @is_unreadable) {
+    toasts.show("Another tab has saved the board since, so nothing was undone or redone.", kind: :error)
+    @history.clear()
+  } else if wanted != known {
+    // Unlike `set`, this never saves over a board that the slot hasn't seen.
+    @store.change(saved => if saved == known { saved = copy wanted })
+  }
+
   announce.stop()
 }
 

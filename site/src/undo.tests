@@ -100,3 +100,12 @@ test "Undo doesn't erase another tab's save after one of this tab's own has fail
   tab.click("Undo the last change")
   expect numbers(stored_board(tab)) == ["A1", "C3"]
 }
+
+test "Undo says why even if the other tab has put back the very board that it would" {
+  before = board_with([("A1", [1])])
+  tab = open_board(before)
+  add_container(tab, "B2", 5)
+  tab.store(:local, "board", json.encode(before), is_heard: false)
+  tab.click("Undo")
+  expect tab.is_visible(why_not) and shown_numbers(tab) == ["A1"] and tab.is_disabled("Redo")
+}
