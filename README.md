@@ -12,28 +12,6 @@ only in Chromium. The board is kept in the browser, and the button at the top ri
     stet prove          # proves the claims
     stet release        # writes the site to site/dist
 
-## Questions for the owner
-
-The brief doesn't settle these, and each can cost money. Each says what the page does today.
-
-1. **May two trips of one container overlap?** Only a second *open* trip is refused. A finished trip
-   that's entered twice has two bills, and the same invoice is fine to pay on both. Refusing any
-   overlap would stop that, but a return that was recorded late would then have to be corrected
-   before the next trip could be added.
-2. **Who gets a discount on a disputed invoice?** It comes off what's disputed. Lines of $1,150 with
-   $750 due and $150 off leave $750 to pay. It could come off what's payable, and leave $600.
-3. **Should the best choice show an avoidable cost of $0?** Each choice is priced against every
-   container leaving on the first truck. The sample's best shows $635, which no order of those trucks
-   avoids. The ranking and the saving would be the same either way.
-4. **Should dragging a card out of a depot use up today's truck?** Only "Send" does, so after a drag
-   the advice still counts on a truck that may have gone.
-5. **Should a contract's new terms reach finished trips?** They do, so the verdict on an invoice that
-   has been paid can change. The form says so, and suggests a duplicate.
-6. **Should an invoice know about later ones?** Days that it billed too little are said to be still
-   open to invoicing, even once a later invoice has made them up.
-7. **Should deleting a container ask first?** Its invoices go with it. Undo brings them back, but not
-   after a reload, or once another tab has saved.
-
 ## Using it
 
 A first visit shows a made-up board. "Start my own board" clears it.
@@ -114,7 +92,9 @@ Everything else is only tested. That includes:
 - the reason that's given for an invoice's wrong day, and that saving an invoice keeps its turn and
   leaves the others alone;
 - that a form accepts what's valid, and what it says about a mistake;
-- saving, backups and Undo, and that a form doesn't replace newer work or lose its typing;
+- saving and backups, that Undo and Redo never erase another tab's save, and that a form doesn't
+  replace newer work or lose its typing;
+- the dates that a refusal or a warning of an overlap gives;
 - which ways of writing a container's number count as the same;
 - that the rules return an answer at all. model.tests builds whole boards from generated steps, and
   compares their bills and advice with a slow model that walks the calendar and tries every order.
@@ -133,16 +113,22 @@ have been several, Backup numbers them from the oldest.
 - A band may cost the same as the one before it, but not less.
 - The Border stage lasts until the container reaches Kampala, so it includes the road from Malaba.
 - Dragging past a stage asks for the dates on the way. Dragging back clears the later dates.
-- Changing a contract prices all its containers again, past days included.
+- Changing a contract prices all its containers again, past days and finished trips included, so
+  that a mistyped rate can be put right. That can change the verdict on an invoice that's been paid.
 - The board's projection uses only the typical times, and takes a stage that has overrun to end
   today. The advice uses the trucks' days for leaving the depot, and the typical times after that.
 - Each depot has one truck every so many days, so at most one a day. "Send" uses up today's truck,
-  and dragging a card doesn't. A tie goes to the container that has waited longest.
+  and dragging a card doesn't, since that container may have gone on another. A tie goes to the
+  container that has waited longest.
+- Each choice is priced against every container leaving on the first truck. So the best one keeps
+  its cost of waiting, which more trucks could still avoid.
 - A container that reaches Kampala is left out of the advice until it's marked as emptied. One that's
   moved back to the depot that it has just left has the mark that it left with.
 - An invoice is for one charge on one container, and covers two years at most. A day that's billed
   too little isn't set against one that's billed too much. Delete an invoice that has been replaced,
   or its days count as already billed.
+- A discount on an invoice's total comes off what's disputed, since it may be correcting that very
+  mistake. Lines of $1,150 with $750 due and $150 off leave $750 to pay.
 - An invoice says how much more may yet be invoiced for the days from its first to its last, unless
   that's $0. A later invoice lowers that figure, but not what's due, payable or disputed.
 - A form isn't saved if another tab or Undo has changed the same thing since it was opened. It does
@@ -158,7 +144,8 @@ have been several, Backup numbers them from the oldest.
 - A trip takes up every day from its landing to its return, both included, and an open trip has no
   last day. A change that gives two trips of one number a new shared day is refused, with the other
   trip's dates. So a return that was recorded late has to be corrected before the next trip is
-  added, and a finished trip can't be moved back once there's a later one.
+  added, and a finished trip can't be moved back once there's a later one. A trip is added as open,
+  so one that came before another has to be entered under a spare number, and renamed once it's over.
 - A saved board or a backup with overlapping trips still opens, and they can be moved on, corrected
   and deleted. While a trip overlaps another, its sheet and each of its invoices say so, and an
   invoice that would be "Fine to pay" is "May be billed twice", with the same figures.
