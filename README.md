@@ -75,8 +75,8 @@ have billed, earlier or later, and never below zero on any day.
 **What's entered.** It's proved that a charge's terms, a container's dates and an invoice's lines
 come out of their forms as they were typed, that a container's events stay in order, and that it
 always has a contract. A new contract or container never replaces another, and deleting a contract,
-container or invoice leaves the rest of the board as it was. "Delete container" is proved to do
-nothing without a yes. What the question says is only tested.
+container or invoice leaves the rest of the board as it was. It's proved that "Delete container"
+deletes nothing without a yes. What its question says is only tested.
 
 **One trip at a time.** It's proved that adding, editing, moving or sending a container never gives
 two trips of one number a day that they didn't share before, and that a trip is only turned away for
@@ -145,7 +145,7 @@ have been several, Backup numbers them from the oldest.
   last day. A change that gives two trips of one number a new shared day is refused, with the other
   trip's dates. So a return that was recorded late has to be corrected before the next trip is
   added, and a finished trip can't be moved back once there's a later one. A trip is added as open,
-  so one that came before another has to be entered under a spare number, and renamed once it's over.
+  so one that came before another has to be entered under a spare number, and renamed when it's over.
 - A saved board or a backup with overlapping trips still opens, and they can be moved on, corrected
   and deleted. While a trip overlaps another, its sheet and each of its invoices say so, and an
   invoice that would be "Fine to pay" is "May be billed twice", with the same figures.

@@ -37,9 +37,12 @@ pub live can_redo = @history.can_redo()
 // Each unreadable board that the browser still has, as it was stored, with the newest last. Before
 // the slot saves over one, it copies that to "board.unread", or else "board.unread.2" and so on.
 pub fn unreadable_texts() -> List<Text> {
-  copies = Storage.keys(:local).filter(key => key.starts_with("board.unread")).sorted_by(key => key.size)
+  copies =
+    Storage.keys(:local).filter(key => key.starts_with("board.unread")).sorted_by(key => key.size)
   var texts = copies.filter_map(key => Storage.get(:local, key))
-  if Storage.get(:local, "board") is some(text) and json.try_decode<Board>(text) is none { texts.push(text) }
+  if Storage.get(:local, "board") is some(text) and json.try_decode<Board>(text) is none {
+    texts.push(text)
+  }
 
   texts
 }
@@ -100,7 +103,10 @@ fn retrace_to(wanted: Board) {
   known = copy @board
   @store.read_again()
   if @board != known or (wanted != known and @is_unreadable) {
-    toasts.show("Another tab has saved the board since, so nothing was undone or redone.", kind: :error)
+    toasts.show(
+      "Another tab has saved the board since, so nothing was undone or redone.",
+      kind: :error,
+    )
     @history.clear()
   } else if wanted != known {
     // Unlike `set`, this never saves over a board that the slot hasn't seen.
