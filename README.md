@@ -19,10 +19,36 @@ A first visit shows a made-up board. "Start my own board" clears it.
 - **Contracts.** Enter each charge's starting and stopping events, its free days and its rising rates.
 - **Board.** Add a container, and drag it to the next stage on the day that it moves. Space and the
   arrow keys work on its handle too. Click its number to see its charges along the trip, correct its
-  dates, or mark it as released or emptied. Ctrl+Z undoes a change, once any dialog is shut.
-- **Next truck.** Choose Mombasa or Kampala, say when trucks come free, and compare the choices.
+  dates, mark it as released or emptied, or say when it's expected to be. Ctrl+Z undoes a change,
+  once any dialog is shut.
+- **Next truck.** Choose Mombasa or Kampala, enter its regular and booked trucks, compare the
+  choices, and send today's containers.
 - **Bills.** Search every trip, and download the figures.
 - **Invoices.** Enter an invoice's lines as they're printed, and copy a note that disputes what's wrong.
+
+## How trucks are planned
+
+- **Trucks.** A depot has a regular truck, and any days with 1 to 50 booked trucks on top of it. A
+  past day can't be booked, nor a day twice. A booked truck that isn't used on its day is gone. The
+  regular one waits for a load, and the next comes the depot's gap after it leaves.
+- **Expected days.** A container at a depot that isn't released or emptied is left out of the plan,
+  unless it has an expected day, which can't be entered for a past day. It joins from that day, but
+  never before tomorrow, and is overdue once the day has passed. Marking it ready, or moving it to
+  another stage, clears the day.
+- **The plan.** Each day, booked trucks are loaded before the regular one, and no truck stands idle
+  while a container could take it. A container's avoidable cost is its final bill on its truck, less
+  that on the first truck that it could take. The advised plan has the least total. Among equal
+  plans, each truck in turn goes to the container that has waited longest at the depot, and equal
+  waits go by the board's order.
+- **Choices.** Each container that the first truck could take is a choice, with its cheapest plan.
+  The headline names all that the advised plan sends on its first day, and its saving is over the
+  best choice outside those.
+- **Sending.** Only a container that's marked ready is sent. "Send" uses one of today's booked
+  trucks, or else the regular one. "Send all" sends all that leave today in the plan on show, as one
+  change, or none if any can't go. Dragging a card uses no truck, since it may have gone on another.
+- **Projections.** A container in the advised plan is projected to leave on its truck's day, with
+  the typical times from there on. Trying another choice changes no projection. Any other container
+  is projected by the typical times alone, and a stage that has overrun is taken to end today.
 
 ## The rules, and what's proved
 
@@ -115,15 +141,8 @@ have been several, Backup numbers them from the oldest.
 - Dragging past a stage asks for the dates on the way. Dragging back clears the later dates.
 - Changing a contract prices all its containers again, past days and finished trips included, so
   that a mistyped rate can be put right. That can change the verdict on an invoice that's been paid.
-- The board's projection uses only the typical times, and takes a stage that has overrun to end
-  today. The advice uses the trucks' days for leaving the depot, and the typical times after that.
-- Each depot has one truck every so many days, so at most one a day. "Send" uses up today's truck,
-  and dragging a card doesn't, since that container may have gone on another. A tie goes to the
-  container that has waited longest.
-- Each choice is priced against every container leaving on the first truck. So the best one keeps
-  its cost of waiting, which more trucks could still avoid.
-- A container that reaches Kampala is left out of the advice until it's marked as emptied. One that's
-  moved back to the depot that it has just left has the mark that it left with.
+- A container that reaches Kampala isn't ready until it's marked as emptied. One that's moved back
+  to the depot that it has just left has the mark that it left with.
 - An invoice is for one charge on one container, and covers two years at most. A day that's billed
   too little isn't set against one that's billed too much. Delete an invoice that has been replaced,
   or its days count as already billed.
