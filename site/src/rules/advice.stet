@@ -2,9 +2,10 @@
 import ./assignment { is_order, total }
 import ./board { Board, Container }
 import ./charge { Charge }
-import ./dispatch { Choice, Comparison, Depot, Trucks, Waiting, compare, delay_cost }
+import ./dispatch { Choice, Comparison, Depot, Waiting, compare, delay_cost }
 import ./journey { Day, PlannedDay }
 import ./tariff { Cents }
+import ./trucks { Trucks }
 
 // `queue` has the containers that a truck could take, with the longest wait first, and `held` has
 // the others at the depot.

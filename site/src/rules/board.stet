@@ -2,9 +2,10 @@
 import json { Json }
 import ./charge { Charge }
 import ./container_number
-import ./dispatch { Depot, Trucks, max_gap }
+import ./dispatch { Depot }
 import ./invoice { Invoice }
 import ./journey { Day, Journey, TravelTimes, event_count }
+import ./trucks { Trucks, max_gap }
 
 // The first day of the year 2000, and the last of 2099. Any other date is taken for a slip.
 pub const earliest_day: Day = 10_957
@@ -380,7 +381,7 @@ pub fn Board.set_trucks(edit self, depot: Depot, trucks: Trucks) {
   @trucks[Int(depot)] = trucks
 }
 
-// Puts a container on today's truck, so the depot's next truck becomes the one after it.
+// Puts a container on one of today's trucks, which uses that truck up.
 pub fn Board.send(edit self, depot: Depot, id: Int, today: Day) {
   spec before = (old self).container(id)
   spec trucks_before = (old self).trucks[Int(depot)]
@@ -388,15 +389,10 @@ pub fn Board.send(edit self, depot: Depot, id: Int, today: Day) {
     == (before is some(it)
       and it.is_ready
       and it.journey.latest() == depot.arrival
-      and trucks_before.first_day <= today)
+      and (trucks_before.booked.has(today) or trucks_before.first_day <= today))
   claim if fails { identical(self, old self) }
 
-  // The next truck comes after the depot's own gap, so no second one leaves today.
-  claim if succeeds {
-    @trucks[Int(depot)].first_day == today + trucks_before.gap
-      and @trucks[Int(depot)].gap == trucks_before.gap
-  }
-
+  claim if succeeds { @trucks[Int(depot)].has_one_less_than(trucks_before, today) }
   claim every other: Depot {
     other == depot or @trucks[Int(other)] == (old self).trucks[Int(other)]
   }
@@ -418,10 +414,9 @@ pub fn Board.send(edit self, depot: Depot, id: Int, today: Day) {
   at = @containers.find_where(it => it.id == id) else fail Refusal.no_container
   journey = @containers[at].journey
   if not @containers[at].is_ready or journey.latest() != depot.arrival { fail Refusal.not_ready }
-  trucks = @trucks[Int(depot)]
-  if trucks.first_day > today { fail Refusal.no_truck }
+  if not @trucks[Int(depot)].has_one_on(today) { fail Refusal.no_truck }
   @containers[at].record(
     journey.moved_to(depot.departure, today) else panic("that's its next stage")
   )
-  @trucks[Int(depot)].first_day = today + trucks.gap
+  @trucks[Int(depot)].use_one(today)
 }

@@ -1,4 +1,3 @@
-import ./dispatch
 import ./journey { on_days }
 import ./sample
 
@@ -125,11 +124,39 @@ type DaysLeft = Int where 0 <= it <= 40
 test "any board that the page backs up can be restored whole" (
   last_id: Behind,
   days_left: DaysLeft,
-  gap: dispatch.Gap,
+  gap: trucks.Gap,
 ) {
   today = latest_day - days_left
   var board = Board { ..sample.board(today), last_id }
   board.set_trucks(:mombasa, Trucks { first_day: today, gap })
   board.send(:mombasa, board.containers[0].id, today)
   expect Board.from_backup(json.encode(board)) == Board { ..board, last_id: 25 }
+}
+
+test "Send uses today's booked trucks before the regular one, and no other day's" {
+  var board = with_containers(4)
+  for id in 1..=4 { board.change_container(id, it => it.is_ready = true) }
+
+  booked: Map<Day, trucks.TruckCount> = Map.of_pairs([(20_002, 1), (20_003, 2), (20_004, 1)])
+  board.set_trucks(:mombasa, Trucks { first_day: 20_003, gap: 5, booked })
+  for id in 1..=2 { board.send(:mombasa, id, 20_003) }
+
+  expect board.trucks[0].first_day == 20_003
+  board.send(:mombasa, 3, 20_003)
+  expect board.send(:mombasa, 4, 20_003) fails Refusal.no_truck
+  expect board.trucks[0]
+    == Trucks { first_day: 20_008, gap: 5, booked: Map.of_pairs([(20_002, 1), (20_004, 1)]) }
+}
+
+test "bookings are backed up, and a backup is refused if a day has 0 or 51 trucks" {
+  var board = Board()
+  board.set_trucks(:kampala, Trucks {
+    first_day: 20_003,
+    gap: 5,
+    booked: Map.of_pairs([(20_004, 50)]),
+  })
+
+  text = json.encode(board)
+  expect Board.from_backup(text) == board
+  expect Board.from_backup(text.replace("[20004,50]", "[20004,{each(0, 51)}]")) is none
 }

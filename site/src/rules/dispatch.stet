@@ -1,10 +1,10 @@
 // Compares the containers that the next truck could take. The others wait for the trucks after it,
 // so a choice costs whatever that waiting adds to their bills.
-import json { Json }
 import ./assignment { cheapest_orders, is_cheapest, is_order, total }
 import ./charge { Charge }
 import ./journey { Day, Event, Journey, PlannedDay, TravelTimes }
 import ./tariff { Cents, never_falls }
+import ./trucks { Trucks }
 
 // The two places where a container waits for a truck.
 pub table Depot | place: Str | arrival: Event | departure: Event | ready: Str            | held: Str {
@@ -19,17 +19,6 @@ pub fn Depot.holding(journey: Journey) -> Depot? {
 pub fn Depot.last_reached(journey: Journey) -> Depot {
   if journey.day_of(Depot.kampala.arrival) is none { :mombasa } else { :kampala }
 }
-
-pub const max_gap = 30
-
-pub type Gap = Int where 1 <= it <= max_gap, "Enter a number of days from 1 to 30."
-
-// One truck is free on `first_day`, and another every `gap` days after it.
-pub data Trucks { first_day: Day, gap: Gap }
-
-pub Trucks is Json
-
-pub fn Trucks.day_of(self, truck: Size) -> Day { @first_day + truck * @gap }
 
 pub data Waiting { journey: Journey, charges: List<Charge> }
 

@@ -6,12 +6,13 @@ import ./advice { Advice }
 import ./bill { Bill }
 import ./board { Board, Container, Contract, earliest_day, latest_day, unsaved }
 import ./charge { Charge, between }
-import ./dispatch { Depot, Trucks, max_gap }
+import ./dispatch { Depot }
 import ./invoice { Invoice, Line }
 import ./journey { Day, Event, max_stage_days, on_days }
 import ./review
 import ./sample
 import ./tariff { max_rate }
+import ./trucks { Trucks, max_gap }
 
 type Few = Int where 0 <= it <= 5
 

@@ -3,8 +3,8 @@ import time
 import ../desk
 import ../rules/advice { Advice }
 import ../rules/board { check_unchanged }
-import ../rules/dispatch { Gap, Trucks }
 import ../rules/entry
+import ../rules/trucks { Gap, Trucks }
 import ./parts { FormDialog, FormEnd }
 
 pub view TrucksDialog(advice: Advice, on.close) {

@@ -1,0 +1,110 @@
+// A depot's trucks, and the days on which they leave with its containers.
+import json { Json }
+import ./journey { Day }
+
+pub const max_gap = 30
+
+pub type Gap = Int where 1 <= it <= max_gap, "Enter a number of days from 1 to 30."
+pub type TruckCount = Int where 1 <= it <= 50
+
+// The regular truck is free from `first_day`, and the next comes `gap` days after it leaves.
+// `booked` has the other trucks that haven't been used, each of which is only there on its own day.
+pub data Trucks { first_day: Day, gap: Gap, booked: Map<Day, TruckCount> = Map() }
+
+pub Trucks is Json
+
+pub fn Trucks.day_of(self, truck: Size) -> Day { @first_day + truck * @gap }
+
+pub spec fn Trucks.booked_on(self, day: Day) -> Int { @booked.get(day) else 0 }
+
+pub fn Trucks.has_one_on(self, day: Day) -> Bool { @booked.has(day) or @first_day <= day }
+
+// Whether these are what's left of `before` once one truck has gone on this day. That's a booked
+// one if there was any, and otherwise the regular one.
+pub spec fn Trucks.has_one_less_than(self, before: Trucks, day: Day) -> Bool {
+  was_booked = before.booked_on(day) > 0
+  @gap == before.gap
+    and @first_day == (if was_booked { before.first_day } else { day + before.gap })
+    and every other: Day {
+      @booked_on(other)
+        == before.booked_on(other) - (if was_booked and other == day { 1 } else { 0 })
+    }
+}
+
+pub fn Trucks.use_one(edit self, day: Day) {
+  require @has_one_on(day)
+  claim @has_one_less_than(old self, day)
+
+  match @booked.get(day) {
+    none => @first_day = day + @gap
+    some(1) => @booked.swap_remove(day)
+    some(count) => @booked[day] = count - 1
+  }
+}
+
+// The first day, from this one on, that has a truck.
+fn Trucks.next_from(self, from: Day) -> Day {
+  claim result >= from and @has_one_on(result)
+  claim every day: Day {
+    if from <= day < result { not @has_one_on(day) }
+  }
+
+  var next = max(from, @first_day)
+  for day, _ in @booked {
+    if from <= day < next { next = day }
+  }
+
+  next
+}
+
+// Whether a truck is still there on this day, after one has left on each day in `gone`. Booked
+// trucks go first, so the regular one has left on any day when more went than were booked.
+spec fn Trucks.is_any_left(self, gone: [Day], day: Day) -> Bool {
+  gone.count(it => it == day) < @booked_on(day) or @is_regular_free(gone, day)
+}
+
+spec fn Trucks.is_regular_free(self, gone: [Day], day: Day) -> Bool {
+  @first_day <= day and every other: Day {
+    gone.count(it => it == other) <= @booked_on(other) or other + @gap <= day
+  }
+}
+
+// `ready_days` has the first day on which each container could go, from the earliest. So the nth
+// truck has a load from the nth of those days, whichever containers the others took. It's the first
+// that's there from then on, since no truck stands idle while a container could take it.
+pub spec fn Trucks.leave_on(self, days: [Day], ready_days: [Day]) -> Bool {
+  days.size == ready_days.size and every truck, day in days {
+    ready_days[truck] <= day and @is_any_left(days[..truck], day) and every sooner: Day {
+      if ready_days[truck] <= sooner < day { not @is_any_left(days[..truck], sooner) }
+    }
+  }
+}
+
+// Whether the depot has a truck for each of these days. Beyond what's booked for a day there's only
+// the regular truck, which never goes before it's free, or twice within its gap.
+pub spec fn Trucks.are_enough_for(self, days: [Day]) -> Bool {
+  every day: Day {
+    extra = days.count(it => it == day) - @booked_on(day)
+    extra <= 0
+      or (extra == 1 and @first_day <= day and every earlier: Day {
+        earlier >= day
+          or earlier + @gap <= day
+          or days.count(it => it == earlier) <= @booked_on(earlier)
+      })
+  }
+}
+
+// The day on which each truck leaves, until all the containers have gone.
+pub fn Trucks.leaving_days(self, ready_days: [Day]) -> List<Day> {
+  claim @leave_on(result, ready_days)
+  claim @are_enough_for(result)
+
+  var left = copy self, days = List<Day>()
+  for ready_day in ready_days {
+    day = left.next_from(ready_day)
+    left.use_one(day)
+    days.push(day)
+  }
+
+  days
+}
