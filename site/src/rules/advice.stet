@@ -55,7 +55,7 @@ pub fn Advice.of(board: Board, depot: Depot, today: Day) -> Advice {
   // No order costs less than the advised one, and none that costs the same begins with a container
   // that has waited longer.
   claim every order: List<Int> {
-    if is_order(order, result.queue.size) and order.first() is some(first) {
+    if is_order(result.comparison.costs, order) and order.first() is some(first) {
       spec advised = result.comparison.choices[0]
       spec cost = total(result.comparison.costs, order)
       advised.cost < cost
@@ -100,10 +100,11 @@ pub fn Advice.saving(self) -> Cents? {
 pub data Pickup { container: Container, day: Day, cost: Cents, parts: List<(Charge, Cents)> }
 
 pub fn Advice.pickups(self, board: Board, choice: Choice) -> List<Pickup> {
-  claim result.map(pickup => pickup.container) == choice.order.map(place => @queue[place])
+  spec planned = @comparison.order_for(choice)
+  claim result.map(pickup => pickup.container) == planned.map(place => @queue[place])
   claim every truck, pickup in result {
     pickup.day == @trucks.first_day + truck * @trucks.gap
-      and pickup.cost == @comparison.costs[truck][choice.order[truck]]
+      and pickup.cost == @comparison.costs[truck][planned[truck]]
   }
 
   // The parts leave out nothing that the wait adds, and have nothing else.
@@ -120,15 +121,16 @@ pub fn Advice.pickups(self, board: Board, choice: Choice) -> List<Pickup> {
     }
   }
 
-  List.filled_by(choice.order.size, truck => {
-    place = choice.order[truck]
+  order = @comparison.order_for(choice)
+  List.filled_by(order.size, truck => {
+    place = order[truck]
     container = @queue[place]
     day = @trucks.day_of(truck)
     parts = board.contract_of(container).charges.map(charge => {
       (charge, delay_cost(charge, container.journey, @trucks.first_day, day, board.times))
     })
 
-    cost = @comparison.costs[truck][place]
+    cost = @comparison.costs[truck][place] else panic("its truck can take it")
     Pickup { container, day, cost, parts: parts.filter(part => part.1 > 0) }
   })
 }

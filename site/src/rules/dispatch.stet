@@ -1,6 +1,6 @@
 // Compares the containers that the next truck could take. The others wait for the trucks after it,
 // so a choice costs whatever that waiting adds to their bills.
-import ./assignment { cheapest_orders, is_cheapest, is_order, total }
+import ./assignment { cheapest_orders, cost_of, is_cheapest, is_order, settle_ties, total }
 import ./charge { Charge }
 import ./journey { Day, Event, Journey, PlannedDay, TravelTimes }
 import ./tariff { Cents, never_falls }
@@ -79,7 +79,8 @@ pub fn Waiting.avoidable(
   @charges.sum(charge => delay_cost(charge, @journey, soonest, leaves, times))
 }
 
-// `order` has the place in the queue of each truck's container.
+// `order` has the place in the queue of each truck's container. It's one of the cheapest that begin
+// that way, and `order_for` says which of those is planned.
 pub data Choice { order: List<Int>, cost: Cents }
 
 spec fn Choice.ranks_above(self, other: Choice) -> Bool {
@@ -89,7 +90,17 @@ spec fn Choice.ranks_above(self, other: Choice) -> Bool {
 
 // `costs[truck][place]` is the avoidable cost of the container at that place, if it waits for that
 // truck. There's a choice for each container that could go first, and the cheapest comes first.
-pub data Comparison { costs: List<List<Cents>>, choices: List<Choice> }
+// `prices` is the search's evidence for those choices.
+pub data Comparison { costs: List<List<Cents?>>, choices: List<Choice>, prices: List<Int> }
+
+// Among equal orders, each truck in turn takes the container that's first in the queue. That's slow
+// to work out for every choice, so it's left until one is wanted.
+pub fn Comparison.order_for(self, choice: Choice) -> List<Int> {
+  claim is_order(@costs, result) and result.first() == choice.order.first()
+  claim total(@costs, result) == total(@costs, choice.order)
+
+  settle_ties(@costs, choice.order, @prices)
+}
 
 // Each cost is only what the wait for that truck adds to that container's final bill.
 pub spec fn Comparison.is_priced_for(
@@ -111,7 +122,7 @@ pub spec fn Comparison.is_priced_for(
 // go from the cheapest to the dearest, and those that tie keep their places in the queue.
 pub spec fn Comparison.is_ranked(self) -> Bool {
   are_cheapest = every choice in @choices {
-    is_order(choice.order, @costs.size)
+    is_order(@costs, choice.order)
       and choice.cost == total(@costs, choice.order)
       and is_cheapest(@costs, choice.order)
   }
@@ -132,11 +143,13 @@ pub fn compare(queue: [Waiting], trucks: Trucks, times: TravelTimes) -> Comparis
   claim result.costs.size == result.choices.size == queue.size
   claim result.is_priced_for(queue, trucks, times) and result.is_ranked()
   claim every truck, row in result.costs {
-    row == queue.map(waiting => waiting.avoidable(trucks.first_day, trucks.day_of(truck), times))
+    row == queue.map(
+      waiting => some(waiting.avoidable(trucks.first_day, trucks.day_of(truck), times))
+    )
   }
 
   claim every choice in result.choices {
-    is_order(choice.order, queue.size) and choice.cost == total(result.costs, choice.order)
+    is_order(result.costs, choice.order) and choice.cost == total(result.costs, choice.order)
   }
 
   claim every choice in result.choices { is_cheapest(result.costs, choice.order) }
@@ -144,31 +157,23 @@ pub fn compare(queue: [Waiting], trucks: Trucks, times: TravelTimes) -> Comparis
   // No order at all is cheaper than the one that's advised.
   claim if result.choices.first() is some(advised) {
     every order: List<Int> {
-      if is_order(order, queue.size) { advised.cost <= total(result.costs, order) }
+      if is_order(result.costs, order) { advised.cost <= total(result.costs, order) }
     }
   }
 
   costs = List.filled_by(queue.size, truck => {
-    queue.map(waiting => waiting.avoidable(trucks.first_day, trucks.day_of(truck), times))
+    queue.map(waiting => some(waiting.avoidable(trucks.first_day, trucks.day_of(truck), times)))
   })
 
-  choices = cheapest_orders(costs).map(order => Choice { order, cost: cost_of(costs, order) })
+  found = cheapest_orders(costs)
+  choices = found.orders.map(order => Choice { order, cost: cost_of(costs, order) })
   spec by_first = choices
   ranked = choices.sorted_by(choice => choice.cost)
   prove every order: List<Int> {
-    if is_order(order, queue.size) and order.first() is some(first) {
+    if is_order(costs, order) and order.first() is some(first) {
       0 <= first < queue.size and by_first[first].cost <= total(costs, order)
     }
   }
 
-  Comparison { costs, choices: ranked }
-}
-
-fn cost_of(costs: [List<Cents>], order: [Int]) -> Cents {
-  claim result == total(costs, order)
-
-  var cost = 0
-  for truck, place in order { cost += costs[truck][place] }
-
-  cost
+  Comparison { costs, choices: ranked, prices: found.prices }
 }

@@ -8,7 +8,8 @@ fn in_port(landed: Day, bands: [(u16, Int)]) -> Waiting {
 }
 
 fn ranking(queue: [Waiting]) -> List<(List<Int>, Int)> {
-  compare(queue, every_two_days, usual_times).choices.map(it => (it.order, it.cost / 100))
+  comparison = compare(queue, every_two_days, usual_times)
+  comparison.choices.map(it => (comparison.order_for(it), it.cost / 100))
 }
 
 test "a large bill that's already run up doesn't win the truck" {
