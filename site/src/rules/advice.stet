@@ -3,31 +3,38 @@ import ./assignment { is_order, total }
 import ./board { Board, Container }
 import ./charge { Charge }
 import ./dispatch { Choice, Comparison, Depot, Waiting, compare, delay_cost }
-import ./journey { Day, PlannedDay }
+import ./journey { Day, TravelTimes }
 import ./tariff { Cents }
-import ./trucks { Trucks }
 
-// `queue` has the containers that a truck could take, with the longest wait first, and `held` has
-// the others at the depot.
+// `queue` has the containers that are planned for, with the longest wait first, and `held` has the
+// others at the depot. `waiting` has the terms and days of each in the queue, and `plan` is the
+// advised one.
 pub data Advice {
   depot: Depot,
-  trucks: Trucks,
   queue: List<Container>,
   held: List<Container>,
+  waiting: List<Waiting>,
   comparison: Comparison,
+  plan: List<Pickup>,
+}
+
+// One truck's load, and its place in the queue. `parts` has the charges that grow while it waits.
+pub data Pickup {
+  place: Int,
+  container: Container,
+  day: Day,
+  cost: Cents,
+  parts: List<(Charge, Cents)>,
 }
 
 spec fn arrival(container: Container, depot: Depot) -> Day {
   container.journey.days[Int(depot.arrival)]
 }
 
-pub fn Advice.of(board: Board, depot: Depot, today: Day) -> Advice {
-  // No truck is planned for a day that has gone, or for a container that it couldn't take.
-  claim result.trucks.first_day >= today
-  claim every container in result.queue {
-    container.is_ready and container.journey.latest() == depot.arrival
-  }
+// A container's arrival is only after today if the clock has been set back.
+fn ready_day(container: Container, today: Day) -> Day { max(today, container.journey.latest_day()) }
 
+pub fn Advice.of(board: Board, depot: Depot, today: Day) -> Advice {
   // Nothing at the depot is left out, and the longest wait there comes first.
   spec at_depot = board.containers.filter(it => it.journey.days.size == Int(depot.arrival) + 1)
   claim result.depot == depot and result.held == at_depot.filter(it => not it.is_ready)
@@ -38,19 +45,34 @@ pub fn Advice.of(board: Board, depot: Depot, today: Day) -> Advice {
     }
   }
 
-  // The trucks are the depot's own. The first is put off only until today, or the last arrival.
+  // The trucks are the depot's own, and none stands idle while a container could take it.
   spec entered = board.trucks[Int(depot)]
-  claim result.trucks.gap == entered.gap
-  claim result.trucks.first_day >= entered.first_day
-  claim every container in result.queue { result.trucks.first_day >= arrival(container, depot) }
-  claim result.trucks.first_day == max(today, entered.first_day)
-    or any container in result.queue { result.trucks.first_day == arrival(container, depot) }
+  claim entered.leave_on(result.comparison.days, result.waiting.map(it => it.ready_day).sorted())
+  claim entered.are_enough_for(result.comparison.days)
 
   // The costs come from each container's own moves and contract, and the board's typical times.
-  spec own_terms =
-    result.queue.map(it => Waiting { journey: it.journey, charges: board.contract_of(it).charges })
-  claim result.comparison.is_priced_for(own_terms, result.trucks, board.times)
+  claim result.waiting.size == result.queue.size and every place, container in result.queue {
+    spec own = result.waiting[place]
+    own.journey == container.journey
+      and own.charges == board.contract_of(container).charges
+      and own.ready_day == max(today, arrival(container, depot))
+  }
+
+  claim result.comparison.is_priced_for(result.waiting, board.times)
   claim result.comparison.is_ranked()
+
+  // The plan is the first choice's, and takes no container before it can go.
+  claim if result.comparison.choices.first() is some(advised) {
+    result.is_plan_for(advised, result.plan)
+  } else {
+    result.queue.is_empty() and result.plan.is_empty()
+  }
+
+  claim every pickup in result.plan {
+    pickup.container.journey.latest() == depot.arrival
+      and pickup.day >= max(today, arrival(pickup.container, depot))
+      and pickup.container.is_ready
+  }
 
   // No order costs less than the advised one, and none that costs the same begins with a container
   // that has waited longer.
@@ -66,71 +88,88 @@ pub fn Advice.of(board: Board, depot: Depot, today: Day) -> Advice {
 
   here = board.containers.filter(container => container.journey.latest() == depot.arrival)
   queue = here.filter(it => it.is_ready).sorted_by(it => it.journey.latest_day())
-  saved = board.trucks[Int(depot)]
-  last_arrival = queue.last()?.journey.latest_day() else today
-  trucks = Trucks { ..saved, first_day: max(saved.first_day, max(today, last_arrival)) }
-  waiting = queue.map(it => Waiting { journey: it.journey, charges: board.contract_of(it).charges })
-  comparison = compare(waiting, trucks, board.times)
-  Advice { depot, trucks, queue, held: here.filter(it => not it.is_ready), comparison }
+  held = here.filter(it => not it.is_ready)
+  waiting = queue.map(it => Waiting {
+    journey: it.journey,
+    charges: board.contract_of(it).charges,
+    ready_day: ready_day(it, today),
+  })
+
+  comparison = compare(waiting, board.trucks[Int(depot)], board.times)
+  var advice = Advice { depot, queue, held, waiting, comparison, plan: [] }
+  if advice.comparison.choices.first() is some(best) {
+    advice.plan = advice.pickups(best, board.times)
+  }
+
+  advice
 }
 
 // The container that the next truck takes under this choice.
 pub fn Advice.taken(self, choice: Choice) -> read Container { @queue[choice.order[0]] }
 
-pub fn Advice.advised(self) -> read Container? {
-  claim (result is none) == @comparison.choices.is_empty()
-  claim if result is some(container) { container == @queue[@comparison.choices[0].order[0]] }
+// What the advised plan sends on its first day.
+pub fn Advice.advised(self) -> List<Container> {
+  claim result.is_empty() == @plan.is_empty()
+  claim every container: Container {
+    result.has(container)
+      == any pickup in @plan { pickup.container == container and pickup.day == @plan[0].day }
+  }
 
-  @taken(try @comparison.choices.first())
+  @plan.filter(it => it.day == @plan[0].day).map(it => it.container)
 }
 
-// How much less the advised choice costs than the next best, if there's another.
+// How much less the advised plan costs than the best choice that it doesn't send on its first day,
+// if there's any.
 pub fn Advice.saving(self) -> Cents? {
-  claim (result is none) == (@comparison.choices.size < 2)
+  spec others = @comparison.choices.filter(choice => {
+    not @plan.any(it => it.day == @plan[0].day and it.place == choice.order[0])
+  })
+
+  claim (result is none) == others.is_empty()
   claim if result is some(saved) and @comparison.is_ranked() {
     spec next_best = @comparison.choices[0].cost + saved
-    spec others = @comparison.choices[1..]
     saved >= 0 and others.all(it => it.cost >= next_best) and others.any(it => it.cost == next_best)
   }
 
-  (try @comparison.choices.get(1)).cost - @comparison.choices[0].cost
+  next_best = try @comparison.choices.first_where(choice => {
+    not @plan.any(it => it.day == @plan[0].day and it.place == choice.order[0])
+  })
+
+  next_best.cost - @comparison.choices[0].cost
 }
 
-// One truck's load. `parts` has the charges that grow while the container waits for it.
-pub data Pickup { container: Container, day: Day, cost: Cents, parts: List<(Charge, Cents)> }
+// Whether each truck takes one container of the queue, beginning with this choice's and at its
+// cost.
+spec fn Advice.is_plan_for(self, choice: Choice, plan: [Pickup]) -> Bool {
+  order = plan.map(pickup => pickup.place)
+  is_order(@comparison.costs, order)
+    and order.first() == choice.order.first()
+    and total(@comparison.costs, order) == total(@comparison.costs, choice.order)
+    and every truck, pickup in plan {
+      @queue.get(pickup.place) == pickup.container
+        and @comparison.days.get(truck) == pickup.day
+        and @comparison.costs[truck].get(pickup.place) == some(some(pickup.cost))
+    }
+}
 
-pub fn Advice.pickups(self, board: Board, choice: Choice) -> List<Pickup> {
-  spec planned = @comparison.order_for(choice)
-  claim result.map(pickup => pickup.container) == planned.map(place => @queue[place])
-  claim every truck, pickup in result {
-    pickup.day == @trucks.first_day + truck * @trucks.gap
-      and pickup.cost == @comparison.costs[truck][planned[truck]]
-  }
+pub fn Advice.pickups(self, choice: Choice, times: TravelTimes) -> List<Pickup> {
+  claim @is_plan_for(choice, result)
 
   // The parts leave out nothing that the wait adds, and have nothing else.
   claim every pickup in result {
-    if pickup.container.journey.latest_day() <= @trucks.first_day
-        and PlannedDay.of(pickup.day) is some(day) {
-      spec waiting = Waiting {
-        journey: pickup.container.journey,
-        charges: board.contract_of(pickup.container).charges,
-      }
-
-      pickup.parts.sum(part => part.1)
-        == waiting.final_bill(day, board.times) - waiting.final_bill(@trucks.first_day, board.times)
-    }
+    spec own = @waiting[pickup.place]
+    pickup.parts.sum(part => part.1)
+      == own.added_by(pickup.day, own.soonest(@comparison.days), times)
   }
 
   order = @comparison.order_for(choice)
   List.filled_by(order.size, truck => {
-    place = order[truck]
-    container = @queue[place]
-    day = @trucks.day_of(truck)
-    parts = board.contract_of(container).charges.map(charge => {
-      (charge, delay_cost(charge, container.journey, @trucks.first_day, day, board.times))
-    })
-
+    (place, day) = (order[truck], @comparison.days[truck])
+    own = @waiting[place]
+    soonest = own.soonest(@comparison.days)
+    parts =
+      own.charges.map(charge => (charge, delay_cost(charge, own.journey, soonest, day, times)))
     cost = @comparison.costs[truck][place] else panic("its truck can take it")
-    Pickup { container, day, cost, parts: parts.filter(part => part.1 > 0) }
+    Pickup { place, container: @queue[place], day, cost, parts: parts.filter(part => part.1 > 0) }
   })
 }

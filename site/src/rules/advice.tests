@@ -9,7 +9,7 @@ test "the queue has only the containers that are ready at that depot" {
   advice = Advice.of(sample.board(today), :mombasa, today)
   expect advice.queue.map(it => it.cargo) == ["Floor tiles", "Solar panels", "Apples"]
   expect advice.held.map(it => it.cargo) == ["Printing paper"]
-  expect advice.advised()?.cargo == "Apples" and advice.saving() == 22_500
+  expect advice.advised().map(it => it.cargo) == ["Apples"] and advice.saving() == 22_500
 }
 
 test "each pickup's parts add up to its cost, and the pickups to the choice's" (wait: u8) {
@@ -17,7 +17,7 @@ test "each pickup's parts add up to its cost, and the pickups to the choice's" (
   for depot in Depot.all {
     advice = Advice.of(board, depot, today + wait)
     for choice in advice.comparison.choices {
-      pickups = advice.pickups(board, choice)
+      pickups = advice.pickups(choice, board.times)
       expect pickups.all(pickup => pickup.parts.sum(part => part.1) == pickup.cost)
       expect pickups.sum(pickup => pickup.cost) == choice.cost
     }
@@ -25,12 +25,14 @@ test "each pickup's parts add up to its cost, and the pickups to the choice's" (
 }
 
 test "a clock that was set back doesn't send a truck before its container has landed" {
-  expect Advice.of(sample.board(today), :mombasa, today - 10).trucks.first_day == today - 3
+  plan = Advice.of(sample.board(today), :mombasa, today - 10).plan
+  expect plan.map(it => (it.container.cargo, today - it.day))
+    == [("Floor tiles", 10), ("Solar panels", 5), ("Apples", 3)]
 }
 
 test "an empty depot has no advice" {
   advice = Advice.of(Board(), :kampala, today)
-  expect advice.advised() is none and advice.saving() is none
+  expect advice.advised().is_empty() and advice.saving() is none
 }
 
 // A board whose containers all pay a line fee from landing to return, in these bands.
@@ -67,5 +69,5 @@ test "a tie at Kampala goes to the first to get there, and not the first to land
     [[today - 30, today - 9, today - 8, today - 2], [today - 10, today - 9, today - 8, today - 7]],
   )
   advice = Advice.of(board, :kampala, today)
-  expect advice.advised()?.number == "1" and advice.saving() == 0
+  expect advice.advised().map(it => it.number) == ["1"] and advice.saving() == 0
 }

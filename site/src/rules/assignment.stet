@@ -6,7 +6,11 @@ import ./assignment_search { Proposal }
 // Each container goes once, on a truck that can take it.
 pub spec fn is_order(costs: [List<Int?>], order: [Int]) -> Bool {
   is_permutation(order, range_list(0, costs.size))
-    and every truck, container in order { cell(costs, truck, container) is not none }
+    and every truck, container in order { can_take(costs, truck, container) }
+}
+
+pub spec fn can_take(costs: [List<Int?>], truck: Int, container: Int) -> Bool {
+  cell(costs, truck, container) is not none
 }
 
 spec fn cell(costs: [List<Int?>], truck: Int, container: Int) -> Int? {
@@ -72,7 +76,7 @@ pub fn settle_ties(costs: [List<Int?>], order: [Int], prices: [Int]) -> List<Int
 
 pub fn cost_of(costs: [List<Int?>], order: [Int]) -> Int {
   claim result == total(costs, order)
-  claim every truck, container in order { cell(costs, truck, container) is not none }
+  claim every truck, container in order { can_take(costs, truck, container) }
 
   var cost = 0
   for truck, container in order {
@@ -115,7 +119,7 @@ fn is_supported(costs: [List<Int?>], order: [Int], prices: [Int], floors: [Int])
 
   if not has_each_once(order, costs.size) { return false }
   for truck, container in order {
-    invariant every done in 0..truck { cell(costs, done, order[done]) is not none }
+    invariant every done in 0..truck { can_take(costs, done, order[done]) }
     invariant every done in 1..truck { paid(costs, done, order[done], prices) == floors[done] }
 
     cost = costs[truck][container] else return false

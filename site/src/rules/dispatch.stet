@@ -1,6 +1,8 @@
 // Compares the containers that the next truck could take. The others wait for the trucks after it,
 // so a choice costs whatever that waiting adds to their bills.
-import ./assignment { cheapest_orders, cost_of, is_cheapest, is_order, settle_ties, total }
+import ./assignment {
+  can_take, cheapest_orders, cost_of, is_cheapest, is_order, settle_ties, total,
+}
 import ./charge { Charge }
 import ./journey { Day, Event, Journey, PlannedDay, TravelTimes }
 import ./tariff { Cents, never_falls }
@@ -20,7 +22,9 @@ pub fn Depot.last_reached(journey: Journey) -> Depot {
   if journey.day_of(Depot.kampala.arrival) is none { :mombasa } else { :kampala }
 }
 
-pub data Waiting { journey: Journey, charges: List<Charge> }
+// `ready_day` is the first on which a truck could take the container.
+pub data Waiting { journey: Journey, charges: List<Charge>, ready_day: Day }
+  where journey.latest_day() <= ready_day
 
 // The whole bill of a container that leaves on this day, added up day by day from its landing to
 // its return. The advice's claims are worded by this, and not by the code that prices a wait.
@@ -62,21 +66,45 @@ pub fn delay_cost(
   charge.tariff.cost(more) - charge.tariff.cost(fewer)
 }
 
-pub fn Waiting.avoidable(
-  self,
-  soonest: PlannedDay,
-  leaves: PlannedDay,
-  times: TravelTimes,
-) -> Cents {
-  require @journey.latest_day() <= soonest <= leaves
-  claim result == @final_bill(leaves, times) - @final_bill(soonest, times)
+fn Waiting.bill_if_leaving(self, leaves: PlannedDay, times: TravelTimes) -> Cents {
+  require @journey.latest_day() <= leaves
+  claim result == @final_bill(leaves, times)
 
-  // Taking the first truck costs nothing, however large the bill already is.
-  claim if leaves == soonest { result == 0 }
-  spec run_up = @charges.sum(charge => charge.owed_through(@journey, soonest))
-  claim 0 <= result <= @final_bill(leaves, times) - run_up
+  trip = @journey.continued(leaves, times)
+  @charges.sum(charge => charge.final_cost(trip))
+}
 
-  @charges.sum(charge => delay_cost(charge, @journey, soonest, leaves, times))
+// The day of the first of these trucks that the container could take.
+pub fn Waiting.soonest(self, days: [Day]) -> Day {
+  claim days.has(result) and result >= @ready_day
+  claim every day in days { day < @ready_day or result <= day }
+
+  days.filter(day => day >= @ready_day).min() else panic("a truck waits for every container")
+}
+
+// What the wait for a truck on this day adds to the final bill, or none if it goes too early.
+pub spec fn Waiting.added_by(self, day: Day, soonest: Day, times: TravelTimes) -> Int? {
+  if day < @ready_day { return none }
+  @final_bill(day, times) - @final_bill(soonest, times)
+}
+
+// The container's avoidable cost on each of these trucks.
+fn Waiting.avoidable(self, days: [Day], times: TravelTimes) -> List<Cents?> {
+  claim result.size == days.size
+  claim every truck, cost in result { cost == @added_by(days[truck], @soonest(days), times) }
+
+  // Taking the first truck that it can costs nothing, however large the bill already is.
+  claim every truck, cost in result {
+    if days[truck] == @soonest(days) { cost == 0 }
+  }
+
+  spec run_up = @charges.sum(charge => charge.owed_through(@journey, @soonest(days)))
+  claim every truck, priced in result {
+    if priced is some(cost) { 0 <= cost <= @final_bill(days[truck], times) - run_up }
+  }
+
+  least = @bill_if_leaving(@soonest(days), times)
+  days.map(day => if day < @ready_day { none } else { some(@bill_if_leaving(day, times) - least) })
 }
 
 // `order` has the place in the queue of each truck's container. It's one of the cheapest that begin
@@ -88,10 +116,16 @@ spec fn Choice.ranks_above(self, other: Choice) -> Bool {
     or (@cost == other.cost and (@order.first() else 0) < (other.order.first() else 0))
 }
 
-// `costs[truck][place]` is the avoidable cost of the container at that place, if it waits for that
-// truck. There's a choice for each container that could go first, and the cheapest comes first.
-// `prices` is the search's evidence for those choices.
-pub data Comparison { costs: List<List<Cents?>>, choices: List<Choice>, prices: List<Int> }
+// `days[truck]` is when a truck leaves. `costs[truck][place]` is the avoidable cost of the
+// container at that place if it takes that truck, or none if it can't. There's a choice for each
+// container that could go first, and the cheapest comes first. `prices` is the search's evidence
+// for the choices.
+pub data Comparison {
+  days: List<Day>,
+  costs: List<List<Cents?>>,
+  choices: List<Choice>,
+  prices: List<Int>,
+}
 
 // Among equal orders, each truck in turn takes the container that's first in the queue. That's slow
 // to work out for every choice, so it's left until one is wanted.
@@ -103,56 +137,44 @@ pub fn Comparison.order_for(self, choice: Choice) -> List<Int> {
 }
 
 // Each cost is only what the wait for that truck adds to that container's final bill.
-pub spec fn Comparison.is_priced_for(
-  self,
-  queue: [Waiting],
-  trucks: Trucks,
-  times: TravelTimes,
-) -> Bool {
-  @costs.size == queue.size and every truck, row in @costs {
+pub spec fn Comparison.is_priced_for(self, queue: [Waiting], times: TravelTimes) -> Bool {
+  @costs.size == @days.size == queue.size and every truck, row in @costs {
     row.size == queue.size and every place, waiting in queue {
-      row[place]
-        == waiting.final_bill(trucks.first_day + truck * trucks.gap, times)
-          - waiting.final_bill(trucks.first_day, times)
+      row[place] == waiting.added_by(@days[truck], waiting.soonest(@days), times)
     }
   }
 }
 
-// Each container begins one choice, which is the cheapest order that it could begin. The choices
-// go from the cheapest to the dearest, and those that tie keep their places in the queue.
+// Each container that the first truck could take begins one choice, which is the cheapest order
+// that it could begin. The choices go from the cheapest to the dearest, and those that tie keep
+// their places in the queue.
 pub spec fn Comparison.is_ranked(self) -> Bool {
   are_cheapest = every choice in @choices {
-    is_order(@costs, choice.order)
+    choice.order.size > 0
+      and is_order(@costs, choice.order)
       and choice.cost == total(@costs, choice.order)
       and is_cheapest(@costs, choice.order)
   }
 
   are_all_offered = every place in 0..@costs.size {
-    any choice in @choices { choice.order.first() == place }
+    not can_take(@costs, 0, place) or any choice in @choices { choice.order.first() == place }
   }
 
-  @choices.size == @costs.size
-    and are_cheapest
-    and are_all_offered
-    and every later in 0..@choices.size {
-      every earlier in 0..later { @choices[earlier].ranks_above(@choices[later]) }
+  are_each_once = every later in 0..@choices.size {
+    every earlier in 0..later {
+      @choices[earlier].ranks_above(@choices[later])
+        and @choices[earlier].order.first() != @choices[later].order.first()
     }
+  }
+
+  are_cheapest and are_all_offered and are_each_once
 }
 
 pub fn compare(queue: [Waiting], trucks: Trucks, times: TravelTimes) -> Comparison {
-  claim result.costs.size == result.choices.size == queue.size
-  claim result.is_priced_for(queue, trucks, times) and result.is_ranked()
-  claim every truck, row in result.costs {
-    row == queue.map(
-      waiting => some(waiting.avoidable(trucks.first_day, trucks.day_of(truck), times))
-    )
-  }
-
-  claim every choice in result.choices {
-    is_order(result.costs, choice.order) and choice.cost == total(result.costs, choice.order)
-  }
-
-  claim every choice in result.choices { is_cheapest(result.costs, choice.order) }
+  claim trucks.leave_on(result.days, queue.map(it => it.ready_day).sorted())
+  claim trucks.are_enough_for(result.days)
+  claim result.is_priced_for(queue, times) and result.is_ranked()
+  claim result.choices.is_empty() == queue.is_empty()
 
   // No order at all is cheaper than the one that's advised.
   claim if result.choices.first() is some(advised) {
@@ -161,19 +183,11 @@ pub fn compare(queue: [Waiting], trucks: Trucks, times: TravelTimes) -> Comparis
     }
   }
 
-  costs = List.filled_by(queue.size, truck => {
-    queue.map(waiting => some(waiting.avoidable(trucks.first_day, trucks.day_of(truck), times)))
-  })
-
+  days = trucks.leaving_days(queue.map(it => it.ready_day).sorted())
+  columns = queue.map(waiting => waiting.avoidable(days, times))
+  costs = List.filled_by(queue.size, truck => columns.map(column => column[truck]))
   found = cheapest_orders(costs)
   choices = found.orders.map(order => Choice { order, cost: cost_of(costs, order) })
-  spec by_first = choices
   ranked = choices.sorted_by(choice => choice.cost)
-  prove every order: List<Int> {
-    if is_order(costs, order) and order.first() is some(first) {
-      0 <= first < queue.size and by_first[first].cost <= total(costs, order)
-    }
-  }
-
-  Comparison { costs, choices: ranked, prices: found.prices }
+  Comparison { days, costs, choices: ranked, prices: found.prices }
 }

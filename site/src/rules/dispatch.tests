@@ -4,7 +4,11 @@ import ./journey { on_days, usual_times }
 const every_two_days = Trucks { first_day: 100, gap: 2 }
 
 fn in_port(landed: Day, bands: [(u16, Int)]) -> Waiting {
-  Waiting { journey: on_days([landed]), charges: [between(:landed, :left_port, bands)] }
+  Waiting {
+    journey: on_days([landed]),
+    charges: [between(:landed, :left_port, bands)],
+    ready_day: 100,
+  }
 }
 
 fn ranking(queue: [Waiting]) -> List<(List<Int>, Int)> {

@@ -85,7 +85,7 @@ fn take_step(edit board: Board, edit today: Day, step: Step) {
       // The page offers Send for a container in the queue, when the advice's truck is today's.
       id = board.containers[place].id
       advice = Advice.of(board, depot, today)
-      if advice.trucks.first_day == today and advice.queue.any(it => it.id == id) {
+      if advice.plan.first()?.day == today and advice.queue.any(it => it.id == id) {
         board.send(depot, id, today)
       }
     }
@@ -172,12 +172,12 @@ fn expect_plain_advice(board: Board, depot: Depot, today: Day) {
   })
 
   advice = Advice.of(board, depot, today)
-  expect advice.advised()?.id == best?.id
+  expect advice.advised().first()?.id == best?.id
   unavoidable = waiting.sum(container => plain_final_bill(board, container, day))
   for choice in advice.comparison.choices {
     bills = bills_if_first(board, waiting, advice.taken(choice), day, trucks.gap)
     expect choice.cost == bills - unavoidable
-    for pickup in advice.pickups(board, choice) {
+    for pickup in advice.pickups(choice, board.times) {
       expect pickup.parts.sum(part => part.1) == pickup.cost
     }
   }
@@ -349,7 +349,7 @@ test "a backup with any one number edited is refused, or else can be priced, adv
   for (from, to) in numbers_in(text) {
     board = Board.from_backup("{text[..from]}{edited}{text[to..]}") else continue
     expect board.containers.all(it => Bill.of(board, it, today).projected() >= 0)
-    expect Depot.all.all(depot => Advice.of(board, depot, today).advised() is not none)
+    expect Depot.all.all(depot => not Advice.of(board, depot, today).advised().is_empty())
     expect review.all(board, today).size == 2
   }
 }

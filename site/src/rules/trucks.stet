@@ -13,8 +13,6 @@ pub data Trucks { first_day: Day, gap: Gap, booked: Map<Day, TruckCount> = Map()
 
 pub Trucks is Json
 
-pub fn Trucks.day_of(self, truck: Size) -> Day { @first_day + truck * @gap }
-
 pub spec fn Trucks.booked_on(self, day: Day) -> Int { @booked.get(day) else 0 }
 
 pub fn Trucks.has_one_on(self, day: Day) -> Bool { @booked.has(day) or @first_day <= day }

@@ -71,7 +71,7 @@
   gap: 0;
   padding: 0.4rem 0.8rem;
   text-align: left;
-  white-space: nowrap;
+  white-space: normal;
   border-left: 4px solid var(--signal);
   border-radius: 6px;
   background: var(--sheet);

@@ -114,12 +114,12 @@ view Totals() {
 }
 
 view Tip(advice: Advice) {
-  container = advice.advised() else return
+  if advice.plan.is_empty() { return }
 
   <button class="plain tip" on.click={screen.show_depot(advice.depot)}>
     <small>"Next truck from {advice.depot.place}"</small>
     <span>
-      <span class="stencil">{words.number(container.number)}</span>
+      <span class="stencil">{words.numbers(advice.advised())}</span>
       if advice.saving() is some(saving) and saving > 0 { " saves {words.money(saving)}" }
     </span>
   </button>

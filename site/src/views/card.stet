@@ -10,7 +10,7 @@ import ../words
 pub view Card(bill: Bill) {
   container = bill.container
   journey = container.journey
-  is_advised = desk.advice.any(advice => advice.advised()?.id == container.id)
+  is_advised = desk.advice.any(advice => advice.advised().any(it => it.id == container.id))
 
   <article class="box" data-number={container.number} class.is-empty={Int(journey.latest()) >= 4}>
     <h3>

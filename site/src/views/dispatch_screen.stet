@@ -11,6 +11,7 @@ import ./trucks_form { TrucksDialog }
 pub view DispatchScreen() {
   var is_changing_trucks = false
   live advice = desk.advice[Int(screen.depot)]
+  live trucks = desk.board.trucks[Int(screen.depot)]
 
   <header class="toolbar">
     <div class="segmented" role="group" aria-label="Depot">
@@ -22,8 +23,8 @@ pub view DispatchScreen() {
     </div>
     <div class="row">
       <span class="trucks">
-        "A truck is free {words.when(@advice.trucks.first_day, desk.today)}, then one every "
-        "{words.days(@advice.trucks.gap)}."
+        "A truck is free {words.when(max(@trucks.first_day, desk.today), desk.today)}, then one every "
+        "{words.days(@trucks.gap)}."
       </span>
       <button on.click={@is_changing_trucks = true}>"Change trucks"</button>
     </div>
@@ -35,7 +36,7 @@ pub view DispatchScreen() {
   }
   if not @advice.held.is_empty() { <Held advice={@advice}/> }
   if @is_changing_trucks {
-    <TrucksDialog key={@advice.depot} advice={@advice} on.close={@is_changing_trucks = false}/>
+    <TrucksDialog key={@advice.depot} depot={@advice.depot} on.close={@is_changing_trucks = false}/>
   }
 }
 
@@ -61,44 +62,50 @@ view Comparison(advice: Advice) {
 }
 
 view Verdict(advice: Advice) {
-  container = advice.advised() else return
-
   <div class="verdict">
     <Icon name={icons.truck}/>
     <div>
-      <h2>"Take {words.number(container.number)}"</h2>
+      <h2>"Take {words.numbers(advice.advised())}"</h2>
       <p>{reason(advice)}</p>
     </div>
   </div>
 }
 
 fn reason(advice: Advice) -> Text {
+  is_alone = advice.advised().size == 1
   match advice.saving() {
-    none => "It's the only one that's ready."
-    some(0) => "It ties with the next best, and has waited at least as long."
+    none if is_alone => "It's the only one that's ready."
+    none => "That's all that can go {words.when(advice.plan[0].day, desk.today)}."
+    some(0) if is_alone => "It ties with the next best, and has waited at least as long."
+    some(0) => "That ties with the next best, and a tie goes to the longest wait."
     some(saving) => "That saves {words.money(saving)} over the next best."
   }
 }
 
 view Plan(advice: Advice, choice: Choice) {
-  first = advice.taken(choice)
-  number = words.number(first.number)
+  live pickups = advice.pickups(choice, desk.board.times)
+  first = @pickups[0]
+  number = words.number(first.container.number)
 
   <section class="plan panel">
     <h3>"If it takes {number}"</h3>
     <ol>
-      for pickup in advice.pickups(desk.board, choice) key pickup.container.id {
+      for pickup in @pickups key pickup.container.id {
         <PickupRow pickup={pickup}/>
       }
     </ol>
     <p class="total"><span>"Avoidable cost"</span><strong>{words.money(choice.cost)}</strong></p>
-    if advice.trucks.first_day == desk.today {
-      <button class="primary" on.click={desk.send(advice.depot, first.id)}>
+    if first.day == desk.today {
+      // The button offers the next container at once, so a double click would send two.
+      <button
+        class="primary"
+        on.click={if event.click_count <= 1 { desk.send(advice.depot, first.container.id) }}
+      >
         "Send {number} today"
       </button>
     } else {
       <p class="note">
-        "You can send it on {words.weekday_date(advice.trucks.first_day)}, when the truck is free."
+        "You can send it on {words.weekday_date(first.day)}, when the truck is free."
       </p>
     }
   </section>

@@ -1,16 +1,16 @@
 // When a depot's trucks come free.
 import time
 import ../desk
-import ../rules/advice { Advice }
 import ../rules/board { check_unchanged }
+import ../rules/dispatch { Depot }
 import ../rules/entry
 import ../rules/trucks { Gap, Trucks }
 import ./parts { FormDialog, FormEnd }
 
-pub view TrucksDialog(advice: Advice, on.close) {
-  var opened_with = desk.board.trucks[Int(advice.depot)]
-  var first_date: time.Date? = time.Date.from_day_number(advice.trucks.first_day)
-  var gap: Gap? = advice.trucks.gap
+pub view TrucksDialog(depot: Depot, on.close) {
+  var opened_with = desk.board.trucks[Int(depot)]
+  var first_date: time.Date? = time.Date.from_day_number(max(@opened_with.first_day, desk.today))
+  var gap: Gap? = @opened_with.gap
   var problem: Text? = none
 
   fn entered() -> Trucks {
@@ -25,17 +25,17 @@ pub view TrucksDialog(advice: Advice, on.close) {
       return
     }
 
-    (depot, seen) = (advice.depot, @opened_with)
+    (at, seen) = (depot, @opened_with)
     is_saved = desk.change("", board => {
-      check_unchanged(board.trucks[Int(depot)], seen)
-      board.set_trucks(depot, trucks)
+      check_unchanged(board.trucks[Int(at)], seen)
+      board.set_trucks(at, trucks)
     })
 
     if is_saved { on.close() }
   }
 
   <FormDialog aria-label="Trucks" on.close={on.close()}>
-    <h2>"Trucks from {advice.depot.place}"</h2>
+    <h2>"Trucks from {depot.place}"</h2>
     <form on.submit={save()}>
       <label>"Next truck is free on" <input type="date" value={edit @first_date}/></label>
       <label>"Days between trucks after that" <input inputmode="numeric" value={edit @gap}/></label>
