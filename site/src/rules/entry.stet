@@ -4,6 +4,7 @@ import ./board { earliest_day, latest_day }
 import ./container_number
 import ./journey { Day, Event, Journey }
 import ./tariff { Rate }
+import ./trucks { TruckCount }
 
 pub type Dollars = Decimal(2)
 
@@ -23,6 +24,42 @@ pub fn day(date: time.Date?, what: Str) -> Day {
   }
 
   number
+}
+
+pub fn coming_day(date: time.Date?, what: Str, today: Day) -> Day {
+  claim if succeeds {
+    date?.day_number() == result and today <= result <= latest_day
+  }
+
+  number = day(date, what)
+  if number < today { mistake("{what} can't be before today.") }
+  number
+}
+
+// One row of the trucks' form. Its count is text, so that a wrong one gets the form's own message.
+pub data Booking { date: time.Date? = none, trucks: Text = "1" }
+
+pub fn bookings(rows: [Booking], today: Day) -> Map<Day, TruckCount> {
+  // Each row has a day to itself, which isn't past, and that day has the trucks that were typed.
+  claim if succeeds {
+    result.size == rows.size and every row in rows {
+      row.date?.day_number() is some(booked_day)
+        and booked_day >= today
+        and result.get(booked_day) is some(count)
+        and row.trucks.trim().to_int() == Int(count)
+    }
+  }
+
+  var booked = Map<Day, TruckCount>()
+  for at, row in rows {
+    what = "Booking {at + 1}"
+    booked_day = coming_day(row.date, what, today)
+    if booked.has(booked_day) { mistake("{what} is for a day that's already listed.") }
+    booked[booked_day] = TruckCount.of(row.trucks.trim().to_int() else 0)
+      else mistake("{what} needs a whole number of trucks from 1 to 50.")
+  }
+
+  booked
 }
 
 pub fn rate(dollars: Dollars?, what: Str) -> Rate {

@@ -15,6 +15,11 @@ pub Trucks is Json
 
 pub spec fn Trucks.booked_on(self, day: Day) -> Int { @booked.get(day) else 0 }
 
+// The days that are booked from today on, in order, each with its number of trucks.
+pub fn Trucks.bookings(self, today: Day) -> List<(Day, TruckCount)> {
+  @booked.map((day, count) => (day, count)).filter(it => it.0 >= today).sorted()
+}
+
 pub fn Trucks.has_one_on(self, day: Day) -> Bool { @booked.has(day) or @first_day <= day }
 
 // Whether these are what's left of `before` once one truck has gone on this day. That's a booked

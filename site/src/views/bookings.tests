@@ -1,10 +1,24 @@
 // Planning with booked trucks.
 import clock { FakeClock }
-import test_tabs { css, role }
-import ../december { january_clock }
+import json
+import test_tabs { BrowserTab, css, role }
+import ../december { january_clock, stored_board }
 import ../january { choices, four_in_port, headline, january, open_plan, plan, trucks_from }
+import ./backup { restore_from }
 
 with test_tabs, Clock = january_clock()
+
+fn booked(tab: BrowserTab) -> List<Text> { tab.texts(css(".booked .badge")) }
+
+// Each row is a date in January, and what's typed for its trucks.
+fn type_bookings(tab: BrowserTab, rows: [(Int, Str)]) {
+  tab.click("Change trucks")
+  for at, (date, trucks) in rows {
+    tab.click("Add a booking")
+    tab.type("Day of booking {at + 1}", "2027-01-{date.zero_pad(2)}")
+    tab.type("Trucks in booking {at + 1}", trucks)
+  }
+}
 
 test "the plan fills today's booked trucks, and the headline names all that they take" {
   tab = open_plan(four_in_port(trucks_from(12, 2, [(9, 2)])))
@@ -36,6 +50,10 @@ test "booked trucks go before the regular one, which Send then puts off" {
 test "booked trucks that weren't used are gone the next day"
     with Clock = FakeClock { ms: Int(january(10)) * 86_400_000 + 32_400_000 } {
   tab = open_plan(four_in_port(trucks_from(9, 2, [(9, 2)])))
+  expect booked(tab) == []
+  tab.click("Change trucks")
+  expect tab.count(css(".booking")) == 0
+  tab.click("Save trucks")
   expect plan(tab)
     == ["C Sun 10 Jan $0", "D Tue 12 Jan $400", "A Thu 14 Jan $200", "B Sat 16 Jan $300"]
 }
@@ -44,4 +62,77 @@ test "a double click on Send uses one truck" {
   tab = open_plan(four_in_port(trucks_from(12, 2, [(9, 4)])))
   tab.double_click("Send A today")
   expect choices(tab) == ["B $0", "C $0", "D $0"]
+}
+
+test "bookings can be entered, changed, removed and undone, each at its own depot" {
+  tab = open_plan(four_in_port(trucks_from(12, 2, [])))
+  type_bookings(tab, [(11, "1"), (9, "2")])
+  tab.click("Save trucks")
+  expect booked(tab) == ["2 trucks today", "1 truck on Mon 11 Jan"]
+  expect stored_board(tab).trucks[0] == trucks_from(12, 2, [(9, 2), (11, 1)])
+  tab.click("From Kampala")
+  expect booked(tab) == []
+  tab.click("From Mombasa")
+  tab.click("Change trucks")
+  tab.type("Trucks in booking 2", "3")
+  tab.click("Remove booking 1")
+  tab.click("Save trucks")
+  expect stored_board(tab).trucks[0] == trucks_from(12, 2, [(11, 3)])
+  tab.click("Undo the last change")
+  expect booked(tab) == ["2 trucks today", "1 truck on Mon 11 Jan"]
+}
+
+test "a booking that can't be is refused with its reason, and the form keeps its typing" {
+  wrong_count = "Booking 2 needs a whole number of trucks from 1 to 50."
+  (date, trucks, reason) = each(
+    (9, "0", wrong_count),
+    (9, "51", wrong_count),
+    (9, "1.5", wrong_count),
+    (9, "", wrong_count),
+    (8, "1", "Booking 2 can't be before today."),
+    (12, "1", "Booking 2 is for a day that's already listed."),
+  )
+
+  board = four_in_port(trucks_from(9, 2, []))
+  tab = open_plan(board)
+  type_bookings(tab, [(12, "3"), (date, trucks)])
+  tab.click("Save trucks")
+  expect tab.texts(role(:alert)) == [reason] and stored_board(tab) == board
+  expect tab.value("Day of booking 2") == "2027-01-{date.zero_pad(2)}"
+  expect tab.value("Trucks in booking 1") == "3" and tab.value("Trucks in booking 2") == trucks
+}
+
+test "an older backup has nothing booked, and a booking outlasts a reload and a restore" {
+  older = json.encode(four_in_port(trucks_from(9, 2, []))).replace(`,"booked":[]`, "")
+  expect not older.contains("booked") and not older.contains("expected")
+  tab = open_plan(four_in_port(trucks_from(20, 2, [(10, 1)])))
+  restore_from(tab, older)
+  tab.click("Replace")
+  expect booked(tab) == []
+  expect plan(tab)
+    == ["C Sat 9 Jan $0", "D Mon 11 Jan $400", "A Wed 13 Jan $200", "B Fri 15 Jan $300"]
+  type_bookings(tab, [(9, "50")])
+  tab.click("Save trucks")
+  tab.reload()
+  tab.click(role(:tab, "Next truck"))
+  expect booked(tab) == ["50 trucks today"]
+  tab.click("Backup")
+  tab.click("Download a backup")
+  tab.click("Clear the board")
+  tab.click("Replace")
+  restore_from(tab, tab.downloads()[0].text())
+  tab.click("Replace")
+  tab.click(role(:tab, "Next truck"))
+  expect booked(tab) == ["50 trucks today"] and tab.texts(css(".total strong")) == ["$0"]
+  expect headline(tab) == ["Take A, B, C and D", "That's all that can go today."]
+}
+
+test "the form doesn't bring back a booked truck that another tab has used" {
+  board = four_in_port(trucks_from(12, 2, [(9, 2)]))
+  (first, second) = (open_plan(board), open_plan(board))
+  first.click("Change trucks")
+  second.click("Send C today")
+  first.click("Save trucks")
+  expect first.has_text(css(".toast"), "changed since this form was opened")
+  expect booked(second) == ["1 truck today"]
 }

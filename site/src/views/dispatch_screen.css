@@ -4,6 +4,8 @@
   .comparison { grid-template-columns: minmax(0, 1fr) }
 }
 
+.booked { display: flex; flex-wrap: wrap; align-items: center; justify-content: end; gap: 0.4rem; margin: 0.6rem 0 0 }
+
 .verdict {
   display: flex;
   align-items: center;

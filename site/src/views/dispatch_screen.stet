@@ -3,6 +3,7 @@ import icons { Icon }
 import ../desk
 import ../rules/advice { Advice, Pickup }
 import ../rules/dispatch { Choice, Depot }
+import ../rules/trucks { Trucks }
 import ../screen
 import ../words
 import ./choices_table { ChoicesTable }
@@ -29,6 +30,7 @@ pub view DispatchScreen() {
       <button on.click={@is_changing_trucks = true}>"Change trucks"</button>
     </div>
   </header>
+  <Bookings trucks={@trucks}/>
   if @advice.queue.is_empty() {
     <p class="empty">"No container is ready for a truck in {@advice.depot.place}."</p>
   } else {
@@ -38,6 +40,22 @@ pub view DispatchScreen() {
   if @is_changing_trucks {
     <TrucksDialog key={@advice.depot} depot={@advice.depot} on.close={@is_changing_trucks = false}/>
   }
+}
+
+view Bookings(trucks: Trucks) {
+  bookings = trucks.bookings(desk.today)
+
+  if bookings.is_empty() { return }
+
+  <p class="booked">
+    "Also booked:"
+    for (day, count) in bookings key day {
+      " "
+      <span class="badge">
+        "{count.with_noun("truck", "trucks")} {words.when(day, desk.today)}"
+      </span>
+    }
+  </p>
 }
 
 view Comparison(advice: Advice) {

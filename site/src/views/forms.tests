@@ -118,10 +118,11 @@ test "a double click removes just one of a form's rows" {
     (Form.contract, "Truck waiting charge", "Remove Port storage"),
     (Form.contract, "Add a higher rate to Line fee", "Remove band 1 of Line fee"),
     (Form.invoice, "Add a line", "Remove line 1"),
+    (Form.trucks, "Add a booking", "Remove booking 1"),
   )
 
   (once, twice) = (open_form(form), open_form(form))
-  for tab in [once, twice] { tab.click(adding) }
+  for tab in [once, twice, once, twice] { tab.click(adding) }
 
   once.click(removing)
   twice.double_click(removing)
