@@ -134,6 +134,13 @@ pub fn send(depot: Depot, id: Int) {
   change(describe_move(container, depot.departure), saved => saved.send(depot, id, day))
 }
 
+pub fn send_all(depot: Depot, take ids: List<Int>) {
+  read_clock()
+  day = @today
+  done = "{ids.size} containers: {depot.departure.label} today."
+  change(done, saved => saved.send_all(depot, ids, day))
+}
+
 pub fn set_ready(id: Int, is_ready: Bool) {
   change("", saved => saved.change_container(id, it => it.is_ready = is_ready))
 }

@@ -420,3 +420,35 @@ pub fn Board.send(edit self, depot: Depot, id: Int, today: Day) {
   )
   @trucks[Int(depot)].use_one(today)
 }
+
+// Sends each of these containers in turn, or none of them.
+pub fn Board.send_all(edit self, depot: Depot, ids: [Int], today: Day) {
+  claim if fails { identical(self, old self) }
+
+  // Each was ready here and leaves today, and no other container changes.
+  claim if succeeds {
+    every id in ids {
+      (old self).container(id) is some(it)
+        and it.is_ready
+        and it.journey.latest() == depot.arrival
+        and @container(id)?.journey == it.journey.moved_to(depot.departure, today)
+    }
+  }
+
+  claim @containers.size == (old self).containers.size
+    and every at, other in (old self).containers { ids.has(other.id) or @containers[at] == other }
+
+  // No more go than there are trucks today.
+  spec trucks_before = (old self).trucks[Int(depot)]
+  claim if succeeds {
+    ids.size
+      <= trucks_before.booked_on(today) + (if trucks_before.first_day <= today { 1 } else { 0 })
+  }
+
+  claim has_no_new_shared_day(@containers, old @containers)
+
+  var sent = copy self
+  for id in ids { sent.send(depot, id, today) }
+
+  self = sent
+}

@@ -160,3 +160,24 @@ test "bookings are backed up, and a backup is refused if a day has 0 or 51 truck
   expect Board.from_backup(text) == board
   expect Board.from_backup(text.replace("[20004,50]", "[20004,{each(0, 51)}]")) is none
 }
+
+test "Send all sends none if any isn't there, isn't ready, is listed twice or has no truck" {
+  var board = with_containers(4)
+  for id in 1..=3 { board.change_container(id, it => it.is_ready = true) }
+
+  board.set_trucks(:mombasa, Trucks {
+    first_day: 20_003,
+    gap: 5,
+    booked: Map.of_pairs([(20_003, 1)]),
+  })
+
+  before = copy board
+  expect board.send_all(:mombasa, [1, 5], 20_003) fails Refusal.no_container
+  expect board.send_all(:mombasa, [1, 4], 20_003) fails Refusal.not_ready
+  expect board.send_all(:mombasa, [1, 1], 20_003) fails Refusal.not_ready
+  expect board.send_all(:mombasa, [1, 2, 3], 20_003) fails Refusal.no_truck
+  expect board == before
+  board.send_all(:mombasa, [3, 1], 20_003)
+  expect board.containers.map(it => it.journey.latest_day()) == [20_003, 20_000, 20_003, 20_000]
+  expect board.trucks[0] == Trucks { first_day: 20_008, gap: 5 }
+}

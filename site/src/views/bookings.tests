@@ -1,7 +1,7 @@
 // Planning with booked trucks.
 import clock { FakeClock }
 import json
-import test_tabs { BrowserTab, css, role }
+import test_tabs { BrowserTab, css, role, wait }
 import ../december { january_clock, stored_board }
 import ../january { choices, four_in_port, headline, january, open_plan, plan, trucks_from }
 import ./backup { restore_from }
@@ -135,4 +135,55 @@ test "the form doesn't bring back a booked truck that another tab has used" {
   first.click("Save trucks")
   expect first.has_text(css(".toast"), "changed since this form was opened")
   expect booked(second) == ["1 truck today"]
+}
+
+test "Send all sends today's containers as one change, and Send sends just one" {
+  board = four_in_port(trucks_from(12, 2, [(9, 2)]))
+  tab = open_plan(board)
+  tab.click("Send all")
+  expect tab.is_visible("2 containers: Left the port today.")
+  expect plan(tab) == ["A Tue 12 Jan $0", "B Thu 14 Jan $100"]
+  expect tab.count(css(".plan button")) == 0
+  expect stored_board(tab).trucks[0] == trucks_from(12, 2, [])
+  tab.click("Undo")
+  expect stored_board(tab) == board and tab.is_disabled("Undo the last change")
+  tab.click("Try A")
+  tab.click("Send A today")
+  expect booked(tab) == ["1 truck today"] and tab.texts(css(".plan button")) == ["Send C today"]
+  expect plan(tab) == ["C Sat 9 Jan $0", "D Tue 12 Jan $600", "B Thu 14 Jan $250"]
+}
+
+test "Send all goes by the plan on show" {
+  tab = open_plan(four_in_port(trucks_from(12, 2, [(9, 2)])))
+  tab.click("Try B")
+  tab.click("Send all")
+  expect stored_board(tab).containers.map(it => it.journey.days.size) == [1, 2, 2, 1]
+}
+
+test "Send all sends none if another tab has taken one's truck or its mark, unheard" {
+  var theirs = four_in_port(trucks_from(12, 2, [(9, 2)]))
+  tab = open_plan(theirs)
+  is_truck_gone = each(true, false)
+  if is_truck_gone {
+    theirs.send(:mombasa, theirs.containers[0].id, january(9))
+  } else {
+    theirs.change_container(theirs.containers[3].id, it => it.is_ready = false)
+  }
+
+  tab.store(:local, "board", json.encode(theirs), is_heard: false)
+  tab.click("Send all")
+  expect stored_board(tab) == theirs
+  expect tab.has_text(
+    css(".toast"),
+    if is_truck_gone { "No truck is free" } else { "no longer ready" },
+  )
+}
+
+test "Send all doesn't use yesterday's trucks just after midnight"
+    with Clock = FakeClock { ms: Int(january(10)) * 86_400_000 - 10_000 } {
+  board = four_in_port(trucks_from(9, 2, [(9, 2)]))
+  tab = open_plan(board)
+  wait(15s)
+  tab.click("Send all")
+  expect stored_board(tab) == board and plan(tab)[0] == "C Sun 10 Jan $0"
 }

@@ -2,6 +2,7 @@
 import icons { Icon }
 import ../desk
 import ../rules/advice { Advice, Pickup }
+import ../rules/board { Container }
 import ../rules/dispatch { Choice, Depot }
 import ../rules/trucks { Trucks }
 import ../screen
@@ -114,19 +115,28 @@ view Plan(advice: Advice, choice: Choice) {
     </ol>
     <p class="total"><span>"Avoidable cost"</span><strong>{words.money(choice.cost)}</strong></p>
     if first.day == desk.today {
-      // The button offers the next container at once, so a double click would send two.
-      <button
-        class="primary"
-        on.click={if event.click_count <= 1 { desk.send(advice.depot, first.container.id) }}
-      >
-        "Send {number} today"
-      </button>
+      <SendButtons
+        depot={advice.depot}
+        leaving={@pickups.filter(it => it.day == desk.today).map(it => it.container)}
+      />
     } else {
       <p class="note">
         "You can send it on {words.weekday_date(first.day)}, when the truck is free."
       </p>
     }
   </section>
+}
+
+// Send offers the next container at once, so a double click would send two.
+view SendButtons(depot: Depot, leaving: [Container]) {
+  <button class="primary" on.click={if event.click_count <= 1 { desk.send(depot, leaving[0].id) }}>
+    "Send {words.number(leaving[0].number)} today"
+  </button>
+  if leaving.size > 1 {
+    <button on.click={if event.click_count <= 1 { desk.send_all(depot, leaving.map(it => it.id)) }}>
+      "Send all"
+    </button>
+  }
 }
 
 view PickupRow(pickup: Pickup) {
