@@ -142,7 +142,7 @@ pub fn send_all(depot: Depot, take ids: List<Int>) {
 }
 
 pub fn set_ready(id: Int, is_ready: Bool) {
-  change("", saved => saved.change_container(id, it => it.is_ready = is_ready))
+  change("", saved => saved.change_container(id, it => it.mark(is_ready)))
 }
 
 // A card that's only put in another place in its column needs no remark.

@@ -49,6 +49,12 @@ pub fn four_in_port(trucks: Trucks) -> Board {
   )
 }
 
+pub fn expect_on(edit board: Board, number: Str, date: Int) {
+  container =
+    board.containers.first_where(it => it.number == number) else panic("it's on the board")
+  board.change_container(container.id, it => it.expect_on(january(date)))
+}
+
 pub fn open_plan(board: Board) -> BrowserTab {
   tab = open_board(board)
   tab.click(role(:tab, "Next truck"))

@@ -71,6 +71,7 @@ pub fn refusal(reason: Refusal) -> Text {
     :contract_in_use => "A contract can't be deleted while containers are on it."
     :already_out(other) => "That container is already on a trip {trip_dates(other)}."
     :not_ready => "That container is no longer ready for a truck here."
+    :not_held => "That container is no longer waiting to be released or emptied."
     :no_truck => "No truck is free here today."
     :out_of_date => "That has been changed since this form was opened. Cancel, and open it again."
     :changed_meanwhile => "Another tab has changed that container, so it hasn't been deleted."

@@ -31,14 +31,31 @@ spec fn arrival(container: Container, depot: Depot) -> Day {
   container.journey.days[Int(depot.arrival)]
 }
 
+fn is_planned_for(container: Container) -> Bool {
+  container.is_ready or container.expected_day is not none
+}
+
 // A container's arrival is only after today if the clock has been set back.
-fn ready_day(container: Container, today: Day) -> Day { max(today, container.journey.latest_day()) }
+fn ready_day(container: Container, today: Day) -> Day {
+  soonest = if container.expected_day is some(expected) { max(expected, today + 1) } else { today }
+  max(soonest, container.journey.latest_day())
+}
+
+// One that isn't marked ready can go from its expected day, but never before tomorrow.
+spec fn can_go(container: Container, depot: Depot, day: Int, today: Day) -> Bool {
+  day >= max(today, arrival(container, depot))
+    and (container.is_ready or (day > today and container.expected_day is some(it) and day >= it))
+}
 
 pub fn Advice.of(board: Board, depot: Depot, today: Day) -> Advice {
   // Nothing at the depot is left out, and the longest wait there comes first.
   spec at_depot = board.containers.filter(it => it.journey.days.size == Int(depot.arrival) + 1)
-  claim result.depot == depot and result.held == at_depot.filter(it => not it.is_ready)
-  claim is_permutation(result.queue, at_depot.filter(it => it.is_ready))
+  claim result.depot == depot
+  claim result.held == at_depot.filter(it => not it.is_ready and it.expected_day is none)
+  claim is_permutation(
+    result.queue,
+    at_depot.filter(it => it.is_ready or it.expected_day is not none),
+  )
   claim every later in 0..result.queue.size {
     every earlier in 0..later {
       arrival(result.queue[earlier], depot) <= arrival(result.queue[later], depot)
@@ -55,7 +72,9 @@ pub fn Advice.of(board: Board, depot: Depot, today: Day) -> Advice {
     spec own = result.waiting[place]
     own.journey == container.journey
       and own.charges == board.contract_of(container).charges
-      and own.ready_day == max(today, arrival(container, depot))
+      and every day: Day {
+        can_go(container, depot, day, today) == (day >= own.ready_day)
+      }
   }
 
   claim result.comparison.is_priced_for(result.waiting, board.times)
@@ -70,8 +89,7 @@ pub fn Advice.of(board: Board, depot: Depot, today: Day) -> Advice {
 
   claim every pickup in result.plan {
     pickup.container.journey.latest() == depot.arrival
-      and pickup.day >= max(today, arrival(pickup.container, depot))
-      and pickup.container.is_ready
+      and can_go(pickup.container, depot, pickup.day, today)
   }
 
   // No order costs less than the advised one, and none that costs the same begins with a container
@@ -87,8 +105,8 @@ pub fn Advice.of(board: Board, depot: Depot, today: Day) -> Advice {
   }
 
   here = board.containers.filter(container => container.journey.latest() == depot.arrival)
-  queue = here.filter(it => it.is_ready).sorted_by(it => it.journey.latest_day())
-  held = here.filter(it => not it.is_ready)
+  queue = here.filter(is_planned_for).sorted_by(it => it.journey.latest_day())
+  held = here.filter(it => not is_planned_for(it))
   waiting = queue.map(it => Waiting {
     journey: it.journey,
     charges: board.contract_of(it).charges,

@@ -1,3 +1,4 @@
+import ../january { expect_on, high, january, low, port_with, trucks_from }
 import ./board { Contract, unsaved }
 import ./charge { between }
 import ./journey { on_days }
@@ -70,4 +71,28 @@ test "a tie at Kampala goes to the first to get there, and not the first to land
   )
   advice = Advice.of(board, :kampala, today)
   expect advice.advised().map(it => it.number) == ["1"] and advice.saving() == 0
+}
+
+// Each truck's container, date in January and avoidable dollars.
+fn planned(board: Board, date: Int) -> List<(Text, Int, Int)> {
+  plan = Advice.of(board, :mombasa, january(date)).plan
+  plan.map(it => (it.container.number, it.day - january(0), it.cost / 100))
+}
+
+test "an expected container joins the plan from its day, but never before tomorrow" {
+  var board = port_with(
+    [("A", low, 1, true), ("B", low, 2, true), ("H", high, 1, false)],
+    trucks_from(9, 2, []),
+  )
+  expect planned(board, 9) == [("A", 9, 0), ("B", 11, 100)]
+  expect_on(edit board, "H", 11)
+  expect planned(board, 9) == [("A", 9, 0), ("H", 11, 0), ("B", 13, 200)]
+  expect planned(board, 11) == [("A", 11, 0), ("H", 13, 0), ("B", 15, 200)]
+  expect planned(board, 12) == [("A", 12, 0), ("H", 14, 0), ("B", 16, 200)]
+}
+
+test "no truck is held back for a dearer container that's expected tomorrow" {
+  var board = port_with([("A", low, 9, true), ("H", high, 1, false)], trucks_from(9, 5, []))
+  expect_on(edit board, "H", 10)
+  expect planned(board, 9) == [("A", 9, 0), ("H", 14, 0)]
 }

@@ -11,13 +11,16 @@ import ./trucks { Trucks, max_gap }
 pub const earliest_day: Day = 10_957
 pub const latest_day: Day = 47_481
 
+pub type ExpectedDay = Day where earliest_day <= it <= latest_day
+
 // The id of something from a form, until the board gives it one of its own.
 pub const unsaved = 0
 
 pub data Contract { key id: Int, name: Text, charges: List<Charge> }
 
 // `is_ready` says that a truck could take the container from the last depot that it reached:
-// customs have released it, or it has been emptied.
+// customs have released it, or it has been emptied. Only one that's waiting for that at a depot can
+// have an `expected_day` for it.
 pub data Container {
   key id: Int,
   number: Text,
@@ -25,8 +28,12 @@ pub data Container {
   contract_id: Int,
   journey: Journey,
   is_ready: Bool = false,
+  expected_day: ExpectedDay? = none,
   invoices: List<Invoice> = [],
-} where earliest_day <= journey.days[0] and journey.latest_day() <= latest_day
+}
+  where earliest_day <= journey.days[0]
+    and journey.latest_day() <= latest_day
+    and (expected_day is none or (not is_ready and Depot.holding(journey) is not none))
 
 // `trucks` has an entry for each depot. No field has a default, or any JSON object at all would
 // read as an empty board.
@@ -54,6 +61,7 @@ pub type Refusal =
   | contract_in_use
   | already_out(Journey)
   | not_ready
+  | not_held
   | no_truck
   | out_of_date
   | changed_meanwhile
@@ -361,7 +369,13 @@ pub fn Board.place(edit self, id: Int, before: Int?) {
 // says nothing of the other depot, so it's cleared when the arrival at Kampala is recorded or taken
 // back.
 pub fn Container.record(edit self, take journey: Journey) {
-  claim self == Container { ..old self, journey: old journey, is_ready: @is_ready }
+  claim self == Container {
+    ..old self,
+    journey: old journey,
+    is_ready: @is_ready,
+    expected_day: @expected_day,
+  }
+
   spec kampala = Int(Depot.kampala.arrival)
   spec is_same_depot = ((old journey).days.size > kampala) == ((old @journey).days.size > kampala)
   claim @is_ready == (old @is_ready and is_same_depot)
@@ -369,8 +383,30 @@ pub fn Container.record(edit self, take journey: Journey) {
   // Only the dispatcher says that a container is ready. No move does.
   claim if @is_ready { old @is_ready }
 
+  // A corrected date keeps the expected day, and a move to another stage clears it.
+  spec is_same_stage = (old journey).days.size == (old @journey).days.size
+  claim @expected_day == (if is_same_stage { old @expected_day } else { none })
+
+  if journey.latest() != @journey.latest() { @expected_day = none }
   if Depot.last_reached(journey) != Depot.last_reached(@journey) { @is_ready = false }
   @journey = journey
+}
+
+pub fn Container.mark(edit self, is_ready: Bool) {
+  spec expected_day = if is_ready { none } else { old @expected_day }
+  claim self == Container { ..old self, is_ready, expected_day }
+
+  if is_ready { @expected_day = none }
+  @is_ready = is_ready
+}
+
+// Sets or removes the day when a container is expected to be released or emptied.
+pub fn Container.expect_on(edit self, expected_day: ExpectedDay?) {
+  claim fails == (old @is_ready or Depot.holding(old @journey) is none)
+  claim self == (if fails { old self } else { Container { ..old self, expected_day } })
+
+  if @is_ready or Depot.holding(@journey) is none { fail Refusal.not_held }
+  @expected_day = expected_day
 }
 
 pub fn Board.set_trucks(edit self, depot: Depot, trucks: Trucks) {

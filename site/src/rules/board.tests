@@ -181,3 +181,28 @@ test "Send all sends none if any isn't there, isn't ready, is listed twice or ha
   expect board.containers.map(it => it.journey.latest_day()) == [20_003, 20_000, 20_003, 20_000]
   expect board.trucks[0] == Trucks { first_day: 20_008, gap: 5 }
 }
+
+test "an expected day outlasts a corrected date, but not a mark or a move to another stage" {
+  var held = with_containers(1).containers[0]
+  held.expect_on(20_010)
+  held.record(on_days([20_001]))
+  held.mark(false)
+  expect held.expected_day == 20_010
+  var marked = copy held, moved = copy held
+  marked.mark(true)
+  expect marked.expect_on(20_010) fails Refusal.not_held
+  marked.mark(false)
+  moved.record(on_days([20_001, 20_002]))
+  expect moved.expect_on(20_010) fails Refusal.not_held
+  held.record(on_days([20_001, 20_002, 20_003, 20_004]))
+  expect [marked, moved, held].all(it => it.expected_day is none)
+}
+
+test "an expected day is backed up, and refused if it's off the calendar or its container is ready" {
+  var board = with_containers(1)
+  board.change_container(1, it => it.expect_on(20_010))
+  text = json.encode(board)
+  expect Board.from_backup(text) == board
+  expect Board.from_backup(text.replace("20010", "2932896")) is none
+  expect Board.from_backup(text.replace(`"is_ready":false`, `"is_ready":true`)) is none
+}
