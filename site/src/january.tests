@@ -1,4 +1,5 @@
 // Small boards for tests of the plan. Today is Saturday 9 January 2027.
+import clock { FakeClock }
 import test_tabs { BrowserTab, css, role }
 import ./december { december, open_board }
 import ./rules/board { Board, Container, Contract, unsaved }
@@ -8,6 +9,10 @@ import ./rules/trucks { Gap, TruckCount, Trucks }
 
 // The 0th of January is 31 December.
 pub fn january(date: Int) -> Day { december(31 + date) }
+
+pub fn clock_on(date: Int) -> FakeClock {
+  FakeClock { ms: Int(january(date)) * 86_400_000 + 32_400_000 }
+}
 
 // Both charge for the days in port after the first 4: Low at $50 a day, and High at $200.
 pub const low = 1

@@ -3,7 +3,9 @@ import clock { FakeClock }
 import json
 import test_tabs { BrowserTab, css, role, wait }
 import ../december { january_clock, stored_board }
-import ../january { choices, four_in_port, headline, january, open_plan, plan, trucks_from }
+import ../january {
+  choices, clock_on, four_in_port, headline, january, open_plan, plan, trucks_from,
+}
 import ./backup { restore_from }
 
 with test_tabs, Clock = january_clock()
@@ -47,8 +49,7 @@ test "booked trucks go before the regular one, which Send then puts off" {
   expect plan(tab) == ["B Mon 11 Jan $0"]
 }
 
-test "booked trucks that weren't used are gone the next day"
-    with Clock = FakeClock { ms: Int(january(10)) * 86_400_000 + 32_400_000 } {
+test "booked trucks that weren't used are gone the next day" with Clock = clock_on(10) {
   tab = open_plan(four_in_port(trucks_from(9, 2, [(9, 2)])))
   expect booked(tab) == []
   tab.click("Change trucks")

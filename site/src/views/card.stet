@@ -6,6 +6,7 @@ import ../rules/dispatch { Depot }
 import ../rules/journey { Day }
 import ../screen
 import ../words
+import ./expected_form { ExpectedLabel }
 
 pub view Card(bill: Bill) {
   container = bill.container
@@ -20,8 +21,12 @@ pub view Card(bill: Bill) {
     </h3>
     if is_advised {
       <p class="flag advised"><Icon name={icons.truck}/>"Next truck"</p>
-    } else if Depot.holding(journey) is some(depot) and not container.is_ready {
+    }
+    if Depot.holding(journey) is some(depot) and not container.is_ready {
       <p class="flag"><Icon name={icons.lock}/>{depot.held}</p>
+    }
+    if container.expected_day is not none {
+      <p class="flag"><Icon name={icons.calendar}/><ExpectedLabel container={container}/></p>
     }
     <p class="about">
       <span class="cargo">

@@ -9,6 +9,7 @@ import ../rules/journey { Event }
 import ../screen
 import ../words
 import ./container_form { ContainerDialog }
+import ./expected_form { ExpectedButton, ExpectedDialog, ExpectedLabel }
 import ./moves_form { MovesForm }
 import ./parts { IconButton, OverlapWarnings, typing_guard }
 import ./timeline { Timeline }
@@ -16,6 +17,7 @@ import ./timeline { Timeline }
 pub view ContainerSheet(bill: Bill) {
   var is_editing_moves = false
   var is_editing = false
+  var is_setting_expected = false
   live container = bill.container
   live number = words.number(@container.number)
   live guard = typing_guard()
@@ -103,8 +105,21 @@ pub view ContainerSheet(bill: Bill) {
           </label>
         }
       </div>
+      if Depot.holding(@container.journey) is not none and not @container.is_ready {
+        <div class="row expecting">
+          <ExpectedLabel container={@container}/>
+          <ExpectedButton container={@container} on.click={@is_setting_expected = true}/>
+        </div>
+      }
     }
   </dialog.Sheet>
+  if @is_setting_expected {
+    <ExpectedDialog
+      key={@container.id}
+      container={@container}
+      on.close={@is_setting_expected = false}
+    />
+  }
   if @is_editing {
     <ContainerDialog key={@container.id} existing={@container} on.close={@is_editing = false}/>
   }

@@ -27,10 +27,11 @@ ol, ul { margin: 0; padding: 0; list-style: none }
 .plan li { display: grid; grid-template-columns: 5.6rem 1fr auto; gap: 0.5rem; margin: 0; padding-block: 0.6rem; border-bottom: 1px solid var(--border) }
 .day { color: var(--muted-foreground) }
 .load { display: grid; gap: 0.15rem }
+.not-ready { font-weight: 600; color: var(--warned) }
 .part { padding-left: 0.4rem; border-left: 3px solid var(--kind) }
 .total { display: flex; align-items: baseline; justify-content: space-between; margin: 0 }
 .total strong { font-size: 1.3rem }
 
 .held { margin-top: 1.5rem }
 .held ul { display: flex; flex-wrap: wrap; gap: 0.5rem; margin-top: 0.5rem }
-.held li { display: flex; align-items: center; gap: 1rem; margin: 0; padding: 0.5rem 0.75rem }
+.held li { display: flex; flex-wrap: wrap; align-items: center; gap: 0.4rem 1rem; margin: 0; padding: 0.5rem 0.75rem }

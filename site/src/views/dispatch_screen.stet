@@ -8,10 +8,14 @@ import ../rules/trucks { Trucks }
 import ../screen
 import ../words
 import ./choices_table { ChoicesTable }
+import ./expected_form { ExpectedButton, ExpectedDialog, ExpectedLabel }
 import ./trucks_form { TrucksDialog }
 
 pub view DispatchScreen() {
   var is_changing_trucks = false
+
+  // The container whose expected day is being set, as it was when that form was opened.
+  var expecting: Container? = none
   live advice = desk.advice[Int(screen.depot)]
   live trucks = desk.board.trucks[Int(screen.depot)]
 
@@ -37,7 +41,19 @@ pub view DispatchScreen() {
   } else {
     <Comparison key={@advice.depot} advice={@advice}/>
   }
-  if not @advice.held.is_empty() { <Held advice={@advice}/> }
+  <Held
+    title="{@advice.depot.held}, but planned for"
+    containers={@advice.queue.filter(it => not it.is_ready)}
+    on.set_day={@expecting = value}
+  />
+  <Held
+    title="{@advice.depot.held}, so left out"
+    containers={@advice.held}
+    on.set_day={@expecting = value}
+  />
+  if @expecting is some(container) {
+    <ExpectedDialog key={container.id} container={container} on.close={@expecting = none}/>
+  }
   if @is_changing_trucks {
     <TrucksDialog key={@advice.depot} depot={@advice.depot} on.close={@is_changing_trucks = false}/>
   }
@@ -93,7 +109,7 @@ view Verdict(advice: Advice) {
 fn reason(advice: Advice) -> Text {
   is_alone = advice.advised().size == 1
   match advice.saving() {
-    none if is_alone => "It's the only one that's ready."
+    none if is_alone and advice.plan[0].container.is_ready => "It's the only one that's ready."
     none => "That's all that can go {words.when(advice.plan[0].day, desk.today)}."
     some(0) if is_alone => "It ties with the next best, and has waited at least as long."
     some(0) => "That ties with the next best, and a tie goes to the longest wait."
@@ -110,7 +126,7 @@ view Plan(advice: Advice, choice: Choice) {
     <h3>"If it takes {number}"</h3>
     <ol>
       for pickup in @pickups key pickup.container.id {
-        <PickupRow pickup={pickup}/>
+        <PickupRow pickup={pickup} depot={advice.depot}/>
       }
     </ol>
     <p class="total"><span>"Avoidable cost"</span><strong>{words.money(choice.cost)}</strong></p>
@@ -121,7 +137,12 @@ view Plan(advice: Advice, choice: Choice) {
       />
     } else {
       <p class="note">
-        "You can send it on {words.weekday_date(first.day)}, when the truck is free."
+        "You can send it on {words.weekday_date(first.day)}, "
+        if first.container.is_ready {
+          "when the truck is free."
+        } else {
+          "if it's marked ready by then."
+        }
       </p>
     }
   </section>
@@ -139,11 +160,12 @@ view SendButtons(depot: Depot, leaving: [Container]) {
   }
 }
 
-view PickupRow(pickup: Pickup) {
+view PickupRow(pickup: Pickup, depot: Depot) {
   <li>
     <span class="day">{words.weekday_date(pickup.day)}</span>
     <span class="load">
       <span class="stencil">{words.number(pickup.container.number)}</span>
+      if not pickup.container.is_ready { <small class="not-ready">"{depot.held} yet"</small> }
       for (charge, cost) in pickup.parts key charge.id {
         <small class="part kind-{charge.kind.name}">"{charge.name} +{words.money(cost)}"</small>
       }
@@ -152,16 +174,20 @@ view PickupRow(pickup: Pickup) {
   </li>
 }
 
-view Held(advice: Advice) {
+view Held(title: Str, containers: [Container], on.set_day: Container) {
+  if containers.is_empty() { return }
+
   <section class="held">
-    <h3>"{advice.depot.held}, so left out"</h3>
+    <h3>{title}</h3>
     <ul>
-      for container in advice.held {
+      for container in containers {
         number = words.number(container.number)
         <li class="panel">
           <span>
             <span class="stencil">{number}</span> " " <span class="muted">{container.cargo}</span>
           </span>
+          <ExpectedLabel container={container}/>
+          <ExpectedButton container={container} class="small" on.click={on.set_day(container)}/>
           <button
             class="small"
             aria-label="Mark {number} ready"

@@ -14,6 +14,7 @@ table Form  | field: Str                       | mine: Str    | theirs: Str  | s
   invoice   | "$ a day, line 1"                | "51"         | "52"         | "Check it"
   times     | "Outbound"                       | "5"          | "6"          | "Save times"
   trucks    | "Days between trucks after that" | "3"          | "4"          | "Save trucks"
+  expected  | "Expected on"                    | "2027-03-04" | "2027-03-05" | "Save day"
 }
 
 fn open_form(form: Form) -> BrowserTab {
@@ -41,6 +42,10 @@ fn open_form(form: Form) -> BrowserTab {
     :trucks => {
       tab.click(role(:tab, "Next truck"))
       tab.click("Change trucks")
+    }
+    :expected => {
+      tab.click(role(:tab, "Next truck"))
+      tab.click("Set expected day of PWNU 219644 5")
     }
   }
 

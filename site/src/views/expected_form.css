@@ -1,0 +1,1 @@
+.is-overdue { font-weight: 600; color: var(--costly) }
