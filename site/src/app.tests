@@ -14,7 +14,7 @@ test "the date and the bills move on at midnight" {
   expect tab.is_visible("Mombasa ⇄ Kampala · Mon 1 Mar")
   wait(15h + 1m)
   expect tab.is_visible("Mombasa ⇄ Kampala · Tue 2 Mar")
-  expect tab.texts(css(".figures dd")) == ["$605", "$4,340", "$6,570"]
+  expect tab.texts(css(".figures dd")) == ["$605", "$4,340", "$7,490"]
 }
 
 test "a page that's left open overnight advises, sends and moves by the new day" {

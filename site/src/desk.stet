@@ -28,8 +28,9 @@ var history = undo.History<Board>.new(max_steps: 100)
 live store = storage.slot("board", sample.board(@opened_on), on.outside_change: forget_history())
 
 pub live board = @store.value
-pub live bills = @board.containers.map(container => Bill.of(@board, container, @today))
 pub live advice = Depot.all.map(depot => Advice.of(@board, depot, @today))
+pub live plan = @advice.flat_map(advice => advice.plan)
+pub live bills = @board.containers.map(container => Bill.of(@board, container, @plan, @today))
 pub live is_unreadable = @store.is_unreadable
 pub live can_undo = @history.can_undo()
 pub live can_redo = @history.can_redo()

@@ -20,7 +20,12 @@ pub fn show_depot(chosen: Depot) { (@tab, @depot) = (:dispatch, chosen) }
 // The container whose details are open.
 var opened: Int? = none
 
-pub live opened_bill = desk.bills.first_where(bill => bill.container.id == @opened)
+// The bills need the plan, which isn't worth working out for a screen that doesn't show it.
+pub live opened_bill = if @opened is some(id) {
+  desk.bills.first_where(bill => bill.container.id == id)
+} else {
+  none
+}
 
 // Otherwise the details of a deleted container would open by themselves if it came back.
 task forget_deleted {

@@ -1,6 +1,8 @@
 // What a container's charges stand at today, and what they're projected to come to.
+import ./advice { Pickup }
 import ./board { Board, Container }
 import ./charge { Charge, Kind }
+import ./dispatch { Waiting }
 import ./journey { Day, Journey }
 import ./tariff { Cents, never_falls }
 
@@ -9,15 +11,34 @@ pub type Status = not_started | starts_tomorrow | free(days_left: Int) | running
 
 pub data Entry { charge: Charge, status: Status, today: Cents, so_far: Cents, projected: Cents }
 
-// `trip` is the container's journey, projected to its end.
-pub data Bill { container: Container, contract: Text, trip: Journey, entries: List<Entry> }
+// `trip` is the container's journey, projected to its end. `truck_day` is when it's planned to
+// leave the depot that it's at.
+pub data Bill {
+  container: Container,
+  contract: Text,
+  truck_day: Day?,
+  trip: Journey,
+  entries: List<Entry>,
+}
 
-pub fn Bill.of(board: Board, container: Container, today: Day) -> Bill {
-  // It has each charge of the container's own contract, and is projected by the board's own times.
+// `plan` has the pickups that are advised, at either depot.
+pub fn Bill.of(board: Board, container: Container, plan: [Pickup], today: Day) -> Bill {
+  // It has each charge of the container's own contract.
   spec charges = board.contract_of(container).charges
   claim result.container == container and result.contract == board.contract_of(container).name
   claim result.entries.map(entry => entry.charge) == charges
-  claim result.trip == container.journey.projected(today, board.times)
+
+  // A planned container is projected at its final bill on its truck, and any other by the board's
+  // typical times alone.
+  claim if result.truck_day is some(day) {
+    spec waiting = Waiting { journey: container.journey, charges, ready_day: day }
+    plan.any(pickup => pickup.container == container and pickup.day == day)
+      and result.trip == container.journey.continued(day, board.times)
+      and result.projected() == waiting.final_bill(day, board.times)
+  } else {
+    plan.all(pickup => pickup.container != container)
+      and result.trip == container.journey.projected(today, board.times)
+  }
 
   // Each figure is what the contract asks, day by day.
   claim every entry in result.entries {
@@ -36,9 +57,14 @@ pub fn Bill.of(board: Board, container: Container, today: Day) -> Bill {
     == charges.sum(charge => charge.owed_through(result.trip, result.trip.latest_day()))
 
   contract = board.contract_of(container)
-  trip = container.journey.projected(today, board.times)
+  truck_day = plan.first_where(pickup => pickup.container == container)?.day
+  trip = match truck_day {
+    some(day) => container.journey.continued(day, board.times)
+    none => container.journey.projected(today, board.times)
+  }
+
   entries = contract.charges.map(charge => entry(charge, container.journey, trip, today))
-  Bill { container, contract: contract.name, trip, entries }
+  Bill { container, contract: contract.name, truck_day, trip, entries }
 }
 
 fn entry(charge: Charge, journey: Journey, trip: Journey, today: Day) -> Entry {

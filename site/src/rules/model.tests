@@ -153,7 +153,7 @@ fn bills_if_first(board: Board, waiting: [Container], first: Container, day: Int
 
 fn expect_plain_bills(board: Board, today: Day) {
   for container in board.containers {
-    bill = Bill.of(board, container, today)
+    bill = Bill.of(board, container, [], today)
     events = recorded(container)
     expect bill.so_far() == plain_bill(board, container, events, today)
     expect bill.today() == bill.so_far() - plain_bill(board, container, events, today - 1)
@@ -348,7 +348,7 @@ test "a backup with any one number edited is refused, or else can be priced, adv
   edited = each("0", "-1", "47481", "2932896", "4294967295")
   for (from, to) in numbers_in(text) {
     board = Board.from_backup("{text[..from]}{edited}{text[to..]}") else continue
-    expect board.containers.all(it => Bill.of(board, it, today).projected() >= 0)
+    expect board.containers.all(it => Bill.of(board, it, [], today).projected() >= 0)
     expect Depot.all.all(depot => not Advice.of(board, depot, today).advised().is_empty())
     expect review.all(board, today).size == 2
   }

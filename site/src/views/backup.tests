@@ -40,7 +40,7 @@ test "a backup brings the board to another browser" {
   phone = open_tab("/", browser: "phone")
   restore_from(phone, office.downloads()[0].text())
   phone.click("Replace")
-  expect phone.texts(css(".figures dd")) == ["$485", "$2,935", "$4,620"]
+  expect phone.texts(css(".figures dd")) == ["$485", "$2,935", "$4,800"]
 }
 
 test "some other file can't wipe the board" {

@@ -11,8 +11,8 @@ fn open_bills() -> BrowserTab {
 
 test "the bills are split by kind of charge, with the dearest trip first" {
   tab = open_bills()
-  expect tab.texts(css(".figures dd")) == ["$2,475", "$1,900", "$1,050", "$5,425", "$7,570"]
-  expect tab.texts(css("tbody small"))[..3] == ["Water pumps", "Floor tiles", "Baker's yeast"]
+  expect tab.texts(css(".figures dd")) == ["$2,475", "$1,900", "$1,050", "$5,425", "$8,220"]
+  expect tab.texts(css("tbody small"))[..3] == ["Water pumps", "Floor tiles", "Baled clothing"]
   expect tab.texts(css("tbody tr:has(small) td"))[4..9]
     == ["$460", "$930", "$300", "$1,690", "$1,690"]
 }
@@ -21,10 +21,10 @@ test "the totals and the download follow the search" {
   tab = open_bills()
   tab.type(css("input[type=search]"), "tiles")
   tab.press("enter")
-  expect tab.texts(css(".figures dd")) == ["$680", "$120", "$0", "$800", "$1,260"]
+  expect tab.texts(css(".figures dd")) == ["$680", "$120", "$0", "$800", "$1,520"]
   tab.click("Download CSV")
   expect tab.downloads()[0].text().lines()[1..] == [
-    "PWNU2048176,Floor tiles,Pwani Lines 20 ft,Port,2027-02-10,680.00,120.00,0.00,800.00,1260.00",
+    "PWNU2048176,Floor tiles,Pwani Lines 20 ft,Port,2027-02-10,680.00,120.00,0.00,800.00,1520.00",
   ]
 }
 

@@ -15,7 +15,7 @@ test "each container is in its stage, and the totals leave out the one that's ba
   expect cargoes(tab, :landed) == ["Floor tiles", "Solar panels", "Apples", "Printing paper"]
   expect cargoes(tab, :delivered) == ["Baled clothing", "Baker's yeast"]
   expect tab.texts(css(".stage .count")) == ["4", "1", "1", "2", "1", "1"]
-  expect tab.texts(css(".figures dd")) == ["$555", "$3,735", "$5,880"]
+  expect tab.texts(css(".figures dd")) == ["$555", "$3,735", "$6,530"]
 }
 
 test "a card shows each charge apart, and the projected bill" {
@@ -24,7 +24,7 @@ test "a card shows each charge apart, and the projected bill" {
     == ["Port storage", "Demurrage", "Detention", "Truck waiting"]
   expect on_card(tab, "NLSU5419660", ".amount") == ["$300", "$90", "$150", "$150"]
   expect on_card(tab, "NLSU5419660", ".pace") == ["stopped", "stopped", "$50 a day", "stopped"]
-  expect on_card(tab, "NLSU5419660", "footer > *") == ["Projected, 5 Mar", "$890"]
+  expect on_card(tab, "NLSU5419660", "footer > *") == ["Projected, 7 Mar", "$1,090"]
   expect on_card(tab, "NLSU5419660", ".stay") == ["8 days"]
   expect on_card(tab, "NLSU5583904", ".pace") == ["$60 a day", "1 free day left"]
   expect on_card(tab, "NLSU5331482", "footer > *") == ["Final bill", "$1,690"]
@@ -120,7 +120,7 @@ test "putting a column in another order changes no dates" {
   tab.press("down")
   tab.press("space")
   expect cargoes(tab, :landed)[..2] == ["Solar panels", "Floor tiles"]
-  expect tab.texts(css(".figures dd")) == ["$555", "$3,735", "$5,880"]
+  expect tab.texts(css(".figures dd")) == ["$555", "$3,735", "$6,530"]
   expect on_card(tab, "PWNU2048176", ".flag") == []
 }
 

@@ -42,6 +42,8 @@ h3 button:hover { text-decoration: underline; background: none }
 [data-status="free"] .pace { color: var(--safe) }
 [data-status="idle"] { border-left-color: color-mix(in srgb, var(--kind) 35%, transparent) }
 
+.truck-day { margin: 0 0.55rem 0.4rem; font-weight: 600 }
+
 footer { align-items: baseline; border-top: 1px dashed var(--border) }
 footer span { color: var(--muted-foreground) }
 footer strong { font-size: 0.95rem }

@@ -41,6 +41,9 @@ pub view Card(bill: Bill) {
       }
       <ChargeLine entry={entry}/>
     }
+    if bill.truck_day is some(day) {
+      <p class="truck-day">"Truck {words.when(day, desk.today)}"</p>
+    }
     <footer>
       if journey.is_over() {
         <span>"Final bill"</span>

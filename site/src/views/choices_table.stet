@@ -18,7 +18,7 @@ fn rows_of(advice: Advice) -> List<Row> {
       id: container.id,
       number: words.number(container.number),
       cargo: container.cargo,
-      run_up: Bill.of(desk.board, container, desk.today).so_far(),
+      run_up: Bill.of(desk.board, container, advice.plan, desk.today).so_far(),
       avoidable: choice.cost,
     }
   })

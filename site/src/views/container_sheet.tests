@@ -14,33 +14,34 @@ fn open_sheet(number: Str) -> BrowserTab {
 
 test "the sheet shows how each charge is made up" {
   tab = open_sheet("PWNU 204817 6")
-  expect tab.texts(css("dialog .figures dd")) == ["$800", "$1,260"]
-  expect tab.texts(css(".sums")) == ["$680", "$120 so far, $580 projected", "$0"]
+  expect tab.texts(css("dialog .figures dd")) == ["$800", "$1,520"]
+  expect tab.texts(css(".sums"))
+    == ["$680 so far, $780 projected", "$120 so far, $740 projected", "$0"]
   expect tab.texts(css(".working")) == [
-    "4 free days (10 Feb to 13 Feb) + 6 days at $30 (14 Feb to 19 Feb) + 10 days at $50 (20 Feb to 1 Mar)",
-    "14 free days (10 Feb to 23 Feb) + 7 days at $20 (24 Feb to 2 Mar) + 7 days at $40 (3 Mar to 9 Mar) + 2 days at $80 (10 Mar to 11 Mar)",
-    "1 free day (4 Mar)",
+    "4 free days (10 Feb to 13 Feb) + 6 days at $30 (14 Feb to 19 Feb) + 12 days at $50 (20 Feb to 3 Mar)",
+    "14 free days (10 Feb to 23 Feb) + 7 days at $20 (24 Feb to 2 Mar) + 7 days at $40 (3 Mar to 9 Mar) + 4 days at $80 (10 Mar to 13 Mar)",
+    "1 free day (6 Mar)",
   ]
-  expect tab.texts(css(".moves span"))[..3] == ["Wed 10 Feb", "expected 1 Mar", "expected 3 Mar"]
+  expect tab.texts(css(".moves span"))[..3] == ["Wed 10 Feb", "expected 3 Mar", "expected 5 Mar"]
 }
 
 test "the steps are drawn at their own days and rates" {
-  // The trip is 30 days long, today is its 20th, and its highest rate is $80.
+  // The trip is 32 days long, today is its 20th, and its highest rate is $80.
   tab = open_sheet("PWNU 204817 6")
   track = tab.bounding_box(css(".kind-line .steps"))
   in_days = tab.bounding_boxes(css(".kind-line .steps > *")).map(
     box => (
-      ((box.x - track.x) * 30.0 / track.width).round(),
-      (box.width * 30.0 / track.width).round(),
+      ((box.x - track.x) * 32.0 / track.width).round(),
+      (box.width * 32.0 / track.width).round(),
     )
   )
-  expect in_days == [(0.0, 14.0), (14.0, 7.0), (21.0, 7.0), (28.0, 2.0), (20.0, 10.0)]
+  expect in_days == [(0.0, 14.0), (14.0, 7.0), (21.0, 7.0), (28.0, 4.0), (20.0, 12.0)]
   paid = tab.bounding_boxes(css(".kind-line .step:not(.is-free)"))
   expect paid.map(box => (box.height * 80.0 / track.height).round()) == [20.0, 40.0, 80.0]
   legs = tab.bounding_boxes(css(".leg"))
-  expect legs.map(box => (box.width * 30.0 / track.width).round()) == [19.0, 2.0, 1.0, 3.0, 4.0]
-  expect legs.map(box => ((box.x - track.x) * 30.0 / track.width).floor())
-    == [0.0, 19.0, 21.0, 22.0, 25.0]
+  expect legs.map(box => (box.width * 32.0 / track.width).round()) == [21.0, 2.0, 1.0, 3.0, 4.0]
+  expect legs.map(box => ((box.x - track.x) * 32.0 / track.width).floor())
+    == [0.0, 21.0, 23.0, 24.0, 27.0]
 }
 
 test "each step names its own dates" {
@@ -49,7 +50,7 @@ test "each step names its own dates" {
   expect tips == [
     "10 Feb to 13 Feb: 4 free days",
     "14 Feb to 19 Feb: 6 days at $30",
-    "20 Feb to 1 Mar: 10 days at $50",
+    "20 Feb to 3 Mar: 12 days at $50",
   ]
 }
 

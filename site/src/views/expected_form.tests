@@ -9,14 +9,14 @@ import ./board_screen { drag_to, on_card }
 
 with test_tabs, Clock = january_clock()
 
-fn with_one_held() -> Board {
+pub fn with_one_held() -> Board {
   port_with(
     [("A", low, 1, true), ("B", low, 2, true), ("H", high, 1, false)],
     trucks_from(9, 2, []),
   )
 }
 
-fn with_one_expected() -> Board {
+pub fn with_one_expected() -> Board {
   var board = with_one_held()
   expect_on(edit board, "H", 11)
   board

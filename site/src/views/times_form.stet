@@ -27,7 +27,8 @@ pub view TimesDialog(on.close) {
   <FormDialog aria-label="Typical times" on.close={on.close()}>
     <h2>"Typical days in each stage"</h2>
     <p class="muted">
-      "Bills are projected from these. A stage that has overrun is taken to end today."
+      "Bills are projected from these. A stage that has overrun is taken to end today. "
+      "A container that's planned for a truck leaves its depot on that truck's day."
     </p>
     <form on.submit={save()}>
       <div class="fields">

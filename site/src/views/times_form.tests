@@ -8,6 +8,6 @@ test "a slower return raises the projection, and not what's been run up" with te
   expect tab.is_visible("Enter the days for every stage.")
   tab.type(css("dialog label:last-child input"), "6")
   tab.click("Save times")
-  expect tab.texts(css(".figures dd")) == ["$555", "$3,735", "$7,380"]
+  expect tab.texts(css(".figures dd")) == ["$555", "$3,735", "$7,960"]
   expect tab.texts(css("[data-stage=left_empty] > header p")) == ["To Mombasa · 6 days"]
 }
