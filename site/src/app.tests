@@ -5,6 +5,7 @@ import test_tabs { css, open_blank_tab, open_tab, role, wait }
 import ./rules/board { Container, unsaved }
 import ./rules/journey { on_days }
 import ./rules/sample
+import ./rules/trucks { Trucks }
 
 with test_tabs
 
@@ -91,4 +92,39 @@ test "a busy yard with a year of trips behind it still works" {
   tab.click(role(:tab, "Next truck"))
   tab.click(css(".plan .primary"))
   expect tab.count(css(".plan li")) == 62
+}
+
+test "a yard of 400 with booked trucks and expected days is planned, projected and sent" {
+  set_time_limit(3m)
+  today = 20_878
+  var yard = sample.board(today)
+  for count in 0..396 {
+    yard.save_container(Container {
+      id: unsaved,
+      number: "B{count}",
+      cargo: "",
+      contract_id: yard.contracts[count % 3].id,
+      journey: on_days([today - count % 23]),
+      is_ready: count % 2 == 0,
+      expected_day: if count % 2 == 0 { none } else { some(today + count % 61) },
+    })
+  }
+
+  yard.set_trucks(:mombasa, Trucks {
+    first_day: today,
+    gap: 1,
+    booked: Map.of_pairs([(today, 50), (today + 7, 50)]),
+  })
+
+  tab = open_blank_tab()
+  tab.store(:local, "board", json.encode(yard))
+  tab.visit("/")
+  totals = tab.texts(css(".figures dd"))
+  expect tab.count(css("[data-stage=landed] .advised")) == 51
+  tab.click(role(:tab, "Next truck"))
+  expect tab.count(css(".plan li")) == 399
+  tab.click("Send all")
+  expect tab.count(css(".plan li")) == 348
+  tab.click(role(:tab, "Board"))
+  expect tab.texts(css(".figures dd"))[2] == totals[2]
 }

@@ -2,7 +2,7 @@
 // that's written from the brief. Claims only cover calls that return, and this shows that they do.
 import json
 import ../december { board_with, december, invoice_for }
-import ./advice { Advice }
+import ./advice { Advice, Pickup }
 import ./bill { Bill }
 import ./board { Board, Container, Contract, earliest_day, latest_day, unsaved }
 import ./charge { Charge, between }
@@ -23,10 +23,14 @@ type Step =
   | wait(Few)
   | drag_on(Few)
   | drag_back(Few)
-  | mark_ready(Few)
+  | mark(Few, Bool)
+  | expect_in(Few, days: Few)
+  | put_last(Few)
   | send(Few)
+  | send_all(Depot)
   | set_time(Few, Few)
   | set_trucks(Depot, Few, Few)
+  | book(Depot, days: Few, count: Few)
   | bill(Few, ago: Few, days: Few, tens: Few)
 
 type Steps = List<Step> where it.size <= 30
@@ -74,24 +78,53 @@ fn drag(edit board: Board, place: Int, stages: Int, today: Day) {
   board.change_container(container.id, it => it.record(journey))
 }
 
+fn bills_of(board: Board, today: Day) -> List<Bill> {
+  plan = Depot.all.flat_map(depot => Advice.of(board, depot, today).plan)
+  board.containers.map(container => Bill.of(board, container, plan, today))
+}
+
 fn take_step(edit board: Board, edit today: Day, step: Step) {
   match step {
     :wait(days) => today += days
     :drag_on(place) => drag(edit board, place, 1, today)
     :drag_back(place) => drag(edit board, place, -1, today)
-    :mark_ready(place) =>
-      board.change_container(board.containers[place].id, it => it.is_ready = true)
+    :mark(place, is_ready) =>
+      board.change_container(board.containers[place].id, it => it.mark(is_ready))
+    :expect_in(place, days) => if Depot.holding(board.containers[place].journey) is not none {
+      board.change_container(board.containers[place].id, it => {
+        it.mark(false)
+        it.expect_on(today + days)
+      })
+    }
+    :put_last(place) => board.place(board.containers[place].id, none)
     :send(place) => if Depot.holding(board.containers[place].journey) is some(depot) {
-      // The page offers Send for a container in the queue, when the advice's truck is today's.
+      // The page offers Send for a container that's a choice, when the plan's first truck is
+      // today's.
       id = board.containers[place].id
       advice = Advice.of(board, depot, today)
-      if advice.plan.first()?.day == today and advice.queue.any(it => it.id == id) {
+      if advice.plan.first()?.day == today
+          and advice.comparison.choices.any(it => advice.taken(it).id == id) {
         board.send(depot, id, today)
       }
     }
+    :send_all(depot) => {
+      // Following the advice is what the projections took for granted.
+      before = bills_of(board, today).map(bill => bill.projected())
+      leaving = Advice.of(board, depot, today).plan.filter(it => it.day == today)
+      board.send_all(depot, leaving.map(it => it.container.id), today)
+      expect bills_of(board, today).map(bill => bill.projected()) == before
+    }
     :set_time(stage, days) => board.times[min(4, stage)] = days
-    :set_trucks(depot, wait, gap) =>
-      board.set_trucks(depot, Trucks { first_day: today + wait, gap: gap + 1 })
+    :set_trucks(depot, wait, gap) => board.set_trucks(depot, Trucks {
+      ..board.trucks[Int(depot)],
+      first_day: today + wait,
+      gap: gap + 1,
+    })
+    :book(depot, days, count) => {
+      var changed = copy board.trucks[Int(depot)]
+      changed.booked[today + days] = 1 + count % 3
+      board.set_trucks(depot, changed)
+    }
     :bill(place, ago, days, tens) => {
       container = board.containers[place]
       charge_id = board.contract_of(container).charges[days % 2].id
@@ -141,46 +174,101 @@ fn plain_final_bill(board: Board, container: Container, next_move: Int) -> Int {
   plain_bill(board, container, events, events[5])
 }
 
-// The least that these containers' whole bills can come to, trying every order.
-fn least_bills(board: Board, waiting: [Container], day: Int, gap: Int) -> Int {
-  waiting.map(first => bills_if_first(board, waiting, first, day, gap)).min() else 0
+fn can_take(container: Container, day: Int, today: Day) -> Bool {
+  container.is_ready or (day > today and container.expected_day is some(from) and day >= from)
 }
 
-fn bills_if_first(board: Board, waiting: [Container], first: Container, day: Int, gap: Int) -> Int {
-  others = waiting.filter(other => other.id != first.id)
-  plain_final_bill(board, first, day) + least_bills(board, others, day + gap, gap)
+// Where a walk along the calendar has got to: the booked trucks that have gone that day, and the
+// day from which the regular one is free.
+data Yard { day: Int, used: Int, regular: Int }
+
+type Loads = List<(Container, Int)>
+
+// Every plan within the rules, with each container's day. Those that take the first in the list
+// sooner come first.
+fn every_plan(waiting: [Container], depot: Trucks, take yard: Yard, today: Day) -> List<Loads> {
+  if waiting.is_empty() { return [[]] }
+  loop {
+    has_load = waiting.any(it => can_take(it, yard.day, today))
+    if has_load and yard.used < (depot.booked.get(yard.day) else 0) {
+      yard.used += 1
+      break
+    }
+
+    if has_load and yard.regular <= yard.day {
+      yard.regular = yard.day + depot.gap
+      break
+    }
+
+    (yard.day, yard.used) = (yard.day + 1, 0)
+  }
+
+  var plans = List<Loads>()
+  for first in waiting.filter(it => can_take(it, yard.day, today)) {
+    for rest in every_plan(waiting.filter(it => it.id != first.id), depot, yard, today) {
+      plans.push([(first, yard.day)] + rest)
+    }
+  }
+
+  plans
+}
+
+// Each truck's container, day and avoidable cost.
+type Priced = List<(Int, Int, Int)>
+
+fn cost_of(plan: Priced) -> Int { plan.sum(it => it.2) }
+
+// The cheapest plan for each container that could go first, with the advised one first.
+fn plain_choices(board: Board, depot: Depot, today: Day) -> List<Priced> {
+  events = if depot == :mombasa { 1 } else { 4 }
+  waiting = board.containers
+    .filter(it => it.journey.days.size == events and (it.is_ready or it.expected_day is not none))
+    .sorted_by(it => recorded(it)[events - 1])
+  entered = board.trucks[Int(depot)]
+  plans =
+    every_plan(waiting, entered, Yard { day: today, used: 0, regular: entered.first_day }, today)
+  priced = plans.map(plan => plan.map(((container, day)) => {
+    soonest = plan.first_where(it => can_take(container, it.1, today)) else panic("it has a truck")
+    (
+      container.id,
+      day,
+      plain_final_bill(board, container, day) - plain_final_bill(board, container, soonest.1),
+    )
+  }))
+
+  waiting
+    .filter_map(first => priced.filter(plan => plan[0].0 == first.id).min_by(cost_of))
+    .sorted_by(cost_of)
 }
 
 fn expect_plain_bills(board: Board, today: Day) {
-  for container in board.containers {
-    bill = Bill.of(board, container, [], today)
+  planned = Depot.all.flat_map(depot => plain_choices(board, depot, today).first() else [])
+  for bill in bills_of(board, today) {
+    container = bill.container
     events = recorded(container)
     expect bill.so_far() == plain_bill(board, container, events, today)
     expect bill.today() == bill.so_far() - plain_bill(board, container, events, today - 1)
     on_time = events[events.size - 1] + (board.times.get(events.size - 1) else 0)
-    expect bill.projected() == plain_final_bill(board, container, max(today, on_time))
+    leaves =
+      planned.first_where(it => it.0 == container.id).map(it => it.1) else max(today, on_time)
+    expect bill.projected() == plain_final_bill(board, container, leaves)
   }
 }
 
-fn expect_plain_advice(board: Board, depot: Depot, today: Day) {
-  events = if depot == :mombasa { 1 } else { 4 }
-  waiting = board.containers.filter(it => it.is_ready and it.journey.days.size == events)
-  trucks = board.trucks[Int(depot)]
-  day = max(today, trucks.first_day)
-  best = waiting.min_by(first => {
-    (bills_if_first(board, waiting, first, day, trucks.gap), recorded(first)[events - 1])
-  })
+fn shown(plan: [Pickup]) -> Priced { plan.map(it => (it.container.id, Int(it.day), it.cost)) }
 
+fn expect_plain_advice(board: Board, depot: Depot, today: Day) {
+  plain = plain_choices(board, depot, today)
   advice = Advice.of(board, depot, today)
-  expect advice.advised().first()?.id == best?.id
-  unavoidable = waiting.sum(container => plain_final_bill(board, container, day))
-  for choice in advice.comparison.choices {
-    bills = bills_if_first(board, waiting, advice.taken(choice), day, trucks.gap)
-    expect choice.cost == bills - unavoidable
-    for pickup in advice.pickups(choice, board.times) {
-      expect pickup.parts.sum(part => part.1) == pickup.cost
-    }
-  }
+  plans = advice.comparison.choices.map(choice => advice.pickups(choice, board.times))
+  expect plans.map(it => shown(it)) == plain
+  expect advice.comparison.choices.map(choice => choice.cost) == plain.map(cost_of)
+  expect plans.all(plan => plan.all(pickup => pickup.parts.sum(part => part.1) == pickup.cost))
+  best: Priced = plain.first() else []
+  first_day = best.filter(it => it.1 == best[0].1).map(it => it.0)
+  expect shown(advice.plan) == best and advice.advised().map(it => it.id) == first_day
+  next_best = plain.first_where(plan => not first_day.has(plan[0].0))
+  expect advice.saving() == next_best.map(plan => cost_of(plan) - cost_of(best))
 }
 
 // However many invoices come for a charge, together they're passed for no more than it has run up.
@@ -225,6 +313,49 @@ test "a board's bills, advice and invoices agree with a plain model" (
   expect_nothing_paid_twice(board, today)
   expect_plain_underbilling(board, today)
   expect Board.from_backup(json.encode(board)) == board
+}
+
+// Generated steps seldom crowd one depot with bookings and expected days, so this does.
+test "a crowded port's plan and projections agree with the model" (
+  terms: [Terms; 2],
+  drawn: [(Bool, Few, Few?); 5],
+  bookings: [(Few, Few); 2],
+  regular: (Few, Few),
+  later: Few,
+) {
+  set_time_limit(120s)
+  var today: Day = 20_878, board = Board()
+  ids = terms.map(it => {
+    board.save_contract(Contract {
+      id: unsaved,
+      name: "",
+      charges: [charge_on(Terms { ..it, starts: 0 })],
+    })
+  })
+
+  var steps: List<Step> = [:set_trucks(:mombasa, regular.0, regular.1)]
+  for at, (is_first_contract, stay, expected_in) in drawn {
+    contract_id = ids[if is_first_contract { 0 } else { 1 }]
+    journey = on_days([today - stay])
+    board.save_container(Container {
+      id: unsaved,
+      number: "{at}",
+      cargo: "",
+      contract_id,
+      journey,
+      is_ready: true,
+    })
+
+    if expected_in is some(days) { steps.push(:expect_in(at, days)) }
+  }
+
+  for (days, count) in bookings { steps.push(:book(:mombasa, days, count)) }
+
+  for step in steps + [:wait(later / 2)] { take_step(edit board, edit today, step) }
+
+  expect_plain_advice(board, :mombasa, today)
+  expect_plain_bills(board, today)
+  take_step(edit board, edit today, :send_all(:mombasa))
 }
 
 test "what may yet be invoiced agrees with the model when invoices share their days" (
@@ -343,12 +474,15 @@ fn numbers_in(text: Str) -> List<(Int, Int)> {
 
 test "a backup with any one number edited is refused, or else can be priced, advised and checked" {
   set_time_limit(120s)
-  today = 20_878
-  text = json.encode(sample.board(today))
+  var today: Day = 20_878
+  var saved = sample.board(today)
+  saved.change_container(saved.containers[3].id, it => it.expect_on(today + 1))
+  take_step(edit saved, edit today, :book(:mombasa, 1, 1))
+  text = json.encode(saved)
   edited = each("0", "-1", "47481", "2932896", "4294967295")
   for (from, to) in numbers_in(text) {
     board = Board.from_backup("{text[..from]}{edited}{text[to..]}") else continue
-    expect board.containers.all(it => Bill.of(board, it, [], today).projected() >= 0)
+    expect bills_of(board, today).all(bill => bill.projected() >= 0)
     expect Depot.all.all(depot => not Advice.of(board, depot, today).advised().is_empty())
     expect review.all(board, today).size == 2
   }
