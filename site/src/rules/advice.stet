@@ -3,7 +3,7 @@ import ./assignment { is_order, total }
 import ./board { Board, Container }
 import ./charge { Charge }
 import ./dispatch { Choice, Comparison, Depot, Waiting, compare, delay_cost }
-import ./journey { Day, TravelTimes }
+import ./journey { Day, PlannedDay, TravelTimes }
 import ./tariff { Cents }
 
 // `queue` has the containers that are planned for, with the longest wait first, and `held` has the
@@ -22,7 +22,7 @@ pub data Advice {
 pub data Pickup {
   place: Int,
   container: Container,
-  day: Day,
+  day: PlannedDay,
   cost: Cents,
   parts: List<(Charge, Cents)>,
 }
@@ -140,7 +140,7 @@ pub fn Advice.advised(self) -> List<Container> {
 // if there's any.
 pub fn Advice.saving(self) -> Cents? {
   spec others = @comparison.choices.filter(choice => {
-    not @plan.any(it => it.day == @plan[0].day and it.place == choice.order[0])
+    not @plan.any(it => it.day == @plan[0].day and choice.order.first() == it.place)
   })
 
   claim (result is none) == others.is_empty()
@@ -150,7 +150,7 @@ pub fn Advice.saving(self) -> Cents? {
   }
 
   next_best = try @comparison.choices.first_where(choice => {
-    not @plan.any(it => it.day == @plan[0].day and it.place == choice.order[0])
+    not @plan.any(it => it.day == @plan[0].day and choice.order.first() == it.place)
   })
 
   next_best.cost - @comparison.choices[0].cost
@@ -176,8 +176,9 @@ pub fn Advice.pickups(self, choice: Choice, times: TravelTimes) -> List<Pickup> 
   // The parts leave out nothing that the wait adds, and have nothing else.
   claim every pickup in result {
     spec own = @waiting[pickup.place]
-    pickup.parts.sum(part => part.1)
-      == own.added_by(pickup.day, own.soonest(@comparison.days), times)
+    if own.added_by(pickup.day, own.soonest(@comparison.days), times) is some(added) {
+      pickup.parts.sum(part => part.1) == added
+    }
   }
 
   order = @comparison.order_for(choice)

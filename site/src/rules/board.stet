@@ -457,34 +457,46 @@ pub fn Board.send(edit self, depot: Depot, id: Int, today: Day) {
   @trucks[Int(depot)].use_one(today)
 }
 
+spec fn Board.has_sent(self, before: Board, depot: Depot, id: Int, today: Day) -> Bool {
+  before.container(id) is some(it)
+    and it.is_ready
+    and it.journey.latest() == depot.arrival
+    and @container(id)?.journey == it.journey.moved_to(depot.departure, today)
+}
+
 // Sends each of these containers in turn, or none of them.
 pub fn Board.send_all(edit self, depot: Depot, ids: [Int], today: Day) {
   claim if fails { identical(self, old self) }
 
   // Each was ready here and leaves today, and no other container changes.
   claim if succeeds {
-    every id in ids {
-      (old self).container(id) is some(it)
-        and it.is_ready
-        and it.journey.latest() == depot.arrival
-        and @container(id)?.journey == it.journey.moved_to(depot.departure, today)
-    }
+    every id in ids { @has_sent(old self, depot, id, today) }
   }
 
   claim @containers.size == (old self).containers.size
     and every at, other in (old self).containers { ids.has(other.id) or @containers[at] == other }
 
-  // No more go than there are trucks today.
+  // Each uses up one of today's trucks.
   spec trucks_before = (old self).trucks[Int(depot)]
   claim if succeeds {
-    ids.size
-      <= trucks_before.booked_on(today) + (if trucks_before.first_day <= today { 1 } else { 0 })
+    ids.size + @trucks[Int(depot)].count_on(today) == trucks_before.count_on(today)
   }
 
   claim has_no_new_shared_day(@containers, old @containers)
 
   var sent = copy self
-  for id in ids { sent.send(depot, id, today) }
+  for done, id in ids {
+    invariant every gone in ids[..done] { sent.has_sent(self, depot, gone, today) }
+    invariant sent.containers.size == @containers.size and every at, other in @containers {
+      sent.containers[at].id == other.id
+        and (ids[..done].has(other.id) or sent.containers[at] == other)
+    }
+
+    invariant done + sent.trucks[Int(depot)].count_on(today) == trucks_before.count_on(today)
+    invariant has_no_new_shared_day(sent.containers, @containers)
+
+    sent.send(depot, id, today)
+  }
 
   self = sent
 }

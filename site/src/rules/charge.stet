@@ -2,7 +2,7 @@
 // the days on that clock.
 import json { Json }
 import ./journey { Day, Event, Journey }
-import ./tariff { Cents, Rate, Tariff, at_one_rate }
+import ./tariff { Cents, Rate, Tariff, at_one_rate, never_falls }
 
 pub table Kind | label: Str {
   storage      | "Port storage"
@@ -187,6 +187,21 @@ pub proof fn grows_by_the_day(charge: Charge, journey: Journey, yesterday: Day, 
 pub proof fn bill_never_falls(charge: Charge, journey: Journey, earlier: Day, later: Day) {
   require earlier <= later
   claim charge.owed_through(journey, earlier) <= charge.owed_through(journey, later)
+}
+
+pub proof fn more_days_cost_more(
+  charge: Charge,
+  one: Journey,
+  through: Day,
+  other: Journey,
+  until: Day,
+) {
+  require charge.days_through(one, through) <= charge.days_through(other, until)
+  claim charge.owed_through(one, through) <= charge.owed_through(other, until)
+
+  priced_by_the_clock(charge, one, through)
+  priced_by_the_clock(charge, other, until)
+  never_falls(charge.tariff, charge.days_through(one, through), charge.days_through(other, until))
 }
 
 // Adding up calendar days comes to the same as pricing the days that are on the clock.

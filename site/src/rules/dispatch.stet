@@ -3,7 +3,7 @@
 import ./assignment {
   can_take, cheapest_orders, cost_of, is_cheapest, is_order, settle_ties, total,
 }
-import ./charge { Charge }
+import ./charge { Charge, more_days_cost_more }
 import ./journey { Day, Event, Journey, PlannedDay, TravelTimes }
 import ./tariff { Cents, never_falls }
 import ./trucks { Trucks }
@@ -104,7 +104,44 @@ fn Waiting.avoidable(self, days: [Day], times: TravelTimes) -> List<Cents?> {
   }
 
   least = @bill_if_leaving(@soonest(days), times)
-  days.map(day => if day < @ready_day { none } else { some(@bill_if_leaving(day, times) - least) })
+  costs = days.map(day => if day < @ready_day {
+    none
+  } else {
+    some(@bill_if_leaving(day, times) - least)
+  })
+
+  prove every day in days {
+    if day >= @ready_day {
+      run_up <= @final_bill(@soonest(days), times) <= @final_bill(day, times)
+    }
+  } by {
+    waiting_never_saves(self, @soonest(days), day, times)
+  }
+
+  costs
+}
+
+proof fn waiting_never_saves(
+  waiting: Waiting,
+  soonest: PlannedDay,
+  leaves: PlannedDay,
+  times: TravelTimes,
+) {
+  require waiting.journey.latest_day() <= soonest <= leaves
+
+  spec run_up = waiting.charges.sum(charge => charge.owed_through(waiting.journey, soonest))
+  claim run_up <= waiting.final_bill(soonest, times) <= waiting.final_bill(leaves, times)
+
+  (early, late) =
+    (waiting.journey.continued(soonest, times), waiting.journey.continued(leaves, times))
+  prove every charge in waiting.charges {
+    charge.owed_through(waiting.journey, soonest)
+      <= charge.owed_through(early, early.latest_day())
+      <= charge.owed_through(late, late.latest_day())
+  } by {
+    more_days_cost_more(charge, waiting.journey, soonest, early, early.latest_day())
+    more_days_cost_more(charge, early, early.latest_day(), late, late.latest_day())
+  }
 }
 
 // `order` has the place in the queue of each truck's container. It's one of the cheapest that begin
@@ -186,6 +223,10 @@ pub fn compare(queue: [Waiting], trucks: Trucks, times: TravelTimes) -> Comparis
   days = trucks.leaving_days(queue.map(it => it.ready_day).sorted())
   columns = queue.map(waiting => waiting.avoidable(days, times))
   costs = List.filled_by(queue.size, truck => columns.map(column => column[truck]))
+
+  // The first truck waits for a load, so there's always a choice.
+  prove queue.is_empty() or any place in 0..queue.size { queue[place].ready_day <= days[0] }
+  prove queue.is_empty() or any place in 0..queue.size { costs[0][place] is not none }
   found = cheapest_orders(costs)
   choices = found.orders.map(order => Choice { order, cost: cost_of(costs, order) })
   ranked = choices.sorted_by(choice => choice.cost)

@@ -15,6 +15,10 @@ pub Trucks is Json
 
 pub spec fn Trucks.booked_on(self, day: Day) -> Int { @booked.get(day) else 0 }
 
+pub spec fn Trucks.count_on(self, day: Day) -> Int {
+  @booked_on(day) + (if @first_day <= day { 1 } else { 0 })
+}
+
 // The days that are booked from today on, in order, each with its number of trucks.
 pub fn Trucks.bookings(self, today: Day) -> List<(Day, TruckCount)> {
   @booked.map((day, count) => (day, count)).filter(it => it.0 >= today).sorted()
@@ -54,6 +58,9 @@ fn Trucks.next_from(self, from: Day) -> Day {
 
   var next = max(from, @first_day)
   for day, _ in @booked {
+    invariant from <= next <= max(from, @first_day) and @has_one_on(next)
+    invariant every seen, _ in @booked { _rest.has(seen) or not (from <= seen < next) }
+
     if from <= day < next { next = day }
   }
 
@@ -103,11 +110,42 @@ pub fn Trucks.leaving_days(self, ready_days: [Day]) -> List<Day> {
   claim @are_enough_for(result)
 
   var left = copy self, days = List<Day>()
-  for ready_day in ready_days {
+  for at, ready_day in ready_days {
+    invariant left.is_left_of(self, days)
+    invariant @leave_on(days, ready_days[..at]) and @are_enough_for(days)
+
     day = left.next_from(ready_day)
+    spec before = left
     left.use_one(day)
+    proof one_more_goes(self, days, before, day, left)
     days.push(day)
   }
 
   days
+}
+
+// Whether these are the trucks that `all` has left, after one has gone on each day in `gone`.
+spec fn Trucks.is_left_of(self, all: Trucks, gone: [Day]) -> Bool {
+  @gap == all.gap and every day: Day {
+    @booked_on(day) == max(0, all.booked_on(day) - gone.count(it => it == day))
+      and (@first_day <= day) == all.is_regular_free(gone, day)
+  }
+}
+
+proof fn one_more_goes(all: Trucks, gone: [Day], before: Trucks, day: Day, after: Trucks) {
+  require before.is_left_of(all, gone) and all.are_enough_for(gone)
+  require before.has_one_on(day) and after.has_one_less_than(before, day)
+  claim after.is_left_of(all, gone + [day])
+  claim all.are_enough_for(gone + [day])
+}
+
+// The rules leave no choice of days, so any plan within them uses the same trucks.
+pub proof fn days_are_settled(trucks: Trucks, ready_days: [Day], one: [Day], other: [Day]) {
+  require trucks.leave_on(one, ready_days) and trucks.leave_on(other, ready_days)
+  claim one == other
+
+  if ready_days.size > 0 {
+    last = ready_days.size - 1
+    days_are_settled(trucks, ready_days[..last], one[..last], other[..last])
+  }
 }
