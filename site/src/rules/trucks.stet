@@ -109,6 +109,9 @@ pub fn Trucks.leaving_days(self, ready_days: [Day]) -> List<Day> {
   claim @leave_on(result, ready_days)
   claim @are_enough_for(result)
 
+  // The first truck in the list is the first to leave.
+  claim if ready_days.all(it => it >= ready_days[0]) { result.all(it => it >= result[0]) }
+
   var left = copy self, days = List<Day>()
   for at, ready_day in ready_days {
     invariant left.is_left_of(self, days)
