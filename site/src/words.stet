@@ -1,7 +1,7 @@
 // How money, days, container numbers and the board's refusals are written on the page.
 import time
 import zone
-import ./rules/board { Container, Refusal }
+import ./rules/board { Refusal }
 import ./rules/container_number
 import ./rules/journey { Day, Journey }
 import ./rules/tariff { Cents }
@@ -57,12 +57,6 @@ pub fn number(plain: Str) -> Text {
 }
 
 expect number("PWNU2048176") == "PWNU 204817 6" and number("BOX7") == "BOX7"
-
-pub fn numbers(containers: [Container]) -> Text {
-  all = containers.map(container => number(container.number))
-  if all.size < 2 { return all.join("") }
-  "{all[..all.size - 1].join(", ")} and {all[all.size - 1]}"
-}
 
 pub fn refusal(reason: Refusal) -> Text {
   match reason {

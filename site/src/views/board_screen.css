@@ -64,11 +64,12 @@
   opacity: 1;
 }
 
-.tips { display: flex; flex: 1 1 auto; flex-wrap: wrap; gap: 0.5rem }
+.tips { display: flex; flex: 1 1 auto; min-width: 0; flex-wrap: wrap; gap: 0.5rem }
 
 .tip {
   display: grid;
   gap: 0;
+  max-width: 100%;
   padding: 0.4rem 0.8rem;
   text-align: left;
   white-space: normal;

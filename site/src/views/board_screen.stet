@@ -9,7 +9,7 @@ import ../words
 import ./card { Card }
 import ./container_form { ContainerDialog }
 import ./moves_form { MovesForm }
-import ./parts { FormDialog }
+import ./parts { FormDialog, Numbers }
 import ./times_form { TimesDialog }
 
 // A container leaves the last column after this long, or that would grow for ever.
@@ -119,7 +119,7 @@ view Tip(advice: Advice) {
   <button class="plain tip" on.click={screen.show_depot(advice.depot)}>
     <small>"Next truck from {advice.depot.place}"</small>
     <span>
-      <span class="stencil">{words.numbers(advice.advised())}</span>
+      <span class="stencil"><Numbers containers={advice.advised()}/></span>
       if advice.saving() is some(saving) and saving > 0 { " saves {words.money(saving)}" }
     </span>
   </button>

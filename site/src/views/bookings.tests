@@ -2,10 +2,11 @@
 import clock { FakeClock }
 import json
 import test_tabs { BrowserTab, css, role, wait }
-import ../december { january_clock, stored_board }
+import ../december { january_clock, open_board, stored_board }
 import ../january {
   choices, clock_on, four_in_port, headline, january, open_plan, plan, trucks_from,
 }
+import ../rules/sample
 import ./backup { restore_from }
 
 with test_tabs, Clock = january_clock()
@@ -187,4 +188,18 @@ test "Send all doesn't use yesterday's trucks just after midnight"
   wait(15s)
   tab.click("Send all")
   expect stored_board(tab) == board and plan(tab)[0] == "C Sun 10 Jan $0"
+}
+
+test "a long headline and the bookings fit a phone" {
+  var board = sample.board(january(9))
+  board.set_trucks(:mombasa, trucks_from(9, 2, [(9, 50), (11, 50), (14, 50)]))
+  tab = open_board(board)
+  tab.resize(360, 760)
+  expect tab.texts(css(".tip > span"))[0] == "PWNU 204817 6, NLSU 558390 4 and EQRU 731052 5"
+  expect not tab.overflows_horizontally(css("html"))
+    and not tab.overflows_horizontally(css(".tip:first-child"))
+  tab.click(role(:tab, "Next truck"))
+  expect not tab.overflows_horizontally(css("html"))
+  tab.click("Change trucks")
+  expect not tab.overflows_horizontally(css("dialog"))
 }

@@ -9,6 +9,7 @@ import ../screen
 import ../words
 import ./choices_table { ChoicesTable }
 import ./expected_form { ExpectedButton, ExpectedDialog, ExpectedLabel }
+import ./parts { Numbers }
 import ./trucks_form { TrucksDialog }
 
 pub view DispatchScreen() {
@@ -100,7 +101,7 @@ view Verdict(advice: Advice) {
   <div class="verdict">
     <Icon name={icons.truck}/>
     <div>
-      <h2>"Take {words.numbers(advice.advised())}"</h2>
+      <h2>"Take " <Numbers containers={advice.advised()}/></h2>
       <p>{reason(advice)}</p>
     </div>
   </div>
@@ -157,6 +158,7 @@ view SendButtons(depot: Depot, leaving: [Container]) {
     <button on.click={if event.click_count <= 1 { desk.send_all(depot, leaving.map(it => it.id)) }}>
       "Send all"
     </button>
+    <p class="note">"That sends the {leaving.size} that leave today in this plan."</p>
   }
 }
 

@@ -2,6 +2,7 @@
 import icons { Icon }
 import router
 import widgets/dialog
+import ../rules/board { Container }
 import ../rules/journey { Journey }
 import ../words
 
@@ -17,6 +18,16 @@ pub view RemoveButton(on.remove, children: view(), ...button) {
   <button type="button" data-tip="Remove" on.click={if event.click_count <= 1 { on.remove() }} ...>
     children()
   </button>
+}
+
+// "A, B and C", with each number kept on one line.
+pub view Numbers(containers: [Container]) {
+  for at, container in containers key container.id {
+    if at > 0 {
+      {if at == containers.size - 1 { " and " } else { ", " }}
+    }
+    <span style.white-space="nowrap">{words.number(container.number)}</span>
+  }
 }
 
 pub view OverlapWarnings(others: [Journey]) {
