@@ -65,29 +65,43 @@ Both rules are proved of the bills too:
 
 - A bill has each charge of the container's own contract. Its figure for today, what's run up and
   its projection are those rules added up a day at a time, and so are its totals.
-- A projection keeps the recorded dates, takes the rest from the board's typical times, and is never
-  less than what's been run up.
+- A projection keeps the recorded dates, and is never less than what's been run up. A planned
+  container's is its final bill on its truck, and any other's goes by the board's typical times.
 - A charge's steps, from which its working is written, have each day on its clock once, at that
   day's rate, and add up to its projected bill.
 - A charge is called started or stopped only by its own events, and no day that's promised as free
   is charged.
 
 **Dispatch advice counts only costs that can still be avoided.** It's proved that each cost in the
-advice is the container's final bill if it waits for that truck, less its final bill if it takes the
-first. Those bills come from its own moves and contract, and the board's typical times. So a cost is
-never negative, has nothing in it that was run up by the first truck's day, and has nothing from a
-charge that isn't running. It's also proved that:
+advice is the container's final bill on that truck, less its final bill on the first that it could
+take. Those bills come from its own moves and contract, and the board's typical times. So a cost is
+never negative, has nothing in it that was run up by that first truck's day, and has nothing from a
+charge that isn't running.
 
-- the queue has just the containers that are ready at that depot, and the trucks are the depot's
-  own, with none planned for a past day;
-- recording a move never marks a container as ready;
-- a tie goes to the container that has waited longest at that depot;
-- "Send" takes only a ready container, and only when a truck is free. It puts the next truck off by
-  the depot's days between trucks, and changes no other container or depot.
+**No plan gives a truck two containers, uses a truck that the depot doesn't have, or takes a
+container before it can go.** It's proved that:
 
-No way of giving the waiting containers to the coming trucks costs less than the advised one: that's
-**checked on every call**, by a proved check. That the search always passes it is only tested, on
-queues of up to 63.
+- the plan has each container that's ready or expected at that depot once, and no other;
+- none is planned for a past day, and one that isn't ready never before tomorrow or its expected day;
+- no day has more loads than its booked trucks and the regular one, which never goes before it's
+  free or twice within its gap;
+- no truck stands idle while there's a load for it, and these rules leave no other choice of days;
+- a tie for the first truck goes to the container that has waited longest at that depot. Ties for
+  the later trucks, and between equal waits, are only tested.
+
+**No plan within these rules costs less than the advised one.** That's **checked on every call**, by
+a proved check, as is that each choice's plan is its cheapest. That the search always passes the
+check is only tested, on queues of up to 399.
+
+**Only a container that's marked ready is ever sent.** It's proved that:
+
+- "Send" takes a container just if it's ready there and a truck is free today. It uses up a booked
+  truck if there is one, or else puts the regular one off by its gap, and changes no other container
+  or depot;
+- "Send all" sends each container that it's given, on a truck of its own, or else changes nothing.
+  That it's given the ones on show is only tested;
+- recording a move never marks a container as ready, and a mark or a move to another stage clears
+  the expected day.
 
 **Invoices.** It's proved that every invoice is checked on each of its days, unless its charge has
 left the contract. No day is found payable before it has come, or for more than the contract asks
@@ -98,11 +112,12 @@ of the same days is never found fine to pay. What "may yet be invoiced" is what 
 for the days that were checked, up to today, less what all of the trip's invoices for that charge
 have billed, earlier or later, and never below zero on any day.
 
-**What's entered.** It's proved that a charge's terms, a container's dates and an invoice's lines
-come out of their forms as they were typed, that a container's events stay in order, and that it
-always has a contract. A new contract or container never replaces another, and deleting a contract,
-container or invoice leaves the rest of the board as it was. It's proved that "Delete container"
-deletes nothing without a yes. What its question says is only tested.
+**What's entered.** It's proved that a charge's terms, a container's dates, an invoice's lines and a
+depot's bookings come out of their forms as they were typed, that no booking or expected day comes
+out for a past day, that a container's events stay in order, and that it always has a contract. A new
+contract or container never replaces another, and deleting a contract, container or invoice leaves
+the rest of the board as it was. It's proved that "Delete container" deletes nothing without a yes.
+What its question says is only tested.
 
 **One trip at a time.** It's proved that adding, editing, moving or sending a container never gives
 two trips of one number a day that they didn't share before, and that a trip is only turned away for
@@ -113,7 +128,7 @@ its dates if it would. No invoice on a trip that overlaps another is found fine 
 Everything else is only tested. That includes:
 
 - all that the page draws, its totals over several containers, and that it gives the rules the saved
-  board, today's date and the fields that were typed in;
+  board, today's date, the advised plans and the fields that were typed in;
 - which events a depot's containers arrive and leave by;
 - the reason that's given for an invoice's wrong day, and that saving an invoice keeps its turn and
   leaves the others alone;
@@ -123,12 +138,13 @@ Everything else is only tested. That includes:
 - the dates that a refusal or a warning of an overlap gives;
 - which ways of writing a container's number count as the same;
 - that the rules return an answer at all. model.tests builds whole boards from generated steps, and
-  compares their bills and advice with a slow model that walks the calendar and tries every order.
+  compares their bills and advice with a slow model that walks the calendar and tries every plan.
 
 A saved board or a backup is checked as it's read. It's refused if its events are out of order, its
-rates fall, or a container has no contract. A saved board that's refused can be downloaded exactly
-as it was stored: from the notice, and under Backup for as long as the browser keeps it. If there
-have been several, Backup numbers them from the oldest.
+rates fall, a container has no contract, a booking isn't for 1 to 50 trucks, or a container that isn't
+held has an expected day. An older one opens with nothing booked or expected. A saved board that's
+refused can be downloaded exactly as it was stored: from the notice, and under Backup for as long as
+the browser keeps it. If there have been several, Backup numbers them from the oldest.
 
 ## Where the brief is silent
 
@@ -141,6 +157,9 @@ have been several, Backup numbers them from the oldest.
 - Dragging past a stage asks for the dates on the way. Dragging back clears the later dates.
 - Changing a contract prices all its containers again, past days and finished trips included, so
   that a mistyped rate can be put right. That can change the verdict on an invoice that's been paid.
+- A day's booking is the trucks that are left, so "Send" lowers it. A container's wait counts from
+  its arrival at the depot, ready or not. Correcting its dates within a stage keeps its expected day.
+- If the device's clock is set back, no container is planned for a day before it arrived.
 - A container that reaches Kampala isn't ready until it's marked as emptied. One that's moved back
   to the depot that it has just left has the mark that it left with.
 - An invoice is for one charge on one container, and covers two years at most. A day that's billed
