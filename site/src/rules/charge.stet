@@ -199,6 +199,7 @@ pub proof fn more_days_cost_more(
   require charge.days_through(one, through) <= charge.days_through(other, until)
   claim charge.owed_through(one, through) <= charge.owed_through(other, until)
 
+  // Each bill is the tariff's price for its days on the clock, and that never falls.
   priced_by_the_clock(charge, one, through)
   priced_by_the_clock(charge, other, until)
   never_falls(charge.tariff, charge.days_through(one, through), charge.days_through(other, until))

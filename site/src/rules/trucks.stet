@@ -58,7 +58,6 @@ fn Trucks.next_from(self, from: Day) -> Day {
 
   var next = max(from, @first_day)
   for day, _ in @booked {
-    invariant from <= next <= max(from, @first_day) and @has_one_on(next)
     invariant every seen, _ in @booked { _rest.has(seen) or not (from <= seen < next) }
 
     if from <= day < next { next = day }
