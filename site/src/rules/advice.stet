@@ -181,6 +181,11 @@ pub fn Advice.pickups(self, choice: Choice, times: TravelTimes) -> List<Pickup> 
     }
   }
 
+  // None of it is from a charge that isn't running.
+  claim every pickup in result {
+    pickup.parts.all(part => part.0.runs_after(@waiting[pickup.place].journey.latest()))
+  }
+
   order = @comparison.order_for(choice)
   List.filled_by(order.size, truck => {
     (place, day) = (order[truck], @comparison.days[truck])
