@@ -19,12 +19,25 @@ A first visit shows a made-up board. "Start my own board" clears it.
 - **Contracts.** Enter each charge's starting and stopping events, its free days and its rising rates.
 - **Board.** Add a container, and drag it to the next stage on the day that it moves. Space and the
   arrow keys work on its handle too. Click its number to see its charges along the trip, correct its
-  dates, mark it as released or emptied, or say when it's expected to be. Ctrl+Z undoes a change,
-  once any dialog is shut.
+  dates, give it extra free days, mark it as released or emptied, or say when it's expected to be.
+  Ctrl+Z undoes a change, once any dialog is shut.
 - **Next truck.** Choose Mombasa or Kampala, enter its regular and booked trucks, compare the
   choices, and send today's containers.
 - **Bills.** Search every trip, and download the figures.
 - **Invoices.** Enter an invoice's lines as they're printed, and copy a note that disputes what's wrong.
+
+## Extra free days
+
+- **Giving them.** On a container's sheet, each of its charges can be given 1 to 90 extra free days,
+  at any stage, finished trips included. Blank or 0 removes them.
+- **Their price.** They come straight after the contract's own free days, and don't put off the higher
+  rates, which go by the same count of days as before. Every bill, plan and invoice check counts them.
+- **On the card.** A charge that has some is always listed, even before it starts or if it cost nothing.
+- **On an invoice.** A billed one is disputed as "An extra free day that was granted", even if it's
+  still to come. A day after the charge stopped is disputed for that, as before.
+- **How long they last.** They belong to the trip, and stay when its dates or its contract's terms are
+  edited. They go if that charge is removed, or the container is put on another contract, even a
+  duplicate of its own.
 
 ## How trucks are planned
 
@@ -41,11 +54,12 @@ A first visit shows a made-up board. "Start my own board" clears it.
   plans, each truck in turn goes to the container that has waited longest at the depot, and equal
   waits go by the board's order.
 - **Choices.** Each container that the first truck could take is a choice, with its cheapest plan.
-  The headline names all that the advised plan sends on its first day, and its saving is over the
-  best choice outside those.
+  The headline, there and on the board, names all that the advised plan sends on its first day, and
+  gives that day unless it's today. Its saving is over the best choice outside those.
 - **Sending.** Only a container that's marked ready is sent. "Send" uses one of today's booked
   trucks, or else the regular one. "Send all" sends all that leave today in the plan on show, as one
-  change, or none if any can't go. Dragging a card uses no truck, since it may have gone on another.
+  change, or none if any can't go. Both are above the plan, and a double click counts as one. Dragging
+  a card uses no truck, since it may have gone on another.
 - **Projections.** A container in the advised plan is projected to leave on its truck's day, with
   the typical times from there on. Trying another choice changes no projection. Any other container
   is projected by the typical times alone, and a stage that has overrun is taken to end today.
