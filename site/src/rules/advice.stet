@@ -67,11 +67,11 @@ pub fn Advice.of(board: Board, depot: Depot, today: Day) -> Advice {
   claim entered.leave_on(result.comparison.days, result.waiting.map(it => it.ready_day).sorted())
   claim entered.are_enough_for(result.comparison.days)
 
-  // The costs come from each container's own moves and contract, and the board's typical times.
+  // The costs come from each container's own moves and charges, and the board's typical times.
   claim result.waiting.size == result.queue.size and every place, container in result.queue {
     spec own = result.waiting[place]
     own.journey == container.journey
-      and own.charges == board.contract_of(container).charges
+      and own.charges == board.charges_of(container)
       and every day: Day {
         can_go(container, depot, day, today) == (day >= own.ready_day)
       }
@@ -109,7 +109,7 @@ pub fn Advice.of(board: Board, depot: Depot, today: Day) -> Advice {
   held = here.filter(it => not is_planned_for(it))
   waiting = queue.map(it => Waiting {
     journey: it.journey,
-    charges: board.contract_of(it).charges,
+    charges: board.charges_of(it),
     ready_day: ready_day(it, today),
   })
 

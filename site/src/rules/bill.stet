@@ -23,8 +23,8 @@ pub data Bill {
 
 // `plan` has the pickups that are advised, at either depot.
 pub fn Bill.of(board: Board, container: Container, plan: [Pickup], today: Day) -> Bill {
-  // It has each charge of the container's own contract.
-  spec charges = board.contract_of(container).charges
+  // It has each charge of the container's own contract, with the trip's extra free days.
+  spec charges = board.charges_of(container)
   claim result.container == container and result.contract == board.contract_of(container).name
   claim result.entries.map(entry => entry.charge) == charges
 
@@ -56,15 +56,15 @@ pub fn Bill.of(board: Board, container: Container, plan: [Pickup], today: Day) -
   claim result.projected()
     == charges.sum(charge => charge.owed_through(result.trip, result.trip.latest_day()))
 
-  contract = board.contract_of(container)
+  contract = board.contract_of(container).name
   truck_day = plan.first_where(pickup => pickup.container == container)?.day
   trip = match truck_day {
     some(day) => container.journey.continued(day, board.times)
     none => container.journey.projected(today, board.times)
   }
 
-  entries = contract.charges.map(charge => entry(charge, container.journey, trip, today))
-  Bill { container, contract: contract.name, truck_day, trip, entries }
+  entries = board.charges_of(container).map(charge => entry(charge, container.journey, trip, today))
+  Bill { container, contract, truck_day, trip, entries }
 }
 
 fn entry(charge: Charge, journey: Journey, trip: Journey, today: Day) -> Entry {

@@ -16,11 +16,16 @@ pub type ExpectedDay = Day where earliest_day <= it <= latest_day
 // The id of something from a form, until the board gives it one of its own.
 pub const unsaved = 0
 
+pub type ExtraDays = Int where 1 <= it <= 90
+
+// A contract's own free days leave room in a band's `first_day` for a trip's extra ones.
 pub data Contract { key id: Int, name: Text, charges: List<Charge> }
+  where charges.all(charge => charge.tariff.free_days() < u16.max_value())
 
 // `is_ready` says that a truck could take the container from the last depot that it reached:
 // customs have released it, or it has been emptied. Only one that's waiting for that at a depot can
-// have an `expected_day` for it.
+// have an `expected_day` for it. `extra_days` has the free days that this trip has been granted on
+// top of its contract's, by the id of their charge.
 pub data Container {
   key id: Int,
   number: Text,
@@ -29,6 +34,7 @@ pub data Container {
   journey: Journey,
   is_ready: Bool = false,
   expected_day: ExpectedDay? = none,
+  extra_days: Map<Int, ExtraDays> = Map(),
   invoices: List<Invoice> = [],
 }
   where earliest_day <= journey.days[0]
@@ -138,6 +144,13 @@ pub fn Board.contract_of(self, container: Container) -> read Contract {
   claim @contracts.has(result) and result.id == container.contract_id
 
   @contract(container.contract_id) else panic("every container has a contract")
+}
+
+pub fn Container.extra_days_on(self, charge_id: Int) -> Size { @extra_days.get(charge_id) else 0 }
+
+// The charges that price a trip, which are its contract's with its own extra free days.
+pub fn Board.charges_of(self, container: Container) -> List<Charge> {
+  @contract_of(container).charges.map(it => it.with_extra(container.extra_days_on(it.id)))
 }
 
 pub fn Board.users_of(self, contract_id: Int) -> Int {

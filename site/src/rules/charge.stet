@@ -24,6 +24,11 @@ pub data Charge {
 
 pub Charge is Json
 
+// The charge as it runs on a trip that has been granted this many extra free days.
+pub fn Charge.with_extra(self, extra_days: Size) -> Charge {
+  Charge { ..self, tariff: @tariff.with_extra(extra_days) }
+}
+
 // Where a calendar day stands on a charge's clock. The clock's first day is number 1.
 pub type Reading = not_started | running(number: Int) | stopped
 

@@ -31,6 +31,7 @@ type Step =
   | set_time(Few, Few)
   | set_trucks(Depot, Few, Few)
   | book(Depot, days: Few, count: Few)
+  | grant(Few, charge: Few, days: Few)
   | bill(Few, ago: Few, days: Few, tens: Few)
 
 type Steps = List<Step> where it.size <= 30
@@ -125,6 +126,15 @@ fn take_step(edit board: Board, edit today: Day, step: Step) {
       changed.booked[today + days] = 1 + count % 3
       board.set_trucks(depot, changed)
     }
+    :grant(place, charge, days) => {
+      container = board.containers[place]
+      charges = board.contract_of(container).charges
+      charge_id = charges[charge % charges.size].id
+      board.change_container(container.id, it => {
+        _ = it.extra_days.swap_remove(charge_id)
+        if days > 0 { it.extra_days[charge_id] = days }
+      })
+    }
     :bill(place, ago, days, tens) => {
       container = board.containers[place]
       charge_id = board.contract_of(container).charges[days % 2].id
@@ -139,15 +149,31 @@ fn take_step(edit board: Board, edit today: Day, step: Step) {
   }
 }
 
-// Walks the calendar with a clock that the contract's two events switch on and off.
-fn plain_cost(charge: Charge, events: [Int], through: Int) -> Int {
+fn plain_charges(board: Board, container: Container) -> List<Charge> {
+  board.contracts.filter(it => it.id == container.contract_id).flat_map(it => it.charges)
+}
+
+// Walks the calendar with a clock that the contract's two events switch on and off. The first
+// days that the contract would charge for are let off, one for each extra free day.
+fn plain_cost(
+  board: Board,
+  container: Container,
+  charge_id: Int,
+  events: [Int],
+  through: Int,
+) -> Int {
+  charge = plain_charges(board, container).first_where(it => it.id == charge_id)
+    else panic("it's on the contract")
   var cost = 0, clock = 0, is_running = false
+  var extra_left: Int = container.extra_days.get(charge_id) else 0
   for day in events[0]..=through {
     is_start = events.get(Int(charge.starts)) == day
     if is_start { is_running = true }
     if is_running and (charge.counts_start_day or not is_start) {
       clock += 1
-      cost += charge.tariff.bands.filter(band => band.first_day <= clock).last()?.rate else 0
+      if charge.tariff.bands.filter(band => band.first_day <= clock).last() is some(band) {
+        if extra_left > 0 { extra_left -= 1 } else { cost += band.rate }
+      }
     }
 
     if events.get(Int(charge.stops)) == day { is_running = false }
@@ -159,9 +185,7 @@ fn plain_cost(charge: Charge, events: [Int], through: Int) -> Int {
 fn recorded(container: Container) -> List<Int> { container.journey.days.map(day => Int(day)) }
 
 fn plain_bill(board: Board, container: Container, events: [Int], through: Int) -> Int {
-  board.contracts
-    .filter(contract => contract.id == container.contract_id)
-    .sum(contract => contract.charges.sum(charge => plain_cost(charge, events, through)))
+  plain_charges(board, container).sum(it => plain_cost(board, container, it.id, events, through))
 }
 
 fn plain_final_bill(board: Board, container: Container, next_move: Int) -> Int {
@@ -277,7 +301,8 @@ fn expect_nothing_paid_twice(board: Board, today: Day) {
   for found in review.all(board, today) {
     (charge, check) = found.outcome else panic("no charge has been removed")
     passed.get_or_insert(charge.id, 0) += check.payable
-    expect (passed.get(charge.id) else 0) <= plain_cost(charge, recorded(found.container), today)
+    expect (passed.get(charge.id) else 0)
+      <= plain_cost(board, found.container, charge.id, recorded(found.container), today)
   }
 }
 
@@ -290,7 +315,8 @@ fn expect_plain_underbilling(board: Board, today: Day) {
       found.container.invoices.filter(it => it.charge_id == charge.id).flat_map(it => it.lines)
     var open = 0
     for day in found.invoice.lines[0].from..=min(today, found.invoice.lines[0].to) {
-      cost = plain_cost(charge, events, day) - plain_cost(charge, events, day - 1)
+      cost = plain_cost(board, found.container, charge.id, events, day)
+        - plain_cost(board, found.container, charge.id, events, day - 1)
       open += max(0, cost - lines.filter(it => it.from <= day <= it.to).sum(it => it.rate))
     }
 
@@ -315,10 +341,48 @@ test "a board's bills, advice and invoices agree with a plain model" (
   expect Board.from_backup(json.encode(board)) == board
 }
 
+test "extra free days raise nothing, change no other charge, and leave no trace when removed" (
+  contracts: [[Terms; 2]; 6],
+  stays: [Few; 6],
+  steps: Steps,
+  granted: (Few, Few, Few),
+) {
+  var today: Day = 20_878
+  var before = first_board(contracts, stays, today)
+  (place, charge, days) = granted
+  for step in steps + [:bill(place, 5, 4 + charge % 2, 2), :grant(place, charge, 0)] {
+    take_step(edit before, edit today, step)
+  }
+
+  var after = copy before
+  take_step(edit after, edit today, :grant(place, charge, days))
+  (bills, old_bills) = (bills_of(after, today), bills_of(before, today))
+  for at, bill in bills {
+    for which, entry in bill.entries {
+      was = old_bills[at].entries[which]
+      expect entry.so_far <= was.so_far
+      if (at, which) != (place, charge % 2) {
+        expect (entry.today, entry.so_far, entry.status) == (was.today, was.so_far, was.status)
+        expect entry == was or bill.truck_day != old_bills[at].truck_day
+      }
+    }
+  }
+
+  old_reviews = review.all(before, today)
+  for at, found in review.all(after, today) {
+    (some((_, check)), some((_, was))) =
+      (found.outcome, old_reviews[at].outcome) else panic("no charge has been removed")
+    expect check.payable <= was.payable
+  }
+
+  take_step(edit after, edit today, :grant(place, charge, 0))
+  expect after == before
+}
+
 // Generated steps seldom crowd one depot with bookings and expected days, so this does.
 test "a crowded port's plan and projections agree with the model" (
   terms: [Terms; 2],
-  drawn: [(Bool, Few, Few?); 5],
+  drawn: [(Bool, Few, Few?, Few); 5],
   bookings: [(Few, Few); 2],
   regular: (Few, Few),
   later: Few,
@@ -334,7 +398,7 @@ test "a crowded port's plan and projections agree with the model" (
   })
 
   var steps: List<Step> = [:set_trucks(:mombasa, regular.0, regular.1)]
-  for at, (is_first_contract, stay, expected_in) in drawn {
+  for at, (is_first_contract, stay, expected_in, extra_days) in drawn {
     contract_id = ids[if is_first_contract { 0 } else { 1 }]
     journey = on_days([today - stay])
     board.save_container(Container {
@@ -346,6 +410,7 @@ test "a crowded port's plan and projections agree with the model" (
       is_ready: true,
     })
 
+    steps.push(:grant(at, 0, extra_days))
     if expected_in is some(days) { steps.push(:expect_in(at, days)) }
   }
 
@@ -360,8 +425,10 @@ test "a crowded port's plan and projections agree with the model" (
 
 test "what may yet be invoiced agrees with the model when invoices share their days" (
   drawn: [(Few, Few, Few); 3],
+  extra_days: Few,
 ) {
-  var board = board_with([("A1", [1])])
+  var board = board_with([("A1", [1])]), today: Day = december(10)
+  take_step(edit board, edit today, :grant(0, 0, extra_days))
   for (from, more, tens) in drawn {
     board.save_invoice(
       board.containers[0].id,
@@ -369,7 +436,7 @@ test "what may yet be invoiced agrees with the model when invoices share their d
     )
   }
 
-  expect_plain_underbilling(board, december(10))
+  expect_plain_underbilling(board, today)
 }
 
 test "the longest stay at the highest rate is priced like any other" {
@@ -478,8 +545,9 @@ test "a backup with any one number edited is refused, or else can be priced, adv
   var saved = sample.board(today)
   saved.change_container(saved.containers[3].id, it => it.expect_on(today + 1))
   take_step(edit saved, edit today, :book(:mombasa, 1, 1))
+  take_step(edit saved, edit today, :grant(0, 0, 5))
   text = json.encode(saved)
-  edited = each("0", "-1", "47481", "2932896", "4294967295")
+  edited = each("0", "-1", "47481", "65535", "2932896", "4294967295")
   for (from, to) in numbers_in(text) {
     board = Board.from_backup("{text[..from]}{edited}{text[to..]}") else continue
     expect bills_of(board, today).all(bill => bill.projected() >= 0)

@@ -59,7 +59,7 @@ pub fn all(board: Board, today: Day) -> List<Review> {
 fn Review.of(board: Board, container: Container, at: Size, today: Day) -> Review {
   require at < container.invoices.size
   spec billed = container.invoices[at]
-  spec charges = board.contract_of(container).charges
+  spec charges = board.charges_of(container)
   claim result.container == container and result.invoice == billed
   claim (result.outcome is none) == charges.all(charge => charge.id != billed.charge_id)
   claim if result.outcome is some((charge, check)) {
@@ -120,13 +120,13 @@ fn Review.of(board: Board, container: Container, at: Size, today: Day) -> Review
   }
 
   invoice = container.invoices[at]
-  contract = board.contract_of(container)
+  own = board.charges_of(container)
   unmatched = container.invoices[..at].filter(earlier => {
-    contract.charges.all(it => it.id != earlier.charge_id) and earlier.shares_a_day_with(invoice)
+    own.all(it => it.id != earlier.charge_id) and earlier.shares_a_day_with(invoice)
   })
 
   overlapping = board.overlapping(container)
-  charge = contract.charges.first_where(it => it.id == invoice.charge_id)
+  charge = own.first_where(it => it.id == invoice.charge_id)
     else return Review { container, invoice, outcome: none, unmatched, overlapping }
   earlier = lines_for(container.invoices[..at], charge.id)
   later = lines_for(container.invoices[at + 1..], charge.id)

@@ -10,7 +10,7 @@ pub const max_rate = 10_000_000
 pub type Rate = Int where 0 <= it <= max_rate
 
 // A band lasts until the next one begins, so no day can be left out or priced twice.
-pub data Band { first_day: u16, rate: Rate }
+pub data Band { first_day: u32, rate: Rate }
 
 pub type Tariff { pub readonly bands: List<Band> }
   claim is_rising(@bands)
@@ -60,6 +60,21 @@ pub fn Tariff.rate_on(self, day: Int) -> Rate {
   }
 
   if @band_on(day) is some(band) { @bands[band].rate } else { 0 }
+}
+
+// The tariff with more free days straight after its own. The higher rates aren't put off, so those
+// days come out of the first bands.
+pub fn Tariff.with_extra(self, extra_days: Size) -> Tariff {
+  claim result.free_days() == @free_days() + extra_days
+  claim every day: Int {
+    result.rate_on(day) == (if day <= @free_days() + extra_days { 0 } else { @rate_on(day) })
+  }
+
+  claim if extra_days == 0 { result == self }
+
+  first_day = u32(@free_days() + extra_days + 1)
+  band = @band_on(first_day) else panic("that's after the free days")
+  Tariff { bands: [Band { first_day, rate: @bands[band].rate }] + @bands[band + 1..] }
 }
 
 // How many of a charge's first `days` days fall in this band.

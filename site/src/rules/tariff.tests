@@ -19,6 +19,15 @@ test "a stay is priced band by band" {
 
 test "a tariff may have no free days" { expect priced([(1, 25)]).cost(2) == 5000 }
 
+test "extra free days come out of the first bands, and put off no higher rate" {
+  tariff = priced([(5, 30), (8, 60), (9, 90)])
+  expect tariff.with_extra(0) == tariff
+  expect tariff.with_extra(2) == priced([(7, 30), (8, 60), (9, 90)])
+  expect tariff.with_extra(3) == priced([(8, 60), (9, 90)])
+  expect tariff.with_extra(90) == priced([(95, 90)])
+  expect priced([(1, 25)]).with_extra(1).cost(2) == 2500
+}
+
 test "bands that overlap or get cheaper aren't a tariff" {
   expect Tariff.of([]) is none
   expect Tariff.of([Band { first_day: 0, rate: 1 }]) is none
