@@ -56,14 +56,27 @@ pub type Board {
   claim every container in @containers {
     any contract in @contracts { contract.id == container.contract_id }
   }
+  // No extra free days outlive their charge, to be found again by a later one.
+  // allow(slow-guard): a contract has only a handful of charges.
+  claim every container in @containers { has_charges_for(@contracts, container) }
 
 pub Board is Json
+
+fn Contract.has_charge(self, id: Int) -> Bool { @charges.any(charge => charge.id == id) }
+
+// Whether each of a container's extra free days is on a charge of its contract.
+fn has_charges_for(contracts: [Contract], container: Container) -> Bool {
+  container.extra_days.all((charge_id, _) => {
+    contracts.first_where(it => it.id == container.contract_id)?.has_charge(charge_id) else false
+  })
+}
 
 // Another tab can change or remove what a form in this one is still showing. `already_out` has the
 // trip that's in the way.
 pub type Refusal =
   | no_container
   | no_contract
+  | no_charge
   | contract_in_use
   | already_out(Journey)
   | not_ready
@@ -167,7 +180,23 @@ pub fn Board.save_contract(edit self, take contract: Contract) -> ignorable Int 
   }
 
   claim every at, other in old @contracts { other.id == result or @contracts.get(at) == other }
-  claim identical(self, Board { ..old self, contracts: @contracts, last_id: @last_id })
+  claim identical(self, Board {
+    ..old self,
+    contracts: @contracts,
+    containers: @containers,
+    last_id: @last_id,
+  })
+
+  // A container only loses its extra free days on a charge that has left its own contract.
+  claim @containers.size == (old @containers).size and every at, before in old @containers {
+    @containers[at] == Container { ..before, extra_days: @containers[at].extra_days }
+      and every charge_id: Int {
+        spec is_kept = before.contract_id != result
+          or (@contract(result) is some(saved) and saved.charges.any(it => it.id == charge_id))
+        @containers[at].extra_days.get(charge_id)
+          == (if is_kept { before.extra_days.get(charge_id) } else { none })
+      }
+  }
 
   // It's saved on the terms that were entered.
   claim @contract(result) is some(saved)
@@ -181,6 +210,12 @@ pub fn Board.save_contract(edit self, take contract: Contract) -> ignorable Int 
   id = @id_for(contract.id)
   contract.id = id
   for edit charge in contract.charges { charge.id = @id_for(charge.id) }
+
+  for edit container in @containers {
+    if container.contract_id == id {
+      container.extra_days.retain((charge_id, _) => contract.has_charge(charge_id))
+    }
+  }
 
   match @contracts.find_where(other => other.id == contract.id) {
     some(at) => @contracts[at] = contract
@@ -289,6 +324,7 @@ pub fn Board.save_container(edit self, take container: Container) {
   spec entered = old container
   claim fails
     == ((old self).contract(entered.contract_id) is none
+      or not has_charges_for(old @contracts, entered)
       or (old self).clash_with(entered) is not none)
   claim if fails { identical(self, old self) }
   claim identical(self, Board { ..old self, containers: @containers, last_id: @last_id })
@@ -311,6 +347,7 @@ pub fn Board.save_container(edit self, take container: Container) {
   claim every number: Text { @open_trips(number) <= max(1, (old self).open_trips(number)) }
 
   if @contract(container.contract_id) is none { fail Refusal.no_contract }
+  if not has_charges_for(@contracts, container) { fail Refusal.no_charge }
   if @clash_with(container) is some(other) { fail Refusal.already_out(other.journey) }
 
   // Two open trips would share the day after the last that can be recorded.
@@ -403,6 +440,20 @@ pub fn Container.record(edit self, take journey: Journey) {
   if journey.latest() != @journey.latest() { @expected_day = none }
   if Depot.last_reached(journey) != Depot.last_reached(@journey) { @is_ready = false }
   @journey = journey
+}
+
+// Extra free days go with the old contract, even if the new one is a duplicate, whose charges have
+// the same ids.
+pub fn Container.put_on(edit self, contract_id: Int) {
+  claim self == Container { ..old self, contract_id, extra_days: @extra_days }
+  claim if contract_id == old @contract_id {
+    @extra_days == old @extra_days
+  } else {
+    @extra_days.is_empty()
+  }
+
+  if contract_id != @contract_id { @extra_days.clear() }
+  @contract_id = contract_id
 }
 
 pub fn Container.mark(edit self, is_ready: Bool) {

@@ -1,3 +1,4 @@
+import ./charge { between }
 import ./journey { on_days }
 import ./sample
 
@@ -205,4 +206,58 @@ test "an expected day is backed up, and refused if it's off the calendar or its 
   expect Board.from_backup(text) == board
   expect Board.from_backup(text.replace("20010", "2932896")) is none
   expect Board.from_backup(text.replace(`"is_ready":false`, `"is_ready":true`)) is none
+}
+
+// Containers 1 and 2 are on contract 100, and 3 is on 101, a duplicate with the same charges' ids.
+// Each has extra free days on both charges.
+fn with_extra_days() -> Board {
+  var board = with_containers(3)
+  charges = [7, 8].map(id => Charge { ..between(:landed, :left_port, [(5, 50)]), id })
+  for id in [100, 101] { board.save_contract(Contract { id, name: "Terms", charges }) }
+
+  board.change_container(3, it => it.put_on(101))
+  for id in 1..=3 {
+    board.change_container(id, it => it.extra_days = Map.of_pairs([(7, 3), (8, 90)]))
+  }
+
+  board
+}
+
+fn extra_days(board: Board) -> List<(Int, Int)> {
+  board.containers.map(it => (Int(it.extra_days_on(7)), Int(it.extra_days_on(8))))
+}
+
+test "extra free days go with their charge, and don't come back with it" {
+  var board = with_extra_days()
+  both = copy board.contracts[0]
+  board.save_contract(Contract { ..both, charges: both.charges[1..] })
+  expect extra_days(board) == [(0, 90), (0, 90), (3, 90)]
+  expect board.change_container(1, it => it.extra_days[7] = 3) fails Refusal.no_charge
+  board.save_contract(both)
+  expect extra_days(board) == [(0, 90), (0, 90), (3, 90)]
+}
+
+test "extra free days stay through moves, and go on another contract, even a duplicate" {
+  var board = with_extra_days()
+  board.change_container(1, it => {
+    it.record(on_days([20_001, 20_002]))
+    it.put_on(100)
+  })
+
+  board.change_container(2, it => it.put_on(101))
+  expect extra_days(board) == [(3, 90), (0, 0), (3, 90)]
+}
+
+test "a backup is refused if its extra free days aren't 1 to 90, or have no charge" {
+  text = json.encode(with_extra_days())
+  expect Board.from_backup(text) == with_extra_days()
+  expect Board.from_backup(text.replace("[7,3]", each("[7,0]", "[7,91]", "[9,3]"))) is none
+}
+
+test "extra free days fit after the most free days that a backup can have" {
+  text = json.encode(with_extra_days())
+  board = Board.from_backup(text.replace(`"first_day":5,`, `"first_day":65535,`))
+    else panic("that's a board")
+  expect board.charges_of(board.containers[0]).map(it => it.tariff.free_days()) == [65_537, 65_624]
+  expect Board.from_backup(text.replace(`"first_day":5,`, `"first_day":65536,`)) is none
 }

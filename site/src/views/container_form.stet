@@ -49,7 +49,8 @@ pub view ContainerDialog(existing: Container?, on.close) {
     desk.change("Saved {words.number(new_number)}.", board => {
       board.change_container(container.id, it => {
         check_unchanged(some(details(it)), seen)
-        (it.number, it.cargo, it.contract_id) = (new_number, new_cargo, new_contract)
+        (it.number, it.cargo) = (new_number, new_cargo)
+        it.put_on(new_contract)
       })
     })
   }
