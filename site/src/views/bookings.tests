@@ -6,6 +6,7 @@ import ../december { january_clock, open_board, stored_board }
 import ../january {
   choices, clock_on, four_in_port, headline, january, open_plan, plan, trucks_from,
 }
+import ../rules/board { Container, unsaved }
 import ../rules/sample
 import ./backup { restore_from }
 
@@ -202,4 +203,29 @@ test "a long headline and the bookings fit a phone" {
   expect not tab.overflows_horizontally(css("html"))
   tab.click("Change trucks")
   expect not tab.overflows_horizontally(css("dialog"))
+}
+
+test "with sixty in port, Send and Send all are in sight without scrolling" {
+  set_time_limit(120s)
+  (width, height) = each((1366, 768), (390, 760))
+
+  // The sample has a notice above the plan, and three released containers.
+  var board = sample.board(january(9))
+  for count in 0..57 {
+    number = "ABCU{count.zero_pad(7)}"
+    board.save_container(Container { ..board.containers[count % 3], id: unsaved, number })
+  }
+
+  board.set_trucks(:mombasa, trucks_from(12, 2, [(9, each(4, 50))]))
+  tab = open_board(board)
+  tab.resize(width, height)
+  tab.click(role(:tab, "Next truck"))
+  expect tab.count(css(".plan li")) == 60 and tab.bounding_box(css("h1")).y >= 0.0
+  for box in [
+    tab.bounding_box(css(".plan .primary", showing: "Send")),
+    tab.bounding_box("Send all"),
+  ] {
+    expect box.x >= 0.0 and box.x + box.width <= F64(width)
+    expect box.y >= 0.0 and box.y + box.height <= F64(height)
+  }
 }

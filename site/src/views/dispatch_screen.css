@@ -1,7 +1,12 @@
 .comparison { display: grid; grid-template-columns: minmax(0, 1fr) 24rem; gap: 1.25rem; align-items: start; margin-top: 1rem }
 
+.plan, .plan > .panel { display: grid; gap: 0.75rem }
+
+/* In one column, the Send buttons come before the headline and the choices, which can be long. */
 @media (width < 60rem) {
   .comparison { grid-template-columns: minmax(0, 1fr) }
+  .plan { display: contents }
+  .send { order: -1 }
 }
 
 .booked { display: flex; flex-wrap: wrap; align-items: center; justify-content: end; gap: 0.4rem; margin: 0.6rem 0 0 }
@@ -23,7 +28,6 @@
 h3 { margin: 0; font-size: 1rem }
 ol, ul { margin: 0; padding: 0; list-style: none }
 
-.plan { display: grid; gap: 0.75rem }
 .plan li { display: grid; grid-template-columns: 5.6rem 1fr auto; gap: 0.5rem; margin: 0; padding-block: 0.6rem; border-bottom: 1px solid var(--border) }
 .day { color: var(--muted-foreground) }
 .load { display: grid; gap: 0.15rem }

@@ -123,43 +123,53 @@ view Plan(advice: Advice, choice: Choice) {
   first = @pickups[0]
   number = words.number(first.container.number)
 
-  <section class="plan panel">
-    <h3>"If it takes {number}"</h3>
-    <ol>
-      for pickup in @pickups key pickup.container.id {
-        <PickupRow pickup={pickup} depot={advice.depot}/>
-      }
-    </ol>
-    <p class="total"><span>"Avoidable cost"</span><strong>{words.money(choice.cost)}</strong></p>
+  <div class="plan">
     if first.day == desk.today {
       <SendButtons
         depot={advice.depot}
         leaving={@pickups.filter(it => it.day == desk.today).map(it => it.container)}
       />
-    } else {
-      <p class="note">
-        "You can send it on {words.weekday_date(first.day)}, "
-        if first.container.is_ready {
-          "when the truck is free."
-        } else {
-          "if it's marked ready by then."
-        }
-      </p>
     }
-  </section>
+    <section class="panel">
+      <h3>"If it takes {number}"</h3>
+      if first.day != desk.today {
+        <p class="note">
+          "You can send it on {words.weekday_date(first.day)}, "
+          if first.container.is_ready {
+            "when the truck is free."
+          } else {
+            "if it's marked ready by then."
+          }
+        </p>
+      }
+      <ol>
+        for pickup in @pickups key pickup.container.id {
+          <PickupRow pickup={pickup} depot={advice.depot}/>
+        }
+      </ol>
+      <p class="total"><span>"Avoidable cost"</span><strong>{words.money(choice.cost)}</strong></p>
+    </section>
+  </div>
 }
 
 // Send offers the next container at once, so a double click would send two.
 view SendButtons(depot: Depot, leaving: [Container]) {
-  <button class="primary" on.click={if event.click_count <= 1 { desk.send(depot, leaving[0].id) }}>
-    "Send {words.number(leaving[0].number)} today"
-  </button>
-  if leaving.size > 1 {
-    <button on.click={if event.click_count <= 1 { desk.send_all(depot, leaving.map(it => it.id)) }}>
-      "Send all"
+  <div class="send panel">
+    <button
+      class="primary"
+      on.click={if event.click_count <= 1 { desk.send(depot, leaving[0].id) }}
+    >
+      "Send {words.number(leaving[0].number)} today"
     </button>
-    <p class="note">"That sends the {leaving.size} that leave today in this plan."</p>
-  }
+    if leaving.size > 1 {
+      <button
+        on.click={if event.click_count <= 1 { desk.send_all(depot, leaving.map(it => it.id)) }}
+      >
+        "Send all"
+      </button>
+      <p class="note">"That sends the {leaving.size} that leave today in this plan."</p>
+    }
+  </div>
 }
 
 view PickupRow(pickup: Pickup, depot: Depot) {
