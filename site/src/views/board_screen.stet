@@ -9,7 +9,7 @@ import ../words
 import ./card { Card }
 import ./container_form { ContainerDialog }
 import ./moves_form { MovesForm }
-import ./parts { FormDialog, Numbers }
+import ./parts { FirstTruckDay, FormDialog, Numbers }
 import ./times_form { TimesDialog }
 
 // A container leaves the last column after this long, or that would grow for ever.
@@ -120,6 +120,7 @@ view Tip(advice: Advice) {
     <small>"Next truck from {advice.depot.place}"</small>
     <span>
       <span class="stencil"><Numbers containers={advice.advised()}/></span>
+      <FirstTruckDay advice={advice}/>
       if advice.saving() is some(saving) and saving > 0 { " saves {words.money(saving)}" }
     </span>
   </button>

@@ -4,7 +4,7 @@ import json
 import test_tabs { BrowserTab, css, role, wait }
 import ../december { january_clock, open_board, stored_board }
 import ../january {
-  choices, clock_on, four_in_port, headline, january, open_plan, plan, trucks_from,
+  choices, clock_on, four_in_port, headline, january, low, open_plan, plan, port_with, trucks_from,
 }
 import ../rules/board { Container, unsaved }
 import ../rules/sample
@@ -35,6 +35,15 @@ test "the plan fills today's booked trucks, and the headline names all that they
   tab.click(role(:tab, "Board"))
   expect tab.texts(css(".tip > span")) == ["C and D saves $450"]
   expect tab.texts(css(".box:has(.advised) h3")) == ["C", "D"]
+}
+
+test "both headlines give the first truck's day, unless that's today" {
+  tab = open_plan(port_with([("D", low, 1, true)], trucks_from(13, 2, [])))
+  expect headline(tab) == ["Take D on Wed 13 Jan", "It's the only one that's ready."]
+  tab.click(role(:tab, "Board"))
+  expect tab.texts(css(".tip > span")) == ["D on Wed 13 Jan"]
+  booked_ahead = open_board(four_in_port(trucks_from(13, 2, [(10, 2)])))
+  expect booked_ahead.texts(css(".tip > span")) == ["C and D on Sun 10 Jan saves $450"]
 }
 
 test "booked trucks go before the regular one, which Send then puts off" {

@@ -9,7 +9,7 @@ import ../screen
 import ../words
 import ./choices_table { ChoicesTable }
 import ./expected_form { ExpectedButton, ExpectedDialog, ExpectedLabel }
-import ./parts { Numbers }
+import ./parts { FirstTruckDay, Numbers }
 import ./trucks_form { TrucksDialog }
 
 pub view DispatchScreen() {
@@ -101,7 +101,7 @@ view Verdict(advice: Advice) {
   <div class="verdict">
     <Icon name={icons.truck}/>
     <div>
-      <h2>"Take " <Numbers containers={advice.advised()}/></h2>
+      <h2>"Take " <Numbers containers={advice.advised()}/><FirstTruckDay advice={advice}/></h2>
       <p>{reason(advice)}</p>
     </div>
   </div>

@@ -52,7 +52,7 @@ test "Kampala has its own queue and its own trucks" {
   tab.click("From Kampala")
   expect verdict(tab) == ["Take EQRU 728413 3", "That saves $160 over the next best."]
   tab.click("Send EQRU 728413 3 today")
-  expect verdict(tab) == ["Take NLSU 541966 0", "It's the only one that's ready."]
+  expect verdict(tab) == ["Take NLSU 541966 0 on Wed 3 Mar", "It's the only one that's ready."]
   tab.click("From Mombasa")
   expect tab.is_visible("A truck is free today, then one every 2 days.")
 }

@@ -111,7 +111,8 @@ test "with only expected containers, a booked truck goes unused and the regular 
 test "the headline doesn't call an expected container ready" {
   var board = port_with([("H", high, 1, false)], trucks_from(9, 2, []))
   expect_on(edit board, "H", 11)
-  expect headline(open_plan(board)) == ["Take H", "That's all that can go on Mon 11 Jan."]
+  expect headline(open_plan(board))
+    == ["Take H on Mon 11 Jan", "That's all that can go on Mon 11 Jan."]
 }
 
 test "dragging a container out of the port and back clears its expected day" {

@@ -2,6 +2,8 @@
 import icons { Icon }
 import router
 import widgets/dialog
+import ../desk
+import ../rules/advice { Advice }
 import ../rules/board { Container }
 import ../rules/journey { Journey }
 import ../words
@@ -27,6 +29,14 @@ pub view Numbers(containers: [Container]) {
       {if at == containers.size - 1 { " and " } else { ", " }}
     }
     <span style.white-space="nowrap">{words.number(container.number)}</span>
+  }
+}
+
+// The day of a plan's first truck, to follow its numbers, unless that's today.
+pub view FirstTruckDay(advice: Advice) {
+  if advice.plan.first()?.day is some(day) and day != desk.today {
+    " "
+    <span style.white-space="nowrap">{words.when(day, desk.today)}</span>
   }
 }
 

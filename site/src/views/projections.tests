@@ -89,7 +89,7 @@ test "Kampala's containers are planned and projected by Kampala's trucks" {
   tab = open_plan(board)
   tab.click("From Kampala")
   expect plan(tab) == ["K Sun 10 Jan $0", "L Wed 13 Jan $0"] and choices(tab) == ["K $0"]
-  expect headline(tab) == ["Take K", "It's the only one that's ready."]
+  expect headline(tab) == ["Take K on Sun 10 Jan", "It's the only one that's ready."]
   expect tab.texts(css(".not-ready")) == ["Not emptied yet"]
   expect projections(tab, ["K", "L"]) == ["$240", "$260"]
   expect tab.texts(css(".box footer span")) == ["Projected, 14 Jan", "Projected, 17 Jan"]
