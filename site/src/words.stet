@@ -18,6 +18,10 @@ expect [0, 5, 1250, 123_400].map(money) == ["$0", "$0.05", "$12.50", "$1,234"]
 
 pub fn days(count: Int) -> Text { count.with_noun("day", "days") }
 
+pub fn free_days(count: Int) -> Text { count.with_noun("free day", "free days") }
+
+pub fn extra_days(count: Int) -> Text { count.with_noun("extra free day", "extra free days") }
+
 // Days on a charge's clock, where `last` is none if they have no end.
 pub fn day_span(first: Int, last: Int?) -> Text {
   end = last else return "Day {first} on"

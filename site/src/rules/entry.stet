@@ -1,6 +1,7 @@
 // Turns what's typed into a form into values that the board accepts, or says what's wrong with it.
 import time
-import ./board { earliest_day, latest_day }
+import ./board { ExtraDays, earliest_day, latest_day }
+import ./charge { Charge }
 import ./container_number
 import ./journey { Day, Event, Journey }
 import ./tariff { Rate }
@@ -60,6 +61,38 @@ pub fn bookings(rows: [Booking], today: Day) -> Map<Day, TruckCount> {
   }
 
   booked
+}
+
+// One row of the form for extra free days. Its days are text, as a booking's trucks are.
+pub data Grant { charge: Charge, days: Text }
+
+spec fn Grant.typed(self) -> Int? {
+  if @days.trim().is_empty() { 0 } else { @days.trim().to_int() }
+}
+
+pub fn extra_days(rows: [Grant]) -> Map<Int, ExtraDays> {
+  // Blank, or a whole number from 0 to 90, is accepted, and nothing else is.
+  claim succeeds == rows.all(row => row.typed() is some(days) and 0 <= days <= 90)
+
+  // A charge has extra days just if its row isn't blank or 0, and then it has those that were
+  // typed.
+  claim if succeeds {
+    rows.all(row => row.typed() == 0 or result.has(row.charge.id))
+      and every charge_id, days in result {
+        rows.any(row => row.charge.id == charge_id and row.typed() == Int(days))
+      }
+  }
+
+  var granted = Map<Int, ExtraDays>()
+  for row in rows {
+    typed = row.days.trim()
+    if typed.is_empty() or typed.to_int() == 0 { continue }
+    granted[row.charge.id] = ExtraDays.of(typed.to_int() else 0) else mistake(
+      "{row.charge.name} needs a whole number of days from 1 to 90, or blank for none."
+    )
+  }
+
+  granted
 }
 
 pub fn rate(dollars: Dollars?, what: Str) -> Rate {

@@ -36,7 +36,7 @@ h3 button:hover { text-decoration: underline; background: none }
 
 .name { overflow-wrap: anywhere }
 .amount { font-weight: 600 }
-.pace { grid-column: 1 / -1; font-size: 0.75rem; color: var(--muted-foreground) }
+.pace, .extra { grid-column: 1 / -1; font-size: 0.75rem; color: var(--muted-foreground) }
 [data-status="running"] .pace { font-weight: 600; color: var(--costly) }
 [data-status="soon"] .pace { font-weight: 600; color: var(--warned) }
 [data-status="free"] .pace { color: var(--safe) }

@@ -1,4 +1,5 @@
-// One container on the board, with a line for each of its charges that has started.
+// One container on the board, with a line for each of its charges that has started or has extra
+// free days.
 import icons { Icon }
 import ../desk
 import ../rules/bill { Bill, Entry }
@@ -35,11 +36,12 @@ pub view Card(bill: Bill) {
       <span class="stay">{stay(journey.latest_day(), desk.today, journey.is_over())}</span>
     </p>
     for entry in bill.entries key entry.charge.id {
+      extra_days = container.extra_days_on(entry.charge.id)
+
       // A charge that stopped within its free days has nothing more to say.
-      if entry.status == :not_started or (entry.status == :stopped and entry.so_far == 0) {
-        continue
-      }
-      <ChargeLine entry={entry}/>
+      is_idle = entry.status == :not_started or (entry.status == :stopped and entry.so_far == 0)
+      if is_idle and extra_days == 0 { continue }
+      <ChargeLine entry={entry} extra_days={extra_days}/>
     }
     if bill.truck_day is some(day) {
       <p class="truck-day">"Truck {words.when(day, desk.today)}"</p>
@@ -65,11 +67,12 @@ fn stay(since: Day, today: Day, is_over: Bool) -> Text {
   }
 }
 
-view ChargeLine(entry: Entry) {
+view ChargeLine(entry: Entry, extra_days: Int) {
   <div class="charge-line kind-{entry.charge.kind.name}" data-status={status_name(entry)}>
     <span class="name">{entry.charge.name}</span>
     <span class="amount">{words.money(entry.so_far)}</span>
     <span class="pace">{pace(entry)}</span>
+    if extra_days > 0 { <span class="extra">{words.extra_days(extra_days)}</span> }
   </div>
 }
 
@@ -87,7 +90,7 @@ pub fn pace(entry: Entry) -> Text {
     :not_started => "not started"
     :starts_tomorrow => "starts tomorrow"
     :free(0) => "last free day"
-    :free(left) => "{left.with_noun("free day", "free days")} left"
+    :free(left) => "{words.free_days(left)} left"
     :running => "{words.money(entry.today)} a day"
     :stopped => "stopped"
   }

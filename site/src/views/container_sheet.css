@@ -26,4 +26,5 @@ h3 { margin: 1.25rem 0 0.5rem; font-size: 1rem }
 }
 
 .moves .is-recorded { color: var(--foreground); border-top-color: var(--primary) }
+.granting { margin-top: 0.75rem }
 .expecting { justify-content: end; margin-top: 0.75rem }

@@ -10,6 +10,7 @@ import ../screen
 import ../words
 import ./container_form { ContainerDialog }
 import ./expected_form { ExpectedButton, ExpectedDialog, ExpectedLabel }
+import ./extra_days_form { ExtraDaysDialog }
 import ./moves_form { MovesForm }
 import ./parts { IconButton, OverlapWarnings, typing_guard }
 import ./timeline { Timeline }
@@ -18,6 +19,7 @@ pub view ContainerSheet(bill: Bill) {
   var is_editing_moves = false
   var is_editing = false
   var is_setting_expected = false
+  var is_granting = false
   live container = bill.container
   live number = words.number(@container.number)
   live guard = typing_guard()
@@ -83,6 +85,9 @@ pub view ContainerSheet(bill: Bill) {
       }
     </dl>
     <Timeline bill={bill}/>
+    <div class="row granting">
+      <button on.click={@is_granting = true}>"Extra free days"</button>
+    </div>
     <h3>"Moves"</h3>
     if @is_editing_moves {
       <div on.input={@guard.note_typing()}>
@@ -119,6 +124,9 @@ pub view ContainerSheet(bill: Bill) {
       container={@container}
       on.close={@is_setting_expected = false}
     />
+  }
+  if @is_granting {
+    <ExtraDaysDialog key={@container.id} container={@container} on.close={@is_granting = false}/>
   }
   if @is_editing {
     <ContainerDialog key={@container.id} existing={@container} on.close={@is_editing = false}/>

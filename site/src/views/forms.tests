@@ -15,6 +15,7 @@ table Form  | field: Str                       | mine: Str    | theirs: Str  | s
   times     | "Outbound"                       | "5"          | "6"          | "Save times"
   trucks    | "Days between trucks after that" | "3"          | "4"          | "Save trucks"
   expected  | "Expected on"                    | "2027-03-04" | "2027-03-05" | "Save day"
+  extra     | "Extra free days on Line fee"    | "2"          | "3"          | "Save extra days"
 }
 
 fn open_form(form: Form) -> BrowserTab {
@@ -46,6 +47,10 @@ fn open_form(form: Form) -> BrowserTab {
     :expected => {
       tab.click(role(:tab, "Next truck"))
       tab.click("Set expected day of PWNU 219644 5")
+    }
+    :extra => {
+      tab.click("PWNU 198305 0")
+      tab.click("Extra free days")
     }
   }
 

@@ -33,7 +33,12 @@ pub view Timeline(bill: Bill) {
     </div>
     <div class="track stages"><Stages trip={bill.trip} scale={@scale}/></div>
     for entry in bill.entries key entry.charge.id {
-      <ChargeSteps entry={entry} trip={bill.trip} scale={@scale}/>
+      <ChargeSteps
+        entry={entry}
+        extra_days={bill.container.extra_days_on(entry.charge.id)}
+        trip={bill.trip}
+        scale={@scale}
+      />
     }
     <figcaption>
       "The taller a step, the higher its daily rate."
@@ -64,13 +69,16 @@ view Future(scale: Scale) {
   }
 }
 
-view ChargeSteps(entry: Entry, trip: Journey, scale: Scale) {
+view ChargeSteps(entry: Entry, extra_days: Int, trip: Journey, scale: Scale) {
   live stretches = entry.charge.stretches(trip)
 
   <section class="charge kind-{entry.charge.kind.name}">
     <header>
       <h4>{entry.charge.name}</h4>
       <span class="muted">{pace(entry)}</span>
+      if extra_days > 0 {
+        <span class="extra badge">{words.extra_days(extra_days)}</span>
+      }
       <span class="sums">
         <strong>{words.money(entry.so_far)}</strong>
         if entry.projected != entry.so_far { " so far, {words.money(entry.projected)} projected" }
@@ -102,6 +110,6 @@ view ChargeSteps(entry: Entry, trip: Journey, scale: Scale) {
 fn dates(stretch: Stretch) -> Text { words.date_range(stretch.first_day, stretch.days) }
 
 fn describe(stretch: Stretch) -> Text {
-  if stretch.rate == 0 { return stretch.days.with_noun("free day", "free days") }
+  if stretch.rate == 0 { return words.free_days(stretch.days) }
   "{words.days(stretch.days)} at {words.money(stretch.rate)}"
 }
