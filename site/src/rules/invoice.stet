@@ -69,6 +69,7 @@ pub table Finding | label: Str {
   stopped         | "After the charge stopped"
   in_advance      | "Hasn't happened yet"
   free_day        | "A free day"
+  extra_free_day  | "An extra free day that was granted"
   billed_before   | "Already on an earlier invoice"
   billed_twice    | "Billed more than once"
   rate_too_high   | "Above the contract's rate"
@@ -86,10 +87,11 @@ pub fn CheckedDay.excess(self) -> Cents {
   @billed - @payable()
 }
 
-// What an invoice is checked against. `earlier` and `later` have the lines of the trip's other
-// invoices for this charge.
+// What an invoice is checked against. The last `extra_days` of the charge's free days were granted
+// to this trip. `earlier` and `later` have the lines of the trip's other invoices for this charge.
 pub data Facts {
   charge: Charge,
+  extra_days: Size,
   journey: Journey,
   earlier: List<Line>,
   later: List<Line>,
@@ -124,11 +126,13 @@ pub fn Facts.check_day(self, lines: [Line], day: Day) -> CheckedDay {
 }
 
 fn Facts.why_too_much(self, lines: [Line], day: Day) -> Finding {
+  free_days = @charge.tariff.free_days()
   match @charge.reading(@journey, day) {
     :not_started => :not_started
     :stopped => :stopped
+    :running(number) if free_days - @extra_days < number <= free_days => :extra_free_day
     :running(_) if day > @today => :in_advance
-    :running(number) if number <= @charge.tariff.free_days() => :free_day
+    :running(number) if number <= free_days => :free_day
     :running(_) if billed_on(@earlier, day) > 0 => :billed_before
     :running(_) if lines.count(line => line.covers(day) and line.rate > 0) > 1 => :billed_twice
     :running(_) => :rate_too_high

@@ -4,7 +4,7 @@ import ./journey { on_days }
 // Days 100 and 101 are free, 102 and 103 cost $30, and 104 and 105 cost $60.
 fn storage_facts(earlier: List<Line> = [], today: Day = 200) -> Facts {
   charge = between(:landed, :left_port, [(3, 30), (5, 60)])
-  Facts { charge, journey: on_days([100, 105]), earlier, later: [], today }
+  Facts { charge, extra_days: 0, journey: on_days([100, 105]), earlier, later: [], today }
 }
 
 fn line(from: Day, to: Day, dollars: Int) -> Line { Line { from, to, rate: dollars * 100 } }
@@ -88,4 +88,12 @@ test "two invoices share a day only if a line of each has it" {
   split = invoice_of([line(100, 101, 30), line(104, 105, 30)])
   expect split.shares_a_day_with(invoice_of([line(103, 104, 60)]))
   expect not split.shares_a_day_with(invoice_of([line(102, 103, 30), line(106, 106, 30)]))
+}
+
+test "a billed extra free day is called one, even if it's to come, but not once the charge stops" {
+  usual = storage_facts(today: each(102, 200))
+  granted = Facts { ..usual, charge: usual.charge.with_extra(5), extra_days: 5 }
+  check = granted.check(invoice_of([line(101, 106, 30)]))
+  expect findings(check) == [:free_day] + List.filled(4, Finding.extra_free_day) + [:stopped]
+  expect dollars(check) == (0, 180, 0)
 }

@@ -141,7 +141,8 @@ fn Review.of(board: Board, container: Container, at: Size, today: Day) -> Review
     asked_together(container.invoices[at + 1..], charge.id, day)
   }
 
-  facts = Facts { charge, journey: container.journey, earlier, later, today }
+  extra_days = container.extra_days_on(charge.id)
+  facts = Facts { charge, extra_days, journey: container.journey, earlier, later, today }
   check = facts.check(invoice)
   prove every checked in check.days {
     max(0, checked.due - checked.billed - asked_on(facts.later, checked.day))

@@ -5,9 +5,11 @@ import ../december { december, january_clock, open_board, stored_board }
 import ../january { choices, plan, trucks_from }
 import ../rules/board { Board, Contract, unsaved }
 import ../rules/charge { Charge, between }
+import ../rules/invoice { Invoice, Line }
 import ../rules/journey { on_days }
 import ./backup { restore_from }
 import ./board_screen { on_card }
+import ./invoices_screen { figures }
 
 with test_tabs, Clock = january_clock()
 
@@ -119,6 +121,32 @@ test "the plan takes another container first once one has extra free days" {
   tab.click(role(:tab, "Next truck"))
   expect plan(tab) == ["D Sat 9 Jan $0", "C Mon 11 Jan $0"]
   expect choices(tab) == ["D $0", "C $100"] and tab.texts(css(".run-up")) == ["$250", "$0"]
+}
+
+test "an invoice that bills a finished trip's extra free days is disputed, and the note says why" {
+  var board = steps_and_flat([("E", steps, [1, 12, 14, 15, 17, 20], false)])
+  lines: List<Line> = [
+    Line { from: december(5), to: december(10), rate: 6000 },
+    Line { from: december(11), to: december(12), rate: 10_000 },
+  ]
+  invoice = Invoice { id: unsaved, reference: "P1", charge_id: storage_id, lines }
+  board.save_invoice(board.containers[0].id, invoice)
+  tab = open_board(board)
+  tab.click(role(:tab, "Invoices"))
+  expect figures(tab) == ["$560", "$560", "$0"] and tab.is_visible("Fine to pay")
+  tab.click(role(:tab, "Bills"))
+  type_days(tab, "E", "2")
+  tab.click("Save extra days")
+  expect tab.texts(css("dialog .figures :is(dt, dd)")) == ["Final bill", "$440"]
+  tab.click("Close")
+  tab.click(role(:tab, "Invoices"))
+  expect figures(tab) == ["$560", "$440", "$120"] and tab.is_visible("Dispute $120")
+  tab.click("Copy a dispute note")
+  expect (tab.copied() else "").lines()[5..] == [
+    "5 Dec to 6 Dec: An extra free day that was granted, $120 too much.",
+    "",
+    "We accept $440 and dispute $120.",
+  ]
 }
 
 test "extra free days on one charge leave the trip's others alone" {
