@@ -106,6 +106,10 @@ pub fn Advice.of(board: Board, depot: Depot, today: Day) -> Advice {
 
   here = board.containers.filter(container => container.journey.latest() == depot.arrival)
   queue = here.filter(is_planned_for).sorted_by(it => it.journey.latest_day())
+  prove every container in queue {
+    container.journey.latest() == depot.arrival and is_planned_for(container)
+  }
+
   held = here.filter(it => not is_planned_for(it))
   waiting = queue.map(it => Waiting {
     journey: it.journey,
@@ -117,6 +121,10 @@ pub fn Advice.of(board: Board, depot: Depot, today: Day) -> Advice {
   var advice = Advice { depot, queue, held, waiting, comparison, plan: [] }
   if advice.comparison.choices.first() is some(best) {
     advice.plan = advice.pickups(best, board.times)
+    prove every pickup in advice.plan {
+      0 <= pickup.place < advice.queue.size
+        and identical(advice.queue[pickup.place], pickup.container)
+    }
   }
 
   advice
@@ -164,7 +172,8 @@ spec fn Advice.is_plan_for(self, choice: Choice, plan: [Pickup]) -> Bool {
     and order.first() == choice.order.first()
     and total(@comparison.costs, order) == total(@comparison.costs, choice.order)
     and every truck, pickup in plan {
-      @queue.get(pickup.place) == pickup.container
+      @queue.get(pickup.place) is some(queued)
+        and identical(queued, pickup.container)
         and @comparison.days.get(truck) == pickup.day
         and @comparison.costs[truck].get(pickup.place) == some(some(pickup.cost))
     }

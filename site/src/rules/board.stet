@@ -163,6 +163,17 @@ pub fn Container.extra_days_on(self, charge_id: Int) -> Size { @extra_days.get(c
 
 // The charges that price a trip, which are its contract's with its own extra free days.
 pub fn Board.charges_of(self, container: Container) -> List<Charge> {
+  // Each charge gets the days that were granted on it to this trip, and no others.
+  spec terms = @contract_of(container).charges
+  claim result.size == terms.size and every at, charge in terms {
+    result[at]
+      == (if container.extra_days.get(charge.id) is some(days) {
+        charge.with_extra(days)
+      } else {
+        charge
+      })
+  }
+
   @contract_of(container).charges.map(it => it.with_extra(container.extra_days_on(it.id)))
 }
 
@@ -211,11 +222,7 @@ pub fn Board.save_contract(edit self, take contract: Contract) -> ignorable Int 
   contract.id = id
   for edit charge in contract.charges { charge.id = @id_for(charge.id) }
 
-  for edit container in @containers {
-    if container.contract_id == id {
-      container.extra_days.retain((charge_id, _) => contract.has_charge(charge_id))
-    }
-  }
+  for edit container in @containers { container.drop_lost_days(contract) }
 
   match @contracts.find_where(other => other.id == contract.id) {
     some(at) => @contracts[at] = contract
@@ -223,6 +230,19 @@ pub fn Board.save_contract(edit self, take contract: Contract) -> ignorable Int 
   }
 
   id
+}
+
+// Drops the extra free days of any charge that has left the container's contract.
+fn Container.drop_lost_days(edit self, changed: Contract) {
+  claim identical(self, Container { ..old self, extra_days: @extra_days })
+  claim every charge_id: Int {
+    spec is_kept = @contract_id != changed.id or changed.has_charge(charge_id)
+    @extra_days.get(charge_id) == (if is_kept { (old @extra_days).get(charge_id) } else { none })
+  }
+
+  if @contract_id == changed.id {
+    @extra_days.retain((charge_id, _) => changed.has_charge(charge_id))
+  }
 }
 
 pub fn Board.remove_contract(edit self, id: Int) {
@@ -419,12 +439,12 @@ pub fn Board.place(edit self, id: Int, before: Int?) {
 // says nothing of the other depot, so it's cleared when the arrival at Kampala is recorded or taken
 // back.
 pub fn Container.record(edit self, take journey: Journey) {
-  claim self == Container {
+  claim identical(self, Container {
     ..old self,
     journey: old journey,
     is_ready: @is_ready,
     expected_day: @expected_day,
-  }
+  })
 
   spec kampala = Int(Depot.kampala.arrival)
   spec is_same_depot = ((old journey).days.size > kampala) == ((old @journey).days.size > kampala)
@@ -502,11 +522,13 @@ pub fn Board.send(edit self, depot: Depot, id: Int, today: Day) {
     @container(id) is some(sent)
       and sent.journey.latest() == depot.departure
       and sent.journey == it.journey.moved_to(depot.departure, today)
-      and sent == Container { ..it, journey: sent.journey }
+      and identical(sent, Container { ..it, journey: sent.journey })
   }
 
   claim @containers.size == (old self).containers.size
-    and every at, other in (old self).containers { other.id == id or @containers[at] == other }
+    and every at, other in (old self).containers {
+      other.id == id or identical(@containers[at], other)
+    }
 
   claim identical(self, Board { ..old self, containers: @containers, trucks: @trucks })
   claim has_no_new_shared_day(@containers, old @containers)
@@ -553,7 +575,7 @@ pub fn Board.send_all(edit self, depot: Depot, ids: [Int], today: Day) {
     invariant every gone in ids[..done] { sent.has_sent(self, depot, gone, today) }
     invariant sent.containers.size == @containers.size and every at, other in @containers {
       sent.containers[at].id == other.id
-        and (ids[..done].has(other.id) or sent.containers[at] == other)
+        and (ids[..done].has(other.id) or identical(sent.containers[at], other))
     }
 
     invariant done + sent.trucks[Int(depot)].count_on(today) == trucks_before.count_on(today)

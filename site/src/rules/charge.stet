@@ -24,8 +24,29 @@ pub data Charge {
 
 pub Charge is Json
 
+// Whether a day is on the clock, and among the `extra_days` straight after the charge's free days.
+pub spec fn Charge.is_extra_day(self, journey: Journey, extra_days: Int, day: Day) -> Bool {
+  start = journey.days.get(Int(@starts)) else return false
+  number = day - start + (if @counts_start_day { 1 } else { 0 })
+  day <= (journey.days.get(Int(@stops)) else day)
+    and @tariff.free_days() < number <= @tariff.free_days() + extra_days
+}
+
 // The charge as it runs on a trip that has been granted this many extra free days.
 pub fn Charge.with_extra(self, extra_days: Size) -> Charge {
+  require @tariff.has_room_for(extra_days)
+  claim never panics
+  claim result == Charge { ..self, tariff: result.tariff }
+  claim if extra_days == 0 { result == self }
+
+  // Those days cost nothing, and every other day costs what it did.
+  claim every journey: Journey {
+    every day: Day {
+      result.owed_on(journey, day)
+        == (if @is_extra_day(journey, extra_days, day) { 0 } else { @owed_on(journey, day) })
+    }
+  }
+
   Charge { ..self, tariff: @tariff.with_extra(extra_days) }
 }
 
@@ -192,6 +213,23 @@ pub proof fn grows_by_the_day(charge: Charge, journey: Journey, yesterday: Day, 
 pub proof fn bill_never_falls(charge: Charge, journey: Journey, earlier: Day, later: Day) {
   require earlier <= later
   claim charge.owed_through(journey, earlier) <= charge.owed_through(journey, later)
+}
+
+pub proof fn extra_days_never_raise_a_bill(
+  charge: Charge,
+  fewer: Size,
+  more: Size,
+  journey: Journey,
+  day: Day,
+) {
+  require fewer <= more and charge.tariff.has_room_for(more)
+  decreases max(0, day - journey.days[0])
+  claim charge.with_extra(more).owed_through(journey, day)
+    <= charge.with_extra(fewer).owed_through(journey, day)
+
+  if day > journey.days[0] {
+    extra_days_never_raise_a_bill(charge, fewer, more, journey, day - 1)
+  }
 }
 
 pub proof fn more_days_cost_more(

@@ -172,6 +172,25 @@ pub fn Facts.check(self, invoice: Invoice) -> Check {
   Check { days, payable, disputed: invoice.total() - payable, underbilled }
 }
 
+pub proof fn extra_days_never_raise_what_is_payable(
+  facts: Facts,
+  fewer: Size,
+  more: Size,
+  invoice: Invoice,
+) {
+  require fewer <= more and facts.charge.tariff.has_room_for(more)
+
+  spec before = Facts { ..facts, charge: facts.charge.with_extra(fewer), extra_days: fewer }
+  spec after = Facts { ..facts, charge: facts.charge.with_extra(more), extra_days: more }
+  claim after.check(invoice).payable <= before.check(invoice).payable
+
+  (now, was) = (after.check(invoice).days, before.check(invoice).days)
+  prove now.size == was.size and now[0].day == was[0].day
+  prove every at in 0..now.size { now[at].day == was[at].day }
+  prove every at in 0..now.size { now[at].payable() <= was[at].payable() }
+  prove now.sum(checked => checked.payable()) <= was.sum(checked => checked.payable())
+}
+
 // Days that each pay no more than they owe can't add up to more than the bill.
 proof fn within_the_bill(charge: Charge, journey: Journey, days: [CheckedDay], through: Day) {
   require every at, checked in days { checked.day == days[0].day + at }

@@ -90,6 +90,17 @@ fn Review.of(board: Board, container: Container, at: Size, today: Day) -> Review
     }
   }
 
+  // A day is called an extra free day just if it's one that was billed, and none of it is payable.
+  claim if result.outcome is some((charge, check)) {
+    spec extra_days: Int = container.extra_days.get(charge.id) else 0
+    board.contract_of(container).charges.first_where(it => it.id == charge.id) is some(terms)
+      and every checked in check.days {
+        spec is_extra = terms.is_extra_day(container.journey, extra_days, checked.day)
+        (checked.finding == :extra_free_day) == (is_extra and checked.billed > 0)
+          and (not is_extra or checked.payable() == 0)
+      }
+  }
+
   // What may yet be invoiced is what the contract asks for these days, and no invoice has asked.
   claim if result.outcome is some((charge, check)) {
     check.underbilled

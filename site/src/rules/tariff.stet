@@ -62,9 +62,15 @@ pub fn Tariff.rate_on(self, day: Int) -> Rate {
   if @band_on(day) is some(band) { @bands[band].rate } else { 0 }
 }
 
+pub fn Tariff.has_room_for(self, extra_days: Size) -> Bool {
+  @free_days() + extra_days < u32.max_value()
+}
+
 // The tariff with more free days straight after its own. The higher rates aren't put off, so those
 // days come out of the first bands.
 pub fn Tariff.with_extra(self, extra_days: Size) -> Tariff {
+  require @has_room_for(extra_days)
+  claim never panics
   claim result.free_days() == @free_days() + extra_days
   claim every day: Int {
     result.rate_on(day) == (if day <= @free_days() + extra_days { 0 } else { @rate_on(day) })
