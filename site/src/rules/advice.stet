@@ -118,9 +118,11 @@ pub fn Advice.of(board: Board, depot: Depot, today: Day) -> Advice {
   })
 
   comparison = compare(waiting, board.trucks[Int(depot)], board.times)
+  prove every choice in comparison.choices { 0 <= choice.order[0] < queue.size }
   var advice = Advice { depot, queue, held, waiting, comparison, plan: [] }
   if advice.comparison.choices.first() is some(best) {
     advice.plan = advice.pickups(best, board.times)
+    prove advice.is_plan_for(best, advice.plan)
     prove every pickup in advice.plan {
       0 <= pickup.place < advice.queue.size
         and identical(advice.queue[pickup.place], pickup.container)
@@ -172,8 +174,7 @@ spec fn Advice.is_plan_for(self, choice: Choice, plan: [Pickup]) -> Bool {
     and order.first() == choice.order.first()
     and total(@comparison.costs, order) == total(@comparison.costs, choice.order)
     and every truck, pickup in plan {
-      @queue.get(pickup.place) is some(queued)
-        and identical(queued, pickup.container)
+      @queue.get(pickup.place) == pickup.container
         and @comparison.days.get(truck) == pickup.day
         and @comparison.costs[truck].get(pickup.place) == some(some(pickup.cost))
     }
@@ -181,6 +182,7 @@ spec fn Advice.is_plan_for(self, choice: Choice, plan: [Pickup]) -> Bool {
 
 pub fn Advice.pickups(self, choice: Choice, times: TravelTimes) -> List<Pickup> {
   claim @is_plan_for(choice, result)
+  claim every pickup in result { identical(pickup.container, @queue[pickup.place]) }
 
   // The parts leave out nothing that the wait adds, and have nothing else.
   claim every pickup in result {

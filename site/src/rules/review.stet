@@ -93,9 +93,9 @@ fn Review.of(board: Board, container: Container, at: Size, today: Day) -> Review
   // A day is called an extra free day just if it's one that was billed, and none of it is payable.
   claim if result.outcome is some((charge, check)) {
     spec extra_days: Int = container.extra_days.get(charge.id) else 0
-    board.contract_of(container).charges.first_where(it => it.id == charge.id) is some(terms)
+    board.contract_of(container).charges.first_where(it => it.id == charge.id) is some(agreed)
       and every checked in check.days {
-        spec is_extra = terms.is_extra_day(container.journey, extra_days, checked.day)
+        spec is_extra = agreed.is_extra_day(container.journey, extra_days, checked.day)
         (checked.finding == :extra_free_day) == (is_extra and checked.billed > 0)
           and (not is_extra or checked.payable() == 0)
       }
@@ -155,6 +155,15 @@ fn Review.of(board: Board, container: Container, at: Size, today: Day) -> Review
   extra_days = container.extra_days_on(charge.id)
   facts = Facts { charge, extra_days, journey: container.journey, earlier, later, today }
   check = facts.check(invoice)
+  spec terms = board.contract_of(container).charges.first_where(it => it.id == charge.id)
+  prove terms is some(it) and charge == it.with_extra(extra_days)
+  prove every checked in check.days {
+    spec left =
+      charge.owed_on(container.journey, checked.day) - asked_on(facts.earlier, checked.day)
+    checked.billed == asked_on(invoice.lines, checked.day)
+      and checked.due == (if checked.day <= today { max(0, left) } else { 0 })
+  }
+
   prove every checked in check.days {
     max(0, checked.due - checked.billed - asked_on(facts.later, checked.day))
       == still_open(container, charge, checked.day, today)
