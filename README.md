@@ -77,8 +77,9 @@ in no band and costs nothing, and that any other is in exactly one and costs tha
 
 Both rules are proved of the bills too:
 
-- A bill has each charge of the container's own contract. Its figure for today, what's run up and
-  its projection are those rules added up a day at a time, and so are its totals.
+- A bill has each charge of the container's own contract, with the trip's extra free days. Its figure
+  for today, what's run up and its projection are those rules added up a day at a time, and so are
+  its totals.
 - A projection keeps the recorded dates, and is never less than what's been run up. A planned
   container's is its final bill on its truck, and any other's goes by the board's typical times.
 - A charge's steps, from which its working is written, have each day on its clock once, at that
@@ -86,11 +87,27 @@ Both rules are proved of the bills too:
 - A charge is called started or stopped only by its own events, and no day that's promised as free
   is charged.
 
+**Extra free days change only their own charge on their own trip, and never raise what's run up or
+payable.** It's proved that:
+
+- bills, the plan and invoice checks price each charge with the days that were granted on it to that
+  trip, and no others. A charge with none is the contract's own;
+- those days, straight after the contract's free days, cost nothing, and every other costs what it did;
+- more of them never raise what a charge has run up, or what's payable on an invoice for it;
+- an invoice's day is called an extra free day just if it's one that was billed, and none of it is
+  payable;
+- they only ever belong to a charge of the container's contract. Recording a move keeps them, saving
+  a contract drops just those of its removed charges, and putting a container on another drops all;
+- their form accepts blank and 0 to 90 and nothing else, and they come out of it as they were typed.
+
+That the page's forms save them and drop them that way is only tested, as is that removing them brings
+back every figure.
+
 **Dispatch advice counts only costs that can still be avoided.** It's proved that each cost in the
 advice is the container's final bill on that truck, less its final bill on the first that it could
-take. Those bills come from its own moves and contract, and the board's typical times. So a cost is
-never negative, has nothing in it that was run up by that first truck's day, and has nothing from a
-charge that isn't running.
+take. Those bills come from its own moves, contract and extra free days, and the board's typical
+times. So a cost is never negative, has nothing in it that was run up by that first truck's day, and
+has nothing from a charge that isn't running.
 
 **No plan gives a truck two containers, uses a truck that the depot doesn't have, or takes a
 container before it can go.** It's proved that:
@@ -144,9 +161,9 @@ Everything else is only tested. That includes:
 - all that the page draws, its totals over several containers, and that it gives the rules the saved
   board, today's date, the advised plans and the fields that were typed in;
 - which events a depot's containers arrive and leave by;
-- the reason that's given for an invoice's wrong day, and that saving an invoice keeps its turn and
-  leaves the others alone;
-- that a form accepts what's valid, and what it says about a mistake;
+- the other reasons that are given for an invoice's wrong day, and that saving an invoice keeps its
+  turn and leaves the others alone;
+- that the other forms accept what's valid, and what a form says about a mistake;
 - saving and backups, that Undo and Redo never erase another tab's save, and that a form doesn't
   replace newer work or lose its typing;
 - the dates that a refusal or a warning of an overlap gives;
@@ -155,10 +172,11 @@ Everything else is only tested. That includes:
   compares their bills and advice with a slow model that walks the calendar and tries every plan.
 
 A saved board or a backup is checked as it's read. It's refused if its events are out of order, its
-rates fall, a container has no contract, a booking isn't for 1 to 50 trucks, or a container that isn't
-held has an expected day. An older one opens with nothing booked or expected. A saved board that's
-refused can be downloaded exactly as it was stored: from the notice, and under Backup for as long as
-the browser keeps it. If there have been several, Backup numbers them from the oldest.
+rates fall, a container has no contract, a booking isn't for 1 to 50 trucks, a container that isn't
+held has an expected day, or extra free days aren't 1 to 90 on a charge of the container's contract.
+An older one opens with nothing booked, expected or granted. A saved board that's refused can be
+downloaded exactly as it was stored: from the notice, and under Backup for as long as the browser
+keeps it. If there have been several, Backup numbers them from the oldest.
 
 ## Where the brief is silent
 
