@@ -88,16 +88,16 @@ Both rules are proved of the bills too:
   is charged.
 
 **Extra free days change only their own charge on their own trip, and never raise what's run up or
-payable.** It's proved that:
+payable.** They can change the plan, and so other containers' projections. It's proved that:
 
 - bills, the plan and invoice checks price each charge with the days that were granted on it to that
   trip, and no others. A charge with none is the contract's own;
 - those days, straight after the contract's free days, cost nothing, and every other costs what it did;
 - more of them never raise what a charge has run up, or what's payable on an invoice for it;
-- an invoice's day is called an extra free day just if it's one that was billed, and none of it is
-  payable;
-- they only ever belong to a charge of the container's contract. Recording a move keeps them, saving
-  a contract drops just those of its removed charges, and putting a container on another drops all;
+- an invoice check names each extra free day that was billed, calls no other day one, and finds
+  nothing payable for it;
+- they only ever belong to a charge of the container's contract. Recording a move keeps them.
+  Removing a charge drops just its own, and putting the container on another contract drops them all;
 - their form accepts blank and 0 to 90 and nothing else, and they come out of it as they were typed.
 
 That the page's forms save them and drop them that way is only tested, as is that removing them brings
@@ -121,38 +121,50 @@ container before it can go.** It's proved that:
   the later trucks, and between equal waits, are only tested.
 
 **No plan within these rules costs less than the advised one.** That's **checked on every call**, by
-a proved check, as is that each choice's plan is its cheapest. That the search always passes the
-check is only tested, on queues of up to 399.
+a proved check, as is that each choice's plan is its cheapest. A plan that failed the check would be
+an error, and never advice. That none fails it is only tested, on queues of up to 399.
 
-**Only a container that's marked ready is ever sent.** It's proved that:
+**Only a container that's marked ready is ever sent.** That's a rule of "Send" and "Send all".
+Dragging a card, or recording a move on its sheet, moves it whether it's ready or not. It's proved
+that:
 
-- "Send" takes a container just if it's ready there and a truck is free today. It uses up a booked
-  truck if there is one, or else puts the regular one off by its gap, and changes no other container
-  or depot;
+- "Send" takes a container when it's ready there and a truck is free today, and at no other time. It
+  uses up a booked truck if there is one, or else puts the regular one off by its gap, and changes no
+  other container or depot;
 - "Send all" sends each container that it's given, on a truck of its own, or else changes nothing.
-  That it's given the ones on show is only tested;
+  That it's given the ones on show, and goes ahead whenever they can all go, is only tested;
 - recording a move never marks a container as ready, and a mark or a move to another stage clears
   the expected day.
 
-**Invoices.** It's proved that every invoice is checked on each of its days, unless its charge has
-left the contract. No day is found payable before it has come, or for more than the contract asks
-less what the container's earlier invoices for that charge billed. No invoice is passed for more than
-its charge has run up, and the days to dispute add up to all that was billed too much on them.
-An earlier invoice whose charge has left the contract isn't counted, so a later one that bills any
-of the same days is never found fine to pay. What "may yet be invoiced" is what the contract asks
-for the days that were checked, up to today, less what all of the trip's invoices for that charge
-have billed, earlier or later, and never below zero on any day.
+**Invoices.** Each is checked against its own trip, and an earlier one is one that was put on that
+trip before it. It's proved that:
 
-**What's entered.** It's proved that a charge's terms, a container's dates, an invoice's lines and a
-depot's bookings come out of their forms as they were typed, that no booking or expected day comes
-out for a past day, that a container's events stay in order, and that it always has a contract. A new
-contract or container never replaces another, and deleting a contract, container or invoice leaves
-the rest of the board as it was. It's proved that "Delete container" deletes nothing without a yes.
-What its question says is only tested.
+- every day of an invoice is checked, unless its charge has left the contract;
+- no day is payable before it has come, or for more than the contract asks less what earlier invoices
+  for that charge billed;
+- what's payable is never more than the charge has run up, and the days to dispute add up to all that
+  was billed too much on them;
+- what "may yet be invoiced" is what the contract asks for the checked days up to today, less what
+  any of the trip's invoices for that charge have billed for them. No day counts as less than zero;
+- an invoice is never "Fine to pay" if its trip overlaps another of the same container, or if it bills
+  a day that's also on an earlier invoice whose charge has left the contract.
+
+In those last two cases the other invoice isn't counted, so **what's payable, and what the dispute note
+accepts, can include days that have already been billed.**
+
+**What's entered.** It's proved that:
+
+- a charge's terms, a container's dates, an invoice's lines and a depot's bookings come out of their
+  forms as they were typed, and a past day is refused for a booking or an expected day;
+- a container's events stay in order, and it always has a contract;
+- a new contract or container never replaces another, and deleting a contract, container or invoice
+  leaves the rest of the board as it was;
+- "Delete container" deletes nothing without a yes. What its question says is only tested.
 
 **One trip at a time.** It's proved that adding, editing, moving or sending a container never gives
-two trips of one number a day that they didn't share before, and that a trip is only turned away for
-its dates if it would. No invoice on a trip that overlaps another is found fine to pay.
+two trips of one number a new shared day, and that no other change is refused as an overlap. Numbers
+are compared without their spaces, dashes or case, which is only tested. Any other difference, such as
+a slash or a missing check digit, makes it another container.
 
 ### Where the proofs stop
 
@@ -161,13 +173,12 @@ Everything else is only tested. That includes:
 - all that the page draws, its totals over several containers, and that it gives the rules the saved
   board, today's date, the advised plans and the fields that were typed in;
 - which events a depot's containers arrive and leave by;
-- the other reasons that are given for an invoice's wrong day, and that saving an invoice keeps its
-  turn and leaves the others alone;
+- when an invoice is otherwise called "Fine to pay", and the other reasons for disputing a day;
+- that an edited invoice keeps its place among its trip's, and that saving one leaves the others alone;
 - that the other forms accept what's valid, and what a form says about a mistake;
 - saving and backups, that Undo and Redo never erase another tab's save, and that a form doesn't
   replace newer work or lose its typing;
 - the dates that a refusal or a warning of an overlap gives;
-- which ways of writing a container's number count as the same;
 - that the rules return an answer at all. model.tests builds whole boards from generated steps, and
   compares their bills and advice with a slow model that walks the calendar and tries every plan.
 
