@@ -66,3 +66,12 @@ pub fn add_container(tab: BrowserTab, number: Str, landed: Int) {
   tab.type("Landed at Mombasa", "2026-12-{landed.zero_pad(2)}")
   tab.click("Save container")
 }
+
+// Puts the first container on a second contract, which has the same terms and isn't a duplicate.
+// Returns the id of that contract's charge.
+pub fn put_on_other_contract(edit board: Board) -> ignorable Int {
+  charges: List<Charge> = [Charge { ..board.contracts[0].charges[0], id: unsaved }]
+  other = board.save_contract(Contract { id: unsaved, name: "Other", charges })
+  board.change_container(board.containers[0].id, it => it.put_on(other))
+  board.charges_of(board.containers[0])[0].id
+}
