@@ -43,6 +43,11 @@ pub fn Invoice.total(self) -> Cents {
   @stated_total else @lines_total()
 }
 
+// What the total takes off the lines.
+pub spec fn Invoice.discount(self) -> Int {
+  @lines.sum(line => (line.to - line.from + 1) * line.rate) - @total()
+}
+
 pub fn Invoice.shares_a_day_with(self, other: Invoice) -> Bool {
   claim result or every day: Day {
     asked_on(@lines, day) == 0 or asked_on(other.lines, day) == 0
@@ -189,6 +194,50 @@ pub proof fn extra_days_never_raise_what_is_payable(
   prove every at in 0..now.size { now[at].day == was[at].day }
   prove every at in 0..now.size { now[at].payable() <= was[at].payable() }
   prove now.sum(checked => checked.payable()) <= was.sum(checked => checked.payable())
+}
+
+// What's billed too much on a day is disputed, unless the invoice's discount takes it off.
+pub proof fn excess_is_disputed(invoice: Invoice, check: Check) {
+  spec days = check.days
+  require every at, checked in days { checked.day == days[0].day + at }
+  require every line in invoice.lines {
+    days.first() is some(first) and first.day <= line.from and line.to < first.day + days.size
+  }
+  require every checked in days { checked.billed == asked_on(invoice.lines, checked.day) }
+  require invoice.total() - check.disputed <= days.sum(checked => checked.payable())
+  claim every checked in days { checked.excess() <= check.disputed + invoice.discount() }
+
+  days_add_up(invoice.lines, days)
+}
+
+// Adding up what some lines ask for each of their days comes to the same as adding up the lines.
+proof fn days_add_up(lines: [Line], days: [CheckedDay]) {
+  require not days.is_empty() and every at, checked in days { checked.day == days[0].day + at }
+  require every line in lines {
+    days[0].day <= line.from and line.to < days[0].day + days.size
+  }
+
+  claim days.sum(checked => asked_on(lines, checked.day))
+    == lines.sum(line => (line.to - line.from + 1) * line.rate)
+
+  if lines.last() is some(line) {
+    rest = lines[..lines.size - 1]
+    days_add_up(rest, days)
+    days_of_line(line, days)
+    prove every checked in days {
+      asked_on(lines, checked.day)
+        == asked_on(rest, checked.day) + (if line.covers(checked.day) { line.rate } else { 0 })
+    }
+  }
+}
+
+proof fn days_of_line(line: Line, days: [CheckedDay]) {
+  require not days.is_empty() and every at, checked in days { checked.day == days[0].day + at }
+  require days[0].day <= line.from
+  claim days.sum(checked => if line.covers(checked.day) { line.rate } else { 0 })
+    == max(0, min(line.to + 1, days[0].day + days.size) - line.from) * line.rate
+
+  if days.size > 1 { days_of_line(line, days[..days.size - 1]) }
 }
 
 // Days that each pay no more than they owe can't add up to more than the bill.

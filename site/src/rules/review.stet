@@ -1,7 +1,7 @@
 // Checks each invoice on the board against its own container's moves and contract.
 import ./board { Board, Container, share_day }
 import ./charge { Charge }
-import ./invoice { Check, Facts, Invoice, Line, asked_on }
+import ./invoice { Check, Facts, Invoice, Line, asked_on, excess_is_disputed }
 import ./journey { Day, Journey }
 
 // `outcome` is none if the container's contract no longer has the invoice's charge. `unmatched` has
@@ -170,6 +170,37 @@ fn Review.of(board: Board, container: Container, at: Size, today: Day) -> Review
   }
 
   Review { container, invoice, outcome: (charge, check), unmatched, overlapping }
+}
+
+spec fn both_bill(one: Invoice, other: Invoice, day: Day) -> Bool {
+  asked_on(one.lines, day) > 0 and asked_on(other.lines, day) > 0
+}
+
+// Invoices can be paid in any order, so this takes no notice of which was entered first.
+pub proof fn fine_to_pay_is_not_billed_twice(
+  board: Board,
+  container: Container,
+  at: Size,
+  other_at: Size,
+  day: Day,
+  today: Day,
+) {
+  require at != other_at and max(at, other_at) < container.invoices.size
+  spec billed = container.invoices[at]
+  spec other = container.invoices[other_at]
+  spec found = Review.of(board, container, at, today)
+  require found.is_fine_to_pay() and both_bill(billed, other, day)
+
+  // The other invoice can be checked.
+  claim board.charges_of(container).any(charge => charge.id == other.charge_id)
+
+  // If it's for the same charge, the day isn't overbilled, or this one's discount takes that off.
+  claim if found.outcome is some((charge, _)) and other.charge_id == charge.id {
+    spec too_much = asked_in_all(container, charge.id, day) - charge.owed_on(container.journey, day)
+    too_much <= 0 or billed.discount() >= min(too_much, asked_on(billed.lines, day))
+  }
+
+  if found.outcome is some((_, check)) { excess_is_disputed(billed, check) }
 }
 
 fn lines_for(invoices: [Invoice], charge_id: Int) -> List<Line> {
