@@ -39,6 +39,19 @@ A first visit shows a made-up board. "Start my own board" clears it.
   edited. They go if that charge is removed, or the container is put on another contract, even a
   duplicate of its own.
 
+## Invoices that may be billed twice
+
+An invoice with any of these warnings is "May be billed twice" where it would have been "Fine to pay".
+No warning changes what's payable or disputed. An earlier invoice is one that was put on the trip
+first, and a line at $0 doesn't bill its days.
+
+- **A later invoice bills one of its days,** and is for the same charge, whose invoices together bill
+  more for that day than the contract asks. It's named, since it may have been paid first.
+- **A later invoice bills one of its days, and that one's charge has left the contract.** It's named,
+  even on an invoice that's "Not checked" itself.
+- **An earlier invoice whose charge has left the contract** has a line for one of the same days.
+- **Its trip overlaps another** of the same container, as it can on an older board.
+
 ## How trucks are planned
 
 - **Trucks.** A depot has a regular truck, and any days with 1 to 50 booked trucks on top of it. A
@@ -136,8 +149,7 @@ that:
 - recording a move never marks a container as ready, and a mark or a move to another stage clears
   the expected day.
 
-**Invoices.** Each is checked against its own trip, and an earlier one is one that was put on that
-trip before it. It's proved that:
+**Invoices.** Each is checked against its own trip. It's proved that:
 
 - every day of an invoice is checked, unless its charge has left the contract;
 - no day is payable before it has come, or for more than the contract asks less what earlier invoices
@@ -146,8 +158,11 @@ trip before it. It's proved that:
   was billed too much on them;
 - what "may yet be invoiced" is what the contract asks for the checked days up to today, less what
   any of the trip's invoices for that charge have billed for them. No day counts as less than zero;
+- an invoice is never "Fine to pay" if it and another for the same trip and charge both bill a day,
+  and that charge's invoices together overbill it, unless its own discount takes that off;
+- the later invoices that it warns of are just those that the rules above give;
 - an invoice is never "Fine to pay" if its trip overlaps another of the same container, or if it bills
-  a day that's also on an earlier invoice whose charge has left the contract.
+  a day that's also billed by an invoice on its trip whose charge has left the contract.
 
 In those last two cases the other invoice isn't counted, so **what's payable, and what the dispute note
 accepts, can include days that have already been billed.**

@@ -56,6 +56,28 @@ pub fn Invoice.shares_a_day_with(self, other: Invoice) -> Bool {
   @lines.any(own => other.lines.any(line => own.from <= line.to and line.from <= own.to))
 }
 
+// A line at no charge doesn't bill its days.
+pub fn Invoice.billed_days(self) -> List<Day> {
+  claim every day: Day { result.has(day) == (asked_on(@lines, day) > 0) }
+
+  (first, last) = @span()
+  var days = List<Day>()
+  for next in first..=last {
+    invariant every day: Day { days.has(day) == (day < next and asked_on(@lines, day) > 0) }
+
+    if billed_on(@lines, next) > 0 { days.push(next) }
+  }
+
+  days
+}
+
+// The first and last days on any of its lines.
+fn Invoice.span(self) -> (Day, Day) {
+  first = @lines.map(line => line.from).min() else panic("an invoice has a line")
+  last = @lines.map(line => line.to).max() else panic("an invoice has a line")
+  (first, last)
+}
+
 // What these lines ask for one day, in words that share no helper with the code.
 pub spec fn asked_on(lines: [Line], day: Int) -> Int {
   lines.filter(line => line.from <= day and day <= line.to).sum(line => line.rate)
@@ -167,14 +189,23 @@ pub fn Facts.check(self, invoice: Invoice) -> Check {
     checked => max(0, checked.due - checked.billed - asked_on(@later, checked.day))
   )
 
-  first = invoice.lines.map(line => line.from).min() else panic("an invoice has a line")
-  last = invoice.lines.map(line => line.to).max() else panic("an invoice has a line")
+  (first, last) = invoice.span()
   days = List.filled_by(last - first + 1, at => @check_day(invoice.lines, first + at))
   proof within_the_bill(@charge, @journey, days, @today)
   payable = min(invoice.total(), days.sum(checked => checked.payable()))
   underbilled =
     days.sum(checked => max(0, checked.due - checked.billed - billed_on(@later, checked.day)))
   Check { days, payable, disputed: invoice.total() - payable, underbilled }
+}
+
+pub proof fn extra_days_are_named(facts: Facts, agreed: Charge, lines: [Line], day: Day) {
+  require agreed.tariff.has_room_for(facts.extra_days)
+  require facts.charge == agreed.with_extra(facts.extra_days)
+
+  spec checked = facts.check_day(lines, day)
+  spec is_extra = agreed.is_extra_day(facts.journey, facts.extra_days, day)
+  claim (checked.finding == :extra_free_day) == (is_extra and checked.billed > 0)
+  claim not is_extra or checked.payable() == 0
 }
 
 pub proof fn extra_days_never_raise_what_is_payable(
@@ -199,12 +230,15 @@ pub proof fn extra_days_never_raise_what_is_payable(
 // What's billed too much on a day is disputed, unless the invoice's discount takes it off.
 pub proof fn excess_is_disputed(invoice: Invoice, check: Check) {
   spec days = check.days
+
   require every at, checked in days { checked.day == days[0].day + at }
   require every line in invoice.lines {
     days.first() is some(first) and first.day <= line.from and line.to < first.day + days.size
   }
+
   require every checked in days { checked.billed == asked_on(invoice.lines, checked.day) }
   require invoice.total() - check.disputed <= days.sum(checked => checked.payable())
+
   claim every checked in days { checked.excess() <= check.disputed + invoice.discount() }
 
   days_add_up(invoice.lines, days)

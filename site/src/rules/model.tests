@@ -494,6 +494,8 @@ test "an invoice is fine to pay just if no day that it bills is overbilled or in
         other => other.charge == :gone and other.dates().any(it => own.dates().has(it))
       )
     expect found.is_fine_to_pay() == (is_right and not is_in_doubt)
+    expect found.repeats.map(it => it.reference)
+      == [1, 2, 3].filter(it => it > at and casts_doubt(drawn, own, drawn[it])).map(it => "P{it}")
   }
 }
 

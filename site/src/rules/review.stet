@@ -1,17 +1,21 @@
 // Checks each invoice on the board against its own container's moves and contract.
 import ./board { Board, Container, share_day }
 import ./charge { Charge }
-import ./invoice { Check, Facts, Invoice, Line, asked_on, excess_is_disputed }
+import ./invoice {
+  Check, Facts, Invoice, Line, asked_on, billed_on, excess_is_disputed, extra_days_are_named,
+}
 import ./journey { Day, Journey }
 
 // `outcome` is none if the container's contract no longer has the invoice's charge. `unmatched` has
 // the earlier invoices like that which share a day with this one, and so may be for the same thing.
-// `overlapping` has the container's other trips that share a day with this one.
+// `repeats` has the later invoices that may bill one of its days again, and may have been paid
+// first. `overlapping` has the container's other trips that share a day with this one.
 pub data Review {
   container: Container,
   invoice: Invoice,
   outcome: (Charge, Check)?,
   unmatched: List<Invoice>,
+  repeats: List<Invoice>,
   overlapping: List<Journey>,
 }
 
@@ -19,6 +23,7 @@ pub fn Review.is_fine_to_pay(self) -> Bool {
   @outcome is some((_, check))
     and check.disputed == 0
     and @unmatched.is_empty()
+    and @repeats.is_empty()
     and @overlapping.is_empty()
 }
 
@@ -124,6 +129,7 @@ fn Review.of(board: Board, container: Container, at: Size, today: Day) -> Review
   }
 
   claim result.overlapping == board.overlapping(container)
+  claim result.repeats == repeats_of(container, at, charges)
 
   // No doubt is raised by an invoice that can be checked.
   claim every earlier in result.unmatched {
@@ -136,9 +142,10 @@ fn Review.of(board: Board, container: Container, at: Size, today: Day) -> Review
     own.all(it => it.id != earlier.charge_id) and earlier.shares_a_day_with(invoice)
   })
 
+  repeats = repeats_of(container, at, own)
   overlapping = board.overlapping(container)
   charge = own.first_where(it => it.id == invoice.charge_id)
-    else return Review { container, invoice, outcome: none, unmatched, overlapping }
+    else return Review { container, invoice, outcome: none, unmatched, repeats, overlapping }
   earlier = lines_for(container.invoices[..at], charge.id)
   later = lines_for(container.invoices[at + 1..], charge.id)
   prove every day: Day { asked_on(earlier, day) == asked_before(container, at, day) } by {
@@ -158,6 +165,15 @@ fn Review.of(board: Board, container: Container, at: Size, today: Day) -> Review
   spec terms = board.contract_of(container).charges.first_where(it => it.id == charge.id)
   prove terms is some(it) and charge == it.with_extra(extra_days)
   prove every checked in check.days {
+    spec is_extra =
+      terms is some(it) and it.is_extra_day(container.journey, extra_days, checked.day)
+    (checked.finding == :extra_free_day) == (is_extra and checked.billed > 0)
+      and (not is_extra or checked.payable() == 0)
+  } by {
+    if terms is some(it) { extra_days_are_named(facts, it, invoice.lines, checked.day) }
+  }
+
+  prove every checked in check.days {
     spec left =
       charge.owed_on(container.journey, checked.day) - asked_on(facts.earlier, checked.day)
     checked.billed == asked_on(invoice.lines, checked.day)
@@ -169,11 +185,72 @@ fn Review.of(board: Board, container: Container, at: Size, today: Day) -> Review
       == still_open(container, charge, checked.day, today)
   }
 
-  Review { container, invoice, outcome: (charge, check), unmatched, overlapping }
+  Review { container, invoice, outcome: (charge, check), unmatched, repeats, overlapping }
 }
 
 spec fn both_bill(one: Invoice, other: Invoice, day: Day) -> Bool {
   asked_on(one.lines, day) > 0 and asked_on(other.lines, day) > 0
+}
+
+// Whether another invoice bills one of this one's days, and either can't be checked, or is for the
+// same charge, whose invoices together bill too much for that day.
+spec fn is_repeat(
+  container: Container,
+  charges: [Charge],
+  billed: Invoice,
+  other: Invoice,
+) -> Bool {
+  any day: Day {
+    both_bill(billed, other, day) and match charges.first_where(it => it.id == other.charge_id) {
+      none => true
+      some(charge) => charge.id == billed.charge_id
+        and asked_in_all(container, charge.id, day) > charge.owed_on(container.journey, day)
+    }
+  }
+}
+
+fn repeats_of(container: Container, at: Size, charges: [Charge]) -> List<Invoice> {
+  require at < container.invoices.size
+  claim every other: Invoice {
+    result.has(other)
+      == (container.invoices[at + 1..].has(other)
+        and is_repeat(container, charges, container.invoices[at], other))
+  }
+
+  invoice = container.invoices[at]
+  later = container.invoices[at + 1..]
+  if later.is_empty() { return [] }
+  days = invoice.billed_days()
+  overbilled = match charges.first_where(it => it.id == invoice.charge_id) {
+    some(charge) => overbilled_among(days, container, charge)
+    none => []
+  }
+
+  later.filter(other => {
+    if charges.all(it => it.id != other.charge_id) {
+      days.any(day => billed_on(other.lines, day) > 0)
+    } else {
+      other.charge_id == invoice.charge_id
+        and overbilled.any(day => billed_on(other.lines, day) > 0)
+    }
+  })
+}
+
+fn overbilled_among(days: [Day], container: Container, charge: Charge) -> List<Day> {
+  claim every day: Day {
+    result.has(day)
+      == (days.has(day)
+        and asked_in_all(container, charge.id, day) > charge.owed_on(container.journey, day))
+  }
+
+  lines = lines_for(container.invoices, charge.id)
+  prove every day: Day {
+    asked_on(lines, day) == asked_in_all(container, charge.id, day)
+  } by {
+    asked_together(container.invoices, charge.id, day)
+  }
+
+  days.filter(day => billed_on(lines, day) > charge.due_on(container.journey, day))
 }
 
 // Invoices can be paid in any order, so this takes no notice of which was entered first.
@@ -186,9 +263,11 @@ pub proof fn fine_to_pay_is_not_billed_twice(
   today: Day,
 ) {
   require at != other_at and max(at, other_at) < container.invoices.size
+
   spec billed = container.invoices[at]
   spec other = container.invoices[other_at]
   spec found = Review.of(board, container, at, today)
+
   require found.is_fine_to_pay() and both_bill(billed, other, day)
 
   // The other invoice can be checked.
@@ -200,7 +279,42 @@ pub proof fn fine_to_pay_is_not_billed_twice(
     too_much <= 0 or billed.discount() >= min(too_much, asked_on(billed.lines, day))
   }
 
-  if found.outcome is some((_, check)) { excess_is_disputed(billed, check) }
+  if found.outcome is some((charge, check)) and other.charge_id == charge.id {
+    excess_is_disputed(billed, check)
+    spec checked = check.days[day - check.days[0].day]
+    prove checked.day == day and checked.excess() <= billed.discount()
+    no_later_share(container, board.charges_of(container), at, charge, day)
+  }
+}
+
+// Unless there's a repeat, no later invoice has a share in a day that's overbilled.
+proof fn no_later_share(
+  container: Container,
+  charges: [Charge],
+  at: Size,
+  charge: Charge,
+  day: Day,
+) {
+  require at < container.invoices.size and repeats_of(container, at, charges).is_empty()
+
+  spec billed = container.invoices[at]
+
+  require charges.first_where(it => it.id == billed.charge_id) == charge
+  require asked_on(billed.lines, day) > 0
+
+  spec in_all = asked_in_all(container, charge.id, day)
+  claim in_all <= charge.owed_on(container.journey, day)
+    or in_all == asked_before(container, at, day) + asked_on(billed.lines, day)
+
+  spec later = container.invoices[at + 1..]
+  prove every other in later { not is_repeat(container, charges, billed, other) }
+  if in_all > charge.owed_on(container.journey, day) {
+    prove every other in later {
+      other.charge_id != charge.id or asked_on(other.lines, day) == 0
+    }
+
+    prove later.sum(it => if it.charge_id == charge.id { asked_on(it.lines, day) } else { 0 }) == 0
+  }
 }
 
 fn lines_for(invoices: [Invoice], charge_id: Int) -> List<Line> {

@@ -86,6 +86,16 @@ view Details(shown: Review, on.open) {
       />
     </header>
     <OverlapWarnings others={shown.overlapping}/>
+    for later in shown.repeats {
+      <p class="alert warning">
+        "Invoice {later.reference} was entered later and bills some of the same days, "
+        if later.charge_id == shown.invoice.charge_id {
+          "so they may be billed twice. Check it before you pay this one."
+        } else {
+          "for a charge that's no longer on the contract. Choose its charge before you pay this one."
+        }
+      </p>
+    }
     if shown.outcome is some((charge, check)) {
       <InvoiceCheck key={shown.invoice.id} shown={shown} charge={charge} check={check}/>
     } else {
