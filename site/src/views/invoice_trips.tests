@@ -1,0 +1,60 @@
+// An invoice stays on the trip that was chosen for it, and the page says which that is.
+import test_tabs { BrowserTab, css, role }
+import ../december { invoice_for, january_clock, stored_board, whole_trip }
+import ./billed_twice { badges, invoiced, open_invoices_of, warnings }
+
+with test_tabs, Clock = january_clock()
+
+// P1 is right, and is on the December trip. The container landed again on the 25th.
+fn open_two_trips() -> BrowserTab {
+  open_invoices_of(invoiced([whole_trip, [25]], [invoice_for("P1", 5, 10, 50)]))
+}
+
+fn choose_trip(tab: BrowserTab, landed: Int) {
+  tab.click("Container")
+  tab.click(css("[role=option]", showing: "landed {landed} Dec 2026"))
+}
+
+fn expect_trip_shown(tab: BrowserTab, landed: Int) {
+  subject = "Storage · CSQU 305438 3 · landed {landed} Dec 2026"
+  expect tab.texts(css(".summary small")) == [subject]
+  expect tab.texts(css("article hgroup p")) == [subject]
+  tab.click("Edit invoice")
+  expect tab.texts(css("form .trip")) == ["Landed {landed} Dec 2026"]
+}
+
+test "Enter in an unchanged Container keeps the invoice on its trip" {
+  tab = open_two_trips()
+  tab.click("Edit invoice")
+  tab.click("Container")
+  tab.press("enter")
+  tab.click("Check it")
+  expect badges(tab) == ["Fine to pay"] and warnings(tab) == []
+  expect_trip_shown(tab, 1)
+}
+
+test "an invoice that's put on the wrong trip says which trip its days fall in" {
+  tab = open_two_trips()
+  tab.click("Edit invoice")
+  choose_trip(tab, 25)
+  tab.click("Check it")
+  expect badges(tab) == ["Dispute $300"]
+  expect warnings(tab) == [
+    "None of its billed days is in this trip, but some fall in the trip from 1 Dec 2026 to 20 Dec 2026. Edit the invoice if it's for that one.",
+  ]
+  expect_trip_shown(tab, 25)
+}
+
+test "an invoice for days between two trips is only disputed" {
+  tab = open_two_trips()
+  tab.click("Check an invoice")
+  tab.type("Invoice number", "P2")
+  tab.type("Container", "CSQU 305438 3")
+  choose_trip(tab, 25)
+  tab.type("Charge", "Storage")
+  tab.type("From, line 1", "2026-12-21")
+  tab.type("To, line 1", "2026-12-22")
+  tab.type("$ a day, line 1", "50")
+  tab.click("Check it")
+  expect badges(tab) == ["Fine to pay", "Dispute $100"] and warnings(tab) == []
+}
