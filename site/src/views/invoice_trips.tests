@@ -1,6 +1,6 @@
 // An invoice stays on the trip that was chosen for it, and the page says which that is.
 import test_tabs { BrowserTab, css, role }
-import ../december { invoice_for, january_clock, stored_board, whole_trip }
+import ../december { board_with, invoice_for, january_clock, stored_board, whole_trip }
 import ./billed_twice { badges, invoiced, open_invoices_of, warnings }
 
 with test_tabs, Clock = january_clock()
@@ -57,4 +57,46 @@ test "an invoice for days between two trips is only disputed" {
   tab.type("$ a day, line 1", "50")
   tab.click("Check it")
   expect badges(tab) == ["Fine to pay", "Dispute $100"] and warnings(tab) == []
+}
+
+// Ways to touch Container that choose no other trip, and leave its text as it was.
+type Touch = enter | look_and_escape | look_and_leave | slip_and_correct
+type Touches = List<Touch> where 1 <= it.size <= 3
+
+fn touch_container(tab: BrowserTab, touch: Touch) {
+  text = tab.value("Container")
+  if touch == :slip_and_correct {
+    tab.type("Container", "{text}9")
+    tab.type("Container", text)
+  } else {
+    tab.press_in("Container", "down")
+  }
+
+  keys: List<Text> = match touch {
+    :enter | :slip_and_correct => ["enter"]
+    :look_and_escape => ["down", "escape"]
+    :look_and_leave => ["down", "tab"]
+  }
+
+  for key in keys { tab.press(key) }
+}
+
+// Each number is part of the next, so the list offers other containers as well as other trips.
+const numbers: List<Text> = ["A1", "A12", "A123"]
+
+type Place = Int where 0 <= it <= 2
+
+test "an invoice stays on its trip unless another is chosen" (
+  trips: [(Place, Place); 3],
+  place: Place,
+  touches: Touches,
+) {
+  var board = board_with(trips.map(((number, week)) => (numbers[number][..], [1 + 7 * week])))
+  board.save_invoice(board.containers[place].id, invoice_for("P1", 5, 10, 50))
+  tab = open_invoices_of(board)
+  tab.click("Edit invoice")
+  for touch in touches { touch_container(tab, touch) }
+
+  tab.click("Check it")
+  expect tab.count(css("form")) == 0 and stored_board(tab) == board
 }
