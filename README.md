@@ -39,6 +39,13 @@ A first visit shows a made-up board. "Start my own board" clears it.
   edited. They go if that charge is removed, or the container is put on another contract, even a
   duplicate of its own.
 
+## An invoice's trip
+
+- **Which it is.** The form, the list and the check's heading give the trip's landing date. In the
+  form, the chosen trip is first in Container's list, so Enter keeps it. So does typing its number again.
+- **If it looks wrong.** When none of an invoice's billed days is in its own trip, its check gives the
+  dates of each other trip of that container that has one. That changes no figure or badge.
+
 ## Invoices that may be billed twice
 
 An invoice with any of these warnings is "May be billed twice" where it would have been "Fine to pay".
@@ -160,7 +167,8 @@ that:
   any of the trip's invoices for that charge have billed for them. No day counts as less than zero;
 - an invoice is never "Fine to pay" if it and another for the same trip and charge both bill a day,
   and that charge's invoices together overbill it, unless its own discount takes that off;
-- the later invoices that it warns of are just those that the rules above give;
+- the later invoices that it warns of, and the other trips that it points to, are just those that
+  the rules above give;
 - an invoice is never "Fine to pay" if its trip overlaps another of the same container, or if it bills
   a day that's also billed by an invoice on its trip whose charge has left the contract.
 
@@ -189,7 +197,8 @@ Everything else is only tested. That includes:
   board, today's date, the advised plans and the fields that were typed in;
 - which events a depot's containers arrive and leave by;
 - when an invoice is otherwise called "Fine to pay", and the other reasons for disputing a day;
-- that an edited invoice keeps its place among its trip's, and that saving one leaves the others alone;
+- that an edited invoice stays on its trip unless another is chosen, and keeps its place there, and
+  that saving one leaves the others alone;
 - that the other forms accept what's valid, and what a form says about a mistake;
 - saving and backups, that Undo and Redo never erase another tab's save, and that a form doesn't
   replace newer work or lose its typing;

@@ -44,8 +44,10 @@ pub fn date_range(first: Day, count: Int) -> Text {
   if count == 1 { date(first) } else { "{date(first)} to {date(first + count - 1)}" }
 }
 
+pub fn landing(journey: Journey) -> Text { full_date(journey.days[0]) }
+
 pub fn trip_dates(journey: Journey) -> Text {
-  landed = full_date(journey.days[0])
+  landed = landing(journey)
   returned = journey.day_of(:returned) else return "from {landed}, with no return yet"
   "from {landed} to {full_date(returned)}"
 }

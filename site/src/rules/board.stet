@@ -3,7 +3,7 @@ import json { Json }
 import ./charge { Charge }
 import ./container_number
 import ./dispatch { Depot }
-import ./invoice { Invoice }
+import ./invoice { Invoice, asked_on }
 import ./journey { Day, Journey, TravelTimes, event_count }
 import ./trucks { Trucks, max_gap }
 
@@ -311,6 +311,30 @@ pub fn Board.overlapping(self, trip: Container) -> List<Journey> {
 
   @containers
     .filter(other => other.id != trip.id and trip.shared_days(other) is not none)
+    .map(other => other.journey)
+}
+
+fn Container.has_a_day_of(self, invoice: Invoice) -> Bool {
+  claim result == (any day: Day { asked_on(invoice.lines, day) > 0 and @takes_up(day) })
+
+  invoice.billed_days().any(day => @journey.days[0] <= day <= (@journey.day_of(:returned) else day))
+}
+
+// The same container's trips that have a day that an invoice bills, if its own trip has none.
+pub fn Board.likelier_trips(self, own: Container, invoice: Invoice) -> List<Journey> {
+  claim every journey: Journey {
+    result.has(journey)
+      == (not own.has_a_day_of(invoice) and any other in @containers {
+        container_number.plain(other.number) == container_number.plain(own.number)
+          and other.has_a_day_of(invoice)
+          and other.journey == journey
+      })
+  }
+
+  if own.has_a_day_of(invoice) { return [] }
+  number = container_number.plain(own.number)
+  @containers
+    .filter(other => container_number.plain(other.number) == number and other.has_a_day_of(invoice))
     .map(other => other.journey)
 }
 

@@ -584,6 +584,32 @@ test "an invoice for nothing is fine to pay just if its trip overlaps no other" 
   }
 }
 
+test "an invoice points to the trips that have its billed days, unless its own has one" (
+  trips: Trips,
+  drawn: [(Few, Few, Bool); 2],
+) {
+  board = board_with(trips.map(trip => (trip.number(), trip.dates())))
+  lines = drawn.map(((from, more, is_free)) => Line {
+    from: december(3 * from),
+    to: december(3 * from + more),
+    rate: if is_free { 0 } else { 5000 },
+  })
+
+  billed =
+    drawn.filter(it => not it.2).flat_map(it => List.filled_by(it.1 + 1, at => 3 * it.0 + at))
+  with_a_day = trips
+    .filter(it => it.number() == trips[0].number())
+    .map(it => it.dates())
+    .filter(dates => billed.any(date => dates[0] <= date <= (dates.get(5) else 31)))
+  found = board.likelier_trips(board.containers[0], Invoice { ..invoice_for("P", 1, 1, 0), lines })
+  expect found
+    == (if with_a_day.has(trips[0].dates()) {
+      []
+    } else {
+      with_a_day.map(it => on_days(it.map(december)))
+    })
+}
+
 // Where each run of digits begins and ends.
 fn numbers_in(text: Str) -> List<(Int, Int)> {
   var found = List<(Int, Int)>()

@@ -50,7 +50,11 @@ pub view InvoiceDialog(start: InvoiceDraft, on.saved, on.cancel) {
     <form on.submit={save()}>
       <div class="fields">
         <label>"Invoice number" <input value={edit @draft.reference} maxlength="40"/></label>
-        <ContainerPicker key={start.id} first={@container} on.choose={@draft.container_id = value}/>
+        <ContainerPicker
+          key={start.id}
+          chosen={@container}
+          on.choose={@draft.container_id = value}
+        />
         <label>
           "Charge"
           <select value={@charge_id} on.change={@draft.charge_id = value}>
@@ -86,45 +90,56 @@ pub view InvoiceDialog(start: InvoiceDraft, on.saved, on.cancel) {
 }
 
 // The same container can have made several trips, so each is shown with the day that it landed.
-view ContainerPicker(first: Container?, on.choose: Int?) {
-  var typed = words.number(first?.number else "")
+view ContainerPicker(chosen: Container?, on.choose: Int?) {
+  var typed = words.number(chosen?.number else "")
+  var picked_id = chosen?.id
+
+  // Enter picks the first in the list, so that's the chosen trip while there is one.
   live matches = desk.board.containers
     .filter(
-      it => it.number.contains(container_number.plain(@typed))
+      it => it.id == chosen?.id
+        or it.number.contains(container_number.plain(@typed))
         or text_search.contains(it.cargo, @typed)
     )
-    .sorted_by(it => -Int(it.journey.days[0]))
+    .sorted_by(it => (it.id != chosen?.id, -Int(it.journey.days[0])))
 
+  // A number that's typed again still means the trip that was picked for it.
   fn search(text: Text) {
     @typed = text
     exact = desk.board.containers.filter(it => it.number == container_number.plain(text))
-    on.choose(if exact.size == 1 { exact[0].id } else { none })
+    on.choose(exact.first_where(it => exact.size == 1 or it.id == @picked_id)?.id)
   }
 
   fn pick(container: Container) {
     @typed = words.number(container.number)
+    @picked_id = container.id
     on.choose(container.id)
   }
 
-  <label>
-    "Container"
-    <combobox.Combobox
-      text={@typed}
-      options={@matches}
-      mode={:auto_highlight}
-      no_options="No container matches."
-      placeholder="Number or cargo"
-      on.input={search(value)}
-      on.pick={pick(value)}
-    >
-      view row(container) {
-        <span class="option">
-          <span class="stencil">{words.number(container.number)}</span>
-          <small>"{container.cargo} · landed {words.full_date(container.journey.days[0])}"</small>
-        </span>
-      }
-    </combobox.Combobox>
-  </label>
+  <div>
+    <label>
+      "Container"
+      <combobox.Combobox
+        text={@typed}
+        options={@matches}
+        mode={:auto_highlight}
+        no_options="No container matches."
+        placeholder="Number or cargo"
+        on.input={search(value)}
+        on.pick={pick(value)}
+      >
+        view row(container) {
+          <span class="option">
+            <span class="stencil">{words.number(container.number)}</span>
+            <small>"{container.cargo} · landed {words.landing(container.journey)}"</small>
+          </span>
+        }
+      </combobox.Combobox>
+    </label>
+    <p class="note trip" role="status">
+      if chosen is some(trip) { "Landed {words.landing(trip.journey)}" }
+    </p>
+  </div>
 }
 
 view LineFields(edit line: LineDraft, number: Int, is_only: Bool, on.remove) {

@@ -77,8 +77,10 @@ test "an invoice that's moved to another container needs one of that contract's 
   expect tab.is_visible("Choose the charge that's invoiced.")
   tab.type("Charge", "Line fee")
   tab.click("Check it")
-  expect tab.texts(css(".summary small"))
-    == ["Line fee · PWNU 187720 7", "Port storage · NLSU 533148 2"]
+  expect tab.texts(css(".summary small")) == [
+    "Line fee · PWNU 187720 7 · landed 5 Feb 2027",
+    "Port storage · NLSU 533148 2 · landed 26 Jan 2027",
+  ]
 }
 
 test "a discount on the total comes off what's disputed" {

@@ -59,9 +59,21 @@ test "an invoice for days between two trips is only disputed" {
   expect badges(tab) == ["Fine to pay", "Dispute $100"] and warnings(tab) == []
 }
 
+test "a trip that's just been picked is the one that Enter keeps" {
+  tab = open_two_trips()
+  tab.click("Edit invoice")
+  tab.press_in("Container", "down")
+  tab.press("down")
+  tab.press("enter")
+  expect tab.texts(css("form .trip")) == ["Landed 25 Dec 2026"]
+  tab.click("Container")
+  tab.press("enter")
+  tab.click("Check it")
+  expect_trip_shown(tab, 25)
+}
+
 // Ways to touch Container that choose no other trip, and leave its text as it was.
 type Touch = enter | look_and_escape | look_and_leave | slip_and_correct
-type Touches = List<Touch> where 1 <= it.size <= 3
 
 fn touch_container(tab: BrowserTab, touch: Touch) {
   text = tab.value("Container")
@@ -81,22 +93,14 @@ fn touch_container(tab: BrowserTab, touch: Touch) {
   for key in keys { tab.press(key) }
 }
 
-// Each number is part of the next, so the list offers other containers as well as other trips.
-const numbers: List<Text> = ["A1", "A12", "A123"]
-
-type Place = Int where 0 <= it <= 2
-
-test "an invoice stays on its trip unless another is chosen" (
-  trips: [(Place, Place); 3],
-  place: Place,
-  touches: Touches,
-) {
-  var board = board_with(trips.map(((number, week)) => (numbers[number][..], [1 + 7 * week])))
-  board.save_invoice(board.containers[place].id, invoice_for("P1", 5, 10, 50))
+// A is part of A1, so its list offers another container, which landed later.
+test "an invoice stays on its trip unless another is chosen" {
+  var board = board_with([("A1", whole_trip), ("A1", [25]), ("A1", [25]), ("A", [1])])
+  board.save_invoice(board.containers[each(0..4)].id, invoice_for("P1", 5, 10, 50))
   tab = open_invoices_of(board)
   tab.click("Edit invoice")
-  for touch in touches { touch_container(tab, touch) }
-
+  touch_container(tab, Touch.all[each(0..Touch.all.size)])
+  touch_container(tab, :enter)
   tab.click("Check it")
   expect tab.count(css("form")) == 0 and stored_board(tab) == board
 }

@@ -85,6 +85,12 @@ view Details(shown: Review, on.open) {
         on.click={if event.click_count <= 1 { delete() }}
       />
     </header>
+    for at, other in desk.board.likelier_trips(shown.container, shown.invoice) key at {
+      <p class="alert warning">
+        "None of its billed days is in this trip, but some fall in the trip {words.trip_dates(other)}. "
+        "Edit the invoice if it's for that one."
+      </p>
+    }
     <OverlapWarnings others={shown.overlapping}/>
     for later in shown.repeats {
       <p class="alert warning">
@@ -108,8 +114,8 @@ view Details(shown: Review, on.open) {
 }
 
 fn subject(shown: Review) -> Text {
-  number = words.number(shown.container.number)
-  if shown.outcome is some((charge, _)) { "{charge.name} · {number}" } else { number }
+  trip = "{words.number(shown.container.number)} · landed {words.landing(shown.container.journey)}"
+  if shown.outcome is some((charge, _)) { "{charge.name} · {trip}" } else { trip }
 }
 
 view Summary(listed: Review, is_chosen: Bool, ...button) {
