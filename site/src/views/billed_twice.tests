@@ -33,7 +33,7 @@ pub fn badges(tab: BrowserTab) -> List<Text> { tab.texts(css(".summary .badge"))
 
 pub fn warnings(tab: BrowserTab) -> List<Text> { tab.texts(css("article .alert")) }
 
-fn change(tab: BrowserTab, reference: Str, fields: [(Str, Str)]) {
+pub fn change(tab: BrowserTab, reference: Str, fields: [(Str, Str)]) {
   show(tab, reference)
   tab.click("Edit invoice")
   for (field, text) in fields { tab.type(field, text) }

@@ -1,0 +1,57 @@
+// The note that's sent back about a disputed invoice.
+import json
+import test_tabs { BrowserTab, css, role }
+import ../december { invoice_for, january_clock, put_on_other_contract, whole_trip }
+import ../rules/board { Board }
+import ../rules/invoice { Invoice }
+import ./backup { restore_from }
+import ./billed_twice { badges, change, invoiced, open_invoices_of, show, warnings }
+import ./invoices_screen { figures }
+
+with test_tabs, Clock = january_clock()
+
+fn note_on(tab: BrowserTab, reference: Str) -> Text {
+  show(tab, reference)
+  tab.click("Copy a dispute note")
+  tab.copied() else panic("a note was copied")
+}
+
+// What follows the note's objections.
+fn ending_of(tab: BrowserTab, reference: Str) -> Text {
+  note_on(tab, reference).split_text("\n\n").list()[3..].join("\n\n")
+}
+
+const held_back = "We dispute $50. The other $300 may be billed twice, so we don't accept it yet."
+
+test "a note doesn't accept days that are on an invoice whose charge has left the contract" {
+  var board = invoiced([whole_trip], [invoice_for("P1", 5, 10, 50)])
+  charge_id = put_on_other_contract(edit board)
+  board.save_invoice(board.containers[0].id, Invoice { ..invoice_for("P2", 5, 11, 50), charge_id })
+  tab = open_invoices_of(board)
+  expect figures(tab) == ["$350", "$300", "$50"]
+  expect ending_of(tab, "P2") == "Invoice P1 has some of the same days.\n\n{held_back}"
+  change(tab, "P1", [("Charge", "Storage")])
+  expect ending_of(tab, "P2") == "We accept $0 and dispute $350."
+}
+
+test "a note doesn't accept days that a later invoice bills again" {
+  p1 = invoice_for("P1", 5, 11, 50)
+  alone = open_invoices_of(invoiced([whole_trip], [p1]))
+  expect ending_of(alone, "P1") == "We accept $300 and dispute $50."
+  tab = open_invoices_of(invoiced([whole_trip], [p1, invoice_for("P2", 5, 10, 50)]))
+  expect ending_of(tab, "P1") == "Invoice P2 has some of the same days.\n\n{held_back}"
+}
+
+test "a note doesn't accept days of a trip that an older backup has twice" {
+  tab = open_invoices_of(Board())
+  restore_from(tab, json.encode(invoiced([whole_trip, whole_trip], [invoice_for("P1", 5, 11, 50)])))
+  tab.click("Replace")
+  expect ending_of(tab, "P1")
+    == "This trip overlaps another of the same container, from 1 Dec 2026 to 20 Dec 2026.\n\n{held_back}"
+}
+
+test "a note accepts what an earlier invoice for the same charge has left unbilled" {
+  both = [invoice_for("P1", 5, 10, 30), invoice_for("P2", 5, 10, 25)]
+  tab = open_invoices_of(invoiced([whole_trip], both))
+  expect ending_of(tab, "P2") == "We accept $120 and dispute $30."
+}
