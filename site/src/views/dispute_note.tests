@@ -55,3 +55,33 @@ test "a note accepts what an earlier invoice for the same charge has left unbill
   tab = open_invoices_of(invoiced([whole_trip], both))
   expect ending_of(tab, "P2") == "We accept $120 and dispute $30."
 }
+
+type Few = Int where 0 <= it <= 5
+
+// Each invoice has a day too many at its end, so each that can be checked has a note.
+test "a note accepts nothing while the page has a warning, and passes on what that says" (
+  drawn: [(Few, Few, Bool); 3],
+  is_trip_twice: Bool,
+) {
+  var board = invoiced(if is_trip_twice { [whole_trip, [15]] } else { [whole_trip] }, [])
+  for at, (from, tens, is_charge_gone) in drawn {
+    var invoice = invoice_for("P{at}", 6 + from, 11, 10 + tens * 10)
+    if is_charge_gone { invoice.charge_id = 99 }
+    board.save_invoice(board.containers[0].id, invoice)
+  }
+
+  tab = open_invoices_of(board)
+  for at, (_, _, is_charge_gone) in drawn {
+    if is_charge_gone { continue }
+    ending = ending_of(tab, "P{at}")
+    [_, payable, disputed] = figures(tab) else panic("a check has three figures")
+    warned = warnings(tab).join(" ")
+    if warned.is_empty() or payable == "$0" {
+      expect ending == "We accept {payable} and dispute {disputed}."
+    } else {
+      expect ending.lines().last()
+        == "We dispute {disputed}. The other {payable} may be billed twice, so we don't accept it yet."
+      expect ["P0", "P1", "P2", "15 Dec 2026"].all(it => ending.contains(it) == warned.contains(it))
+    }
+  }
+}
