@@ -59,6 +59,9 @@ first, and a line at $0 doesn't bill its days.
 - **An earlier invoice whose charge has left the contract** has a line for one of the same days.
 - **Its trip overlaps another** of the same container, as it can on an older board.
 
+While a disputed invoice has such a warning and something payable, its note names the other invoices,
+gives the other trips' dates, and accepts nothing yet.
+
 ## How trucks are planned
 
 - **Trucks.** A depot has a regular truck, and any days with 1 to 50 booked trucks on top of it. A
@@ -172,8 +175,9 @@ that:
 - an invoice is never "Fine to pay" if its trip overlaps another of the same container, or if it bills
   a day that's also billed by an invoice on its trip whose charge has left the contract.
 
-In those last two cases the other invoice isn't counted, so **what's payable, and what the dispute note
-accepts, can include days that have already been billed.**
+**What's payable can include days that another invoice has billed,** since a later one, one that can't
+be checked and one on another trip aren't counted in it. That the page then warns, and that the dispute
+note accepts none of it, is only tested.
 
 **What's entered.** It's proved that:
 

@@ -19,12 +19,12 @@ pub data Review {
   overlapping: List<Journey>,
 }
 
+pub fn Review.may_be_billed_twice(self) -> Bool {
+  not (@unmatched.is_empty() and @repeats.is_empty() and @overlapping.is_empty())
+}
+
 pub fn Review.is_fine_to_pay(self) -> Bool {
-  @outcome is some((_, check))
-    and check.disputed == 0
-    and @unmatched.is_empty()
-    and @repeats.is_empty()
-    and @overlapping.is_empty()
+  @outcome is some((_, check)) and check.disputed == 0 and not @may_be_billed_twice()
 }
 
 // What the container's earlier invoices for the same charge have asked for a day.
@@ -112,8 +112,8 @@ fn Review.of(board: Board, container: Container, at: Size, today: Day) -> Review
       == check.days.sum(checked => still_open(container, charge, checked.day, today))
   }
 
-  // An invoice isn't fine to pay if an earlier one that can't be checked has any of its days.
-  claim if result.is_fine_to_pay() {
+  // An invoice is in doubt if an earlier one that can't be checked has any of its days.
+  claim if not result.may_be_billed_twice() {
     every earlier in container.invoices[..at] {
       charges.any(charge => charge.id == earlier.charge_id) or every day: Day {
         asked_on(earlier.lines, day) == 0 or asked_on(billed.lines, day) == 0
@@ -121,8 +121,8 @@ fn Review.of(board: Board, container: Container, at: Size, today: Day) -> Review
     }
   }
 
-  // Nor is it if its trip has any day in common with another of the same container.
-  claim if result.is_fine_to_pay() {
+  // So it is if its trip has any day in common with another of the same container.
+  claim if not result.may_be_billed_twice() {
     every other in board.containers {
       other.id == container.id or every day: Day { not share_day(container, other, day) }
     }

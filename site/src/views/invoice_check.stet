@@ -85,8 +85,26 @@ fn dispute_note(shown: Review, charge: Charge, check: Check) -> Text {
   }
 
   lines += [""] + objections_to(shown.invoice, check) + [""]
-  lines.push("We accept {words.money(check.payable)} and dispute {words.money(check.disputed)}.")
-  lines.join("\n")
+  (lines + note_ending(shown, check)).join("\n")
+}
+
+fn note_ending(shown: Review, check: Check) -> List<Text> {
+  (payable, disputed) = (words.money(check.payable), words.money(check.disputed))
+  if check.payable == 0 or not shown.may_be_billed_twice() {
+    return ["We accept {payable} and dispute {disputed}."]
+  }
+
+  var lines = (shown.unmatched + shown.repeats).map(
+    other => "Invoice {other.reference} has some of the same days."
+  )
+  for other in shown.overlapping {
+    lines.push("This trip overlaps another of the same container, {words.trip_dates(other)}.")
+  }
+
+  lines + [
+    "",
+    "We dispute {disputed}. The other {payable} may be billed twice, so we don't accept it yet.",
+  ]
 }
 
 // The table below has the same figures, so screen readers skip this.
