@@ -1,0 +1,99 @@
+// Only the letters and digits of a container's number count, wherever it's typed.
+import json
+import test_tabs { BrowserTab, css, role }
+import ../december {
+  add_container, board_with, invoice_for, january_clock, open_board, stored_board, whole_trip,
+}
+import ../rules/board { Board }
+import ./backup { restore_from }
+import ./billed_twice { badges, open_invoices_of, show }
+import ./invoices_screen { figures }
+
+with test_tabs, Clock = january_clock()
+
+fn december_board() -> Board { board_with([("CSQU3054383", whole_trip), ("B2", [3])]) }
+
+// The numbers of the trips that Bills shows for a search.
+fn search_bills(tab: BrowserTab, text: Str) -> List<Text> {
+  tab.click(role(:tab, "Bills"))
+  tab.type(css("input[type=search]"), text)
+  tab.press("enter")
+  tab.texts(css("tbody .stencil"))
+}
+
+fn type_in_invoice(tab: BrowserTab, text: Str) {
+  tab.click(role(:tab, "Invoices"))
+  tab.click("Check an invoice")
+  tab.type("Container", text)
+}
+
+test "Bills and the invoice form find a number that's typed with a slash or a dash" {
+  tab = open_board(december_board())
+  typed = each("CSQU 305438/3", "CSQU 305438-3")
+  expect search_bills(tab, typed) == ["CSQU 305438 3"]
+  expect tab.texts(css(".figures dd")).last() == "$300"
+  type_in_invoice(tab, typed)
+  expect tab.texts(css("[role=option] .stencil")) == ["CSQU 305438 3"]
+  expect tab.texts(css("form .trip")) == ["Landed 1 Dec 2026"]
+}
+
+test "a trip can't be added again under another spelling, but the container's next trip can" {
+  tab = open_board(december_board())
+  add_container(tab, each("CSQU 305438/3", "CSQU.305438.3", "CSQU 305438 [3]"), 1)
+  expect tab.texts(css("form .alert"))
+    == ["That container is already on a trip from 1 Dec 2026 to 20 Dec 2026."]
+  expect stored_board(tab) == december_board()
+  tab.type("Landed at Mombasa", "2026-12-21")
+  tab.click("Save container")
+  expect tab.texts(css("[data-stage=landed] .box h3")) == ["B2", "CSQU 305438 3"]
+}
+
+test "a number with no letter or digit is refused" {
+  tab = open_board(december_board())
+  add_container(tab, "///", 1)
+  expect tab.texts(css("form .alert")) == ["A container's number needs a letter or a digit."]
+  expect tab.value("Container number") == "///" and stored_board(tab) == december_board()
+}
+
+test "a number with no check digit is warned of, and saved as another container" {
+  tab = open_board(december_board())
+  tab.click("Add container")
+  tab.type("Container number", "CSQU 305438 3")
+  expect tab.count(css("form .warning")) == 0
+  tab.type("Container number", "CSQU305438")
+  expect tab.texts(css("form .warning")) == ["The check digit is missing from the end."]
+  tab.type("Landed at Mombasa", "2026-12-01")
+  tab.click("Save container")
+  expect stored_board(tab).containers.map(it => it.number) == ["CSQU3054383", "B2", "CSQU305438"]
+}
+
+fn older_board() -> Board {
+  var board = board_with([("CSQU3054383", whole_trip), ("CSQU305438/3", whole_trip), ("???", [3])])
+  for at in 0..2 {
+    board.save_invoice(board.containers[at].id, invoice_for("P{at}", 5, 10, 50))
+  }
+
+  board
+}
+
+test "an older board with both spellings opens with overlapping trips, until one is deleted" {
+  is_backup = each(false, true)
+  tab = open_invoices_of(if is_backup { Board() } else { older_board() })
+  if is_backup {
+    restore_from(tab, json.encode(older_board()))
+    tab.click("Replace")
+  }
+
+  expect badges(tab) == ["May be billed twice", "May be billed twice"]
+  for reference in ["P0", "P1"] {
+    show(tab, reference)
+    expect figures(tab) == ["$300", "$300", "$0"]
+  }
+
+  expect search_bills(tab, "") == ["???", "CSQU 305438 3", "CSQU305438/3"]
+  tab.click(each("CSQU 305438 3", "CSQU305438/3"))
+  tab.click("Delete container")
+  tab.click("Delete")
+  tab.click(role(:tab, "Invoices"))
+  expect badges(tab) == ["Fine to pay"]
+}
