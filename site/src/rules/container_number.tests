@@ -7,6 +7,11 @@ test "a number is the same whichever spaces, dashes or unseen marks it's pasted 
   }
 }
 
-test "a number that isn't a standard one keeps its other signs" {
-  expect plain("box 7/é") == "BOX7/é"
+test "every letter and digit counts in a number, and no other character does" {
+  for code in 0..=0x10ffff {
+    c = Char.of(code) else continue
+    label = unicode.category(c).label
+    kept = if label.starts_with("L") or label == "Nd" { "{c}".upper_ascii() } else { "" }
+    expect plain("{c}box{c}7{c}") == "{kept}BOX{kept}7{kept}"
+  }
 }

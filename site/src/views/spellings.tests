@@ -97,3 +97,22 @@ test "an older board with both spellings opens with overlapping trips, until one
   tab.click(role(:tab, "Invoices"))
   expect badges(tab) == ["Fine to pay"]
 }
+
+const signs: List<Text> = ["", " ", "/", " .", "_ ", "\"", "*", "\u{2013}", "\u{a0}", "\u{200b}"]
+
+fn spelled_with(sign: Str) -> Text { "{sign}CSQU{sign}305438{sign}3{sign}" }
+
+test "however a number was saved and is typed, each field takes it for that container" {
+  at = each(0..signs.size)
+  in_json = json.encode(spelled_with(signs[(at + 1) % signs.size]))
+  board = board_with([(in_json[1..in_json.size - 1], whole_trip), ("CSQU3054399", [3])])
+  text = spelled_with(signs[at]).lower_ascii()
+  tab = open_board(board)
+  add_container(tab, text, 1)
+  expect tab.count(css("form .alert"), showing: "already on a trip") == 1
+  tab.click("Cancel")
+  expect search_bills(tab, text).size == 1 and tab.texts(css(".figures dd")).last() == "$300"
+  type_in_invoice(tab, text)
+  expect tab.count(css("[role=option]")) == 1
+  expect tab.texts(css("form .trip")) == ["Landed 1 Dec 2026"]
+}
