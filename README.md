@@ -39,6 +39,15 @@ A first visit shows a made-up board. "Start my own board" clears it.
   edited. They go if that charge is removed, or the container is put on another contract, even a
   duplicate of its own.
 
+## Container numbers
+
+- **Only letters and digits count,** in the container form, the invoice form and the search in Bills,
+  and A to Z count in either case. A number with neither is refused.
+- **Four letters and six digits** is another container. The form warns that its check digit is missing.
+- **On an older board,** a number is shown as it was saved, until its container is edited. Two spellings
+  of one number are one container, so their trips may overlap. A number that's only signs, such as
+  "???", is the same only as itself, and has to be replaced when its container is edited.
+
 ## An invoice's trip
 
 - **Which it is.** The form, the list and the check's heading give the trip's landing date. In the
@@ -189,9 +198,8 @@ note accepts none of it, is only tested.
 - "Delete container" deletes nothing without a yes. What its question says is only tested.
 
 **One trip at a time.** It's proved that adding, editing, moving or sending a container never gives
-two trips of one number a new shared day, and that no other change is refused as an overlap. Numbers
-are compared without their spaces, dashes or case, which is only tested. Any other difference, such as
-a slash or a missing check digit, makes it another container.
+two trips of one number a new shared day, and that no other change is refused as an overlap. Which
+numbers count as one is only tested, with every Unicode character.
 
 ### Where the proofs stop
 

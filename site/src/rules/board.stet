@@ -259,7 +259,7 @@ pub fn Board.remove_contract(edit self, id: Int) {
 
 spec fn Board.open_trips(self, number: Text) -> Int {
   @containers.count(
-    it => container_number.plain(it.number) == number and it.journey.days.size < event_count
+    it => container_number.identity(it.number) == number and it.journey.days.size < event_count
   )
 }
 
@@ -270,7 +270,7 @@ spec fn Container.takes_up(self, day: Day) -> Bool {
 
 // Whether these are trips of one container, and both take up this day.
 pub spec fn share_day(one: Container, other: Container, day: Day) -> Bool {
-  container_number.plain(one.number) == container_number.plain(other.number)
+  container_number.identity(one.number) == container_number.identity(other.number)
     and one.takes_up(day)
     and other.takes_up(day)
 }
@@ -291,11 +291,10 @@ spec fn has_no_new_shared_day(now: [Container], before: [Container]) -> Bool {
 // An open trip runs on past any date that can be recorded.
 fn Container.last_day(self) -> Day { @journey.day_of(:returned) else (latest_day + 1) }
 
-// The first and last days that two trips of one container have in common. An older page saved some
-// numbers as they were pasted, so those are made plain here.
+// The first and last days that two trips of one container have in common.
 fn Container.shared_days(self, other: Container) -> (Day, Day)? {
   (first, last) = (max(@journey.days[0], other.journey.days[0]), min(@last_day(), other.last_day()))
-  if first > last or container_number.plain(@number) != container_number.plain(other.number) {
+  if first > last or container_number.identity(@number) != container_number.identity(other.number) {
     return none
   }
 
@@ -325,16 +324,18 @@ pub fn Board.likelier_trips(self, own: Container, invoice: Invoice) -> List<Jour
   claim every journey: Journey {
     result.has(journey)
       == (not own.has_a_day_of(invoice) and any other in @containers {
-        container_number.plain(other.number) == container_number.plain(own.number)
+        container_number.identity(other.number) == container_number.identity(own.number)
           and other.has_a_day_of(invoice)
           and other.journey == journey
       })
   }
 
   if own.has_a_day_of(invoice) { return [] }
-  number = container_number.plain(own.number)
+  number = container_number.identity(own.number)
   @containers
-    .filter(other => container_number.plain(other.number) == number and other.has_a_day_of(invoice))
+    .filter(
+      other => container_number.identity(other.number) == number and other.has_a_day_of(invoice)
+    )
     .map(other => other.journey)
 }
 

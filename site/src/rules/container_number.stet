@@ -1,12 +1,26 @@
 // Container numbers, as ISO 6346 has them: four letters, six digits and a check digit.
+import text_search
 import unicode
 
-// People write a number with spaces or a dash, and in either case. One that's pasted can have any
-// of Unicode's, and marks that don't show.
+// People write a number with all sorts of signs in it, and in either case. Only its letters and
+// digits count.
 pub fn plain(typed: Str) -> Text { unicode.split_where(typed, is_filler).join("").upper_ascii() }
 
-fn is_filler(c: Char) -> Bool {
-  unicode.category(c) is :space_separator | :dash_punctuation | :control | :format
+fn is_filler(c: Char) -> Bool { not (unicode.is_letter(c) or unicode.is_digit(c)) }
+
+// What numbers are compared by. An older page saved some with their signs, and some that are
+// nothing but signs, which aren't all one container.
+pub fn identity(number: Str) -> Text {
+  kept = plain(number)
+  if kept.is_empty() { number.trim() } else { kept }
+}
+
+// The words of a search that are part of this number. A word that's only signs counts if another
+// does.
+pub fn words_in(number: Str, search: [Text]) -> List<Text> {
+  kept = plain(number)
+  found = search.filter(word => text_search.contains(kept, plain(word)))
+  if found.all(word => plain(word).is_empty()) { [] } else { found }
 }
 
 pub fn is_standard(number: Str) -> Bool {
@@ -14,6 +28,8 @@ pub fn is_standard(number: Str) -> Bool {
     and number.bytes[..4].all(byte => byte is 'A'..='Z')
     and number.bytes[4..].all(byte => byte.is_digit())
 }
+
+pub fn lacks_check_digit(number: Str) -> Bool { is_standard("{number}0") }
 
 // The check digit catches most slips of the finger.
 pub fn is_mistyped(number: Str) -> Bool {
@@ -35,3 +51,6 @@ expect "ABKLUVZ".bytes.map(value_of) == [10, 12, 21, 23, 32, 34, 38]
 expect plain(" csqu 305438-3 ") == "CSQU3054383"
 expect not is_mistyped("CSQU3054383") and is_mistyped("CSQU3054833")
 expect not is_mistyped("PWNU1983050") and not is_mistyped("BOX7")
+
+expect lacks_check_digit("CSQU305438")
+  and not ["CSQU3054383", "CSQU30543", "BOX7"].any(it => lacks_check_digit(it))

@@ -128,7 +128,8 @@ pub fn moves(dates: [time.Date?], today: Day) -> Journey {
 }
 
 pub fn plain_number(typed: Str) -> Text {
+  if typed.is_blank() { mistake("Enter the container's number.") }
   plain = container_number.plain(typed)
-  if plain.is_empty() { mistake("Enter the container's number.") }
+  if plain.is_empty() { mistake("A container's number needs a letter or a digit.") }
   plain
 }

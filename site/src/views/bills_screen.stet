@@ -7,13 +7,17 @@ import time
 import extra/data_table
 import ../desk
 import ../rules/bill { Bill }
+import ../rules/container_number
 import ../rules/entry { Dollars }
 import ../screen
 import ../words
 
+// The table looks for each word of a search just as it's typed. So `found_by` has those that are in
+// the number once their signs are ignored.
 data Row {
   id: Int,
   number: Text,
+  found_by: Text,
   cargo: Text,
   contract: Text,
   stage: Text,
@@ -27,11 +31,12 @@ data Row {
 
 Row is fields.Fields
 
-fn Row.of(bill: Bill) -> Row {
+fn Row.of(bill: Bill, search: [Text]) -> Row {
   container = bill.container
   Row {
     id: container.id,
     number: container.number,
+    found_by: container_number.words_in(container.number, search).join(" "),
     cargo: container.cargo,
     contract: bill.contract,
     stage: container.journey.latest().stage,
@@ -61,14 +66,23 @@ table Amount.of(self, row: Row) -> Dollars {
 }
 
 pub view BillsScreen() {
-  live rows = desk.bills.map(Row.of)
+  var query = data_table.Query {}
+  live search = @query.search_words()
+  live rows = desk.bills.map(bill => Row.of(bill, @search))
   live columns = [
-    data_table.column("number", "Container", also_shows: ["cargo"]),
+    data_table.column("number", "Container", also_shows: ["found_by", "cargo"]),
     data_table.column("contract", "Contract", filter: true),
     data_table.column("stage", "Stage", filter: true),
     data_table.column("landed", "Landed"),
   ] + Amount.all.map(amount => data_table.column(amount.name, amount.label, searchable: false))
-  live table = data_table.table(@rows, row => "{row.id}", @columns, default_sort: "-projected")
+  live table = data_table.table(
+    @rows,
+    row => "{row.id}",
+    @columns,
+    @query,
+    default_sort: "-projected",
+    on.query: @query = value,
+  )
   live matching = @table.matching_rows()
 
   <header class="toolbar">

@@ -66,6 +66,8 @@ pub view ContainerDialog(existing: Container?, on.close) {
         <small class="warning" role="status">
           "The check digit doesn't match, so look for a slip."
         </small>
+      } else if container_number.lacks_check_digit(container_number.plain(@number)) {
+        <small class="warning" role="status">"The check digit is missing from the end."</small>
       }
       <label>"Cargo or customer" <input value={edit @cargo} maxlength="60"/></label>
       <label>

@@ -4,7 +4,7 @@ import text_search
 import widgets/combobox
 import ../desk
 import ../rules/board { Container, check_unchanged }
-import ../rules/container_number
+import ../rules/container_number { identity }
 import ../rules/invoice_draft { InvoiceDraft, LineDraft }
 import ../words
 import ./parts { FormDialog, FormEnd, RemoveButton }
@@ -93,12 +93,13 @@ pub view InvoiceDialog(start: InvoiceDraft, on.saved, on.cancel) {
 view ContainerPicker(chosen: Container?, on.choose: Int?) {
   var typed = words.number(chosen?.number else "")
   var picked_id = chosen?.id
+  live number = identity(@typed)
 
   // Enter picks the first in the list, so that's the chosen trip while there is one.
   live matches = desk.board.containers
     .filter(
       it => it.id == chosen?.id
-        or it.number.contains(container_number.plain(@typed))
+        or identity(it.number).contains(@number)
         or text_search.contains(it.cargo, @typed)
     )
     .sorted_by(it => (it.id != chosen?.id, -Int(it.journey.days[0])))
@@ -106,7 +107,7 @@ view ContainerPicker(chosen: Container?, on.choose: Int?) {
   // A number that's typed again still means the trip that was picked for it.
   fn search(text: Text) {
     @typed = text
-    exact = desk.board.containers.filter(it => it.number == container_number.plain(text))
+    exact = desk.board.containers.filter(it => identity(it.number) == @number)
     on.choose(exact.first_where(it => exact.size == 1 or it.id == @picked_id)?.id)
   }
 

@@ -98,6 +98,30 @@ test "an older board with both spellings opens with overlapping trips, until one
   expect badges(tab) == ["Fine to pay"]
 }
 
+test "signs still count in the rest of a search, which can be beside a number" {
+  var board = december_board()
+  board.change_container(board.containers[0].id, it => it.cargo = "A/C units")
+  board.change_container(board.containers[1].id, it => it.cargo = "AC motors")
+  tab = open_board(board)
+  for text in ["a/c", "/", "2026-12-01", "units 305438-3"] {
+    expect search_bills(tab, text) == ["CSQU 305438 3"]
+  }
+
+  expect search_bills(tab, "motors 305438-3") == []
+  expect tab.value(css("input[type=search]")) == "motors 305438-3"
+}
+
+test "older numbers that are only signs can be found, and aren't taken for one another" {
+  board = board_with([("???", [3]), ("***", [3]), ("???", [4])])
+  expect board.containers.map(it => board.overlapping(it).size) == [1, 0, 1]
+  tab = open_board(board)
+  expect search_bills(tab, "***") == ["***"]
+  type_in_invoice(tab, "***")
+  expect tab.texts(css("form .trip")) == ["Landed 3 Dec 2026"]
+  tab.type("Container", "")
+  expect tab.texts(css("form .trip")).join("") == ""
+}
+
 const signs: List<Text> = ["", " ", "/", " .", "_ ", "\"", "*", "\u{2013}", "\u{a0}", "\u{200b}"]
 
 fn spelled_with(sign: Str) -> Text { "{sign}CSQU{sign}305438{sign}3{sign}" }
