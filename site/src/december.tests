@@ -17,6 +17,9 @@ pub fn january_clock() -> FakeClock {
 // Its bill is $300, for the 5th to the 10th.
 pub const whole_trip: List<Int> = [1, 10, 12, 13, 16, 20]
 
+// Its bill is $350, for 1 to 7 January.
+pub const january_trip: List<Int> = [28, 38]
+
 const contract_id = 1
 const storage_id = 2
 

@@ -1,16 +1,14 @@
 // An invoice whose days may be on another one says so, whichever was entered first.
 import test_tabs { BrowserTab, css, role }
 import ../december {
-  board_with, invoice_for, january_clock, open_board, put_on_other_contract, whole_trip,
+  board_with, invoice_for, january_clock, january_trip, open_board, put_on_other_contract,
+  whole_trip,
 }
 import ../rules/board { Board }
 import ../rules/invoice { Invoice }
 import ./invoices_screen { figures }
 
 with test_tabs, Clock = january_clock()
-
-// Its bill is $350, for 1 to 7 January.
-const january_trip: List<Int> = [28, 38]
 
 // The invoices are on the first of these trips of CSQU 305438 3.
 pub fn invoiced(trips: [List<Int>], invoices: [Invoice]) -> Board {

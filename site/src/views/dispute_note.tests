@@ -1,11 +1,11 @@
 // The note that's sent back about a disputed invoice.
 import json
 import test_tabs { BrowserTab, css, role }
-import ../december { invoice_for, january_clock, put_on_other_contract, whole_trip }
+import ../december { invoice_for, january_clock, january_trip, put_on_other_contract, whole_trip }
 import ../rules/board { Board }
 import ../rules/invoice { Invoice }
 import ./backup { restore_from }
-import ./billed_twice { badges, change, invoiced, open_invoices_of, show, warnings }
+import ./billed_twice { change, invoiced, open_invoices_of, show, warnings }
 import ./invoices_screen { figures }
 
 with test_tabs, Clock = january_clock()
@@ -29,6 +29,7 @@ test "a note doesn't accept days that are on an invoice whose charge has left th
   board.save_invoice(board.containers[0].id, Invoice { ..invoice_for("P2", 5, 11, 50), charge_id })
   tab = open_invoices_of(board)
   expect figures(tab) == ["$350", "$300", "$50"]
+  expect note_on(tab, "P2").lines()[5] == "11 Dec 2026: After the charge stopped, $50 too much."
   expect ending_of(tab, "P2") == "Invoice P1 has some of the same days.\n\n{held_back}"
   change(tab, "P1", [("Charge", "Storage")])
   expect ending_of(tab, "P2") == "We accept $0 and dispute $350."
@@ -54,6 +55,22 @@ test "a note accepts what an earlier invoice for the same charge has left unbill
   both = [invoice_for("P1", 5, 10, 30), invoice_for("P2", 5, 10, 25)]
   tab = open_invoices_of(invoiced([whole_trip], both))
   expect ending_of(tab, "P2") == "We accept $120 and dispute $30."
+}
+
+test "an objection to a mistyped year shows that year" {
+  tab = open_invoices_of(invoiced([january_trip], [invoice_for("P1", 32 - 365, 38 - 365, 50)]))
+  objection = "1 Jan 2026 to 7 Jan 2026: Before the charge started, $350 too much."
+  expect tab.texts(css(".objections li")) == [objection]
+  expect note_on(tab, "P1") == """
+    Invoice P1: Storage for CSQU 305438 3
+
+    Landed at Mombasa: 28 Dec 2026
+    Left the port: 7 Jan 2027
+
+    {objection}
+
+    We accept $0 and dispute $350.
+    """
 }
 
 type Few = Int where 0 <= it <= 5
