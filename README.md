@@ -25,6 +25,7 @@ A first visit shows a made-up board. "Start my own board" clears it.
   choices, and send today's containers.
 - **Bills.** Search every trip, and download the figures.
 - **Invoices.** Enter an invoice's lines as they're printed, and copy a note that disputes what's wrong.
+  Every date in an objection and in the note has its year.
 
 ## Extra free days
 

@@ -44,6 +44,10 @@ pub fn date_range(first: Day, count: Int) -> Text {
   if count == 1 { date(first) } else { "{date(first)} to {date(first + count - 1)}" }
 }
 
+pub fn full_date_range(first: Day, count: Int) -> Text {
+  if count == 1 { full_date(first) } else { "{full_date(first)} to {full_date(first + count - 1)}" }
+}
+
 pub fn landing(journey: Journey) -> Text { full_date(journey.days[0]) }
 
 pub fn trip_dates(journey: Journey) -> Text {

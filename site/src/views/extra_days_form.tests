@@ -143,7 +143,7 @@ test "an invoice that bills a finished trip's extra free days is disputed, and t
   expect figures(tab) == ["$560", "$440", "$120"] and tab.is_visible("Dispute $120")
   tab.click("Copy a dispute note")
   expect (tab.copied() else "").lines()[5..] == [
-    "5 Dec to 6 Dec: An extra free day that was granted, $120 too much.",
+    "5 Dec 2026 to 6 Dec 2026: An extra free day that was granted, $120 too much.",
     "",
     "We accept $440 and dispute $120.",
   ]

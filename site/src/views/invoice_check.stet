@@ -59,7 +59,7 @@ pub view InvoiceCheck(shown: Review, charge: Charge, check: Check) {
 
 fn objections_to(invoice: Invoice, check: Check) -> List<Text> {
   var found = check.disputes().map(run => {
-    "{words.date_range(run.first.day, run.days)}: {run.first.finding.label}, {words.money(run.excess())} too much."
+    "{words.full_date_range(run.first.day, run.days)}: {run.first.finding.label}, {words.money(run.excess())} too much."
   })
 
   gap = invoice.total() - invoice.lines_total()

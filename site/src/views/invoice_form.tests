@@ -29,7 +29,7 @@ test "an invoice is entered line by line, and checked" {
   tab.click("Check it")
   expect figures(tab) == ["$725.50", "$660", "$65.50"]
   expect tab.texts(css(".objections li")) == [
-    "2 Mar: Hasn't happened yet, $50 too much.",
+    "2 Mar 2027: Hasn't happened yet, $50 too much.",
     "The total is $15.50 more than its lines add up to.",
   ]
   expect tab.is_visible("Some days were billed too little, so $20 more may yet be invoiced.")

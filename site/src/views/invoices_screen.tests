@@ -45,9 +45,9 @@ test "the dispute note has the recorded moves and each objection" {
     Left the port: 5 Feb 2027
     Returned at Mombasa: 25 Feb 2027
 
-    13 Feb to 14 Feb: A free day, $100 too much.
-    20 Feb to 21 Feb: Above the contract's rate, $100 too much.
-    26 Feb to 27 Feb: After the charge stopped, $200 too much.
+    13 Feb 2027 to 14 Feb 2027: A free day, $100 too much.
+    20 Feb 2027 to 21 Feb 2027: Above the contract's rate, $100 too much.
+    26 Feb 2027 to 27 Feb 2027: After the charge stopped, $200 too much.
 
     We accept $750 and dispute $400.
     """
