@@ -74,7 +74,7 @@ view Details(shown: Review, on.open) {
     <header>
       <hgroup>
         <h2>"Invoice {shown.invoice.reference}"</h2>
-        <p>{subject(shown)}</p>
+        <p><Subject shown={shown}/></p>
       </hgroup>
       <IconButton icon={icons.pencil} tip="Edit" label="Edit invoice" on.click={on.open()}/>
       // The next invoice takes this one's place, so a double click would delete both.
@@ -113,9 +113,10 @@ view Details(shown: Review, on.open) {
   </article>
 }
 
-fn subject(shown: Review) -> Text {
-  trip = "{words.number(shown.container.number)} · landed {words.landing(shown.container.journey)}"
-  if shown.outcome is some((charge, _)) { "{charge.name} · {trip}" } else { trip }
+view Subject(shown: Review) {
+  if shown.outcome is some((charge, _)) { "{charge.name} · " }
+  "{words.number(shown.container.number)} · "
+  <span style.white-space="nowrap">"landed {words.landing(shown.container.journey)}"</span>
 }
 
 view Summary(listed: Review, is_chosen: Bool, ...button) {
@@ -129,6 +130,6 @@ view Summary(listed: Review, is_chosen: Bool, ...button) {
       some(_) if listed.is_fine_to_pay() => <span class="badge success">"Fine to pay"</span>
       some(_) => <span class="badge warning">"May be billed twice"</span>
     }
-    <small>{subject(listed)}</small>
+    <small><Subject shown={listed}/></small>
   </button>
 }
