@@ -269,6 +269,16 @@ keeps it. If there have been several, Backup numbers them from the oldest.
   invoice that would be "Fine to pay" is "May be billed twice", with the same figures.
 - A container stays in the last column for a fortnight, and in Bills for good.
 
+## Limits
+
+- **Invoices slows with thousands of trips.** With two invoices a trip, it opens in about 1 s with
+  2,000 trips, 3 s with 4,000 and 9 s with 8,000. Finished trips are kept for good.
+- **An invoice follows its charge into a duplicate contract,** even if the charge is rewritten there.
+  Once the container is put on the duplicate, the invoice is checked as the rewritten charge, with no
+  warning, and its note names that one.
+- **A card that's let go above the board still moves,** to the column below it. Moving back clears its
+  later dates. A toast says so, and offers Undo.
+
 ## Stet's parts
 
 The page uses the look, extra/sortable, extra/data_table, extra/undo, icons, uploads, and the dialog,

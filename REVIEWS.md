@@ -1,5 +1,8 @@
 # Reviews
 
+The owner has decided all nine questions below. Numbers 4, 6 and 8 are under Limits in README.md, and
+the rest have been mended.
+
 ## 9 January 2027, after "Extra free days for one container" (0ab3841)
 
 **No bug was found.** Four things could still hurt a dispatcher, and are listed for the owner.
