@@ -306,14 +306,10 @@ proof fn no_later_share(
   claim in_all <= charge.owed_on(container.journey, day)
     or in_all == asked_before(container, at, day) + asked_on(billed.lines, day)
 
-  spec later = container.invoices[at + 1..]
-  prove every other in later { not is_repeat(container, charges, billed, other) }
   if in_all > charge.owed_on(container.journey, day) {
-    prove every other in later {
+    prove every other in container.invoices[at + 1..] {
       other.charge_id != charge.id or asked_on(other.lines, day) == 0
     }
-
-    prove later.sum(it => if it.charge_id == charge.id { asked_on(it.lines, day) } else { 0 }) == 0
   }
 }
 

@@ -1,6 +1,6 @@
 // The note that's sent back about a disputed invoice.
 import json
-import test_tabs { BrowserTab, css, role }
+import test_tabs { BrowserTab, css }
 import ../december { invoice_for, january_clock, january_trip, put_on_other_contract, whole_trip }
 import ../rules/board { Board }
 import ../rules/invoice { Invoice }

@@ -1,5 +1,5 @@
 // An invoice stays on the trip that was chosen for it, and the page says which that is.
-import test_tabs { BrowserTab, css, role }
+import test_tabs { BrowserTab, css }
 import ../december { board_with, invoice_for, january_clock, stored_board, whole_trip }
 import ./billed_twice { badges, invoiced, open_invoices_of, warnings }
 
