@@ -186,8 +186,8 @@ that:
   a day that's also billed by an invoice on its trip whose charge has left the contract.
 
 **What's payable can include days that another invoice has billed,** since a later one, one that can't
-be checked and one on another trip aren't counted in it. That the page then warns, and that the dispute
-note accepts none of it, is only tested.
+be checked and one on another trip aren't counted in it. That the page shows each warning, and that the
+dispute note accepts nothing while there is one, is only tested.
 
 **What's entered.** It's proved that:
 

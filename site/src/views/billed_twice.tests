@@ -66,6 +66,12 @@ test "two invoices for the same days are fine until together they bill too much"
   expect figures(tab) == ["$180", "$180", "$0"] and warnings(tab) == [warning_of_p2]
 }
 
+test "a discount that takes off the excess clears only its own invoice" {
+  discounted = Invoice { ..invoice_for("P2", 5, 10, 25), stated_total: 12_000 }
+  tab = open_invoices_of(invoiced([whole_trip], [invoice_for("P1", 5, 10, 30), discounted]))
+  expect badges(tab) == ["May be billed twice", "Fine to pay"]
+}
+
 test "two invoices for neighboring days are both fine" {
   both = [invoice_for("P1", 5, 7, 50), invoice_for("P2", 8, 10, 50)]
   expect badges(open_invoices_of(invoiced([whole_trip], both))) == ["Fine to pay", "Fine to pay"]
@@ -76,6 +82,8 @@ test "an invoice warns of a later one for its days whose charge has left the con
   put_on_other_contract(edit board)
   tab = open_invoices_of(board)
   expect badges(tab) == ["Not checked", "Not checked"]
+  show(tab, "P1")
+  expect warnings(tab).has(warning_of_p2)
   change(tab, "P1", [("Charge", "Storage")])
   expect badges(tab) == ["May be billed twice", "Not checked"]
   expect figures(tab) == ["$300", "$300", "$0"] and warnings(tab) == [warning_of_unmatched_p2]
