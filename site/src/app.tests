@@ -6,6 +6,7 @@ import ./rules/board { Container, unsaved }
 import ./rules/journey { on_days }
 import ./rules/sample
 import ./rules/trucks { Trucks }
+import ./testing/dates { default_today }
 
 with test_tabs
 
@@ -70,7 +71,7 @@ test "clicking and typing at random breaks nothing" {
 
 test "a busy yard with a year of trips behind it still works" {
   set_time_limit(3m)
-  today = 20_878
+  today = default_today
   var busy = sample.board(today)
   for count in 0..660 {
     landed = today - (if count < 60 { count % 23 } else { count / 2 + 20 })
@@ -96,7 +97,7 @@ test "a busy yard with a year of trips behind it still works" {
 
 test "a yard of 400 with booked trucks and expected days is planned, projected and sent" {
   set_time_limit(3m)
-  today = 20_878
+  today = default_today
   var yard = sample.board(today)
   for count in 0..396 {
     yard.save_container(Container {

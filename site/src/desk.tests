@@ -1,7 +1,7 @@
-import clock { FakeClock }
 import json
 import test_tabs { BrowserTab, css, open_blank_tab, role, wait }
 import ./screen
+import ./testing/dates { clock_on, default_today, just_before_midnight }
 import ./views/board_screen { drag_to }
 
 with test_tabs
@@ -9,25 +9,22 @@ with test_tabs
 // Opens a board that was saved on 1 March 2027.
 fn open_saved() -> BrowserTab {
   tab = open_blank_tab()
-  tab.store(:local, "board", json.encode(sample.board(20_878)))
+  tab.store(:local, "board", json.encode(sample.board(default_today)))
   tab.visit("/")
   tab
 }
 
 test "a saved board still opens on a device whose clock has gone back to 1970"
-    with Clock = FakeClock { ms: 0 } {
+    with Clock = clock_on(0, at: 0s) {
   expect open_saved().count(css(".box")) == 10
-}
-
-fn clock_at(moment: Str) -> FakeClock {
-  FakeClock { ms: (time.parse(moment) else panic("that's a moment")).ms() }
 }
 
 test "whatever the device's date, every screen opens, and only a possible date is recorded" {
   set_time_limit(3m)
   date = each("1970-01-01", "1999-12-31", "2000-01-01", "2099-12-31", "2100-01-01", "9999-12-30")
   is_possible = date.starts_with("20")
-  with Clock = clock_at("{date}T12:00:00Z") {
+  day = time.Date.parse(date)?.day_number() else panic("that's a date")
+  with Clock = clock_on(day, at: 12h) {
     tab = open_saved()
     for shown in reverse screen.Tab.all { tab.click(role(:tab, shown.label)) }
 
@@ -49,7 +46,7 @@ fn open_across_midnight() -> BrowserTab {
 }
 
 test "a move just after midnight has the new day's date"
-    with Clock = clock_at("2027-03-01T23:59:50Z") {
+    with Clock = clock_on(default_today, at: just_before_midnight) {
   tab = open_across_midnight()
   tab.click("PWNU 204817 6")
   tab.click("Left the port today")
@@ -59,7 +56,7 @@ test "a move just after midnight has the new day's date"
 type Way = drag | skip | send | add
 
 test "every way of recording a move today takes the date from the clock"
-    with Clock = clock_at("2027-03-01T23:59:50Z") {
+    with Clock = clock_on(default_today, at: just_before_midnight) {
   set_time_limit(3m)
   tab = open_across_midnight()
   match each(Way.all) {
@@ -81,5 +78,5 @@ test "every way of recording a move today takes the date from the clock"
   }
 
   saved = Board.from_backup(tab.stored(:local, "board") else "") else panic("that's a board")
-  expect saved.containers.map(it => it.journey.latest_day()).max() == 20_879
+  expect saved.containers.map(it => it.journey.latest_day()).max() == default_today + 1
 }

@@ -1,10 +1,12 @@
 // Undo and Redo never erase what another tab has saved, even if this tab missed the news of it.
 import json
 import test_tabs { BrowserTab, css }
-import ./december { add_container, board_with, january_clock, open_board, stored_board }
 import ./rules/board { Board, Container, unsaved }
+import ./testing/boards { board_with }
+import ./testing/dates { clock_on, january }
+import ./testing/page { add_container, open_board, stored_board }
 
-with test_tabs, Clock = january_clock()
+with test_tabs, Clock = clock_on(january(9))
 
 const why_not = "Another tab has saved the board since, so nothing was undone or redone."
 

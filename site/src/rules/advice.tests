@@ -1,10 +1,11 @@
-import ../january { expect_on, high, january, low, port_with, trucks_from }
+import ../testing/boards { expect_on, high, low, port_with, trucks_from }
+import ../testing/dates { default_today, january }
 import ./board { Contract, unsaved }
 import ./charge { between }
 import ./journey { on_days }
 import ./sample
 
-const today: Day = 20_878
+const today = default_today
 
 test "the queue has only the containers that are ready at that depot" {
   advice = Advice.of(sample.board(today), :mombasa, today)

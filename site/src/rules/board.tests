@@ -1,3 +1,4 @@
+import ../testing/dates { default_today }
 import ./charge { between }
 import ./journey { on_days }
 import ./sample
@@ -74,7 +75,7 @@ test "a depot's truck takes one ready container, and the next is free after the 
 }
 
 test "ids that a form brings from before the board was cleared aren't given out again" {
-  earlier = sample.board(20_878)
+  earlier = sample.board(default_today)
   (contract, container) = (earlier.contracts[1], earlier.containers[9])
   var board = Board()
   board.save_contract(contract)
@@ -93,8 +94,9 @@ test "a board that was saved with its count of ids behind loses nothing to new e
 }
 
 test "an edited invoice keeps its turn, and one that's moved leaves its old container" {
-  var board = sample.board(20_878)
-  [first, second] = sample.board(20_878).containers[9].invoices else panic("it has two invoices")
+  var board = sample.board(default_today)
+  [first, second] =
+    sample.board(default_today).containers[9].invoices else panic("it has two invoices")
   edited = Invoice { ..first, reference: "Edited" }
   board.save_invoice(board.containers[9].id, edited)
   expect board.containers[9].invoices == [edited, second]

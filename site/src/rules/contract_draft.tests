@@ -1,20 +1,21 @@
+import ../testing/dates { default_today }
 import ./sample
 
 fn problem_with(change: fn(edit ChargeDraft)) -> Text {
-  var draft = ContractDraft.of(sample.board(20_878).contracts[0])
+  var draft = ContractDraft.of(sample.board(default_today).contracts[0])
   change(edit draft.charges[0])
   _ = draft.finished() catch e { return e.message }
   ""
 }
 
 test "a contract that's opened and saved is unchanged" {
-  for contract in sample.board(20_878).contracts {
+  for contract in sample.board(default_today).contracts {
     expect ContractDraft.of(contract).finished() == contract
   }
 }
 
 test "more free days move every band along" {
-  var draft = ContractDraft.of(sample.board(20_878).contracts[0])
+  var draft = ContractDraft.of(sample.board(default_today).contracts[0])
   draft.charges[1].free_days = 20
   expect draft.finished().charges[1].tariff.bands.map(band => Int(band.first_day)) == [21, 28, 35]
 }

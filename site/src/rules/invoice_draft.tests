@@ -1,6 +1,7 @@
+import ../testing/dates { default_today }
 import ./sample
 
-fn sample_invoice() -> Invoice { sample.board(20_878).containers[9].invoices[1] }
+fn sample_invoice() -> Invoice { sample.board(default_today).containers[9].invoices[1] }
 
 fn problem_with(change: fn(edit InvoiceDraft)) -> Text {
   var draft = InvoiceDraft.of(sample_invoice(), 1)

@@ -1,7 +1,8 @@
 // Builds whole boards from generated steps, and compares what the page would show with a slow model
 // that's written from the brief. Claims only cover calls that return, and this shows that they do.
 import json
-import ../december { board_with, december, invoice_for }
+import ../testing/boards { board_with, invoice_for }
+import ../testing/dates { december, default_today, january }
 import ./advice { Advice, Pickup }
 import ./bill { Bill }
 import ./board { Board, Container, Contract, earliest_day, latest_day, unsaved }
@@ -329,7 +330,7 @@ test "a board's bills, advice and invoices agree with a plain model" (
   stays: [Few; 6],
   steps: Steps,
 ) {
-  var today: Day = 20_878
+  var today: Day = default_today
   var board = first_board(contracts, stays, today)
   for step in steps { take_step(edit board, edit today, step) }
 
@@ -347,7 +348,7 @@ test "extra free days raise nothing, change no other charge, and leave no trace 
   steps: Steps,
   granted: (Few, Few, Few),
 ) {
-  var today: Day = 20_878
+  var today: Day = default_today
   var before = first_board(contracts, stays, today)
   (place, charge, days) = granted
   for step in steps + [:bill(place, 5, 4 + charge % 2, 2), :grant(place, charge, 0)] {
@@ -388,7 +389,7 @@ test "a crowded port's plan and projections agree with the model" (
   later: Few,
 ) {
   set_time_limit(120s)
-  var today: Day = 20_878, board = Board()
+  var today: Day = default_today, board = Board()
   ids = terms.map(it => {
     board.save_contract(Contract {
       id: unsaved,
@@ -483,7 +484,7 @@ fn casts_doubt(drawn: [Drawn], own: Drawn, other: Drawn) -> Bool {
 test "an invoice is fine to pay just if no day that it bills is overbilled or in doubt" (
   drawn: [Drawn; 4],
 ) {
-  for at, found in review.all(board_billed(drawn), december(40)).reversed() {
+  for at, found in review.all(board_billed(drawn), january(9)).reversed() {
     own = drawn[at]
     is_right = own.charge != :gone and own.dates().all(date => {
       own.on(date) == 0 or not is_overbilled(drawn, own.charge, date)
@@ -579,7 +580,7 @@ test "an invoice for nothing is fine to pay just if its trip overlaps no other" 
   var board = board_with(trips.map(trip => (trip.number(), trip.dates())))
   for id in board.containers.map(it => it.id) { board.save_invoice(id, invoice_for("P", 1, 1, 0)) }
 
-  for at, found in review.all(board, december(40)).reversed() {
+  for at, found in review.all(board, january(9)).reversed() {
     expect found.is_fine_to_pay() == shared_dates(trips).all(shared => shared.1 != at)
   }
 }
@@ -627,7 +628,7 @@ fn numbers_in(text: Str) -> List<(Int, Int)> {
 
 test "a backup with any one number edited is refused, or else can be priced, advised and checked" {
   set_time_limit(120s)
-  var today: Day = 20_878
+  var today: Day = default_today
   var saved = sample.board(today)
   saved.change_container(saved.containers[3].id, it => it.expect_on(today + 1))
   take_step(edit saved, edit today, :book(:mombasa, 1, 1))

@@ -1,4 +1,5 @@
 import test_tabs { BrowserTab, css, open_blank_tab, open_tab, role, wait }
+import ../testing/dates { january }
 
 with test_tabs
 
@@ -92,7 +93,7 @@ fn offered_texts(tab: BrowserTab) -> List<Text> {
 }
 
 test "a saved board that has lost its last character can be downloaded, even after a later save" {
-  whole = json.encode(sample.board(20_827))
+  whole = json.encode(sample.board(january(9)))
   damaged = whole[..whole.size - 1]
   tab = open_blank_tab()
   tab.store(:local, "board", damaged)
@@ -133,7 +134,7 @@ fn expect_all_given_back(texts: [Text], is_reloaded: Bool) {
 type Damage = cut_short | padded | bad_rate | no_contract
 
 fn damaged_by(damage: Damage) -> Text {
-  whole = json.encode(sample.board(20_827)).replace("Apples", "Café ☕ 🍎")
+  whole = json.encode(sample.board(january(9))).replace("Apples", "Café ☕ 🍎")
   match damage {
     :cut_short => whole.first_bytes(whole.size / 2)
     :padded => " {whole}\r\n,\t"

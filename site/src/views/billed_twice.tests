@@ -1,14 +1,15 @@
 // An invoice whose days may be on another one says so, whichever was entered first.
 import test_tabs { BrowserTab, css, role }
-import ../december {
-  board_with, invoice_for, january_clock, january_trip, open_board, put_on_other_contract,
-  whole_trip,
-}
 import ../rules/board { Board }
 import ../rules/invoice { Invoice }
+import ../testing/boards {
+  board_with, invoice_for, january_trip, put_on_other_contract, whole_trip,
+}
+import ../testing/dates { clock_on, january }
+import ../testing/page { open_board }
 import ./invoices_screen { figures }
 
-with test_tabs, Clock = january_clock()
+with test_tabs, Clock = clock_on(january(9))
 
 // The invoices are on the first of these trips of CSQU 305438 3.
 pub fn invoiced(trips: [List<Int>], invoices: [Invoice]) -> Board {

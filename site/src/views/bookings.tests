@@ -1,16 +1,14 @@
 // Planning with booked trucks.
-import clock { FakeClock }
 import json
 import test_tabs { BrowserTab, css, role, wait }
-import ../december { january_clock, open_board, stored_board }
-import ../january {
-  choices, clock_on, four_in_port, headline, january, low, open_plan, plan, port_with, trucks_from,
-}
 import ../rules/board { Container, unsaved }
 import ../rules/sample
+import ../testing/boards { four_in_port, low, port_with, trucks_from }
+import ../testing/dates { clock_on, january, just_before_midnight }
+import ../testing/page { choices, headline, open_board, open_plan, plan, stored_board }
 import ./backup { restore_from }
 
-with test_tabs, Clock = january_clock()
+with test_tabs, Clock = clock_on(january(9))
 
 fn booked(tab: BrowserTab) -> List<Text> { tab.texts(css(".booked .badge")) }
 
@@ -60,7 +58,7 @@ test "booked trucks go before the regular one, which Send then puts off" {
   expect plan(tab) == ["B Mon 11 Jan $0"]
 }
 
-test "booked trucks that weren't used are gone the next day" with Clock = clock_on(10) {
+test "booked trucks that weren't used are gone the next day" with Clock = clock_on(january(10)) {
   tab = open_plan(four_in_port(trucks_from(9, 2, [(9, 2)])))
   expect booked(tab) == []
   tab.click("Change trucks")
@@ -192,7 +190,7 @@ test "Send all sends none if another tab has taken one's truck or its mark, unhe
 }
 
 test "Send all doesn't use yesterday's trucks just after midnight"
-    with Clock = FakeClock { ms: Int(january(10)) * 86_400_000 - 10_000 } {
+    with Clock = clock_on(january(9), at: just_before_midnight) {
   board = four_in_port(trucks_from(9, 2, [(9, 2)]))
   tab = open_plan(board)
   wait(15s)

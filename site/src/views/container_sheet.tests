@@ -1,7 +1,9 @@
 import json
 import test_tabs { BrowserTab, css, open_tab }
-import ../december { invoice_for, stored_board }
 import ../rules/sample
+import ../testing/boards { invoice_for }
+import ../testing/dates { default_today }
+import ../testing/page { stored_board }
 import ./board_screen { cargoes, on_card }
 
 with test_tabs
@@ -133,7 +135,7 @@ test "the day that a rate goes up can be read without a mouse" {
 
 test "whatever a step's tip says is in its charge's working too" {
   set_time_limit(3m)
-  tab = open_sheet(each(sample.board(20_878).containers.map(it => words.number(it.number))))
+  tab = open_sheet(each(sample.board(default_today).containers.map(it => words.number(it.number))))
   for at in 1..=tab.count(css(".charge")) {
     charge = ".charge:nth-of-type({at})"
     for step in 1..=tab.count(css("{charge} .step")) {
@@ -161,13 +163,13 @@ test "deleting a container asks first, and says how many invoices would go" {
   tab.click("Delete")
   expect stored_board(tab).containers.size == 9 and tab.count(css("dialog")) == 0
   tab.click("Undo")
-  expect stored_board(tab) == sample.board(20_878)
+  expect stored_board(tab) == sample.board(default_today)
 }
 
 test "a yes doesn't delete an invoice that another tab added after the question" {
   tab = open_sheet("PWNU 204817 6")
   tab.click("Delete container")
-  var theirs = sample.board(20_878)
+  var theirs = sample.board(default_today)
   theirs.save_invoice(theirs.containers[0].id, invoice_for("P1", 5, 10, 50))
   tab.store(:local, "board", json.encode(theirs), is_heard: each(true, false))
   tab.click("Delete")

@@ -1,14 +1,15 @@
 // The note that's sent back about a disputed invoice.
 import json
 import test_tabs { BrowserTab, css }
-import ../december { invoice_for, january_clock, january_trip, put_on_other_contract, whole_trip }
 import ../rules/board { Board }
 import ../rules/invoice { Invoice }
+import ../testing/boards { invoice_for, january_trip, put_on_other_contract, whole_trip }
+import ../testing/dates { clock_on, january }
 import ./backup { restore_from }
 import ./billed_twice { change, invoiced, open_invoices_of, show, warnings }
 import ./invoices_screen { figures }
 
-with test_tabs, Clock = january_clock()
+with test_tabs, Clock = clock_on(january(9))
 
 fn note_on(tab: BrowserTab, reference: Str) -> Text {
   show(tab, reference)

@@ -1,13 +1,12 @@
 import json
 import test_tabs { BrowserTab, css, role }
-import ../december { january_clock, open_board, stored_board }
-import ../january {
-  choices, clock_on, expect_on, headline, high, low, open_plan, plan, port_with, trucks_from,
-}
 import ../rules/board { Board }
+import ../testing/boards { expect_on, high, low, port_with, trucks_from }
+import ../testing/dates { clock_on, january }
+import ../testing/page { choices, headline, open_board, open_plan, plan, stored_board }
 import ./board_screen { drag_to, on_card }
 
-with test_tabs, Clock = january_clock()
+with test_tabs, Clock = clock_on(january(9))
 
 pub fn with_one_held() -> Board {
   port_with(
@@ -71,14 +70,15 @@ test "a past day is refused with its reason, and the form keeps its typing" {
   expect tab.value("Expected on") == "2027-01-08" and stored_board(tab) == with_one_held()
 }
 
-test "on its expected day a container still can't be sent" with Clock = clock_on(11) {
+test "on its expected day a container still can't be sent" with Clock = clock_on(january(11)) {
   tab = open_plan(with_one_expected())
   expect plan(tab) == ["A Mon 11 Jan $0", "H Wed 13 Jan $0", "B Fri 15 Jan $200"]
   expect choices(tab) == ["A $200", "B $200"] and tab.texts(css(".plan button")) == ["Send A today"]
   expect tab.texts(css(".expected")) == ["Expected 11 Jan"]
 }
 
-test "after that day it's overdue, and marking it ready clears the day" with Clock = clock_on(12) {
+test "after that day it's overdue, and marking it ready clears the day"
+    with Clock = clock_on(january(12)) {
   tab = open_board(with_one_expected())
   expect on_card(tab, "H", ".flag") == ["Not released", "Overdue, expected 11 Jan"]
   tab.click(role(:tab, "Next truck"))

@@ -1,17 +1,18 @@
 // Extra free days for one container. Today is Saturday 9 January 2027.
 import json
 import test_tabs { BrowserTab, css, role }
-import ../december { december, january_clock, open_board, stored_board }
-import ../january { choices, plan, trucks_from }
 import ../rules/board { Board, Contract, unsaved }
 import ../rules/charge { Charge, between }
 import ../rules/invoice { Invoice, Line }
 import ../rules/journey { on_days }
+import ../testing/boards { trucks_from }
+import ../testing/dates { clock_on, december, january }
+import ../testing/page { choices, open_board, plan, stored_board }
 import ./backup { restore_from }
 import ./board_screen { on_card }
 import ./invoices_screen { figures }
 
-with test_tabs, Clock = january_clock()
+with test_tabs, Clock = clock_on(january(9))
 
 const steps = 1
 const flat = 2

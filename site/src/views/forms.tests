@@ -1,6 +1,8 @@
 // What has to be true of every form. A new form needs a row in `Form`.
 import test_tabs { BrowserTab, css, open_tab, role }
-import ../december { board_with, january_clock, open_board }
+import ../testing/boards { board_with }
+import ../testing/dates { clock_on, january }
+import ../testing/page { open_board }
 import ./board_screen { drag_to }
 
 with test_tabs
@@ -147,7 +149,7 @@ fn expect_clear_of_toasts(tab: BrowserTab, target: Str, window: (Int, Int)) {
 }
 
 test "the toast for a move doesn't cover the buttons that correct its date"
-    with Clock = january_clock() {
+    with Clock = clock_on(january(9)) {
   window = each((1280, 600), (390, 700))
   tab = open_board(board_with([("A1", [1])]))
   tab.resize(window.0, window.1)

@@ -1,9 +1,11 @@
 import test_tabs { BrowserTab, css, role }
 import time
-import ../december { board_with, december, invoice_for, january_clock, open_board, whole_trip }
+import ../testing/boards { board_with, invoice_for, whole_trip }
+import ../testing/dates { clock_on, december, january }
+import ../testing/page { open_board }
 import ./invoices_screen { figures }
 
-with test_tabs, Clock = january_clock()
+with test_tabs, Clock = clock_on(january(9))
 
 // P1 bills the 5th to the 10th at $30, where the contract asks $50.
 fn open_after_p1(later: [Invoice]) -> BrowserTab {
@@ -63,7 +65,7 @@ fn day_named(date: Str, month: Str, year: Str) -> Int? {
 test "every date in a note reads back as the day that's meant" (from: Offset, more: Length) {
   var board = board_with([("A1", whole_trip)])
   board.save_invoice(board.containers[0].id, invoice_for("P1", from, from + more, 60))
-  shown = review.all(board, december(40))[0]
+  shown = review.all(board, january(9))[0]
   (charge, check) = shown.outcome else panic("its charge is on the contract")
   said = dispute_note(shown, charge, check).words().list()
   var days = List<Int>()

@@ -1,9 +1,11 @@
 // An invoice stays on the trip that was chosen for it, and the page says which that is.
 import test_tabs { BrowserTab, css }
-import ../december { board_with, invoice_for, january_clock, stored_board, whole_trip }
+import ../testing/boards { board_with, invoice_for, whole_trip }
+import ../testing/dates { clock_on, january }
+import ../testing/page { stored_board }
 import ./billed_twice { badges, invoiced, open_invoices_of, warnings }
 
-with test_tabs, Clock = january_clock()
+with test_tabs, Clock = clock_on(january(9))
 
 // P1 is right, and is on the December trip. The container landed again on the 25th.
 fn open_two_trips() -> BrowserTab {

@@ -1,17 +1,16 @@
 // Two trips of one container can't be given a day in common, and those that have one say so.
 import json
 import test_tabs { BrowserTab, css, in_row, role }
-import ../december {
-  add_container, board_with, december, invoice_for, january_clock, open_board, stored_board,
-  whole_trip,
-}
 import ../rules/board { Board }
 import ../rules/invoice { Invoice }
+import ../testing/boards { board_with, invoice_for, whole_trip }
+import ../testing/dates { clock_on, december, january }
+import ../testing/page { add_container, open_board, stored_board }
 import ./backup { restore_from }
 import ./board_screen { drag_to }
 import ./invoices_screen { figures }
 
-with test_tabs, Clock = january_clock()
+with test_tabs, Clock = clock_on(january(9))
 
 const first_trip_refusal = "That container is already on a trip from 1 Dec 2026 to 20 Dec 2026."
 
@@ -156,7 +155,7 @@ test "a saved trip that overlaps another can be moved on and corrected, but not 
   tab.type("Landed at Mombasa", "2026-12-14")
   tab.click("Save moves")
   expect tab.is_visible(first_trip_refusal)
-  expect stored_board(tab).containers[1].journey.days == [december(15), december(40)]
+  expect stored_board(tab).containers[1].journey.days == [december(15), january(9)]
   tab.type("Landed at Mombasa", "2026-12-18")
   tab.press("enter")
   expect stored_board(tab).containers[1].journey.days[0] == december(18)

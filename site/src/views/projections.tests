@@ -1,17 +1,16 @@
 // A container in the advised plan is projected to leave on its truck's day.
 import test_tabs { BrowserTab, css, role }
-import ../december { december, january_clock, open_board }
-import ../january {
-  choices, expect_on, four_in_port, headline, january, open_plan, plan, trucks_from,
-}
 import ../rules/board { Board, Container, Contract, unsaved }
 import ../rules/charge { Charge, between }
 import ../rules/journey { on_days }
 import ../rules/sample
+import ../testing/boards { expect_on, four_in_port, trucks_from }
+import ../testing/dates { clock_on, december, january }
+import ../testing/page { choices, headline, open_board, open_plan, plan }
 import ./board_screen { on_card }
 import ./expected_form { with_one_expected, with_one_held, with_two_expected }
 
-with test_tabs, Clock = january_clock()
+with test_tabs, Clock = clock_on(january(9))
 
 fn projections(tab: BrowserTab, numbers: [Str]) -> List<Text> {
   tab.click(role(:tab, "Board"))

@@ -1,15 +1,15 @@
 // Only the letters and digits of a container's number count, wherever it's typed.
 import json
 import test_tabs { BrowserTab, css, role }
-import ../december {
-  add_container, board_with, invoice_for, january_clock, open_board, stored_board, whole_trip,
-}
 import ../rules/board { Board }
+import ../testing/boards { board_with, invoice_for, whole_trip }
+import ../testing/dates { clock_on, january }
+import ../testing/page { add_container, open_board, stored_board }
 import ./backup { restore_from }
 import ./billed_twice { badges, open_invoices_of, show }
 import ./invoices_screen { figures }
 
-with test_tabs, Clock = january_clock()
+with test_tabs, Clock = clock_on(january(9))
 
 fn december_board() -> Board { board_with([("CSQU3054383", whole_trip), ("B2", [3])]) }
 
