@@ -3,10 +3,9 @@
 import json
 import test_tabs { css, open_blank_tab, open_tab, role, wait }
 import ./rules/board { Container, unsaved }
-import ./rules/journey { on_days }
 import ./rules/sample
 import ./rules/trucks { Trucks }
-import ./testing/dates { default_today }
+import ./testing/dates { default_today, on_days }
 
 with test_tabs
 

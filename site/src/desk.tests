@@ -1,18 +1,12 @@
-import json
-import test_tabs { BrowserTab, css, open_blank_tab, role, wait }
+import test_tabs { BrowserTab, css, role, wait }
 import ./screen
 import ./testing/dates { clock_on, default_today, just_before_midnight }
-import ./views/board_screen { drag_to }
+import ./testing/page { drag_to, open_board, stored_board }
 
 with test_tabs
 
 // Opens a board that was saved on 1 March 2027.
-fn open_saved() -> BrowserTab {
-  tab = open_blank_tab()
-  tab.store(:local, "board", json.encode(sample.board(default_today)))
-  tab.visit("/")
-  tab
-}
+fn open_saved() -> BrowserTab { open_board(sample.board(default_today)) }
 
 test "a saved board still opens on a device whose clock has gone back to 1970"
     with Clock = clock_on(0, at: 0s) {
@@ -77,6 +71,5 @@ test "every way of recording a move today takes the date from the clock"
     }
   }
 
-  saved = Board.from_backup(tab.stored(:local, "board") else "") else panic("that's a board")
-  expect saved.containers.map(it => it.journey.latest_day()).max() == default_today + 1
+  expect stored_board(tab).containers.map(it => it.journey.latest_day()).max() == default_today + 1
 }

@@ -1,8 +1,7 @@
 import ../testing/boards { expect_on, high, low, port_with, trucks_from }
-import ../testing/dates { default_today, january }
+import ../testing/contracts { between }
+import ../testing/dates { default_today, january, on_days }
 import ./board { Contract, unsaved }
-import ./charge { between }
-import ./journey { on_days }
 import ./sample
 
 const today = default_today

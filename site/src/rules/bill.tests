@@ -1,5 +1,5 @@
-import ./charge { between }
-import ./journey { on_days, usual_times }
+import ../testing/contracts { between }
+import ../testing/dates { on_days, usual_times }
 
 fn entry_on(today: Day, charge: Charge, days: List<Day>) -> Entry {
   entry(charge, on_days(days), on_days(days).projected(today, usual_times), today)

@@ -1,6 +1,5 @@
-import ../testing/dates { default_today }
-import ./charge { between }
-import ./journey { on_days }
+import ../testing/contracts { between }
+import ../testing/dates { default_today, on_days }
 import ./sample
 
 fn with_containers(count: Int) -> Board {

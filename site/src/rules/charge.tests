@@ -1,10 +1,5 @@
-import ./journey { on_days }
-import ./tariff { priced }
-
-pub fn between(starts: Event, stops: Event, bands: [(u16, Int)]) -> Charge {
-  tariff = priced(bands)
-  Charge { id: 1, name: "Fee", kind: :line, starts, stops, counts_start_day: true, tariff }
-}
+import ../testing/contracts { between }
+import ../testing/dates { on_days }
 
 fn dollars_due(charge: Charge, journey: Journey, days: [Day]) -> List<Int> {
   days.map(day => charge.due_on(journey, day) / 100)

@@ -1,5 +1,5 @@
-import ./charge { between }
-import ./journey { on_days, usual_times }
+import ../testing/contracts { between }
+import ../testing/dates { on_days, usual_times }
 
 const every_two_days = Trucks { first_day: 100, gap: 2 }
 

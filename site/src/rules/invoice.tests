@@ -1,5 +1,5 @@
-import ./charge { between }
-import ./journey { on_days }
+import ../testing/contracts { between }
+import ../testing/dates { on_days }
 
 // Days 100 and 101 are free, 102 and 103 cost $30, and 104 and 105 cost $60.
 fn storage_facts(earlier: List<Line> = [], today: Day = 200) -> Facts {

@@ -1,6 +1,4 @@
-pub const usual_times: TravelTimes = [4, 2, 1, 3, 5]
-
-pub fn on_days(days: List<Day>) -> Journey { Journey.of(days) else panic("these days go backward") }
+import ../testing/dates { on_days, usual_times }
 
 test "the rest of a trip is projected from the typical times" {
   expect on_days([100]).projected(101, usual_times).days == [100, 104, 106, 107, 110, 115]

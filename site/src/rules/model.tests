@@ -2,14 +2,15 @@
 // that's written from the brief. Claims only cover calls that return, and this shows that they do.
 import json
 import ../testing/boards { board_with, invoice_for }
-import ../testing/dates { december, default_today, january }
+import ../testing/contracts { between }
+import ../testing/dates { december, default_today, january, on_days }
 import ./advice { Advice, Pickup }
 import ./bill { Bill }
 import ./board { Board, Container, Contract, earliest_day, latest_day, unsaved }
-import ./charge { Charge, between }
+import ./charge { Charge }
 import ./dispatch { Depot }
 import ./invoice { Invoice, Line }
-import ./journey { Day, Event, max_stage_days, on_days }
+import ./journey { Day, Event, max_stage_days }
 import ./review
 import ./sample
 import ./tariff { max_rate }

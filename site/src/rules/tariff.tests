@@ -1,8 +1,4 @@
-// Builds a tariff from pairs of a band's first day and its rate in dollars.
-pub fn priced(bands: [(u16, Int)]) -> Tariff {
-  Tariff.of(bands.map(((first_day, dollars)) => Band { first_day, rate: dollars * 100 }))
-    else panic("these bands don't rise")
-}
+import ../testing/contracts { priced }
 
 test "the rate changes on a band's first day, and not before" {
   tariff = priced([(5, 30), (8, 60), (9, 90)])

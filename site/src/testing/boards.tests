@@ -1,11 +1,11 @@
 // The boards that tests start from.
 import json
 import ../rules/board { Board, Container, Contract, unsaved }
-import ../rules/charge { Charge, between }
+import ../rules/charge { Charge }
 import ../rules/invoice { Invoice, Line }
-import ../rules/journey { on_days }
 import ../rules/trucks { Gap, TruckCount, Trucks }
-import ./dates { december, january }
+import ./contracts { between }
+import ./dates { december, january, on_days }
 
 // Its bill is $300, for the 5th to the 10th.
 pub const whole_trip: List<Int> = [1, 10, 12, 13, 16, 20]
@@ -98,4 +98,32 @@ pub fn expect_on(edit board: Board, number: Str, date: Int) {
   container =
     board.containers.first_where(it => it.number == number) else panic("it's on the board")
   board.change_container(container.id, it => it.expect_on(january(date)))
+}
+
+pub fn with_one_held() -> Board {
+  port_with(
+    [("A", low, 1, true), ("B", low, 2, true), ("H", high, 1, false)],
+    trucks_from(9, 2, []),
+  )
+}
+
+pub fn with_one_expected() -> Board {
+  var board = with_one_held()
+  expect_on(edit board, "H", 11)
+  board
+}
+
+pub fn with_two_expected() -> Board {
+  var board = port_with([("H", high, 1, false), ("G", low, 2, false)], trucks_from(9, 5, [(10, 1)]))
+  for number in ["H", "G"] { expect_on(edit board, number, 11) }
+
+  board
+}
+
+// The invoices are on the first of these trips of CSQU 305438 3.
+pub fn invoiced(trips: [List<Int>], invoices: [Invoice]) -> Board {
+  var board = board_with(trips.map(dates => ("CSQU3054383", dates)))
+  for invoice in invoices { board.save_invoice(board.containers[0].id, invoice) }
+
+  board
 }

@@ -1,6 +1,6 @@
 // The days that tests name, and the one way to set their clock.
 import clock { FakeClock }
-import ../rules/journey { Day }
+import ../rules/journey { Day, Journey, TravelTimes }
 
 // Monday 1 March 2027, on which a test's clock starts unless it's set.
 pub const default_today: Day = 20_878
@@ -17,3 +17,7 @@ pub const just_before_midnight = 24h - 10s
 pub fn clock_on(day: Day, at: Duration = 9h) -> FakeClock {
   FakeClock { ms: Int(day) * 24h.ms() + at.ms() }
 }
+
+pub fn on_days(days: List<Day>) -> Journey { Journey.of(days) else panic("these days go backward") }
+
+pub const usual_times: TravelTimes = [4, 2, 1, 3, 5]

@@ -1,13 +1,8 @@
 import test_tabs { BrowserTab, css, open_blank_tab, open_tab, role, wait }
 import ../testing/dates { january }
+import ../testing/page { restore_from }
 
 with test_tabs
-
-pub fn restore_from(tab: BrowserTab, text: Str) {
-  tab.add_file("board.json", "application/json", text.bytes)
-  tab.click("Backup")
-  tab.type(css("input[type=file]"), "board.json")
-}
 
 test "a board that's cleared says what to do on every screen" {
   tab = open_tab("/")

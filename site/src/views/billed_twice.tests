@@ -1,44 +1,13 @@
 // An invoice whose days may be on another one says so, whichever was entered first.
-import test_tabs { BrowserTab, css, role }
-import ../rules/board { Board }
+import test_tabs { css }
 import ../rules/invoice { Invoice }
-import ../testing/boards {
-  board_with, invoice_for, january_trip, put_on_other_contract, whole_trip,
-}
+import ../testing/boards { invoice_for, invoiced, january_trip, put_on_other_contract, whole_trip }
 import ../testing/dates { clock_on, january }
-import ../testing/page { open_board }
-import ./invoices_screen { figures }
+import ../testing/page {
+  badges, edit_invoice, figures, invoice_warnings, open_invoices, show_invoice,
+}
 
 with test_tabs, Clock = clock_on(january(9))
-
-// The invoices are on the first of these trips of CSQU 305438 3.
-pub fn invoiced(trips: [List<Int>], invoices: [Invoice]) -> Board {
-  var board = board_with(trips.map(dates => ("CSQU3054383", dates)))
-  for invoice in invoices { board.save_invoice(board.containers[0].id, invoice) }
-
-  board
-}
-
-pub fn open_invoices_of(board: Board) -> BrowserTab {
-  tab = open_board(board)
-  tab.click(role(:tab, "Invoices"))
-  tab
-}
-
-pub fn show(tab: BrowserTab, reference: Str) { tab.click(css(".summary", showing: reference)) }
-
-// The invoice that was entered first comes first.
-pub fn badges(tab: BrowserTab) -> List<Text> { tab.texts(css(".summary .badge")).reversed() }
-
-pub fn warnings(tab: BrowserTab) -> List<Text> { tab.texts(css("article .alert")) }
-
-pub fn change(tab: BrowserTab, reference: Str, fields: [(Str, Str)]) {
-  show(tab, reference)
-  tab.click("Edit invoice")
-  for (field, text) in fields { tab.type(field, text) }
-
-  tab.click("Check it")
-}
 
 const warning_of_p2 = "Invoice P2 was entered later and bills some of the same days, so they may be billed twice. Check it before you pay this one."
 
@@ -46,46 +15,47 @@ const warning_of_unmatched_p2 = "Invoice P2 was entered later and bills some of 
 
 test "an invoice that's corrected onto a later one's days warns of it, until that's deleted" {
   mistyped = invoice_for("P1", 32 - 365, 38 - 365, 50)
-  tab = open_invoices_of(invoiced([january_trip], [mistyped, invoice_for("P2", 32, 38, 50)]))
+  tab = open_invoices(invoiced([january_trip], [mistyped, invoice_for("P2", 32, 38, 50)]))
   expect badges(tab) == ["Dispute $350", "Fine to pay"]
-  change(tab, "P1", [("From, line 1", "2027-01-01"), ("To, line 1", "2027-01-07")])
+  edit_invoice(tab, "P1", [("From, line 1", "2027-01-01"), ("To, line 1", "2027-01-07")])
   expect badges(tab) == ["May be billed twice", "Dispute $350"]
   expect figures(tab) == ["$350", "$350", "$0"]
-  expect warnings(tab) == [warning_of_p2] and tab.count(css("article .success")) == 0
-  show(tab, "P2")
+  expect invoice_warnings(tab) == [warning_of_p2] and tab.count(css("article .success")) == 0
+  show_invoice(tab, "P2")
   tab.click("Delete invoice")
-  expect badges(tab) == ["Fine to pay"] and warnings(tab) == []
+  expect badges(tab) == ["Fine to pay"] and invoice_warnings(tab) == []
 }
 
 test "two invoices for the same days are fine until together they bill too much" {
   both = [invoice_for("P1", 5, 10, 30), invoice_for("P2", 5, 10, 20)]
-  tab = open_invoices_of(invoiced([whole_trip], both))
+  tab = open_invoices(invoiced([whole_trip], both))
   expect badges(tab) == ["Fine to pay", "Fine to pay"]
-  change(tab, "P2", [("$ a day, line 1", "25")])
-  expect badges(tab) == ["May be billed twice", "Dispute $30"] and warnings(tab) == []
-  show(tab, "P1")
-  expect figures(tab) == ["$180", "$180", "$0"] and warnings(tab) == [warning_of_p2]
+  edit_invoice(tab, "P2", [("$ a day, line 1", "25")])
+  expect badges(tab) == ["May be billed twice", "Dispute $30"] and invoice_warnings(tab) == []
+  show_invoice(tab, "P1")
+  expect figures(tab) == ["$180", "$180", "$0"] and invoice_warnings(tab) == [warning_of_p2]
 }
 
 test "a discount that takes off the excess clears only its own invoice" {
   discounted = Invoice { ..invoice_for("P2", 5, 10, 25), stated_total: 12_000 }
-  tab = open_invoices_of(invoiced([whole_trip], [invoice_for("P1", 5, 10, 30), discounted]))
+  tab = open_invoices(invoiced([whole_trip], [invoice_for("P1", 5, 10, 30), discounted]))
   expect badges(tab) == ["May be billed twice", "Fine to pay"]
 }
 
 test "two invoices for neighboring days are both fine" {
   both = [invoice_for("P1", 5, 7, 50), invoice_for("P2", 8, 10, 50)]
-  expect badges(open_invoices_of(invoiced([whole_trip], both))) == ["Fine to pay", "Fine to pay"]
+  expect badges(open_invoices(invoiced([whole_trip], both))) == ["Fine to pay", "Fine to pay"]
 }
 
 test "an invoice warns of a later one for its days whose charge has left the contract" {
   var board = invoiced([whole_trip], [invoice_for("P1", 5, 10, 50), invoice_for("P2", 5, 10, 50)])
   put_on_other_contract(edit board)
-  tab = open_invoices_of(board)
+  tab = open_invoices(board)
   expect badges(tab) == ["Not checked", "Not checked"]
-  show(tab, "P1")
-  expect warnings(tab).has(warning_of_p2)
-  change(tab, "P1", [("Charge", "Storage")])
+  show_invoice(tab, "P1")
+  expect invoice_warnings(tab).has(warning_of_p2)
+  edit_invoice(tab, "P1", [("Charge", "Storage")])
   expect badges(tab) == ["May be billed twice", "Not checked"]
-  expect figures(tab) == ["$300", "$300", "$0"] and warnings(tab) == [warning_of_unmatched_p2]
+  expect figures(tab) == ["$300", "$300", "$0"]
+    and invoice_warnings(tab) == [warning_of_unmatched_p2]
 }

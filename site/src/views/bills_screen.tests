@@ -1,16 +1,10 @@
-import test_tabs { BrowserTab, css, open_tab, role }
-import ./board_screen { cargoes }
+import test_tabs { css, open_tab, role }
+import ../testing/page { cargoes, open_sample }
 
 with test_tabs
 
-fn open_bills() -> BrowserTab {
-  tab = open_tab("/")
-  tab.click(role(:tab, "Bills"))
-  tab
-}
-
 test "the bills are split by kind of charge, with the dearest trip first" {
-  tab = open_bills()
+  tab = open_sample(:bills)
   expect tab.texts(css(".figures dd")) == ["$2,475", "$1,900", "$1,050", "$5,425", "$8,220"]
   expect tab.texts(css("tbody small"))[..3] == ["Water pumps", "Floor tiles", "Baled clothing"]
   expect tab.texts(css("tbody tr:has(small) td"))[4..9]
@@ -18,7 +12,7 @@ test "the bills are split by kind of charge, with the dearest trip first" {
 }
 
 test "the totals and the download follow the search" {
-  tab = open_bills()
+  tab = open_sample(:bills)
   tab.type(css("input[type=search]"), "tiles")
   tab.press("enter")
   expect tab.texts(css(".figures dd")) == ["$680", "$120", "$0", "$800", "$1,520"]
@@ -29,7 +23,7 @@ test "the totals and the download follow the search" {
 }
 
 test "a trip that ended over a fortnight ago is off the board, and still among the bills" {
-  tab = open_bills()
+  tab = open_sample(:bills)
   tab.click("NLSU 533148 2")
   tab.click("Edit dates")
   tab.type("Left Kampala empty", "2027-02-11")

@@ -1,14 +1,7 @@
 import test_tabs { BrowserTab, css, open_tab }
+import ../testing/page { cargoes, drag_to, on_card }
 
 with test_tabs
-
-pub fn cargoes(tab: BrowserTab, stage: Event) -> List<Text> {
-  tab.texts(css("[data-stage={stage.name}] .cargo"))
-}
-
-pub fn on_card(tab: BrowserTab, number: Str, part: Str) -> List<Text> {
-  tab.texts(css("[data-number={number}] {part}"))
-}
 
 test "each container is in its stage, and the totals leave out the one that's back" {
   tab = open_tab("/")
@@ -28,10 +21,6 @@ test "a card shows each charge apart, and the projected bill" {
   expect on_card(tab, "NLSU5419660", ".stay") == ["8 days"]
   expect on_card(tab, "NLSU5583904", ".pace") == ["$60 a day", "1 free day left"]
   expect on_card(tab, "NLSU5331482", "footer > *") == ["Final bill", "$1,690"]
-}
-
-pub fn drag_to(tab: BrowserTab, number: Str, stage: Event) {
-  tab.drag(css("[data-number={number}] .about"), css("[data-stage={stage.name}] ul"))
 }
 
 fn open_wide() -> BrowserTab {

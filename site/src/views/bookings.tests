@@ -5,8 +5,9 @@ import ../rules/board { Container, unsaved }
 import ../rules/sample
 import ../testing/boards { four_in_port, low, port_with, trucks_from }
 import ../testing/dates { clock_on, january, just_before_midnight }
-import ../testing/page { choices, headline, open_board, open_plan, plan, stored_board }
-import ./backup { restore_from }
+import ../testing/page {
+  choices, headline, open_board, open_plan, plan, restore_from, stored_board,
+}
 
 with test_tabs, Clock = clock_on(january(9))
 

@@ -1,5 +1,5 @@
 import test_tabs { css, open_tab }
-import ./board_screen { cargoes, on_card }
+import ../testing/page { cargoes, on_card }
 
 with test_tabs
 

@@ -3,8 +3,7 @@ import test_tabs { BrowserTab, css, open_tab }
 import ../rules/sample
 import ../testing/boards { invoice_for }
 import ../testing/dates { default_today }
-import ../testing/page { stored_board }
-import ./board_screen { cargoes, on_card }
+import ../testing/page { cargoes, on_card, stored_board }
 
 with test_tabs
 

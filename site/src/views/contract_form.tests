@@ -1,11 +1,10 @@
 import test_tabs { css, role }
-import ./board_screen { on_card }
-import ./contracts_screen { on_contract, open_contracts }
+import ../testing/page { on_card, on_contract, open_sample }
 
 with test_tabs
 
 test "a new contract is entered band by band" {
-  tab = open_contracts()
+  tab = open_sample(:contracts)
   tab.click("New contract")
   tab.click("Save contract")
   expect tab.is_visible("Give the contract a name.")
@@ -29,7 +28,7 @@ test "a new contract is entered band by band" {
 }
 
 test "changed terms price the containers again, unless the form is canceled" {
-  tab = open_contracts()
+  tab = open_sample(:contracts)
   tab.click("Edit Pwani Lines 20 ft")
   tab.type("Free days of Line fee", "1")
   tab.click("Cancel")
@@ -42,7 +41,7 @@ test "changed terms price the containers again, unless the form is canceled" {
 }
 
 test "a duplicate has its own terms, and only an unused contract can be deleted" {
-  tab = open_contracts()
+  tab = open_sample(:contracts)
   tab.click("Duplicate Equator reefer")
   tab.type("Free days of Port storage", "0")
   tab.click("Save contract")
@@ -56,7 +55,7 @@ test "a duplicate has its own terms, and only an unused contract can be deleted"
 }
 
 test "a rate that isn't an amount stops the form" {
-  tab = open_contracts()
+  tab = open_sample(:contracts)
   tab.click("Edit Equator reefer")
   tab.type("Rate in band 1 of Truck waiting", "lots")
   tab.click("Save contract")
@@ -64,7 +63,7 @@ test "a rate that isn't an amount stops the form" {
 }
 
 test "a contract that's saved after another tab has cleared the board isn't lost to the next one" {
-  (first, second) = (open_contracts(), open_contracts())
+  (first, second) = (open_sample(:contracts), open_sample(:contracts))
   first.click("Edit Pwani Lines 20 ft")
   second.click("Start my own board")
   second.click("Replace")
@@ -76,7 +75,7 @@ test "a contract that's saved after another tab has cleared the board isn't lost
 
 test "a charge stops at the event that's chosen for it" {
   // The steel coil landed on 17 February and reached Malaba on the 26th, the tenth day.
-  tab = open_contracts()
+  tab = open_sample(:contracts)
   tab.click("Edit Pwani Lines 20 ft")
   tab.type(css(".charge-fields.kind-storage [name=stops]"), "Reached Malaba")
   tab.click("Save contract")
@@ -85,7 +84,7 @@ test "a charge stops at the event that's chosen for it" {
 }
 
 test "a charge can be set to begin on the day after its event" {
-  tab = open_contracts()
+  tab = open_sample(:contracts)
   tab.click("Edit Pwani Lines 20 ft")
   tab.click(css(".charge-fields.kind-storage [type=checkbox]"))
   tab.type("Free days of Port storage", "0")
@@ -99,7 +98,7 @@ test "a charge can be set to begin on the day after its event" {
 }
 
 test "a form that's left open can't put the sample's terms in place of a new contract's" {
-  (first, second) = (open_contracts(), open_contracts())
+  (first, second) = (open_sample(:contracts), open_sample(:contracts))
   first.click("Edit Pwani Lines 20 ft")
   second.click("Start my own board")
   second.click("Replace")
@@ -115,7 +114,7 @@ test "a form that's left open can't put the sample's terms in place of a new con
 }
 
 test "a double click removes one rate band" {
-  tab = open_contracts()
+  tab = open_sample(:contracts)
   tab.click("Edit Pwani Lines 20 ft")
   tab.double_click("Remove band 1 of Line fee")
   expect tab.texts(css(".kind-line .band .span")) == ["Days 15–21", "Day 22 on"]

@@ -1,19 +1,10 @@
-import test_tabs { BrowserTab, css, open_tab, role }
+import test_tabs
+import ../testing/page { on_contract, open_sample }
 
 with test_tabs
 
-pub fn open_contracts() -> BrowserTab {
-  tab = open_tab("/")
-  tab.click(role(:tab, "Contracts"))
-  tab
-}
-
-pub fn on_contract(tab: BrowserTab, name: Str, part: Str) -> List<Text> {
-  tab.texts(css("[aria-label='{name}'] {part}"))
-}
-
 test "a contract shows each charge's events and bands" {
-  tab = open_contracts()
+  tab = open_sample(:contracts)
   expect on_contract(tab, "Equator reefer", "hgroup p") == ["2 containers"]
   expect on_contract(tab, "Equator reefer", ".note") == [
     "“Landed at Mombasa” to “Left the port”",

@@ -1,21 +1,13 @@
 import test_tabs { BrowserTab, css, open_tab, role }
-import ./board_screen { cargoes, drag_to }
+import ../testing/page { cargoes, drag_to, headline, open_sample }
 
 with test_tabs
-
-fn open_dispatch() -> BrowserTab {
-  tab = open_tab("/")
-  tab.click(role(:tab, "Next truck"))
-  tab
-}
-
-fn verdict(tab: BrowserTab) -> List<Text> { tab.texts(css(".verdict :is(h2, p)")) }
 
 fn costs(tab: BrowserTab) -> List<Text> { tab.texts(css(".avoidable strong")) }
 
 test "the advice is the cheapest choice, and not the largest bill" {
-  tab = open_dispatch()
-  expect verdict(tab) == ["Take EQRU 731052 5", "That saves $225 over the next best."]
+  tab = open_sample(:dispatch)
+  expect headline(tab) == ["Take EQRU 731052 5", "That saves $225 over the next best."]
   expect tab.texts(css(".choices label small")) == ["Apples", "Floor tiles", "Solar panels"]
   expect tab.texts(css(".run-up")) == ["$150", "$800", "$120"]
   expect costs(tab) == ["$635", "$860", "$1,005"]
@@ -24,7 +16,7 @@ test "the advice is the cheapest choice, and not the largest bill" {
 }
 
 test "the plan says which truck takes each container, and what its wait adds" {
-  tab = open_dispatch()
+  tab = open_sample(:dispatch)
   expect tab.texts(css(".plan .day")) == ["Mon 1 Mar", "Wed 3 Mar", "Fri 5 Mar"]
   expect tab.texts(css(".plan .stencil")) == ["EQRU 731052 5", "PWNU 204817 6", "NLSU 558390 4"]
   expect tab.texts(css(".plan strong")) == ["$0", "$260", "$375", "$635"]
@@ -33,7 +25,7 @@ test "the plan says which truck takes each container, and what its wait adds" {
 }
 
 test "another choice can be tried and sent, which uses up the truck" {
-  tab = open_dispatch()
+  tab = open_sample(:dispatch)
   tab.click("Try PWNU 204817 6")
   expect tab.texts(css(".plan strong")) == ["$0", "$485", "$375", "$860"]
   tab.click("Send PWNU 204817 6 today")
@@ -48,24 +40,24 @@ test "another choice can be tried and sent, which uses up the truck" {
 }
 
 test "Kampala has its own queue and its own trucks" {
-  tab = open_dispatch()
+  tab = open_sample(:dispatch)
   tab.click("From Kampala")
-  expect verdict(tab) == ["Take EQRU 728413 3", "That saves $160 over the next best."]
+  expect headline(tab) == ["Take EQRU 728413 3", "That saves $160 over the next best."]
   tab.click("Send EQRU 728413 3 today")
-  expect verdict(tab) == ["Take NLSU 541966 0 on Wed 3 Mar", "It's the only one that's ready."]
+  expect headline(tab) == ["Take NLSU 541966 0 on Wed 3 Mar", "It's the only one that's ready."]
   tab.click("From Mombasa")
   expect tab.is_visible("A truck is free today, then one every 2 days.")
 }
 
 test "a held container joins the queue once it's marked ready" {
-  tab = open_dispatch()
+  tab = open_sample(:dispatch)
   tab.click("Mark PWNU 219644 5 ready")
   expect costs(tab) == ["$835", "$1,060", "$1,205", "$1,640"]
   expect tab.count(css(".held")) == 0
 }
 
 test "the costs follow the trucks' days, which can't be in the past" {
-  tab = open_dispatch()
+  tab = open_sample(:dispatch)
   tab.click("Change trucks")
   tab.type("Next truck is free on", "2027-02-28")
   tab.type("Days between trucks after that", "1")
@@ -91,7 +83,7 @@ test "a tie is called one, and goes to the container that was there first" {
   tab.type("Landed at Mombasa", "2027-02-26")
   tab.click("Save container")
   tab.click(role(:tab, "Next truck"))
-  expect verdict(tab)
+  expect headline(tab)
     == ["Take EQRU 731052 5", "It ties with the next best, and has waited at least as long."]
 }
 
@@ -109,7 +101,7 @@ test "the advice and its plan follow the typical times" {
 }
 
 test "Send puts the next truck off by the days between trucks" {
-  tab = open_dispatch()
+  tab = open_sample(:dispatch)
   tab.click("Change trucks")
   tab.type("Days between trucks after that", "3")
   tab.click("Save trucks")
@@ -119,7 +111,7 @@ test "Send puts the next truck off by the days between trucks" {
 }
 
 test "two tabs can't both use today's truck" {
-  (first, second) = (open_dispatch(), open_dispatch())
+  (first, second) = (open_sample(:dispatch), open_sample(:dispatch))
   second.click("Try PWNU 204817 6")
   first.click("Send EQRU 731052 5 today")
   expect second.is_visible("You can send it on Wed 3 Mar, when the truck is free.")
@@ -136,7 +128,7 @@ test "dragging a card out of the port leaves today's truck free" {
 }
 
 test "changing Kampala's trucks leaves Mombasa's alone" {
-  tab = open_dispatch()
+  tab = open_sample(:dispatch)
   tab.click("From Kampala")
   tab.click("Change trucks")
   tab.type("Next truck is free on", "2027-03-03")

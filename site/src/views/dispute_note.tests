@@ -3,16 +3,16 @@ import json
 import test_tabs { BrowserTab, css }
 import ../rules/board { Board }
 import ../rules/invoice { Invoice }
-import ../testing/boards { invoice_for, january_trip, put_on_other_contract, whole_trip }
+import ../testing/boards { invoice_for, invoiced, january_trip, put_on_other_contract, whole_trip }
 import ../testing/dates { clock_on, january }
-import ./backup { restore_from }
-import ./billed_twice { change, invoiced, open_invoices_of, show, warnings }
-import ./invoices_screen { figures }
+import ../testing/page {
+  edit_invoice, figures, invoice_warnings, open_invoices, restore_from, show_invoice,
+}
 
 with test_tabs, Clock = clock_on(january(9))
 
 fn note_on(tab: BrowserTab, reference: Str) -> Text {
-  show(tab, reference)
+  show_invoice(tab, reference)
   tab.click("Copy a dispute note")
   tab.copied() else panic("a note was copied")
 }
@@ -28,24 +28,24 @@ test "a note doesn't accept days that are on an invoice whose charge has left th
   var board = invoiced([whole_trip], [invoice_for("P1", 5, 10, 50)])
   charge_id = put_on_other_contract(edit board)
   board.save_invoice(board.containers[0].id, Invoice { ..invoice_for("P2", 5, 11, 50), charge_id })
-  tab = open_invoices_of(board)
+  tab = open_invoices(board)
   expect figures(tab) == ["$350", "$300", "$50"]
   expect note_on(tab, "P2").lines()[5] == "11 Dec 2026: After the charge stopped, $50 too much."
   expect ending_of(tab, "P2") == "Invoice P1 has some of the same days.\n\n{held_back}"
-  change(tab, "P1", [("Charge", "Storage")])
+  edit_invoice(tab, "P1", [("Charge", "Storage")])
   expect ending_of(tab, "P2") == "We accept $0 and dispute $350."
 }
 
 test "a note doesn't accept days that a later invoice bills again" {
   p1 = invoice_for("P1", 5, 11, 50)
-  alone = open_invoices_of(invoiced([whole_trip], [p1]))
+  alone = open_invoices(invoiced([whole_trip], [p1]))
   expect ending_of(alone, "P1") == "We accept $300 and dispute $50."
-  tab = open_invoices_of(invoiced([whole_trip], [p1, invoice_for("P2", 5, 10, 50)]))
+  tab = open_invoices(invoiced([whole_trip], [p1, invoice_for("P2", 5, 10, 50)]))
   expect ending_of(tab, "P1") == "Invoice P2 has some of the same days.\n\n{held_back}"
 }
 
 test "a note doesn't accept days of a trip that an older backup has twice" {
-  tab = open_invoices_of(Board())
+  tab = open_invoices(Board())
   restore_from(tab, json.encode(invoiced([whole_trip, whole_trip], [invoice_for("P1", 5, 11, 50)])))
   tab.click("Replace")
   expect ending_of(tab, "P1")
@@ -54,12 +54,12 @@ test "a note doesn't accept days of a trip that an older backup has twice" {
 
 test "a note accepts what an earlier invoice for the same charge has left unbilled" {
   both = [invoice_for("P1", 5, 10, 30), invoice_for("P2", 5, 10, 25)]
-  tab = open_invoices_of(invoiced([whole_trip], both))
+  tab = open_invoices(invoiced([whole_trip], both))
   expect ending_of(tab, "P2") == "We accept $120 and dispute $30."
 }
 
 test "an objection to a mistyped year shows that year" {
-  tab = open_invoices_of(invoiced([january_trip], [invoice_for("P1", 32 - 365, 38 - 365, 50)]))
+  tab = open_invoices(invoiced([january_trip], [invoice_for("P1", 32 - 365, 38 - 365, 50)]))
   objection = "1 Jan 2026 to 7 Jan 2026: Before the charge started, $350 too much."
   expect tab.texts(css(".objections li")) == [objection]
   expect note_on(tab, "P1") == """
@@ -88,12 +88,12 @@ test "a note accepts nothing while the page has a warning, and passes on what th
     board.save_invoice(board.containers[0].id, invoice)
   }
 
-  tab = open_invoices_of(board)
+  tab = open_invoices(board)
   for at, (_, _, is_charge_gone) in drawn {
     if is_charge_gone { continue }
     ending = ending_of(tab, "P{at}")
     [_, payable, disputed] = figures(tab) else panic("a check has three figures")
-    warned = warnings(tab).join(" ")
+    warned = invoice_warnings(tab).join(" ")
     if warned.is_empty() or payable == "$0" {
       expect ending == "We accept {payable} and dispute {disputed}."
     } else {

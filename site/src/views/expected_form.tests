@@ -1,25 +1,14 @@
 import json
 import test_tabs { BrowserTab, css, role }
-import ../rules/board { Board }
-import ../testing/boards { expect_on, high, low, port_with, trucks_from }
+import ../testing/boards {
+  expect_on, high, port_with, trucks_from, with_one_expected, with_one_held, with_two_expected,
+}
 import ../testing/dates { clock_on, january }
-import ../testing/page { choices, headline, open_board, open_plan, plan, stored_board }
-import ./board_screen { drag_to, on_card }
+import ../testing/page {
+  choices, drag_to, headline, on_card, open_board, open_plan, plan, stored_board,
+}
 
 with test_tabs, Clock = clock_on(january(9))
-
-pub fn with_one_held() -> Board {
-  port_with(
-    [("A", low, 1, true), ("B", low, 2, true), ("H", high, 1, false)],
-    trucks_from(9, 2, []),
-  )
-}
-
-pub fn with_one_expected() -> Board {
-  var board = with_one_held()
-  expect_on(edit board, "H", 11)
-  board
-}
 
 fn save_day(tab: BrowserTab, date: Int) {
   tab.type("Expected on", "2027-01-{date.zero_pad(2)}")
@@ -89,13 +78,6 @@ test "after that day it's overdue, and marking it ready clears the day"
   tab.click("H")
   tab.click("Released by customs")
   expect stored_board(tab) == with_one_held()
-}
-
-pub fn with_two_expected() -> Board {
-  var board = port_with([("H", high, 1, false), ("G", low, 2, false)], trucks_from(9, 5, [(10, 1)]))
-  for number in ["H", "G"] { expect_on(edit board, number, 11) }
-
-  board
 }
 
 test "with only expected containers, a booked truck goes unused and the regular one waits" {

@@ -2,15 +2,14 @@
 import json
 import test_tabs { BrowserTab, css, role }
 import ../rules/board { Board, Contract, unsaved }
-import ../rules/charge { Charge, between }
+import ../rules/charge { Charge }
 import ../rules/invoice { Invoice, Line }
-import ../rules/journey { on_days }
 import ../testing/boards { trucks_from }
-import ../testing/dates { clock_on, december, january }
-import ../testing/page { choices, open_board, plan, stored_board }
-import ./backup { restore_from }
-import ./board_screen { on_card }
-import ./invoices_screen { figures }
+import ../testing/contracts { between }
+import ../testing/dates { clock_on, december, january, on_days }
+import ../testing/page {
+  choices, figures, on_card, open_board, open_invoices, plan, restore_from, stored_board,
+}
 
 with test_tabs, Clock = clock_on(january(9))
 
@@ -132,8 +131,7 @@ test "an invoice that bills a finished trip's extra free days is disputed, and t
   ]
   invoice = Invoice { id: unsaved, reference: "P1", charge_id: storage_id, lines }
   board.save_invoice(board.containers[0].id, invoice)
-  tab = open_board(board)
-  tab.click(role(:tab, "Invoices"))
+  tab = open_invoices(board)
   expect figures(tab) == ["$560", "$560", "$0"] and tab.is_visible("Fine to pay")
   tab.click(role(:tab, "Bills"))
   type_days(tab, "E", "2")

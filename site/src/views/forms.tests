@@ -2,8 +2,7 @@
 import test_tabs { BrowserTab, css, open_tab, role }
 import ../testing/boards { board_with }
 import ../testing/dates { clock_on, january }
-import ../testing/page { open_board }
-import ./board_screen { drag_to }
+import ../testing/page { drag_to, open_board }
 
 with test_tabs
 

@@ -1,9 +1,8 @@
-import test_tabs { BrowserTab, css, role }
+import test_tabs { BrowserTab, css }
 import time
 import ../testing/boards { board_with, invoice_for, whole_trip }
 import ../testing/dates { clock_on, december, january }
-import ../testing/page { open_board }
-import ./invoices_screen { figures }
+import ../testing/page { figures, open_invoices, show_invoice }
 
 with test_tabs, Clock = clock_on(january(9))
 
@@ -14,14 +13,12 @@ fn open_after_p1(later: [Invoice]) -> BrowserTab {
   board.save_invoice(id, invoice_for("P1", 5, 10, 30))
   for invoice in later { board.save_invoice(id, invoice) }
 
-  tab = open_board(board)
-  tab.click(role(:tab, "Invoices"))
-  tab
+  open_invoices(board)
 }
 
 // The invoice's three figures, and then any remark.
 fn findings_of(tab: BrowserTab, reference: Str) -> List<Text> {
-  tab.click(css(".summary", showing: reference))
+  show_invoice(tab, reference)
   figures(tab) + tab.texts(css(".findings .note"))
 }
 

@@ -1,5 +1,5 @@
 import test_tabs { BrowserTab, css, role }
-import ./invoices_screen { column, figures, open_invoices }
+import ../testing/page { day_column, figures, open_sample }
 
 with test_tabs
 
@@ -18,7 +18,7 @@ fn fill_line(tab: BrowserTab, number: Int, from: Str, to: Str, rate: Str) {
 
 test "an invoice is entered line by line, and checked" {
   // This one landed on 10 February, so it costs $30 from the 14th and $50 from the 20th.
-  tab = open_invoices()
+  tab = open_sample(:invoices)
   begin(tab, "pwnu 204817 6", "Port storage")
   fill_line(tab, 1, "2027-02-14", "2027-02-20", "30")
   tab.click("Add a line")
@@ -36,11 +36,11 @@ test "an invoice is entered line by line, and checked" {
 }
 
 test "a second invoice for the same days is disputed, until the first is deleted" {
-  tab = open_invoices()
+  tab = open_sample(:invoices)
   begin(tab, "NLSU5331482", "Port storage")
   fill_line(tab, 1, "2027-02-05", "2027-02-05", "100")
   tab.click("Check it")
-  expect column(tab, "finding") == ["Already on an earlier invoice"]
+  expect day_column(tab, "finding") == ["Already on an earlier invoice"]
   tab.click(css(".summary:last-child"))
   expect figures(tab) == ["$460", "$460", "$0"]
   tab.click("Delete invoice")
@@ -48,7 +48,7 @@ test "a second invoice for the same days is disputed, until the first is deleted
 }
 
 test "another charge's invoice for the same days is no duplicate" {
-  tab = open_invoices()
+  tab = open_sample(:invoices)
   begin(tab, "NLSU5331482", "Demurrage")
   fill_line(tab, 1, "2027-02-02", "2027-02-05", "45")
   tab.click("Check it")
@@ -56,7 +56,7 @@ test "another charge's invoice for the same days is no duplicate" {
 }
 
 test "an edited invoice is checked again, and isn't its own duplicate" {
-  tab = open_invoices()
+  tab = open_sample(:invoices)
   tab.click("Edit invoice")
   tab.type("To, line 2", "2027-02-25")
   tab.click("Remove line 1")
@@ -65,7 +65,7 @@ test "an edited invoice is checked again, and isn't its own duplicate" {
 }
 
 test "an invoice that's moved to another container needs one of that contract's charges" {
-  tab = open_invoices()
+  tab = open_sample(:invoices)
   tab.click("Edit invoice")
   tab.type("Container", "nothing")
   tab.press("tab")
@@ -84,7 +84,7 @@ test "an invoice that's moved to another container needs one of that contract's 
 }
 
 test "a discount on the total comes off what's disputed" {
-  tab = open_invoices()
+  tab = open_sample(:invoices)
   tab.click("Edit invoice")
   tab.type("Total before tax, in $", "1000")
   tab.click("Check it")
@@ -93,7 +93,7 @@ test "a discount on the total comes off what's disputed" {
 }
 
 test "a second Escape, meant for the list of containers, doesn't throw the invoice away" {
-  tab = open_invoices()
+  tab = open_sample(:invoices)
   tab.click("Check an invoice")
   fill_line(tab, 1, "2027-02-14", "2027-02-20", "30")
   tab.type("Container", "PW")
@@ -103,7 +103,7 @@ test "a second Escape, meant for the list of containers, doesn't throw the invoi
 }
 
 test "days that were invoiced before a change of contract aren't called fine to pay again" {
-  tab = open_invoices()
+  tab = open_sample(:invoices)
   tab.click(role(:tab, "Board"))
   tab.click("NLSU 533148 2")
   tab.click("Edit container")

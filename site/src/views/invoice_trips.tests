@@ -1,15 +1,14 @@
 // An invoice stays on the trip that was chosen for it, and the page says which that is.
 import test_tabs { BrowserTab, css }
-import ../testing/boards { board_with, invoice_for, whole_trip }
+import ../testing/boards { board_with, invoice_for, invoiced, whole_trip }
 import ../testing/dates { clock_on, january }
-import ../testing/page { stored_board }
-import ./billed_twice { badges, invoiced, open_invoices_of, warnings }
+import ../testing/page { badges, invoice_warnings, open_invoices, stored_board }
 
 with test_tabs, Clock = clock_on(january(9))
 
 // P1 is right, and is on the December trip. The container landed again on the 25th.
 fn open_two_trips() -> BrowserTab {
-  open_invoices_of(invoiced([whole_trip, [25]], [invoice_for("P1", 5, 10, 50)]))
+  open_invoices(invoiced([whole_trip, [25]], [invoice_for("P1", 5, 10, 50)]))
 }
 
 fn choose_trip(tab: BrowserTab, landed: Int) {
@@ -31,7 +30,7 @@ test "Enter in an unchanged Container keeps the invoice on its trip" {
   tab.click("Container")
   tab.press("enter")
   tab.click("Check it")
-  expect badges(tab) == ["Fine to pay"] and warnings(tab) == []
+  expect badges(tab) == ["Fine to pay"] and invoice_warnings(tab) == []
   expect_trip_shown(tab, 1)
 }
 
@@ -41,7 +40,7 @@ test "an invoice that's put on the wrong trip says which trip its days fall in" 
   choose_trip(tab, 25)
   tab.click("Check it")
   expect badges(tab) == ["Dispute $300"]
-  expect warnings(tab) == [
+  expect invoice_warnings(tab) == [
     "None of its billed days is in this trip, but some fall in the trip from 1 Dec 2026 to 20 Dec 2026. Edit the invoice if it's for that one.",
   ]
   expect_trip_shown(tab, 25)
@@ -58,7 +57,7 @@ test "an invoice for days between two trips is only disputed" {
   tab.type("To, line 1", "2026-12-22")
   tab.type("$ a day, line 1", "50")
   tab.click("Check it")
-  expect badges(tab) == ["Fine to pay", "Dispute $100"] and warnings(tab) == []
+  expect badges(tab) == ["Fine to pay", "Dispute $100"] and invoice_warnings(tab) == []
 }
 
 test "a trip that's just been picked is the one that Enter keeps" {
@@ -99,7 +98,7 @@ fn touch_container(tab: BrowserTab, touch: Touch) {
 test "an invoice stays on its trip unless another is chosen" {
   var board = board_with([("A1", whole_trip), ("A1", [25]), ("A1", [25]), ("A", [1])])
   board.save_invoice(board.containers[each(0..4)].id, invoice_for("P1", 5, 10, 50))
-  tab = open_invoices_of(board)
+  tab = open_invoices(board)
   tab.click("Edit invoice")
   touch_container(tab, Touch.all[each(0..Touch.all.size)])
   touch_container(tab, :enter)

@@ -1,33 +1,23 @@
-import test_tabs { BrowserTab, css, open_tab, role }
+import test_tabs { css, role }
+import ../testing/page { day_column, figures, open_sample }
 
 with test_tabs
 
-pub fn open_invoices() -> BrowserTab {
-  tab = open_tab("/")
-  tab.click(role(:tab, "Invoices"))
-  tab
-}
-
-pub fn figures(tab: BrowserTab) -> List<Text> { tab.texts(css("article .figures dd")) }
-
-pub fn column(tab: BrowserTab, field: Str) -> List<Text> {
-  tab.texts(css("td [data-field={field}]"))
-}
-
 test "an overcharged invoice is explained day by day" {
-  tab = open_invoices()
+  tab = open_sample(:invoices)
   expect tab.texts(css(".summary .badge")) == ["Dispute $400", "Fine to pay"]
   expect figures(tab) == ["$1,150", "$750", "$400"]
-  expect column(tab, "date")[..2] == ["Sat 13 Feb 2027", "Sun 14 Feb 2027"]
-  expect column(tab, "billed").join(" ") == "$50 ".repeat(7) + "$100 ".repeat(8).trim()
-  expect column(tab, "due").join(" ") == "$0 $0 " + "$50 ".repeat(7) + "$100 ".repeat(4) + "$0 $0"
-  expect column(tab, "clock")[11..] == ["Day 20", "Day 21", "Off", "Off"]
+  expect day_column(tab, "date")[..2] == ["Sat 13 Feb 2027", "Sun 14 Feb 2027"]
+  expect day_column(tab, "billed").join(" ") == "$50 ".repeat(7) + "$100 ".repeat(8).trim()
+  expect day_column(tab, "due").join(" ")
+    == "$0 $0 " + "$50 ".repeat(7) + "$100 ".repeat(4) + "$0 $0"
+  expect day_column(tab, "clock")[11..] == ["Day 20", "Day 21", "Off", "Off"]
   expect tab.texts(css("tr:has([data-field=finding].danger) [data-field=date]")).map(it => it[4..6])
     == ["13", "14", "20", "21", "26", "27"]
 }
 
 test "the bars split each day into what's payable and what's too much" {
-  tab = open_invoices()
+  tab = open_sample(:invoices)
   full = tab.bounding_box(css(".bars")).height
   halves = tab.bounding_boxes(css(".bars > :nth-child(8) > *"))
     .map(bar => (bar.height * 2.0 / full).round())
@@ -37,7 +27,7 @@ test "the bars split each day into what's payable and what's too much" {
 }
 
 test "the dispute note has the recorded moves and each objection" {
-  tab = open_invoices()
+  tab = open_sample(:invoices)
   tab.click("Copy a dispute note")
   expect tab.copied() == """
     Invoice NS-20417: Detention for NLSU 533148 2
@@ -54,15 +44,15 @@ test "the dispute note has the recorded moves and each objection" {
 }
 
 test "a correct invoice has nothing to dispute" {
-  tab = open_invoices()
+  tab = open_sample(:invoices)
   tab.click(css(".summary:last-child"))
   expect figures(tab) == ["$460", "$460", "$0"]
-  expect column(tab, "finding") == List.filled(7, "Agrees")
-  expect column(tab, "moves").last() == "Left the port"
+  expect day_column(tab, "finding") == List.filled(7, "Agrees")
+  expect day_column(tab, "moves").last() == "Left the port"
 }
 
 test "an invoice whose charge is taken out of the contract isn't passed" {
-  tab = open_invoices()
+  tab = open_sample(:invoices)
   tab.click(role(:tab, "Contracts"))
   tab.click("Edit Nile Star 40 ft")
   tab.click("Remove Detention")

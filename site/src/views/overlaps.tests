@@ -5,10 +5,9 @@ import ../rules/board { Board }
 import ../rules/invoice { Invoice }
 import ../testing/boards { board_with, invoice_for, whole_trip }
 import ../testing/dates { clock_on, december, january }
-import ../testing/page { add_container, open_board, stored_board }
-import ./backup { restore_from }
-import ./board_screen { drag_to }
-import ./invoices_screen { figures }
+import ../testing/page {
+  add_container, drag_to, figures, open_board, open_invoices, restore_from, stored_board,
+}
 
 with test_tabs, Clock = clock_on(january(9))
 
@@ -88,7 +87,8 @@ fn trip_entered_twice() -> Board {
   board
 }
 
-fn warnings(tab: BrowserTab) -> List<Text> { tab.texts(css(".overlap")) }
+// These are on a container's sheet as well as on its invoices.
+fn overlap_warnings(tab: BrowserTab) -> List<Text> { tab.texts(css(".overlap")) }
 
 fn warning_of(dates: Str) -> Text {
   "This trip overlaps another of the same container, {dates}, so it may be billed twice. Correct the dates, or delete one."
@@ -101,13 +101,13 @@ fn expect_both_warned(tab: BrowserTab) {
   for place in 1..=2 {
     tab.click(css(".summary:nth-child({place})"))
     expect figures(tab) == ["$300", "$300", "$0"]
-    expect warnings(tab) == [warning] and tab.count(css("article .success")) == 0
+    expect overlap_warnings(tab) == [warning] and tab.count(css("article .success")) == 0
   }
 
   tab.click(role(:tab, "Bills"))
   for place in 1..=2 {
     tab.click(css("tbody tr:nth-child({place}) button"))
-    expect warnings(tab) == [warning]
+    expect overlap_warnings(tab) == [warning]
     tab.click("Close")
   }
 }
@@ -125,7 +125,7 @@ test "a backup with one trip twice is restored, and both are in doubt until one 
   tab.click("Delete container")
   tab.click("Delete")
   tab.click(role(:tab, "Invoices"))
-  expect tab.texts(css(".summary .badge")) == ["Fine to pay"] and warnings(tab) == []
+  expect tab.texts(css(".summary .badge")) == ["Fine to pay"] and overlap_warnings(tab) == []
   tab.click("Undo")
   expect_both_warned(tab)
 }
@@ -138,10 +138,9 @@ test "an invoice that's disputed or can't be checked tells of an overlap too" {
   )
 
   board.save_invoice(board.containers[0].id, invoice)
-  tab = open_board(board)
-  tab.click(role(:tab, "Invoices"))
+  tab = open_invoices(board)
   expect tab.texts(css(".summary .badge")) == [badge]
-  expect warnings(tab) == [
+  expect overlap_warnings(tab) == [
     warning_of("from 15 Dec 2026, with no return yet"),
     warning_of("from 20 Dec 2026 to 22 Dec 2026"),
   ]
@@ -159,9 +158,10 @@ test "a saved trip that overlaps another can be moved on and corrected, but not 
   tab.type("Landed at Mombasa", "2026-12-18")
   tab.press("enter")
   expect stored_board(tab).containers[1].journey.days[0] == december(18)
-  expect warnings(tab) == [warning_of("from 1 Dec 2026 to 20 Dec 2026")]
+  expect overlap_warnings(tab) == [warning_of("from 1 Dec 2026 to 20 Dec 2026")]
   tab.click("Edit dates")
   tab.type("Landed at Mombasa", "2026-12-21")
   tab.press("enter")
-  expect stored_board(tab).containers[1].journey.days[0] == december(21) and warnings(tab) == []
+  expect stored_board(tab).containers[1].journey.days[0] == december(21)
+    and overlap_warnings(tab) == []
 }

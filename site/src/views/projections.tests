@@ -1,14 +1,14 @@
 // A container in the advised plan is projected to leave on its truck's day.
 import test_tabs { BrowserTab, css, role }
 import ../rules/board { Board, Container, Contract, unsaved }
-import ../rules/charge { Charge, between }
-import ../rules/journey { on_days }
+import ../rules/charge { Charge }
 import ../rules/sample
-import ../testing/boards { expect_on, four_in_port, trucks_from }
-import ../testing/dates { clock_on, december, january }
-import ../testing/page { choices, headline, open_board, open_plan, plan }
-import ./board_screen { on_card }
-import ./expected_form { with_one_expected, with_one_held, with_two_expected }
+import ../testing/boards {
+  expect_on, four_in_port, trucks_from, with_one_expected, with_one_held, with_two_expected,
+}
+import ../testing/contracts { between }
+import ../testing/dates { clock_on, december, january, on_days }
+import ../testing/page { choices, headline, on_card, open_board, open_plan, plan }
 
 with test_tabs, Clock = clock_on(january(9))
 

@@ -4,10 +4,10 @@ import test_tabs { BrowserTab, css, role }
 import ../rules/board { Board }
 import ../testing/boards { board_with, invoice_for, whole_trip }
 import ../testing/dates { clock_on, january }
-import ../testing/page { add_container, open_board, stored_board }
-import ./backup { restore_from }
-import ./billed_twice { badges, open_invoices_of, show }
-import ./invoices_screen { figures }
+import ../testing/page {
+  add_container, badges, figures, open_board, open_invoices, restore_from, show_invoice,
+  stored_board,
+}
 
 with test_tabs, Clock = clock_on(january(9))
 
@@ -78,7 +78,7 @@ fn older_board() -> Board {
 
 test "an older board with both spellings opens with overlapping trips, until one is deleted" {
   is_backup = each(false, true)
-  tab = open_invoices_of(if is_backup { Board() } else { older_board() })
+  tab = open_invoices(if is_backup { Board() } else { older_board() })
   if is_backup {
     restore_from(tab, json.encode(older_board()))
     tab.click("Replace")
@@ -86,7 +86,7 @@ test "an older board with both spellings opens with overlapping trips, until one
 
   expect badges(tab) == ["May be billed twice", "May be billed twice"]
   for reference in ["P0", "P1"] {
-    show(tab, reference)
+    show_invoice(tab, reference)
     expect figures(tab) == ["$300", "$300", "$0"]
   }
 
