@@ -2,10 +2,12 @@
 // figure in the page tests was worked out apart from this code, by adding up the days one by one.
 import json
 import test_tabs { css, open_blank_tab, open_tab, role, wait }
-import ./rules/board { Container, unsaved }
+import ./rules/journey { Day }
 import ./rules/sample
 import ./rules/trucks { Trucks }
-import ./testing/dates { default_today, on_days }
+import ./testing/boards { add_trip, expect_on, trip }
+import ./testing/dates { default_today }
+import ./testing/page { open_board }
 
 with test_tabs
 
@@ -74,16 +76,9 @@ test "a busy yard with a year of trips behind it still works" {
   var busy = sample.board(today)
   for count in 0..660 {
     landed = today - (if count < 60 { count % 23 } else { count / 2 + 20 })
-    journey = on_days(List.filled_by(if count < 60 { 1 } else { 6 }, at => landed + at * 3))
-    contract_id = busy.contracts[count % 3].id
-    busy.save_container(Container {
-      id: unsaved,
-      number: "B{count}",
-      cargo: "",
-      contract_id,
-      journey,
-      is_ready: true,
-    })
+    days = List.filled_by(if count < 60 { 1 } else { 6 }, at => Day(landed + at * 3))
+    added = trip("B{count}", days, contract: busy.contracts[count % 3], is_ready: true)
+    add_trip(edit busy, added)
   }
 
   tab = open_tab("/")
@@ -99,15 +94,11 @@ test "a yard of 400 with booked trucks and expected days is planned, projected a
   today = default_today
   var yard = sample.board(today)
   for count in 0..396 {
-    yard.save_container(Container {
-      id: unsaved,
-      number: "B{count}",
-      cargo: "",
-      contract_id: yard.contracts[count % 3].id,
-      journey: on_days([today - count % 23]),
-      is_ready: count % 2 == 0,
-      expected_day: if count % 2 == 0 { none } else { some(today + count % 61) },
-    })
+    (number, is_ready) = ("B{count}", count % 2 == 0)
+    added =
+      trip(number, [today - count % 23], contract: yard.contracts[count % 3], is_ready: is_ready)
+    add_trip(edit yard, added)
+    if not is_ready { expect_on(edit yard, number, today + count % 61) }
   }
 
   yard.set_trucks(:mombasa, Trucks {
@@ -116,9 +107,7 @@ test "a yard of 400 with booked trucks and expected days is planned, projected a
     booked: Map.of_pairs([(today, 50), (today + 7, 50)]),
   })
 
-  tab = open_blank_tab()
-  tab.store(:local, "board", json.encode(yard))
-  tab.visit("/")
+  tab = open_board(yard)
   totals = tab.texts(css(".figures dd"))
   expect tab.count(css("[data-stage=landed] .advised")) == 51
   tab.click(role(:tab, "Next truck"))

@@ -2,8 +2,8 @@
 import json
 import test_tabs { BrowserTab, css }
 import ./rules/board { Board, Container, unsaved }
-import ./testing/boards { board_with }
-import ./testing/dates { clock_on, january }
+import ./testing/boards { board_with, trip }
+import ./testing/dates { clock_on, december, january }
 import ./testing/page { add_container, open_board, stored_board }
 
 with test_tabs, Clock = clock_on(january(9))
@@ -21,7 +21,7 @@ fn add_elsewhere(tab: BrowserTab, number: Str, is_heard: Bool) {
 }
 
 test "Undo doesn't erase a save that this tab never heard of" {
-  tab = open_board(board_with([("A1", [1])]))
+  tab = open_board(board_with([trip("A1", [december(1)])]))
   add_container(tab, "B2", 5)
   add_elsewhere(tab, "C3", false)
   expect shown_numbers(tab) == ["A1", "B2"]
@@ -44,7 +44,7 @@ test "whatever two tabs do, Undo and Redo go back and forth only since the other
   steps: Steps,
 ) {
   set_time_limit(3m)
-  tab = open_board(board_with([("A1", [1])]))
+  tab = open_board(board_with([trip("A1", [december(1)])]))
 
   // The boards since the other tab's last save, and the place of the stored one among them.
   var boards: List<List<Text>> = [["A1"]], place = 0
@@ -75,7 +75,7 @@ test "whatever two tabs do, Undo and Redo go back and forth only since the other
 }
 
 test "Redo doesn't erase a save that this tab never heard of" {
-  tab = open_board(board_with([("A1", [1])]))
+  tab = open_board(board_with([trip("A1", [december(1)])]))
   add_container(tab, "B2", 5)
   tab.click("Undo")
   add_elsewhere(tab, "C3", false)
@@ -85,7 +85,7 @@ test "Redo doesn't erase a save that this tab never heard of" {
 }
 
 test "Undo doesn't save over another tab's board that this page can't read" {
-  tab = open_board(board_with([("A1", [1])]))
+  tab = open_board(board_with([trip("A1", [december(1)])]))
   add_container(tab, "B2", 5)
   tab.store(:local, "board", "from a newer page", is_heard: each(true, false))
   tab.click("Undo the last change")
@@ -94,7 +94,7 @@ test "Undo doesn't save over another tab's board that this page can't read" {
 }
 
 test "Undo doesn't erase another tab's save after one of this tab's own has failed" {
-  tab = open_board(board_with([("A1", [1])]))
+  tab = open_board(board_with([trip("A1", [december(1)])]))
   tab.set_storage_full(true)
   add_container(tab, "B2", 5)
   tab.set_storage_full(false)
@@ -104,7 +104,7 @@ test "Undo doesn't erase another tab's save after one of this tab's own has fail
 }
 
 test "Undo says why even if the other tab has put back the very board that it would" {
-  before = board_with([("A1", [1])])
+  before = board_with([trip("A1", [december(1)])])
   tab = open_board(before)
   add_container(tab, "B2", 5)
   tab.store(:local, "board", json.encode(before), is_heard: false)

@@ -1,7 +1,6 @@
-import ../testing/boards { expect_on, high, low, port_with, trucks_from }
-import ../testing/contracts { between }
-import ../testing/dates { default_today, january, on_days }
-import ./board { Contract, unsaved }
+import ../testing/boards { board_with, expect_on, trip, trucks_from }
+import ../testing/contracts { high, round_trip_fee }
+import ../testing/dates { default_today, january }
 import ./sample
 
 const today = default_today
@@ -36,41 +35,24 @@ test "an empty depot has no advice" {
   expect advice.advised().is_empty() and advice.saving() is none
 }
 
-// A board whose containers all pay a line fee from landing to return, in these bands.
-pub fn ready_on_board(bands: [(u16, Int)], journeys: [List<Day>]) -> Board {
-  var board = Board()
-  charges: List<Charge> = [between(:landed, :returned, bands)]
-  contract_id = board.save_contract(Contract { id: unsaved, name: "Terms", charges })
-  for at, days in journeys {
-    journey = on_days(days)
-    board.save_container(Container {
-      id: unsaved,
-      number: "{at}",
-      cargo: "",
-      contract_id,
-      journey,
-      is_ready: true,
-    })
-  }
-
-  board
-}
-
 test "a slower road pushes the days that a wait adds into a dearer band" {
   // Leaving today gets a container back on day 11 of its fee, and the second truck on day 13.
-  var board = ready_on_board([(1, 10), (14, 100)], [[today], [today]])
+  contract = round_trip_fee([(1, 10), (14, 100)])
+  var board =
+    board_with(["A", "B"].map(it => trip(it, [today], contract: contract, is_ready: true)))
   expect Advice.of(board, :mombasa, today).comparison.choices[0].cost == 2000
   board.times = [4, 2, 1, 3, 5]
   expect Advice.of(board, :mombasa, today).comparison.choices[0].cost == 11_000
 }
 
 test "a tie at Kampala goes to the first to get there, and not the first to land" {
-  board = ready_on_board(
-    [(1, 10)],
-    [[today - 30, today - 9, today - 8, today - 2], [today - 10, today - 9, today - 8, today - 7]],
-  )
+  contract = round_trip_fee([(1, 10)])
+  board = board_with([
+    trip("A", [today - 30, today - 9, today - 8, today - 2], contract: contract, is_ready: true),
+    trip("B", [today - 10, today - 9, today - 8, today - 7], contract: contract, is_ready: true),
+  ])
   advice = Advice.of(board, :kampala, today)
-  expect advice.advised().map(it => it.number) == ["1"] and advice.saving() == 0
+  expect advice.advised().map(it => it.number) == ["B"] and advice.saving() == 0
 }
 
 // Each truck's container, date in January and avoidable dollars.
@@ -80,19 +62,26 @@ fn planned(board: Board, date: Int) -> List<(Text, Int, Int)> {
 }
 
 test "an expected container joins the plan from its day, but never before tomorrow" {
-  var board = port_with(
-    [("A", low, 1, true), ("B", low, 2, true), ("H", high, 1, false)],
-    trucks_from(9, 2, []),
+  var board = board_with(
+    [
+      trip("A", [january(1)], is_ready: true),
+      trip("B", [january(2)], is_ready: true),
+      trip("H", [january(1)], contract: high),
+    ],
+    trucks: trucks_from(9, 2, []),
   )
   expect planned(board, 9) == [("A", 9, 0), ("B", 11, 100)]
-  expect_on(edit board, "H", 11)
+  expect_on(edit board, "H", january(11))
   expect planned(board, 9) == [("A", 9, 0), ("H", 11, 0), ("B", 13, 200)]
   expect planned(board, 11) == [("A", 11, 0), ("H", 13, 0), ("B", 15, 200)]
   expect planned(board, 12) == [("A", 12, 0), ("H", 14, 0), ("B", 16, 200)]
 }
 
 test "no truck is held back for a dearer container that's expected tomorrow" {
-  var board = port_with([("A", low, 9, true), ("H", high, 1, false)], trucks_from(9, 5, []))
-  expect_on(edit board, "H", 10)
+  var board = board_with(
+    [trip("A", [january(9)], is_ready: true), trip("H", [january(1)], contract: high)],
+    trucks: trucks_from(9, 5, []),
+  )
+  expect_on(edit board, "H", january(10))
   expect planned(board, 9) == [("A", 9, 0), ("H", 14, 0)]
 }

@@ -1,9 +1,9 @@
 // Builds whole boards from generated steps, and compares what the page would show with a slow model
 // that's written from the brief. Claims only cover calls that return, and this shows that they do.
 import json
-import ../testing/boards { board_with, invoice_for }
-import ../testing/contracts { between }
-import ../testing/dates { december, default_today, january, on_days }
+import ../testing/boards { add_trip, board_with, invoice_for, trip }
+import ../testing/contracts { between, round_trip_fee }
+import ../testing/dates { december, default_today, in_december, january, on_days }
 import ./advice { Advice, Pickup }
 import ./bill { Bill }
 import ./board { Board, Container, Contract, earliest_day, latest_day, unsaved }
@@ -56,19 +56,15 @@ fn charge_on(terms: Terms) -> Charge {
 fn first_board(contracts: [[Terms; 2]], stays: [Few], today: Day) -> Board {
   var board = Board()
   for at, terms in contracts {
-    contract_id =
-      board.save_contract(Contract { id: unsaved, name: "", charges: terms.map(charge_on) })
+    contract = Contract { id: unsaved, name: "", charges: terms.map(charge_on) }
     arrived = today - stays[at]
-    journey =
-      on_days(if at < 3 { [arrived] } else { [today - 9 - at, today - 7, today - 6, arrived] })
-    board.save_container(Container {
-      id: unsaved,
-      number: "{at}",
-      cargo: "",
-      contract_id,
-      journey,
-      is_ready: true,
-    })
+    days: List<Day> = if at < 3 {
+      [arrived]
+    } else {
+      [today - 9 - at, today - 7, today - 6, arrived]
+    }
+
+    add_trip(edit board, trip("{at}", days, contract: contract, is_ready: true))
   }
 
   board
@@ -391,27 +387,16 @@ test "a crowded port's plan and projections agree with the model" (
 ) {
   set_time_limit(120s)
   var today: Day = default_today, board = Board()
-  ids = terms.map(it => {
-    board.save_contract(Contract {
-      id: unsaved,
-      name: "",
-      charges: [charge_on(Terms { ..it, starts: 0 })],
-    })
+  contracts = [0, 1].map(at => Contract {
+    id: at + 1,
+    name: "",
+    charges: [charge_on(Terms { ..terms[at], starts: 0 })],
   })
 
   var steps: List<Step> = [:set_trucks(:mombasa, regular.0, regular.1)]
   for at, (is_first_contract, stay, expected_in, extra_days) in drawn {
-    contract_id = ids[if is_first_contract { 0 } else { 1 }]
-    journey = on_days([today - stay])
-    board.save_container(Container {
-      id: unsaved,
-      number: "{at}",
-      cargo: "",
-      contract_id,
-      journey,
-      is_ready: true,
-    })
-
+    contract = contracts[if is_first_contract { 0 } else { 1 }]
+    add_trip(edit board, trip("{at}", [today - stay], contract: contract, is_ready: true))
     steps.push(:grant(at, 0, extra_days))
     if expected_in is some(days) { steps.push(:expect_in(at, days)) }
   }
@@ -429,7 +414,7 @@ test "what may yet be invoiced agrees with the model when invoices share their d
   drawn: [(Few, Few, Few); 3],
   extra_days: Few,
 ) {
-  var board = board_with([("A1", [1])]), today: Day = december(10)
+  var board = board_with([trip("A1", [december(1)])]), today: Day = december(10)
   take_step(edit board, edit today, :grant(0, 0, extra_days))
   for (from, more, tens) in drawn {
     board.save_invoice(
@@ -453,7 +438,7 @@ fn Drawn.on(self, date: Int) -> Int {
 
 // Both charges ask $50 a day from 5 to 10 December.
 fn board_billed(drawn: [Drawn]) -> Board {
-  var board = board_with([("A1", [1, 10])])
+  var board = board_with([trip("A1", in_december([1, 10]))])
   var contract = copy board.contracts[0]
   contract.charges.push(Charge { ..contract.charges[0], id: unsaved })
   board.save_contract(contract)
@@ -505,18 +490,9 @@ test "the longest stay at the highest rate is priced like any other" {
   var board = Board()
   board.times = List.filled(5, max_stage_days)
   board.set_trucks(:mombasa, Trucks { first_day: latest_day, gap: max_gap })
-  charges: List<Charge> = [between(:landed, :returned, [(1, max_rate / 100)])]
-  contract_id = board.save_contract(Contract { id: unsaved, name: "", charges })
+  contract = round_trip_fee([(1, max_rate / 100)])
   for landed in [latest_day, earliest_day] {
-    journey = on_days([landed])
-    board.save_container(Container {
-      id: unsaved,
-      number: "{landed}",
-      cargo: "",
-      contract_id,
-      journey,
-      is_ready: true,
-    })
+    add_trip(edit board, trip("{landed}", [landed], contract: contract, is_ready: true))
   }
 
   expect_plain_bills(board, latest_day)
@@ -524,21 +500,25 @@ test "the longest stay at the highest rate is priced like any other" {
 }
 
 // A trip of one of two containers. An open one is still in port.
-data Trip { is_first_number: Bool, landed: Few, days: Few, is_open: Bool }
+data DrawnTrip { is_first_number: Bool, landed: Few, days: Few, is_open: Bool }
 
-type Trips = List<Trip> where 1 <= it.size <= 4
+type DrawnTrips = List<DrawnTrip> where 1 <= it.size <= 4
 
-fn Trip.number(self) -> Str {
+fn DrawnTrip.number(self) -> Str {
   if @is_first_number { "A1" } else { "B2" }
 }
 
-fn Trip.dates(self) -> List<Int> {
+fn DrawnTrip.dates(self) -> List<Int> {
   landed = 1 + 2 * @landed
   if @is_open { [landed] } else { List.filled(5, landed) + [landed + @days] }
 }
 
+fn board_of(trips: [DrawnTrip]) -> Board {
+  board_with(trips.map(it => trip(it.number(), in_december(it.dates()))))
+}
+
 // Each date in December on which a container is on two trips, with the places of those trips.
-fn shared_dates(trips: [Trip]) -> List<(Int, Int, Int)> {
+fn shared_dates(trips: [DrawnTrip]) -> List<(Int, Int, Int)> {
   var shared = List<(Int, Int, Int)>()
   for date in 1..=31 {
     for at, one in trips {
@@ -555,12 +535,12 @@ fn shared_dates(trips: [Trip]) -> List<(Int, Int, Int)> {
 }
 
 test "a trip is refused just if it would share a new day, even on a board that has overlaps" (
-  trips: Trips,
+  trips: DrawnTrips,
   place: Few,
-  entered: Trip,
+  entered: DrawnTrip,
 ) {
-  before = board_with(trips.map(trip => (trip.number(), trip.dates())))
-  var wanted: List<Trip> = trips
+  before = board_of(trips)
+  var wanted: List<DrawnTrip> = trips
   if place < trips.size { wanted[place] = entered } else { wanted.push(entered) }
 
   var board = copy before, is_refused = false
@@ -568,7 +548,7 @@ test "a trip is refused just if it would share a new day, even on a board that h
     ..before.containers[0],
     id: before.containers.get(place)?.id else unsaved,
     number: entered.number(),
-    journey: on_days(entered.dates().map(december)),
+    journey: on_days(in_december(entered.dates())),
   }) catch _ {
     is_refused = true
   }
@@ -577,8 +557,10 @@ test "a trip is refused just if it would share a new day, even on a board that h
   expect not is_refused or board == before
 }
 
-test "an invoice for nothing is fine to pay just if its trip overlaps no other" (trips: Trips) {
-  var board = board_with(trips.map(trip => (trip.number(), trip.dates())))
+test "an invoice for nothing is fine to pay just if its trip overlaps no other" (
+  trips: DrawnTrips,
+) {
+  var board = board_of(trips)
   for id in board.containers.map(it => it.id) { board.save_invoice(id, invoice_for("P", 1, 1, 0)) }
 
   for at, found in review.all(board, january(9)).reversed() {
@@ -587,10 +569,10 @@ test "an invoice for nothing is fine to pay just if its trip overlaps no other" 
 }
 
 test "an invoice points to the trips that have its billed days, unless its own has one" (
-  trips: Trips,
+  trips: DrawnTrips,
   drawn: [(Few, Few, Bool); 2],
 ) {
-  board = board_with(trips.map(trip => (trip.number(), trip.dates())))
+  board = board_of(trips)
   lines = drawn.map(((from, more, is_free)) => Line {
     from: december(3 * from),
     to: december(3 * from + more),
@@ -608,7 +590,7 @@ test "an invoice points to the trips that have its billed days, unless its own h
     == (if with_a_day.has(trips[0].dates()) {
       []
     } else {
-      with_a_day.map(it => on_days(it.map(december)))
+      with_a_day.map(it => on_days(in_december(it)))
     })
 }
 

@@ -3,46 +3,64 @@ import json
 import ../rules/board { Board, Container, Contract, unsaved }
 import ../rules/charge { Charge }
 import ../rules/invoice { Invoice, Line }
+import ../rules/journey { Day }
 import ../rules/trucks { Gap, TruckCount, Trucks }
-import ./contracts { between }
-import ./dates { december, january, on_days }
+import ./contracts { flat, high, storage_id }
+import ./dates { december, in_december, january, on_days }
 
-// Its bill is $300, for the 5th to the 10th.
-pub const whole_trip: List<Int> = [1, 10, 12, 13, 16, 20]
+pub data Trip { number: Text, days: List<Day>, contract: Contract, is_ready: Bool }
 
-// Its bill is $350, for 1 to 7 January.
-pub const january_trip: List<Int> = [28, 38]
+// `days` has the days of its events so far.
+pub fn trip(number: Str, days: [Day], contract: Contract = flat, is_ready: Bool = false) -> Trip {
+  Trip { number, days, contract, is_ready }
+}
 
-const terms_id = 1
-const storage_id = 2
+// This saves the trip's contract too, unless the board has it.
+pub fn add_trip(edit board: Board, added: Trip) {
+  contract_id = board.contract(added.contract.id)?.id else board.save_contract(added.contract)
+  board.save_container(Container {
+    id: unsaved,
+    number: added.number,
+    cargo: "",
+    contract_id,
+    journey: on_days(added.days),
+    is_ready: added.is_ready,
+  })
+}
 
-// Each trip is a number and the dates of its events. They may overlap, as on a board that an older
-// page saved. The one contract has 4 free days of port storage, and then costs $50 a day.
-pub fn board_with(trips: [(Str, List<Int>)]) -> Board {
+// The numbers are put in by way of a backup, so the trips may overlap, as on a board that an older
+// page saved. `trucks` are Mombasa's.
+pub fn board_with(trips: [Trip], trucks: Trucks? = none) -> Board {
   var board = Board()
-  storage = Charge { ..between(:landed, :left_port, [(5, 50)]), id: storage_id, name: "Storage" }
-  board.save_contract(Contract { id: terms_id, name: "Terms", charges: [storage] })
-  for at, (_, dates) in trips {
-    journey = on_days(dates.map(december))
-    board.save_container(Container {
-      id: unsaved,
-      number: "#{at}#",
-      cargo: "",
-      contract_id: terms_id,
-      journey,
-    })
-  }
+  for at, it in trips { add_trip(edit board, Trip { ..it, number: "#{at}#" }) }
 
+  if trucks is some(given) { board.set_trucks(:mombasa, given) }
   var text = json.encode(board)
-  for at, (number, _) in trips { text = text.replace("#{at}#", number) }
+  for at, it in trips { text = text.replace("\"#{at}#\"", json.encode(it.number)) }
 
   Board.from_backup(text) else panic("that's a board")
 }
 
-// An invoice for storage, with one line.
+// Boards with invoices.
+
+// On Flat, its bill is $300, for the 5th to the 10th.
+pub const december_trip: List<Day> = in_december([1, 10, 12, 13, 16, 20])
+
+// On Flat, its bill is $350, for 1 to 7 January.
+pub const january_trip: List<Day> = [december(28), january(7)]
+
+// An invoice for port storage, with one line. Its dates are in December.
 pub fn invoice_for(reference: Str, from: Int, to: Int, dollars: Int) -> Invoice {
   line = Line { from: december(from), to: december(to), rate: dollars * 100 }
   Invoice { id: unsaved, reference, charge_id: storage_id, lines: [line] }
+}
+
+// The invoices are on the first of these trips of CSQU 305438 3.
+pub fn invoiced(trips: [List<Day>], invoices: [Invoice]) -> Board {
+  var board = board_with(trips.map(days => trip("CSQU3054383", days)))
+  for invoice in invoices { board.save_invoice(board.containers[0].id, invoice) }
+
+  board
 }
 
 // Puts the first container on a second contract, which has the same terms and isn't a duplicate.
@@ -54,76 +72,54 @@ pub fn put_on_other_contract(edit board: Board) -> ignorable Int {
   board.charges_of(board.containers[0])[0].id
 }
 
-// Both charge for the days in port after the first 4: Low at $50 a day, and High at $200.
-pub const low = 1
-pub const high = 2
+// Boards with containers that wait for a truck. Their dates are in January.
 
 // Each booking is a date and its number of trucks.
 pub fn trucks_from(date: Int, gap: Gap, booked: [(Int, TruckCount)]) -> Trucks {
   Trucks { first_day: january(date), gap, booked: Map.of(booked, it => (january(it.0), it.1)) }
 }
 
-// Each container is its number, its contract, the date when it landed and whether it's released.
-pub fn port_with(containers: [(Str, Int, Int, Bool)], trucks: Trucks) -> Board {
-  var board = Board()
-  for (id, name, dollars) in [(low, "Low", 50), (high, "High", 200)] {
-    storage = Charge { ..between(:landed, :left_port, [(5, dollars)]), id: 2 + id, name: "Storage" }
-    board.save_contract(Contract { id, name, charges: [storage] })
-  }
-
-  for (number, contract_id, landed, is_ready) in containers {
-    journey = on_days([january(landed)])
-    board.save_container(Container {
-      id: unsaved,
-      number,
-      cargo: "",
-      contract_id,
-      journey,
-      is_ready,
-    })
-  }
-
-  board.set_trucks(:mombasa, trucks)
-  board
+pub fn expect_on(edit board: Board, number: Str, day: Day) {
+  container =
+    board.containers.first_where(it => it.number == number) else panic("it's on the board")
+  board.change_container(container.id, it => it.expect_on(day))
 }
 
 pub fn four_in_port(trucks: Trucks) -> Board {
-  port_with(
-    [("A", low, 1, true), ("B", low, 2, true), ("C", high, 3, true), ("D", high, 4, true)],
-    trucks,
+  board_with(
+    [
+      trip("A", [january(1)], is_ready: true),
+      trip("B", [january(2)], is_ready: true),
+      trip("C", [january(3)], contract: high, is_ready: true),
+      trip("D", [january(4)], contract: high, is_ready: true),
+    ],
+    trucks: trucks,
   )
 }
 
-pub fn expect_on(edit board: Board, number: Str, date: Int) {
-  container =
-    board.containers.first_where(it => it.number == number) else panic("it's on the board")
-  board.change_container(container.id, it => it.expect_on(january(date)))
-}
-
 pub fn with_one_held() -> Board {
-  port_with(
-    [("A", low, 1, true), ("B", low, 2, true), ("H", high, 1, false)],
-    trucks_from(9, 2, []),
+  board_with(
+    [
+      trip("A", [january(1)], is_ready: true),
+      trip("B", [january(2)], is_ready: true),
+      trip("H", [january(1)], contract: high),
+    ],
+    trucks: trucks_from(9, 2, []),
   )
 }
 
 pub fn with_one_expected() -> Board {
   var board = with_one_held()
-  expect_on(edit board, "H", 11)
+  expect_on(edit board, "H", january(11))
   board
 }
 
 pub fn with_two_expected() -> Board {
-  var board = port_with([("H", high, 1, false), ("G", low, 2, false)], trucks_from(9, 5, [(10, 1)]))
-  for number in ["H", "G"] { expect_on(edit board, number, 11) }
-
-  board
-}
-
-// The invoices are on the first of these trips of CSQU 305438 3.
-pub fn invoiced(trips: [List<Int>], invoices: [Invoice]) -> Board {
-  var board = board_with(trips.map(dates => ("CSQU3054383", dates)))
-  for invoice in invoices { board.save_invoice(board.containers[0].id, invoice) }
+  var board = board_with(
+    [trip("H", [january(1)], contract: high), trip("G", [january(2)])],
+    trucks: trucks_from(9, 5, [(10, 1)]),
+  )
+  for number in ["H", "G"] { expect_on(edit board, number, january(11)) }
 
   board
 }

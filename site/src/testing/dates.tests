@@ -8,6 +8,8 @@ pub const default_today: Day = 20_878
 // A date in December 2026. It may be outside the month, so the 0th is 30 November.
 pub fn december(date: Int) -> Day { 20_787 + date }
 
+pub fn in_december(dates: [Int]) -> List<Day> { dates.map(december) }
+
 // A date in January 2027. The 9th is a Saturday, and is today for most tests that build a board.
 pub fn january(date: Int) -> Day { december(31 + date) }
 

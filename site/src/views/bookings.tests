@@ -3,7 +3,7 @@ import json
 import test_tabs { BrowserTab, css, role, wait }
 import ../rules/board { Container, unsaved }
 import ../rules/sample
-import ../testing/boards { four_in_port, low, port_with, trucks_from }
+import ../testing/boards { board_with, four_in_port, trip, trucks_from }
 import ../testing/dates { clock_on, january, just_before_midnight }
 import ../testing/page {
   choices, headline, open_board, open_plan, plan, restore_from, stored_board,
@@ -37,7 +37,9 @@ test "the plan fills today's booked trucks, and the headline names all that they
 }
 
 test "both headlines give the first truck's day, unless that's today" {
-  tab = open_plan(port_with([("D", low, 1, true)], trucks_from(13, 2, [])))
+  tab = open_plan(
+    board_with([trip("D", [january(1)], is_ready: true)], trucks: trucks_from(13, 2, []))
+  )
   expect headline(tab) == ["Take D on Wed 13 Jan", "It's the only one that's ready."]
   tab.click(role(:tab, "Board"))
   expect tab.texts(css(".tip > span")) == ["D on Wed 13 Jan"]

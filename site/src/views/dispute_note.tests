@@ -3,8 +3,10 @@ import json
 import test_tabs { BrowserTab, css }
 import ../rules/board { Board }
 import ../rules/invoice { Invoice }
-import ../testing/boards { invoice_for, invoiced, january_trip, put_on_other_contract, whole_trip }
-import ../testing/dates { clock_on, january }
+import ../testing/boards {
+  december_trip, invoice_for, invoiced, january_trip, put_on_other_contract,
+}
+import ../testing/dates { clock_on, december, january }
 import ../testing/page {
   edit_invoice, figures, invoice_warnings, open_invoices, restore_from, show_invoice,
 }
@@ -25,28 +27,31 @@ fn ending_of(tab: BrowserTab, reference: Str) -> Text {
 const held_back = "We dispute $50. The other $300 may be billed twice, so we don't accept it yet."
 
 test "a note doesn't accept days that are on an invoice whose charge has left the contract" {
-  var board = invoiced([whole_trip], [invoice_for("P1", 5, 10, 50)])
+  var board = invoiced([december_trip], [invoice_for("P1", 5, 10, 50)])
   charge_id = put_on_other_contract(edit board)
   board.save_invoice(board.containers[0].id, Invoice { ..invoice_for("P2", 5, 11, 50), charge_id })
   tab = open_invoices(board)
   expect figures(tab) == ["$350", "$300", "$50"]
   expect note_on(tab, "P2").lines()[5] == "11 Dec 2026: After the charge stopped, $50 too much."
   expect ending_of(tab, "P2") == "Invoice P1 has some of the same days.\n\n{held_back}"
-  edit_invoice(tab, "P1", [("Charge", "Storage")])
+  edit_invoice(tab, "P1", [("Charge", "Port storage")])
   expect ending_of(tab, "P2") == "We accept $0 and dispute $350."
 }
 
 test "a note doesn't accept days that a later invoice bills again" {
   p1 = invoice_for("P1", 5, 11, 50)
-  alone = open_invoices(invoiced([whole_trip], [p1]))
+  alone = open_invoices(invoiced([december_trip], [p1]))
   expect ending_of(alone, "P1") == "We accept $300 and dispute $50."
-  tab = open_invoices(invoiced([whole_trip], [p1, invoice_for("P2", 5, 10, 50)]))
+  tab = open_invoices(invoiced([december_trip], [p1, invoice_for("P2", 5, 10, 50)]))
   expect ending_of(tab, "P1") == "Invoice P2 has some of the same days.\n\n{held_back}"
 }
 
 test "a note doesn't accept days of a trip that an older backup has twice" {
   tab = open_invoices(Board())
-  restore_from(tab, json.encode(invoiced([whole_trip, whole_trip], [invoice_for("P1", 5, 11, 50)])))
+  restore_from(
+    tab,
+    json.encode(invoiced([december_trip, december_trip], [invoice_for("P1", 5, 11, 50)])),
+  )
   tab.click("Replace")
   expect ending_of(tab, "P1")
     == "This trip overlaps another of the same container, from 1 Dec 2026 to 20 Dec 2026.\n\n{held_back}"
@@ -54,7 +59,7 @@ test "a note doesn't accept days of a trip that an older backup has twice" {
 
 test "a note accepts what an earlier invoice for the same charge has left unbilled" {
   both = [invoice_for("P1", 5, 10, 30), invoice_for("P2", 5, 10, 25)]
-  tab = open_invoices(invoiced([whole_trip], both))
+  tab = open_invoices(invoiced([december_trip], both))
   expect ending_of(tab, "P2") == "We accept $120 and dispute $30."
 }
 
@@ -63,7 +68,7 @@ test "an objection to a mistyped year shows that year" {
   objection = "1 Jan 2026 to 7 Jan 2026: Before the charge started, $350 too much."
   expect tab.texts(css(".objections li")) == [objection]
   expect note_on(tab, "P1") == """
-    Invoice P1: Storage for CSQU 305438 3
+    Invoice P1: Port storage for CSQU 305438 3
 
     Landed at Mombasa: 28 Dec 2026
     Left the port: 7 Jan 2027
@@ -81,7 +86,8 @@ test "a note accepts nothing while the page has a warning, and passes on what th
   drawn: [(Few, Few, Bool); 3],
   is_trip_twice: Bool,
 ) {
-  var board = invoiced(if is_trip_twice { [whole_trip, [15]] } else { [whole_trip] }, [])
+  var board =
+    invoiced(if is_trip_twice { [december_trip, [december(15)]] } else { [december_trip] }, [])
   for at, (from, tens, is_charge_gone) in drawn {
     var invoice = invoice_for("P{at}", 6 + from, 11, 10 + tens * 10)
     if is_charge_gone { invoice.charge_id = 99 }

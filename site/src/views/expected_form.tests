@@ -1,8 +1,9 @@
 import json
 import test_tabs { BrowserTab, css, role }
 import ../testing/boards {
-  expect_on, high, port_with, trucks_from, with_one_expected, with_one_held, with_two_expected,
+  board_with, expect_on, trip, trucks_from, with_one_expected, with_one_held, with_two_expected,
 }
+import ../testing/contracts { high }
 import ../testing/dates { clock_on, january }
 import ../testing/page {
   choices, drag_to, headline, on_card, open_board, open_plan, plan, stored_board,
@@ -91,8 +92,8 @@ test "with only expected containers, a booked truck goes unused and the regular 
 }
 
 test "the headline doesn't call an expected container ready" {
-  var board = port_with([("H", high, 1, false)], trucks_from(9, 2, []))
-  expect_on(edit board, "H", 11)
+  var board = board_with([trip("H", [january(1)], contract: high)], trucks: trucks_from(9, 2, []))
+  expect_on(edit board, "H", january(11))
   expect headline(open_plan(board))
     == ["Take H on Mon 11 Jan", "That's all that can go on Mon 11 Jan."]
 }

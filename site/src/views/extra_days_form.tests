@@ -4,57 +4,31 @@ import test_tabs { BrowserTab, css, role }
 import ../rules/board { Board, Contract, unsaved }
 import ../rules/charge { Charge }
 import ../rules/invoice { Invoice, Line }
-import ../testing/boards { trucks_from }
-import ../testing/contracts { between }
-import ../testing/dates { clock_on, december, january, on_days }
+import ../testing/boards { board_with, trip }
+import ../testing/contracts { between, flat, port_storage, storage_id }
+import ../testing/dates { clock_on, december, in_december, january }
 import ../testing/page {
   choices, figures, on_card, open_board, open_invoices, plan, restore_from, stored_board,
 }
 
 with test_tabs, Clock = clock_on(january(9))
 
-const steps = 1
-const flat = 2
-const storage_id = 3
+const detention = Charge { ..between(:left_port, :returned, [(11, 50)]), id: 11, name: "Detention" }
 
-// Each trip is its number, its contract, its events' dates in December, and whether it's ready. The
-// 32nd of December is 1 January.
-fn steps_and_flat(trips: [(Str, Int, List<Int>, Bool)]) -> Board {
-  var board = Board()
-  storage = Charge {
-    ..between(:landed, :left_port, [(5, 60), (11, 100)]),
-    id: storage_id,
-    name: "Port storage",
-    kind: :storage,
-  }
+const steps = Contract {
+  id: 4,
+  name: "Steps",
+  charges: [port_storage([(5, 60), (11, 100)]), detention],
+}
 
-  detention = Charge { ..between(:left_port, :returned, [(11, 50)]), id: 4, name: "Detention" }
-  board.save_contract(Contract { id: steps, name: "Steps", charges: [storage, detention] })
-
-  // It has the same id, as it would if Flat began as a duplicate of Steps.
-  flat_storage = Charge { ..storage, tariff: between(:landed, :left_port, [(5, 50)]).tariff }
-  board.save_contract(Contract { id: flat, name: "Flat", charges: [flat_storage] })
-  for (number, contract_id, dates, is_ready) in trips {
-    journey = on_days(dates.map(december))
-    board.save_container(Container {
-      id: unsaved,
-      number,
-      cargo: "",
-      contract_id,
-      journey,
-      is_ready,
-    })
-  }
-
-  board.set_trucks(:mombasa, trucks_from(9, 2, []))
+// Both are on Steps, and Flat is there to be put on.
+fn a_and_b() -> Board {
+  var board = board_with(["A", "B"].map(number => trip(number, [december(28)], contract: steps)))
+  board.save_contract(flat)
   board
 }
 
-fn a_and_b() -> Board {
-  steps_and_flat([("A", steps, [28], false), ("B", steps, [28], false)])
-}
-
-fn d_alone() -> Board { steps_and_flat([("D", flat, [32], true)]) }
+fn d_alone() -> Board { board_with([trip("D", [january(1)], is_ready: true)]) }
 
 fn type_days(tab: BrowserTab, number: Str, days: Str, charge: Str = "Port storage") {
   tab.click(number)
@@ -100,7 +74,7 @@ test "extra free days lower one container's bill everywhere, and one Undo takes 
 }
 
 test "extra free days are counted down like the others, and an empty field removes them" {
-  tab = open_board(steps_and_flat([("C", steps, [35], false)]))
+  tab = open_board(board_with([trip("C", [january(4)], contract: steps)]))
   expect card(tab, "C") == ["$120", "$60 a day", "$170"]
   grant(tab, "C", "2")
   expect card(tab, "C") == ["$0", "last free day", "2 extra free days", "$50"]
@@ -111,7 +85,10 @@ test "extra free days are counted down like the others, and an empty field remov
 }
 
 test "the plan takes another container first once one has extra free days" {
-  tab = open_board(steps_and_flat([("C", steps, [35], true), ("D", flat, [32], true)]))
+  tab = open_board(board_with([
+    trip("C", [january(4)], contract: steps, is_ready: true),
+    trip("D", [january(1)], is_ready: true),
+  ]))
   tab.click(role(:tab, "Next truck"))
   expect plan(tab) == ["C Sat 9 Jan $0", "D Mon 11 Jan $100"]
   expect choices(tab) == ["C $100", "D $120"]
@@ -124,7 +101,7 @@ test "the plan takes another container first once one has extra free days" {
 }
 
 test "an invoice that bills a finished trip's extra free days is disputed, and the note says why" {
-  var board = steps_and_flat([("E", steps, [1, 12, 14, 15, 17, 20], false)])
+  var board = board_with([trip("E", in_december([1, 12, 14, 15, 17, 20]), contract: steps)])
   lines: List<Line> = [
     Line { from: december(5), to: december(10), rate: 6000 },
     Line { from: december(11), to: december(12), rate: 10_000 },
@@ -149,7 +126,9 @@ test "an invoice that bills a finished trip's extra free days is disputed, and t
 }
 
 test "extra free days on one charge leave the trip's others alone" {
-  tab = open_board(steps_and_flat([("F", steps, [20, 26, 28, 29, 38], false)]))
+  tab = open_board(board_with([
+    trip("F", in_december([20, 26, 28, 29]) + [january(7)], contract: steps),
+  ]))
   tab.click("F")
   expect tab.texts(css(".sums")) == ["$180", "$250 so far, $350 projected"]
   tab.click("Close")
@@ -160,7 +139,10 @@ test "extra free days on one charge leave the trip's others alone" {
 }
 
 test "a card lists a charge's extra free days before it starts, and when it cost nothing" {
-  tab = open_board(steps_and_flat([("C", steps, [35], false), ("G", steps, [35, 40], false)]))
+  tab = open_board(board_with([
+    trip("C", [january(4)], contract: steps),
+    trip("G", [january(4), january(9)], contract: steps),
+  ]))
   grant(tab, "C", "1", charge: "Detention")
   expect card(tab, "C") == ["$120", "$60 a day", "$0", "not started", "1 extra free day", "$120"]
   grant(tab, "G", "2")
@@ -267,7 +249,7 @@ test "no days are granted if another tab has removed the charge or changed the c
     contract = copy theirs.contracts[0]
     theirs.save_contract(Contract { ..contract, charges: contract.charges[1..] })
   } else {
-    theirs.change_container(theirs.containers[0].id, it => it.put_on(flat))
+    theirs.change_container(theirs.containers[0].id, it => it.put_on(flat.id))
   }
 
   tab.store(:local, "board", json.encode(theirs), is_heard: each(true, false))

@@ -1,7 +1,7 @@
 // What has to be true of every form. A new form needs a row in `Form`.
 import test_tabs { BrowserTab, css, open_tab, role }
-import ../testing/boards { board_with }
-import ../testing/dates { clock_on, january }
+import ../testing/boards { board_with, trip }
+import ../testing/dates { clock_on, december, january }
 import ../testing/page { drag_to, open_board }
 
 with test_tabs
@@ -150,7 +150,7 @@ fn expect_clear_of_toasts(tab: BrowserTab, target: Str, window: (Int, Int)) {
 test "the toast for a move doesn't cover the buttons that correct its date"
     with Clock = clock_on(january(9)) {
   window = each((1280, 600), (390, 700))
-  tab = open_board(board_with([("A1", [1])]))
+  tab = open_board(board_with([trip("A1", [december(1)])]))
   tab.resize(window.0, window.1)
   tab.click("A1")
   tab.click("Left the port today")

@@ -1,6 +1,6 @@
 import test_tabs { BrowserTab, css }
 import time
-import ../testing/boards { board_with, invoice_for, whole_trip }
+import ../testing/boards { board_with, december_trip, invoice_for, trip }
 import ../testing/dates { clock_on, december, january }
 import ../testing/page { figures, open_invoices, show_invoice }
 
@@ -8,7 +8,7 @@ with test_tabs, Clock = clock_on(january(9))
 
 // P1 bills the 5th to the 10th at $30, where the contract asks $50.
 fn open_after_p1(later: [Invoice]) -> BrowserTab {
-  var board = board_with([("A1", whole_trip)])
+  var board = board_with([trip("A1", december_trip)])
   id = board.containers[0].id
   board.save_invoice(id, invoice_for("P1", 5, 10, 30))
   for invoice in later { board.save_invoice(id, invoice) }
@@ -60,7 +60,7 @@ fn day_named(date: Str, month: Str, year: Str) -> Int? {
 
 // The rate is too high for any day, so the objections run from the first day to the last.
 test "every date in a note reads back as the day that's meant" (from: Offset, more: Length) {
-  var board = board_with([("A1", whole_trip)])
+  var board = board_with([trip("A1", december_trip)])
   board.save_invoice(board.containers[0].id, invoice_for("P1", from, from + more, 60))
   shown = review.all(board, january(9))[0]
   (charge, check) = shown.outcome else panic("its charge is on the contract")

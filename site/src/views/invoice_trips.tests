@@ -1,14 +1,14 @@
 // An invoice stays on the trip that was chosen for it, and the page says which that is.
 import test_tabs { BrowserTab, css }
-import ../testing/boards { board_with, invoice_for, invoiced, whole_trip }
-import ../testing/dates { clock_on, january }
+import ../testing/boards { board_with, december_trip, invoice_for, invoiced, trip }
+import ../testing/dates { clock_on, december, january }
 import ../testing/page { badges, invoice_warnings, open_invoices, stored_board }
 
 with test_tabs, Clock = clock_on(january(9))
 
 // P1 is right, and is on the December trip. The container landed again on the 25th.
 fn open_two_trips() -> BrowserTab {
-  open_invoices(invoiced([whole_trip, [25]], [invoice_for("P1", 5, 10, 50)]))
+  open_invoices(invoiced([december_trip, [december(25)]], [invoice_for("P1", 5, 10, 50)]))
 }
 
 fn choose_trip(tab: BrowserTab, landed: Int) {
@@ -17,7 +17,7 @@ fn choose_trip(tab: BrowserTab, landed: Int) {
 }
 
 fn expect_trip_shown(tab: BrowserTab, landed: Int) {
-  subject = "Storage · CSQU 305438 3 · landed {landed} Dec 2026"
+  subject = "Port storage · CSQU 305438 3 · landed {landed} Dec 2026"
   expect tab.texts(css(".summary small")) == [subject]
   expect tab.texts(css("article hgroup p")) == [subject]
   tab.click("Edit invoice")
@@ -52,7 +52,7 @@ test "an invoice for days between two trips is only disputed" {
   tab.type("Invoice number", "P2")
   tab.type("Container", "CSQU 305438 3")
   choose_trip(tab, 25)
-  tab.type("Charge", "Storage")
+  tab.type("Charge", "Port storage")
   tab.type("From, line 1", "2026-12-21")
   tab.type("To, line 1", "2026-12-22")
   tab.type("$ a day, line 1", "50")
@@ -96,7 +96,12 @@ fn touch_container(tab: BrowserTab, touch: Touch) {
 
 // A is part of A1, so its list offers another container, which landed later.
 test "an invoice stays on its trip unless another is chosen" {
-  var board = board_with([("A1", whole_trip), ("A1", [25]), ("A1", [25]), ("A", [1])])
+  var board = board_with([
+    trip("A1", december_trip),
+    trip("A1", [december(25)]),
+    trip("A1", [december(25)]),
+    trip("A", [december(1)]),
+  ])
   board.save_invoice(board.containers[each(0..4)].id, invoice_for("P1", 5, 10, 50))
   tab = open_invoices(board)
   tab.click("Edit invoice")

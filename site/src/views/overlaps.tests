@@ -3,8 +3,8 @@ import json
 import test_tabs { BrowserTab, css, in_row, role }
 import ../rules/board { Board }
 import ../rules/invoice { Invoice }
-import ../testing/boards { board_with, invoice_for, whole_trip }
-import ../testing/dates { clock_on, december, january }
+import ../testing/boards { board_with, december_trip, invoice_for, trip }
+import ../testing/dates { clock_on, december, in_december, january }
 import ../testing/page {
   add_container, drag_to, figures, open_board, open_invoices, restore_from, stored_board,
 }
@@ -17,7 +17,7 @@ const second_trip_refusal =
   "That container is already on a trip from 21 Dec 2026, with no return yet."
 
 test "a container can't land again until the day after its return" {
-  board = board_with([("A1", whole_trip)])
+  board = board_with([trip("A1", december_trip)])
   tab = open_board(board)
   landed = each(1, 19, 20)
   add_container(tab, "A1", landed)
@@ -37,7 +37,7 @@ fn open_trip(tab: BrowserTab, landed: Int) {
 }
 
 test "neither of two trips can have its dates moved onto the other" {
-  board = board_with([("A1", whole_trip), ("A1", [21])])
+  board = board_with([trip("A1", december_trip), trip("A1", [december(21)])])
   tab = open_board(board)
   (landed, field, date, refusal) = each(
     (1, "Returned at Mombasa", "2026-12-21", second_trip_refusal),
@@ -52,7 +52,11 @@ test "neither of two trips can have its dates moved onto the other" {
 }
 
 test "a finished trip can't be given the number of a container that was out on its days" {
-  board = board_with([("A1", whole_trip), ("A1", [21]), ("B2", [5, 6, 7, 8, 9, 15])])
+  board = board_with([
+    trip("A1", december_trip),
+    trip("A1", [december(21)]),
+    trip("B2", in_december([5, 6, 7, 8, 9, 15])),
+  ])
   tab = open_board(board)
   open_trip(tab, 5)
   tab.click("Edit container")
@@ -63,7 +67,10 @@ test "a finished trip can't be given the number of a container that was out on i
 }
 
 test "a finished trip can't be dragged back over a later one that has finished too" {
-  board = board_with([("A1", [27, 27, 28, 28, 29, 29]), ("A1", [30, 30, 30, 31, 31, 31])])
+  board = board_with([
+    trip("A1", in_december([27, 27, 28, 28, 29, 29])),
+    trip("A1", in_december([30, 30, 30, 31, 31, 31])),
+  ])
   tab = open_board(board)
   tab.press_in(css("[data-stage=returned] li:first-child > button"), "space")
   tab.press("left")
@@ -73,13 +80,13 @@ test "a finished trip can't be dragged back over a later one that has finished t
 }
 
 test "a number that an older page saved with a no-break space is the same container" {
-  tab = open_board(board_with([("A\u{a0}1", whole_trip)]))
+  tab = open_board(board_with([trip("A\u{a0}1", december_trip)]))
   add_container(tab, "A1", 1)
   expect tab.texts(css("form .alert")) == [first_trip_refusal]
 }
 
 fn trip_entered_twice() -> Board {
-  var board = board_with([("A1", whole_trip), ("A1", whole_trip)])
+  var board = board_with([trip("A1", december_trip), trip("A1", december_trip)])
   for id in board.containers.map(it => it.id) {
     board.save_invoice(id, invoice_for("P{id}", 5, 10, 50))
   }
@@ -131,7 +138,11 @@ test "a backup with one trip twice is restored, and both are in doubt until one 
 }
 
 test "an invoice that's disputed or can't be checked tells of an overlap too" {
-  var board = board_with([("A1", whole_trip), ("A1", [15]), ("A1", [20, 20, 20, 20, 20, 22])])
+  var board = board_with([
+    trip("A1", december_trip),
+    trip("A1", [december(15)]),
+    trip("A1", in_december([20, 20, 20, 20, 20, 22])),
+  ])
   (invoice, badge) = each(
     (invoice_for("P1", 5, 10, 60), "Dispute $60"),
     (Invoice { ..invoice_for("P1", 5, 10, 50), charge_id: 99 }, "Not checked"),
@@ -147,7 +158,7 @@ test "an invoice that's disputed or can't be checked tells of an overlap too" {
 }
 
 test "a saved trip that overlaps another can be moved on and corrected, but not made worse" {
-  tab = open_board(board_with([("A1", whole_trip), ("A1", [15])]))
+  tab = open_board(board_with([trip("A1", december_trip), trip("A1", [december(15)])]))
   drag_to(tab, "A1", :left_port)
   tab.click(css("[data-stage=left_port] h3 button"))
   tab.click("Edit dates")

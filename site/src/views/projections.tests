@@ -1,13 +1,12 @@
 // A container in the advised plan is projected to leave on its truck's day.
 import test_tabs { BrowserTab, css, role }
-import ../rules/board { Board, Container, Contract, unsaved }
-import ../rules/charge { Charge }
 import ../rules/sample
 import ../testing/boards {
-  expect_on, four_in_port, trucks_from, with_one_expected, with_one_held, with_two_expected,
+  board_with, expect_on, four_in_port, trip, trucks_from, with_one_expected, with_one_held,
+  with_two_expected,
 }
-import ../testing/contracts { between }
-import ../testing/dates { clock_on, december, january, on_days }
+import ../testing/contracts { round_trip_fee }
+import ../testing/dates { clock_on, in_december, january }
 import ../testing/page { choices, headline, on_card, open_board, open_plan, plan }
 
 with test_tabs, Clock = clock_on(january(9))
@@ -38,7 +37,7 @@ test "the cards, the sheet, the totals, Bills and its download all follow the pl
   expect tab.downloads()[0]
     .text()
     .lines()
-    .has("B,,Low,Port,2027-01-02,0.00,200.00,0.00,200.00,450.00")
+    .has("B,,Flat,Port,2027-01-02,200.00,0.00,0.00,200.00,450.00")
 }
 
 test "trying a choice or sending as advised changes no projection, and sending another does" {
@@ -67,22 +66,12 @@ test "a held container is projected by the typical times until it's expected" {
 }
 
 test "Kampala's containers are planned and projected by Kampala's trucks" {
-  var board = Board()
-  charges: List<Charge> = [between(:landed, :returned, [(15, 20)])]
-  contract_id = board.save_contract(Contract { id: unsaved, name: "Line", charges })
-  for (number, dates) in [("K", [20, 26, 28, 29]), ("L", [22, 28, 30, 31])] {
-    journey = on_days(dates.map(december))
-    board.save_container(Container {
-      id: unsaved,
-      number,
-      cargo: "",
-      contract_id,
-      journey,
-      is_ready: number == "K",
-    })
-  }
-
-  expect_on(edit board, "L", 12)
+  contract = round_trip_fee([(15, 20)])
+  var board = board_with([
+    trip("K", in_december([20, 26, 28, 29]), contract: contract, is_ready: true),
+    trip("L", in_december([22, 28, 30, 31]), contract: contract),
+  ])
+  expect_on(edit board, "L", january(12))
   board.set_trucks(:kampala, trucks_from(13, 2, [(10, 2)]))
   board.set_trucks(:mombasa, each(trucks_from(30, 2, []), trucks_from(9, 1, [(9, 5), (12, 5)])))
   tab = open_plan(board)
@@ -95,22 +84,10 @@ test "Kampala's containers are planned and projected by Kampala's trucks" {
 }
 
 test "twelve containers on four trucks a day are projected at what they'll cost" {
-  var board = Board()
-  contract_id = board.save_contract(sample.board(january(9)).contracts[1])
-  for at in 1..=12 {
-    journey = on_days([january(6)])
-    board.save_container(Container {
-      id: unsaved,
-      number: "N{at}",
-      cargo: "",
-      contract_id,
-      journey,
-      is_ready: true,
-    })
-  }
-
-  board.set_trucks(:mombasa, trucks_from(14, 2, [(9, 4), (11, 4), (14, 4)]))
-  tab = open_board(board)
+  contract = sample.board(january(9)).contracts[1]
+  trips =
+    List.filled_by(12, at => trip("N{at + 1}", [january(6)], contract: contract, is_ready: true))
+  tab = open_board(board_with(trips, trucks: trucks_from(14, 2, [(9, 4), (11, 4), (14, 4)])))
   expect tab.texts(css(".figures dd"))[2] == "$2,640"
   expect tab.texts(css(".tip > span")) == ["N1, N2, N3 and N4"]
 }

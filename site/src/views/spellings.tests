@@ -2,8 +2,8 @@
 import json
 import test_tabs { BrowserTab, css, role }
 import ../rules/board { Board }
-import ../testing/boards { board_with, invoice_for, whole_trip }
-import ../testing/dates { clock_on, january }
+import ../testing/boards { board_with, december_trip, invoice_for, trip }
+import ../testing/dates { clock_on, december, january }
 import ../testing/page {
   add_container, badges, figures, open_board, open_invoices, restore_from, show_invoice,
   stored_board,
@@ -11,7 +11,9 @@ import ../testing/page {
 
 with test_tabs, Clock = clock_on(january(9))
 
-fn december_board() -> Board { board_with([("CSQU3054383", whole_trip), ("B2", [3])]) }
+fn december_board() -> Board {
+  board_with([trip("CSQU3054383", december_trip), trip("B2", [december(3)])])
+}
 
 // The numbers of the trips that Bills shows for a search.
 fn search_bills(tab: BrowserTab, text: Str) -> List<Text> {
@@ -68,7 +70,11 @@ test "a number with no check digit is warned of, and saved as another container"
 }
 
 fn older_board() -> Board {
-  var board = board_with([("CSQU3054383", whole_trip), ("CSQU305438/3", whole_trip), ("???", [3])])
+  var board = board_with([
+    trip("CSQU3054383", december_trip),
+    trip("CSQU305438/3", december_trip),
+    trip("???", [december(3)]),
+  ])
   for at in 0..2 {
     board.save_invoice(board.containers[at].id, invoice_for("P{at}", 5, 10, 50))
   }
@@ -112,7 +118,8 @@ test "signs still count in the rest of a search, which can be beside a number" {
 }
 
 test "older numbers that are only signs can be found, and aren't taken for one another" {
-  board = board_with([("???", [3]), ("***", [3]), ("???", [4])])
+  board =
+    board_with([trip("???", [december(3)]), trip("***", [december(3)]), trip("???", [december(4)])])
   expect board.containers.map(it => board.overlapping(it).size) == [1, 0, 1]
   tab = open_board(board)
   expect search_bills(tab, "***") == ["***"]
@@ -128,8 +135,8 @@ fn spelled_with(sign: Str) -> Text { "{sign}CSQU{sign}305438{sign}3{sign}" }
 
 test "however a number was saved and is typed, each field takes it for that container" {
   at = each(0..signs.size)
-  in_json = json.encode(spelled_with(signs[(at + 1) % signs.size]))
-  board = board_with([(in_json[1..in_json.size - 1], whole_trip), ("CSQU3054399", [3])])
+  saved = spelled_with(signs[(at + 1) % signs.size])
+  board = board_with([trip(saved, december_trip), trip("CSQU3054399", [december(3)])])
   text = spelled_with(signs[at]).lower_ascii()
   tab = open_board(board)
   add_container(tab, text, 1)
