@@ -1,18 +1,16 @@
 // Builds whole boards from generated steps, and compares what the page would show with a slow model
 // that's written from the brief. Claims only cover calls that return, and this shows that they do.
 import json
-import ../testing/boards { add_trip, board_with, invoice_for, trip }
+import ../testing/boards { add_trip, bills_of, board_with, invoice_for, trip }
 import ../testing/contracts { between, round_trip_fee }
-import ../testing/dates { december, default_today, in_december, january, on_days }
+import ../testing/dates { december, default_today }
 import ./advice { Advice, Pickup }
-import ./bill { Bill }
 import ./board { Board, Container, Contract, earliest_day, latest_day, unsaved }
 import ./charge { Charge }
 import ./dispatch { Depot }
 import ./invoice { Invoice, Line }
 import ./journey { Day, Event, max_stage_days }
 import ./review
-import ./sample
 import ./tariff { max_rate }
 import ./trucks { Trucks, max_gap }
 
@@ -75,11 +73,6 @@ fn drag(edit board: Board, place: Int, stages: Int, today: Day) {
   stage = Event.all.get(Int(container.journey.latest()) + stages) else return
   journey = container.journey.moved_to(stage, today) else panic("no stage is skipped")
   board.change_container(container.id, it => it.record(journey))
-}
-
-fn bills_of(board: Board, today: Day) -> List<Bill> {
-  plan = Depot.all.flat_map(depot => Advice.of(board, depot, today).plan)
-  board.containers.map(container => Bill.of(board, container, plan, today))
 }
 
 fn take_step(edit board: Board, edit today: Day, step: Step) {
@@ -426,66 +419,6 @@ test "what may yet be invoiced agrees with the model when invoices share their d
   expect_plain_underbilling(board, today)
 }
 
-// An invoice with one line, for one of a contract's two charges or for one that has left it.
-type Billed = storage | second | gone
-data Drawn { charge: Billed, from: Few, more: Few, tens: Few }
-
-fn Drawn.dates(self) -> List<Int> { List.filled_by(1 + @more / 2, at => 4 + @from + at) }
-
-fn Drawn.on(self, date: Int) -> Int {
-  if @dates().has(date) { @tens * 10 } else { 0 }
-}
-
-// Both charges ask $50 a day from 5 to 10 December.
-fn board_billed(drawn: [Drawn]) -> Board {
-  var board = board_with([trip("A1", in_december([1, 10]))])
-  var contract = copy board.contracts[0]
-  contract.charges.push(Charge { ..contract.charges[0], id: unsaved })
-  board.save_contract(contract)
-  ids = board.contracts[0].charges.map(it => it.id) + [999]
-  for at, it in drawn {
-    invoice = invoice_for("P{at}", it.dates()[0], it.dates()[it.dates().size - 1], it.tens * 10)
-    board.save_invoice(board.containers[0].id, Invoice {
-      ..invoice,
-      charge_id: ids[Int(it.charge)],
-    })
-  }
-
-  board
-}
-
-fn is_overbilled(drawn: [Drawn], charge: Billed, date: Int) -> Bool {
-  drawn.filter(it => it.charge == charge).sum(it => it.on(date))
-    > (if 5 <= date <= 10 { 50 } else { 0 })
-}
-
-// Whether the other invoice casts doubt on one of this one's days.
-fn casts_doubt(drawn: [Drawn], own: Drawn, other: Drawn) -> Bool {
-  own.dates().any(date => {
-    is_repeat = other.charge == own.charge and is_overbilled(drawn, own.charge, date)
-    own.on(date) > 0 and other.on(date) > 0 and (is_repeat or other.charge == :gone)
-  })
-}
-
-test "an invoice is fine to pay just if no day that it bills is overbilled or in doubt" (
-  drawn: [Drawn; 4],
-) {
-  for at, found in review.all(board_billed(drawn), january(9)).reversed() {
-    own = drawn[at]
-    is_right = own.charge != :gone and own.dates().all(date => {
-      own.on(date) == 0 or not is_overbilled(drawn, own.charge, date)
-    })
-
-    is_in_doubt = drawn.any(other => casts_doubt(drawn, own, other))
-      or drawn[..at].any(
-        other => other.charge == :gone and other.dates().any(it => own.dates().has(it))
-      )
-    expect found.is_fine_to_pay() == (is_right and not is_in_doubt)
-    expect found.repeats.map(it => it.reference)
-      == [1, 2, 3].filter(it => it > at and casts_doubt(drawn, own, drawn[it])).map(it => "P{it}")
-  }
-}
-
 test "the longest stay at the highest rate is priced like any other" {
   var board = Board()
   board.times = List.filled(5, max_stage_days)
@@ -497,131 +430,4 @@ test "the longest stay at the highest rate is priced like any other" {
 
   expect_plain_bills(board, latest_day)
   expect_plain_advice(board, :mombasa, latest_day)
-}
-
-// A trip of one of two containers. An open one is still in port.
-data DrawnTrip { is_first_number: Bool, landed: Few, days: Few, is_open: Bool }
-
-type DrawnTrips = List<DrawnTrip> where 1 <= it.size <= 4
-
-fn DrawnTrip.number(self) -> Str {
-  if @is_first_number { "A1" } else { "B2" }
-}
-
-fn DrawnTrip.dates(self) -> List<Int> {
-  landed = 1 + 2 * @landed
-  if @is_open { [landed] } else { List.filled(5, landed) + [landed + @days] }
-}
-
-fn board_of(trips: [DrawnTrip]) -> Board {
-  board_with(trips.map(it => trip(it.number(), in_december(it.dates()))))
-}
-
-// Each date in December on which a container is on two trips, with the places of those trips.
-fn shared_dates(trips: [DrawnTrip]) -> List<(Int, Int, Int)> {
-  var shared = List<(Int, Int, Int)>()
-  for date in 1..=31 {
-    for at, one in trips {
-      for other_at, other in trips {
-        are_out = [one.dates(), other.dates()].all(it => it[0] <= date <= (it.get(5) else 31))
-        if at != other_at and one.number() == other.number() and are_out {
-          shared.push((date, at, other_at))
-        }
-      }
-    }
-  }
-
-  shared
-}
-
-test "a trip is refused just if it would share a new day, even on a board that has overlaps" (
-  trips: DrawnTrips,
-  place: Few,
-  entered: DrawnTrip,
-) {
-  before = board_of(trips)
-  var wanted: List<DrawnTrip> = trips
-  if place < trips.size { wanted[place] = entered } else { wanted.push(entered) }
-
-  var board = copy before, is_refused = false
-  board.save_container(Container {
-    ..before.containers[0],
-    id: before.containers.get(place)?.id else unsaved,
-    number: entered.number(),
-    journey: on_days(in_december(entered.dates())),
-  }) catch _ {
-    is_refused = true
-  }
-
-  expect is_refused == shared_dates(wanted).any(it => not shared_dates(trips).has(it))
-  expect not is_refused or board == before
-}
-
-test "an invoice for nothing is fine to pay just if its trip overlaps no other" (
-  trips: DrawnTrips,
-) {
-  var board = board_of(trips)
-  for id in board.containers.map(it => it.id) { board.save_invoice(id, invoice_for("P", 1, 1, 0)) }
-
-  for at, found in review.all(board, january(9)).reversed() {
-    expect found.is_fine_to_pay() == shared_dates(trips).all(shared => shared.1 != at)
-  }
-}
-
-test "an invoice points to the trips that have its billed days, unless its own has one" (
-  trips: DrawnTrips,
-  drawn: [(Few, Few, Bool); 2],
-) {
-  board = board_of(trips)
-  lines = drawn.map(((from, more, is_free)) => Line {
-    from: december(3 * from),
-    to: december(3 * from + more),
-    rate: if is_free { 0 } else { 5000 },
-  })
-
-  billed =
-    drawn.filter(it => not it.2).flat_map(it => List.filled_by(it.1 + 1, at => 3 * it.0 + at))
-  with_a_day = trips
-    .filter(it => it.number() == trips[0].number())
-    .map(it => it.dates())
-    .filter(dates => billed.any(date => dates[0] <= date <= (dates.get(5) else 31)))
-  found = board.likelier_trips(board.containers[0], Invoice { ..invoice_for("P", 1, 1, 0), lines })
-  expect found
-    == (if with_a_day.has(trips[0].dates()) {
-      []
-    } else {
-      with_a_day.map(it => on_days(in_december(it)))
-    })
-}
-
-// Where each run of digits begins and ends.
-fn numbers_in(text: Str) -> List<(Int, Int)> {
-  var found = List<(Int, Int)>()
-  for at, byte in text.bytes {
-    if not byte.is_digit() { continue }
-    if edit found.last() is some(run) and run.1 == at {
-      run.1 += 1
-    } else {
-      found.push((at, at + 1))
-    }
-  }
-
-  found
-}
-
-test "a backup with any one number edited is refused, or else can be priced, advised and checked" {
-  set_time_limit(120s)
-  var today: Day = default_today
-  var saved = sample.board(today)
-  saved.change_container(saved.containers[3].id, it => it.expect_on(today + 1))
-  take_step(edit saved, edit today, :book(:mombasa, 1, 1))
-  take_step(edit saved, edit today, :grant(0, 0, 5))
-  text = json.encode(saved)
-  edited = each("0", "-1", "47481", "65535", "2932896", "4294967295")
-  for (from, to) in numbers_in(text) {
-    board = Board.from_backup("{text[..from]}{edited}{text[to..]}") else continue
-    expect bills_of(board, today).all(bill => bill.projected() >= 0)
-    expect Depot.all.all(depot => not Advice.of(board, depot, today).advised().is_empty())
-    expect review.all(board, today).size == 2
-  }
 }

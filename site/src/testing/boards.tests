@@ -1,7 +1,10 @@
 // The boards that tests start from.
 import json
+import ../rules/advice { Advice }
+import ../rules/bill { Bill }
 import ../rules/board { Board, Container, Contract, unsaved }
 import ../rules/charge { Charge }
+import ../rules/dispatch { Depot }
 import ../rules/invoice { Invoice, Line }
 import ../rules/journey { Day }
 import ../rules/trucks { Gap, TruckCount, Trucks }
@@ -122,4 +125,11 @@ pub fn with_two_expected() -> Board {
   for number in ["H", "G"] { expect_on(edit board, number, january(11)) }
 
   board
+}
+
+// What the page works out from a board.
+
+pub fn bills_of(board: Board, today: Day) -> List<Bill> {
+  plan = Depot.all.flat_map(depot => Advice.of(board, depot, today).plan)
+  board.containers.map(container => Bill.of(board, container, plan, today))
 }
