@@ -58,6 +58,9 @@ pub fn invoice_for(reference: Str, from: Int, to: Int, dollars: Int) -> Invoice 
   Invoice { id: unsaved, reference, charge_id: storage_id, lines: [line] }
 }
 
+// The same invoice, for a charge that has left the contract.
+pub fn gone(invoice: Invoice) -> Invoice { Invoice { ..invoice, charge_id: 99 } }
+
 // The invoices are on the first of these trips of CSQU 305438 3.
 pub fn invoiced(trips: [List<Day>], invoices: [Invoice]) -> Board {
   var board = board_with(trips.map(days => trip("CSQU3054383", days)))

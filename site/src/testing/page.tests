@@ -106,6 +106,17 @@ pub fn day_column(tab: BrowserTab, field: Str) -> List<Text> {
   tab.texts(css("td [data-field={field}]"))
 }
 
+pub fn note_on(tab: BrowserTab, reference: Str) -> Text {
+  show_invoice(tab, reference)
+  tab.click("Copy a dispute note")
+  tab.copied() else panic("a note was copied")
+}
+
+// What follows the note's objections.
+pub fn ending_of(tab: BrowserTab, reference: Str) -> Text {
+  note_on(tab, reference).split_text("\n\n").list()[3..].join("\n\n")
+}
+
 // Contracts.
 
 pub fn on_contract(tab: BrowserTab, name: Str, part: Str) -> List<Text> {

@@ -1,6 +1,7 @@
 import test_tabs { BrowserTab, css, open_blank_tab, open_tab, role, wait }
-import ../testing/dates { january }
-import ../testing/page { restore_from }
+import ../testing/boards { december_trip, invoiced }
+import ../testing/dates { clock_on, january }
+import ../testing/page { open_board, restore_from, stored_board }
 
 with test_tabs
 
@@ -58,6 +59,21 @@ test "the sample can be kept without its notice" {
   tab.click("Keep this one")
   tab.reload()
   expect tab.count(css(".notice")) == 0 and tab.count(css(".box")) == 10
+}
+
+test "the sample can be loaded over a board, and one Undo brings that back"
+    with Clock = clock_on(january(9)) {
+  board = invoiced([december_trip], [])
+  tab = open_board(board)
+  tab.click("Backup")
+  tab.click("Load the sample")
+  expect tab.is_visible("Replace the board with the sample?")
+  tab.click("Replace")
+  expect tab.count(css(".box")) == 10
+  expect tab.texts(css(".figures dd")) == ["$555", "$3,735", "$6,530"]
+  expect tab.has_text(css(".notice"), "This is a made-up board.")
+  tab.click("Undo")
+  expect stored_board(tab) == board and tab.count(css(".notice")) == 0
 }
 
 test "a backup that the page wrote with its count of ids behind can be restored" {

@@ -1,5 +1,7 @@
-import test_tabs { css, role }
-import ../testing/page { on_card, on_contract, open_sample }
+import test_tabs { BrowserTab, css, role }
+import ../testing/boards { december_trip, invoiced }
+import ../testing/contracts { flat }
+import ../testing/page { on_card, on_contract, open_board, open_sample, stored_board }
 
 with test_tabs
 
@@ -118,4 +120,27 @@ test "a double click removes one rate band" {
   tab.click("Edit Pwani Lines 20 ft")
   tab.double_click("Remove band 1 of Line fee")
   expect tab.texts(css(".kind-line .band .span")) == ["Days 15–21", "Day 22 on"]
+}
+
+fn edit_flat() -> BrowserTab {
+  tab = open_board(invoiced([december_trip], []))
+  tab.click(role(:tab, "Contracts"))
+  tab.click("Edit Flat")
+  tab
+}
+
+test "a contract with no charge is refused" {
+  tab = edit_flat()
+  tab.click("Remove Port storage")
+  tab.click("Save contract")
+  expect tab.texts(role(:alert)) == ["A contract needs at least one charge."]
+  expect stored_board(tab).contracts == [flat]
+}
+
+test "a higher rate is offered until a charge has 12 bands" {
+  tab = edit_flat()
+  for _ in 2..=12 { tab.click("Add a higher rate to Port storage") }
+
+  expect tab.count(css(".band .span")) == 12
+    and not tab.is_visible("Add a higher rate to Port storage")
 }

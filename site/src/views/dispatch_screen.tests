@@ -68,6 +68,15 @@ test "the costs follow the trucks' days, which can't be in the past" {
   expect costs(tab) == ["$340", "$510", "$560"]
 }
 
+test "the trucks need the days between them" {
+  tab = open_sample(:dispatch)
+  tab.click("Change trucks")
+  tab.type("Days between trucks after that", "")
+  tab.click("Save trucks")
+  expect tab.texts(role(:alert)) == ["Enter the days between trucks."]
+  expect tab.stored(:local, "board") is none
+}
+
 test "the board's tips lead to the comparison" {
   tab = open_tab("/")
   expect tab.texts(css(".tip > span")) == ["EQRU 731052 5 saves $225", "EQRU 728413 3 saves $160"]

@@ -1,28 +1,17 @@
 // The note that's sent back about a disputed invoice.
 import json
-import test_tabs { BrowserTab, css }
+import test_tabs { css }
 import ../rules/board { Board }
 import ../rules/invoice { Invoice }
 import ../testing/boards {
-  december_trip, invoice_for, invoiced, january_trip, put_on_other_contract,
+  december_trip, gone, invoice_for, invoiced, january_trip, put_on_other_contract,
 }
 import ../testing/dates { clock_on, december, january }
 import ../testing/page {
-  edit_invoice, figures, invoice_warnings, open_invoices, restore_from, show_invoice,
+  edit_invoice, ending_of, figures, invoice_warnings, note_on, open_invoices, restore_from,
 }
 
 with test_tabs, Clock = clock_on(january(9))
-
-fn note_on(tab: BrowserTab, reference: Str) -> Text {
-  show_invoice(tab, reference)
-  tab.click("Copy a dispute note")
-  tab.copied() else panic("a note was copied")
-}
-
-// What follows the note's objections.
-fn ending_of(tab: BrowserTab, reference: Str) -> Text {
-  note_on(tab, reference).split_text("\n\n").list()[3..].join("\n\n")
-}
 
 const held_back = "We dispute $50. The other $300 may be billed twice, so we don't accept it yet."
 
@@ -89,9 +78,8 @@ test "a note accepts nothing while the page has a warning, and passes on what th
   var board =
     invoiced(if is_trip_twice { [december_trip, [december(15)]] } else { [december_trip] }, [])
   for at, (from, tens, is_charge_gone) in drawn {
-    var invoice = invoice_for("P{at}", 6 + from, 11, 10 + tens * 10)
-    if is_charge_gone { invoice.charge_id = 99 }
-    board.save_invoice(board.containers[0].id, invoice)
+    invoice = invoice_for("P{at}", 6 + from, 11, 10 + tens * 10)
+    board.save_invoice(board.containers[0].id, if is_charge_gone { gone(invoice) } else { invoice })
   }
 
   tab = open_invoices(board)

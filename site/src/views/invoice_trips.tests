@@ -2,7 +2,7 @@
 import test_tabs { BrowserTab, css }
 import ../testing/boards { board_with, december_trip, invoice_for, invoiced, trip }
 import ../testing/dates { clock_on, december, january }
-import ../testing/page { badges, invoice_warnings, open_invoices, stored_board }
+import ../testing/page { badges, ending_of, invoice_warnings, open_invoices, stored_board }
 
 with test_tabs, Clock = clock_on(january(9))
 
@@ -44,6 +44,16 @@ test "an invoice that's put on the wrong trip says which trip its days fall in" 
     "None of its billed days is in this trip, but some fall in the trip from 1 Dec 2026 to 20 Dec 2026. Edit the invoice if it's for that one.",
   ]
   expect_trip_shown(tab, 25)
+}
+
+test "a likelier trip comes before an overlap, and a note that accepts nothing names neither" {
+  tab = open_invoices(invoiced([[december(15)], december_trip], [invoice_for("P1", 5, 10, 50)]))
+  expect badges(tab) == ["Dispute $300"]
+  expect invoice_warnings(tab) == [
+    "None of its billed days is in this trip, but some fall in the trip from 1 Dec 2026 to 20 Dec 2026. Edit the invoice if it's for that one.",
+    "This trip overlaps another of the same container, from 1 Dec 2026 to 20 Dec 2026, so it may be billed twice. Correct the dates, or delete one.",
+  ]
+  expect ending_of(tab, "P1") == "We accept $0 and dispute $300."
 }
 
 test "an invoice for days between two trips is only disputed" {

@@ -1,5 +1,7 @@
 import test_tabs { css, role }
-import ../testing/page { day_column, figures, open_sample }
+import ../testing/boards { december_trip, invoice_for, invoiced }
+import ../testing/dates { clock_on, january }
+import ../testing/page { day_column, figures, open_invoices, open_sample }
 
 with test_tabs
 
@@ -59,4 +61,12 @@ test "an invoice whose charge is taken out of the contract isn't passed" {
   tab.click("Save contract")
   tab.click(role(:tab, "Invoices"))
   expect tab.texts(css(".summary .badge")) == ["Not checked", "Fine to pay"]
+}
+
+test "a double click deletes one invoice" with Clock = clock_on(january(9)) {
+  both = [invoice_for("P1", 5, 11, 50), invoice_for("P2", 5, 10, 50)]
+  tab = open_invoices(invoiced([december_trip], both))
+  expect tab.texts(css("article h2")) == ["Invoice P2"]
+  tab.double_click("Delete invoice")
+  expect tab.texts(css(".summary strong")) == ["P1"]
 }

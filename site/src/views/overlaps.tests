@@ -2,8 +2,7 @@
 import json
 import test_tabs { BrowserTab, css, in_row, role }
 import ../rules/board { Board }
-import ../rules/invoice { Invoice }
-import ../testing/boards { board_with, december_trip, invoice_for, trip }
+import ../testing/boards { board_with, december_trip, gone, invoice_for, trip }
 import ../testing/dates { clock_on, december, in_december, january }
 import ../testing/page {
   add_container, drag_to, figures, open_board, open_invoices, restore_from, stored_board,
@@ -145,7 +144,7 @@ test "an invoice that's disputed or can't be checked tells of an overlap too" {
   ])
   (invoice, badge) = each(
     (invoice_for("P1", 5, 10, 60), "Dispute $60"),
-    (Invoice { ..invoice_for("P1", 5, 10, 50), charge_id: 99 }, "Not checked"),
+    (gone(invoice_for("P1", 5, 10, 50)), "Not checked"),
   )
 
   board.save_invoice(board.containers[0].id, invoice)

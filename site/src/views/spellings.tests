@@ -104,6 +104,29 @@ test "an older board with both spellings opens with overlapping trips, until one
   expect badges(tab) == ["Fine to pay"]
 }
 
+fn edit_cargo(tab: BrowserTab, number: Str) {
+  tab.click(role(:tab, "Bills"))
+  tab.click(number)
+  tab.click("Edit container")
+  tab.type("Cargo or customer", "Tea")
+  tab.click("Save container")
+}
+
+test "an older spelling loses its signs once its container is edited" {
+  tab = open_board(board_with([trip("CSQU305438/3", december_trip)]))
+  edit_cargo(tab, "CSQU305438/3")
+  tab.click("Close")
+  expect tab.texts(css("tbody :is(.stencil, small)")) == ["CSQU 305438 3", "Tea"]
+}
+
+test "an older number that's only signs has to be replaced when its container is edited" {
+  board = board_with([trip("???", december_trip)])
+  tab = open_board(board)
+  edit_cargo(tab, "???")
+  expect tab.texts(css("form .alert")) == ["A container's number needs a letter or a digit."]
+  expect tab.value("Cargo or customer") == "Tea" and stored_board(tab) == board
+}
+
 test "signs still count in the rest of a search, which can be beside a number" {
   var board = december_board()
   board.change_container(board.containers[0].id, it => it.cargo = "A/C units")
