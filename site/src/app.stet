@@ -14,12 +14,15 @@ import ./views/board_screen { BoardScreen }
 import ./views/container_sheet { ContainerSheet }
 import ./views/contracts_screen { ContractsScreen }
 import ./views/dispatch_screen { DispatchScreen }
+import ./views/dispute_note { BrowserCopier, Copier }
 import ./views/invoices_screen { InvoicesScreen }
 import ./views/parts { IconButton }
 import ./words
 
 // The built page works from any folder of a site.
 const config = site.Config { base: "./" }
+
+with Copier = BrowserCopier {}
 
 // A container takes its invoices with it, so no part of the page deletes one without a yes.
 claim before Board.remove_container(_, _) { dialog.confirm returned true }

@@ -1,10 +1,10 @@
-// The note that's sent back about a disputed invoice.
 import json
 import test_tabs { css }
+import time
 import ../rules/board { Board }
 import ../rules/invoice { Invoice }
 import ../testing/boards {
-  december_trip, gone, invoice_for, invoiced, january_trip, put_on_other_contract,
+  board_with, december_trip, gone, invoice_for, invoiced, january_trip, put_on_other_contract, trip,
 }
 import ../testing/dates { clock_on, december, january }
 import ../testing/page {
@@ -68,6 +68,18 @@ test "an objection to a mistyped year shows that year" {
     """
 }
 
+type RefusingCopier {}
+
+RefusingCopier is Copier {
+  fn write(self, _text: Str) -> Copier.write { :refused }
+}
+
+test "the page says so if the browser won't copy a note" with Copier = RefusingCopier {} {
+  tab = open_invoices(invoiced([december_trip], [invoice_for("P1", 5, 11, 50)]))
+  tab.click("Copy a dispute note")
+  expect tab.is_visible("This browser wouldn't copy it.") and tab.count(css(".toast")) == 1
+}
+
 type Few = Int where 0 <= it <= 5
 
 // Each invoice has a day too many at its end, so each that can be checked has a note.
@@ -96,4 +108,35 @@ test "a note accepts nothing while the page has a warning, and passes on what th
       expect ["P0", "P1", "P2", "15 Dec 2026"].all(it => ending.contains(it) == warned.contains(it))
     }
   }
+}
+
+type Offset = Int where -400 <= it <= 400
+
+type Length = Int where 0 <= it <= 400
+
+const months = "Jan Feb Mar Apr May Jun Jul Aug Sep Oct Nov Dec"
+
+// Reads "5 Dec 2026" back, and is none if the year isn't there.
+fn day_named(date: Str, month: Str, year: Str) -> Int? {
+  number = 1 + (try months.words().list().find(month))
+  time.Date.parse("{year.first_bytes(4)}-{number.zero_pad(2)}-{date.pad_start(2, '0')}")
+    ?.day_number()
+}
+
+// The rate is too high for any day, so the objections run from the first day to the last.
+test "every date in a note reads back as the day that's meant" (from: Offset, more: Length) {
+  var board = board_with([trip("A1", december_trip)])
+  board.save_invoice(board.containers[0].id, invoice_for("P1", from, from + more, 60))
+  shown = review.all(board, january(9))[0]
+  (charge, check) = shown.outcome else panic("its charge is on the contract")
+  said = dispute_note(shown, charge, check).words().list()
+  var days = List<Int>()
+  for at, word in said {
+    if months.contains(word.first_bytes(3)) and word.size >= 3 {
+      days.push(day_named(said[at - 1], word, said[at + 1]) else panic("{word} has no year"))
+    }
+  }
+
+  expect days[..3] == [1, 10, from].map(date => Int(december(date)))
+  expect days.last() == Int(december(from + more)) and days[2..] == days[2..].sorted()
 }

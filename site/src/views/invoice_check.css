@@ -1,6 +1,6 @@
 .findings { display: grid; grid-template-columns: repeat(auto-fit, minmax(min(22rem, 100%), 1fr)); gap: 1rem 2rem; align-items: start }
 .findings .stack { --gap: 0.75rem }
-.findings button { width: fit-content }
+.findings .stack > :global(button) { width: fit-content }
 .objections { margin: 0; padding-left: 1.1rem }
 .objections li { margin: 0.1rem 0 }
 

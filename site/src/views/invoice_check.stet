@@ -1,26 +1,15 @@
 // What the check of one invoice found: the totals, what to dispute, and every day.
 import fields
-import icons { Icon }
 import extra/data_table
-import widgets/toasts
 import ../rules/charge { Charge }
-import ../rules/invoice { Check, CheckedDay, Invoice }
+import ../rules/invoice { Check, CheckedDay }
 import ../rules/journey { Event, Journey }
 import ../rules/review { Review }
 import ../words
+import ./dispute_note { CopyNoteButton, objections_to }
 
 pub view InvoiceCheck(shown: Review, charge: Charge, check: Check) {
   live objections = objections_to(shown.invoice, check)
-
-  action copy_note() {
-    skip if running
-
-    if await Clipboard.write(dispute_note(shown, charge, check)) {
-      toasts.show("Copied. Paste it into your reply.", kind: :success)
-    } else {
-      toasts.show("This browser wouldn't copy it.", kind: :error)
-    }
-  }
 
   for earlier in shown.unmatched {
     <p class="alert warning">
@@ -42,7 +31,7 @@ pub view InvoiceCheck(shown: Review, charge: Charge, check: Check) {
         <ul class="objections">
           for objection in @objections { <li>{objection}</li> }
         </ul>
-        <button on.click={copy_note()}><Icon name={icons.copy_icon}/>"Copy a dispute note"</button>
+        <CopyNoteButton shown={shown} charge={charge} check={check}/>
       } else if shown.is_fine_to_pay() {
         <p class="success">"The moves and the contract support all of it."</p>
       }
@@ -55,56 +44,6 @@ pub view InvoiceCheck(shown: Review, charge: Charge, check: Check) {
     <DayBars days={check.days} charge={charge}/>
   </div>
   <DayTable days={check.days} charge={charge} journey={shown.container.journey}/>
-}
-
-fn objections_to(invoice: Invoice, check: Check) -> List<Text> {
-  var found = check.disputes().map(run => {
-    "{words.full_date_range(run.first.day, run.days)}: {run.first.finding.label}, {words.money(run.excess())} too much."
-  })
-
-  gap = invoice.total() - invoice.lines_total()
-  if gap > 0 {
-    found.push("The total is {words.money(gap)} more than its lines add up to.")
-  }
-
-  if gap < 0 {
-    found.push("The total already takes {words.money(-gap)} off its lines.")
-  }
-
-  found
-}
-
-fn dispute_note(shown: Review, charge: Charge, check: Check) -> Text {
-  var lines: List<Text> = [
-    "Invoice {shown.invoice.reference}: {charge.name} for {words.number(shown.container.number)}",
-    "",
-  ]
-  for step in [charge.starts, charge.stops] {
-    day = shown.container.journey.day_of(step)
-    lines.push("{step.label}: {day.map(words.full_date) else "not yet"}")
-  }
-
-  lines += [""] + objections_to(shown.invoice, check) + [""]
-  (lines + note_ending(shown, check)).join("\n")
-}
-
-fn note_ending(shown: Review, check: Check) -> List<Text> {
-  (payable, disputed) = (words.money(check.payable), words.money(check.disputed))
-  if check.payable == 0 or not shown.may_be_billed_twice() {
-    return ["We accept {payable} and dispute {disputed}."]
-  }
-
-  var lines = (shown.unmatched + shown.repeats).map(
-    other => "Invoice {other.reference} has some of the same days."
-  )
-  for other in shown.overlapping {
-    lines.push("This trip overlaps another of the same container, {words.trip_dates(other)}.")
-  }
-
-  lines + [
-    "",
-    "We dispute {disputed}. The other {payable} may be billed twice, so we don't accept it yet.",
-  ]
 }
 
 // The table below has the same figures, so screen readers skip this.
