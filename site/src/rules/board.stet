@@ -313,30 +313,10 @@ pub fn Board.overlapping(self, trip: Container) -> List<Journey> {
     .map(other => other.journey)
 }
 
-fn Container.has_a_day_of(self, invoice: Invoice) -> Bool {
+pub fn Container.has_a_day_of(self, invoice: Invoice) -> Bool {
   claim result == (any day: Day { asked_on(invoice.lines, day) > 0 and @takes_up(day) })
 
   invoice.billed_days().any(day => @journey.days[0] <= day <= (@journey.day_of(:returned) else day))
-}
-
-// The same container's trips that have a day that an invoice bills, if its own trip has none.
-pub fn Board.likelier_trips(self, own: Container, invoice: Invoice) -> List<Journey> {
-  claim every journey: Journey {
-    result.has(journey)
-      == (not own.has_a_day_of(invoice) and any other in @containers {
-        container_number.identity(other.number) == container_number.identity(own.number)
-          and other.has_a_day_of(invoice)
-          and other.journey == journey
-      })
-  }
-
-  if own.has_a_day_of(invoice) { return [] }
-  number = container_number.identity(own.number)
-  @containers
-    .filter(
-      other => container_number.identity(other.number) == number and other.has_a_day_of(invoice)
-    )
-    .map(other => other.journey)
 }
 
 // A trip with which this one would share a day that it doesn't yet, if it were saved. Its own saved

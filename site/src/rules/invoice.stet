@@ -48,7 +48,8 @@ pub spec fn Invoice.discount(self) -> Int {
   @lines.sum(line => (line.to - line.from + 1) * line.rate) - @total()
 }
 
-pub fn Invoice.shares_a_day_with(self, other: Invoice) -> Bool {
+// Whether some day is on a line of each. A line at $0 counts here, though not in `billed_days`.
+pub fn Invoice.lists_a_day_of(self, other: Invoice) -> Bool {
   claim result or every day: Day {
     asked_on(@lines, day) == 0 or asked_on(other.lines, day) == 0
   }
@@ -56,7 +57,7 @@ pub fn Invoice.shares_a_day_with(self, other: Invoice) -> Bool {
   @lines.any(own => other.lines.any(line => own.from <= line.to and line.from <= own.to))
 }
 
-// A line at no charge doesn't bill its days.
+// A line at $0 lists its days, but doesn't bill them.
 pub fn Invoice.billed_days(self) -> List<Day> {
   claim every day: Day { result.has(day) == (asked_on(@lines, day) > 0) }
 
@@ -87,6 +88,20 @@ pub fn billed_on(lines: [Line], day: Int) -> Cents {
   claim result == asked_on(lines, day)
 
   lines.sum(line => if line.covers(day) { line.rate } else { 0 })
+}
+
+pub fn lines_for(invoices: [Invoice], charge_id: Int) -> List<Line> {
+  invoices.filter(it => it.charge_id == charge_id).flat_map(it => it.lines)
+}
+
+// Pooling some invoices' lines doesn't change what they ask for a day.
+pub proof fn asked_together(invoices: [Invoice], charge_id: Int, day: Day) {
+  claim asked_on(invoices.filter(it => it.charge_id == charge_id).flat_map(it => it.lines), day)
+    == invoices.sum(it => if it.charge_id == charge_id { asked_on(it.lines, day) } else { 0 })
+
+  if not invoices.is_empty() {
+    asked_together(invoices[..invoices.size - 1], charge_id, day)
+  }
 }
 
 pub table Finding | label: Str {

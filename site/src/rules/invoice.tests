@@ -86,8 +86,8 @@ test "wrong days with a right one between them are disputed apart" {
 
 test "two invoices share a day only if a line of each has it" {
   split = invoice_of([line(100, 101, 30), line(104, 105, 30)])
-  expect split.shares_a_day_with(invoice_of([line(103, 104, 60)]))
-  expect not split.shares_a_day_with(invoice_of([line(102, 103, 30), line(106, 106, 30)]))
+  expect split.lists_a_day_of(invoice_of([line(103, 104, 60)]))
+  expect not split.lists_a_day_of(invoice_of([line(102, 103, 30), line(106, 106, 30)]))
 }
 
 test "a billed extra free day is called one, even if it's to come, but not once the charge stops" {

@@ -4,6 +4,7 @@ import ../testing/dates { december, in_december, january, on_days }
 import ./board { Board, Container, unsaved }
 import ./invoice { Invoice, Line }
 import ./review
+import ./warning
 
 type Few = Int where 0 <= it <= 5
 
@@ -72,7 +73,7 @@ test "an invoice for nothing is fine to pay just if its trip overlaps no other" 
   for id in board.containers.map(it => it.id) { board.save_invoice(id, invoice_for("P", 1, 1, 0)) }
 
   for at, found in review.all(board, january(9)).reversed() {
-    expect found.is_fine_to_pay() == shared_dates(trips).all(shared => shared.1 != at)
+    expect (found.verdict() == :fine_to_pay) == shared_dates(trips).all(shared => shared.1 != at)
   }
 }
 
@@ -93,7 +94,11 @@ test "an invoice points to the trips that have its billed days, unless its own h
     .filter(it => it.number() == trips[0].number())
     .map(it => it.dates())
     .filter(dates => billed.any(date => dates[0] <= date <= (dates.get(5) else 31)))
-  found = board.likelier_trips(board.containers[0], Invoice { ..invoice_for("P", 1, 1, 0), lines })
+  found = warning.likelier_trips(board, board.containers[0], Invoice {
+    ..invoice_for("P", 1, 1, 0),
+    lines,
+  })
+
   expect found
     == (if with_a_day.has(trips[0].dates()) {
       []

@@ -2,29 +2,34 @@
 import ./board { Board, Container, share_day }
 import ./charge { Charge }
 import ./invoice {
-  Check, Facts, Invoice, Line, asked_on, billed_on, excess_is_disputed, extra_days_are_named,
+  Check, Facts, Invoice, asked_on, asked_together, excess_is_disputed, extra_days_are_named,
+  lines_for,
 }
-import ./journey { Day, Journey }
+import ./journey { Day }
+import ./tariff { Cents }
+import ./warning { Warning, asked_in_all, both_bill, repeats_of }
 
-// `outcome` is none if the container's contract no longer has the invoice's charge. `unmatched` has
-// the earlier invoices like that which share a day with this one, and so may be for the same thing.
-// `repeats` has the later invoices that may bill one of its days again, and may have been paid
-// first. `overlapping` has the container's other trips that share a day with this one.
+// `outcome` is none if the container's contract no longer has the invoice's charge. `doubts` has
+// the warnings that it may be billed twice.
 pub data Review {
   container: Container,
   invoice: Invoice,
   outcome: (Charge, Check)?,
-  unmatched: List<Invoice>,
-  repeats: List<Invoice>,
-  overlapping: List<Journey>,
+  doubts: List<Warning>,
 }
 
-pub fn Review.may_be_billed_twice(self) -> Bool {
-  not (@unmatched.is_empty() and @repeats.is_empty() and @overlapping.is_empty())
+pub type Verdict = not_checked | dispute(Cents) | may_be_billed_twice | fine_to_pay
+
+pub fn Review.verdict(self) -> Verdict {
+  (_, check) = @outcome else return :not_checked
+  if check.disputed > 0 { return :dispute(check.disputed) }
+  if @doubts.is_empty() { :fine_to_pay } else { :may_be_billed_twice }
 }
 
-pub fn Review.is_fine_to_pay(self) -> Bool {
-  @outcome is some((_, check)) and check.disputed == 0 and not @may_be_billed_twice()
+// All that an invoice's check warns of. Looking for a likelier trip goes through the whole board
+// and changes no verdict, so `all` doesn't do it for every invoice.
+pub fn Review.warnings(self, board: Board) -> List<Warning> {
+  warning.likelier_trips(board, @container, @invoice).map(Warning.likelier_trip) + @doubts
 }
 
 // What the container's earlier invoices for the same charge have asked for a day.
@@ -36,11 +41,6 @@ spec fn asked_before(container: Container, at: Size, day: Day) -> Int {
       0
     }
   })
-}
-
-// What all of the container's invoices for a charge have asked for a day.
-spec fn asked_in_all(container: Container, charge_id: Int, day: Day) -> Int {
-  container.invoices.sum(it => if it.charge_id == charge_id { asked_on(it.lines, day) } else { 0 })
 }
 
 // What the contract asks for a day that has come, and no invoice has asked yet.
@@ -113,7 +113,7 @@ fn Review.of(board: Board, container: Container, at: Size, today: Day) -> Review
   }
 
   // An invoice is in doubt if an earlier one that can't be checked has any of its days.
-  claim if not result.may_be_billed_twice() {
+  claim if result.outcome is not none and result.doubts.is_empty() {
     every earlier in container.invoices[..at] {
       charges.any(charge => charge.id == earlier.charge_id) or every day: Day {
         asked_on(earlier.lines, day) == 0 or asked_on(billed.lines, day) == 0
@@ -122,30 +122,19 @@ fn Review.of(board: Board, container: Container, at: Size, today: Day) -> Review
   }
 
   // So it is if its trip has any day in common with another of the same container.
-  claim if not result.may_be_billed_twice() {
+  claim if result.doubts.is_empty() {
     every other in board.containers {
       other.id == container.id or every day: Day { not share_day(container, other, day) }
     }
   }
 
-  claim result.overlapping == board.overlapping(container)
-  claim result.repeats == repeats_of(container, at, charges)
-
-  // No doubt is raised by an invoice that can be checked.
-  claim every earlier in result.unmatched {
-    container.invoices[..at].has(earlier) and charges.all(charge => charge.id != earlier.charge_id)
-  }
+  claim result.doubts == warning.of_double_billing(board, container, at, charges)
 
   invoice = container.invoices[at]
   own = board.charges_of(container)
-  unmatched = container.invoices[..at].filter(earlier => {
-    own.all(it => it.id != earlier.charge_id) and earlier.shares_a_day_with(invoice)
-  })
-
-  repeats = repeats_of(container, at, own)
-  overlapping = board.overlapping(container)
+  doubts = warning.of_double_billing(board, container, at, own)
   charge = own.first_where(it => it.id == invoice.charge_id)
-    else return Review { container, invoice, outcome: none, unmatched, repeats, overlapping }
+    else return Review { container, invoice, outcome: none, doubts }
   earlier = lines_for(container.invoices[..at], charge.id)
   later = lines_for(container.invoices[at + 1..], charge.id)
   prove every day: Day { asked_on(earlier, day) == asked_before(container, at, day) } by {
@@ -185,72 +174,7 @@ fn Review.of(board: Board, container: Container, at: Size, today: Day) -> Review
       == still_open(container, charge, checked.day, today)
   }
 
-  Review { container, invoice, outcome: (charge, check), unmatched, repeats, overlapping }
-}
-
-spec fn both_bill(one: Invoice, other: Invoice, day: Day) -> Bool {
-  asked_on(one.lines, day) > 0 and asked_on(other.lines, day) > 0
-}
-
-// Whether another invoice bills one of this one's days, and either can't be checked, or is for the
-// same charge, whose invoices together bill too much for that day.
-spec fn is_repeat(
-  container: Container,
-  charges: [Charge],
-  billed: Invoice,
-  other: Invoice,
-) -> Bool {
-  any day: Day {
-    both_bill(billed, other, day) and match charges.first_where(it => it.id == other.charge_id) {
-      none => true
-      some(charge) => charge.id == billed.charge_id
-        and asked_in_all(container, charge.id, day) > charge.owed_on(container.journey, day)
-    }
-  }
-}
-
-fn repeats_of(container: Container, at: Size, charges: [Charge]) -> List<Invoice> {
-  require at < container.invoices.size
-  claim every other: Invoice {
-    result.has(other)
-      == (container.invoices[at + 1..].has(other)
-        and is_repeat(container, charges, container.invoices[at], other))
-  }
-
-  invoice = container.invoices[at]
-  later = container.invoices[at + 1..]
-  if later.is_empty() { return [] }
-  days = invoice.billed_days()
-  overbilled = match charges.first_where(it => it.id == invoice.charge_id) {
-    some(charge) => overbilled_among(days, container, charge)
-    none => []
-  }
-
-  later.filter(other => {
-    if charges.all(it => it.id != other.charge_id) {
-      days.any(day => billed_on(other.lines, day) > 0)
-    } else {
-      other.charge_id == invoice.charge_id
-        and overbilled.any(day => billed_on(other.lines, day) > 0)
-    }
-  })
-}
-
-fn overbilled_among(days: [Day], container: Container, charge: Charge) -> List<Day> {
-  claim every day: Day {
-    result.has(day)
-      == (days.has(day)
-        and asked_in_all(container, charge.id, day) > charge.owed_on(container.journey, day))
-  }
-
-  lines = lines_for(container.invoices, charge.id)
-  prove every day: Day {
-    asked_on(lines, day) == asked_in_all(container, charge.id, day)
-  } by {
-    asked_together(container.invoices, charge.id, day)
-  }
-
-  days.filter(day => billed_on(lines, day) > charge.due_on(container.journey, day))
+  Review { container, invoice, outcome: (charge, check), doubts }
 }
 
 // Invoices can be paid in any order, so this takes no notice of which was entered first.
@@ -268,7 +192,7 @@ pub proof fn fine_to_pay_is_not_billed_twice(
   spec other = container.invoices[other_at]
   spec found = Review.of(board, container, at, today)
 
-  require found.is_fine_to_pay() and both_bill(billed, other, day)
+  require found.verdict() == :fine_to_pay and both_bill(billed, other, day)
 
   // The other invoice can be checked.
   claim board.charges_of(container).any(charge => charge.id == other.charge_id)
@@ -310,19 +234,5 @@ proof fn no_later_share(
     prove every other in container.invoices[at + 1..] {
       other.charge_id != charge.id or asked_on(other.lines, day) == 0
     }
-  }
-}
-
-fn lines_for(invoices: [Invoice], charge_id: Int) -> List<Line> {
-  invoices.filter(it => it.charge_id == charge_id).flat_map(it => it.lines)
-}
-
-// Pooling some invoices' lines doesn't change what they ask for a day.
-proof fn asked_together(invoices: [Invoice], charge_id: Int, day: Day) {
-  claim asked_on(invoices.filter(it => it.charge_id == charge_id).flat_map(it => it.lines), day)
-    == invoices.sum(it => if it.charge_id == charge_id { asked_on(it.lines, day) } else { 0 })
-
-  if not invoices.is_empty() {
-    asked_together(invoices[..invoices.size - 1], charge_id, day)
   }
 }

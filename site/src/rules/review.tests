@@ -47,6 +47,13 @@ fn casts_doubt(drawn: [Drawn], own: Drawn, other: Drawn) -> Bool {
   })
 }
 
+fn later_references(found: Review) -> List<Text> {
+  found.doubts.filter_map(doubt => match doubt {
+    :later_for_same_charge(other) | :later_unchecked(other) => some(other.reference)
+    else => none
+  })
+}
+
 test "an invoice is fine to pay just if no day that it bills is overbilled or in doubt" (
   drawn: [Drawn; 4],
 ) {
@@ -60,8 +67,8 @@ test "an invoice is fine to pay just if no day that it bills is overbilled or in
       or drawn[..at].any(
         other => other.charge == :gone and other.dates().any(it => own.dates().has(it))
       )
-    expect found.is_fine_to_pay() == (is_right and not is_in_doubt)
-    expect found.repeats.map(it => it.reference)
+    expect (found.verdict() == :fine_to_pay) == (is_right and not is_in_doubt)
+    expect later_references(found)
       == [1, 2, 3].filter(it => it > at and casts_doubt(drawn, own, drawn[it])).map(it => "P{it}")
   }
 }

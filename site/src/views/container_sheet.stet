@@ -6,14 +6,16 @@ import ../rules/bill { Bill }
 import ../rules/board { Container, Refusal }
 import ../rules/dispatch { Depot }
 import ../rules/journey { Event }
+import ../rules/warning { Warning }
 import ../screen
 import ../words
 import ./container_form { ContainerDialog }
 import ./expected_form { ExpectedButton, ExpectedDialog, ExpectedLabel }
 import ./extra_days_form { ExtraDaysDialog }
 import ./moves_form { MovesForm }
-import ./parts { IconButton, OverlapWarnings, typing_guard }
+import ./parts { IconButton, typing_guard }
 import ./timeline { Timeline }
+import ./warnings { Warnings }
 
 pub view ContainerSheet(bill: Bill) {
   var is_editing_moves = false
@@ -75,7 +77,7 @@ pub view ContainerSheet(bill: Bill) {
         <Icon name={icons.x}/>
       </button>
     </header>
-    <OverlapWarnings others={desk.board.overlapping(@container)}/>
+    <Warnings warnings={desk.board.overlapping(@container).map(Warning.overlapping_trip)}/>
     <dl class="figures">
       if @container.journey.is_over() {
         <div><dt>"Final bill"</dt><dd>{words.money(bill.projected())}</dd></div>

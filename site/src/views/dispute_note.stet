@@ -5,6 +5,7 @@ import ../rules/charge { Charge }
 import ../rules/invoice { Check, Invoice }
 import ../rules/review { Review }
 import ../words
+import ./warnings
 
 // This is a port so that a test can stand in for a browser that refuses.
 pub port Copier {
@@ -67,18 +68,11 @@ fn dispute_note(shown: Review, charge: Charge, check: Check) -> Text {
 
 fn note_ending(shown: Review, check: Check) -> List<Text> {
   (payable, disputed) = (words.money(check.payable), words.money(check.disputed))
-  if check.payable == 0 or not shown.may_be_billed_twice() {
+  if check.payable == 0 or shown.doubts.is_empty() {
     return ["We accept {payable} and dispute {disputed}."]
   }
 
-  var lines = (shown.unmatched + shown.repeats).map(
-    other => "Invoice {other.reference} has some of the same days."
-  )
-  for other in shown.overlapping {
-    lines.push("This trip overlaps another of the same container, {words.trip_dates(other)}.")
-  }
-
-  lines + [
+  warnings.in_note(shown.doubts) + [
     "",
     "We dispute {disputed}. The other {payable} may be billed twice, so we don't accept it yet.",
   ]

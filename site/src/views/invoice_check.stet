@@ -11,12 +11,6 @@ import ./dispute_note { CopyNoteButton, objections_to }
 pub view InvoiceCheck(shown: Review, charge: Charge, check: Check) {
   live objections = objections_to(shown.invoice, check)
 
-  for earlier in shown.unmatched {
-    <p class="alert warning">
-      "Invoice {earlier.reference} has some of the same days, for a charge that's no longer on the "
-      "contract, so it isn't counted here. Choose its charge before you pay this one."
-    </p>
-  }
   <div class="findings">
     <div class="stack">
       <dl class="figures">
@@ -32,7 +26,7 @@ pub view InvoiceCheck(shown: Review, charge: Charge, check: Check) {
           for objection in @objections { <li>{objection}</li> }
         </ul>
         <CopyNoteButton shown={shown} charge={charge} check={check}/>
-      } else if shown.is_fine_to_pay() {
+      } else if shown.verdict() == :fine_to_pay {
         <p class="success">"The moves and the contract support all of it."</p>
       }
       if check.underbilled > 0 {

@@ -7,7 +7,8 @@ import ../rules/review { Review }
 import ../words
 import ./invoice_check { InvoiceCheck }
 import ./invoice_form { InvoiceDialog }
-import ./parts { IconButton, OverlapWarnings }
+import ./parts { IconButton }
+import ./warnings { Warnings }
 
 pub view InvoicesScreen() {
   var chosen_id: Int? = none
@@ -85,23 +86,7 @@ view Details(shown: Review, on.open) {
         on.click={if event.click_count <= 1 { delete() }}
       />
     </header>
-    for at, other in desk.board.likelier_trips(shown.container, shown.invoice) key at {
-      <p class="alert warning">
-        "None of its billed days is in this trip, but some fall in the trip {words.trip_dates(other)}. "
-        "Edit the invoice if it's for that one."
-      </p>
-    }
-    <OverlapWarnings others={shown.overlapping}/>
-    for later in shown.repeats {
-      <p class="alert warning">
-        "Invoice {later.reference} was entered later and bills some of the same days, "
-        if later.charge_id == shown.invoice.charge_id {
-          "so they may be billed twice. Check it before you pay this one."
-        } else {
-          "for a charge that's no longer on the contract. Choose its charge before you pay this one."
-        }
-      </p>
-    }
+    <Warnings warnings={shown.warnings(desk.board)}/>
     if shown.outcome is some((charge, check)) {
       <InvoiceCheck key={shown.invoice.id} shown={shown} charge={charge} check={check}/>
     } else {
@@ -122,13 +107,11 @@ view Subject(shown: Review) {
 view Summary(listed: Review, is_chosen: Bool, ...button) {
   <button class="plain summary" aria-current={if is_chosen { "true" }} ...>
     <strong>{listed.invoice.reference}</strong>
-    match listed.outcome {
-      none => <span class="badge warning">"Not checked"</span>
-      some((_, check)) if check.disputed > 0 => <span class="badge danger">
-        "Dispute {words.money(check.disputed)}"
-      </span>
-      some(_) if listed.is_fine_to_pay() => <span class="badge success">"Fine to pay"</span>
-      some(_) => <span class="badge warning">"May be billed twice"</span>
+    match listed.verdict() {
+      :not_checked => <span class="badge warning">"Not checked"</span>
+      :dispute(amount) => <span class="badge danger">"Dispute {words.money(amount)}"</span>
+      :may_be_billed_twice => <span class="badge warning">"May be billed twice"</span>
+      :fine_to_pay => <span class="badge success">"Fine to pay"</span>
     }
     <small><Subject shown={listed}/></small>
   </button>

@@ -5,7 +5,6 @@ import widgets/dialog
 import ../desk
 import ../rules/advice { Advice }
 import ../rules/board { Container }
-import ../rules/journey { Journey }
 import ../words
 
 // `label` is for screen readers, and says which thing the button acts on.
@@ -37,15 +36,6 @@ pub view FirstTruckDay(advice: Advice) {
   if advice.plan.first()?.day is some(day) and day != desk.today {
     " "
     <span style.white-space="nowrap">{words.when(day, desk.today)}</span>
-  }
-}
-
-pub view OverlapWarnings(others: [Journey]) {
-  for at, other in others key at {
-    <p class="alert warning overlap">
-      "This trip overlaps another of the same container, {words.trip_dates(other)}, so it may be "
-      "billed twice. Correct the dates, or delete one."
-    </p>
   }
 }
 
