@@ -1,5 +1,5 @@
 // The other trips and invoices that someone should look at before paying an invoice.
-import ./board { Board, Container }
+import ./board { Board, Container, share_day }
 import ./charge { Charge }
 import ./container_number
 import ./invoice { Invoice, asked_on, asked_together, billed_on, lines_for }
@@ -44,6 +44,27 @@ pub fn of_double_billing(
 
   claim every place, other in unchecked {
     result[trips.size + repeats.size + place] == :earlier_unchecked(other)
+  }
+
+  // An invoice is in doubt if its trip has any day in common with another of the same container.
+  claim if result.is_empty() {
+    every other in board.containers {
+      other.id == container.id or every day: Day { not share_day(container, other, day) }
+    }
+  }
+
+  // So it is if a later invoice repeats it.
+  claim if result.is_empty() {
+    every other in container.invoices[at + 1..] { not is_repeat(container, charges, billed, other) }
+  }
+
+  // So it is if it can be checked, and an earlier one that can't has any of its days.
+  claim if result.is_empty() and charges.any(charge => charge.id == billed.charge_id) {
+    every earlier in container.invoices[..at] {
+      charges.any(charge => charge.id == earlier.charge_id) or every day: Day {
+        asked_on(earlier.lines, day) == 0 or asked_on(billed.lines, day) == 0
+      }
+    }
   }
 
   charge_id = container.invoices[at].charge_id
@@ -91,7 +112,7 @@ pub spec fn both_bill(one: Invoice, other: Invoice, day: Day) -> Bool {
 
 // Whether another invoice bills one of this one's days, and either can't be checked, or is for the
 // same charge, whose invoices together bill too much for that day.
-spec fn is_repeat(
+pub spec fn is_repeat(
   container: Container,
   charges: [Charge],
   billed: Invoice,
@@ -107,7 +128,7 @@ spec fn is_repeat(
 }
 
 // The later invoices that may bill one of this one's days again.
-pub fn repeats_of(container: Container, at: Size, charges: [Charge]) -> List<Invoice> {
+fn repeats_of(container: Container, at: Size, charges: [Charge]) -> List<Invoice> {
   require at < container.invoices.size
   claim every other: Invoice {
     result.has(other)
