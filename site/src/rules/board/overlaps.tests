@@ -1,10 +1,9 @@
 // Compares what's made of one container's trips with a slow model that walks the calendar.
-import ../testing/boards { board_with, invoice_for, trip }
-import ../testing/dates { december, in_december, january, on_days }
-import ./board { Board, Container, unsaved }
-import ./invoice { Invoice, Line }
-import ./review
-import ./warning
+import ../../testing/boards { board_with, invoice_for, trip }
+import ../../testing/dates { december, in_december, january, on_days }
+import ../invoice { Line }
+import ../review
+import ../warning
 
 type Few = Int where 0 <= it <= 5
 
@@ -105,4 +104,19 @@ test "an invoice points to the trips that have its billed days, unless its own h
     } else {
       with_a_day.map(it => on_days(in_december(it)))
     })
+}
+
+test "a board that was saved with a container on two open trips can finish them, but not add a third" {
+  text = json.encode(with_containers(2)).replace(`"number":"2"`, `"number":"1"`)
+  var board = Board.from_backup(text) else panic("that's a board")
+  expect board.save_container(Container {
+    ..board.containers[0],
+    id: unsaved,
+  }) fails Refusal.already_out(on_days([20_000]))
+
+  board.change_container(2, it => it.record(on_days([20_000, 20_001])))
+  board.change_container(2, it => it.record(on_days(List.filled(6, 20_001))))
+  expect board.change_container(2, it => it.record(on_days([20_000]))) fails Refusal.already_out(
+    on_days([20_000])
+  )
 }
