@@ -74,7 +74,7 @@ pub fn refusal(reason: Refusal) -> Text {
     :no_contract => "That contract has been deleted."
     :no_charge => "That charge is no longer on the contract. Cancel, and open the form again."
     :contract_in_use => "A contract can't be deleted while containers are on it."
-    :already_out(other) => "That container is already on a trip {trip_dates(other)}."
+    :overlaps(other) => "That container is already on a trip {trip_dates(other)}."
     :not_ready => "That container is no longer ready for a truck here."
     :not_held => "That container is no longer waiting to be released or emptied."
     :no_truck => "No truck is free here today."

@@ -70,14 +70,14 @@ fn has_charges_for(contracts: [Contract], container: Container) -> Bool {
   })
 }
 
-// Another tab can change or remove what a form in this one is still showing. `already_out` has the
+// Another tab can change or remove what a form in this one is still showing. `overlaps` has the
 // trip that's in the way.
 pub type Refusal =
   | no_container
   | no_contract
   | no_charge
   | contract_in_use
-  | already_out(Journey)
+  | overlaps(Journey)
   | not_ready
   | not_held
   | no_truck
@@ -210,12 +210,6 @@ pub fn Board.remove_contract(edit self, id: Int) {
   @contracts.retain(contract => contract.id != id)
 }
 
-spec fn Board.open_trips(self, number: Text) -> Int {
-  @containers.count(
-    it => container_number.identity(it.number) == number and it.journey.days.size < event_count
-  )
-}
-
 // Adds a container, or replaces the one that has its id.
 pub fn Board.save_container(edit self, take container: Container) {
   spec entered = old container
@@ -240,21 +234,9 @@ pub fn Board.save_container(edit self, take container: Container) {
 
   claim has_no_new_shared_day(@containers, old @containers)
 
-  // No container is put on a second open trip. A board that was saved with two can keep them.
-  claim every number: Text { @open_trips(number) <= max(1, (old self).open_trips(number)) }
-
   if @contract(container.contract_id) is none { fail Refusal.no_contract }
   if not has_charges_for(@contracts, container) { fail Refusal.no_charge }
-  if @clash_with(container) is some(other) { fail Refusal.already_out(other.journey) }
-
-  // Two open trips would share the day after the last that can be recorded.
-  prove every other in @containers {
-    if share_day(entered, other, latest_day + 1) {
-      entered.id != unsaved
-        and @container(entered.id) is some(own)
-        and share_day(own, other, latest_day + 1)
-    }
-  }
+  if @clash_with(container) is some(other) { fail Refusal.overlaps(other.journey) }
 
   @reserve(@containers.flat_map(other => other.ids()) + container.ids())
   container.id = @id_for(container.id)

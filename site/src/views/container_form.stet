@@ -90,7 +90,7 @@ pub view ContainerDialog(existing: Container?, on.close) {
 // The board would refuse it anyway, but this says so in the form.
 fn check_days(trip: Container) {
   if desk.board.clash_with(trip) is some(other) {
-    entry.mistake(words.refusal(:already_out(other.journey)))
+    entry.mistake(words.refusal(:overlaps(other.journey)))
   }
 }
 

@@ -1,6 +1,9 @@
 // A container is on one trip at a time. These find the trips of one that have a day in common.
 part of board
 
+// 31 December 9999.
+const last_day_of_calendar: Day = 2_932_896
+
 // A trip takes up every day from its landing to its return. An open trip has no last day.
 spec fn Container.takes_up(self, day: Day) -> Bool {
   @journey.days[0] <= day and day <= (@journey.days.get(event_count - 1) else day)
@@ -26,8 +29,9 @@ spec fn has_no_new_shared_day(now: [Container], before: [Container]) -> Bool {
   }
 }
 
-// An open trip runs on past any date that can be recorded.
-fn Container.last_day(self) -> Day { @journey.day_of(:returned) else (latest_day + 1) }
+// An open trip runs on to the end of the calendar. `latest_day` wouldn't do, since an invoice in a
+// backup can have days after that.
+fn Container.last_day(self) -> Day { @journey.day_of(:returned) else last_day_of_calendar }
 
 // The first and last days that two trips of one container have in common.
 fn Container.shared_days(self, other: Container) -> (Day, Day)? {
@@ -42,7 +46,7 @@ fn Container.shared_days(self, other: Container) -> (Day, Day)? {
 pub fn Container.has_a_day_of(self, invoice: Invoice) -> Bool {
   claim result == (any day: Day { asked_on(invoice.lines, day) > 0 and @takes_up(day) })
 
-  invoice.billed_days().any(day => @journey.days[0] <= day <= (@journey.day_of(:returned) else day))
+  invoice.billed_days().any(day => @journey.days[0] <= day <= @last_day())
 }
 
 // The same container's other trips that have a day in common with this one. No change can add to

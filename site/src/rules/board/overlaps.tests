@@ -112,11 +112,11 @@ test "a board that was saved with a container on two open trips can finish them,
   expect board.save_container(Container {
     ..board.containers[0],
     id: unsaved,
-  }) fails Refusal.already_out(on_days([20_000]))
+  }) fails Refusal.overlaps(on_days([20_000]))
 
   board.change_container(2, it => it.record(on_days([20_000, 20_001])))
   board.change_container(2, it => it.record(on_days(List.filled(6, 20_001))))
-  expect board.change_container(2, it => it.record(on_days([20_000]))) fails Refusal.already_out(
+  expect board.change_container(2, it => it.record(on_days([20_000]))) fails Refusal.overlaps(
     on_days([20_000])
   )
 }

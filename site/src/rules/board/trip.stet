@@ -12,12 +12,10 @@ pub fn Container.record(edit self, take journey: Journey) {
     expected_day: @expected_day,
   })
 
+  // Only the dispatcher says that a container is ready. A move can only clear that.
   spec kampala = Int(Depot.kampala.arrival)
   spec is_same_depot = ((old journey).days.size > kampala) == ((old @journey).days.size > kampala)
   claim @is_ready == (old @is_ready and is_same_depot)
-
-  // Only the dispatcher says that a container is ready. No move does.
-  claim if @is_ready { old @is_ready }
 
   // A corrected date keeps the expected day, and a move to another stage clears it.
   spec is_same_stage = (old journey).days.size == (old @journey).days.size
