@@ -84,11 +84,6 @@ pub type Refusal =
   | out_of_date
   | changed_meanwhile
 
-// A form saves all of its fields, so it may only replace what it was opened with.
-pub fn check_unchanged<T: Equal>(now: T, opened_with: T) {
-  if now != opened_with { fail Refusal.out_of_date }
-}
-
 pub fn Board.new() -> Board {
   Board {
     contracts: [],

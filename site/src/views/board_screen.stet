@@ -8,8 +8,9 @@ import ../screen
 import ../words
 import ./card { Card }
 import ./container_form { ContainerDialog }
+import ./form { FormDialog }
 import ./moves_form { MovesForm }
-import ./parts { FirstTruckDay, FormDialog, Numbers }
+import ./parts { FirstTruckDay, Numbers }
 import ./times_form { TimesDialog }
 
 // A container leaves the last column after this long, or that would grow for ever.
@@ -89,7 +90,7 @@ pub view BoardScreen() {
     <FormDialog aria-label="Dates on the way" on.close={@skipping = none}>
       <h2>"When did {words.number(container.number)} get there?"</h2>
       <p class="muted">"It has skipped a stage. Charges start and stop on these dates."</p>
-      <MovesForm key={id} container={container} arrived={stage} on.done={@skipping = none}/>
+      <MovesForm key={id} container={container} arrived={stage} on.close={@skipping = none}/>
     </FormDialog>
   }
 }

@@ -1,32 +1,27 @@
 // Adds a container, or changes the number, cargo or contract of one that's on the board.
 import time
 import ../desk
-import ../rules/board { Container, check_unchanged, unsaved }
+import ../rules/board { Container, unsaved }
 import ../rules/container_number
 import ../rules/entry
 import ../words
-import ./parts { FormDialog, FormEnd }
+import ./form { FormDialog, FormEnd, saver }
 
 pub view ContainerDialog(existing: Container?, on.close) {
-  var opened_with = existing.map(details)
   var number = words.number(existing?.number else "")
   var cargo: Text = existing?.cargo else ""
   var contract_id: Int? = existing?.contract_id else desk.board.contracts.first()?.id
   var landed: time.Date? = time.Date.from_day_number(desk.today)
   var is_released = true
-  var problem: Text? = none
   live title = if existing is none { "Add a container" } else { "Edit container" }
+  live saving =
+    saver(if existing is some(it) { :details(it.id) } else { :nothing }, on.saved: on.close())
 
   fn save() {
-    is_saved = (if existing is some(container) { update(container) } else { add() }) catch mistake {
-      @problem = mistake.message
-      return
-    }
-
-    if is_saved { on.close() }
+    if existing is some(container) { update(container) } else { add() }
   }
 
-  fn add() -> Bool {
+  fn add() {
     container = Container {
       id: unsaved,
       number: entry.plain_number(@number),
@@ -37,18 +32,19 @@ pub view ContainerDialog(existing: Container?, on.close) {
     }
 
     check_days(container)
-    desk.change("Added {words.number(container.number)}.", board => board.save_container(container))
+    @saving.save(
+      "Added {words.number(container.number)}.",
+      board => board.save_container(container),
+    )
   }
 
-  fn update(container: Container) -> Bool {
+  fn update(container: Container) {
     new_number = entry.plain_number(@number)
     check_days(Container { ..container, number: new_number })
     new_contract = @contract_id else entry.mistake("Choose a contract.")
     new_cargo: Text = @cargo.trim()
-    seen = @opened_with
-    desk.change("Saved {words.number(new_number)}.", board => {
+    @saving.save("Saved {words.number(new_number)}.", board => {
       board.change_container(container.id, it => {
-        check_unchanged(some(details(it)), seen)
         (it.number, it.cargo) = (new_number, new_cargo)
         it.put_on(new_contract)
       })
@@ -57,7 +53,7 @@ pub view ContainerDialog(existing: Container?, on.close) {
 
   <FormDialog aria-label={@title} on.close={on.close()}>
     <h2>{@title}</h2>
-    <form on.submit={save()}>
+    <form on.submit={@saving.submit(() => save())}>
       <label>
         "Container number"
         <input value={edit @number} maxlength="20" placeholder="ABCU 123456 0" autocomplete="off"/>
@@ -82,7 +78,7 @@ pub view ContainerDialog(existing: Container?, on.close) {
         <label>"Landed at Mombasa" <input type="date" value={edit @landed}/></label>
         <label><input type="checkbox" checked={edit @is_released}/>"Released by customs"</label>
       }
-      <FormEnd problem={@problem} save="Save container" on.cancel={on.close()}/>
+      <FormEnd problem={@saving.problem} save="Save container" on.cancel={on.close()}/>
     </form>
   </FormDialog>
 }
@@ -92,8 +88,4 @@ fn check_days(trip: Container) {
   if desk.board.clash_with(trip) is some(other) {
     entry.mistake(words.refusal(:overlaps(other.journey)))
   }
-}
-
-fn details(container: Container) -> (Text, Text, Int) {
-  (container.number, container.cargo, container.contract_id)
 }

@@ -12,8 +12,9 @@ import ../words
 import ./container_form { ContainerDialog }
 import ./expected_form { ExpectedButton, ExpectedDialog, ExpectedLabel }
 import ./extra_days_form { ExtraDaysDialog }
+import ./form { typing_guard }
 import ./moves_form { MovesForm }
-import ./parts { IconButton, typing_guard }
+import ./parts { IconButton }
 import ./timeline { Timeline }
 import ./warnings { Warnings }
 
@@ -93,7 +94,7 @@ pub view ContainerSheet(bill: Bill) {
     <h3>"Moves"</h3>
     if @is_editing_moves {
       <div on.input={@guard.note_typing()}>
-        <MovesForm key={@container.id} container={@container} on.done={stop_editing_moves()}/>
+        <MovesForm key={@container.id} container={@container} on.close={stop_editing_moves()}/>
       </div>
     } else {
       <Moves bill={bill}/>

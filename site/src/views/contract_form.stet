@@ -1,38 +1,26 @@
 // Enters a new contract, or changes one.
 import icons { Icon }
 import ../desk
-import ../rules/board { Contract, check_unchanged }
 import ../rules/charge { Kind }
 import ../rules/contract_draft { BandDraft, ChargeDraft, ContractDraft, max_bands }
 import ../rules/journey { Event }
 import ../words
-import ./parts { FormDialog, FormEnd, RemoveButton }
+import ./form { FormDialog, FormEnd, saver }
+import ./parts { RemoveButton }
 
 pub view ContractDialog(start: ContractDraft, on.close) {
   var draft = start
-  var opened_with: Contract? = desk.board.contract(start.id)
-  var problem: Text? = none
   live users = desk.board.users_of(start.id)
+  live saving = saver(:contract(start.id), on.saved: on.close())
 
   fn save() {
-    contract = @draft.finished() catch mistake {
-      @problem = mistake.message
-      return
-    }
-
-    seen = @opened_with
-    is_saved = desk.change("Saved {contract.name}.", board => {
-      now: Contract? = board.contract(contract.id)
-      if now is not none { check_unchanged(now, seen) }
-      board.save_contract(contract)
-    })
-
-    if is_saved { on.close() }
+    contract = @draft.finished()
+    @saving.save("Saved {contract.name}.", board => board.save_contract(contract))
   }
 
   <FormDialog class="wide-dialog" aria-label="Contract terms" on.close={on.close()}>
     <h2>"Contract terms"</h2>
-    <form on.submit={save()}>
+    <form on.submit={@saving.submit(() => save())}>
       <label>"Contract name" <input value={edit @draft.name} maxlength="60"/></label>
       for at in 0..@draft.charges.size {
         <ChargeFields charge={edit @draft.charges[at]} on.remove={_ = @draft.charges.remove(at)}/>
@@ -54,7 +42,7 @@ pub view ContractDialog(start: ContractDraft, on.close) {
           "For new terms that apply only from now on, duplicate the contract."
         </p>
       }
-      <FormEnd problem={@problem} save="Save contract" on.cancel={on.close()}/>
+      <FormEnd problem={@saving.problem} save="Save contract" on.cancel={on.close()}/>
     </form>
   </FormDialog>
 }

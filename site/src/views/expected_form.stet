@@ -1,38 +1,26 @@
 // The day when a container is expected to be released or emptied.
 import time
 import ../desk
-import ../rules/board { Container, ExpectedDay, check_unchanged }
+import ../rules/board { Container, ExpectedDay }
 import ../rules/dispatch { Depot }
 import ../rules/entry
 import ../words
-import ./parts { FormDialog, FormEnd }
+import ./form { FormDialog, FormEnd, saver }
 
 pub view ExpectedDialog(container: Container, on.close) {
-  var opened_with = (container.journey.latest(), container.expected_day)
+  var had_day = container.expected_day is not none
   var depot = Depot.last_reached(container.journey)
   var date = container.expected_day.map(day => time.Date.from_day_number(day))
-  var problem: Text? = none
+  live saving = saver(:expected_day(container.id), on.saved: on.close())
 
   fn save() {
     desk.read_clock()
-    day = entry.coming_day(@date, "The expected day", desk.today) catch mistake {
-      @problem = mistake.message
-      return
-    }
-
-    set(day)
+    set(entry.coming_day(@date, "The expected day", desk.today))
   }
 
   fn set(day: ExpectedDay?) {
-    (id, seen) = (container.id, @opened_with)
-    is_saved = desk.change("", board => {
-      board.change_container(id, it => {
-        check_unchanged((it.journey.latest(), it.expected_day), seen)
-        it.expect_on(day)
-      })
-    })
-
-    if is_saved { on.close() }
+    id = container.id
+    @saving.save("", board => board.change_container(id, it => it.expect_on(day)))
   }
 
   <FormDialog aria-label="Expected day" on.close={on.close()}>
@@ -41,14 +29,14 @@ pub view ExpectedDialog(container: Container, on.close) {
       "It's planned for from that day, but never before tomorrow. It can only be sent once it's "
       "marked ready."
     </p>
-    <form on.submit={save()}>
+    <form on.submit={@saving.submit(() => save())}>
       <label>"Expected on" <input type="date" value={edit @date}/></label>
-      if @opened_with.1 is not none {
+      if @had_day {
         <p>
           <button type="button" class="link" on.click={set(none)}>"Remove the expected day"</button>
         </p>
       }
-      <FormEnd problem={@problem} save="Save day" on.cancel={on.close()}/>
+      <FormEnd problem={@saving.problem} save="Save day" on.cancel={on.close()}/>
     </form>
   </FormDialog>
 }

@@ -1,36 +1,24 @@
 // The free days that one trip has been granted on top of its contract's.
 import ../desk
-import ../rules/board { Container, check_unchanged }
+import ../rules/board { Container }
 import ../rules/entry { Grant }
 import ../words
-import ./parts { FormDialog, FormEnd }
+import ./form { FormDialog, FormEnd, saver }
 
 pub view ExtraDaysDialog(container: Container, on.close) {
-  var opened_with = (container.contract_id, container.extra_days)
   var rows = desk.board.contract_of(container).charges.map(charge => Grant {
     charge,
     days: container.extra_days.get(charge.id).map(days => "{days}") else "",
   })
 
-  var problem: Text? = none
+  live saving = saver(:extra_days(container.id), on.saved: on.close())
 
   fn save() {
-    extra_days = entry.extra_days(@rows) catch mistake {
-      @problem = mistake.message
-      return
-    }
-
-    (id, seen) = (container.id, @opened_with)
-    done = "Saved the extra free days of {words.number(container.number)}."
-    is_saved = desk.change(done, board => {
-      board.change_container(id, it => {
-        check_unchanged(it.contract_id, seen.0)
-        check_unchanged(it.extra_days, seen.1)
-        it.extra_days = extra_days
-      })
+    extra_days = entry.extra_days(@rows)
+    id = container.id
+    @saving.save("Saved the extra free days of {words.number(container.number)}.", board => {
+      board.change_container(id, it => it.extra_days = extra_days)
     })
-
-    if is_saved { on.close() }
   }
 
   <FormDialog aria-label="Extra free days" on.close={on.close()}>
@@ -39,7 +27,7 @@ pub view ExtraDaysDialog(container: Container, on.close) {
       "They come straight after the contract's own free days, on this trip alone, and don't put off "
       "the higher rates. Blank or 0 removes them."
     </p>
-    <form on.submit={save()}>
+    <form on.submit={@saving.submit(() => save())}>
       for at in 0..@rows.size {
         charge = @rows[at].charge
         <label>
@@ -55,7 +43,7 @@ pub view ExtraDaysDialog(container: Container, on.close) {
           />
         </label>
       }
-      <FormEnd problem={@problem} save="Save extra days" on.cancel={on.close()}/>
+      <FormEnd problem={@saving.problem} save="Save extra days" on.cancel={on.close()}/>
     </form>
   </FormDialog>
 }

@@ -1,8 +1,10 @@
 // What has to be true of every form. A new form needs a row in `Form`.
+import json
 import test_tabs { BrowserTab, css, open_tab, role }
+import ../rules/sample
 import ../testing/boards { board_with, trip }
-import ../testing/dates { clock_on, december, january }
-import ../testing/page { drag_to, open_board }
+import ../testing/dates { clock_on, december, default_today, january }
+import ../testing/page { drag_to, open_board, stored_board }
 
 with test_tabs
 
@@ -72,6 +74,26 @@ test "a form never replaces what was saved while it was open, and keeps what was
   expect theirs is not none and saved_board(second) == theirs
   expect first.value(form.field) == form.mine
   expect first.has_text(css(".toast"), "changed since this form was opened")
+}
+
+test "a form brings back a deleted contract or invoice, but not a deleted container" {
+  set_time_limit(3m)
+  form = each(Form.contract, Form.invoice, Form.container, Form.dates, Form.expected, Form.extra)
+  tab = open_form(form)
+  tab.type(form.field, form.mine)
+  var theirs = sample.board(default_today)
+  for id in theirs.containers[..9].map(it => it.id) { theirs.remove_container(id) }
+
+  theirs.remove_contract(theirs.contracts[0].id)
+  theirs.remove_invoice(theirs.containers[0].invoices[1].id)
+  tab.store(:local, "board", json.encode(theirs), is_heard: false)
+  tab.click(form.save)
+  saved = stored_board(tab)
+  match form {
+    :contract => expect saved.contracts.last()?.name == "Pwani Lines 20 ft"
+    :invoice => expect saved.containers[0].invoices.last()?.reference == "NS-20417"
+    else => expect saved == theirs and tab.is_visible("That container is no longer on the board.")
+  }
 }
 
 test "a form is saved as usual after another tab has changed something else" {

@@ -3,16 +3,17 @@ import icons { Icon }
 import text_search
 import widgets/combobox
 import ../desk
-import ../rules/board { Container, check_unchanged }
+import ../rules/board { Container }
 import ../rules/container_number { identity }
+import ../rules/entry
 import ../rules/invoice_draft { InvoiceDraft, LineDraft }
 import ../words
-import ./parts { FormDialog, FormEnd, RemoveButton }
+import ./form { FormDialog, FormEnd, saver }
+import ./parts { RemoveButton }
 
-pub view InvoiceDialog(start: InvoiceDraft, on.saved, on.cancel) {
+// `on.close` says whether the invoice was saved.
+pub view InvoiceDialog(start: InvoiceDraft, on.close: Bool) {
   var draft = start
-  var opened_with = desk.board.invoice(start.id)
-  var problem: Text? = none
   live container = desk.board.containers.first_where(it => it.id == @draft.container_id)
   live charges = if @container is some(chosen) {
     desk.board.contract_of(chosen).charges
@@ -22,32 +23,20 @@ pub view InvoiceDialog(start: InvoiceDraft, on.saved, on.cancel) {
 
   // A charge that was chosen for another container, or has left the contract, counts as blank.
   live charge_id = @charges.first_where(charge => charge.id == @draft.charge_id)?.id
+  live saving = saver(:invoice(start.id), on.saved: on.close(true))
 
   fn save() {
-    container_id = @container?.id else {
-      @problem = "Choose a container from the list."
-      return
-    }
-
+    container_id = @container?.id else entry.mistake("Choose a container from the list.")
     @draft.charge_id = @charge_id
-    invoice = @draft.finished() catch mistake {
-      @problem = mistake.message
-      return
-    }
-
-    seen = @opened_with
-    is_saved = desk.change("Checked invoice {invoice.reference}.", board => {
-      now = board.invoice(invoice.id)
-      if now is not none { check_unchanged(now, seen) }
+    invoice = @draft.finished()
+    @saving.save("Checked invoice {invoice.reference}.", board => {
       board.save_invoice(container_id, invoice)
     })
-
-    if is_saved { on.saved() }
   }
 
-  <FormDialog class="wide-dialog" aria-label="Invoice" on.close={on.cancel()}>
+  <FormDialog class="wide-dialog" aria-label="Invoice" on.close={on.close(false)}>
     <h2>"Enter the invoice as it's printed"</h2>
-    <form on.submit={save()}>
+    <form on.submit={@saving.submit(() => save())}>
       <div class="fields">
         <label>"Invoice number" <input value={edit @draft.reference} maxlength="40"/></label>
         <ContainerPicker
@@ -84,7 +73,7 @@ pub view InvoiceDialog(start: InvoiceDraft, on.saved, on.cancel) {
           value={edit @draft.stated_total}
         />
       </label>
-      <FormEnd problem={@problem} save="Check it" on.cancel={on.cancel()}/>
+      <FormEnd problem={@saving.problem} save="Check it" on.cancel={on.close(false)}/>
     </form>
   </FormDialog>
 }

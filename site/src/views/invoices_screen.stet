@@ -17,8 +17,11 @@ pub view InvoicesScreen() {
   live chosen = @reviews.first_where(it => it.invoice.id == @chosen_id) else @reviews.first()
 
   // A new invoice is first in the list, which is the one that shows when none is chosen.
-  fn show_saved(id: Int) {
-    @chosen_id = if id == unsaved { none } else { id }
+  fn stop_editing(id: Int, is_saved: Bool) {
+    if is_saved {
+      @chosen_id = if id == unsaved { none } else { id }
+    }
+
     @editing = none
   }
 
@@ -35,12 +38,7 @@ pub view InvoicesScreen() {
     </button>
   </header>
   if @editing is some(draft) {
-    <InvoiceDialog
-      key={draft.id}
-      start={draft}
-      on.saved={show_saved(draft.id)}
-      on.cancel={@editing = none}
-    />
+    <InvoiceDialog key={draft.id} start={draft} on.close={stop_editing(draft.id, value)}/>
   }
   if @chosen is some(shown) {
     <div class="invoices">

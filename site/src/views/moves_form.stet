@@ -1,42 +1,32 @@
 // The dates of a container's events, to enter or correct.
 import time
 import ../desk
-import ../rules/board { Container, check_unchanged }
+import ../rules/board { Container }
 import ../rules/entry
 import ../rules/journey { Day, Event }
 import ../words
-import ./parts { FormEnd }
+import ./form { FormEnd, saver }
 
 // With `arrived`, the form asks how the container got as far as that event, which starts as today.
-pub view MovesForm(container: Container, arrived: Event? = none, on.done) {
-  var opened_with = container.journey
+pub view MovesForm(container: Container, arrived: Event? = none, on.close) {
   var dates = first_dates(container, arrived, desk.today)
-  var problem: Text? = none
+  live saving = saver(:moves(container.id), on.saved: on.close())
 
   fn save() {
-    journey = entry.moves(@dates, desk.today) catch mistake {
-      @problem = mistake.message
-      return
-    }
-
-    (id, seen) = (container.id, @opened_with)
-    is_saved = desk.change("Saved the moves of {words.number(container.number)}.", board => {
-      board.change_container(id, it => {
-        check_unchanged(it.journey, seen)
-        it.record(journey)
-      })
+    journey = entry.moves(@dates, desk.today)
+    id = container.id
+    @saving.save("Saved the moves of {words.number(container.number)}.", board => {
+      board.change_container(id, it => it.record(journey))
     })
-
-    if is_saved { on.done() }
   }
 
-  <form on.submit={save()}>
+  <form on.submit={@saving.submit(() => save())}>
     <div class="fields">
       for at in 0..@dates.size {
         <label>{Event.all[at].label} <input type="date" value={edit @dates[at]}/></label>
       }
     </div>
-    <FormEnd problem={@problem} save="Save moves" on.cancel={on.done()}/>
+    <FormEnd problem={@saving.problem} save="Save moves" on.cancel={on.close()}/>
   </form>
 }
 

@@ -1,7 +1,5 @@
 // Small pieces that several screens share.
 import icons { Icon }
-import router
-import widgets/dialog
 import ../desk
 import ../rules/advice { Advice }
 import ../rules/board { Container }
@@ -37,54 +35,4 @@ pub view FirstTruckDay(advice: Advice) {
     " "
     <span style.white-space="nowrap">{words.when(day, desk.today)}</span>
   }
-}
-
-// Keeps a form's typing from being lost to a stray key, a click outside or a reload.
-pub helper typing_guard() {
-  var has_typing = false
-
-  task ask_before_reload {
-    run while @has_typing
-
-    await router.ask_before_leaving("Leave without saving?")
-  }
-
-  pub fn note_typing() { @has_typing = true }
-
-  pub fn reset() { @has_typing = false }
-
-  pub fn may_close() -> Bool {
-    not @has_typing
-      or await dialog.confirm(
-        "Discard what you've typed?",
-        accept: "Discard",
-        decline: "Keep editing",
-        is_destructive: true,
-      )
-  }
-}
-
-// A dialog that holds a form.
-pub view FormDialog(on.close, children: view(), ...dialog) {
-  live guard = typing_guard()
-
-  <dialog.AlertDialog
-    on.input={@guard.note_typing()}
-    on.close={if await @guard.may_close() { await on.close() }}
-    ...
-  >
-    children()
-  </dialog.AlertDialog>
-}
-
-// The end of a form: what's wrong with it, if anything, and its buttons.
-pub view FormEnd(problem: Text?, save: Str, on.cancel) {
-  // The focus brings the message into view, at the end of a long form.
-  if problem is some(message) {
-    <p key={message} class="alert danger" role="alert" tabindex="-1" autofocus>{message}</p>
-  }
-  <footer>
-    <button type="button" on.click={on.cancel()}>"Cancel"</button>
-    <button class="primary">{save}</button>
-  </footer>
 }

@@ -2,49 +2,37 @@
 import icons { Icon }
 import time
 import ../desk
-import ../rules/board { check_unchanged }
 import ../rules/dispatch { Depot }
 import ../rules/entry
 import ../rules/trucks { Gap, Trucks }
-import ./parts { FormDialog, FormEnd, RemoveButton }
+import ./form { FormDialog, FormEnd, saver }
+import ./parts { RemoveButton }
 
 pub view TrucksDialog(depot: Depot, on.close) {
-  var opened_with = desk.board.trucks[Int(depot)]
-  var first_date: time.Date? = time.Date.from_day_number(max(@opened_with.first_day, desk.today))
-  var gap: Gap? = @opened_with.gap
-  var bookings = @opened_with.bookings(desk.today).map(((day, count)) => {
+  live saved = desk.board.trucks[Int(depot)]
+  var first_date: time.Date? = time.Date.from_day_number(max(@saved.first_day, desk.today))
+  var gap: Gap? = @saved.gap
+  var bookings = @saved.bookings(desk.today).map(((day, count)) => {
     entry.Booking { date: time.Date.from_day_number(day), trucks: "{count}" }
   })
 
-  var problem: Text? = none
+  live saving = saver(:trucks(depot), on.saved: on.close())
 
-  fn entered() -> Trucks {
-    Trucks {
+  fn save() {
+    desk.read_clock()
+    trucks = Trucks {
       first_day: entry.coming_day(@first_date, "The next truck", desk.today),
       gap: @gap else entry.mistake("Enter the days between trucks."),
       booked: entry.bookings(@bookings, desk.today),
     }
-  }
 
-  fn save() {
-    desk.read_clock()
-    trucks = entered() catch mistake {
-      @problem = mistake.message
-      return
-    }
-
-    (at, seen) = (depot, @opened_with)
-    is_saved = desk.change("", board => {
-      check_unchanged(board.trucks[Int(at)], seen)
-      board.set_trucks(at, trucks)
-    })
-
-    if is_saved { on.close() }
+    at = depot
+    @saving.save("", board => board.set_trucks(at, trucks))
   }
 
   <FormDialog aria-label="Trucks" on.close={on.close()}>
     <h2>"Trucks from {depot.place}"</h2>
-    <form on.submit={save()}>
+    <form on.submit={@saving.submit(() => save())}>
       <h3>"The regular truck"</h3>
       <label>"Next truck is free on" <input type="date" value={edit @first_date}/></label>
       <label>"Days between trucks after that" <input inputmode="numeric" value={edit @gap}/></label>
@@ -59,7 +47,7 @@ pub view TrucksDialog(depot: Depot, on.close) {
       <button type="button" class="link" on.click={@bookings.push(entry.Booking {})}>
         "Add a booking"
       </button>
-      <FormEnd problem={@problem} save="Save trucks" on.cancel={on.close()}/>
+      <FormEnd problem={@saving.problem} save="Save trucks" on.cancel={on.close()}/>
     </form>
   </FormDialog>
 }
