@@ -14,7 +14,7 @@ import ./expected_form { ExpectedButton, ExpectedDialog, ExpectedLabel }
 import ./extra_days_form { ExtraDaysDialog }
 import ./form { typing_guard }
 import ./moves_form { MovesForm }
-import ./parts { IconButton }
+import ./parts { IconButton, SinglePressButton }
 import ./timeline { Timeline }
 import ./warnings { Warnings }
 
@@ -153,11 +153,7 @@ view Moves(bill: Bill) {
 view NextMoveButton(container: Container) {
   next = Event.all.get(container.journey.days.size) else return
 
-  // The button offers the following move at once, so a double click would record two.
-  <button
-    class="primary"
-    on.click={if event.click_count <= 1 { desk.move_container(container.id, next) }}
-  >
+  <SinglePressButton class="primary" on.press={desk.move_container(container.id, next)}>
     "{next.label} today"
-  </button>
+  </SinglePressButton>
 }

@@ -9,7 +9,7 @@ import ../screen
 import ../words
 import ./choices_table { ChoicesTable }
 import ./expected_form { ExpectedButton, ExpectedDialog, ExpectedLabel }
-import ./parts { FirstTruckDay, Numbers }
+import ./parts { FirstTruckDay, Numbers, SinglePressButton }
 import ./trucks_form { TrucksDialog }
 
 pub view DispatchScreen() {
@@ -152,21 +152,15 @@ view Plan(advice: Advice, choice: Choice) {
   </div>
 }
 
-// Send offers the next container at once, so a double click would send two.
 view SendButtons(depot: Depot, leaving: [Container]) {
   <div class="send panel">
-    <button
-      class="primary"
-      on.click={if event.click_count <= 1 { desk.send(depot, leaving[0].id) }}
-    >
+    <SinglePressButton class="primary" on.press={desk.send(depot, leaving[0].id)}>
       "Send {words.number(leaving[0].number)} today"
-    </button>
+    </SinglePressButton>
     if leaving.size > 1 {
-      <button
-        on.click={if event.click_count <= 1 { desk.send_all(depot, leaving.map(it => it.id)) }}
-      >
+      <SinglePressButton on.press={desk.send_all(depot, leaving.map(it => it.id))}>
         "Send all"
-      </button>
+      </SinglePressButton>
       <p class="note">"That sends the {leaving.size} that leave today in this plan."</p>
     }
   </div>

@@ -7,7 +7,7 @@ import ../rules/review { Review }
 import ../words
 import ./invoice_check { InvoiceCheck }
 import ./invoice_form { InvoiceDialog }
-import ./parts { IconButton }
+import ./parts { IconButton, SinglePressButton }
 import ./warnings { Warnings }
 
 pub view InvoicesScreen() {
@@ -76,13 +76,14 @@ view Details(shown: Review, on.open) {
         <p><Subject shown={shown}/></p>
       </hgroup>
       <IconButton icon={icons.pencil} tip="Edit" label="Edit invoice" on.click={on.open()}/>
-      // The next invoice takes this one's place, so a double click would delete both.
-      <IconButton
-        icon={icons.trash_2}
-        tip="Delete"
-        label="Delete invoice"
-        on.click={if event.click_count <= 1 { delete() }}
-      />
+      <SinglePressButton
+        class="ghost icon"
+        aria-label="Delete invoice"
+        data-tip="Delete"
+        on.press={delete()}
+      >
+        <Icon name={icons.trash_2}/>
+      </SinglePressButton>
     </header>
     <Warnings warnings={shown.warnings(desk.board)}/>
     if shown.outcome is some((charge, check)) {

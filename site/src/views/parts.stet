@@ -12,11 +12,16 @@ pub view IconButton(icon: icons.Drawing, tip: Str, label: Str, ...button) {
   </button>
 }
 
-// The next row takes the place of one that's removed, so a double click would remove both.
-pub view RemoveButton(on.remove, children: view(), ...button) {
-  <button type="button" data-tip="Remove" on.click={if event.click_count <= 1 { on.remove() }} ...>
+// A button that offers the next row, move or container as soon as it has acted on one. It takes a
+// double click as one press, which would otherwise act on both.
+pub view SinglePressButton(on.press, children: view(), ...button) {
+  <button type="button" on.click={if event.click_count <= 1 { on.press() }} ...>
     children()
   </button>
+}
+
+pub view RemoveButton(on.remove, children: view(), ...SinglePressButton) {
+  <SinglePressButton data-tip="Remove" on.press={on.remove()} ...>children()</SinglePressButton>
 }
 
 // "A, B and C", with each number kept on one line.
