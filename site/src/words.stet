@@ -60,10 +60,11 @@ fn formatted(pattern: Str, day: Day) -> Text {
   zone.format(pattern, time.Date.from_day_number(day).start_of_day())
 }
 
-// A standard number is spaced as it's painted on the container's door.
-pub fn number(plain: Str) -> Text {
-  if not container_number.is_standard(plain) { return plain }
-  "{plain[..4]} {plain[4..10]} {plain[10..]}"
+// A standard number is spaced as it's painted on the container's door. Any other is shown as it was
+// saved, which an older page may have done with its signs.
+pub fn number(saved: Str) -> Text {
+  if not container_number.is_standard(saved) { return saved }
+  "{saved[..4]} {saved[4..10]} {saved[10..]}"
 }
 
 expect number("PWNU2048176") == "PWNU 204817 6" and number("BOX7") == "BOX7"

@@ -1,7 +1,7 @@
 // Everything that the dispatcher has entered. This is the one value that's saved.
 import json { Json }
 import ./charge { Charge }
-import ./container_number
+import ./container_number { Number }
 import ./dispatch { Depot }
 import ./invoice { Invoice, asked_on }
 import ./journey { Day, Journey, TravelTimes, event_count }

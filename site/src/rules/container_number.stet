@@ -2,42 +2,50 @@
 import text_search
 import unicode
 
-// People write a number with all sorts of signs in it, and in either case. Only its letters and
-// digits count.
-pub fn plain(typed: Str) -> Text { unicode.split_where(typed, is_filler).join("").upper_ascii() }
+// People write a number with all sorts of signs in it, and in either case. So whatever is typed or
+// saved is made into a Number, and two are of one container just if they're equal.
+//
+// `plain` has its letters and digits, which is how it's saved. An older page saved some with their
+// signs, and some that are nothing but signs. Those aren't all one container, so they keep `signs`.
+pub type Number { pub readonly plain: Text, signs: Text }
 
-fn is_filler(c: Char) -> Bool { not (unicode.is_letter(c) or unicode.is_digit(c)) }
-
-// What numbers are compared by. An older page saved some with their signs, and some that are
-// nothing but signs, which aren't all one container.
-pub fn identity(number: Str) -> Text {
-  kept = plain(number)
-  if kept.is_empty() { number.trim() } else { kept }
+pub fn Number.new(spelling: Str) -> Number {
+  plain = unicode.split_where(spelling, is_sign).join("").upper_ascii()
+  Number { plain, signs: if plain.is_empty() { spelling.trim() } else { "" } }
 }
 
-// The words of a search that are part of this number. A word that's only signs counts if another
-// does.
-pub fn words_in(number: Str, search: [Text]) -> List<Text> {
-  kept = plain(number)
-  found = search.filter(word => text_search.contains(kept, plain(word)))
-  if found.all(word => plain(word).is_empty()) { [] } else { found }
+fn is_sign(c: Char) -> Bool { not (unicode.is_letter(c) or unicode.is_digit(c)) }
+
+// For a field in which only one number is typed.
+pub fn Number.has_part(self, part: Number) -> Bool {
+  @plain.contains(part.plain) and @signs.contains(part.signs)
 }
 
-pub fn is_standard(number: Str) -> Bool {
-  number.size == 11
-    and number.bytes[..4].all(byte => byte is 'A'..='Z')
-    and number.bytes[4..].all(byte => byte.is_digit())
+// For a search of several columns, which ignores accents too. This gives those of its words that
+// are part of the number. A word that's only signs counts if another does.
+pub fn Number.parts_among(self, search: [Text]) -> List<Text> {
+  found = search.filter(word => text_search.contains(@plain, Number(word).plain))
+  if found.all(word => Number(word).plain.is_empty()) { [] } else { found }
 }
 
-pub fn lacks_check_digit(number: Str) -> Bool { is_standard("{number}0") }
+// Whether it's spelled as just four capital letters and then this many digits.
+fn has_shape(spelling: Str, digits: Size) -> Bool {
+  spelling.size == 4 + digits
+    and spelling.bytes[..4].all(byte => byte is 'A'..='Z')
+    and spelling.bytes[4..].all(byte => byte.is_digit())
+}
+
+pub fn is_standard(spelling: Str) -> Bool { has_shape(spelling, 7) }
+
+pub fn Number.lacks_check_digit(self) -> Bool { has_shape(@plain, 6) }
 
 // The check digit catches most slips of the finger.
-pub fn is_mistyped(number: Str) -> Bool {
-  if not is_standard(number) { return false }
+pub fn Number.is_mistyped(self) -> Bool {
+  if not is_standard(@plain) { return false }
   var sum = 0
-  for at, byte in number.bytes[..10] { sum += value_of(byte) << at }
+  for at, byte in @plain.bytes[..10] { sum += value_of(byte) << at }
 
-  sum % 11 % 10 != value_of(number[10])
+  sum % 11 % 10 != value_of(@plain[10])
 }
 
 // Letters count from 10, and skip the multiples of 11.
@@ -48,9 +56,9 @@ fn value_of(byte: u8) -> Int {
 }
 
 expect "ABKLUVZ".bytes.map(value_of) == [10, 12, 21, 23, 32, 34, 38]
-expect plain(" csqu 305438-3 ") == "CSQU3054383"
-expect not is_mistyped("CSQU3054383") and is_mistyped("CSQU3054833")
-expect not is_mistyped("PWNU1983050") and not is_mistyped("BOX7")
+expect Number(" csqu 305438-3 ").plain == "CSQU3054383"
+expect not Number("CSQU3054383").is_mistyped() and Number("CSQU3054833").is_mistyped()
+expect not Number("PWNU1983050").is_mistyped() and not Number("BOX7").is_mistyped()
 
-expect lacks_check_digit("CSQU305438")
-  and not ["CSQU3054383", "CSQU30543", "BOX7"].any(it => lacks_check_digit(it))
+expect Number("CSQU305438").lacks_check_digit()
+  and not ["CSQU3054383", "CSQU30543", "BOX7"].any(it => Number(it).lacks_check_digit())

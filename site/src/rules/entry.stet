@@ -2,7 +2,7 @@
 import time
 import ./board { ExtraDays, earliest_day, latest_day }
 import ./charge { Charge }
-import ./container_number
+import ./container_number { Number }
 import ./journey { Day, Event, Journey }
 import ./tariff { Rate }
 import ./trucks { TruckCount }
@@ -127,9 +127,9 @@ pub fn moves(dates: [time.Date?], today: Day) -> Journey {
   Journey.of(days) else panic("the days were found to be in order")
 }
 
-pub fn plain_number(typed: Str) -> Text {
+pub fn number_to_save(typed: Str) -> Text {
   if typed.is_blank() { mistake("Enter the container's number.") }
-  plain = container_number.plain(typed)
+  plain = Number(typed).plain
   if plain.is_empty() { mistake("A container's number needs a letter or a digit.") }
   plain
 }

@@ -1,7 +1,7 @@
 // The other trips and invoices that someone should look at before paying an invoice.
 import ./board { Board, Container, share_day }
 import ./charge { Charge }
-import ./container_number
+import ./container_number { Number }
 import ./invoice { Invoice, asked_on, asked_together, billed_on, lines_for }
 import ./journey { Day, Journey }
 
@@ -177,17 +177,15 @@ pub fn likelier_trips(board: Board, own: Container, invoice: Invoice) -> List<Jo
   claim every journey: Journey {
     result.has(journey)
       == (not own.has_a_day_of(invoice) and any other in board.containers {
-        container_number.identity(other.number) == container_number.identity(own.number)
+        Number(other.number) == Number(own.number)
           and other.has_a_day_of(invoice)
           and other.journey == journey
       })
   }
 
   if own.has_a_day_of(invoice) { return [] }
-  number = container_number.identity(own.number)
+  number = Number(own.number)
   board.containers
-    .filter(
-      other => container_number.identity(other.number) == number and other.has_a_day_of(invoice)
-    )
+    .filter(other => Number(other.number) == number and other.has_a_day_of(invoice))
     .map(other => other.journey)
 }

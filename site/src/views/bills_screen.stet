@@ -7,7 +7,7 @@ import time
 import extra/data_table
 import ../desk
 import ../rules/bill { Bill }
-import ../rules/container_number
+import ../rules/container_number { Number }
 import ../rules/entry { Dollars }
 import ../screen
 import ../words
@@ -36,7 +36,7 @@ fn Row.of(bill: Bill, search: [Text]) -> Row {
   Row {
     id: container.id,
     number: container.number,
-    found_by: container_number.words_in(container.number, search).join(" "),
+    found_by: Number(container.number).parts_among(search).join(" "),
     cargo: container.cargo,
     contract: bill.contract,
     stage: container.journey.latest().stage,

@@ -2,7 +2,7 @@
 import time
 import ../desk
 import ../rules/board { Container, unsaved }
-import ../rules/container_number
+import ../rules/container_number { Number }
 import ../rules/entry
 import ../words
 import ./form { FormDialog, FormEnd, saver }
@@ -24,7 +24,7 @@ pub view ContainerDialog(existing: Container?, on.close) {
   fn add() {
     container = Container {
       id: unsaved,
-      number: entry.plain_number(@number),
+      number: entry.number_to_save(@number),
       cargo: @cargo.trim(),
       contract_id: @contract_id else entry.mistake("Choose a contract."),
       journey: entry.moves([@landed], desk.today),
@@ -39,7 +39,7 @@ pub view ContainerDialog(existing: Container?, on.close) {
   }
 
   fn update(container: Container) {
-    new_number = entry.plain_number(@number)
+    new_number = entry.number_to_save(@number)
     check_days(Container { ..container, number: new_number })
     new_contract = @contract_id else entry.mistake("Choose a contract.")
     new_cargo: Text = @cargo.trim()
@@ -58,11 +58,11 @@ pub view ContainerDialog(existing: Container?, on.close) {
         "Container number"
         <input value={edit @number} maxlength="20" placeholder="ABCU 123456 0" autocomplete="off"/>
       </label>
-      if container_number.is_mistyped(container_number.plain(@number)) {
+      if Number(@number).is_mistyped() {
         <small class="warning" role="status">
           "The check digit doesn't match, so look for a slip."
         </small>
-      } else if container_number.lacks_check_digit(container_number.plain(@number)) {
+      } else if Number(@number).lacks_check_digit() {
         <small class="warning" role="status">"The check digit is missing from the end."</small>
       }
       <label>"Cargo or customer" <input value={edit @cargo} maxlength="60"/></label>

@@ -4,7 +4,7 @@ import text_search
 import widgets/combobox
 import ../desk
 import ../rules/board { Container }
-import ../rules/container_number { identity }
+import ../rules/container_number { Number }
 import ../rules/entry
 import ../rules/invoice_draft { InvoiceDraft, LineDraft }
 import ../words
@@ -82,13 +82,13 @@ pub view InvoiceDialog(start: InvoiceDraft, on.close: Bool) {
 view ContainerPicker(chosen: Container?, on.choose: Int?) {
   var typed = words.number(chosen?.number else "")
   var picked_id = chosen?.id
-  live number = identity(@typed)
+  live number = Number(@typed)
 
   // Enter picks the first in the list, so that's the chosen trip while there is one.
   live matches = desk.board.containers
     .filter(
       it => it.id == chosen?.id
-        or identity(it.number).contains(@number)
+        or Number(it.number).has_part(@number)
         or text_search.contains(it.cargo, @typed)
     )
     .sorted_by(it => (it.id != chosen?.id, -Int(it.journey.days[0])))
@@ -96,7 +96,7 @@ view ContainerPicker(chosen: Container?, on.choose: Int?) {
   // A number that's typed again still means the trip that was picked for it.
   fn search(text: Text) {
     @typed = text
-    exact = desk.board.containers.filter(it => identity(it.number) == @number)
+    exact = desk.board.containers.filter(it => Number(it.number) == @number)
     on.choose(exact.first_where(it => exact.size == 1 or it.id == @picked_id)?.id)
   }
 

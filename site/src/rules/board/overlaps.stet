@@ -11,9 +11,7 @@ spec fn Container.takes_up(self, day: Day) -> Bool {
 
 // Whether these are trips of one container, and both take up this day.
 pub spec fn share_day(one: Container, other: Container, day: Day) -> Bool {
-  container_number.identity(one.number) == container_number.identity(other.number)
-    and one.takes_up(day)
-    and other.takes_up(day)
+  Number(one.number) == Number(other.number) and one.takes_up(day) and other.takes_up(day)
 }
 
 // Any day that two trips share, the trips in those places shared before.
@@ -36,9 +34,7 @@ fn Container.last_day(self) -> Day { @journey.day_of(:returned) else last_day_of
 // The first and last days that two trips of one container have in common.
 fn Container.shared_days(self, other: Container) -> (Day, Day)? {
   (first, last) = (max(@journey.days[0], other.journey.days[0]), min(@last_day(), other.last_day()))
-  if first > last or container_number.identity(@number) != container_number.identity(other.number) {
-    return none
-  }
+  if first > last or Number(@number) != Number(other.number) { return none }
 
   (first, last)
 }
