@@ -96,8 +96,9 @@ html, body { background: var(--paper); font-variant-numeric: tabular-nums }
 .wide-dialog { width: min(44rem, 100vw - 1rem); max-width: none }
 
 /* A dialog's buttons come at its end, and a sheet has more along its top. So while one is open, the
-   toasts keep to the window's upper half, below that top row. The newest comes first. */
-:root:has(:modal) .toasts {
+   toasts keep to the window's upper half, below that top row. The newest comes first. The widget
+   moves its list into the topmost dialog, which is how this finds it. */
+:modal .toasts {
   --toasts-inset: 4rem auto auto 1rem;
   max-height: min(50dvh - 4rem, 14rem) !important; /* The widget sets its own inline. */
   overflow-y: auto;
