@@ -150,6 +150,7 @@ pub proof fn fine_to_pay_is_not_billed_twice(
   }
 
   if found.outcome is some((charge, check)) and other.charge_id == charge.id {
+    // The day was checked, and with nothing disputed, only the discount can cover its excess.
     every_day_is_checked(board, container, at, today)
     a_day_is_due_once(board, container, at, today)
     excess_is_disputed(billed, check)
